@@ -28,3 +28,29 @@ test "only a manager adds a branch, and it survives a crash" {
     expect ann.get("/branches").json_at("branches") == `[{"code":"north","name":"North"}]`
   })
 }
+
+test "a manager sets the policy, within its bounds" {
+  with_server(() => {
+    (boss, ann) = (log_in("boss"), sign_up("ann"))
+    policy = `{"loan_days":14,"late_days":0,"transfer_days":1,"pickup_days":2}`
+    expect ann.get("/policy").int_at("loan_days") == 21
+    expect ann.put("/policy", policy).status() == 403
+    expect boss.put("/policy", policy.replace("14", "0")).status() == 400
+    expect boss.put("/policy", policy).status() == 200
+    expect ann.get("/policy").int_at("loan_days") == 14
+  })
+}
+
+test "a manager gives and takes away roles, except their own" {
+  with_server(() => {
+    (boss, ann) = (log_in("boss"), sign_up("ann"))
+    expect ann.put("/members/ann/role", `{"role":"manager"}`).status() == 403
+    expect boss.put("/members/boss/role", `{"role":"reader"}`).status() == 403
+    expect boss.put("/members/nobody/role", `{"role":"desk"}`).status() == 404
+
+    expect boss.put("/members/ann/role", `{"role":"manager"}`).status() == 204
+    expect ann.put("/branches/north", `{"name":"North"}`).status() == 200
+    expect boss.put("/members/ann/role", `{"role":"desk"}`).status() == 204
+    expect ann.put("/branches/north", `{"name":"North"}`).status() == 403
+  })
+}

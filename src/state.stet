@@ -2,6 +2,7 @@
 import server/saved_state { Tx }
 import server/store
 import ./access
+import ./calendar { Policy }
 
 // A short name for use in a path, such as a branch's code.
 pub type Code = Text
@@ -14,7 +15,11 @@ pub type Name = Text where 1 <= it.size <= 400
 
 pub data Branch { name: Name }
 
-pub type State { pub branches: store.Table<Text, Branch> = store.Table() }
+pub type State {
+  pub policy: Policy = calendar.first_policy,
+  pub branches: store.Table<Text, Branch> = store.Table(),
+}
+
 pub State is store.Tables
 
 pub const database = saved_state.Database<State>.new()
@@ -25,9 +30,11 @@ pub State is saved_state.Stored {
   // This runs after every change. If a rule is broken, nothing is saved.
   fn rules(before: State, after: State, edit tx: Tx) {
     // A new table won't compile until it's listed here.
-    State { branches } = after
+    State { policy, branches } = after
 
     is_manager = access.is_at_least(tx.role, :manager)
+    tx.guard_rule("only a manager changes the policy", is_manager or policy == before.policy)
+
     by_manager =
       branches.all_changes(before.branches, (_, _, now) => is_manager and now is not none)
     tx.guard_rule("only a manager adds or renames a branch, and none is removed", by_manager)

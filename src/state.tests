@@ -23,3 +23,8 @@ test "only a manager adds or renames a branch, and none is removed" {
   expect not is_allowed("dee", :desk, state => state.branches.put(code, Branch { name: "New" }))
   expect not is_allowed("boss", :manager, state => state.branches.remove("north"))
 }
+
+test "only a manager changes the policy" {
+  expect is_allowed("boss", :manager, state => state.policy.loan_days = 1)
+  expect not is_allowed("dee", :desk, state => state.policy.loan_days = 1)
+}

@@ -1,0 +1,14 @@
+// Days, and the library's policy on how many of them each thing takes.
+import json { Json }
+
+pub type Days = Int where 0 <= it <= 365
+pub type SomeDays = Int where 1 <= it <= 365
+
+pub data Policy is Json {
+  loan_days: SomeDays,
+  late_days: Days,          // How long after its due date a copy is still counted on.
+  transfer_days: SomeDays,  // How long a copy takes from any branch to any other.
+  pickup_days: Days,        // How long a copy waits to be collected.
+}
+
+pub const first_policy = Policy { loan_days: 21, late_days: 7, transfer_days: 3, pickup_days: 7 }
