@@ -1,6 +1,9 @@
 // Days, and the library's policy on how many of them each thing takes.
 import json { Json }
 
+// A date, as a count of days since 1970-01-01.
+pub type Day = Int
+
 pub type Days = Int where 0 <= it <= 365
 pub type SomeDays = Int where 1 <= it <= 365
 
@@ -12,3 +15,6 @@ pub data Policy is Json {
 }
 
 pub const first_policy = Policy { loan_days: 21, late_days: 7, transfer_days: 3, pickup_days: 7 }
+
+// All that a decision depends on, apart from the title that it's about.
+pub data Today { day: Day, policy: Policy }

@@ -1,0 +1,113 @@
+// Decides which copies of one title serve which clubs. A plan is never saved. It's worked out from
+// where the copies are, so trying a loan is just planning again with that copy out.
+import ./calendar { Day, Today }
+
+// Where a copy can be counted on to be, and from which day.
+pub type Supply =
+  | at(branch: Str, day: Day)
+  | out(day: Day)  // It may come back at any branch, so it needs a transfer wherever it goes next.
+  | missing
+
+// The copies that a club has yet to collect.
+pub data Need {
+  branch: Str,
+  wanted: Size,
+  day: Day,         // They should be at the branch on this day,
+  collect_by: Day,  // and are no use after this one.
+  back: Day,        // They can be counted on to be returned by this day.
+}
+
+// A copy, by its position in the supplies, is to be at a need's branch by a day.
+pub data Booking { item: Size, need: Size, by: Day }
+
+// How many copies a club lacks on its day, and how many it lacks even with those that come late.
+pub data Shortfall { on_the_day: Int, in_the_end: Int }
+
+pub type Plan {
+  pub readonly bookings: List<Booking>,      // The earliest is first.
+  pub readonly shortfalls: List<Shortfall>,  // There's one for each need.
+}
+
+// Serves the clubs in the order of their days.
+//
+// This covers every club whenever any arrangement could. A copy that reaches one club in time even
+// with a transfer reaches every later club too, so it doesn't matter which of those is taken. The
+// others only reach it because they're at its branch, and of those the last to be ready is the
+// least use to anyone else. So those go first, and the rest of the order is a preference.
+pub fn plan(supplies: [Supply], needs: [Need], today: Today) -> Plan {
+  var free = copy supplies, bookings = List<Booking>()
+  var shortfalls = needs.map(need => Shortfall { on_the_day: need.wanted, in_the_end: need.wanted })
+  order = latest_first(supplies)
+  for turn in turns(needs, today) {
+    need = needs[turn.need]
+    for source in Source.all {
+      for item in order {
+        if shortfalls[turn.need].in_the_end == 0 { break }
+        if free[item].source_for(need.branch, turn.by, today) != source { continue }
+        free[item] = :out(need.back)
+        bookings.push(Booking { item, need: turn.need, by: turn.by })
+        shortfalls[turn.need].in_the_end -= 1
+        if turn.by == need.day { shortfalls[turn.need].on_the_day -= 1 }
+      }
+    }
+  }
+
+  Plan { bookings, shortfalls }
+}
+
+// Where a club's copies come from, with the best first. One in the library's hands is surer than
+// one that has yet to be returned.
+type Source = own_branch | other_branch | borrower
+
+// Returns none if the copy can't be at `to` by that day.
+fn Supply.source_for(self, to: Str, by: Day, today: Today) -> Source? {
+  last_to_ship = by - today.policy.transfer_days
+  match self {
+    :at(branch, day) if day <= by and branch == to => :own_branch
+    :at(_, day) if day <= last_to_ship => :other_branch
+    :out(day) if day <= last_to_ship => :borrower
+    else => none
+  }
+}
+
+fn latest_first(supplies: [Supply]) -> List<Size> {
+  var order = List.filled_by(supplies.size, item => Size(item))
+  order.sort_by_int(item => match supplies[item] {
+    :at(_, day) | :out(day) => -day
+    :missing => 0
+  })
+
+  order
+}
+
+data Turn { need: Size, by: Day }
+
+// Each club has a turn to take copies for its day. If that's too soon for a transfer, it has a
+// second one, for copies that would come late but can still be collected.
+fn turns(needs: [Need], today: Today) -> List<Turn> {
+  var all = List<Turn>()
+  for at, need in needs { all.push(Turn { need: at, by: need.day }) }
+  for at, need in needs {
+    by = min(today.day + today.policy.transfer_days, need.collect_by)
+    if need.day < by { all.push(Turn { need: at, by }) }
+  }
+
+  all.sort_by_int(turn => turn.by)
+  all
+}
+
+// Returns the first club that `other` leaves shorter than this plan does. `other` has to be for the
+// same clubs, though it may have more after them.
+pub fn Plan.first_harmed_by(self, other: Plan) -> Size? {
+  for at, was in @shortfalls {
+    now = other.shortfalls[at]
+    if now.on_the_day > was.on_the_day or now.in_the_end > was.in_the_end { return at }
+  }
+
+  none
+}
+
+// Returns the next club that the copy serves.
+pub fn Plan.next_booking(self, item: Size) -> Booking? {
+  @bookings.first_where(booking => booking.item == item)
+}
