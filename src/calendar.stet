@@ -18,3 +18,9 @@ pub const first_policy = Policy { loan_days: 21, late_days: 7, transfer_days: 3,
 
 // All that a decision depends on, apart from the title that it's about.
 pub data Today { day: Day, policy: Policy }
+
+// The last day on which a copy that's due on `due` may come back without spoiling a plan.
+pub fn Today.back_by(self, due: Day) -> Day { due + @policy.late_days }
+
+// The last day on which to collect a copy that's ready on `ready`.
+pub fn Today.collect_by(self, ready: Day) -> Day { ready + @policy.pickup_days }

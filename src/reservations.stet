@@ -1,0 +1,70 @@
+// Clubs' reservations.
+part of title
+
+pub const max_days_ahead = 1_100  // about three years
+
+pub type CopyCount = Int where 1 <= it <= 50
+
+pub data Reservation {
+  id: Text,
+  leader: Text,
+  club: Text,
+  branch: Text,
+  copies: CopyCount,
+  first_day: Day,  // The club can collect its copies from this day,
+  last_day: Day,   // and they're due back on this one.
+  collected: Size = 0,
+} where collected <= copies
+
+// Copies that the club hasn't collected by this day go back into circulation.
+pub fn Reservation.collect_by(self, today: Today) -> Day {
+  min(today.collect_by(@first_day), @last_day)
+}
+
+fn Reservation.need(self, today: Today) -> Need {
+  collect_by = @collect_by(today)
+  Need {
+    branch: @branch,
+    wanted: if today.day <= collect_by { @copies - @collected } else { 0 },
+    day: max(@first_day, today.day),
+    collect_by,
+    back: today.back_by(@last_day),
+  }
+}
+
+pub fn Title.find_reservation(self, id: Str) -> Size? {
+  @reservations.find_where(reservation => reservation.id == id)
+}
+
+// Confirms the reservation if all of its copies can be there on its first day, at no cost to the
+// clubs that are already confirmed.
+pub fn Title.reserve(edit self, take wanted: Reservation, today: Today) {
+  if not (today.day <= wanted.first_day <= wanted.last_day <= today.day + max_days_ahead) {
+    fail Refusal.bad_dates
+  }
+
+  if @reservations.size >= max_reservations { fail Refusal.too_many_reservations }
+  if not @has_room_for(wanted, today) {
+    fail Refusal.too_few_copies(@most_copies_for(wanted, today))
+  }
+
+  @reservations.push(wanted)
+}
+
+fn Title.has_room_for(self, wanted: Reservation, today: Today) -> Bool {
+  var trial = copy self
+  trial.reservations.push(wanted)
+  plan = trial.plan(today)
+  plan.shortfalls[@reservations.size].on_the_day == 0 and @plan(today).first_harmed_by(plan) is none
+}
+
+fn Title.most_copies_for(self, refused: Reservation, today: Today) -> Int {
+  for copies in reverse 1..refused.copies {
+    if @has_room_for(Reservation { ..refused, copies, collected: 0 }, today) { return copies }
+  }
+
+  0
+}
+
+// Copies that the club has collected stay on loan to its leader.
+pub fn Title.cancel(edit self, reservation: Size) { _ = @reservations.remove(reservation) }

@@ -1,0 +1,74 @@
+// One title's copies and reservations. Only this module's methods can change them, and each takes
+// the day as an argument, so none of them touches the clock or the store.
+part reservations
+
+import server/store
+import ./calendar { Day, Today }
+import ./planner { Need, Plan, Supply }
+
+// Every decision plans the whole title again, and these quotas keep that quick.
+pub const max_items = 300
+pub const max_reservations = 24
+
+pub type Title {
+  pub readonly name: Text,
+  pub readonly author: Text,
+  pub readonly items: List<Item> = [],
+  pub readonly reservations: List<Reservation> = [],  // in the order that they were confirmed
+}
+
+pub Title is store.Row
+
+// One copy of the title.
+pub data Item { barcode: Text, place: Place }
+
+pub type Place = at_branch(branch: Text, purpose: Purpose)
+
+// Whom a copy in the library's hands is meant for.
+pub type Purpose = undecided  // The desk has to check it in to find out.
+
+pub type Refusal =
+  | too_many_items
+  | too_many_reservations
+  | bad_dates
+  | too_few_copies(available: Int)
+
+pub fn Title.new(name: Str, author: Str) -> Title { Title { name, author } }
+
+pub fn Title.find_item(self, barcode: Str) -> Size? {
+  @items.find_where(item => item.barcode == barcode)
+}
+
+// Returns the new copy's position.
+pub fn Title.add_item(edit self, barcode: Str, branch: Str) -> Size {
+  if @items.size >= max_items { fail Refusal.too_many_items }
+  @items.push(Item { barcode, place: :at_branch(branch, :undecided) })
+  @items.size - 1
+}
+
+// A copy that's lost is gone whether or not a club needed it, so this is never refused.
+pub fn Title.remove_item(edit self, item: Size) { _ = @items.remove(item) }
+
+// Applies what the passing of time has changed. Call it before deciding or showing anything.
+pub fn Title.catch_up(edit self, today: Today) {
+  @reservations.retain(reservation => reservation.last_day >= today.day)
+}
+
+// A plan's items and needs are positions in `items` and `reservations`.
+pub fn Title.plan(self, today: Today) -> Plan {
+  planner.plan(@supplies(today), @needs(today), today)
+}
+
+fn Title.supplies(self, today: Today) -> List<Supply> {
+  @items.map(item => item.place.supply(today))
+}
+
+fn Title.needs(self, today: Today) -> List<Need> {
+  @reservations.map(reservation => reservation.need(today))
+}
+
+fn Place.supply(self, today: Today) -> Supply {
+  match self {
+    :at_branch(branch, _) => :at(branch, today.day)
+  }
+}
