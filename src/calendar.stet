@@ -24,3 +24,6 @@ pub fn Today.back_by(self, due: Day) -> Day { due + @policy.late_days }
 
 // The last day on which to collect a copy that's ready on `ready`.
 pub fn Today.collect_by(self, ready: Day) -> Day { ready + @policy.pickup_days }
+
+// The day on which a full loan that starts on `start` is due.
+pub fn Today.due_after(self, start: Day) -> Day { start + @policy.loan_days }

@@ -1,6 +1,6 @@
 // One title's copies and reservations. Only this module's methods can change them, and each takes
 // the day as an argument, so none of them touches the clock or the store.
-part reservations
+part loans, reservations
 
 import server/store
 import ./calendar { Day, Today }
@@ -22,7 +22,7 @@ pub Title is store.Row
 // One copy of the title.
 pub data Item { barcode: Text, place: Place }
 
-pub type Place = at_branch(branch: Text, purpose: Purpose)
+pub type Place = at_branch(branch: Text, purpose: Purpose) | on_loan(Loan)
 
 // Whom a copy in the library's hands is meant for.
 pub type Purpose = undecided  // The desk has to check it in to find out.
@@ -32,6 +32,13 @@ pub type Refusal =
   | too_many_reservations
   | bad_dates
   | too_few_copies(available: Int)
+  | not_at_a_branch
+  | not_on_loan
+  | club_loan
+  | club_would_be_short
+  | wrong_branch
+  | not_collection_day
+  | all_collected
 
 pub fn Title.new(name: Str, author: Str) -> Title { Title { name, author } }
 
@@ -67,8 +74,11 @@ fn Title.needs(self, today: Today) -> List<Need> {
   @reservations.map(reservation => reservation.need(today))
 }
 
+// A copy that's later than the policy allows for isn't counted on until it turns up.
 fn Place.supply(self, today: Today) -> Supply {
   match self {
     :at_branch(branch, _) => :at(branch, today.day)
+    :on_loan(loan) if today.day <= today.back_by(loan.due) => :out(today.back_by(loan.due))
+    :on_loan(_) => :missing
   }
 }

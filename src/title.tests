@@ -87,3 +87,60 @@ test "a title has quotas of copies and reservations" {
   for day in 0..max_reservations { title.reserve(club(1, day, 40), on(0)) }
   expect title.reserve(club(1, 30, 40), on(0)) fails :too_many_reservations
 }
+
+test "a copy is lent up to the last day that leaves its margin" {
+  var title = stocked(["north"])
+  title.reserve(club(1, 40, 50), on(0))
+  expect title.lend(0, "ann", on(10)) fails :club_would_be_short
+  expect title.lend(0, "ann", on(9)) == Loan { borrower: "ann", branch: "north", due: 30 }
+  expect title.lend(0, "bo", on(9)) fails :not_at_a_branch
+  expect title.shortfalls_on(37) == [0] and title.shortfalls_on(38) == [1]
+}
+
+test "a copy that was planned for a club is lent if another can take its place" {
+  var title = stocked(["north", "south"])
+  title.reserve(club(1, 10, 50), on(0))
+  expect title.lend(0, "ann", on(8)) fails :club_would_be_short
+  _ = title.lend(0, "ann", on(7))
+  expect title.lend(1, "bo", on(7)) fails :club_would_be_short
+}
+
+test "a renewal is refused if it would leave a club short" {
+  var title = stocked(["north", "north"])
+  expect title.renew(0, on(0)) fails :not_on_loan
+  for item in 0..2 { _ = title.lend(item, "ann", on(0)) }
+  title.reserve(club(1, 40, 50), on(0))
+  expect title.renew(0, on(20)).due == 41
+  expect title.renew(1, on(10)) fails :club_would_be_short
+  expect title.renew(1, on(9)).due == 30
+}
+
+test "an overdue copy can't be renewed while a club lacks it" {
+  var title = stocked(["north"])
+  _ = title.lend(0, "ann", on(0))
+  title.reserve(club(1, 31, 50), on(0))
+  expect title.shortfalls_on(29) == [1]
+  expect title.renew(0, on(each(29, 31, 35))) fails :club_would_be_short
+  expect title.renew(0, on(39)).due == 60
+}
+
+test "a club collects its copies at its branch, from its first day" {
+  var title = stocked(["north", "north", "north", "south"])
+  title.reserve(club(2, 10, 40), on(0))
+  expect title.lend_to_club(0, 0, on(each(9, 18))) fails :not_collection_day
+  expect title.lend_to_club(3, 0, on(10)) fails :wrong_branch
+  expect title.lend_to_club(2, 0, on(10)).due == 40
+  expect title.lend_to_club(2, 0, on(10)) fails :not_at_a_branch
+  expect title.renew(2, on(10)) fails :club_loan
+  expect title.lend_to_club(1, 0, on(17)).borrower == "lee"
+  expect title.lend_to_club(0, 0, on(17)) fails :all_collected
+}
+
+test "a club can't collect a copy that an earlier club is still to collect" {
+  var title = stocked(["north", "north"])
+  title.reserve(club(1, 10, 40), on(0))
+  title.reserve(club(1, 11, 40), on(0))
+  title.remove_item(1)
+  expect title.lend_to_club(0, 1, on(11)) fails :club_would_be_short
+  _ = title.lend_to_club(0, 0, on(11))
+}

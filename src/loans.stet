@@ -1,0 +1,67 @@
+// Lending copies to readers and to clubs, and renewing loans.
+part of title
+
+pub data Loan {
+  borrower: Text,
+  branch: Text,  // where it was lent
+  due: Day,
+  reservation: Text? = none,  // For a club's loan, the borrower is its leader.
+}
+
+pub fn Title.lend(edit self, item: Size, reader: Str, today: Today) -> Loan {
+  :at_branch(branch, _) = @items[item].place else fail Refusal.not_at_a_branch
+  loan = Loan { borrower: reader, branch, due: today.due_after(today.day) }
+  @start_loan(item, loan, @plan_with(item, :at(branch, today.day), today), today)
+  loan
+}
+
+// A renewal is a full loan from today, so renewing early gains nothing.
+pub fn Title.renew(edit self, item: Size, today: Today) -> Loan {
+  :on_loan(loan) = @items[item].place else fail Refusal.not_on_loan
+  if loan.reservation is not none { fail Refusal.club_loan }
+  renewed = Loan { ..loan, due: max(loan.due, today.due_after(today.day)) }
+
+  // A club may be short already, because this very copy is overdue. Renewing wouldn't make the plan
+  // any worse, so also compare it with having the copy back.
+  if_returned = @plan_with(item, :out(today.day), today)
+  if not @can_stay_out(item, renewed.due, if_returned, today) { fail Refusal.club_would_be_short }
+  @start_loan(item, renewed, @plan(today), today)
+  renewed
+}
+
+// Hands one copy to a club. Any copy at its branch will do, unless another club needs that one.
+pub fn Title.lend_to_club(edit self, item: Size, reservation: Size, today: Today) -> Loan {
+  club = @reservations[reservation]
+  :at_branch(branch, _) = @items[item].place else fail Refusal.not_at_a_branch
+  if branch != club.branch { fail Refusal.wrong_branch }
+  if not (club.first_day <= today.day <= club.collect_by(today)) { fail Refusal.not_collection_day }
+  if club.collected == club.copies { fail Refusal.all_collected }
+
+  loan = Loan { borrower: club.leader, branch, due: club.last_day, reservation: club.id }
+  var trial = copy self
+  trial.reservations[reservation].collected += 1
+  trial.start_loan(item, loan, @plan(today), today)
+  self = trial
+  loan
+}
+
+// Every loan and renewal is recorded here, unless it leaves a club shorter than it is in `before`.
+fn Title.start_loan(edit self, item: Size, take loan: Loan, before: Plan, today: Today) {
+  var trial = copy self
+  trial.items[item].place = :on_loan(loan)
+  if before.first_harmed_by(trial.plan(today)) is not none { fail Refusal.club_would_be_short }
+  self = trial
+}
+
+// Returns whether the copy can be out until `due`, and be late, without leaving any club shorter
+// than it is in `before`.
+fn Title.can_stay_out(self, item: Size, due: Day, before: Plan, today: Today) -> Bool {
+  before.first_harmed_by(@plan_with(item, :out(today.back_by(due)), today)) is none
+}
+
+// Returns what the plan would be if one copy were somewhere else.
+fn Title.plan_with(self, item: Size, supply: Supply, today: Today) -> Plan {
+  var supplies = @supplies(today)
+  supplies[item] = supply
+  planner.plan(supplies, @needs(today), today)
+}
