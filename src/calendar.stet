@@ -27,3 +27,12 @@ pub fn Today.collect_by(self, ready: Day) -> Day { ready + @policy.pickup_days }
 
 // The day on which a full loan that starts on `start` is due.
 pub fn Today.due_after(self, start: Day) -> Day { start + @policy.loan_days }
+
+// The day on which a copy that's shipped on `shipped` arrives.
+pub fn Today.arrival(self, shipped: Day) -> Day { shipped + @policy.transfer_days }
+
+// The last day on which a full loan can start, if the copy is needed at some branch on `needed`.
+// The margin includes a transfer, because the reader may return it anywhere.
+pub fn Today.last_loan_day(self, needed: Day) -> Day {
+  needed - @policy.transfer_days - @policy.late_days - @policy.loan_days
+}

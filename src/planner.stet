@@ -88,7 +88,7 @@ fn turns(needs: [Need], today: Today) -> List<Turn> {
   var all = List<Turn>()
   for at, need in needs { all.push(Turn { need: at, by: need.day }) }
   for at, need in needs {
-    by = min(today.day + today.policy.transfer_days, need.collect_by)
+    by = min(today.arrival(today.day), need.collect_by)
     if need.day < by { all.push(Turn { need: at, by }) }
   }
 

@@ -1,10 +1,10 @@
 // One title's copies and reservations. Only this module's methods can change them, and each takes
 // the day as an argument, so none of them touches the clock or the store.
-part loans, reservations
+part check_in, loans, reservations
 
 import server/store
 import ./calendar { Day, Today }
-import ./planner { Need, Plan, Supply }
+import ./planner { Booking, Need, Plan, Supply }
 
 // Every decision plans the whole title again, and these quotas keep that quick.
 pub const max_items = 300
@@ -22,10 +22,16 @@ pub Title is store.Row
 // One copy of the title.
 pub data Item { barcode: Text, place: Place }
 
-pub type Place = at_branch(branch: Text, purpose: Purpose) | on_loan(Loan)
+pub type Place =
+  | at_branch(branch: Text, purpose: Purpose)
+  | in_transit(to: Text, arrives: Day, purpose: Purpose)
+  | on_loan(Loan)
 
 // Whom a copy in the library's hands is meant for.
-pub type Purpose = undecided  // The desk has to check it in to find out.
+pub type Purpose =
+  | anyone
+  | club(reservation: Text)
+  | undecided  // The desk has to check it in to find out.
 
 pub type Refusal =
   | too_many_items
@@ -78,7 +84,8 @@ fn Title.needs(self, today: Today) -> List<Need> {
 fn Place.supply(self, today: Today) -> Supply {
   match self {
     :at_branch(branch, _) => :at(branch, today.day)
+    :in_transit(to, arrives, _) if today.day <= arrives => :at(to, arrives)
     :on_loan(loan) if today.day <= today.back_by(loan.due) => :out(today.back_by(loan.due))
-    :on_loan(_) => :missing
+    :in_transit(_, _, _) | :on_loan(_) => :missing
   }
 }

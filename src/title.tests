@@ -144,3 +144,46 @@ test "a club can't collect a copy that an earlier club is still to collect" {
   expect title.lend_to_club(0, 1, on(11)) fails :club_would_be_short
   _ = title.lend_to_club(0, 0, on(11))
 }
+
+// Checks the copy in, and returns where it's to go.
+fn Title.scan(edit self, item: Size, branch: Str, day: Day) -> Place {
+  @catch_up(on(day))
+  @check_in(item, branch, on(day))
+  @items[item].place
+}
+
+test "a copy circulates until a loan no longer fits, and is then shipped and held" {
+  var title = stocked(["south"])
+  title.reserve(club(1, 40, 50), on(0))
+  expect title.scan(0, "south", 9) == :at_branch("south", :anyone)
+  expect title.scan(0, "south", 10) == :in_transit("north", 13, :club("40"))
+  expect title.lend(0, "ann", on(10)) fails :not_at_a_branch
+  expect title.scan(0, "north", 13) == :at_branch("north", :club("40"))
+}
+
+test "a held copy circulates again once another can take its place" {
+  var title = stocked(["north", "north"])
+  _ = title.lend(1, "ann", on(0))
+  title.reserve(club(1, 20, 50), on(0))
+  expect title.scan(0, "north", 0) == :at_branch("north", :club("20"))
+  expect title.scan(1, "south", 5) == :at_branch("south", :anyone)
+  expect title.scan(0, "north", 5) == :at_branch("north", :anyone)
+  expect title.scan(0, "north", 18) == :at_branch("north", :club("20"))
+}
+
+test "only as many copies are shipped as the club needs" {
+  var title = stocked(["south", "south", "south"])
+  title.reserve(club(2, 20, 50), on(0))
+  for item in 0..3 { _ = title.scan(item, "south", 0) }
+  expect title.items.count(item => item.place is :in_transit("north", 3, _)) == 2
+  expect title.items[2].place == :at_branch("south", :anyone)
+}
+
+test "a shipment that doesn't arrive is replaced, even if the club gets it late" {
+  var title = stocked(["south", "south"])
+  title.reserve(club(1, 4, 50), on(0))
+  expect title.scan(0, "south", 0) == :in_transit("north", 3, :club("4"))
+  expect title.scan(1, "south", 3) == :at_branch("south", :anyone)
+  expect title.scan(1, "south", 4) == :in_transit("north", 7, :club("4"))
+  expect title.plan(on(4)).shortfalls == [Shortfall { on_the_day: 1, in_the_end: 0 }]
+}
