@@ -1,5 +1,8 @@
 // Days, and the library's policy on how many of them each thing takes.
 import json { Json }
+import settings
+import time
+import zone { Zone }
 
 // A date, as a count of days since 1970-01-01.
 pub type Day = Int
@@ -36,3 +39,8 @@ pub fn Today.arrival(self, shipped: Day) -> Day { shipped + @policy.transfer_day
 pub fn Today.last_loan_day(self, needed: Day) -> Day {
   needed - @policy.transfer_days - @policy.late_days - @policy.loan_days
 }
+
+// Days change at midnight in the library's time zone, which main provides.
+pub fn day_at(now: Moment) -> Day { settings.Given<Zone>.get().to_local(now).date.day_number() }
+
+pub fn date(day: Day) -> time.Date { time.Date.from_day_number(day) }

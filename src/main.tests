@@ -1,5 +1,6 @@
 // These tests run the real server on a simulated network, disk and clock.
-import server/scenarios { TestClient, anonymous, as_user, kill, start }
+import json
+import server/scenarios { Reply, TestClient, anonymous, as_user, kill, start }
 
 with scenarios
 
@@ -52,5 +53,57 @@ test "a manager gives and takes away roles, except their own" {
     expect ann.put("/branches/north", `{"name":"North"}`).status() == 200
     expect boss.put("/members/ann/role", `{"role":"desk"}`).status() == 204
     expect ann.put("/branches/north", `{"name":"North"}`).status() == 403
+  })
+}
+
+// A scene starts on 2027-03-01.
+type Library { boss: TestClient, desk: TestClient, title: Text }
+
+fn appoint(boss: TestClient, name: Str, role: Str) -> TestClient {
+  member = sign_up(name)
+  expect boss.put("/members/{name}/role", json.object().put("role", role).finish()).status() == 204
+  member
+}
+
+// A copy that's lent on the 1st is due on the 8th, and can be counted on for the 11th.
+const short_policy = `{"loan_days":7,"late_days":2,"transfer_days":1,"pickup_days":2}`
+
+// Sets up two branches, and one title with a copy at each of `branches`. Its barcodes are c0, c1
+// and so on.
+fn open_library(branches: [Str]) -> Library {
+  boss = log_in("boss")
+  _ = boss.put("/policy", short_policy)
+  for code in ["north", "south"] { _ = boss.put("/branches/{code}", `{"name":"A branch"}`) }
+  desk = appoint(boss, "dee", "desk")
+  title = desk.post("/titles", `{"name":"Emma","author":"Austen"}`).text_at("id")
+  library = Library { boss, desk, title }
+  for at, branch in branches { expect library.add_copy("c{at}", branch).status() == 201 }
+  library
+}
+
+fn Library.add_copy(self, barcode: Str, branch: Str) -> Reply {
+  body = json.object().put("barcode", barcode).put("branch", branch).finish()
+  @desk.post("/titles/{@title}/copies", body)
+}
+
+fn Library.check_in(self, barcode: Str, branch: Str) -> Reply {
+  @desk.post("/copies/{barcode}/check-in", json.object().put("branch", branch).finish())
+}
+
+test "staff add titles and copies, which readers find by the start of a name" {
+  with_server(() => {
+    (library, ann) = (open_library(["north", "south"]), sign_up("ann"))
+    expect ann.post("/titles", `{"name":"Ulysses","author":"Joyce"}`).status() == 403
+    expect library.desk.post("/titles", `{"name":"Ulysses","author":"Joyce"}`).status() == 201
+    expect library.add_copy("c0", "north").text_at("error") == "barcode_taken"
+    expect library.add_copy("c2", "west").text_at("error") == "unknown_branch"
+    expect library.check_in("c0", "west").text_at("error") == "unknown_branch"
+    expect library.check_in("c0", "south").text_at("action") == "lend"
+    expect library.desk.delete("/copies/c0").status() == 204
+    expect library.check_in("c0", "south").status() == 404
+
+    expect ann.get("/titles").int_at("titles.size") == 2
+    found = ann.get("/titles?starts_with=EM")
+    expect found.int_at("titles.size") == 1 and found.int_at("titles.0.copies") == 1
   })
 }

@@ -1,8 +1,12 @@
 // The stored data, and the rules that every change to it follows.
+import error
+import unicode
 import server/saved_state { Tx }
 import server/store
 import ./access
-import ./calendar { Policy }
+import ./calendar { Policy, Today }
+import ./refusals
+import ./title { Refusal, Title }
 
 // A short name for use in a path, such as a branch's code.
 pub type Code = Text
@@ -15,14 +19,61 @@ pub type Name = Text where 1 <= it.size <= 400
 
 pub data Branch { name: Name }
 
+pub data TitleIndexes { name: store.Index<Text>, barcode: store.Index<Text> }
+
+pub TitleIndexes is store.Indexes<Text, Title> {
+  fn add_keys(edit self, _id: Text, title: Title) {
+    @name.add(unicode.lower(title.name))
+    for item in title.items { @barcode.add_unique(item.barcode) }
+  }
+}
+
 pub type State {
   pub policy: Policy = calendar.first_policy,
   pub branches: store.Table<Text, Branch> = store.Table(),
+  pub titles: store.Table<Text, Title, store.InMemory, TitleIndexes> = store.Table(),
 }
 
 pub State is store.Tables
 
 pub const database = saved_state.Database<State>.new()
+
+pub fn State.today(self, now: Moment) -> Today {
+  Today { day: calendar.day_at(now), policy: @policy }
+}
+
+pub fn State.check_branch(self, code: Str) {
+  if not @branches.has(code) {
+    fail error.bad_request("no branch has that code", "unknown_branch")
+  }
+}
+
+// Returns the id of the copy's title, and its position among that title's items.
+pub fn State.find_copy(self, barcode: Str) -> (Text, Size) {
+  (id, title) = error.found(@titles.find(it => it.barcode, barcode))
+  (id, title.find_item(barcode) else panic("the index has only a title's own barcodes"))
+}
+
+// Returns the title as it stands today.
+pub fn State.title(self, id: Str, today: Today) -> Title {
+  var title = error.found(@titles.get(id))
+  title.catch_up(today)
+  title
+}
+
+// Every route changes a title through this.
+pub fn State.edit_title<T: Owned>(
+  edit self,
+  id: Str,
+  now: Moment,
+  change: fn(edit Title, Today) -> T fails Refusal | error.Error,
+) -> T {
+  today = @today(now)
+  var title = @title(id, today)
+  outcome = change(edit title, today) catch Refusal(refusal) { fail refusals.to_error(refusal) }
+  @titles.put(id, title)
+  outcome
+}
 
 pub State is saved_state.Stored {
   keeps_members = true
@@ -30,7 +81,7 @@ pub State is saved_state.Stored {
   // This runs after every change. If a rule is broken, nothing is saved.
   fn rules(before: State, after: State, edit tx: Tx) {
     // A new table won't compile until it's listed here.
-    State { policy, branches } = after
+    State { policy, branches, titles: _ } = after
 
     is_manager = access.is_at_least(tx.role, :manager)
     tx.guard_rule("only a manager changes the policy", is_manager or policy == before.policy)

@@ -1,0 +1,37 @@
+// The routes for adding and finding titles.
+import json { Json }
+import unicode
+import server/http { Created, Reply, Request, Response, SignedIn, Staff }
+import server/verbs { Verbs }
+import ./state { database, Name }
+import ./title { Title }
+import ./views { TitleView }
+
+pub fn add_routes(edit router: http.Router<Text>) {
+  router.write("POST /titles", add_title)
+  router.read("GET /titles", list_titles)
+}
+
+data NewTitle is Json { name: Name, author: Name }
+
+fn add_title(staff: Staff<Text>, request: Request, new: NewTitle) -> Response {
+  database.write(request, staff, (state, tx) => {
+    (id, title) = (tx.new_id(), Title(new.name, new.author))
+    state.titles.insert(id, title)
+    Created(views.title_view(id, title)).respond()
+  })
+}
+
+type PageSize = Int where 1 <= it <= 200
+data Search is http.Query { starts_with: Text = "", from: Text = "", limit: PageSize = 50 }
+
+data TitlePage { titles: List<TitleView>, next: Text? }
+TitlePage is Json { writes_null = true }
+
+fn list_titles(_: SignedIn<Text>, request: Request, search: Search) -> TitlePage {
+  database.read(request, state => {
+    found = state.titles.all_by(it => it.name).with_prefix(unicode.lower(search.starts_with))
+    page = found.page(search.from, search.limit, (id, title) => views.title_view(id, title))
+    TitlePage { titles: page.items, next: page.next }
+  })
+}

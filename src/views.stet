@@ -1,0 +1,88 @@
+// What replies show of a title. These have their own types, so that a field that's added to a
+// stored row isn't sent by accident.
+import json { Json }
+import time { Date }
+import server/members { Members }
+import ./calendar { date, Today }
+import ./planner { Plan }
+import ./title { Place, Purpose, Title }
+
+pub data TitleView is Json { id: Text, name: Text, author: Text, copies: Int }
+
+pub fn title_view(id: Str, title: Title) -> TitleView {
+  TitleView { id, name: title.name, author: title.author, copies: title.items.size }
+}
+
+pub type Status = at_branch | in_transit | on_loan
+
+// This names readers, so it's only for staff.
+pub data CopyView is Json {
+  barcode: Text,
+  status: Status,
+  branch: Text,  // where it is, is going or was lent
+  arrives: Date? = none,
+  borrower: Text? = none,
+  due: Date? = none,
+  for_reservation: Text? = none,  // the one that it's held, shipped or lent for
+  next_club: NextClub? = none,
+}
+
+// After `last_loan_day`, the copy is only lent if another can take its place.
+pub data NextClub { reservation: Text, club: Text, needed_on: Date, last_loan_day: Date }
+
+pub fn copy_view(title: Title, item: Size, plan: Plan, members: Members, today: Today) -> CopyView {
+  barcode = title.items[item].barcode
+  var view = match title.items[item].place {
+    :at_branch(branch, purpose) =>
+      CopyView { barcode, status: :at_branch, branch }.with_purpose(purpose)
+    :in_transit(branch, arrives, purpose) => CopyView {
+      barcode,
+      status: :in_transit,
+      branch,
+      arrives: date(arrives),
+    }.with_purpose(purpose)
+    :on_loan(loan) => CopyView {
+      barcode,
+      status: :on_loan,
+      branch: loan.branch,
+      borrower: name_of(loan.borrower, members),
+      due: date(loan.due),
+      for_reservation: loan.reservation,
+    }
+  }
+
+  if plan.next_booking(item) is some(booking) {
+    reservation = title.reservations[booking.need]
+    view.next_club = NextClub {
+      reservation: reservation.id,
+      club: reservation.club,
+      needed_on: date(booking.by),
+      last_loan_day: date(today.last_loan_day(booking.by)),
+    }
+  }
+
+  view
+}
+
+fn CopyView.with_purpose(take self, purpose: Purpose) -> CopyView {
+  match purpose {
+    :anyone | :undecided => self
+    :club(reservation) => CopyView { ..self, for_reservation: reservation }
+  }
+}
+
+pub type Action = lend | hold | ship
+
+// What to do with a copy that has just been checked in, and is now to be in this place.
+pub fn action_for(place: Place) -> Action {
+  match place {
+    :at_branch(_, :anyone) => :lend
+    :at_branch(_, :club(_)) => :hold
+    :in_transit(_, _, _) => :ship
+    :at_branch(_, :undecided) | :on_loan(_) => panic("a check-in decides where a copy goes")
+  }
+}
+
+fn name_of(member: Str, members: Members) -> Text {
+  members.get(member)?.name else panic("accounts are never removed")
+}
