@@ -1,18 +1,22 @@
 // Who may do what. Handlers don't test a caller's role or identity themselves.
 import error
+import server/http { SignedIn }
 import server/members { Member }
 import server/verbs
+import ./title { Title }
 
+const leader_rank = 1
 const manager_rank = 3
 
 // Each role may do all that those of a lower rank may. A member's rank is what's saved.
 pub table Role | rank: Int {
   reader       | 0
-  leader       | 1
+  leader       | leader_rank
   desk         | 2
   manager      | manager_rank
 }
 
+pub type Leader = verbs.HasRole<Text, leader_rank>
 pub type Manager = verbs.HasRole<Text, manager_rank>
 
 pub fn is_at_least(rank: Int, role: Role) -> Bool { rank >= role.rank }
@@ -21,4 +25,20 @@ pub fn is_at_least(rank: Int, role: Role) -> Bool { rank >= role.rank }
 pub fn permission_to_set_role(manager: Manager, member: Member) -> members.Permission {
   if member.id == manager.caller.id { fail error.forbidden("you can't change your own role") }
   members.allowed_by_app()
+}
+
+// Who is asking.
+pub check Viewer { id: Text, is_staff: Bool }
+
+pub fn viewer_for(caller: SignedIn<Text>) -> Viewer {
+  Viewer { id: caller.id, is_staff: is_at_least(caller.role, :desk) }
+}
+
+fn Viewer.acts_for(self, member: Str) -> Bool { @is_staff or @id == member }
+
+// Returns the reservation's position. Another leader's gets 404, as if it didn't exist.
+pub fn Viewer.reservation(self, title: Title, id: Str) -> Size {
+  at = error.found(title.find_reservation(id))
+  if not @acts_for(title.reservations[at].leader) { fail error.not_found() }
+  at
 }

@@ -14,6 +14,7 @@ import server/saved_state
 import ./access { Role }
 import ./accounts
 import ./catalog
+import ./clubs
 import ./desk
 import ./library
 import ./state { database }
@@ -22,6 +23,7 @@ fn add_routes(edit router: http.Router<Text>) {
   accounts.add_routes(edit router)
   library.add_routes(edit router)
   catalog.add_routes(edit router)
+  clubs.add_routes(edit router)
   desk.add_routes(edit router)
   router.health("/healthz", () => true)
 }

@@ -1,6 +1,6 @@
 // These tests run the real server on a simulated network, disk and clock.
 import json
-import server/scenarios { Reply, TestClient, anonymous, as_user, kill, start }
+import server/scenarios { Reply, TestClient, anonymous, as_user, kill, start, wait }
 
 with scenarios
 
@@ -105,5 +105,45 @@ test "staff add titles and copies, which readers find by the start of a name" {
     expect ann.get("/titles").int_at("titles.size") == 2
     found = ann.get("/titles?starts_with=EM")
     expect found.int_at("titles.size") == 1 and found.int_at("titles.0.copies") == 1
+  })
+}
+
+// Reserves copies at the north branch, between two days of March.
+fn Library.reserve(self, leader: TestClient, copies: Int, first_day: Int, last_day: Int) -> Reply {
+  body = json.object()
+    .put("club", "Owls")
+    .put("branch", "north")
+    .put("copies", copies)
+    .put("first_day", "2027-03-{first_day.zero_pad(2)}")
+    .put("last_day", "2027-03-{last_day.zero_pad(2)}")
+  leader.post("/titles/{@title}/reservations", body.finish())
+}
+
+test "a leader reserves copies, and only they and the staff can see or cancel that" {
+  with_server(() => {
+    library = open_library(["north", "south"])
+    (lee, max) = (appoint(library.boss, "lee", "leader"), appoint(library.boss, "max", "leader"))
+    expect library.reserve(sign_up("ann"), 2, 20, 25).status() == 403
+    expect library.reserve(lee, 0, 20, 25).status() == 400
+    expect library.reserve(lee, 2, 25, 20).text_at("error") == "bad_dates"
+    expect library.reserve(lee, 3, 20, 25).text_at("message")
+      == "only 2 can be gathered for those dates"
+
+    path = "/reservations/{library.reserve(lee, 2, 20, 25).text_at("id")}"
+    expect max.get(path).status() == 404 and max.delete(path).status() == 404
+    expect lee.get(path).int_at("at_the_branch") == 1 and lee.get(path).int_at("short") == 0
+    _ = library.desk.delete("/copies/c0")
+    expect library.desk.get(path).int_at("short") == 1
+    expect lee.delete(path).status() == 204 and lee.get(path).status() == 404
+  })
+}
+
+test "days change at midnight in the library's time zone" {
+  settings = manager_settings + ["TIME_ZONE=Pacific/Auckland"]
+  scenarios.run(main, settings: settings, () => {
+    library = open_library(["north", "north"])
+    expect library.reserve(library.desk, 1, 1, 5).status() == 201
+    wait(2h)  // It's now just after 11:00 in UTC.
+    expect library.reserve(library.desk, 1, 1, 5).text_at("error") == "bad_dates"
   })
 }

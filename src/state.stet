@@ -19,12 +19,17 @@ pub type Name = Text where 1 <= it.size <= 400
 
 pub data Branch { name: Name }
 
-pub data TitleIndexes { name: store.Index<Text>, barcode: store.Index<Text> }
+pub data TitleIndexes {
+  name: store.Index<Text>,
+  barcode: store.Index<Text>,
+  reservation: store.Index<Text>,
+}
 
 pub TitleIndexes is store.Indexes<Text, Title> {
   fn add_keys(edit self, _id: Text, title: Title) {
     @name.add(unicode.lower(title.name))
     for item in title.items { @barcode.add_unique(item.barcode) }
+    for reservation in title.reservations { @reservation.add_unique(reservation.id) }
   }
 }
 
@@ -52,6 +57,10 @@ pub fn State.check_branch(self, code: Str) {
 pub fn State.find_copy(self, barcode: Str) -> (Text, Size) {
   (id, title) = error.found(@titles.find(it => it.barcode, barcode))
   (id, title.find_item(barcode) else panic("the index has only a title's own barcodes"))
+}
+
+pub fn State.title_with_reservation(self, reservation: Str) -> Text {
+  error.found(@titles.find(it => it.reservation, reservation)).0
 }
 
 // Returns the title as it stands today.

@@ -13,6 +13,49 @@ pub fn title_view(id: Str, title: Title) -> TitleView {
   TitleView { id, name: title.name, author: title.author, copies: title.items.size }
 }
 
+pub data ReservationView is Json {
+  id: Text,
+  title: Text,
+  club: Text,
+  branch: Text,
+  copies: Int,
+  first_day: Date,
+  collect_by: Date,
+  last_day: Date,
+  collected: Int,
+  at_the_branch: Int,  // Of the copies still to be collected, this many are there now,
+  late: Int,           // this many will come after the first day,
+  short: Int,          // and this many can't be counted on at all.
+}
+
+pub fn reservation_view(
+  id: Str,
+  title: Title,
+  at: Size,
+  plan: Plan,
+  today: Today,
+) -> ReservationView {
+  (reservation, shortfall) = (title.reservations[at], plan.shortfalls[at])
+  ReservationView {
+    id: reservation.id,
+    title: id,
+    club: reservation.club,
+    branch: reservation.branch,
+    copies: reservation.copies,
+    first_day: date(reservation.first_day),
+    collect_by: date(reservation.collect_by(today)),
+    last_day: date(reservation.last_day),
+    collected: reservation.collected,
+    at_the_branch: plan.bookings.count(booking => {
+      booking.need == at
+        and title.items[booking.item].place is :at_branch(branch, _)
+        and branch == reservation.branch
+    }),
+    late: shortfall.on_the_day - shortfall.in_the_end,
+    short: shortfall.in_the_end,
+  }
+}
+
 pub type Status = at_branch | in_transit | on_loan
 
 // This names readers, so it's only for staff.
