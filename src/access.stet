@@ -3,7 +3,7 @@ import error
 import server/http { SignedIn }
 import server/members { Member }
 import server/verbs
-import ./title { Title }
+import ./title { Item, Title }
 
 const leader_rank = 1
 const manager_rank = 3
@@ -41,4 +41,10 @@ pub fn Viewer.reservation(self, title: Title, id: Str) -> Size {
   at = error.found(title.find_reservation(id))
   if not @acts_for(title.reservations[at].leader) { fail error.not_found() }
   at
+}
+
+// Someone else's loan gets 404, as does a copy that isn't on loan, so neither can be told apart.
+pub fn Viewer.check_may_renew(self, item: Item) {
+  is_own = item.place is :on_loan(loan) and loan.borrower == @id
+  if not (is_own or @is_staff) { fail error.not_found() }
 }

@@ -7,12 +7,15 @@ import server/verbs { Verbs }
 import ./calendar { Today }
 import ./state { Code, database }
 import ./title { Title }
-import ./views { Action, CopyView }
+import ./views { Action, CopyView, ReservationView }
 
 pub fn add_routes(edit router: http.Router<Text>) {
   router.write("POST /titles/:id/copies", add_copy)
   router.write("DELETE /copies/:barcode", remove_copy)
   router.write("POST /copies/:barcode/check-in", check_in)
+  router.write("POST /copies/:barcode/loan", lend)
+  router.write("POST /copies/:barcode/club-loan", lend_to_club)
+  router.read("GET /titles/:id/plan", show_plan)
 }
 
 data NewCopy is Json { barcode: Code, branch: Code }
@@ -63,4 +66,52 @@ fn instruction(id: Str, title: Title, item: Size, members: Members, today: Today
     title: id,
     item: views.copy_view(title, item, title.plan(today), members, today),
   }
+}
+
+data NewLoan is Json { reader: Text }
+
+fn lend(staff: Staff<Text>, request: Request, barcode: Str, new: NewLoan) -> Response {
+  database.write(request, staff, (state, tx) => {
+    (id, item) = state.find_copy(barcode)
+    reader = tx.members.by_name(new.reader)
+      else fail error.bad_request("nobody has that name", "unknown_reader")
+    loan = state.edit_title(id, tx.now, (title, today) => title.lend(item, reader.id, today))
+    http.json_of(201, views.loan_view(barcode, loan))
+  })
+}
+
+data NewClubLoan is Json { reservation: Text }
+
+fn lend_to_club(staff: Staff<Text>, request: Request, barcode: Str, new: NewClubLoan) -> Response {
+  database.write(request, staff, (state, tx) => {
+    (id, item) = state.find_copy(barcode)
+    loan = state.edit_title(id, tx.now, (title, today) => {
+      reservation = title.find_reservation(new.reservation)
+        else fail error.bad_request("this title has no such reservation", "unknown_reservation")
+      title.lend_to_club(item, reservation, today)
+    })
+
+    http.json_of(201, views.loan_view(barcode, loan))
+  })
+}
+
+data PlanView is Json { copies: List<CopyView>, reservations: List<ReservationView> }
+
+fn show_plan(_: Staff<Text>, request: Request, id: Str) -> PlanView {
+  (now, members) = (Clock.now(), database.members())
+  database.read(request, state => {
+    today = state.today(now)
+    title = state.title(id, today)
+    plan = title.plan(today)
+    PlanView {
+      copies: List.filled_by(
+        title.items.size,
+        item => views.copy_view(title, item, plan, members, today),
+      ),
+      reservations: List.filled_by(
+        title.reservations.size,
+        at => views.reservation_view(id, title, at, plan, today),
+      ),
+    }
+  })
 }

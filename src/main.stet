@@ -17,6 +17,7 @@ import ./catalog
 import ./clubs
 import ./desk
 import ./library
+import ./readers
 import ./state { database }
 
 fn add_routes(edit router: http.Router<Text>) {
@@ -25,6 +26,7 @@ fn add_routes(edit router: http.Router<Text>) {
   catalog.add_routes(edit router)
   clubs.add_routes(edit router)
   desk.add_routes(edit router)
+  readers.add_routes(edit router)
   router.health("/healthz", () => true)
 }
 

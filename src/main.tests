@@ -1,6 +1,7 @@
 // These tests run the real server on a simulated network, disk and clock.
 import json
-import server/scenarios { Reply, TestClient, anonymous, as_user, kill, start, wait }
+import tasks
+import server/scenarios { Reply, TestClient, anonymous, as_user, day, kill, start, wait }
 
 with scenarios
 
@@ -145,5 +146,67 @@ test "days change at midnight in the library's time zone" {
     expect library.reserve(library.desk, 1, 1, 5).status() == 201
     wait(2h)  // It's now just after 11:00 in UTC.
     expect library.reserve(library.desk, 1, 1, 5).text_at("error") == "bad_dates"
+  })
+}
+
+fn Library.lend(self, barcode: Str, reader: Str) -> Reply {
+  @desk.post("/copies/{barcode}/loan", json.object().put("reader", reader).finish())
+}
+
+fn Library.lend_to_club(self, barcode: Str, reservation: Str) -> Reply {
+  body = json.object().put("reservation", reservation).finish()
+  @desk.post("/copies/{barcode}/club-loan", body)
+}
+
+fn Library.plan(self) -> Reply { @desk.get("/titles/{@title}/plan") }
+
+test "a copy is lent, renewed while there's time, and then gathered for a club" {
+  with_server(() => {
+    library = open_library(["south"])
+    (ann, bo) = (sign_up("ann"), sign_up("bo"))
+    club = library.reserve(appoint(library.boss, "lee", "leader"), 1, 13, 20).text_at("id")
+    expect library.plan().text_at("copies.0.next_club.last_loan_day") == "2027-03-03"
+    expect library.lend("c0", "nobody").text_at("error") == "unknown_reader"
+    expect library.lend("c0", "ann").text_at("due") == "2027-03-08"
+    expect library.plan().text_at("copies.0.borrower") == "ann"
+
+    wait(2 * day)
+    expect bo.post("/copies/c0/renewal", "").status() == 404
+    expect ann.post("/copies/c0/renewal", "").text_at("due") == "2027-03-10"
+    wait(day)
+    expect ann.post("/copies/c0/renewal", "").text_at("error") == "club_would_be_short"
+
+    wait(8 * day)  // It comes back two days late.
+    shipped = library.check_in("c0", "south")
+    expect shipped.text_at("action") == "ship" and shipped.text_at("copy.branch") == "north"
+    wait(day)
+    held = library.check_in("c0", "north")
+    expect held.text_at("action") == "hold" and held.text_at("copy.for_reservation") == club
+    expect library.lend("c0", "bo").text_at("error") == "club_would_be_short"
+    expect library.lend_to_club("c0", "other").text_at("error") == "unknown_reservation"
+    expect library.lend_to_club("c0", club).text_at("due") == "2027-03-20"
+    expect library.plan().int_at("reservations.0.collected") == 1
+  })
+}
+
+test "when two loans race for the one spare copy, only one is made" {
+  with_server(() => {
+    library = open_library(["north", "north"])
+    _ = sign_up("ann")
+    _ = library.reserve(library.desk, 1, 5, 20)
+    statuses =
+      simulate(only: [], () => tasks.map_index(2, i => library.lend("c{i}", "ann").status()))
+    expect statuses.sorted() == [201, 409]
+  })
+}
+
+test "when two clubs race for the same copies, only one is confirmed" {
+  with_server(() => {
+    library = open_library(["north", "north"])
+    statuses = simulate(
+      only: [],
+      () => tasks.map_index(2, i => library.reserve(library.desk, 2, 5 + i, 20).status()),
+    )
+    expect statuses.sorted() == [201, 409]
   })
 }

@@ -5,7 +5,7 @@ import time { Date }
 import server/members { Members }
 import ./calendar { date, Today }
 import ./planner { Plan }
-import ./title { Place, Purpose, Title }
+import ./title { Loan, Place, Purpose, Title }
 
 pub data TitleView is Json { id: Text, name: Text, author: Text, copies: Int }
 
@@ -48,12 +48,19 @@ pub fn reservation_view(
     collected: reservation.collected,
     at_the_branch: plan.bookings.count(booking => {
       booking.need == at
+        and plan.next_booking(booking.item) == booking
         and title.items[booking.item].place is :at_branch(branch, _)
         and branch == reservation.branch
     }),
     late: shortfall.on_the_day - shortfall.in_the_end,
     short: shortfall.in_the_end,
   }
+}
+
+pub data LoanView is Json { barcode: Text, due: Date, reservation: Text? }
+
+pub fn loan_view(barcode: Str, loan: Loan) -> LoanView {
+  LoanView { barcode, due: date(loan.due), reservation: loan.reservation }
 }
 
 pub type Status = at_branch | in_transit | on_loan
