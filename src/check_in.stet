@@ -4,6 +4,8 @@ part of title
 // Records that the copy is at this branch, whether it was returned, has arrived or was taken from a
 // shelf. Its new place is the desk's instruction.
 pub fn Title.check_in(edit self, item: Size, branch: Str, today: Today) {
+  // Scanning a copy that's waiting for a reader doesn't give them more time.
+  if @items[item].place is :at_branch(was_at, :reader(_)) and was_at == branch { return }
   @items[item].place = :at_branch(branch, :undecided)
   @items[item].place = @best_place(item, branch, today)
 }
@@ -16,6 +18,10 @@ fn Title.best_place(self, item: Size, branch: Str, today: Today) -> Place {
     return @place_for_club(needed, branch, today)
   }
 
+  if @next_in_line() is some(next) {
+    return @place_for_reader(item, branch, @waiting[next], plan, today)
+  }
+
   // Another copy could stand in for this one, but some copy has to travel. If each of them stayed
   // where it is for that reason, none would arrive.
   if booking is some(next)
@@ -25,6 +31,29 @@ fn Title.best_place(self, item: Size, branch: Str, today: Today) -> Place {
   }
 
   :at_branch(branch, :anyone)
+}
+
+// Makes the best offer that leaves time for a full loan, given that one from today fits. If there's
+// no time to ship the copy, the reader may come for it, which is better than passing them over.
+fn Title.place_for_reader(
+  self,
+  item: Size,
+  branch: Str,
+  waiter: Waiter,
+  plan: Plan,
+  today: Today,
+) -> Place {
+  arrives = today.arrival(today.day)
+  is_shipped =
+    waiter.branch != branch and @can_stay_out(item, today.due_after(arrives), plan, today)
+  (to, ready): (Str, Day) = if is_shipped { (waiter.branch, arrives) } else { (branch, today.day) }
+  var collect_by = today.collect_by(ready)
+  while collect_by > ready and not @can_stay_out(item, today.due_after(collect_by), plan, today) {
+    collect_by -= 1
+  }
+
+  is_full = to == waiter.branch and collect_by == today.collect_by(ready)
+  place_for(:reader(Offer { reader: waiter.reader, collect_by, is_full }), branch, to, today)
 }
 
 fn Title.place_for_club(self, booking: Booking, branch: Str, today: Today) -> Place {

@@ -10,8 +10,17 @@ pub data Loan {
 
 pub fn Title.lend(edit self, item: Size, reader: Str, today: Today) -> Loan {
   :at_branch(branch, _) = @items[item].place else fail Refusal.not_at_a_branch
+  if @items[item].place.offer() is some(offer) {
+    if offer.reader != reader { fail Refusal.set_aside }
+  } else if @would_jump_the_line(reader) {
+    fail Refusal.readers_ahead
+  }
+
   loan = Loan { borrower: reader, branch, due: today.due_after(today.day) }
-  @start_loan(item, loan, @plan_with(item, :at(branch, today.day), today), today)
+  var trial = copy self
+  trial.leave(reader)
+  trial.start_loan(item, loan, trial.plan(today), today)
+  self = trial
   loan
 }
 
@@ -25,6 +34,7 @@ pub fn Title.renew(edit self, item: Size, today: Today) -> Loan {
   // any worse, so also compare it with having the copy back.
   if_returned = @plan_with(item, :out(today.day), today)
   if not @can_stay_out(item, renewed.due, if_returned, today) { fail Refusal.club_would_be_short }
+  if @next_in_line() is not none { fail Refusal.readers_ahead }
   @start_loan(item, renewed, @plan(today), today)
   renewed
 }
@@ -33,6 +43,7 @@ pub fn Title.renew(edit self, item: Size, today: Today) -> Loan {
 pub fn Title.lend_to_club(edit self, item: Size, reservation: Size, today: Today) -> Loan {
   club = @reservations[reservation]
   :at_branch(branch, _) = @items[item].place else fail Refusal.not_at_a_branch
+  if @items[item].place.offer() is not none { fail Refusal.set_aside }
   if branch != club.branch { fail Refusal.wrong_branch }
   if not (club.first_day <= today.day <= club.collect_by(today)) { fail Refusal.not_collection_day }
   if club.collected == club.copies { fail Refusal.all_collected }

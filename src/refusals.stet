@@ -1,6 +1,6 @@
 // What a client is told when a title refuses a request.
 import error
-import ./title { max_days_ahead, max_items, max_reservations, Refusal }
+import ./title { max_days_ahead, max_items, max_reservations, max_waiting, Refusal }
 
 pub fn to_error(refusal: Refusal) -> error.Error {
   match refusal {
@@ -22,5 +22,9 @@ pub fn to_error(refusal: Refusal) -> error.Error {
     :not_collection_day =>
       error.conflict("the club can't collect copies today", "not_collection_day")
     :all_collected => error.conflict("the club has all of its copies", "all_collected")
+    :too_many_waiting =>
+      error.conflict("at most {max_waiting} readers can wait for a title", "too_many_waiting")
+    :set_aside => error.conflict("the copy is set aside for another reader", "set_aside")
+    :readers_ahead => error.conflict("other readers are waiting for this title", "readers_ahead")
   }
 }

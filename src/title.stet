@@ -1,6 +1,6 @@
-// One title's copies and reservations. Only this module's methods can change them, and each takes
-// the day as an argument, so none of them touches the clock or the store.
-part check_in, loans, reservations
+// One title's copies, reservations and waiting list. Only this module's methods can change them,
+// and each takes the day as an argument, so none of them touches the clock or the store.
+part check_in, loans, reservations, waiting
 
 import server/store
 import ./calendar { Day, Today }
@@ -9,12 +9,14 @@ import ./planner { Booking, Need, Plan, Supply }
 // Every decision plans the whole title again, and these quotas keep that quick.
 pub const max_items = 300
 pub const max_reservations = 24
+pub const max_waiting = 500
 
 pub type Title {
   pub readonly name: Text,
   pub readonly author: Text,
   pub readonly items: List<Item> = [],
   pub readonly reservations: List<Reservation> = [],  // in the order that they were confirmed
+  pub readonly waiting: List<Waiter> = [],            // in the order that they joined
 }
 
 pub Title is store.Row
@@ -30,6 +32,7 @@ pub type Place =
 // Whom a copy in the library's hands is meant for.
 pub type Purpose =
   | anyone
+  | reader(Offer)
   | club(reservation: Text)
   | undecided  // The desk has to check it in to find out.
 
@@ -45,6 +48,9 @@ pub type Refusal =
   | wrong_branch
   | not_collection_day
   | all_collected
+  | too_many_waiting
+  | set_aside
+  | readers_ahead
 
 pub fn Title.new(name: Str, author: Str) -> Title { Title { name, author } }
 
@@ -82,6 +88,10 @@ fn Title.needs(self, today: Today) -> List<Need> {
 
 // A copy that's later than the policy allows for isn't counted on until it turns up.
 fn Place.supply(self, today: Today) -> Supply {
+  if @offer() is some(offer) {
+    return :out(today.back_by(today.due_after(offer.collect_by)))
+  }
+
   match self {
     :at_branch(branch, _) => :at(branch, today.day)
     :in_transit(to, arrives, _) if today.day <= arrives => :at(to, arrives)

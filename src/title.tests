@@ -187,3 +187,77 @@ test "a shipment that doesn't arrive is replaced, even if the club gets it late"
   expect title.scan(1, "south", 4) == :in_transit("north", 7, :club("4"))
   expect title.plan(on(4)).shortfalls == [Shortfall { on_the_day: 1, in_the_end: 0 }]
 }
+
+fn offer(reader: Str, collect_by: Day, is_full: Bool = true) -> Purpose {
+  :reader(Offer { reader, collect_by, is_full })
+}
+
+fn Title.readers(self) -> List<Text> { @waiting.map(waiter => waiter.reader) }
+
+test "copies go to readers in the order that they joined, wherever each of them is" {
+  var title = stocked(["north", "north", "north"])
+  title.join("ann", "north")
+  title.join("bo", "north")
+  title.join("ann", "south")
+  expect title.scan(0, "north", 0) == :in_transit("south", 3, offer("ann", 10))
+  expect title.scan(1, "north", 0) == :at_branch("north", offer("bo", 7))
+  expect title.scan(2, "north", 0) == :at_branch("north", :anyone)
+  expect title.scan(0, "south", 2) == :at_branch("south", offer("ann", 9))
+  expect title.scan(0, "south", 5) == :at_branch("south", offer("ann", 9))
+
+  expect title.lend(0, "bo", on(5)) fails :set_aside
+  _ = title.lend(0, "ann", on(5))
+  expect title.readers() == ["bo"]
+}
+
+test "nobody borrows or renews ahead of a reader who has no copy yet" {
+  var title = stocked(["north", "north"])
+  _ = title.lend(0, "cy", on(0))
+  for reader in ["ann", "bo"] { title.join(reader, "north") }
+  expect title.renew(0, on(5)) fails :readers_ahead
+  expect title.lend(1, each("bo", "cy"), on(5)) fails :readers_ahead
+  _ = title.lend(1, "ann", on(5))
+  title.leave("bo")
+  expect title.renew(0, on(5)).due == 26
+}
+
+test "a copy is freed when its reader leaves, or borrows another" {
+  var title = stocked(["north", "north"])
+  title.join("ann", "north")
+  _ = title.scan(0, "north", 0)
+  if each(true, false) { title.leave("ann") } else { _ = title.lend(1, "ann", on(0)) }
+  expect title.readers() == [] and title.items[0].place == :at_branch("north", :undecided)
+}
+
+test "as a club's date nears, a reader gets less time to collect, and then has to come for it" {
+  var title = stocked(["north"])
+  title.reserve(club(1, 50, 60), on(0))
+  title.join("ann", "south")
+  title.join("bo", "north")
+  (day, place): (Day, Place) = each(
+    (9, :in_transit("south", 12, offer("ann", 19))),
+    (10, :in_transit("south", 13, offer("ann", 19, is_full: false))),
+    (16, :in_transit("south", 19, offer("ann", 19, is_full: false))),
+    (17, :at_branch("north", offer("ann", 19, is_full: false))),
+    (19, :at_branch("north", offer("ann", 19, is_full: false))),
+    (20, :at_branch("north", :club("50"))),
+  )
+
+  expect title.scan(0, "north", day) == place
+}
+
+test "a new club can't have a copy that's set aside for a reader" {
+  var title = stocked(["north", "north"])
+  title.join("ann", "north")
+  _ = title.scan(0, "north", 0)
+  expect title.reserve(club(2, 37, 60), on(0)) fails :too_few_copies(1)
+  title.reserve(club(1, 0, 10), on(0))
+  expect title.lend_to_club(0, 0, on(0)) fails :set_aside
+}
+
+test "a waiting list has a quota" {
+  var title = stocked([])
+  for reader in 0..max_waiting { title.join("{reader}", "north") }
+  expect title.join("ann", "north") fails :too_many_waiting
+  title.join("0", "south")
+}

@@ -73,6 +73,8 @@ pub data CopyView is Json {
   arrives: Date? = none,
   borrower: Text? = none,
   due: Date? = none,
+  for_reader: Text? = none,
+  collect_by: Date? = none,
   for_reservation: Text? = none,  // the one that it's held, shipped or lent for
   next_club: NextClub? = none,
 }
@@ -84,13 +86,13 @@ pub fn copy_view(title: Title, item: Size, plan: Plan, members: Members, today: 
   barcode = title.items[item].barcode
   var view = match title.items[item].place {
     :at_branch(branch, purpose) =>
-      CopyView { barcode, status: :at_branch, branch }.with_purpose(purpose)
+      CopyView { barcode, status: :at_branch, branch }.with_purpose(purpose, members)
     :in_transit(branch, arrives, purpose) => CopyView {
       barcode,
       status: :in_transit,
       branch,
       arrives: date(arrives),
-    }.with_purpose(purpose)
+    }.with_purpose(purpose, members)
     :on_loan(loan) => CopyView {
       barcode,
       status: :on_loan,
@@ -114,9 +116,14 @@ pub fn copy_view(title: Title, item: Size, plan: Plan, members: Members, today: 
   view
 }
 
-fn CopyView.with_purpose(take self, purpose: Purpose) -> CopyView {
+fn CopyView.with_purpose(take self, purpose: Purpose, members: Members) -> CopyView {
   match purpose {
     :anyone | :undecided => self
+    :reader(offer) => CopyView {
+      ..self,
+      for_reader: name_of(offer.reader, members),
+      collect_by: date(offer.collect_by),
+    }
     :club(reservation) => CopyView { ..self, for_reservation: reservation }
   }
 }
@@ -126,7 +133,7 @@ pub type Action = lend | hold | ship
 // What to do with a copy that has just been checked in, and is now to be in this place.
 pub fn action_for(place: Place) -> Action {
   match place {
-    :at_branch(_, :anyone) => :lend
+    :at_branch(_, :anyone | :reader(_)) => :lend
     :at_branch(_, :club(_)) => :hold
     :in_transit(_, _, _) => :ship
     :at_branch(_, :undecided) | :on_loan(_) => panic("a check-in decides where a copy goes")

@@ -1,0 +1,64 @@
+// The waiting list, and the copies that are set aside for the readers on it.
+part of title
+
+// A reader stays on the list until they borrow a copy, so one whose offer is taken back keeps their
+// place.
+pub data Waiter { reader: Text, branch: Text }
+
+// A copy that's set aside for a reader. It's a full offer if it's at the branch that they chose,
+// for all of the pickup days. Near a club's date there may only be time for less.
+pub data Offer { reader: Text, collect_by: Day, is_full: Bool }
+
+pub fn Title.find_waiter(self, reader: Str) -> Size? {
+  @waiting.find_where(waiter => waiter.reader == reader)
+}
+
+// A reader who's already waiting keeps their place, and only changes their branch.
+pub fn Title.join(edit self, reader: Str, branch: Str) {
+  if @find_waiter(reader) is some(at) {
+    @waiting[at].branch = branch
+    return
+  }
+
+  if @waiting.size >= max_waiting { fail Refusal.too_many_waiting }
+  @waiting.push(Waiter { reader, branch })
+}
+
+pub fn Title.leave(edit self, reader: Str) {
+  if @item_offered_to(reader) is some(item) { @items[item].place.release() }
+  if @find_waiter(reader) is some(at) { _ = @waiting.remove(at) }
+}
+
+pub fn Title.item_offered_to(self, reader: Str) -> Size? {
+  @items.find_where(item => item.place.is_offered_to(reader))
+}
+
+// Returns the position of the first reader for whom no copy is set aside.
+fn Title.next_in_line(self) -> Size? {
+  @waiting.find_where(waiter => @item_offered_to(waiter.reader) is none)
+}
+
+// Returns whether lending a copy that isn't set aside to this reader would pass someone over.
+fn Title.would_jump_the_line(self, reader: Str) -> Bool {
+  next = @next_in_line() else return false
+  not (@find_waiter(reader) is some(at) and at <= next)
+}
+
+pub fn Place.offer(self) -> read Offer? {
+  match self {
+    :at_branch(_, :reader(offer)) | :in_transit(_, _, :reader(offer)) => offer
+    else => none
+  }
+}
+
+fn Place.is_offered_to(self, reader: Str) -> Bool {
+  @offer() is some(offer) and offer.reader == reader
+}
+
+// Leaves the copy where it is, but meant for nobody.
+fn Place.release(edit self) {
+  match edit self {
+    :at_branch(_, purpose) | :in_transit(_, _, purpose) => purpose = :undecided
+    :on_loan(_) => {}
+  }
+}
