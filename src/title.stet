@@ -70,7 +70,9 @@ pub fn Title.remove_item(edit self, item: Size) { _ = @items.remove(item) }
 
 // Applies what the passing of time has changed. Call it before deciding or showing anything.
 pub fn Title.catch_up(edit self, today: Today) {
+  for item in 0..@items.size { @end_stale_offer(item, today) }
   @reservations.retain(reservation => reservation.last_day >= today.day)
+  @take_back_offers(today)
 }
 
 // A plan's items and needs are positions in `items` and `reservations`.

@@ -261,3 +261,52 @@ test "a waiting list has a quota" {
   expect title.join("ann", "north") fails :too_many_waiting
   title.join("0", "south")
 }
+
+test "a reader who doesn't collect a full offer loses their place" {
+  var title = stocked(["north"])
+  for reader in ["ann", "bo"] { title.join(reader, "north") }
+  _ = title.scan(0, "north", 0)
+  expect title.scan(0, "north", 7) == :at_branch("north", offer("ann", 7))
+  expect title.scan(0, "north", 8) == :at_branch("north", offer("bo", 15))
+  expect title.readers() == ["bo"]
+}
+
+test "a reader who doesn't collect a short offer keeps their place" {
+  var title = stocked(["north"])
+  title.reserve(club(1, 33, 60), on(0))
+  title.join("ann", "north")
+  expect title.scan(0, "north", 0) == :at_branch("north", offer("ann", 2, is_full: false))
+  expect title.scan(0, "north", 3) == :at_branch("north", :club("33"))
+  expect title.readers() == ["ann"]
+}
+
+test "a reader whose copy doesn't arrive gets the next one" {
+  var title = stocked(["south", "north"])
+  for reader in ["ann", "bo"] { title.join(reader, "north") }
+  _ = title.scan(0, "south", 0)
+  expect title.scan(1, "north", 4) == :at_branch("north", offer("ann", 11))
+  expect title.scan(0, "north", 5) == :at_branch("north", offer("bo", 12))
+}
+
+test "a club that goes short gets the copy of the reader who joined last" {
+  var title = stocked(["north", "north", "north"])
+  title.reserve(club(1, 20, 60), on(0))
+  for reader in ["ann", "bo"] { title.join(reader, "north") }
+  for item in 0..2 { _ = title.scan(item, "north", 0) }
+  title.remove_item(2)
+  title.catch_up(on(1))
+  expect title.item_offered_to("ann") == 0 and title.item_offered_to("bo") is none
+  expect title.readers() == ["ann", "bo"] and title.shortfalls_on(1) == [0]
+}
+
+test "a reader keeps their place if a club needed their copy before the offer ran out" {
+  var title = stocked(["north", "north"])
+  _ = title.lend(1, "cy", on(0))
+  title.reserve(club(1, 40, 60), on(0))
+  title.join("ann", "north")
+  expect title.scan(0, "north", 22) == :at_branch("north", offer("ann", 29))
+
+  // Cy's copy stops counting on day 29, but nobody looks until Ann's time is up.
+  title.catch_up(on(30))
+  expect title.readers() == ["ann"]
+}

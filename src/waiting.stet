@@ -44,6 +44,36 @@ fn Title.would_jump_the_line(self, reader: Str) -> Bool {
   not (@find_waiter(reader) is some(at) and at <= next)
 }
 
+// Ends an offer whose copy wasn't collected, or hasn't arrived. The reader only loses their place
+// if they could have borrowed it right up to the last day of a full offer.
+fn Title.end_stale_offer(edit self, item: Size, today: Today) {
+  match @items[item].place {
+    :in_transit(_, arrives, :reader(_)) if today.day > arrives => @items[item].place.release()
+    :at_branch(_, :reader(offer)) if today.day > offer.collect_by => {
+      last_chance = Today { ..today, day: offer.collect_by }
+      if offer.is_full and not @offer_harms_a_club(item, last_chance) { @leave(offer.reader) }
+      @items[item].place.release()
+    }
+    else => {}
+  }
+}
+
+// If a club has gone short since the offers were made, it gets their copies. The readers who joined
+// last give theirs up first.
+fn Title.take_back_offers(edit self, today: Today) {
+  if @plan(today).shortfalls.all(shortfall => shortfall.on_the_day == 0) { return }
+  for at in reverse 0..@waiting.size {
+    item = @item_offered_to(@waiting[at].reader) else continue
+    if @offer_harms_a_club(item, today) { @items[item].place.release() }
+  }
+}
+
+fn Title.offer_harms_a_club(self, item: Size, today: Today) -> Bool {
+  var released = copy @items[item].place
+  released.release()
+  @plan_with(item, released.supply(today), today).first_harmed_by(@plan(today)) is not none
+}
+
 pub fn Place.offer(self) -> read Offer? {
   match self {
     :at_branch(_, :reader(offer)) | :in_transit(_, _, :reader(offer)) => offer
