@@ -48,3 +48,13 @@ pub fn Viewer.check_may_renew(self, item: Item) {
   is_own = item.place is :on_loan(loan) and loan.borrower == @id
   if not (is_own or @is_staff) { fail error.not_found() }
 }
+
+// Returns the member's id. A reader gets 404 for any name but their own.
+pub fn Viewer.reader_named(self, name: Str, everyone: members.Members) -> Text {
+  member = error.found(everyone.by_name(name))
+  if not @acts_for(member.id) { fail error.not_found() }
+  member.id
+}
+
+// Returns the id whose loans and places the viewer is shown as their own.
+pub fn Viewer.own_id(self) -> Str { @id }

@@ -7,7 +7,7 @@ import server/verbs { Verbs }
 import ./calendar { Today }
 import ./state { Code, database }
 import ./title { Title }
-import ./views { Action, CopyView, ReservationView }
+import ./views { Action, CopyView, ReservationView, WaiterView }
 
 pub fn add_routes(edit router: http.Router<Text>) {
   router.write("POST /titles/:id/copies", add_copy)
@@ -95,7 +95,11 @@ fn lend_to_club(staff: Staff<Text>, request: Request, barcode: Str, new: NewClub
   })
 }
 
-data PlanView is Json { copies: List<CopyView>, reservations: List<ReservationView> }
+data PlanView is Json {
+  copies: List<CopyView>,
+  reservations: List<ReservationView>,
+  waiting: List<WaiterView>,
+}
 
 fn show_plan(_: Staff<Text>, request: Request, id: Str) -> PlanView {
   (now, members) = (Clock.now(), database.members())
@@ -112,6 +116,7 @@ fn show_plan(_: Staff<Text>, request: Request, id: Str) -> PlanView {
         title.reservations.size,
         at => views.reservation_view(id, title, at, plan, today),
       ),
+      waiting: views.waiting_views(title, members),
     }
   })
 }

@@ -210,3 +210,49 @@ test "when two clubs race for the same copies, only one is confirmed" {
     expect statuses.sorted() == [201, 409]
   })
 }
+
+fn Library.join(self, client: TestClient, reader: Str, branch: Str) -> Reply {
+  client.put("/titles/{@title}/waiting/{reader}", json.object().put("branch", branch).finish())
+}
+
+test "readers wait in order, and each sees only their own place and loans" {
+  with_server(() => {
+    library = open_library(["north"])
+    (ann, bo, cy) = (sign_up("ann"), sign_up("bo"), sign_up("cy"))
+    _ = library.lend("c0", "cy")
+    expect library.join(bo, "ann", "north").status() == 404
+    expect library.join(ann, "ann", "west").text_at("error") == "unknown_branch"
+    expect library.join(ann, "ann", "north").status() == 204
+    expect library.join(library.desk, "bo", "south").status() == 204
+    expect cy.get("/me/titles").text_at("titles.0.loans.0.due") == "2027-03-08"
+    expect cy.post("/copies/c0/renewal", "").text_at("error") == "readers_ahead"
+
+    returned = library.check_in("c0", "north")
+    expect returned.text_at("action") == "lend" and returned.text_at("copy.for_reader") == "ann"
+    expect cy.get("/me/titles").int_at("titles.size") == 0
+    expect ann.get("/me/titles").text_at("titles.0.waiting.offer.collect_by") == "2027-03-03"
+    seen_by_bo = bo.get("/titles/{library.title}")
+    expect seen_by_bo.int_at("waiting.position") == 2 and not seen_by_bo.contains("ann")
+    expect library.lend("c0", "bo").text_at("error") == "set_aside"
+
+    expect bo.delete("/titles/{library.title}/waiting/ann").status() == 404
+    expect ann.delete("/titles/{library.title}/waiting/ann").status() == 204
+    expect library.check_in("c0", "north").text_at("action") == "ship"
+    expect library.plan().text_at("waiting.0.offer.status") == "in_transit"
+
+    _ = library.check_in("c0", "south")
+    wait(3 * day)
+    expect bo.get("/me/titles").int_at("titles.size") == 0
+  })
+}
+
+test "a reader can wait for only so many titles" {
+  with_server(() => {
+    (library, ann) = (open_library([]), sign_up("ann"))
+    for count in 1..=201 {
+      title = library.desk.post("/titles", `{"name":"Emma","author":"Austen"}`).text_at("id")
+      reply = Library { ..library, title }.join(ann, "ann", "north")
+      expect reply.status() == if count <= 200 { 204 } else { 409 }
+    }
+  })
+}

@@ -23,13 +23,27 @@ pub data TitleIndexes {
   name: store.Index<Text>,
   barcode: store.Index<Text>,
   reservation: store.Index<Text>,
+  waiter: store.Index<Text>,
+  member: store.Index<Text>,  // everyone who borrows, waits for or has reserved the title
 }
 
 pub TitleIndexes is store.Indexes<Text, Title> {
   fn add_keys(edit self, _id: Text, title: Title) {
     @name.add(unicode.lower(title.name))
-    for item in title.items { @barcode.add_unique(item.barcode) }
-    for reservation in title.reservations { @reservation.add_unique(reservation.id) }
+    for item in title.items {
+      @barcode.add_unique(item.barcode)
+      if item.place is :on_loan(loan) { @member.add(loan.borrower) }
+    }
+
+    for reservation in title.reservations {
+      @reservation.add_unique(reservation.id)
+      @member.add(reservation.leader)
+    }
+
+    for waiter in title.waiting {
+      @waiter.add(waiter.reader)
+      @member.add(waiter.reader)
+    }
   }
 }
 

@@ -29,6 +29,14 @@ pub type Place =
   | in_transit(to: Text, arrives: Day, purpose: Purpose)
   | on_loan(Loan)
 
+// Where the copy is, is going or was lent.
+pub fn Place.branch(self) -> Str {
+  match self {
+    :at_branch(branch, _) | :in_transit(branch, _, _) => branch
+    :on_loan(loan) => loan.branch
+  }
+}
+
 // Whom a copy in the library's hands is meant for.
 pub type Purpose =
   | anyone

@@ -2,15 +2,99 @@
 // stored row isn't sent by accident.
 import json { Json }
 import time { Date }
+import server/http
 import server/members { Members }
+import ./access { Viewer }
 import ./calendar { date, Today }
 import ./planner { Plan }
-import ./title { Loan, Place, Purpose, Title }
+import ./title { Item, Loan, Place, Purpose, Title }
 
-pub data TitleView is Json { id: Text, name: Text, author: Text, copies: Int }
+// A page is short if each of its titles has to be planned.
+pub const planned_titles_per_page = 20
+
+pub data Cursor is http.Query { from: Text = "" }
+
+pub data TitleView is Json { id: Text, name: Text, author: Text, copies: Int, waiting: Int }
 
 pub fn title_view(id: Str, title: Title) -> TitleView {
-  TitleView { id, name: title.name, author: title.author, copies: title.items.size }
+  TitleView {
+    id,
+    name: title.name,
+    author: title.author,
+    copies: title.items.size,
+    waiting: title.waiting.size,
+  }
+}
+
+// A title, with one member's own part in it.
+pub data MemberView is Json {
+  title: TitleView,
+  loans: List<LoanView>,
+  waiting: WaiterView?,
+  reservations: List<ReservationView>,
+}
+
+pub fn MemberView.is_empty(self) -> Bool {
+  @loans.is_empty() and @waiting is none and @reservations.is_empty()
+}
+
+pub fn member_view(
+  viewer: Viewer,
+  id: Str,
+  title: Title,
+  members: Members,
+  today: Today,
+) -> MemberView {
+  (member, plan) = (viewer.own_id(), title.plan(today))
+  var loans = List<LoanView>(), reservations = List<ReservationView>()
+  for item in title.items {
+    if item.place is :on_loan(loan) and loan.borrower == member {
+      loans.push(loan_view(item.barcode, loan))
+    }
+  }
+
+  for at, reservation in title.reservations {
+    if reservation.leader == member {
+      reservations.push(reservation_view(id, title, at, plan, today))
+    }
+  }
+
+  waiting = title.find_waiter(member).map(at => waiter_view(title, at, members))
+  MemberView { title: title_view(id, title), loans, waiting, reservations }
+}
+
+pub data WaiterView is Json {
+  position: Int,  // The first is 1.
+  reader: Text,
+  branch: Text,
+  offer: OfferView?,
+}
+
+pub data OfferView { barcode: Text, status: Status, branch: Text, collect_by: Date }
+
+pub fn waiting_views(title: Title, members: Members) -> List<WaiterView> {
+  List.filled_by(title.waiting.size, at => waiter_view(title, at, members))
+}
+
+fn waiter_view(title: Title, at: Size, members: Members) -> WaiterView {
+  waiter = title.waiting[at]
+  WaiterView {
+    position: at + 1,
+    reader: name_of(waiter.reader, members),
+    branch: waiter.branch,
+    offer: offer_view(title, waiter.reader),
+  }
+}
+
+fn offer_view(title: Title, reader: Str) -> OfferView? {
+  Item { barcode, place } = title.items[try title.item_offered_to(reader)]
+  offer = try place.offer()
+  OfferView {
+    barcode,
+    status: status_of(place),
+    branch: place.branch(),
+    collect_by: date(offer.collect_by),
+  }
 }
 
 pub data ReservationView is Json {
@@ -65,6 +149,12 @@ pub fn loan_view(barcode: Str, loan: Loan) -> LoanView {
 
 pub type Status = at_branch | in_transit | on_loan
 
+table status_of(place: Place) -> Status {
+  :at_branch(_, _)     => :at_branch
+  :in_transit(_, _, _) => :in_transit
+  :on_loan(_)          => :on_loan
+}
+
 // This names readers, so it's only for staff.
 pub data CopyView is Json {
   barcode: Text,
@@ -83,23 +173,18 @@ pub data CopyView is Json {
 pub data NextClub { reservation: Text, club: Text, needed_on: Date, last_loan_day: Date }
 
 pub fn copy_view(title: Title, item: Size, plan: Plan, members: Members, today: Today) -> CopyView {
-  barcode = title.items[item].barcode
-  var view = match title.items[item].place {
-    :at_branch(branch, purpose) =>
-      CopyView { barcode, status: :at_branch, branch }.with_purpose(purpose, members)
-    :in_transit(branch, arrives, purpose) => CopyView {
-      barcode,
-      status: :in_transit,
-      branch,
-      arrives: date(arrives),
-    }.with_purpose(purpose, members)
-    :on_loan(loan) => CopyView {
-      barcode,
-      status: :on_loan,
-      branch: loan.branch,
-      borrower: name_of(loan.borrower, members),
-      due: date(loan.due),
-      for_reservation: loan.reservation,
+  Item { barcode, place } = title.items[item]
+  var view = CopyView { barcode, status: status_of(place), branch: place.branch() }
+  match place {
+    :at_branch(_, purpose) => view.show_purpose(purpose, members)
+    :in_transit(_, arrives, purpose) => {
+      view.arrives = date(arrives)
+      view.show_purpose(purpose, members)
+    }
+    :on_loan(loan) => {
+      view.borrower = name_of(loan.borrower, members)
+      view.due = date(loan.due)
+      view.for_reservation = loan.reservation
     }
   }
 
@@ -116,15 +201,14 @@ pub fn copy_view(title: Title, item: Size, plan: Plan, members: Members, today: 
   view
 }
 
-fn CopyView.with_purpose(take self, purpose: Purpose, members: Members) -> CopyView {
+fn CopyView.show_purpose(edit self, purpose: Purpose, members: Members) {
   match purpose {
-    :anyone | :undecided => self
-    :reader(offer) => CopyView {
-      ..self,
-      for_reader: name_of(offer.reader, members),
-      collect_by: date(offer.collect_by),
+    :anyone | :undecided => {}
+    :reader(offer) => {
+      @for_reader = name_of(offer.reader, members)
+      @collect_by = date(offer.collect_by)
     }
-    :club(reservation) => CopyView { ..self, for_reservation: reservation }
+    :club(reservation) => @for_reservation = reservation
   }
 }
 
