@@ -13,6 +13,7 @@ import server/members
 import server/saved_state
 import ./access { Role }
 import ./accounts
+import ./branch_tasks
 import ./catalog
 import ./clubs
 import ./desk
@@ -26,6 +27,7 @@ fn add_routes(edit router: http.Router<Text>) {
   catalog.add_routes(edit router)
   clubs.add_routes(edit router)
   desk.add_routes(edit router)
+  branch_tasks.add_routes(edit router)
   readers.add_routes(edit router)
   router.health("/healthz", () => true)
 }

@@ -256,3 +256,22 @@ test "a reader can wait for only so many titles" {
     }
   })
 }
+
+test "a branch is told which copies to pull, and which of its clubs are short" {
+  with_server(() => {
+    library = open_library(["south", "south"])
+    _ = library.reserve(library.desk, 1, 12, 20)
+    expect library.desk.get("/branches/west/tasks").status() == 404
+    expect library.desk.get("/branches/south/tasks").int_at("tasks.size") == 0
+
+    wait(2 * day)
+    expect library.desk.get("/branches/south/tasks").json_at("tasks.0.pull")
+      == `[{"barcode":"c0","action":"ship"}]`
+    expect library.desk.get("/branches/north/tasks").int_at("tasks.size") == 0
+    _ = library.check_in("c0", "south")
+    expect library.desk.get("/branches/south/tasks").int_at("tasks.size") == 0
+
+    for barcode in ["c0", "c1"] { _ = library.desk.delete("/copies/{barcode}") }
+    expect library.desk.get("/branches/north/tasks").int_at("tasks.0.short_clubs.0.short") == 1
+  })
+}

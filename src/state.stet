@@ -24,20 +24,26 @@ pub data TitleIndexes {
   barcode: store.Index<Text>,
   reservation: store.Index<Text>,
   waiter: store.Index<Text>,
-  member: store.Index<Text>,  // everyone who borrows, waits for or has reserved the title
+  member: store.Index<Text>,       // everyone who borrows, waits for or has reserved the title
+  busy_branch: store.Index<Text>,  // the branches that may have something to do about it
 }
 
 pub TitleIndexes is store.Indexes<Text, Title> {
   fn add_keys(edit self, _id: Text, title: Title) {
     @name.add(unicode.lower(title.name))
+    is_wanted = not title.waiting.is_empty() or not title.reservations.is_empty()
     for item in title.items {
       @barcode.add_unique(item.barcode)
       if item.place is :on_loan(loan) { @member.add(loan.borrower) }
+      if item.place is :at_branch(branch, purpose) and (is_wanted or purpose is not :anyone) {
+        @busy_branch.add(branch)
+      }
     }
 
     for reservation in title.reservations {
       @reservation.add_unique(reservation.id)
       @member.add(reservation.leader)
+      @busy_branch.add(reservation.branch)
     }
 
     for waiter in title.waiting {

@@ -1,29 +1,6 @@
-import ./calendar { Day, Today }
+import ./calendar { Day }
+import ./examples { club, offer, on, stocked }
 import ./planner { Shortfall }
-
-// A loan is 21 days and may be 7 days late, a transfer takes 3, and a copy waits 7 to be collected.
-// So a copy that's lent on day 0 can be counted on for day 31.
-fn on(day: Day) -> Today { Today { day, policy: calendar.first_policy } }
-
-// Returns a title with a copy at each of these branches.
-fn stocked(branches: [Str]) -> Title {
-  var title = Title("Emma", "Austen")
-  for at, branch in branches { _ = title.add_item("c{at}", branch) }
-  title
-}
-
-// A club at the north branch, whose id is its first day.
-fn club(copies: CopyCount, first_day: Day, last_day: Day) -> Reservation {
-  Reservation {
-    id: "{first_day}",
-    leader: "lee",
-    club: "Owls",
-    branch: "north",
-    copies,
-    first_day,
-    last_day,
-  }
-}
 
 fn Title.shortfalls_on(self, day: Day) -> List<Int> {
   @plan(on(day)).shortfalls.map(shortfall => shortfall.on_the_day)
@@ -186,10 +163,6 @@ test "a shipment that doesn't arrive is replaced, even if the club gets it late"
   expect title.scan(1, "south", 3) == :at_branch("south", :anyone)
   expect title.scan(1, "south", 4) == :in_transit("north", 7, :club("4"))
   expect title.plan(on(4)).shortfalls == [Shortfall { on_the_day: 1, in_the_end: 0 }]
-}
-
-fn offer(reader: Str, collect_by: Day, is_full: Bool = true) -> Purpose {
-  :reader(Offer { reader, collect_by, is_full })
 }
 
 fn Title.readers(self) -> List<Text> { @waiting.map(waiter => waiter.reader) }

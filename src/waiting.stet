@@ -34,7 +34,7 @@ pub fn Title.item_offered_to(self, reader: Str) -> Size? {
 }
 
 // Returns the position of the first reader for whom no copy is set aside.
-fn Title.next_in_line(self) -> Size? {
+pub fn Title.next_in_line(self) -> Size? {
   @waiting.find_where(waiter => @item_offered_to(waiter.reader) is none)
 }
 

@@ -1,0 +1,56 @@
+// The route that tells a branch which copies to fetch from its shelves and check in.
+import error
+import json { Json }
+import server/http { Request, Staff }
+import server/verbs { Verbs }
+import ./calendar { Today }
+import ./pull_list
+import ./state { database }
+import ./title { Title }
+import ./views { Action, Cursor, ReservationView, TitleView }
+
+pub fn add_routes(edit router: http.Router<Text>) {
+  router.read("GET /branches/:code/tasks", list_tasks)
+}
+
+// The action is what a check-in would say now. It's the check-in itself that decides.
+data Pull { barcode: Text, action: Action }
+
+data TitleTasks { title: TitleView, pull: List<Pull>, short_clubs: List<ReservationView> }
+
+data TaskPage { tasks: List<TitleTasks>, next: Text? }
+TaskPage is Json { writes_null = true }
+
+fn list_tasks(_: Staff<Text>, request: Request, code: Str, cursor: Cursor) -> TaskPage {
+  now = Clock.now()
+  database.read(request, state => {
+    if not state.branches.has(code) { fail error.not_found() }
+    today = state.today(now)
+    busy = state.titles.all_with_key(it => it.busy_branch, code)
+    page = busy.page(cursor.from, views.planned_titles_per_page, (id, _) => {
+      tasks_for(id, state.title(id, today), code, today)
+    })
+
+    TaskPage { tasks: page.items, next: page.next }
+  })
+}
+
+// Returns none if the branch has nothing to do about this title.
+fn tasks_for(id: Str, title: Title, branch: Str, today: Today) -> TitleTasks? {
+  var pulled = copy title, pull = List<Pull>(), short_clubs = List<ReservationView>()
+  for item in pull_list.check_in_shelves(edit pulled, today) {
+    if title.items[item].place.branch() != branch { continue }
+    action = views.action_for(pulled.items[item].place)
+    pull.push(Pull { barcode: title.items[item].barcode, action })
+  }
+
+  plan = title.plan(today)
+  for at, reservation in title.reservations {
+    if reservation.branch == branch and plan.shortfalls[at].on_the_day > 0 {
+      short_clubs.push(views.reservation_view(id, title, at, plan, today))
+    }
+  }
+
+  if pull.is_empty() and short_clubs.is_empty() { return none }
+  TitleTasks { title: views.title_view(id, title), pull, short_clubs }
+}

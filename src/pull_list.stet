@@ -1,0 +1,38 @@
+// Which copies to take from the shelves. Time passes and plans change while a copy sits there, so
+// the desk can't wait for its next return to be told.
+import ./calendar { Today }
+import ./title { Place, Title }
+
+// Checks in each copy that's at a branch, and returns those that this gave a new place.
+pub fn check_in_shelves(edit title: Title, today: Today) -> List<Size> {
+  var moved = List<Size>(), unchanged = List<Situation>(), plan = title.plan(today)
+  var left = List.filled_by(title.items.size, item => Size(item))
+  left.retain(item => title.items[item].place is :at_branch(_, _))
+  while not left.is_empty() {
+    item = left.remove(nearest_to_next_reader(title, left) else 0)
+    situation = Situation {
+      place: title.items[item].place,
+      next_club: plan.next_booking(item)?.need,
+    }
+
+    if unchanged.has(situation) { continue }
+    title.check_in(item, situation.place.branch(), today)
+    if title.items[item].place == situation.place {
+      unchanged.push(situation)
+    } else {
+      moved.push(item)
+      plan = title.plan(today)
+    }
+  }
+
+  moved
+}
+
+// Copies in the same situation get the same answer, so only one of them has to be tried.
+data Situation { place: Place, next_club: Size? }
+
+// Returns a position in `items`, so that a reader's own branch is asked before a copy is shipped.
+fn nearest_to_next_reader(title: Title, items: [Size]) -> Size? {
+  waiter = title.waiting[try title.next_in_line()]
+  items.find_where(item => title.items[item].place.branch() == waiter.branch)
+}

@@ -1,0 +1,31 @@
+import ./examples { club, offer, on, stocked }
+
+test "a waiting reader gets one copy, from their own branch if it has one" {
+  var title = stocked(["south", "north", "north"])
+  _ = check_in_shelves(edit title, on(0))
+  title.join("ann", "north")
+  expect check_in_shelves(edit title, on(0)) == [1]
+  expect title.items[1].place == :at_branch("north", offer("ann", 7))
+  expect check_in_shelves(edit title, on(1)) == []
+}
+
+test "a club's copies are pulled on the first day that a loan no longer fits" {
+  var title = stocked(["south", "north", "south"])
+  title.reserve(club(3, 40, 50), on(0))
+  _ = check_in_shelves(edit title, on(0))
+  expect check_in_shelves(edit title, on(9)) == []
+  expect check_in_shelves(edit title, on(10)) == [0, 1, 2]
+  expect title.items[1].place == :at_branch("north", :club("40"))
+  expect title.items[2].place == :in_transit("north", 13, :club("40"))
+}
+
+test "a canceled club's copies go back to the readers" {
+  var title = stocked(["north", "north"])
+  title.reserve(club(2, 10, 50), on(0))
+  title.join("ann", "north")
+  _ = check_in_shelves(edit title, on(0))
+  title.cancel(0)
+  expect check_in_shelves(edit title, on(1)) == [0, 1]
+  expect title.items.map(item => item.place)
+    == [:at_branch("north", offer("ann", 8)), :at_branch("north", :anyone)]
+}
