@@ -116,7 +116,7 @@ fn show_plan(_: Staff<Text>, request: Request, id: Str) -> PlanView {
         title.reservations.size,
         at => views.reservation_view(id, title, at, plan, today),
       ),
-      waiting: views.waiting_views(title, members),
+      waiting: views.waiting_views(title, members, today),
     }
   })
 }

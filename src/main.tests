@@ -275,3 +275,20 @@ test "a branch is told which copies to pull, and which of its clubs are short" {
     expect library.desk.get("/branches/north/tasks").int_at("tasks.0.short_clubs.0.short") == 1
   })
 }
+
+test "a check-in updates the readers' expected dates" {
+  with_server(() => {
+    library = open_library(["north"])
+    (ann, bo, _) = (sign_up("ann"), sign_up("bo"), sign_up("cy"))
+    _ = library.lend("c0", "cy")
+    _ = library.join(ann, "ann", "north")
+    _ = library.join(bo, "bo", "south")
+    expect library.plan().text_at("waiting.0.expected") == "2027-03-08"
+    expect bo.get("/me/titles").text_at("titles.0.waiting.expected") == "2027-03-16"
+
+    wait(2 * day)
+    _ = library.check_in("c0", "north")
+    expect library.plan().text_at("waiting.0.expected") == "2027-03-03"
+    expect bo.get("/me/titles").text_at("titles.0.waiting.expected") == "2027-03-11"
+  })
+}

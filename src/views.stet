@@ -5,7 +5,8 @@ import time { Date }
 import server/http
 import server/members { Members }
 import ./access { Viewer }
-import ./calendar { date, Today }
+import ./calendar { date, Day, Today }
+import ./forecast
 import ./planner { Plan }
 import ./title { Item, Loan, Place, Purpose, Title }
 
@@ -59,7 +60,8 @@ pub fn member_view(
     }
   }
 
-  waiting = title.find_waiter(member).map(at => waiter_view(title, at, members))
+  waiting = title.find_waiter(member)
+    .map(at => waiter_view(title, at, forecast.expected_days(title, today), members))
   MemberView { title: title_view(id, title), loans, waiting, reservations }
 }
 
@@ -67,21 +69,24 @@ pub data WaiterView is Json {
   position: Int,  // The first is 1.
   reader: Text,
   branch: Text,
+  expected: Date?,  // none if no copy can be counted on
   offer: OfferView?,
 }
 
 pub data OfferView { barcode: Text, status: Status, branch: Text, collect_by: Date }
 
-pub fn waiting_views(title: Title, members: Members) -> List<WaiterView> {
-  List.filled_by(title.waiting.size, at => waiter_view(title, at, members))
+pub fn waiting_views(title: Title, members: Members, today: Today) -> List<WaiterView> {
+  expected = forecast.expected_days(title, today)
+  List.filled_by(title.waiting.size, at => waiter_view(title, at, expected, members))
 }
 
-fn waiter_view(title: Title, at: Size, members: Members) -> WaiterView {
+fn waiter_view(title: Title, at: Size, expected: Map<Text, Day>, members: Members) -> WaiterView {
   waiter = title.waiting[at]
   WaiterView {
     position: at + 1,
     reader: name_of(waiter.reader, members),
     branch: waiter.branch,
+    expected: expected.get(waiter.reader).map(day => date(day)),
     offer: offer_view(title, waiter.reader),
   }
 }

@@ -1,0 +1,78 @@
+// When each waiting reader can expect a copy. This plays the future through with the title's own
+// rules, supposing that everyone is punctual and that nobody else joins, renews or reserves.
+import ./calendar { Day, Today }
+import ./pull_list
+import ./title { Place, Title }
+
+// Returns the day on which each reader can collect a copy. One is left out if no copy can be
+// counted on to reach them.
+pub fn expected_days(title: Title, today: Today) -> Map<Text, Day> {
+  var future = copy title, now = today, expected = Map<Text, Day>()
+  while not future.waiting.is_empty() {
+    for reader in play_day(edit future, now) { expected[reader] = now.day }
+    now.day = next_event(future, now) else break
+  }
+
+  expected
+}
+
+// Returns the readers who borrow a copy.
+fn play_day(edit title: Title, today: Today) -> List<Text> {
+  title.catch_up(today)
+  for item in 0..title.items.size {
+    place = copy title.items[item].place
+    if turns_up(place, today) == today.day { title.check_in(item, place.branch(), today) }
+  }
+
+  // A reader who comes early leaves pickup days unused, which may free another copy.
+  var served = List<Text>()
+  loop {
+    title.catch_up(today)
+    _ = pull_list.check_in_shelves(edit title, today)
+    reader = lend_one_offer(edit title, today) else break
+    served.push(reader)
+  }
+
+  lend_to_clubs(edit title, today)
+  served
+}
+
+// Returns the day on which a copy that's away is checked in. One that's overdue is expected as late
+// as the policy allows, and after that not at all.
+fn turns_up(place: Place, today: Today) -> Day? {
+  day = match place {
+    :at_branch(_, _) => return none
+    :in_transit(_, arrives, _) => arrives
+    :on_loan(loan) => if today.day <= loan.due { loan.due } else { today.back_by(loan.due) }
+  }
+
+  if today.day <= day { day } else { none }
+}
+
+fn lend_one_offer(edit title: Title, today: Today) -> Text? {
+  for item in 0..title.items.size {
+    :at_branch(_, :reader(offer)) = title.items[item].place else continue
+    reader = copy offer.reader
+    _ = title.lend(item, reader, today) catch _ { panic("an offer that stands can be taken up") }
+    return reader
+  }
+
+  none
+}
+
+fn lend_to_clubs(edit title: Title, today: Today) {
+  for booking in title.plan(today).bookings {
+    club = title.reservations[booking.need]
+    is_there = title.items[booking.item].place is :at_branch(branch, _) and branch == club.branch
+    if not is_there or today.day < club.first_day { continue }
+    _ = title.lend_to_club(booking.item, booking.need, today) catch _ {
+      panic("a club can collect the copies that are planned for it")
+    }
+  }
+}
+
+fn next_event(title: Title, today: Today) -> Day? {
+  days = title.items.filter_map(item => turns_up(item.place, today))
+    + title.reservations.map(reservation => reservation.first_day)
+  days.filter(day => day > today.day).min()
+}

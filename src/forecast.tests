@@ -1,0 +1,43 @@
+import ./examples { club, on, stocked }
+
+// Returns the expected days in the order of the waiting list.
+fn expected_on(title: Title, day: Day) -> List<Day?> {
+  expected = expected_days(title, on(day))
+  title.waiting.map(waiter => expected.get(waiter.reader))
+}
+
+test "each reader waits for the loans ahead of them, and for any transfer" {
+  var title = stocked(["north", "north"])
+  _ = title.lend(0, "eve", on(0))
+  for (reader, branch) in [("ann", "north"), ("bo", "north"), ("cy", "south"), ("di", "north")] {
+    title.join(reader, branch)
+  }
+
+  expect expected_on(title, 5) == [5, 21, 29, 42]
+}
+
+test "a reader whose loan won't fit before a club waits until after it" {
+  var title = stocked(["north"])
+  title.reserve(club(1, 52, 70), on(0))
+  for reader in ["ann", "bo", "cy"] { title.join(reader, "north") }
+  expect expected_on(title, 0) == [0, 21, 70]
+  expect expected_on(title, 1) == [1, 70, 91]
+}
+
+test "an early return brings the dates forward" {
+  var title = stocked(["north"])
+  _ = title.lend(0, "eve", on(0))
+  for reader in ["ann", "bo"] { title.join(reader, "north") }
+  expect expected_on(title, 10) == [21, 42]
+  title.check_in(0, "north", on(10))
+  expect expected_on(title, 10) == [10, 31]
+}
+
+test "an overdue copy is expected at the end of its margin, and then not at all" {
+  var title = stocked(["north"])
+  _ = title.lend(0, "eve", on(0))
+  title.join("ann", "north")
+  expect expected_on(title, 21) == [21]
+  expect expected_on(title, each(22, 28)) == [28]
+  expect expected_on(title, 29) == [none]
+}
