@@ -71,8 +71,9 @@ fn lend_to_clubs(edit title: Title, today: Today) {
   }
 }
 
+// This can be today again, if a club's copies are due on the day that it collects them.
 fn next_event(title: Title, today: Today) -> Day? {
-  days = title.items.filter_map(item => turns_up(item.place, today))
-    + title.reservations.map(reservation => reservation.first_day)
-  days.filter(day => day > today.day).min()
+  check_ins = title.items.filter_map(item => turns_up(item.place, today))
+  first_days = title.reservations.map(reservation => reservation.first_day)
+  (check_ins + first_days.filter(day => day > today.day)).min()
 }

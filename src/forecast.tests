@@ -41,3 +41,10 @@ test "an overdue copy is expected at the end of its margin, and then not at all"
   expect expected_on(title, each(22, 28)) == [28]
   expect expected_on(title, 29) == [none]
 }
+
+test "a copy that a club has for just one day is expected back that day" {
+  var title = stocked(["north"])
+  title.reserve(club(1, 10, 10), on(0))
+  title.join("ann", "north")
+  expect expected_on(title, 0) == [10]
+}

@@ -1,5 +1,6 @@
 import random
 import ./calendar { Policy }
+import ./search { can_serve, ModelClub, ModelItem }
 
 // A transfer takes 3 days.
 const day_0 = Today { day: 0, policy: calendar.first_policy }
@@ -55,24 +56,6 @@ test "a late copy isn't taken from a club that's about to collect it" {
   expect both.items_for(0) == [] and both.items_for(1) == [0]
 }
 
-// A slow model, which tries every way of giving copies to clubs. Branch 2 stands for "on loan".
-data ModelItem { branch: Int, day: Int }
-data ModelClub { branch: Int, day: Int, back: Int }
-
-// `seats` has an entry for each copy that a club wants, with the earliest first.
-fn can_serve(items: [ModelItem], seats: [ModelClub], transfer_days: Int) -> Bool {
-  seat = seats.first() else return true
-  for at, item in items {
-    arrives = if item.branch == seat.branch { item.day } else { item.day + transfer_days }
-    if arrives > seat.day { continue }
-    var rest = copy items
-    rest[at] = ModelItem { branch: 2, day: seat.back }
-    if can_serve(rest, seats[1..], transfer_days) { return true }
-  }
-
-  false
-}
-
 test "the plan serves every club whenever any arrangement does" (seed: u64) {
   names: List<Text> = ["north", "south"]
   var rng = random.new(seed)
@@ -80,7 +63,7 @@ test "the plan serves every club whenever any arrangement does" (seed: u64) {
     transfer_days = 1 + rng.below(3)
     var items = List<ModelItem>(), seats = List<ModelClub>(), needs = List<Need>()
     for _ in 0..1 + rng.below(4) {
-      items.push(ModelItem { branch: rng.below(3), day: rng.below(4) })
+      items.push(ModelItem { branch: rng.below(3) - 1, day: rng.below(4) })
     }
 
     for _ in 0..1 + rng.below(4) {
@@ -93,7 +76,11 @@ test "the plan serves every club whenever any arrangement does" (seed: u64) {
     var supplies = List<Supply>()
     for item in items {
       supplies.push(
-        if item.branch == 2 { :out(item.day) } else { :at(names[item.branch], item.day) }
+        if item.branch == search.anywhere {
+          :out(item.day)
+        } else {
+          :at(names[item.branch], item.day)
+        }
       )
     }
 

@@ -1,0 +1,229 @@
+// Plays seasons of random library life, and looks for the harm that each rule is there to prevent.
+import random
+import ./calendar { Day, Policy, Today }
+import ./forecast
+import ./pull_list
+import ./search { can_serve, ModelClub, ModelItem }
+import ./title { Place, Refusal, Reservation, Title }
+
+const branches: List<Text> = ["north", "south", "west"]
+
+type Season {
+  rng: random.Rng,
+  title: Title,
+  today: Today,
+  is_orderly: Bool,       // No copy is lost or later than its margin, and the staff do their tasks.
+  line: List<Text> = [],  // the readers in the order that they joined
+  clubs: Int = 0,
+}
+
+fn play_season(seed: u64, is_orderly: Bool) {
+  var rng = random.new(seed), title = Title("Emma", "Austen")
+  policy = Policy {
+    loan_days: 1 + rng.below(5),
+    late_days: rng.below(3),
+    transfer_days: 1 + rng.below(3),
+    pickup_days: rng.below(4),
+  }
+
+  for at in 0..1 + rng.below(5) { _ = title.add_item("c{at}", branches[rng.below(3)]) }
+  var season = Season { rng, title, today: Today { day: 0, policy }, is_orderly }
+  for day in 0..80 {
+    season.today.day = day
+    season.receive_copies()
+    for _ in 0..season.rng.below(5) { season.serve_someone() }
+    if is_orderly or season.rng.below(3) == 0 {
+      season.serve_clubs()
+      season.receive_copies()  // A club's copies may be due on the day that it collects them.
+      season.pull_shelves()
+    }
+
+    if day % 8 == 0 { season.check_forecast() }
+  }
+}
+
+test "in an orderly season, every confirmed club has all of its copies on its first day" (
+  seed: u64,
+) {
+  play_season(seed, is_orderly: true)
+}
+
+test "the other rules hold even if copies are lost and tasks are neglected" (seed: u64) {
+  play_season(seed, is_orderly: false)
+}
+
+fn Season.catch_up(edit self) {
+  @title.catch_up(@today)
+  @line.retain(reader => @title.find_waiter(reader) is not none)
+  expect @title.waiting.map(waiter => waiter.reader) == @line
+}
+
+fn Season.any_branch(edit self) -> Text { branches[@rng.below(3)] }
+
+fn Season.receive_copies(edit self) {
+  for item in 0..@title.items.size {
+    is_delayed = not @is_orderly and @rng.below(2) == 0
+    match copy @title.items[item].place {
+      :in_transit(to, arrives, _) if @today.day >= arrives and not is_delayed => @scan(item, to)
+      :on_loan(loan) => {
+        is_last_chance = @today.day >= loan.due + @today.policy.late_days
+        if (is_last_chance and not is_delayed) or @rng.below(12) == 0 { @scan(item, @any_branch()) }
+      }
+      else => {}
+    }
+  }
+}
+
+fn Season.serve_someone(edit self) {
+  @catch_up()
+  (item, reader) = (@rng.below(@title.items.size), "r{@rng.below(6)}")
+  match @rng.below(12) {
+    0..=2 => @reserve()
+    3..=4 => {
+      @title.join(reader, @any_branch())
+      @line.push_unique(reader)
+    }
+    5..=7 => @lend(item, @title.items[item].place.offer()?.reader else reader)
+    8..=9 => @renew(item)
+    10 => if @rng.below(3) == 0 and not @title.reservations.is_empty() {
+      @title.cancel(0)
+    } else {
+      @title.leave(reader)
+    }
+    else => if not @is_orderly and @title.items.size > 1 and @rng.below(4) == 0 {
+      @title.remove_item(item)
+    }
+  }
+}
+
+fn Season.reserve(edit self) {
+  if @title.reservations.size >= 4 { return }
+  first_day = @today.day + @rng.below(20)
+  @clubs += 1
+  wanted = Reservation {
+    id: "club{@clubs}",
+    leader: "lee",
+    club: "Owls",
+    branch: @any_branch(),
+    copies: 1 + @rng.below(3),
+    first_day,
+    last_day: first_day + @rng.below(6),
+  }
+
+  (was_whole, fits) = (@can_serve_all(none, none), @can_serve_all(none, wanted))
+  is_confirmed = {
+    @title.reserve(wanted, @today)
+    true
+  } catch _ {
+    false
+  }
+
+  if was_whole { expect is_confirmed == fits }
+}
+
+fn Season.lend(edit self, item: Size, take reader: Text) {
+  is_theirs = @title.items[item].place is :at_branch(_, :reader(_))
+  passed_over = @line.first_where(other => @title.item_offered_to(other) is none)
+  _ = @title.lend(item, reader, @today) catch _ {
+    expect not is_theirs
+    return
+  }
+
+  if not is_theirs and passed_over is some(first) {
+    expect @line.find(reader) is some(at) and @line.find(first) is some(first_at) and at <= first_at
+  }
+}
+
+fn Season.renew(edit self, item: Size) {
+  (was_whole, fits) = (@can_serve_all(none, none), @can_serve_all(item, none))
+  refusal: Refusal? = {
+    _ = @title.renew(item, @today)
+    none
+  } catch refusal {
+    some(refusal)
+  }
+
+  if refusal is none and was_whole { expect fits }
+  if refusal == :club_would_be_short { expect not fits }
+}
+
+fn Season.scan(edit self, item: Size, take branch: Text) {
+  @catch_up()
+  had_offer = @title.items[item].place is :at_branch(_, :reader(_))
+  @title.check_in(item, branch, @today)
+  if not had_offer { @check_instruction(item) }
+}
+
+fn Season.check_instruction(self, item: Size) {
+  place = @title.items[item].place
+  unserved = @line.first_where(reader => @title.item_offered_to(reader) is none)
+  if place.offer() is some(offer) {
+    // Nobody who joined earlier is still without a copy.
+    if unserved is some(first) {
+      expect @line.find(first) is some(at) and @line[..at].has(offer.reader)
+    }
+  } else if @can_serve_all(item, none) {
+    // A loan would fit, so the copy isn't held, and nobody is left waiting for it.
+    expect place is not :at_branch(_, :club(_)) and unserved is none
+  }
+}
+
+fn Season.pull_shelves(edit self) {
+  @catch_up()
+  var pulled = copy @title
+  for item in pull_list.check_in_shelves(edit pulled, @today) {
+    @scan(item, @title.items[item].place.branch())
+  }
+}
+
+fn Season.serve_clubs(edit self) {
+  @catch_up()
+  for at in 0..@title.reservations.size {
+    club = copy @title.reservations[at]
+    is_first_day = club.first_day == @today.day
+    if @is_orderly and not is_first_day { continue }
+    for item in 0..@title.items.size {
+      _ = @title.lend_to_club(item, at, @today) catch _ { continue }
+    }
+
+    if @is_orderly { expect @title.reservations[at].collected == club.copies }
+  }
+}
+
+fn Season.check_forecast(edit self) {
+  @catch_up()
+  expected = forecast.expected_days(@title, @today)
+  expect expected.all((_, day) => day >= @today.day)
+  if @is_orderly { expect @line.all(reader => expected.has(reader)) }
+}
+
+// Asks the slow model whether every club can be served, if one copy goes out on a full loan today
+// or one more club is confirmed.
+fn Season.can_serve_all(self, lent: Size?, extra: Reservation?) -> Bool {
+  Policy { loan_days, late_days, transfer_days, pickup_days } = @today.policy
+  var items = List<ModelItem>(), seats = List<ModelClub>(), clubs = copy @title.reservations
+  for at, item in @title.items {
+    (branch, day) = match item.place {
+      _ if lent == at => (search.anywhere, @today.day + loan_days + late_days)
+      :at_branch(_, :reader(offer)) | :in_transit(_, _, :reader(offer)) =>
+        (search.anywhere, offer.collect_by + loan_days + late_days)
+      :at_branch(code, _) => (number_of(code), @today.day)
+      :in_transit(code, arrives, _) => (number_of(code), arrives)
+      :on_loan(loan) => (search.anywhere, loan.due + late_days)
+    }
+
+    if day >= @today.day { items.push(ModelItem { branch, day }) }
+  }
+
+  if extra is some(club) { clubs.push(club) }
+  for club in clubs {
+    if @today.day > club.first_day + pickup_days or @today.day > club.last_day { continue }
+    day = max(club.first_day, @today.day)
+    seat = ModelClub { branch: number_of(club.branch), day, back: club.last_day + late_days }
+    seats.grow_by(club.copies - club.collected, seat)
+  }
+
+  can_serve(items, seats.sorted_by(seat => seat.day), transfer_days)
+}
+
+fn number_of(branch: Str) -> Int { branches.find(branch) else panic("that's a branch") }
