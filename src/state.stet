@@ -6,7 +6,7 @@ import server/store
 import ./access
 import ./calendar { Policy, Today }
 import ./refusals
-import ./title { Refusal, Title }
+import ./title { Item, Refusal, Title, Waiter }
 
 // A short name for use in a path, such as a branch's code.
 pub type Code = Text
@@ -110,7 +110,7 @@ pub State is saved_state.Stored {
   // This runs after every change. If a rule is broken, nothing is saved.
   fn rules(before: State, after: State, edit tx: Tx) {
     // A new table won't compile until it's listed here.
-    State { policy, branches, titles: _ } = after
+    State { policy, branches, titles } = after
 
     is_manager = access.is_at_least(tx.role, :manager)
     tx.guard_rule("only a manager changes the policy", is_manager or policy == before.policy)
@@ -118,5 +118,39 @@ pub State is saved_state.Stored {
     by_manager =
       branches.all_changes(before.branches, (_, _, now) => is_manager and now is not none)
     tx.guard_rule("only a manager adds or renames a branch, and none is removed", by_manager)
+
+    own_loans_only = access.is_at_least(tx.role, :desk)
+      or titles.all_changes(before.titles, (_, was, now) => {
+        was is some(old_title)
+          and now is some(title)
+          and only_renews(tx.user_id, old_title.items, title.items)
+      })
+
+    tx.guard_rule("only staff record titles, copies, loans and returns", own_loans_only)
+
+    in_order = titles.all_changes(before.titles, (_, was, now) => {
+      (some(old_title), some(title)) = (was, now) else return true
+      keeps_order(old_title.waiting, title.waiting)
+    })
+
+    tx.guard_rule("waiting readers keep their order", in_order)
   }
+}
+
+// Returns whether the copies and their borrowers are the same, and only this member's loans differ.
+fn only_renews(member: Str, was: [Item], now: [Item]) -> Bool {
+  was.size == now.size and every at in 0..was.size {
+    was[at].barcode == now[at].barcode and match (was[at].place, now[at].place) {
+      (:on_loan(old_loan), :on_loan(loan)) =>
+        loan == old_loan or (old_loan.borrower == member and loan.borrower == member)
+      (:on_loan(_), _) | (_, :on_loan(_)) => false
+      else => true
+    }
+  }
+}
+
+// Returns whether those who are still waiting are in the same order, and ahead of any newcomers.
+fn keeps_order(was: [Waiter], now: [Waiter]) -> Bool {
+  positions = Map.of_pairs(List.filled_by(was.size, at => (copy was[at].reader, at)))
+  now.map(waiter => positions.get(waiter.reader) else was.size).is_sorted()
 }
