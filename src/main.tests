@@ -1,7 +1,11 @@
 // These tests run the real server on a simulated network, disk and clock.
 import json
 import tasks
-import server/scenarios { Reply, TestClient, anonymous, as_user, day, kill, start, wait }
+import server/access_test { Customer }
+import server/request_search
+import server/scenarios {
+  Reply, TestClient, anonymous, as_user, day, kill, power_loss, start, wait,
+}
 
 with scenarios
 
@@ -291,4 +295,101 @@ test "a check-in updates the readers' expected dates" {
     expect library.plan().text_at("waiting.0.expected") == "2027-03-03"
     expect bo.get("/me/titles").text_at("titles.0.waiting.expected") == "2027-03-11"
   })
+}
+
+// This runs many times, each with a different crash, power loss or disk fault inside `simulate`.
+test "whatever fails, an acknowledged reservation is kept and a retry doesn't make it twice" {
+  with_server(() => {
+    library = open_library(["north", "north", "north", "north"])
+    replies = simulate(() => tasks.map_index(2, i => library.reserve_with_key(i)))
+    saved = library.plan()
+    for reply in replies {
+      if reply.end is :status(201) { expect saved.contains(reply.text_at("id")) }
+    }
+
+    for i in 0..2 { expect library.reserve_with_key(i).status() == 201 }
+    expect library.plan().int_at("reservations.size") == 2
+  })
+}
+
+fn Library.reserve_with_key(self, key: Int) -> Reply {
+  @reserve(@desk.with_header("idempotency-key", "key-{key}"), 1, 10, 20)
+}
+
+test "loans, offers, shipments and the waiting order survive a power loss" {
+  with_server(() => {
+    library = open_library(["north", "south", "south"])
+    for name in ["ann", "bo", "cy"] { _ = library.join(sign_up(name), name, "north") }
+    _ = library.reserve(library.desk, 1, 5, 20)
+    _ = library.lend("c0", "ann")
+    for barcode in ["c1", "c2"] {
+      expect library.check_in(barcode, "south").text_at("action") == "ship"
+    }
+
+    before = library.plan().body
+
+    power_loss()
+    start([])
+    expect library.plan().body == before
+  })
+}
+
+// The next two tests find every route by themselves. Their customer is a club leader who also
+// borrows and waits.
+fn with_library(scene: fn()) {
+  with_server(() => {
+    _ = open_library([])
+    scene()
+  })
+}
+
+fn set_up_customer(name: Str) -> Customer {
+  (boss, desk) = (log_in("boss"), log_in("dee"))
+  (leader, spare) = (appoint(boss, name, "leader"), log_in(name))
+  title = desk.post("/titles", `{"name":"Emma","author":"Austen"}`).text_at("id")
+  library = Library { boss, desk, title }
+  barcodes = List.filled_by(4, at => "{title.first_bytes(30)}-{at}")
+  for barcode in barcodes { _ = library.add_copy(barcode, "north") }
+  _ = library.lend(barcodes[0], name)
+  _ = leader.post("/copies/{barcodes[0]}/renewal", "")
+  _ = library.lend_to_club(barcodes[1], library.reserve(leader, 2, 1, 5).text_at("id"))
+  _ = library.join(leader, name, "north")
+  _ = library.check_in(barcodes[2], "north")
+  Customer {
+    people: [leader],
+    staff: [boss, desk],
+    staff_only: [
+      "PUT /policy",
+      "PUT /branches/:code",
+      "PUT /members/:name/role",
+      "POST /titles",
+      "POST /titles/:id/copies",
+      "DELETE /copies/:barcode",
+      "POST /copies/:barcode/check-in",
+      "POST /copies/:barcode/loan",
+      "POST /copies/:barcode/club-loan",
+      "GET /titles/:id/plan",
+      "GET /branches/:code/tasks",
+    ],
+    leavers: [(spare, spare.new_request("POST", "/logout", ""))],
+  }
+}
+
+test "each route keeps members apart" {
+  set_time_limit(5m)
+
+  // The catalog is everyone's, and anyone may wait for a title or reserve it.
+  access_test.run(with_library, set_up_customer, [
+    :shared_reply("GET /titles"),
+    :shared_input("GET /titles/:id", "id"),
+    :shared_input("POST /titles/:id/reservations", "id"),
+    :shared_input("PUT /titles/:id/waiting/:name", "id"),
+    :shared_input("DELETE /titles/:id/waiting/:name", "id"),
+    :shared_table("titles"),
+  ])
+}
+
+test "no sequence of requests breaks a rule or causes a panic" (seed: request_search.Seed) {
+  set_time_limit(5m)
+  request_search.run(with_library, seed, set_up_customer)
 }
