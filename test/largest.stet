@@ -1,0 +1,110 @@
+// Runs the built server on titles that fill every quota, and checks that they're really on the
+// disk. It starts in an empty folder, with the program's path in PROGRAM and its address in URL.
+import exec
+import json
+import settings
+import time
+import web
+
+const branches = 8
+const readers = 500
+const clubs = 24
+const club_size = 50
+const password = "a long password"
+
+fn start() -> exec.Child {
+  program = settings.program("PROGRAM") else panic("PROGRAM isn't set")
+  options = exec.Start {
+    output: :pipe,
+    error: :file("server.log", :append),
+    env: [
+      exec.Variable { name: "MANAGER_NAME", value: "boss" },
+      exec.Variable { name: "MANAGER_PASSWORD", value: password },
+    ],
+    overrides: exec.any_environment(),
+  }
+
+  :started(server) = exec.start(program, options) else panic("the server didn't start")
+  if Exec.stream(server, :output)?.next() is none { panic("the server didn't start") }
+  server
+}
+
+fn post(api: web.Client, path: Url, take body: json.Writer) -> json.Doc {
+  api.post(path, :json(body.finish())).json()
+}
+
+fn put(api: web.Client, path: Url, take body: json.Writer) {
+  _ = api.request(path, web.Request { method: "PUT", body: :json(body.finish()) })
+}
+
+fn timed_get(api: web.Client, what: Str, path: Url) -> json.Doc {
+  began = Clock.monotonic()
+  reply = api.get(path).json()
+  Console.print("{what}: {Clock.monotonic() - began}")
+  reply
+}
+
+fn login(name: Str) -> json.Writer { json.object().put("name", name).put("password", password) }
+
+fn days_from_now(days: Int) -> time.Date { time.date(Clock.now() + days * 24h) }
+
+// The clubs come in waves, each of which takes as many of the copies as it can.
+fn add_full_title(api: web.Client, copies: Int) -> Text {
+  id = post(api, "/titles", json.object().put("name", "Emma").put("author", "Austen"))
+    .at("id")
+    .text()
+  for at in 0..copies {
+    new_copy = json.object().put("barcode", "{copies}-{at}").put("branch", "b{at % branches}")
+    _ = post(api, "/titles/{id}/copies", new_copy)
+  }
+
+  for at in 0..clubs {
+    first_day = 10 + 40 * (at / (copies / club_size)) + at % 6
+    reservation = json.object()
+      .put("club", "Club {at}")
+      .put("branch", "b{at % branches}")
+      .put("copies", club_size)
+      .put("first_day", days_from_now(first_day))
+      .put("last_day", days_from_now(first_day + 20))
+    _ = post(api, "/titles/{id}/reservations", reservation)
+  }
+
+  for at in 0..readers {
+    put(api, "/titles/{id}/waiting/r{at}", json.object().put("branch", "b{at % branches}"))
+  }
+
+  id
+}
+
+fn check_plan(api: web.Client, id: Str) {
+  plan = timed_get(api, "plan", "/titles/{id}/plan")
+  waiting = plan.at("waiting").items().map(waiter => waiter.at("expected").text())
+  if waiting.size != readers { panic("a reader is lost") }
+  short = plan.at("reservations").items().map(club => club.at("short").int())
+  if short != List.filled(clubs, 0) { panic("a club is short") }
+}
+
+fn main() {
+  url = settings.url("URL") else panic("URL isn't set")
+  var api = web.Client { site: web.site(url) }, server = start()
+  for at in 0..readers { _ = post(api, "/join", login("r{at}")) }
+  api.auth = web.bearer_from_secret(post(api, "/login", login("boss")).at("token").text(), url)
+  for at in 0..branches {
+    put(api, "/branches/b{at}", json.object().put("name", "Branch {at}"))
+  }
+
+  titles = [add_full_title(api, 300), add_full_title(api, 60)]
+
+  _ = timed_get(api, "tasks", "/branches/b0/tasks")
+  began = Clock.monotonic()
+  for at in 0..300 {
+    _ = post(api, "/copies/300-{at}/check-in", json.object().put("branch", "b0"))
+  }
+
+  Console.print("each check-in: {(Clock.monotonic() - began) / 300}")
+
+  _ = exec.stop(server, :kill, 0s)
+  server = start()
+  for id in titles { check_plan(api, id) }
+  if exec.stop(server, :term, 10s) is not :exited(0) { panic("the server didn't stop cleanly") }
+}
