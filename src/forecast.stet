@@ -29,8 +29,9 @@ fn play_day(edit title: Title, today: Today) -> List<Text> {
   loop {
     title.catch_up(today)
     _ = pull_list.check_in_shelves(edit title, today)
-    reader = lend_one_offer(edit title, today) else break
-    served.push(reader)
+    readers = lend_offers(edit title, today)
+    if readers.is_empty() { break }
+    served += readers
   }
 
   lend_to_clubs(edit title, today)
@@ -49,15 +50,16 @@ fn turns_up(place: Place, today: Today) -> Day? {
   if today.day <= day { day } else { none }
 }
 
-fn lend_one_offer(edit title: Title, today: Today) -> Text? {
+fn lend_offers(edit title: Title, today: Today) -> List<Text> {
+  var readers = List<Text>()
   for item in 0..title.items.size {
     :at_branch(_, :reader(offer)) = title.items[item].place else continue
     reader = copy offer.reader
     _ = title.lend(item, reader, today) catch _ { panic("an offer that stands can be taken up") }
-    return reader
+    readers.push(reader)
   }
 
-  none
+  readers
 }
 
 fn lend_to_clubs(edit title: Title, today: Today) {

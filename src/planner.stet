@@ -40,34 +40,42 @@ pub fn plan(supplies: [Supply], needs: [Need], today: Today) -> Plan {
   order = latest_first(supplies)
   for turn in turns(needs, today) {
     need = needs[turn.need]
-    for source in Source.all {
-      for item in order {
-        if shortfalls[turn.need].in_the_end == 0 { break }
-        if free[item].source_for(need.branch, turn.by, today) != source { continue }
-        free[item] = :out(need.back)
-        bookings.push(Booking { item, need: turn.need, by: turn.by })
-        shortfalls[turn.need].in_the_end -= 1
-        if turn.by == need.day { shortfalls[turn.need].on_the_day -= 1 }
-      }
+    for item in choose(free, order, need.branch, turn.by, shortfalls[turn.need].in_the_end, today) {
+      free[item] = :out(need.back)
+      bookings.push(Booking { item, need: turn.need, by: turn.by })
+      shortfalls[turn.need].in_the_end -= 1
+      if turn.by == need.day { shortfalls[turn.need].on_the_day -= 1 }
     }
   }
 
   Plan { bookings, shortfalls }
 }
 
-// Where a club's copies come from, with the best first. One in the library's hands is surer than
-// one that has yet to be returned.
-type Source = own_branch | other_branch | borrower
-
-// Returns none if the copy can't be at `to` by that day.
-fn Supply.source_for(self, to: Str, by: Day, today: Today) -> Source? {
+// Returns up to `count` copies that can be at a branch by a day. Those that are there already come
+// first, and one in the library's hands is surer than one that has yet to be returned.
+fn choose(
+  free: [Supply],
+  order: [Size],
+  to: Str,
+  by: Day,
+  count: Size,
+  today: Today,
+) -> List<Size> {
+  var there = List<Size>(), elsewhere = List<Size>(), borrowed = List<Size>()
   last_to_ship = by - today.policy.transfer_days
-  match self {
-    :at(branch, day) if day <= by and branch == to => :own_branch
-    :at(_, day) if day <= last_to_ship => :other_branch
-    :out(day) if day <= last_to_ship => :borrower
-    else => none
+  for item in order {
+    if there.size == count { break }
+    match free[item] {
+      :at(branch, day) if day <= by and branch == to => there.push(item)
+      :at(_, day) if day <= last_to_ship => elsewhere.push(item)
+      :out(day) if day <= last_to_ship => borrowed.push(item)
+      else => {}
+    }
   }
+
+  var chosen = there + elsewhere + borrowed
+  chosen.truncate(count)
+  chosen
 }
 
 fn latest_first(supplies: [Supply]) -> List<Size> {

@@ -8,8 +8,9 @@ pub fn check_in_shelves(edit title: Title, today: Today) -> List<Size> {
   var moved = List<Size>(), unchanged = List<Situation>(), plan = title.plan(today)
   var left = List.filled_by(title.items.size, item => Size(item))
   left.retain(item => title.items[item].place is :at_branch(_, _))
+  var next_reader = title.next_in_line()
   while not left.is_empty() {
-    item = left.remove(nearest_to_next_reader(title, left) else 0)
+    item = left.remove(nearest_to(next_reader, title, left) else 0)
     situation = Situation {
       place: title.items[item].place,
       next_club: plan.next_booking(item)?.need,
@@ -22,6 +23,7 @@ pub fn check_in_shelves(edit title: Title, today: Today) -> List<Size> {
     } else {
       moved.push(item)
       plan = title.plan(today)
+      next_reader = title.next_in_line()
     }
   }
 
@@ -32,7 +34,7 @@ pub fn check_in_shelves(edit title: Title, today: Today) -> List<Size> {
 data Situation { place: Place, next_club: Size? }
 
 // Returns a position in `items`, so that a reader's own branch is asked before a copy is shipped.
-fn nearest_to_next_reader(title: Title, items: [Size]) -> Size? {
-  waiter = title.waiting[try title.next_in_line()]
+fn nearest_to(reader: Size?, title: Title, items: [Size]) -> Size? {
+  waiter = title.waiting[try reader]
   items.find_where(item => title.items[item].place.branch() == waiter.branch)
 }

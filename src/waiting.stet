@@ -61,6 +61,7 @@ fn Title.end_stale_offer(edit self, item: Size, today: Today) {
 // If a club has gone short since the offers were made, it gets their copies. The readers who joined
 // last give theirs up first.
 fn Title.take_back_offers(edit self, today: Today) {
+  if @items.all(item => item.place.offer() is none) { return }
   if @plan(today).shortfalls.all(shortfall => shortfall.on_the_day == 0) { return }
   for at in reverse 0..@waiting.size {
     item = @item_offered_to(@waiting[at].reader) else continue

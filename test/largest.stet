@@ -3,6 +3,7 @@
 import exec
 import json
 import settings
+import tasks
 import time
 import web
 
@@ -87,7 +88,12 @@ fn check_plan(api: web.Client, id: Str) {
 fn main() {
   url = settings.url("URL") else panic("URL isn't set")
   var api = web.Client { site: web.site(url) }, server = start()
-  for at in 0..readers { _ = post(api, "/join", login("r{at}")) }
+
+  // Hashing the passwords takes most of this script's time, so four readers sign up at once.
+  _ = tasks.map_index(4, first => {
+    for at in first..readers by 4 { _ = post(api, "/join", login("r{at}")) }
+  })
+
   api.auth = web.bearer_from_secret(post(api, "/login", login("boss")).at("token").text(), url)
   for at in 0..branches {
     put(api, "/branches/b{at}", json.object().put("name", "Branch {at}"))
