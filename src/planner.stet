@@ -52,7 +52,8 @@ pub fn plan(supplies: [Supply], needs: [Need], today: Today) -> Plan {
 }
 
 // Returns up to `count` copies that can be at a branch by a day. Those that are there already come
-// first, and one in the library's hands is surer than one that has yet to be returned.
+// first, and one in the library's hands is surer than one that has yet to be returned. One on a
+// shelf is taken before one that's on its way elsewhere, which would have to travel twice.
 fn choose(
   free: [Supply],
   order: [Size],
@@ -61,19 +62,23 @@ fn choose(
   count: Size,
   today: Today,
 ) -> List<Size> {
-  var there = List<Size>(), elsewhere = List<Size>(), borrowed = List<Size>()
+  var there = List<Size>(), shelved = List<Size>(), moving = List<Size>(), borrowed = List<Size>()
   last_to_ship = by - today.policy.transfer_days
   for item in order {
     if there.size == count { break }
     match free[item] {
       :at(branch, day) if day <= by and branch == to => there.push(item)
-      :at(_, day) if day <= last_to_ship => elsewhere.push(item)
+      :at(_, day) if day <= last_to_ship => if day <= today.day {
+        shelved.push(item)
+      } else {
+        moving.push(item)
+      }
       :out(day) if day <= last_to_ship => borrowed.push(item)
       else => {}
     }
   }
 
-  var chosen = there + elsewhere + borrowed
+  var chosen = there + shelved + moving + borrowed
   chosen.truncate(count)
   chosen
 }

@@ -37,6 +37,12 @@ test "a club takes copies from its own branch, then from others, and then from b
   expect plan(supplies, [need("north", 3, 10, 20)], day_0).items_for(0) == [2, 1, 3]
 }
 
+test "a club doesn't divert a copy that's on its way to another, if one on a shelf will do" {
+  supplies: List<Supply> = [:at("south", 3), :at("west", 0)]
+  both = plan(supplies, [need("north", 1, 10, 20), need("south", 1, 12, 20)], day_0)
+  expect both.items_for(0) == [1] and both.items_for(1) == [0]
+}
+
 test "a club leaves the copy that a later one can't do without" {
   supplies: List<Supply> = [:at("north", 0), :at("north", 3)]
   expect not plan(supplies, [need("north", 1, 3, 20), need("south", 1, 4, 20)], day_0).is_short()
