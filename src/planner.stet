@@ -15,7 +15,7 @@ pub data Need {
   day: Day,         // They should be at the branch on this day,
   collect_by: Day,  // and are no use after this one.
   back: Day,        // They can be counted on to be returned by this day.
-}
+} where wanted == 0 or day <= collect_by <= back
 
 // A copy, by its position in the supplies, is to be at a need's branch by a day.
 pub data Booking { item: Size, need: Size, by: Day }
@@ -35,12 +35,39 @@ pub type Plan {
 // others only reach it because they're at its branch, and of those the last to be ready is the
 // least use to anyone else. So those go first, and the rest of the order is a preference.
 pub fn plan(supplies: [Supply], needs: [Need], today: Today) -> Plan {
+  // A copy is only promised for a day by which it can be at the club's branch.
+  claim every booking in result.bookings { is_sound(booking, supplies, needs, today) }
+
+  // A copy serves one reservation at a time. It's back, and transferred, before the next has it.
+  claim one_at_a_time(result.bookings, needs, today)
+
+  // A club's shortfall is exactly what its bookings leave uncovered.
+  claim result.shortfalls.size == needs.size
+  claim every at in 0..needs.size {
+    is_uncovered(result.shortfalls[at], at, needs[at], result.bookings)
+  }
+
   var free = copy supplies, bookings = List<Booking>()
   var shortfalls = needs.map(need => Shortfall { on_the_day: need.wanted, in_the_end: need.wanted })
   order = latest_first(supplies)
   for turn in turns(needs, today) {
+    invariant is_tracked(free, supplies, needs, bookings) and shortfalls.size == needs.size
+    invariant every booking in bookings { is_sound(booking, supplies, needs, today) }
+    invariant one_at_a_time(bookings, needs, today)
+    invariant every at in 0..needs.size { is_uncovered(shortfalls[at], at, needs[at], bookings) }
+
     need = needs[turn.need]
-    for item in choose(free, order, need.branch, turn.by, shortfalls[turn.need].in_the_end, today) {
+    chosen = choose(free, order, need.branch, turn.by, shortfalls[turn.need].in_the_end, today)
+    for done, item in chosen {
+      invariant is_tracked(free, supplies, needs, bookings) and shortfalls.size == needs.size
+      invariant every booking in bookings { is_sound(booking, supplies, needs, today) }
+      invariant one_at_a_time(bookings, needs, today)
+      invariant every at in 0..needs.size { is_uncovered(shortfalls[at], at, needs[at], bookings) }
+      invariant chosen.size - done <= shortfalls[turn.need].in_the_end
+      invariant every at in done..chosen.size {
+        can_reach(free[chosen[at]], need.branch, turn.by, today)
+      }
+
       free[item] = :out(need.back)
       bookings.push(Booking { item, need: turn.need, by: turn.by })
       shortfalls[turn.need].in_the_end -= 1
@@ -49,6 +76,57 @@ pub fn plan(supplies: [Supply], needs: [Need], today: Today) -> Plan {
   }
 
   Plan { bookings, shortfalls }
+}
+
+spec fn can_reach(supply: Supply, to: Str, by: Int, today: Today) -> Bool {
+  match supply {
+    :at(branch, day) => day + (if branch == to { 0 } else { today.policy.transfer_days }) <= by
+    :out(day) => day + today.policy.transfer_days <= by
+    :missing => false
+  }
+}
+
+spec fn is_sound(booking: Booking, supplies: [Supply], needs: [Need], today: Today) -> Bool {
+  booking.item < supplies.size
+    and booking.need < needs.size
+    and needs[booking.need].day <= booking.by <= needs[booking.need].collect_by
+    and can_reach(supplies[booking.item], needs[booking.need].branch, booking.by, today)
+}
+
+spec fn one_at_a_time(bookings: [Booking], needs: [Need], today: Today) -> Bool {
+  every later in 0..bookings.size {
+    every earlier in 0..later {
+      if bookings[earlier].item == bookings[later].item {
+        needs.get(bookings[earlier].need) is some(need)
+          and need.back + today.policy.transfer_days <= bookings[later].by
+      }
+    }
+  }
+}
+
+spec fn is_uncovered(shortfall: Shortfall, at: Int, need: Need, bookings: [Booking]) -> Bool {
+  shortfall.in_the_end >= 0
+    and shortfall.in_the_end == need.wanted - bookings.count(it => it.need == at)
+    and shortfall.on_the_day
+      == need.wanted - bookings.count(it => it.need == at and it.by == need.day)
+}
+
+// A copy is either as it was, or is out until all of its clubs have returned it.
+spec fn is_tracked(free: [Supply], supplies: [Supply], needs: [Need], bookings: [Booking]) -> Bool {
+  free.size == supplies.size
+    and every item in 0..free.size {
+      free[item] == supplies[item]
+        or (free[item] is :out(back) and supplies[item] is :at(_, day) | :out(day) and day <= back)
+    }
+    and every booking in bookings {
+      free.get(booking.item) is some(:out(back))
+        and needs.get(booking.need) is some(need)
+        and need.back <= back
+    }
+}
+
+spec fn are_distinct(items: [Size]) -> Bool {
+  every item: Size { items.count(it => it == item) <= 1 }
 }
 
 // Returns up to `count` copies that can be at a branch by a day. Those that are there already come
@@ -62,9 +140,22 @@ fn choose(
   count: Size,
   today: Today,
 ) -> List<Size> {
+  claim result.size <= count
+  claim every item in result { item < free.size and can_reach(free[item], to, by, today) }
+  claim if are_distinct(order) { are_distinct(result) }
+
   var there = List<Size>(), shelved = List<Size>(), moving = List<Size>(), borrowed = List<Size>()
   last_to_ship = by - today.policy.transfer_days
-  for item in order {
+  for done, item in order {
+    invariant every found in there + shelved + moving + borrowed {
+      found < free.size and can_reach(free[found], to, by, today)
+    }
+
+    invariant every other: Size {
+      (there + shelved + moving + borrowed).count(it => it == other)
+        <= order[..done].count(it => it == other)
+    }
+
     if there.size == count { break }
     match free[item] {
       :at(branch, day) if day <= by and branch == to => there.push(item)
@@ -84,6 +175,8 @@ fn choose(
 }
 
 fn latest_first(supplies: [Supply]) -> List<Size> {
+  claim are_distinct(result)
+
   var order = List.filled_by(supplies.size, item => Size(item))
   order.sort_by_int(item => match supplies[item] {
     :at(_, day) | :out(day) => -day
@@ -98,6 +191,11 @@ data Turn { need: Size, by: Day }
 // Each club has a turn to take copies for its day. If that's too soon for a transfer, it has a
 // second one, for copies that would come late but can still be collected.
 fn turns(needs: [Need], today: Today) -> List<Turn> {
+  claim every turn in result {
+    needs.get(turn.need) is some(need)
+      and (need.wanted == 0 or need.day <= turn.by <= need.collect_by)
+  }
+
   var all = List<Turn>()
   for at, need in needs { all.push(Turn { need: at, by: need.day }) }
   for at, need in needs {
