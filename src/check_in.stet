@@ -11,6 +11,24 @@ pub fn Title.check_in(edit self, item: Size, branch: Str, today: Today) {
 }
 
 fn Title.best_place(self, item: Size, branch: Str, today: Today) -> Place {
+  spec back = today.day + today.policy.loan_days + today.policy.late_days
+  spec loan_fits = no_club_loses(@plan(today), @plan_with(item, :out(back), today))
+
+  // A copy is held only if a full loan and its margin don't fit, and then it's never offered.
+  claim if result is :at_branch(_, :club(_)) { not loan_fits }
+  claim if not loan_fits {
+    result is :at_branch(_, :club(_)) | :in_transit(_, _, :club(_))
+  }
+
+  // If a loan fits and a reader has no copy, it goes to a reader, and nobody is passed over.
+  claim if loan_fits and any waiter in @waiting { not @is_served(waiter.reader) } {
+    result.offer() is not none
+  }
+
+  claim if result.offer() is some(offer) {
+    not @is_served(offer.reader) and @all_ahead_are_served(offer.reader)
+  }
+
   plan = @plan(today)
   booking = plan.next_booking(item)
   if not @can_stay_out(item, today.due_after(today.day), plan, today) {

@@ -9,6 +9,16 @@ pub data Loan {
 }
 
 pub fn Title.lend(edit self, item: Size, reader: Str, today: Today) -> Loan {
+  // No club is worse off than if the reader had gone away with nothing.
+  claim if succeeds {
+    no_club_loses((old self).without(reader).plan(today), @plan(today))
+  }
+
+  // The copy was set aside for this reader, or everyone ahead of them has one set aside.
+  claim if succeeds {
+    (old @items)[item].place.is_offered_to(reader) or (old self).all_ahead_are_served(reader)
+  }
+
   :at_branch(branch, _) = @items[item].place else fail Refusal.not_at_a_branch
   if @items[item].place.offer() is some(offer) {
     if offer.reader != reader { fail Refusal.set_aside }
@@ -17,15 +27,25 @@ pub fn Title.lend(edit self, item: Size, reader: Str, today: Today) -> Loan {
   }
 
   loan = Loan { borrower: reader, branch, due: today.due_after(today.day) }
-  var trial = copy self
-  trial.leave(reader)
+  var trial = @without(reader)
   trial.start_loan(item, loan, trial.plan(today), today)
   self = trial
   loan
 }
 
+fn Title.without(self, reader: Str) -> Title {
+  var title = copy self
+  title.leave(reader)
+  title
+}
+
 // A renewal is a full loan from today, so renewing early gains nothing.
 pub fn Title.renew(edit self, item: Size, today: Today) -> Loan {
+  claim if succeeds { no_club_loses((old self).plan(today), @plan(today)) }
+  claim if succeeds {
+    @items[item].place is :on_loan(saved) and saved.due == result.due
+  }
+
   :on_loan(loan) = @items[item].place else fail Refusal.not_on_loan
   if loan.reservation is not none { fail Refusal.club_loan }
   renewed = Loan { ..loan, due: max(loan.due, today.due_after(today.day)) }
@@ -41,6 +61,8 @@ pub fn Title.renew(edit self, item: Size, today: Today) -> Loan {
 
 // Hands one copy to a club. Any copy at its branch will do, unless another club needs that one.
 pub fn Title.lend_to_club(edit self, item: Size, reservation: Size, today: Today) -> Loan {
+  claim if succeeds { no_club_loses((old self).plan(today), @plan(today)) }
+
   club = @reservations[reservation]
   :at_branch(branch, _) = @items[item].place else fail Refusal.not_at_a_branch
   if @items[item].place.offer() is not none { fail Refusal.set_aside }
@@ -60,14 +82,14 @@ pub fn Title.lend_to_club(edit self, item: Size, reservation: Size, today: Today
 fn Title.start_loan(edit self, item: Size, take loan: Loan, before: Plan, today: Today) {
   var trial = copy self
   trial.items[item].place = :on_loan(loan)
-  if before.first_harmed_by(trial.plan(today)) is not none { fail Refusal.club_would_be_short }
+  if before.is_harmed_by(trial.plan(today)) { fail Refusal.club_would_be_short }
   self = trial
 }
 
 // Returns whether the copy can be out until `due`, and be late, without leaving any club shorter
 // than it is in `before`.
 fn Title.can_stay_out(self, item: Size, due: Day, before: Plan, today: Today) -> Bool {
-  before.first_harmed_by(@plan_with(item, :out(today.back_by(due)), today)) is none
+  not before.is_harmed_by(@plan_with(item, :out(today.back_by(due)), today))
 }
 
 // Returns what the plan would be if one copy were somewhere else.

@@ -207,15 +207,25 @@ fn turns(needs: [Need], today: Today) -> List<Turn> {
   all
 }
 
-// Returns the first club that `other` leaves shorter than this plan does. `other` has to be for the
-// same clubs, though it may have more after them.
-pub fn Plan.first_harmed_by(self, other: Plan) -> Size? {
+pub spec fn no_club_loses(before: Plan, after: Plan) -> Bool {
+  before.shortfalls.size <= after.shortfalls.size and every at in 0..before.shortfalls.size {
+    after.shortfalls[at].on_the_day <= before.shortfalls[at].on_the_day
+      and after.shortfalls[at].in_the_end <= before.shortfalls[at].in_the_end
+  }
+}
+
+// Returns whether `other` leaves any club shorter than this plan does. It has to be for the same
+// clubs, though it may have more after them.
+pub fn Plan.is_harmed_by(self, other: Plan) -> Bool {
+  require @shortfalls.size <= other.shortfalls.size
+  claim result != no_club_loses(self, other)
+
   for at, was in @shortfalls {
     now = other.shortfalls[at]
-    if now.on_the_day > was.on_the_day or now.in_the_end > was.in_the_end { return at }
+    if now.on_the_day > was.on_the_day or now.in_the_end > was.in_the_end { return true }
   }
 
-  none
+  false
 }
 
 // Returns the next club that the copy serves.

@@ -22,6 +22,11 @@ pub fn Reservation.collect_by(self, today: Today) -> Day {
 }
 
 fn Reservation.need(self, today: Today) -> Need {
+  claim result.branch == @branch and result.back == @last_day + today.policy.late_days
+  claim if today.day <= @first_day <= @last_day {
+    result.day == @first_day and result.wanted == @copies - @collected
+  }
+
   collect_by = @collect_by(today)
   Need {
     branch: @branch,
@@ -38,7 +43,12 @@ pub fn Title.find_reservation(self, id: Str) -> Size? {
 
 // Confirms the reservation if all of its copies can be there on its first day, at no cost to the
 // clubs that are already confirmed.
-pub fn Title.reserve(edit self, take wanted: Reservation, today: Today) {
+pub fn Title.reserve(edit self, wanted: Reservation, today: Today) {
+  claim if succeeds { no_club_loses((old self).plan(today), @plan(today)) }
+  claim if succeeds {
+    @reservations.last() == wanted and @plan(today).shortfalls.last()?.on_the_day == 0
+  }
+
   if not (today.day <= wanted.first_day <= wanted.last_day <= today.day + max_days_ahead) {
     fail Refusal.bad_dates
   }
@@ -55,7 +65,7 @@ fn Title.has_room_for(self, wanted: Reservation, today: Today) -> Bool {
   var trial = copy self
   trial.reservations.push(wanted)
   plan = trial.plan(today)
-  plan.shortfalls[@reservations.size].on_the_day == 0 and @plan(today).first_harmed_by(plan) is none
+  plan.shortfalls[@reservations.size].on_the_day == 0 and not @plan(today).is_harmed_by(plan)
 }
 
 fn Title.most_copies_for(self, refused: Reservation, today: Today) -> Int {

@@ -4,7 +4,7 @@ part check_in, loans, reservations, waiting
 
 import server/store
 import ./calendar { Day, Today }
-import ./planner { Booking, Need, Plan, Supply }
+import ./planner { Booking, Need, no_club_loses, Plan, Supply }
 
 // Every decision plans the whole title again, and these quotas keep that quick.
 pub const max_items = 300
@@ -98,6 +98,11 @@ fn Title.needs(self, today: Today) -> List<Need> {
 
 // A copy that's later than the policy allows for isn't counted on until it turns up.
 fn Place.supply(self, today: Today) -> Supply {
+  // A copy on loan is never counted on before its late days are up.
+  claim if self is :on_loan(loan) {
+    result is :missing or (result is :out(day) and day == loan.due + today.policy.late_days)
+  }
+
   if @offer() is some(offer) {
     return :out(today.back_by(today.due_after(offer.collect_by)))
   }

@@ -38,6 +38,20 @@ pub fn Title.next_in_line(self) -> Size? {
   @waiting.find_where(waiter => @item_offered_to(waiter.reader) is none)
 }
 
+spec fn Title.is_served(self, reader: Str) -> Bool {
+  any item in @items {
+    item.place is :at_branch(_, :reader(offer)) | :in_transit(_, _, :reader(offer))
+      and offer.reader == reader
+  }
+}
+
+// For someone who isn't on the list, everyone on it is ahead.
+spec fn Title.all_ahead_are_served(self, reader: Str) -> Bool {
+  every at, waiter in @waiting {
+    @is_served(waiter.reader) or any ahead in 0..=at { @waiting[ahead].reader == reader }
+  }
+}
+
 // Returns whether lending a copy that isn't set aside to this reader would pass someone over.
 fn Title.would_jump_the_line(self, reader: Str) -> Bool {
   next = @next_in_line() else return false
@@ -72,7 +86,7 @@ fn Title.take_back_offers(edit self, today: Today) {
 fn Title.offer_harms_a_club(self, item: Size, today: Today) -> Bool {
   var released = copy @items[item].place
   released.release()
-  @plan_with(item, released.supply(today), today).first_harmed_by(@plan(today)) is not none
+  @plan_with(item, released.supply(today), today).is_harmed_by(@plan(today))
 }
 
 pub fn Place.offer(self) -> read Offer? {
