@@ -65,13 +65,20 @@ fn Title.place_for_reader(
   is_shipped =
     waiter.branch != branch and @can_stay_out(item, today.due_after(arrives), plan, today)
   (to, ready): (Str, Day) = if is_shipped { (waiter.branch, arrives) } else { (branch, today.day) }
-  var collect_by = today.collect_by(ready)
-  while collect_by > ready and not @can_stay_out(item, today.due_after(collect_by), plan, today) {
-    collect_by -= 1
-  }
-
+  collect_by = @last_day_to_collect(item, ready, plan, today)
   is_full = to == waiter.branch and collect_by == today.collect_by(ready)
   place_for(:reader(Offer { reader: waiter.reader, collect_by, is_full }), branch, to, today)
+}
+
+// A loan fits if it starts on `ready`, and once one doesn't fit, no later one does.
+fn Title.last_day_to_collect(self, item: Size, ready: Day, plan: Plan, today: Today) -> Day {
+  var fits = ready, too_late = today.collect_by(ready) + 1
+  while too_late - fits > 1 {
+    day = fits + (too_late - fits) / 2
+    if @can_stay_out(item, today.due_after(day), plan, today) { fits = day } else { too_late = day }
+  }
+
+  fits
 }
 
 fn Title.place_for_club(self, booking: Booking, branch: Str, today: Today) -> Place {

@@ -11,7 +11,7 @@ import ./planner { Plan }
 import ./title { Item, Loan, Place, Purpose, Title }
 
 // A page is short if each of its titles has to be planned.
-pub const planned_titles_per_page = 20
+pub const planned_titles_per_page = 10
 
 pub data Cursor is http.Query { from: Text = "" }
 
