@@ -9,6 +9,9 @@ SPEC.md is a brief. These are the readings that I chose, and that the owner may 
   a renewal would take the turn of the next reader in line.
 - **Which club goes short if a copy is lost or very late?** The one that starts last, since that
   leaves the most time to find a copy.
+- **What if the first reader is at another branch, and a loan only fits without the transfer?** They're
+  offered the copy where it is. Lending it to a nearer reader would break the order, and holding it
+  would leave it idle.
 - **Is a transfer equally long between any two branches?** Yes, and every calendar day counts.
 
 ## Rules that must always hold
@@ -18,3 +21,31 @@ SPEC.md is a brief. These are the readings that I chose, and that the owner may 
 4. Nobody who joined the waiting list after me is offered a copy before me.
 5. What the desk has been told is recorded stays recorded, and is recorded once.
 6. Only I and the staff can see or change what I borrow, wait for and reserve.
+
+## Other rules
+Clubs:
+- A reservation is confirmed or refused at once. A refusal says how many copies could be gathered.
+- A club can collect from its first day until the pickup days, or its last day, are over. Copies that
+  it leaves go back into circulation. It can't renew, and its reservation is removed after its last day.
+- A club isn't tied to particular copies. After a copy's `last_loan_day`, it's still lent if another
+  can take its place. If nobody is waiting, it's shipped to the club's branch meanwhile.
+- A copy that's later than its late days, or than its transfer, isn't counted on until it's checked in.
+- A club that's short gets copies late if it can still collect them, and then it also gets copies that
+  were set aside for readers. The readers who joined last give theirs up first, and keep their places.
+- Removing a copy or changing the policy is never refused, even if it leaves a club short.
+
+Readers:
+- A copy is only set aside at a check-in. Until each waiting reader has one, nobody behind them may
+  borrow, even from the open shelf. A copy that has to travel may arrive after a later reader's.
+- A reader has the pickup days to collect, or fewer if a full loan wouldn't fit after that. They lose
+  their place only by missing a full offer at their own branch. Nothing is sent to tell them of an offer.
+- Joining a list again changes the reader's branch, and keeps their place.
+- A renewal is a full loan from today, and there's no limit on how many. An overdue loan can be renewed,
+  unless having the copy back would help a club that's short.
+- Expected dates suppose that everyone is punctual, and that nobody else joins, renews or reserves. An
+  overdue copy is expected on the last of its late days. A reader has no date if no copy can be counted on.
+- No history of loans is kept, and accounts can't be deleted. A manager can't change their own role.
+
+Quotas:
+- A title has at most 300 copies, 24 reservations and 500 waiting readers.
+- A reservation is for at most 50 copies, and ends within 1,100 days. A reader can wait for 200 titles.
