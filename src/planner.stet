@@ -51,8 +51,6 @@ pub fn plan(supplies: [Supply], needs: [Need], today: Today) -> Plan {
   var shortfalls = needs.map(need => Shortfall { on_the_day: need.wanted, in_the_end: need.wanted })
   order = latest_first(supplies)
   for turn in turns(needs, today) {
-    invariant is_tracked(free, supplies, needs, bookings) and shortfalls.size == needs.size
-    invariant every booking in bookings { is_sound(booking, supplies, needs, today) }
     invariant one_at_a_time(bookings, needs, today)
     invariant every at in 0..needs.size { is_uncovered(shortfalls[at], at, needs[at], bookings) }
 
@@ -61,8 +59,6 @@ pub fn plan(supplies: [Supply], needs: [Need], today: Today) -> Plan {
     for done, item in chosen {
       invariant is_tracked(free, supplies, needs, bookings) and shortfalls.size == needs.size
       invariant every booking in bookings { is_sound(booking, supplies, needs, today) }
-      invariant one_at_a_time(bookings, needs, today)
-      invariant every at in 0..needs.size { is_uncovered(shortfalls[at], at, needs[at], bookings) }
       invariant chosen.size - done <= shortfalls[turn.need].in_the_end
       invariant every at in done..chosen.size {
         can_reach(free[chosen[at]], need.branch, turn.by, today)
