@@ -250,6 +250,19 @@ test "readers wait in order, and each sees only their own place and loans" {
   })
 }
 
+test "a reader whose offer has run out joins again at the back" {
+  with_server(() => {
+    library = open_library(["north"])
+    (ann, bo) = (sign_up("ann"), sign_up("bo"))
+    _ = library.join(ann, "ann", "north")
+    _ = library.join(bo, "bo", "north")
+    _ = library.check_in("c0", "north")
+    wait(3 * day)
+    expect library.join(ann, "ann", "north").status() == 204
+    expect ann.get("/me/titles").int_at("titles.0.waiting.position") == 2
+  })
+}
+
 test "a reader can wait for only so many titles" {
   with_server(() => {
     (library, ann) = (open_library([]), sign_up("ann"))

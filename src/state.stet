@@ -6,7 +6,7 @@ import server/store
 import ./access
 import ./calendar { Policy, Today }
 import ./refusals
-import ./title { Item, Refusal, Title, Waiter }
+import ./title { Item, Refusal, Title }
 
 // A short name for use in a path, such as a branch's code.
 pub type Code = Text
@@ -130,7 +130,7 @@ pub State is saved_state.Stored {
 
     in_order = titles.all_changes(before.titles, (_, was, now) => {
       (some(old_title), some(title)) = (was, now) else return true
-      keeps_order(old_title.waiting, title.waiting)
+      keeps_order(old_title, title)
     })
 
     tx.guard_rule("waiting readers keep their order", in_order)
@@ -149,8 +149,11 @@ fn only_renews(member: Str, was: [Item], now: [Item]) -> Bool {
   }
 }
 
-// Returns whether those who are still waiting are in the same order, and ahead of any newcomers.
-fn keeps_order(was: [Waiter], now: [Waiter]) -> Bool {
-  positions = Map.of_pairs(List.filled_by(was.size, at => (copy was[at].reader, at)))
-  now.map(waiter => positions.get(waiter.reader) else was.size).is_sorted()
+// Returns whether the list is in the order of its tickets, and each is its reader's old one or new.
+fn keeps_order(was: Title, now: Title) -> Bool {
+  holders = Map.of(was.waiting, waiter => (waiter.ticket, copy waiter.reader))
+  now.waiting.map(waiter => waiter.ticket).is_sorted()
+    and now.waiting.all(
+      waiter => waiter.ticket >= was.next_ticket or holders.get(waiter.ticket) == waiter.reader
+    )
 }

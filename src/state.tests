@@ -57,13 +57,13 @@ test "only staff record titles, copies, loans and returns" {
 test "waiting readers keep their order" {
   expect may_edit("cy", :reader, "wanted", title => title.join("cy", "north"))
   expect may_edit("ann", :reader, "wanted", title => title.leave("ann"))
-  expect not may_edit("dee", :desk, "wanted", title => {
+  expect may_edit("ann", :reader, "wanted", title => {
     title.leave("ann")
     title.join("ann", "north")
   })
 
-  expect not may_edit("dee", :desk, "wanted", title => {
-    title.leave("bo")
-    for reader in ["cy", "bo"] { title.join(reader, "north") }
-  })
+  var reordered = Title("Ulysses", "Joyce")
+  readers: List<Text> = each(["bo", "ann"], ["ann", "cy", "bo"])
+  for reader in readers { reordered.join(reader, "north") }
+  expect not is_allowed("dee", :desk, state => state.titles.put("wanted", reordered))
 }

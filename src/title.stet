@@ -17,6 +17,7 @@ pub type Title {
   pub readonly items: List<Item> = [],
   pub readonly reservations: List<Reservation> = [],  // in the order that they were confirmed
   pub readonly waiting: List<Waiter> = [],            // in the order that they joined
+  pub readonly next_ticket: Int = 0,
 }
 
 pub Title is store.Row

@@ -3,7 +3,11 @@ part of title
 
 // A reader stays on the list until they borrow a copy, so one whose offer is taken back keeps their
 // place.
-pub data Waiter { reader: Text, branch: Text }
+pub data Waiter {
+  reader: Text,
+  branch: Text,
+  ticket: Int,  // A reader who loses their place and joins again gets a new one.
+}
 
 // A copy that's set aside for a reader. It's a full offer if it's at the branch that they chose,
 // for all of the pickup days. Near a club's date there may only be time for less.
@@ -21,7 +25,8 @@ pub fn Title.join(edit self, reader: Str, branch: Str) {
   }
 
   if @waiting.size >= max_waiting { fail Refusal.too_many_waiting }
-  @waiting.push(Waiter { reader, branch })
+  @waiting.push(Waiter { reader, branch, ticket: @next_ticket })
+  @next_ticket += 1
 }
 
 pub fn Title.leave(edit self, reader: Str) {
