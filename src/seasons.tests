@@ -17,20 +17,25 @@ type Season {
   clubs: Int = 0,
 }
 
-fn play_season(seed: u64, is_orderly: Bool) {
-  var rng = random.new(seed), title = Title("Emma", "Austen")
-  policy = Policy {
+fn any_policy(edit rng: random.Rng) -> Policy {
+  Policy {
     loan_days: 1 + rng.below(5),
     late_days: rng.below(3),
     transfer_days: 1 + rng.below(3),
     pickup_days: rng.below(4),
   }
+}
 
+fn play_season(seed: u64, is_orderly: Bool) {
+  var rng = random.new(seed), title = Title("Emma", "Austen")
+  policy = any_policy(edit rng)
   for at in 0..1 + rng.below(5) { _ = title.add_item("c{at}", branches[rng.below(3)]) }
   var season = Season { rng, title, today: Today { day: 0, policy }, is_orderly }
   for day in 0..80 {
     season.today.day = day
+    if season.rng.below(12) == 0 { season.change_policy() }
     season.receive_copies()
+    if season.rng.below(30) == 0 { season.add_copy() }
     for _ in 0..season.rng.below(5) { season.serve_someone() }
     if is_orderly or season.rng.below(3) == 0 {
       season.serve_clubs()
@@ -59,6 +64,25 @@ fn Season.catch_up(edit self) {
 }
 
 fn Season.any_branch(edit self) -> Text { branches[@rng.below(3)] }
+
+// A new policy is never refused. In an orderly season the manager looks first, and keeps the old
+// one if the new one would leave a club short or put a loan past its margin.
+fn Season.change_policy(edit self) {
+  was = @today.policy
+  @today.policy = any_policy(edit @rng)
+  is_past_margin = @title.items.any(item => {
+    item.place is :on_loan(loan) and @today.day > loan.due + @today.policy.late_days
+  })
+
+  if @is_orderly and (is_past_margin or not @can_serve_all(none, none)) { @today.policy = was }
+}
+
+fn Season.add_copy(edit self) {
+  if @title.items.size >= 6 { return }  // The slow model tries every copy for every seat.
+  @catch_up()
+  branch = @any_branch()
+  @scan(@title.add_item("added on {@today.day}", branch), branch)
+}
 
 fn Season.receive_copies(edit self) {
   for item in 0..@title.items.size {
@@ -198,12 +222,14 @@ fn Season.check_forecast(edit self) {
 }
 
 // Asks the slow model whether every club can be served, if one copy goes out on a full loan today
-// or one more club is confirmed.
+// or one more club is confirmed. A renewal doesn't shorten a loan from an earlier policy.
 fn Season.can_serve_all(self, lent: Size?, extra: Reservation?) -> Bool {
   Policy { loan_days, late_days, transfer_days, pickup_days } = @today.policy
   var items = List<ModelItem>(), seats = List<ModelClub>(), clubs = copy @title.reservations
   for at, item in @title.items {
     (branch, day) = match item.place {
+      :on_loan(loan) if lent == at =>
+        (search.anywhere, max(loan.due, @today.day + loan_days) + late_days)
       _ if lent == at => (search.anywhere, @today.day + loan_days + late_days)
       :at_branch(_, :reader(offer)) | :in_transit(_, _, :reader(offer)) =>
         (search.anywhere, offer.collect_by + loan_days + late_days)

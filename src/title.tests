@@ -101,6 +101,16 @@ test "an overdue copy can't be renewed while a club lacks it" {
   expect title.renew(0, on(39)).due == 60
 }
 
+test "a renewal doesn't shorten a loan that was made under a longer policy" {
+  var title = stocked(["north", "north"]), today = on(1)
+  _ = title.lend(0, "ann", on(0))
+  title.reserve(club(1, 20, 50), on(0))
+  today.policy.loan_days = 1
+  expect title.renew(0, today).due == 21
+  title.remove_item(1)
+  expect title.renew(0, today) fails :club_would_be_short
+}
+
 test "a club collects its copies at its branch, from its first day" {
   var title = stocked(["north", "north", "north", "south"])
   title.reserve(club(2, 10, 40), on(0))
