@@ -77,5 +77,9 @@ fn lend_to_clubs(edit title: Title, today: Today) {
 fn next_event(title: Title, today: Today) -> Day? {
   check_ins = title.items.filter_map(item => turns_up(item.place, today))
   first_days = title.reservations.map(reservation => reservation.first_day)
-  (check_ins + first_days.filter(day => day > today.day)).min()
+
+  // Copies on the open shelves are pulled for a club on the day after their last day for a loan.
+  has_spare = title.items.any(item => item.place is :at_branch(_, :anyone))
+  pulls = first_days.filter(_ => has_spare).map(day => today.last_loan_day(day) + 1)
+  (check_ins + (first_days + pulls).filter(day => day > today.day)).min()
 }

@@ -1,3 +1,4 @@
+import ./calendar { Policy }
 import ./examples { club, on, stocked }
 
 // Returns the expected days in the order of the waiting list.
@@ -47,4 +48,36 @@ test "a copy that a club has for just one day is expected back that day" {
   title.reserve(club(1, 10, 10), on(0))
   title.join("ann", "north")
   expect expected_on(title, 0) == [10]
+}
+
+test "a spare copy is expected to be shipped to its club in time, so a reader keeps theirs" {
+  policy = Policy { loan_days: 1, late_days: 0, transfer_days: 5, pickup_days: 0 }
+  today = Today { day: 0, policy }
+  var title = stocked(["south", "south"])
+  title.reserve(club(1, 8, 20), today)
+  title.join("ann", "north")
+  title.check_in(0, "south", today)
+  expect expected_days(title, today).get("ann") == 5
+}
+
+type LoanDay = Int where 0 <= it <= 20
+type LoanDays = List<LoanDay> where 1 <= it.size <= 5
+type Readers = Int where 0 <= it <= 12
+
+test "with one branch and no clubs, each reader in turn gets the next copy to come back" (
+  lent_on: LoanDays,
+  readers: Readers,
+) {
+  var title = stocked(List.filled(lent_on.size, "north"))
+  for item, day in lent_on { _ = title.lend(item, "eve", on(day)) }
+
+  var returns = lent_on.map(day => day + 21), turns = List<Day?>()
+  for reader in 0..readers {
+    title.join("r{reader}", "north")
+    returns.sort()
+    turns.push(returns[0])
+    returns[0] += 21
+  }
+
+  expect expected_on(title, 20) == turns
 }

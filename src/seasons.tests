@@ -219,6 +219,54 @@ fn Season.check_forecast(edit self) {
   expected = forecast.expected_days(@title, @today)
   expect expected.all((_, day) => day >= @today.day)
   if @is_orderly { expect @line.all(reader => expected.has(reader)) }
+  expect @punctual_future() == expected
+}
+
+// Returns the day on which each reader really borrows, if everyone is punctual from now on and
+// nobody new asks for anything. Unlike the forecast, this lives through every day.
+fn Season.punctual_future(self) -> Map<Text, Day> {
+  var future = copy self, borrowed = Map<Text, Day>()
+  future.is_orderly = false  // A club may be short already.
+  for day in @today.day..@today.day + 120 {
+    if future.line.is_empty() { break }
+    future.today.day = day
+    loop {
+      was = copy future.title
+      future.receive_punctual_copies()
+      future.serve_readers(edit borrowed)
+      future.serve_clubs()
+      if future.title == was { break }
+    }
+  }
+
+  borrowed
+}
+
+fn Season.receive_punctual_copies(edit self) {
+  for item in 0..@title.items.size {
+    match copy @title.items[item].place {
+      :in_transit(to, arrives, _) if @today.day == arrives => @scan(item, to)
+      :on_loan(loan)
+        if @today.day == loan.due or @today.day == loan.due + @today.policy.late_days =>
+          @scan(item, loan.branch)
+      else => {}
+    }
+  }
+}
+
+// Clears the branches' tasks and lends what's set aside, until there's no more of either to do.
+fn Season.serve_readers(edit self, edit borrowed: Map<Text, Day>) {
+  loop {
+    @pull_shelves()
+    served = borrowed.size
+    for item in 0..@title.items.size {
+      :at_branch(_, :reader(offer)) = copy @title.items[item].place else continue
+      @lend(item, offer.reader)
+      borrowed[offer.reader] = @today.day
+    }
+
+    if borrowed.size == served { return }
+  }
 }
 
 // Asks the slow model whether every club can be served, if one copy goes out on a full loan today
