@@ -263,6 +263,31 @@ test "a reader whose offer has run out joins again at the back" {
   })
 }
 
+test "a member's change is saved along with whatever time has ended for others" {
+  with_server(() => {
+    library = open_library(["north", "south", "north", "north"])
+    (ann, _, di) = (sign_up("ann"), sign_up("bo"), sign_up("di"))
+    _ = library.reserve(library.desk, 1, 1, 1)
+    for name in ["ann", "bo"] { _ = library.join(library.desk, name, "north") }
+    for (barcode, branch) in [("c0", "north"), ("c1", "south")] {
+      _ = library.check_in(barcode, branch)
+    }
+
+    wait(3 * day)  // Ann hasn't come, Bo's copy hasn't arrived, and the club is over.
+    expect library.join(di, "di", "north").status() == 204
+    expect ann.get("/me/titles").int_at("titles.size") == 0
+    expect library.plan().int_at("reservations.size") == 0
+
+    // Now a club turns out to need Bo's next copy.
+    _ = library.reserve(library.desk, 2, 5, 6)
+    expect library.check_in("c0", "north").text_at("copy.for_reader") == "bo"
+    _ = library.desk.delete("/copies/c2")
+    expect di.delete("/titles/{library.title}/waiting/di").status() == 204
+    expect library.plan().text_at("waiting.0.reader") == "bo"
+    expect not library.plan().contains("for_reader")
+  })
+}
+
 test "a reader can wait for only so many titles" {
   with_server(() => {
     (library, ann) = (open_library([]), sign_up("ann"))

@@ -5,6 +5,7 @@ import ./forecast
 import ./pull_list
 import ./search { can_serve, ModelClub, ModelItem }
 import ./title { Place, Refusal, Reservation, Title }
+import ./title_changes
 
 const branches: List<Text> = ["north", "south", "west"]
 
@@ -58,7 +59,14 @@ test "the other rules hold even if copies are lost and tasks are neglected" (see
 }
 
 fn Season.catch_up(edit self) {
+  (was, day) = (copy @title, @today.day)
   @title.catch_up(@today)
+
+  // Any member's change begins with this, so the store's rules have to allow it.
+  expect title_changes.only_renews("someone", was, @title, day)
+    and title_changes.keeps_others_waiting("someone", was, @title, day)
+    and title_changes.keeps_others_reservations("someone", false, was, @title, day)
+
   @line.retain(reader => @title.find_waiter(reader) is not none)
   expect @title.waiting.map(waiter => waiter.reader) == @line
 }

@@ -6,7 +6,8 @@ import server/store
 import ./access
 import ./calendar { Policy, Today }
 import ./refusals
-import ./title { Item, Refusal, Title }
+import ./title { Refusal, Title }
+import ./title_changes
 
 // A short name for use in a path, such as a branch's code.
 pub type Code = Text
@@ -119,41 +120,36 @@ pub State is saved_state.Stored {
       branches.all_changes(before.branches, (_, _, now) => is_manager and now is not none)
     tx.guard_rule("only a manager adds or renames a branch, and none is removed", by_manager)
 
-    own_loans_only = access.is_at_least(tx.role, :desk)
-      or titles.all_changes(before.titles, (_, was, now) => {
-        was is some(old_title)
-          and now is some(title)
-          and only_renews(tx.user_id, old_title.items, title.items)
-      })
+    is_staff = access.is_at_least(tx.role, :desk)
+    may_reserve = access.is_at_least(tx.role, :leader)
+    day = calendar.day_at(tx.now)
+
+    own_loans_only = is_staff or titles.all_changes(before.titles, (_, was, now) => {
+      (some(old_title), some(title)) = (was, now) else return false
+      title_changes.only_renews(tx.user_id, old_title, title, day)
+    })
 
     tx.guard_rule("only staff record titles, copies, loans and returns", own_loans_only)
 
+    own_place_only = is_staff or titles.all_changes(before.titles, (_, was, now) => {
+      (some(old_title), some(title)) = (was, now) else return false
+      title_changes.keeps_others_waiting(tx.user_id, old_title, title, day)
+    })
+
+    tx.guard_rule("only staff change someone else's place on a waiting list", own_place_only)
+
+    own_reservations_only = is_staff or titles.all_changes(before.titles, (_, was, now) => {
+      (some(old_title), some(title)) = (was, now) else return false
+      title_changes.keeps_others_reservations(tx.user_id, may_reserve, old_title, title, day)
+    })
+
+    tx.guard_rule("only staff change someone else's reservation", own_reservations_only)
+
     in_order = titles.all_changes(before.titles, (_, was, now) => {
       (some(old_title), some(title)) = (was, now) else return true
-      keeps_order(old_title, title)
+      title_changes.keeps_order(old_title, title)
     })
 
     tx.guard_rule("waiting readers keep their order", in_order)
   }
-}
-
-// Returns whether the copies and their borrowers are the same, and only this member's loans differ.
-fn only_renews(member: Str, was: [Item], now: [Item]) -> Bool {
-  was.size == now.size and every at in 0..was.size {
-    was[at].barcode == now[at].barcode and match (was[at].place, now[at].place) {
-      (:on_loan(old_loan), :on_loan(loan)) =>
-        loan == old_loan or (old_loan.borrower == member and loan.borrower == member)
-      (:on_loan(_), _) | (_, :on_loan(_)) => false
-      else => true
-    }
-  }
-}
-
-// Returns whether the list is in the order of its tickets, and each is its reader's old one or new.
-fn keeps_order(was: Title, now: Title) -> Bool {
-  holders = Map.of(was.waiting, waiter => (waiter.ticket, copy waiter.reader))
-  now.waiting.map(waiter => waiter.ticket).is_sorted()
-    and now.waiting.all(
-      waiter => waiter.ticket >= was.next_ticket or holders.get(waiter.ticket) == waiter.reader
-    )
 }

@@ -1,7 +1,12 @@
 // These tests break each rule in `State.rules` on purpose. The routes never do, so nothing else
 // would notice if a rule were weakened or removed.
+import settings
+import zone { Zone }
 import ./access { Role }
-import ./examples { on, stocked }
+import ./calendar { Day }
+import ./examples { club, on, stocked }
+
+with settings.Given = settings.give(Zone.new_utc())
 
 fn library() -> State {
   var state = State {}
@@ -11,22 +16,48 @@ fn library() -> State {
   state.titles.put("lent", copy title)
   title = Title("Ulysses", "Joyce")
   for reader in ["ann", "bo"] { title.join(reader, "north") }
-  state.titles.put("wanted", title)
+  state.titles.put("wanted", copy title)
+
+  // Ann can collect her copy until day 7, and Bo's arrives on day 3.
+  for barcode in ["u0", "u1"] {
+    branch = if barcode == "u0" { "north" } else { "south" }
+    title.check_in(title.add_item(barcode, branch), branch, on(0))
+  }
+
+  state.titles.put("offered", copy title)
+  title = stocked(["north", "north"])
+  title.reserve(club(1, 10, 20), on(0))
+  state.titles.put("reserved", title)
   state
 }
 
 fn may_edit(member: Str, role: Role, id: Str, make_edit: fn(edit Title) fails Refusal) -> Bool {
-  is_allowed(member, role, state => {
+  may_edit_on(0, member, role, id, make_edit)
+}
+
+fn may_edit_on(
+  day: Day,
+  member: Str,
+  role: Role,
+  id: Str,
+  make_edit: fn(edit Title) fails Refusal,
+) -> Bool {
+  is_allowed_on(day, member, role, state => {
     _ = state.titles.update(id, title => make_edit(edit title) catch _ {
       panic("the title allows it")
     })
   })
 }
 
-// Returns whether the rules let this member make the edit to `library()`.
 fn is_allowed(member: Str, role: Role, make_edit: fn(edit State)) -> Bool {
+  is_allowed_on(0, member, role, make_edit)
+}
+
+// Returns whether the rules let this member make the edit to `library()`.
+fn is_allowed_on(day: Day, member: Str, role: Role, make_edit: fn(edit State)) -> Bool {
   before = library()
-  var after = copy before, tx = saved_state.fake_tx(member, Moment.epoch(), role: role.rank)
+  var after = copy before
+  var tx = saved_state.fake_tx(member, Moment.epoch() + day * 24h, role: role.rank)
   make_edit(edit after)
   saved_state.run_rules(before, after, edit tx)
   tx.broken_rule is none
@@ -52,6 +83,62 @@ test "only staff record titles, copies, loans and returns" {
   expect may_edit("cy", role, "lent", title => title.check_in(0, "north", on(1))) == is_staff
   expect may_edit("bo", role, "lent", title => { _ = title.renew(0, on(1)) }) == is_staff
   expect may_edit("cy", role, "lent", title => { _ = title.renew(0, on(1)) })
+}
+
+test "only staff move a copy, or set one aside" {
+  (role, is_staff): (Role, Bool) = each((:leader, false), (:desk, true))
+  expect may_edit("cy", role, "lent", title => title.check_in(1, "south", on(0))) == is_staff
+  expect may_edit("cy", role, "lent", title => {
+    title.join("cy", "north")
+    title.check_in(1, "north", on(0))
+  }) == is_staff
+}
+
+test "only staff end someone else's offer before its time" {
+  expect may_edit("ann", :reader, "offered", title => title.leave("ann"))
+  expect may_edit("dee", :desk, "offered", title => title.catch_up(on(4)))
+  expect not may_edit_on(3, "cy", :reader, "offered", title => title.catch_up(on(4)))
+  expect may_edit_on(4, "cy", :reader, "offered", title => title.catch_up(on(4)))
+}
+
+test "only staff change someone else's place on a waiting list" {
+  (role, is_staff): (Role, Bool) = each((:leader, false), (:desk, true))
+  expect may_edit("bo", role, "wanted", title => title.leave("ann")) == is_staff
+  expect may_edit("bo", role, "wanted", title => title.join("ann", "south")) == is_staff
+  expect may_edit("bo", role, "wanted", title => title.join("cy", "north")) == is_staff
+  expect may_edit("bo", role, "wanted", title => {
+    title.leave("ann")
+    title.join("ann", "north")
+  }) == is_staff
+
+  expect may_edit("bo", role, "wanted", title => title.join("bo", "south"))
+}
+
+test "anyone's change may drop a reader who has missed a full offer, but not a day sooner" {
+  expect may_edit_on(8, "cy", :reader, "offered", title => title.leave("ann"))
+  expect not may_edit_on(7, "cy", :reader, "offered", title => title.leave("ann"))
+  expect not may_edit_on(20, "cy", :reader, "offered", title => title.leave("bo"))
+}
+
+test "only staff change someone else's reservation" {
+  (member, role, may): (Text, Role, Bool) =
+    each(("max", :leader, false), ("lee", :leader, true), ("dee", :desk, true))
+  expect may_edit(member, role, "reserved", title => title.cancel(0)) == may
+  expect may_edit(member, role, "reserved", title => title.reserve(club(1, 5, 6), on(0))) == may
+  expect may_edit(member, role, "reserved", title => {
+    title.cancel(0)
+    title.reserve(club(1, 10, 21), on(0))
+  }) == may
+}
+
+test "a leader who is now only a reader may cancel, but not reserve" {
+  expect may_edit("lee", :reader, "reserved", title => title.cancel(0))
+  expect not may_edit("lee", :reader, "reserved", title => title.reserve(club(1, 5, 6), on(0)))
+}
+
+test "anyone's change may remove a reservation that's over, but not a day sooner" {
+  expect may_edit_on(21, "cy", :reader, "reserved", title => title.cancel(0))
+  expect not may_edit_on(20, "cy", :reader, "reserved", title => title.cancel(0))
 }
 
 test "waiting readers keep their order" {

@@ -1,0 +1,84 @@
+// What a change may do to a title, for the store's rules. These only compare its records before and
+// after. They call none of its methods, so that a mistake in one of those isn't also made here.
+//
+// Any change first catches up with the date, so each of these allows for what that may have ended.
+import ./calendar { Day }
+import ./title { Loan, Offer, Place, Title }
+
+// Returns whether the title and its copies are as they were, except that this member's own loans
+// may be longer, and offers may have ended.
+pub fn only_renews(member: Str, was: Title, now: Title, day: Day) -> Bool {
+  if was.name != now.name or was.author != now.author { return false }
+
+  // Whether a club really needs a reader's copy takes a plan to tell, so it isn't checked here.
+  may_take_back = not was.reservations.is_empty()
+  was.items.size == now.items.size and every at in 0..was.items.size {
+    (old_item, item) = (was.items[at], now.items[at])
+    old_item.barcode == item.barcode
+      and (item.place == old_item.place
+        or is_renewed(member, old_item.place, item.place)
+        or is_released(member, old_item.place, item.place, day, may_take_back))
+  }
+}
+
+fn is_renewed(member: Str, was: Place, now: Place) -> Bool {
+  (:on_loan(old_loan), :on_loan(loan)) = (was, now) else return false
+  loan == Loan { borrower: member, branch: old_loan.branch, due: loan.due }
+    and old_loan.borrower == member
+    and old_loan.reservation is none
+    and old_loan.due <= loan.due
+}
+
+fn is_released(member: Str, was: Place, now: Place, day: Day, may_take_back: Bool) -> Bool {
+  match was {
+    :at_branch(branch, :reader(offer)) => now == :at_branch(branch, :undecided)
+      and (offer.reader == member or day > offer.collect_by or may_take_back)
+    :in_transit(to, arrives, :reader(offer)) => now == :in_transit(to, arrives, :undecided)
+      and (offer.reader == member or day > arrives or may_take_back)
+    else => false
+  }
+}
+
+// Returns whether nobody but this member has joined, left or changed their branch, except for those
+// who missed a full offer.
+pub fn keeps_others_waiting(member: Str, was: Title, now: Title, day: Day) -> Bool {
+  now.waiting.all(waiter => waiter.reader == member or was.waiting.has(waiter))
+    and was.waiting.all(waiter => {
+      waiter.reader == member or now.waiting.has(waiter) or missed_offer(waiter.reader, was, day)
+    })
+}
+
+fn missed_offer(reader: Str, title: Title, day: Day) -> Bool {
+  title.items.any(item => {
+    item.place is :at_branch(_, :reader(offer))
+      and offer.reader == reader
+      and offer.is_full
+      and day > offer.collect_by
+  })
+}
+
+// Returns whether each reservation that's new or different is this member's to make, and each
+// that's gone was theirs or is over.
+pub fn keeps_others_reservations(
+  member: Str,
+  may_reserve: Bool,
+  was: Title,
+  now: Title,
+  day: Day,
+) -> Bool {
+  now.reservations.all(
+    club => was.reservations.has(club) or (may_reserve and club.leader == member)
+  )
+    and was.reservations.all(
+      club => now.reservations.has(club) or club.leader == member or day > club.last_day
+    )
+}
+
+// Returns whether the list is in the order of its tickets, and each is its reader's old one or new.
+pub fn keeps_order(was: Title, now: Title) -> Bool {
+  holders = Map.of(was.waiting, waiter => (waiter.ticket, copy waiter.reader))
+  now.waiting.map(waiter => waiter.ticket).is_sorted()
+    and now.waiting.all(
+      waiter => waiter.ticket >= was.next_ticket or holders.get(waiter.ticket) == waiter.reader
+    )
+}
