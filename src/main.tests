@@ -354,6 +354,59 @@ fn Library.reserve_with_key(self, key: Int) -> Reply {
   @reserve(@desk.with_header("idempotency-key", "key-{key}"), 1, 10, 20)
 }
 
+// The desk's writes, each to the copy of the same position, as in c0 for a loan.
+type DeskWrite = loan | club_loan | renewal | check_in
+
+fn Library.send_with_key(self, write: DeskWrite, club: Str) -> Reply {
+  keyed = Library { ..self, desk: @desk.with_header("idempotency-key", write.name) }
+  match write {
+    :loan => keyed.lend("c0", "ann")
+    :club_loan => keyed.lend_to_club("c1", club)
+    :renewal => keyed.desk.post("/copies/c2/renewal", "")
+    :check_in => keyed.check_in("c3", "south")
+  }
+}
+
+table recorded_as(write: DeskWrite) -> Str {
+  :loan      => `"c0","status":"on_loan","branch":"north","borrower":"ann","due":"2027-03-09"`
+  :club_loan => `"c1","status":"on_loan","branch":"north","borrower":"dee","due":"2027-03-20"`
+  :renewal   => `"c2","status":"on_loan","branch":"north","borrower":"ann","due":"2027-03-09"`
+  :check_in  => `"c3","status":"at_branch","branch":"south"`
+}
+
+test "whatever fails, the desk's loans, renewals and check-ins are kept, and made once" {
+  set_time_limit(5m)
+  write = each(DeskWrite.all)
+  with_server(() => {
+    library = open_library(["north", "north", "north", "north"])
+    _ = sign_up("ann")
+    for barcode in ["c2", "c3"] { _ = library.lend(barcode, "ann") }
+    club = library.reserve(library.desk, 1, 2, 20).text_at("id")
+    wait(day + 14h)  // It's 23:00 on the 2nd.
+    before = library.plan().body
+
+    // An impatient client sends it again before it has an answer.
+    replies = simulate(() => tasks.map_index(2, _ => library.send_with_key(write, club)))
+    saved = library.plan().body
+    retry = library.send_with_key(write, club)
+    after = library.plan().body
+    expect retry.status() is 200 | 201 and after.contains(recorded_as(write))
+    expect saved == before or saved == after
+    for reply in replies {
+      if reply.end is :status(200 | 201) { expect saved == after and reply.body == retry.body }
+    }
+
+    // A repeat changes nothing, even on the next day when the copy has moved on.
+    wait(2h)
+    if write is not :renewal { _ = library.check_in("c{Int(write)}", "north") }
+    moved_on = library.plan().body
+    power_loss()
+    start([])
+    expect library.send_with_key(write, club).body == retry.body
+    expect library.plan().body == moved_on
+  })
+}
+
 test "loans, offers, shipments and the waiting order survive a power loss" {
   with_server(() => {
     library = open_library(["north", "south", "south"])
