@@ -1,5 +1,7 @@
 // Decides which copies of one title serve which clubs. A plan is never saved. It's worked out from
 // where the copies are, so trying a loan is just planning again with that copy out.
+part planner_proofs
+
 import ./calendar { Day, Today }
 
 // Where a copy can be counted on to be, and from which day.
@@ -47,16 +49,45 @@ pub fn plan(supplies: [Supply], needs: [Need], today: Today) -> Plan {
     is_uncovered(result.shortfalls[at], at, needs[at], result.bookings)
   }
 
+  // A club is short only if no arrangement at all could serve every club.
+  claim none_short(result) == is_servable(supplies, needs, today)
+
   var free = copy supplies, bookings = List<Booking>()
   var shortfalls = needs.map(need => Shortfall { on_the_day: need.wanted, in_the_end: need.wanted })
   order = latest_first(supplies)
-  for turn in turns(needs, today) {
+  all_turns = turns(needs, today)
+  spec is_feasible = is_servable(supplies, needs, today)
+  proof starts_whole(supplies, needs, shortfalls, today)
+  for taken, turn in all_turns {
+    invariant if is_feasible { can_finish(free, needs, shortfalls, today) }
+    invariant if is_feasible { is_on_schedule(shortfalls, needs, all_turns, taken) }
     invariant one_at_a_time(bookings, needs, today)
     invariant every at in 0..needs.size { is_uncovered(shortfalls[at], at, needs[at], bookings) }
 
     need = needs[turn.need]
     chosen = choose(free, order, need.branch, turn.by, shortfalls[turn.need].in_the_end, today)
+    spec (free_before, short_before) = (free, shortfalls)
+    prove is_latest_first(order, free)
+    prove if is_feasible and shortfalls[turn.need].in_the_end > 0 {
+      turn.by == need.day and is_next(turn.need, shortfalls, needs)
+    }
+
     for done, item in chosen {
+      invariant if is_feasible { can_finish(free, needs, shortfalls, today) }
+      invariant if is_feasible { is_on_schedule(shortfalls, needs, all_turns, taken) }
+      invariant shortfalls[turn.need].in_the_end == short_before[turn.need].in_the_end - done
+      invariant every at in 0..needs.size {
+        shortfalls[at].in_the_end <= short_before[at].in_the_end
+      }
+
+      invariant every other in 0..free.size {
+        if chosen[..done].has(other) {
+          free[other] == :out(need.back)
+        } else {
+          free[other] == free_before[other]
+        }
+      }
+
       invariant is_tracked(free, supplies, needs, bookings) and shortfalls.size == needs.size
       invariant every booking in bookings { is_sound(booking, supplies, needs, today) }
       invariant chosen.size - done <= shortfalls[turn.need].in_the_end
@@ -64,13 +95,28 @@ pub fn plan(supplies: [Supply], needs: [Need], today: Today) -> Plan {
         can_reach(free[chosen[at]], need.branch, turn.by, today)
       }
 
+      spec (was_free, was_short) = (free, shortfalls)
+      prove every other in 0..free.size {
+        if can_reach(free[other], need.branch, turn.by, today) {
+          ready_to_leave(free[other], turn.by, today) <= ready_to_leave(free[item], turn.by, today)
+        }
+      }
+
       free[item] = :out(need.back)
       bookings.push(Booking { item, need: turn.need, by: turn.by })
       shortfalls[turn.need].in_the_end -= 1
       if turn.by == need.day { shortfalls[turn.need].on_the_day -= 1 }
+      prove if is_feasible { can_finish(free, needs, shortfalls, today) } by {
+        taking_is_safe(was_free, was_short, free, shortfalls, needs, turn.need, item, today)
+      }
+    }
+
+    prove if is_feasible { shortfalls[turn.need].in_the_end == 0 } by {
+      some_copy_reaches(free, shortfalls, needs, turn.need, today)
     }
   }
 
+  proof full_plan_is_arrangement(bookings, shortfalls, supplies, needs, today)
   Plan { bookings, shortfalls }
 }
 
@@ -80,6 +126,43 @@ spec fn can_reach(supply: Supply, to: Str, by: Int, today: Today) -> Bool {
     :out(day) => day + today.policy.transfer_days <= by
     :missing => false
   }
+}
+
+// A way of giving copies to clubs, in no particular order. Its seats hold positions in the supplies
+// and the needs.
+spec data Arrangement { seats: List<Seat> }
+spec data Seat { item: Int, need: Int }
+
+// Whether there's any way to give each club all that it wants on its day.
+pub spec fn is_servable(supplies: [Supply], needs: [Need], today: Today) -> Bool {
+  any arrangement: Arrangement {
+    is_possible(arrangement.seats, supplies, needs, today) and every at in 0..needs.size {
+      arrangement.seats.count(seat => seat.need == at) == needs[at].wanted
+    }
+  }
+}
+
+// Each copy can reach its clubs, and is back from one, and transferred, before another has it.
+spec fn is_possible(seats: [Seat], supplies: [Supply], needs: [Need], today: Today) -> Bool {
+  (every seat in seats {
+    supplies.get(seat.item) is some(supply)
+      and needs.get(seat.need) is some(need)
+      and can_reach(supply, need.branch, need.day, today)
+  })
+    and every i in 0..seats.size {
+      every j in 0..seats.size {
+        if i != j and seats[i].item == seats[j].item {
+          needs.get(seats[i].need) is some(a)
+            and needs.get(seats[j].need) is some(b)
+            and (a.back + today.policy.transfer_days <= b.day
+              or b.back + today.policy.transfer_days <= a.day)
+        }
+      }
+    }
+}
+
+pub spec fn none_short(plan: Plan) -> Bool {
+  every shortfall in plan.shortfalls { shortfall.on_the_day == 0 and shortfall.in_the_end == 0 }
 }
 
 spec fn is_sound(booking: Booking, supplies: [Supply], needs: [Need], today: Today) -> Bool {
@@ -139,6 +222,7 @@ fn choose(
   claim result.size <= count
   claim every item in result { item < free.size and can_reach(free[item], to, by, today) }
   claim if are_distinct(order) { are_distinct(result) }
+  claim if is_latest_first(order, free) { takes_least_useful(result, count, free, to, by, today) }
 
   var there = List<Size>(), shelved = List<Size>(), moving = List<Size>(), borrowed = List<Size>()
   last_to_ship = by - today.policy.transfer_days
@@ -150,6 +234,37 @@ fn choose(
     invariant every other: Size {
       (there + shelved + moving + borrowed).count(it => it == other)
         <= order[..done].count(it => it == other)
+    }
+
+    invariant there.size <= count
+    invariant every found in shelved + moving + borrowed {
+      ready_to_leave(free[found], by, today) == last_to_ship
+    }
+
+    invariant every found in there { free[found] is :at(_, _) and order[..done].has(found) }
+    invariant if is_latest_first(order, free) {
+      every later in 0..there.size {
+        every earlier in 0..later {
+          ready_to_leave(free[there[later]], by, today)
+            <= ready_to_leave(free[there[earlier]], by, today)
+        }
+      }
+    }
+
+    invariant if is_latest_first(order, free) {
+      every found in there {
+        every rest in done..order.size {
+          if free[order[rest]] is :at(_, _) {
+            ready_to_leave(free[order[rest]], by, today) <= ready_to_leave(free[found], by, today)
+          }
+        }
+      }
+    }
+
+    invariant every seen in order[..done] {
+      if seen < free.size and can_reach(free[seen], to, by, today) {
+        there.has(seen) or shelved.has(seen) or moving.has(seen) or borrowed.has(seen)
+      }
     }
 
     if there.size == count { break }
@@ -171,13 +286,22 @@ fn choose(
 }
 
 fn latest_first(supplies: [Supply]) -> List<Size> {
-  claim are_distinct(result)
+  claim are_distinct(result) and is_latest_first(result, supplies)
 
   var order = List.filled_by(supplies.size, item => Size(item))
   order.sort_by_int(item => match supplies[item] {
-    :at(_, day) | :out(day) => -day
+    :at(_, day) | :out(day) => -1 - day  // Unlike -day, this can't overflow.
     :missing => 0
   })
+
+  prove every item in order { item < supplies.size }
+  prove every later in 0..order.size {
+    every earlier in 0..later {
+      if supplies[order[earlier]] is :at(_, first) and supplies[order[later]] is :at(_, second) {
+        second <= first
+      }
+    }
+  }
 
   order
 }
@@ -190,6 +314,11 @@ fn turns(needs: [Need], today: Today) -> List<Turn> {
   claim every turn in result {
     needs.get(turn.need) is some(need)
       and (need.wanted == 0 or need.day <= turn.by <= need.collect_by)
+  }
+
+  claim every at in 0..needs.size { result.has(Turn { need: at, by: needs[at].day }) }
+  claim every later in 0..result.size {
+    every earlier in 0..later { result[earlier].by <= result[later].by }
   }
 
   var all = List<Turn>()
