@@ -21,11 +21,19 @@ pub fn Reservation.collect_by(self, today: Today) -> Day {
   min(today.collect_by(@first_day), @last_day)
 }
 
+// What the planner is told of a club. Until its time to collect is over, it wants all that it
+// lacks, from its first day or else at once.
+spec fn Reservation.asks_for(self, need: Need, today: Today) -> Bool {
+  last_chance = min(@first_day + today.policy.pickup_days, @last_day)
+  need.branch == @branch
+    and need.wanted == (if today.day <= last_chance { @copies - @collected } else { 0 })
+    and need.day == max(@first_day, today.day)
+    and need.collect_by == last_chance
+    and need.back == @last_day + today.policy.late_days
+}
+
 fn Reservation.need(self, today: Today) -> Need {
-  claim result.branch == @branch and result.back == @last_day + today.policy.late_days
-  claim if today.day <= @first_day <= @last_day {
-    result.day == @first_day and result.wanted == @copies - @collected
-  }
+  claim @asks_for(result, today)
 
   collect_by = @collect_by(today)
   Need {

@@ -4,7 +4,7 @@ part check_in, loans, reservations, waiting
 
 import server/store
 import ./calendar { Day, Today }
-import ./planner { Booking, Need, no_club_loses, Plan, Supply }
+import ./planner { Booking, is_servable, Need, no_club_loses, none_short, Plan, Supply }
 
 // Every decision plans the whole title again, and these quotas keep that quick.
 pub const max_items = 300
@@ -86,23 +86,82 @@ pub fn Title.catch_up(edit self, today: Today) {
 
 // A plan's items and needs are positions in `items` and `reservations`.
 pub fn Title.plan(self, today: Today) -> Plan {
+  // A club is only promised a copy that can be at its branch on a day when it may collect.
+  claim every booking in result.bookings {
+    @items.get(booking.item) is some(item)
+      and @reservations.get(booking.need) is some(club)
+      and max(club.first_day, today.day) <= booking.by
+      and booking.by <= min(club.first_day + today.policy.pickup_days, club.last_day)
+      and item.place.can_be_at(club.branch, booking.by, today)
+  }
+
+  // Between two clubs, a copy has time to be returned late and to be transferred.
+  claim every later, second in result.bookings {
+    every first in result.bookings[..later] {
+      if first.item == second.item {
+        @reservations.get(first.need) is some(club)
+          and club.last_day + today.policy.late_days + today.policy.transfer_days <= second.by
+      }
+    }
+  }
+
+  // While a club can collect, each of its copies is collected, promised or shown as short.
+  claim result.shortfalls.size == @reservations.size and every at, club in @reservations {
+    if today.day <= min(club.first_day + today.policy.pickup_days, club.last_day) {
+      club.collected + result.bookings.count(it => it.need == at) + result.shortfalls[at].in_the_end
+        == club.copies
+    }
+  }
+
+  claim none_short(result) == is_servable(@supplies(today), @needs(today), today)
+
   planner.plan(@supplies(today), @needs(today), today)
 }
 
+// Whether the copy will be there in time, even if its reader takes every day that they're allowed.
+spec fn Place.can_be_at(self, to: Str, by: Int, today: Today) -> Bool {
+  margin = today.policy.late_days + today.policy.transfer_days
+  match self {
+    :on_loan(loan) => today.day <= loan.due + today.policy.late_days and loan.due + margin <= by
+    :at_branch(_, :reader(offer)) | :in_transit(_, _, :reader(offer)) =>
+      offer.collect_by + today.policy.loan_days + margin <= by
+    :at_branch(branch, _) => branch == to or today.day + today.policy.transfer_days <= by
+    :in_transit(branch, arrives, _) =>
+      today.day <= arrives <= by and (branch == to or arrives + today.policy.transfer_days <= by)
+  }
+}
+
 fn Title.supplies(self, today: Today) -> List<Supply> {
+  claim result.size == @items.size
+    and every at, item in @items { item.place.counts_as(result[at], today) }
+
   @items.map(item => item.place.supply(today))
 }
 
 fn Title.needs(self, today: Today) -> List<Need> {
+  claim result.size == @reservations.size
+    and every at, club in @reservations { club.asks_for(result[at], today) }
+
   @reservations.map(reservation => reservation.need(today))
+}
+
+// What the planner is told of a copy, which is neither more nor less than can be counted on.
+spec fn Place.counts_as(self, supply: Supply, today: Today) -> Bool {
+  match self {
+    :at_branch(_, :reader(offer)) | :in_transit(_, _, :reader(offer)) => supply is :out(day)
+      and day == offer.collect_by + today.policy.loan_days + today.policy.late_days
+    :at_branch(branch, _) => supply is :at(there, day) and there == branch and day == today.day
+    :in_transit(to, arrives, _) if today.day <= arrives =>
+      supply is :at(there, day) and there == to and day == arrives
+    :on_loan(loan) if today.day <= loan.due + today.policy.late_days =>
+      supply is :out(day) and day == loan.due + today.policy.late_days
+    :in_transit(_, _, _) | :on_loan(_) => supply is :missing
+  }
 }
 
 // A copy that's later than the policy allows for isn't counted on until it turns up.
 fn Place.supply(self, today: Today) -> Supply {
-  // A copy on loan is never counted on before its late days are up.
-  claim if self is :on_loan(loan) {
-    result is :missing or (result is :out(day) and day == loan.due + today.policy.late_days)
-  }
+  claim @counts_as(result, today)
 
   if @offer() is some(offer) {
     return :out(today.back_by(today.due_after(offer.collect_by)))
