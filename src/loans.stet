@@ -94,7 +94,18 @@ fn Title.can_stay_out(self, item: Size, due: Day, before: Plan, today: Today) ->
 
 // Returns what the plan would be if one copy were somewhere else.
 fn Title.plan_with(self, item: Size, supply: Supply, today: Today) -> Plan {
+  spec due = if supply is :out(back) { back - today.policy.late_days } else { 0 }
+  claim result.shortfalls.size == @reservations.size
+  claim if supply is :out(_) { none_short(result) == @can_spare(item, due, today) }
+
   var supplies = @supplies(today)
   supplies[item] = supply
-  planner.plan(supplies, @needs(today), today)
+  needs = @needs(today)
+  prove if supply is :out(_) {
+    is_servable(supplies, needs, today) == @can_spare(item, due, today)
+  } by {
+    @planner_agrees(supplies, needs, item, due, today)
+  }
+
+  planner.plan(supplies, needs, today)
 }

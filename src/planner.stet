@@ -130,16 +130,17 @@ spec fn can_reach(supply: Supply, to: Str, by: Int, today: Today) -> Bool {
 
 // A way of giving copies to clubs, in no particular order. Its seats hold positions in the supplies
 // and the needs.
-spec data Arrangement { seats: List<Seat> }
-spec data Seat { item: Int, need: Int }
+pub spec data Arrangement { seats: List<Seat> }
+pub spec data Seat { item: Int, need: Int }
 
 // Whether there's any way to give each club all that it wants on its day.
 pub spec fn is_servable(supplies: [Supply], needs: [Need], today: Today) -> Bool {
-  any arrangement: Arrangement {
-    is_possible(arrangement.seats, supplies, needs, today) and every at in 0..needs.size {
-      arrangement.seats.count(seat => seat.need == at) == needs[at].wanted
-    }
-  }
+  any arrangement: Arrangement { serves(arrangement.seats, supplies, needs, today) }
+}
+
+pub spec fn serves(seats: [Seat], supplies: [Supply], needs: [Need], today: Today) -> Bool {
+  is_possible(seats, supplies, needs, today)
+    and every at in 0..needs.size { seats.count(seat => seat.need == at) == needs[at].wanted }
 }
 
 // Each copy can reach its clubs, and is back from one, and transferred, before another has it.

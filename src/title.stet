@@ -1,10 +1,12 @@
 // One title's copies, reservations and waiting list. Only this module's methods can change them,
 // and each takes the day as an argument, so none of them touches the clock or the store.
-part check_in, loans, reservations, waiting
+part arrangements, check_in, loans, reservations, title_proofs, waiting
 
 import server/store
 import ./calendar { Day, Today }
-import ./planner { Booking, is_servable, Need, no_club_loses, none_short, Plan, Supply }
+import ./planner {
+  Arrangement, Booking, is_servable, Need, no_club_loses, none_short, Plan, Seat, Supply,
+}
 
 // Every decision plans the whole title again, and these quotas keep that quick.
 pub const max_items = 300
@@ -113,22 +115,12 @@ pub fn Title.plan(self, today: Today) -> Plan {
     }
   }
 
-  claim none_short(result) == is_servable(@supplies(today), @needs(today), today)
+  // A club is short only if no arrangement at all could serve every club.
+  claim none_short(result) == @can_serve_clubs(today)
 
-  planner.plan(@supplies(today), @needs(today), today)
-}
-
-// Whether the copy will be there in time, even if its reader takes every day that they're allowed.
-spec fn Place.can_be_at(self, to: Str, by: Int, today: Today) -> Bool {
-  margin = today.policy.late_days + today.policy.transfer_days
-  match self {
-    :on_loan(loan) => today.day <= loan.due + today.policy.late_days and loan.due + margin <= by
-    :at_branch(_, :reader(offer)) | :in_transit(_, _, :reader(offer)) =>
-      offer.collect_by + today.policy.loan_days + margin <= by
-    :at_branch(branch, _) => branch == to or today.day + today.policy.transfer_days <= by
-    :in_transit(branch, arrives, _) =>
-      today.day <= arrives <= by and (branch == to or arrives + today.policy.transfer_days <= by)
-  }
+  (supplies, needs) = (@supplies(today), @needs(today))
+  proof @planner_agrees(supplies, needs, -1, 0, today)
+  planner.plan(supplies, needs, today)
 }
 
 fn Title.supplies(self, today: Today) -> List<Supply> {

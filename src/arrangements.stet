@@ -1,0 +1,66 @@
+// What the claims mean by "the clubs can be served". It's defined on a title's own records, and
+// doesn't mention the planner, so it's what the planner is judged against. None of this runs.
+part of title
+
+// Whether there's any way at all to give each club every copy that it lacks, on its day.
+spec fn Title.can_serve_clubs(self, today: Today) -> Bool { @can_spare(-1, 0, today) }
+
+// Whether there's still a way if the copy `away` is lent until `due`, and comes back as late as it
+// may.
+spec fn Title.can_spare(self, away: Int, due: Int, today: Today) -> Bool {
+  opaque
+  any arrangement: Arrangement { @is_served_by(arrangement.seats, away, due, today) }
+}
+
+spec fn Title.is_served_by(self, seats: [Seat], away: Int, due: Int, today: Today) -> Bool {
+  all_arrive = every seat in seats { @is_in_time(seat, away, due, today) }
+  one_club_at_a_time = every i in 0..seats.size {
+    every j in 0..seats.size {
+      if i != j and seats[i].item == seats[j].item {
+        @reservations.get(seats[i].need) is some(a)
+          and @reservations.get(seats[j].need) is some(b)
+          and (a.is_over_before(b, today) or b.is_over_before(a, today))
+      }
+    }
+  }
+
+  all_arrive and one_club_at_a_time and every at in 0..@reservations.size {
+    seats.count(seat => seat.need == at) == @reservations[at].lacks(today)
+  }
+}
+
+spec fn Title.is_in_time(self, seat: Seat, away: Int, due: Int, today: Today) -> Bool {
+  @items.get(seat.item) is some(item) and @reservations.get(seat.need) is some(club) and {
+    day = max(club.first_day, today.day)
+    if seat.item == away {
+      due + margin(today) <= day
+    } else {
+      item.place.can_be_at(club.branch, day, today)
+    }
+  }
+}
+
+spec fn margin(today: Today) -> Int { today.policy.late_days + today.policy.transfer_days }
+
+// Whether the copy will be there in time, even if its reader takes every day that they're allowed.
+spec fn Place.can_be_at(self, to: Str, by: Int, today: Today) -> Bool {
+  match self {
+    :on_loan(loan) =>
+      today.day <= loan.due + today.policy.late_days and loan.due + margin(today) <= by
+    :at_branch(_, :reader(offer)) | :in_transit(_, _, :reader(offer)) =>
+      offer.collect_by + today.policy.loan_days + margin(today) <= by
+    :at_branch(branch, _) => branch == to or today.day + today.policy.transfer_days <= by
+    :in_transit(branch, arrives, _) =>
+      today.day <= arrives <= by and (branch == to or arrives + today.policy.transfer_days <= by)
+  }
+}
+
+spec fn Reservation.is_over_before(self, next: Reservation, today: Today) -> Bool {
+  @last_day + margin(today) <= max(next.first_day, today.day)
+}
+
+// How many copies the club may yet collect.
+spec fn Reservation.lacks(self, today: Today) -> Int {
+  can_collect = today.day <= min(@first_day + today.policy.pickup_days, @last_day)
+  if can_collect { @copies - @collected } else { 0 }
+}
