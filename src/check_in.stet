@@ -4,10 +4,65 @@ part of title
 // Records that the copy is at this branch, whether it was returned, has arrived or was taken from a
 // shelf. Its new place is the desk's instruction.
 pub fn Title.check_in(edit self, item: Size, branch: Str, today: Today) {
+  spec stays = (old @items)[item].place is :at_branch(was_at, :reader(_)) and was_at == branch
+  spec in_hand = (old self).with_place(item, :at_branch(branch, :undecided))
+  spec loan_fits = in_hand.can_spare(item, today.day + today.policy.loan_days, today)
+
+  // It saves the decision, and changes nothing else.
+  claim if stays {
+    self == old self
+  } else {
+    self == (old self).with_place(item, in_hand.best_place(item, branch, today))
+  }
+
+  claim stays or @items[item].place.is_instruction(branch, @reservations, today)
+
+  // If any arrangement serves every club with this copy out on a full loan and late, it isn't held,
+  // and it's set aside unless every waiting reader has another.
+  claim if loan_fits { @items[item].place is not :at_branch(_, :club(_)) }
+  claim if loan_fits and @items[item].place.offer() is none {
+    every waiter in @waiting { in_hand.is_served(waiter.reader) }
+  }
+
+  // It's only set aside for a waiting reader who has no other copy, and who passes nobody over.
+  claim if not stays and @items[item].place.offer() is some(offer) {
+    (any waiter in @waiting { waiter.reader == offer.reader })
+      and not in_hand.is_served(offer.reader)
+      and in_hand.all_ahead_are_served(offer.reader)
+  }
+
+  // If the clubs could be served with the copy here, they still can once it's where it was sent.
+  claim if not stays and in_hand.can_serve_clubs(today) { @can_serve_clubs(today) }
+
   // Scanning a copy that's waiting for a reader doesn't give them more time.
   if @items[item].place is :at_branch(was_at, :reader(_)) and was_at == branch { return }
   @items[item].place = :at_branch(branch, :undecided)
   @items[item].place = @best_place(item, branch, today)
+}
+
+// The copy stays at this branch, or leaves it today for a reader or a club. A club's copy goes to
+// the club's branch, and a reader can collect theirs from when it's there, for up to the pickup
+// days.
+spec fn Place.is_instruction(self, from: Str, clubs: [Reservation], today: Today) -> Bool {
+  (to, ready, purpose) = match self {
+    :at_branch(branch, purpose) if branch == from => (branch, today.day, purpose)
+    :in_transit(to, arrives, purpose)
+      if to != from and arrives == today.day + today.policy.transfer_days => (to, arrives, purpose)
+    else => return false
+  }
+
+  match purpose {
+    :anyone => to == from
+    :reader(offer) => ready <= offer.collect_by <= ready + today.policy.pickup_days
+    :club(id) => any club in clubs { club.id == id and club.branch == to }
+    :undecided => false
+  }
+}
+
+spec fn Title.with_place(self, item: Size, place: Place) -> Title {
+  require item < @items.size
+
+  Title { ..self, items: @items.with_item_at(item, Item { barcode: @items[item].barcode, place }) }
 }
 
 fn Title.best_place(self, item: Size, branch: Str, today: Today) -> Place {
@@ -27,6 +82,18 @@ fn Title.best_place(self, item: Size, branch: Str, today: Today) -> Place {
 
   claim if result.offer() is some(offer) {
     not @is_served(offer.reader) and @all_ahead_are_served(offer.reader)
+  }
+
+  claim if @can_spare(item, today.day + today.policy.loan_days, today) { loan_fits }
+  claim result.is_instruction(branch, @reservations, today)
+  claim if result.offer() is some(offer) {
+    any waiter in @waiting { waiter.reader == offer.reader }
+  }
+
+  claim if @items[item].place == :at_branch(branch, :undecided) and @can_serve_clubs(today) {
+    @with_place(item, result).can_serve_clubs(today)
+  } by {
+    @moving_is_safe(item, branch, result, @plan(today), today)
   }
 
   plan = @plan(today)
@@ -72,8 +139,18 @@ fn Title.place_for_reader(
 
 // A loan fits if it starts on `ready`, and once one doesn't fit, no later one does.
 fn Title.last_day_to_collect(self, item: Size, ready: Day, plan: Plan, today: Today) -> Day {
+  claim ready <= result <= ready + today.policy.pickup_days
+  claim if @is_whole(plan) and result != ready {
+    @can_spare(item, result + today.policy.loan_days, today)
+  }
+
   var fits = ready, too_late = today.collect_by(ready) + 1
   while too_late - fits > 1 {
+    invariant ready <= fits < too_late <= ready + today.policy.pickup_days + 1
+    invariant if @is_whole(plan) and fits != ready {
+      @can_spare(item, fits + today.policy.loan_days, today)
+    }
+
     day = fits + (too_late - fits) / 2
     if @can_stay_out(item, today.due_after(day), plan, today) { fits = day } else { too_late = day }
   }

@@ -89,7 +89,13 @@ fn Title.start_loan(edit self, item: Size, take loan: Loan, before: Plan, today:
 // Returns whether the copy can be out until `due`, and be late, without leaving any club shorter
 // than it is in `before`.
 fn Title.can_stay_out(self, item: Size, due: Day, before: Plan, today: Today) -> Bool {
+  claim if @is_whole(before) { result == @can_spare(item, due, today) }
+
   not before.is_harmed_by(@plan_with(item, :out(today.back_by(due)), today))
+}
+
+spec fn Title.is_whole(self, plan: Plan) -> Bool {
+  plan.shortfalls.size == @reservations.size and none_short(plan)
 }
 
 // Returns what the plan would be if one copy were somewhere else.

@@ -52,6 +52,9 @@ pub fn plan(supplies: [Supply], needs: [Need], today: Today) -> Plan {
   // A club is short only if no arrangement at all could serve every club.
   claim none_short(result) == is_servable(supplies, needs, today)
 
+  // If no club is short, no copy comes late.
+  claim if none_short(result) { are_on_the_day(result.bookings, needs) }
+
   var free = copy supplies, bookings = List<Booking>()
   var shortfalls = needs.map(need => Shortfall { on_the_day: need.wanted, in_the_end: need.wanted })
   order = latest_first(supplies)
@@ -160,6 +163,10 @@ spec fn is_possible(seats: [Seat], supplies: [Supply], needs: [Need], today: Tod
         }
       }
     }
+}
+
+spec fn are_on_the_day(bookings: [Booking], needs: [Need]) -> Bool {
+  every booking in bookings { needs.get(booking.need)?.day == booking.by }
 }
 
 pub spec fn none_short(plan: Plan) -> Bool {

@@ -225,7 +225,7 @@ proof fn full_plan_is_arrangement(
   require one_at_a_time(bookings, needs, today) and left.size == needs.size
   require every at in 0..needs.size { is_uncovered(left[at], at, needs[at], bookings) }
   claim if every shortfall in left { shortfall.on_the_day == 0 and shortfall.in_the_end == 0 } {
-    is_servable(supplies, needs, today)
+    is_servable(supplies, needs, today) and are_on_the_day(bookings, needs)
   }
 
   if every shortfall in left { shortfall.on_the_day == 0 and shortfall.in_the_end == 0 } {

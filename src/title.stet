@@ -118,6 +118,13 @@ pub fn Title.plan(self, today: Today) -> Plan {
   // A club is short only if no arrangement at all could serve every club.
   claim none_short(result) == @can_serve_clubs(today)
 
+  // If no club is short, no copy comes late.
+  claim if none_short(result) {
+    every booking in result.bookings {
+      @reservations.get(booking.need) is some(club) and booking.by == max(club.first_day, today.day)
+    }
+  }
+
   (supplies, needs) = (@supplies(today), @needs(today))
   proof @planner_agrees(supplies, needs, -1, 0, today)
   planner.plan(supplies, needs, today)

@@ -27,3 +27,57 @@ proof fn Title.planner_agrees(
       == @is_served_by(arrangement.seats, away, due, today)
   }
 }
+
+// The clubs can still be served once a copy that's in hand stays where it is, goes to its next
+// club, or is set aside for no longer than it can be spared.
+proof fn Title.moving_is_safe(
+  self,
+  item: Size,
+  branch: Str,
+  place: Place,
+  plan: Plan,
+  today: Today,
+) {
+  require item < @items.size and @items[item].place == :at_branch(branch, :undecided)
+  require @can_serve_clubs(today) and plan == @plan(today)
+  require match place {
+    :at_branch(_, :reader(offer)) | :in_transit(_, _, :reader(offer)) =>
+      @can_spare(item, offer.collect_by + today.policy.loan_days, today)
+    :at_branch(here, _) => here == branch
+    :in_transit(to, arrives, _) => plan.next_booking(item) is some(next)
+      and @reservations.get(next.need) is some(club)
+      and club.branch == to
+      and to != branch
+      and arrives == today.day + today.policy.transfer_days
+    :on_loan(_) => false
+  }
+
+  claim @with_place(item, place).can_serve_clubs(today)
+
+  moved = @with_place(item, place)
+  if place.offer() is some(offer) {
+    prove every arrangement: Arrangement {
+      if @is_served_by(arrangement.seats, item, offer.collect_by + today.policy.loan_days, today) {
+        moved.is_served_by(arrangement.seats, -1, 0, today)
+      }
+    }
+  } else if place is :at_branch(_, _) {
+    prove every arrangement: Arrangement {
+      if @is_served_by(arrangement.seats, -1, 0, today) {
+        moved.is_served_by(arrangement.seats, -1, 0, today)
+      }
+    }
+  } else {
+    seats = plan.bookings.map(booking => Seat { item: booking.item, need: booking.need })
+    prove every booking in plan.bookings {
+      booking.by == max(@reservations[booking.need].first_day, today.day)
+    }
+
+    prove every seat in seats { moved.is_in_time(seat, -1, 0, today) }
+    prove every at in 0..@reservations.size {
+      seats.count(seat => seat.need == at) == @reservations[at].lacks(today)
+    }
+
+    prove moved.is_served_by(Arrangement { seats }.seats, -1, 0, today)
+  }
+}
