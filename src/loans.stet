@@ -42,8 +42,35 @@ fn Title.without(self, reader: Str) -> Title {
 // A renewal is a full loan from today, so renewing early gains nothing.
 pub fn Title.renew(edit self, item: Size, today: Today) -> Loan {
   claim if succeeds { no_club_loses((old self).plan(today), @plan(today)) }
+  claim if succeeds and (old self).can_serve_clubs(today) { @can_serve_clubs(today) }
+
+  // Nor may an overdue copy stay out if its return today would let every club be served.
+  claim if succeeds and (old self).can_spare(item, today.day - today.policy.late_days, today) {
+    @can_serve_clubs(today)
+  }
+
+  // Only that loan's due date changes, and a refusal changes nothing.
   claim if succeeds {
-    @items[item].place is :on_loan(saved) and saved.due == result.due
+    self == (old self).with_place(item, :on_loan(result))
+      and (old @items)[item].place is :on_loan(was)
+      and was.reservation is none
+      and result == Loan { ..was, due: result.due }
+      and result.due == max(was.due, today.day + today.policy.loan_days)
+  } else {
+    self == old self
+  }
+
+  // It isn't refused if nobody is waiting for a copy and the clubs can spare this one.
+  claim if (old @items)[item].place is :on_loan(was)
+      and was.reservation is none
+      and (every waiter in old @waiting { (old self).is_served(waiter.reader) })
+      and (old self).can_spare(item, max(was.due, today.day + today.policy.loan_days), today) {
+    succeeds
+  }
+
+  // It doesn't take a waiting reader's turn.
+  claim if succeeds {
+    every waiter in old @waiting { (old self).is_served(waiter.reader) }
   }
 
   :on_loan(loan) = @items[item].place else fail Refusal.not_on_loan
@@ -55,6 +82,7 @@ pub fn Title.renew(edit self, item: Size, today: Today) -> Loan {
   if_returned = @plan_with(item, :out(today.day), today)
   if not @can_stay_out(item, renewed.due, if_returned, today) { fail Refusal.club_would_be_short }
   if @next_in_line() is not none { fail Refusal.readers_ahead }
+  proof @lending_agrees(item, renewed, today)
   @start_loan(item, renewed, @plan(today), today)
   renewed
 }
@@ -62,6 +90,30 @@ pub fn Title.renew(edit self, item: Size, today: Today) -> Loan {
 // Hands one copy to a club. Any copy at its branch will do, unless another club needs that one.
 pub fn Title.lend_to_club(edit self, item: Size, reservation: Size, today: Today) -> Loan {
   claim if succeeds { no_club_loses((old self).plan(today), @plan(today)) }
+  claim if succeeds and (old self).can_serve_clubs(today) { @can_serve_clubs(today) }
+
+  // The copy is lent to that club until its last day, and is counted once.
+  spec was = (old @reservations)[reservation]
+  claim if succeeds {
+    @items == (old self).with_place(item, :on_loan(result)).items
+      and result
+        == Loan { borrower: was.leader, branch: was.branch, due: was.last_day, reservation: was.id }
+      and @reservations[reservation].collected == was.collected + 1
+      and @reservations == (old @reservations).with_item_at(reservation, Reservation {
+        ..was,
+        collected: @reservations[reservation].collected,
+      })
+      and @waiting == old @waiting
+  } else {
+    self == old self
+  }
+
+  // The copy was at the club's branch, and wasn't set aside for a reader.
+  claim if succeeds {
+    (old @items)[item].place is :at_branch(branch, purpose)
+      and branch == was.branch
+      and purpose is not :reader(_)
+  }
 
   club = @reservations[reservation]
   :at_branch(branch, _) = @items[item].place else fail Refusal.not_at_a_branch
@@ -80,6 +132,21 @@ pub fn Title.lend_to_club(edit self, item: Size, reservation: Size, today: Today
 
 // Every loan and renewal is recorded here, unless it leaves a club shorter than it is in `before`.
 fn Title.start_loan(edit self, item: Size, take loan: Loan, before: Plan, today: Today) {
+  claim if succeeds {
+    self == (old self).with_place(item, :on_loan(loan))
+  } else {
+    self == old self
+  }
+
+  claim if succeeds { no_club_loses(before, @plan(today)) }
+  claim if succeeds and (old self).is_whole(before) { @can_serve_clubs(today) }
+  claim if today.day <= loan.due
+      and (old self).can_spare(item, loan.due, today)
+      and are_counts(before) {
+    succeeds
+  }
+
+  proof @lending_agrees(item, loan, today)
   var trial = copy self
   trial.items[item].place = :on_loan(loan)
   if before.is_harmed_by(trial.plan(today)) { fail Refusal.club_would_be_short }
@@ -90,6 +157,7 @@ fn Title.start_loan(edit self, item: Size, take loan: Loan, before: Plan, today:
 // than it is in `before`.
 fn Title.can_stay_out(self, item: Size, due: Day, before: Plan, today: Today) -> Bool {
   claim if @is_whole(before) { result == @can_spare(item, due, today) }
+  claim if @can_spare(item, due, today) and are_counts(before) { result }
 
   not before.is_harmed_by(@plan_with(item, :out(today.back_by(due)), today))
 }
@@ -101,7 +169,7 @@ spec fn Title.is_whole(self, plan: Plan) -> Bool {
 // Returns what the plan would be if one copy were somewhere else.
 fn Title.plan_with(self, item: Size, supply: Supply, today: Today) -> Plan {
   spec due = if supply is :out(back) { back - today.policy.late_days } else { 0 }
-  claim result.shortfalls.size == @reservations.size
+  claim result.shortfalls.size == @reservations.size and are_counts(result)
   claim if supply is :out(_) { none_short(result) == @can_spare(item, due, today) }
 
   var supplies = @supplies(today)

@@ -49,6 +49,8 @@ pub fn plan(supplies: [Supply], needs: [Need], today: Today) -> Plan {
     is_uncovered(result.shortfalls[at], at, needs[at], result.bookings)
   }
 
+  claim are_counts(result)
+
   // A club is short only if no arrangement at all could serve every club.
   claim none_short(result) == is_servable(supplies, needs, today)
 
@@ -167,6 +169,10 @@ spec fn is_possible(seats: [Seat], supplies: [Supply], needs: [Need], today: Tod
 
 spec fn are_on_the_day(bookings: [Booking], needs: [Need]) -> Bool {
   every booking in bookings { needs.get(booking.need)?.day == booking.by }
+}
+
+pub spec fn are_counts(plan: Plan) -> Bool {
+  every shortfall in plan.shortfalls { 0 <= shortfall.in_the_end <= shortfall.on_the_day }
 }
 
 pub spec fn none_short(plan: Plan) -> Bool {

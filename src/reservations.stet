@@ -57,6 +57,19 @@ pub fn Title.reserve(edit self, wanted: Reservation, today: Today) {
     @reservations.last() == wanted and @plan(today).shortfalls.last()?.on_the_day == 0
   }
 
+  claim if succeeds and (old self).can_serve_clubs(today) { @can_serve_clubs(today) }
+
+  // It's added as it was asked for, and a refusal changes nothing.
+  spec with_club = Title { ..old self, reservations: old @reservations + [wanted] }
+  claim if succeeds { self == with_club } else { self == old self }
+
+  // It isn't refused if its dates are valid, and any arrangement serves it along with the others.
+  claim if today.day <= wanted.first_day <= wanted.last_day <= today.day + 1_100
+      and old @reservations.size < 24
+      and with_club.can_serve_clubs(today) {
+    succeeds
+  }
+
   if not (today.day <= wanted.first_day <= wanted.last_day <= today.day + max_days_ahead) {
     fail Refusal.bad_dates
   }

@@ -5,7 +5,8 @@ part arrangements, check_in, loans, reservations, title_proofs, waiting
 import server/store
 import ./calendar { Day, Today }
 import ./planner {
-  Arrangement, Booking, is_servable, Need, no_club_loses, none_short, Plan, Seat, Supply,
+  are_counts, Arrangement, Booking, is_servable, Need, no_club_loses, none_short, Plan, Seat,
+  Supply,
 }
 
 // Every decision plans the whole title again, and these quotas keep that quick.
@@ -114,6 +115,8 @@ pub fn Title.plan(self, today: Today) -> Plan {
         == club.copies
     }
   }
+
+  claim are_counts(result)
 
   // A club is short only if no arrangement at all could serve every club.
   claim none_short(result) == @can_serve_clubs(today)

@@ -81,3 +81,17 @@ proof fn Title.moving_is_safe(
     prove moved.is_served_by(Arrangement { seats }.seats, -1, 0, today)
   }
 }
+
+proof fn Title.lending_agrees(self, item: Size, loan: Loan, today: Today) {
+  claim if item < @items.size and today.day <= loan.due {
+    @with_place(item, :on_loan(loan)).can_serve_clubs(today) == @can_spare(item, loan.due, today)
+  }
+
+  if item < @items.size and today.day <= loan.due {
+    lent = @with_place(item, :on_loan(loan))
+    prove every arrangement: Arrangement {
+      lent.is_served_by(arrangement.seats, -1, 0, today)
+        == @is_served_by(arrangement.seats, item, loan.due, today)
+    }
+  }
+}
