@@ -19,6 +19,33 @@ pub fn Title.lend(edit self, item: Size, reader: Str, today: Today) -> Loan {
     (old @items)[item].place.is_offered_to(reader) or (old self).all_ahead_are_served(reader)
   }
 
+  spec was = old self
+  spec is_caught_up = was.is_in_order() and every each in was.items { each.place.is_current(today) }
+  spec due = today.day + today.policy.loan_days
+  claim if succeeds and is_caught_up and was.can_serve_clubs(today) { @can_serve_clubs(today) }
+
+  // The reader has a full loan and leaves the list, and a refusal changes nothing.
+  claim if succeeds {
+    self == was.without(reader).with_place(item, :on_loan(result))
+      and result.borrower == reader
+      and result.due == due
+      and result.reservation is none
+  } else {
+    self == was
+  }
+
+  // It isn't refused if it's their turn and the clubs can spare the copy.
+  claim if is_caught_up
+      and was.items[item].place is :at_branch(_, purpose)
+      and (if purpose is :reader(offer) {
+        offer.reader == reader
+      } else {
+        was.all_ahead_are_served(reader)
+      })
+      and was.can_spare(item, due, today) {
+    succeeds
+  }
+
   :at_branch(branch, _) = @items[item].place else fail Refusal.not_at_a_branch
   if @items[item].place.offer() is some(offer) {
     if offer.reader != reader { fail Refusal.set_aside }
@@ -28,6 +55,8 @@ pub fn Title.lend(edit self, item: Size, reader: Str, today: Today) -> Loan {
 
   loan = Loan { borrower: reader, branch, due: today.due_after(today.day) }
   var trial = @without(reader)
+  proof @ending_offers_is_safe(trial, -1, 0, today)
+  proof @ending_offers_is_safe(trial, item, due, today)
   trial.start_loan(item, loan, trial.plan(today), today)
   self = trial
   loan

@@ -22,6 +22,12 @@ pub type Title {
   pub readonly waiting: List<Waiter> = [],            // in the order that they joined
   pub readonly next_ticket: Int = 0,
 }
+  // Whatever is done to a title, its waiting list stays in order, and no offer passes anyone over.
+  claim every pub method {
+    if (old self).is_in_order() {
+      @is_in_order() and @keeps_line_of(old self) and @offers_follow(old self)
+    }
+  }
 
 pub Title is store.Row
 
@@ -64,7 +70,11 @@ pub type Refusal =
   | set_aside
   | readers_ahead
 
-pub fn Title.new(name: Str, author: Str) -> Title { Title { name, author } }
+pub fn Title.new(name: Str, author: Str) -> Title {
+  claim result.is_in_order()
+
+  Title { name, author }
+}
 
 pub fn Title.find_item(self, barcode: Str) -> Size? {
   @items.find_where(item => item.barcode == barcode)
@@ -82,7 +92,31 @@ pub fn Title.remove_item(edit self, item: Size) { _ = @items.remove(item) }
 
 // Applies what the passing of time has changed. Call it before deciding or showing anything.
 pub fn Title.catch_up(edit self, today: Today) {
-  for item in 0..@items.size { @end_stale_offer(item, today) }
+  spec was = old self
+
+  // No copy moves, and no loan changes. Only offers end.
+  claim @only_ends_offers(was)
+
+  // No club is dropped until its last day is over, and no reader unless they missed a full offer.
+  claim @reservations == was.reservations.filter(club => today.day <= club.last_day)
+  claim every waiter in was.waiting {
+    @waiting.has(waiter) or was.has_missed_offer(waiter.reader, today)
+  }
+
+  claim every item in @items { item.place.is_current(today) }
+
+  for item in 0..@items.size {
+    invariant @only_ends_offers(was) and @reservations == was.reservations
+    invariant if was.is_in_order() { @is_in_order() and @keeps_line_of(was) }
+    invariant every waiter in was.waiting {
+      @waiting.has(waiter) or was.has_missed_offer(waiter.reader, today)
+    }
+
+    invariant every done in 0..item { @items[done].place.is_current(today) }
+
+    @end_stale_offer(item, today)
+  }
+
   @reservations.retain(reservation => reservation.last_day >= today.day)
   @take_back_offers(today)
 }

@@ -95,3 +95,17 @@ proof fn Title.lending_agrees(self, item: Size, loan: Loan, today: Today) {
     }
   }
 }
+
+// A copy that's no longer set aside is at least as useful to a club as it was.
+proof fn Title.ending_offers_is_safe(self, freed: Title, away: Int, due: Int, today: Today) {
+  require freed.only_ends_offers(self) and freed.reservations == @reservations
+
+  spec is_caught_up = @is_in_order() and every item in @items { item.place.is_current(today) }
+  claim if is_caught_up and @can_spare(away, due, today) { freed.can_spare(away, due, today) }
+
+  prove every arrangement: Arrangement {
+    if is_caught_up and @is_served_by(arrangement.seats, away, due, today) {
+      freed.is_served_by(arrangement.seats, away, due, today)
+    }
+  }
+}

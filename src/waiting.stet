@@ -19,6 +19,17 @@ pub fn Title.find_waiter(self, reader: Str) -> Size? {
 
 // A reader who's already waiting keeps their place, and only changes their branch.
 pub fn Title.join(edit self, reader: Str, branch: Str) {
+  spec was = old @waiting
+
+  // A new reader goes to the back, and nobody else is affected.
+  claim @items == old @items and @reservations == old @reservations
+  claim if succeeds {
+    any waiter in @waiting { waiter.reader == reader and waiter.branch == branch }
+  }
+
+  claim @waiting.filter(it => it.reader != reader) == was.filter(it => it.reader != reader)
+  claim if was.size < 500 { succeeds }
+
   if @find_waiter(reader) is some(at) {
     @waiting[at].branch = branch
     return
@@ -30,6 +41,12 @@ pub fn Title.join(edit self, reader: Str, branch: Str) {
 }
 
 pub fn Title.leave(edit self, reader: Str) {
+  // Only this reader's place and offer end.
+  claim if (old self).is_in_order() { @waiting == (old @waiting).filter(it => it.reader != reader) }
+  claim every waiter in old @waiting { waiter.reader == reader or @waiting.has(waiter) }
+  claim @only_ends_offers(old self) and @reservations == old @reservations
+  claim every at, item in old @items { item.place.is_offered_to(reader) or @items[at] == item }
+
   if @item_offered_to(reader) is some(item) { @items[item].place.release() }
   if @find_waiter(reader) is some(at) { _ = @waiting.remove(at) }
 }
@@ -57,6 +74,71 @@ spec fn Title.all_ahead_are_served(self, reader: Str) -> Bool {
   }
 }
 
+// Readers are on the list once each, in the order of their tickets. Each copy that's set aside is
+// for one of them, who has no other, and it arrives before their time to collect it is up.
+spec fn Title.is_in_order(self) -> Bool {
+  (every later, waiter in @waiting {
+    waiter.ticket < @next_ticket and every earlier in 0..later {
+      @waiting[earlier].ticket < waiter.ticket and @waiting[earlier].reader != waiter.reader
+    }
+  })
+    and every at, item in @items {
+      if item.place.offer() is some(offer) {
+        (any waiter in @waiting { waiter.reader == offer.reader })
+          and (every other in 0..at { not @items[other].place.is_offered_to(offer.reader) })
+          and (if item.place is :in_transit(_, arrives, _) { arrives <= offer.collect_by })
+      }
+    }
+}
+
+// Each reader has the ticket that they had, or one that's behind all of the earlier ones.
+spec fn Title.keeps_line_of(self, was: Title) -> Bool {
+  was.next_ticket <= @next_ticket and every waiter in @waiting {
+    waiter.ticket >= was.next_ticket or any before in was.waiting {
+      before.reader == waiter.reader and before.ticket == waiter.ticket
+    }
+  }
+}
+
+// Anyone who has a copy set aside either had one already, or has nobody ahead who's without one.
+spec fn Title.offers_follow(self, was: Title) -> Bool {
+  every item in @items {
+    if item.place.offer() is some(offer) {
+      was.is_served(offer.reader) or @all_ahead_are_served(offer.reader)
+    }
+  }
+}
+
+spec fn Title.only_ends_offers(self, was: Title) -> Bool {
+  @items.size == was.items.size and every at, item in was.items {
+    @items[at].barcode == item.barcode
+      and (@items[at].place == item.place or match item.place {
+        :at_branch(branch, :reader(_)) => @items[at].place == :at_branch(branch, :undecided)
+        :in_transit(to, arrives, :reader(_)) =>
+          @items[at].place == :in_transit(to, arrives, :undecided)
+        else => false
+      })
+  }
+}
+
+spec fn Title.has_missed_offer(self, reader: Str, today: Today) -> Bool {
+  any item in @items {
+    item.place is :at_branch(_, :reader(offer))
+      and offer.reader == reader
+      and offer.is_full
+      and offer.collect_by < today.day
+  }
+}
+
+// If the copy is set aside, it's neither late to arrive nor past its time to be collected.
+spec fn Place.is_current(self, today: Today) -> Bool {
+  match self {
+    :at_branch(_, :reader(offer)) => today.day <= offer.collect_by
+    :in_transit(_, arrives, :reader(_)) => today.day <= arrives
+    else => true
+  }
+}
+
 // Returns whether lending a copy that isn't set aside to this reader would pass someone over.
 fn Title.would_jump_the_line(self, reader: Str) -> Bool {
   next = @next_in_line() else return false
@@ -66,6 +148,15 @@ fn Title.would_jump_the_line(self, reader: Str) -> Bool {
 // Ends an offer whose copy wasn't collected, or hasn't arrived. The reader only loses their place
 // if they could have borrowed it right up to the last day of a full offer.
 fn Title.end_stale_offer(edit self, item: Size, today: Today) {
+  spec was = old self
+  claim @only_ends_offers(was) and @reservations == was.reservations
+  claim if was.is_in_order() { @is_in_order() and @keeps_line_of(was) }
+  claim every waiter in was.waiting {
+    @waiting.has(waiter) or was.has_missed_offer(waiter.reader, today)
+  }
+
+  claim @items[item].place.is_current(today)
+
   match @items[item].place {
     :in_transit(_, arrives, :reader(_)) if today.day > arrives => @items[item].place.release()
     :at_branch(_, :reader(offer)) if today.day > offer.collect_by => {
@@ -80,9 +171,16 @@ fn Title.end_stale_offer(edit self, item: Size, today: Today) {
 // If a club has gone short since the offers were made, it gets their copies. The readers who joined
 // last give theirs up first.
 fn Title.take_back_offers(edit self, today: Today) {
+  claim @only_ends_offers(old self) and self == Title { ..old self, items: @items }
+
+  // No reader loses a copy while every club can be served.
+  claim if (old self).can_serve_clubs(today) { self == old self }
+
   if @items.all(item => item.place.offer() is none) { return }
   if @plan(today).shortfalls.all(shortfall => shortfall.on_the_day == 0) { return }
   for at in reverse 0..@waiting.size {
+    invariant @only_ends_offers(old self) and self == Title { ..old self, items: @items }
+
     item = @item_offered_to(@waiting[at].reader) else continue
     if @offer_harms_a_club(item, today) { @items[item].place.release() }
   }
