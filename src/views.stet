@@ -46,6 +46,18 @@ pub fn member_view(
   members: Members,
   today: Today,
 ) -> MemberView {
+  // It lists only the viewer's own loans and reservations, and leaves none of them out.
+  spec own = viewer.own_id()
+  claim result.loans.map(loan => loan.barcode)
+    == title.items
+      .filter(item => item.place is :on_loan(loan) and loan.borrower == own)
+      .map(item => item.barcode)
+  claim result.reservations.map(club => club.id)
+    == title.reservations.filter(club => club.leader == own).map(club => club.id)
+
+  // The place in line that it shows is theirs.
+  claim if result.waiting is some(place) { title.waiting.get(place.position - 1)?.reader == own }
+
   (member, plan) = (viewer.own_id(), title.plan(today))
   var loans = List<LoanView>(), reservations = List<ReservationView>()
   for item in title.items {
