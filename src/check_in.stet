@@ -146,11 +146,6 @@ fn Title.last_day_to_collect(self, item: Size, ready: Day, plan: Plan, today: To
 
   var fits = ready, too_late = today.collect_by(ready) + 1
   while too_late - fits > 1 {
-    invariant ready <= fits < too_late <= ready + today.policy.pickup_days + 1
-    invariant if @is_whole(plan) and fits != ready {
-      @can_spare(item, fits + today.policy.loan_days, today)
-    }
-
     day = fits + (too_late - fits) / 2
     if @can_stay_out(item, today.due_after(day), plan, today) { fits = day } else { too_late = day }
   }

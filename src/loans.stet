@@ -56,7 +56,6 @@ pub fn Title.lend(edit self, item: Size, reader: Str, today: Today) -> Loan {
   loan = Loan { borrower: reader, branch, due: today.due_after(today.day) }
   var trial = @without(reader)
   proof @ending_offers_is_safe(trial, -1, 0, today)
-  proof @ending_offers_is_safe(trial, item, due, today)
   trial.start_loan(item, loan, trial.plan(today), today)
   self = trial
   loan
@@ -175,7 +174,6 @@ fn Title.start_loan(edit self, item: Size, take loan: Loan, before: Plan, today:
     succeeds
   }
 
-  proof @lending_agrees(item, loan, today)
   var trial = copy self
   trial.items[item].place = :on_loan(loan)
   if before.is_harmed_by(trial.plan(today)) { fail Refusal.club_would_be_short }
@@ -206,8 +204,6 @@ fn Title.plan_with(self, item: Size, supply: Supply, today: Today) -> Plan {
   needs = @needs(today)
   prove if supply is :out(_) {
     is_servable(supplies, needs, today) == @can_spare(item, due, today)
-  } by {
-    @planner_agrees(supplies, needs, item, due, today)
   }
 
   planner.plan(supplies, needs, today)

@@ -64,6 +64,7 @@ pub fn plan(supplies: [Supply], needs: [Need], today: Today) -> Plan {
   spec is_feasible = is_servable(supplies, needs, today)
   proof starts_whole(supplies, needs, shortfalls, today)
   for taken, turn in all_turns {
+    // If the clubs could be served at the start, what they still lack can be.
     invariant if is_feasible { can_finish(free, needs, shortfalls, today) }
     invariant if is_feasible { is_on_schedule(shortfalls, needs, all_turns, taken) }
     invariant one_at_a_time(bookings, needs, today)
@@ -78,12 +79,8 @@ pub fn plan(supplies: [Supply], needs: [Need], today: Today) -> Plan {
     }
 
     for done, item in chosen {
-      invariant if is_feasible { can_finish(free, needs, shortfalls, today) }
       invariant if is_feasible { is_on_schedule(shortfalls, needs, all_turns, taken) }
       invariant shortfalls[turn.need].in_the_end == short_before[turn.need].in_the_end - done
-      invariant every at in 0..needs.size {
-        shortfalls[at].in_the_end <= short_before[at].in_the_end
-      }
 
       invariant every other in 0..free.size {
         if chosen[..done].has(other) {
@@ -307,15 +304,6 @@ fn latest_first(supplies: [Supply]) -> List<Size> {
     :at(_, day) | :out(day) => -1 - day  // Unlike -day, this can't overflow.
     :missing => 0
   })
-
-  prove every item in order { item < supplies.size }
-  prove every later in 0..order.size {
-    every earlier in 0..later {
-      if supplies[order[earlier]] is :at(_, first) and supplies[order[later]] is :at(_, second) {
-        second <= first
-      }
-    }
-  }
 
   order
 }

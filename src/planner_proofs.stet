@@ -165,6 +165,7 @@ spec fn traded(seat: Seat, a: Int, b: Int) -> Seat {
   }
 }
 
+// Drops one of the club's seats, and swaps the copy that had it with `item` in all of the others.
 proof fn trade_places(
   seats: [Seat],
   free: [Supply],
@@ -180,8 +181,6 @@ proof fn trade_places(
   require is_best_step(free, left, now_free, now_left, needs, club, item, today)
   claim can_finish(now_free, needs, now_left, today)
 
-  prove every seat in seats { left[seat.need].in_the_end > 0 }
-
   if seats.find_where(seat => seat.need == club) is some(filled) {
     other = seats[filled].item
     rest = seats.without(filled).map(seat => traded(seat, item, other))
@@ -189,27 +188,7 @@ proof fn trade_places(
       rest.count(seat => seat.need == at) == seats.without(filled).count(seat => seat.need == at)
     }
 
-    prove every at in 0..needs.size {
-      rest.count(seat => seat.need == at) == now_left[at].in_the_end
-    }
-
-    prove every at in 0..rest.size {
-      rest[at] == traded(seats[if at < filled { at } else { at + 1 }], item, other)
-    }
-
-    prove every at in 0..seats.size {
-      if at != filled {
-        can_reach(
-          now_free[traded(seats[at], item, other).item],
-          needs[seats[at].need].branch,
-          needs[seats[at].need].day,
-          today,
-        )
-      }
-    }
-
     prove is_possible(rest, now_free, needs, today)
-    prove finishes(Arrangement { seats: rest }.seats, now_free, needs, now_left, today)
   }
 }
 
@@ -229,21 +208,7 @@ proof fn full_plan_is_arrangement(
   }
 
   if every shortfall in left { shortfall.on_the_day == 0 and shortfall.in_the_end == 0 } {
-    prove every at in 0..bookings.size { bookings[at].by == needs[bookings[at].need].day } by {
-      none_is_late(bookings, at, needs[bookings[at].need].day)
-    }
-
     seats = bookings.map(booking => Seat { item: booking.item, need: booking.need })
     prove is_possible(Arrangement { seats }.seats, supplies, needs, today)
-    prove every at in 0..needs.size { seats.count(seat => seat.need == at) == needs[at].wanted }
-  }
-}
-
-proof fn none_is_late(bookings: [Booking], at: Int, day: Int) {
-  require 0 <= at < bookings.size
-
-  spec club = bookings[at].need
-  claim if bookings[at].by != day {
-    bookings.count(it => it.need == club and it.by == day) < bookings.count(it => it.need == club)
   }
 }

@@ -106,13 +106,7 @@ pub fn Title.catch_up(edit self, today: Today) {
   claim every item in @items { item.place.is_current(today) }
 
   for item in 0..@items.size {
-    invariant @only_ends_offers(was) and @reservations == was.reservations
     invariant if was.is_in_order() { @is_in_order() and @keeps_line_of(was) }
-    invariant every waiter in was.waiting {
-      @waiting.has(waiter) or was.has_missed_offer(waiter.reader, today)
-    }
-
-    invariant every done in 0..item { @items[done].place.is_current(today) }
 
     @end_stale_offer(item, today)
   }

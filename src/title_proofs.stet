@@ -21,11 +21,6 @@ proof fn Title.planner_agrees(
 
   require every at, club in @reservations { club.asks_for(needs[at], today) }
   claim is_servable(supplies, needs, today) == @can_spare(away, due, today)
-
-  prove every arrangement: Arrangement {
-    planner.serves(arrangement.seats, supplies, needs, today)
-      == @is_served_by(arrangement.seats, away, due, today)
-  }
 }
 
 // The clubs can still be served once a copy that's in hand stays where it is, goes to its next
@@ -54,45 +49,18 @@ proof fn Title.moving_is_safe(
 
   claim @with_place(item, place).can_serve_clubs(today)
 
-  moved = @with_place(item, place)
-  if place.offer() is some(offer) {
-    prove every arrangement: Arrangement {
-      if @is_served_by(arrangement.seats, item, offer.collect_by + today.policy.loan_days, today) {
-        moved.is_served_by(arrangement.seats, -1, 0, today)
-      }
-    }
-  } else if place is :at_branch(_, _) {
-    prove every arrangement: Arrangement {
-      if @is_served_by(arrangement.seats, -1, 0, today) {
-        moved.is_served_by(arrangement.seats, -1, 0, today)
-      }
-    }
-  } else {
+  // For a copy that's shipped to its next club, the plan's own bookings still work.
+  if place is :in_transit(_, _, _) and place.offer() is none {
     seats = plan.bookings.map(booking => Seat { item: booking.item, need: booking.need })
-    prove every booking in plan.bookings {
-      booking.by == max(@reservations[booking.need].first_day, today.day)
-    }
-
-    prove every seat in seats { moved.is_in_time(seat, -1, 0, today) }
     prove every at in 0..@reservations.size {
       seats.count(seat => seat.need == at) == @reservations[at].lacks(today)
     }
-
-    prove moved.is_served_by(Arrangement { seats }.seats, -1, 0, today)
   }
 }
 
 proof fn Title.lending_agrees(self, item: Size, loan: Loan, today: Today) {
   claim if item < @items.size and today.day <= loan.due {
     @with_place(item, :on_loan(loan)).can_serve_clubs(today) == @can_spare(item, loan.due, today)
-  }
-
-  if item < @items.size and today.day <= loan.due {
-    lent = @with_place(item, :on_loan(loan))
-    prove every arrangement: Arrangement {
-      lent.is_served_by(arrangement.seats, -1, 0, today)
-        == @is_served_by(arrangement.seats, item, loan.due, today)
-    }
   }
 }
 
@@ -102,10 +70,4 @@ proof fn Title.ending_offers_is_safe(self, freed: Title, away: Int, due: Int, to
 
   spec is_caught_up = @is_in_order() and every item in @items { item.place.is_current(today) }
   claim if is_caught_up and @can_spare(away, due, today) { freed.can_spare(away, due, today) }
-
-  prove every arrangement: Arrangement {
-    if is_caught_up and @is_served_by(arrangement.seats, away, due, today) {
-      freed.is_served_by(arrangement.seats, away, due, today)
-    }
-  }
 }

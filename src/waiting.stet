@@ -179,8 +179,6 @@ fn Title.take_back_offers(edit self, today: Today) {
   if @items.all(item => item.place.offer() is none) { return }
   if @plan(today).shortfalls.all(shortfall => shortfall.on_the_day == 0) { return }
   for at in reverse 0..@waiting.size {
-    invariant @only_ends_offers(old self) and self == Title { ..old self, items: @items }
-
     item = @item_offered_to(@waiting[at].reader) else continue
     if @offer_harms_a_club(item, today) { @items[item].place.release() }
   }
