@@ -20,8 +20,10 @@ pub fn Title.lend(edit self, item: Size, reader: Str, today: Today) -> Loan {
   }
 
   spec was = old self
-  spec is_caught_up = was.is_in_order() and every each in was.items { each.place.is_current(today) }
+  spec is_caught_up = was.is_in_order() and every it in was.items { it.place.is_current(today) }
   spec due = today.day + today.policy.loan_days
+
+  // If every club could be served before, they all still can be.
   claim if succeeds and is_caught_up and was.can_serve_clubs(today) { @can_serve_clubs(today) }
 
   // The reader has a full loan and leaves the list, and a refusal changes nothing.

@@ -57,6 +57,7 @@ pub fn Title.reserve(edit self, wanted: Reservation, today: Today) {
     @reservations.last() == wanted and @plan(today).shortfalls.last()?.on_the_day == 0
   }
 
+  // If every club could be served before, they all can be now, along with this one.
   claim if succeeds and (old self).can_serve_clubs(today) { @can_serve_clubs(today) }
 
   // It's added as it was asked for, and a refusal changes nothing.
@@ -98,4 +99,8 @@ fn Title.most_copies_for(self, refused: Reservation, today: Today) -> Int {
 }
 
 // Copies that the club has collected stay on loan to its leader.
-pub fn Title.cancel(edit self, reservation: Size) { _ = @reservations.remove(reservation) }
+pub fn Title.cancel(edit self, reservation: Size) {
+  claim self == Title { ..old self, reservations: (old @reservations).without(reservation) }
+
+  _ = @reservations.remove(reservation)
+}

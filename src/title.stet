@@ -88,7 +88,11 @@ pub fn Title.add_item(edit self, barcode: Str, branch: Str) -> Size {
 }
 
 // A copy that's lost is gone whether or not a club needed it, so this is never refused.
-pub fn Title.remove_item(edit self, item: Size) { _ = @items.remove(item) }
+pub fn Title.remove_item(edit self, item: Size) {
+  claim self == Title { ..old self, items: (old @items).without(item) }
+
+  _ = @items.remove(item)
+}
 
 // Applies what the passing of time has changed. Call it before deciding or showing anything.
 pub fn Title.catch_up(edit self, today: Today) {

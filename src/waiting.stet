@@ -24,6 +24,11 @@ pub fn Title.join(edit self, reader: Str, branch: Str) {
   // A new reader goes to the back, and nobody else is affected.
   claim @items == old @items and @reservations == old @reservations
   claim if succeeds {
+    readers = was.map(it => it.reader)
+    @waiting.map(it => it.reader) == if readers.has(reader) { readers } else { readers + [reader] }
+  }
+
+  claim if succeeds {
     any waiter in @waiting { waiter.reader == reader and waiter.branch == branch }
   }
 
