@@ -42,6 +42,7 @@ fn play_season(seed: u64, is_orderly: Bool) {
       season.serve_clubs()
       season.receive_copies()  // A club's copies may be due on the day that it collects them.
       season.pull_shelves()
+      season.check_shelves()
     }
 
     if day % 8 == 0 { season.check_forecast() }
@@ -205,6 +206,14 @@ fn Season.pull_shelves(edit self) {
   var pulled = copy @title
   for item in pull_list.check_in_shelves(edit pulled, @today) {
     @scan(item, @title.items[item].place.branch())
+  }
+}
+
+// Once the tasks are done, no copy that they left on a shelf is idle either.
+fn Season.check_shelves(self) {
+  for item in 0..@title.items.size {
+    place = @title.items[item].place
+    if place is :at_branch(_, _) and place.offer() is none { @check_instruction(item) }
   }
 }
 

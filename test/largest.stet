@@ -109,6 +109,16 @@ fn main() {
 
   Console.print("each check-in: {(Clock.monotonic() - began) / 300}")
 
+  // The store compares a member's change with the whole title, which it doesn't do for staff.
+  var reader = web.Client { site: web.site(url) }
+  reader.auth = web.bearer_from_secret(post(api, "/login", login("r0")).at("token").text(), url)
+  joined = Clock.monotonic()
+  for at in 0..20 {
+    put(reader, "/titles/{titles[0]}/waiting/r0", json.object().put("branch", "b{at % branches}"))
+  }
+
+  Console.print("each reader's change: {(Clock.monotonic() - joined) / 20}")
+
   _ = exec.stop(server, :kill, 0s)
   server = start()
   for id in titles { check_plan(api, id) }
