@@ -44,6 +44,8 @@ Readers:
   loan can be renewed, unless having the copy back would help a club that's short.
 - Expected dates suppose that everyone is punctual, and that nobody else joins, renews or reserves. An
   overdue copy is expected on the last of its late days. A reader has no date if no copy can be counted on.
+- Any member sees how many readers are waiting. An expected date or a refusal can also show that
+  copies are out or reserved, and until when, but never who has them.
 - No history of loans is kept, and accounts can't be deleted. A manager can't change their own role.
 
 Quotas:

@@ -30,8 +30,8 @@ Days change at midnight in `TIME_ZONE` (UTC). In another terminal, with bash and
 
 Anyone may join, and starts as a reader. The roles are `reader`, `leader`, `desk` and `manager`, and
 each may do all that the earlier ones may. Bodies are JSON, and a refusal has an `error` code and a
-`message`. A write that repeats an `idempotency-key` header gets the first reply. A list's `next` is
-the `?from=` of its next page.
+`message`. A write that repeats an `idempotency-key` header within a day gets the first reply. A
+list's `next` is the `?from=` of its next page.
 
 | Role | Route | Body, or what it does |
 |-|-|-|
@@ -59,29 +59,52 @@ day, and look again before its van leaves,** since a loan elsewhere can add one.
 
 ## What's proved, and what's only tested
 
-Proved:
-- A plan never gives a copy to two reservations at once, or promises it for a day that it can't make.
-  A club's shortfall is exactly what the plan leaves uncovered. A copy on loan is never counted on
-  before its late days are up.
-- No renewal, loan or new reservation goes through if planning again shows a confirmed club any
-  shorter, and a new reservation is covered in full. This holds because it's checked on every call.
-  For a loan, the comparison is with the reader going away and freeing any copy set aside for them.
-- A check-in decides to hold a copy only if planning with a full loan and its margin shows a club
-  shorter. If it doesn't, and a reader is without a copy, the copy is offered.
-- A copy is only offered or lent to a reader if everyone ahead of them has one set aside, unless it's
-  the copy that was already set aside for them.
+Here the clubs *can be served* if there's any way at all to give each of them every copy on its day,
+with every borrower as late as the policy allows. src/arrangements.stet defines that on a title's
+records, without the planner.
 
-Checked at every change to the store: the waiting list is never reordered, only staff record copies,
-loans and returns, and only a manager changes branches and the policy.
+Proved:
+- A title's plan shows a club short exactly when the clubs can't be served. It never gives a copy to
+  two reservations at once, or promises it for a day that it can't make, wherever the copy is.
+- If the clubs can be served, they still can be after any renewal, loan or new reservation, and after
+  whatever a check-in decides. Renewals, loans and reservations also plan again on every call, and
+  don't go through if that shows a club any shorter. For a loan, that comparison is with the reader
+  going away and freeing any copy set aside for them.
+- A reservation within the quotas isn't refused if the clubs could be served along with it. Nor is a
+  reader's loan or renewal, if it's their turn and the clubs could be served without the copy.
+- A check-in records its decision on that copy, and changes nothing else. It doesn't hold the copy if
+  the clubs could be served with it out for a full loan and its margin, and then it's set aside unless
+  every waiting reader has another.
+- Nothing that's done to a title reorders its waiting list, sets two copies aside for one reader, or
+  sets one aside for a reader while someone ahead has none. A copy is only lent to a reader if it was
+  set aside for them, or everyone ahead of them has one.
+- A loan, renewal or reservation is recorded as it's granted, and a refusal changes nothing. Time
+  only ends offers, drops readers who missed a full offer, and removes reservations that are over.
+- A member's view of a title lists their own loans and reservations, and nobody else's.
+
+Where the proofs stop:
+- They're about one title on one day, and about calls that return. That each route first catches up
+  with the date, passes the right copy and person, saves the title and words its reply is only tested.
+- Once the clubs can't all be served, as after a copy is lost, a hold or a refusal is only proved
+  against the planner's own choice of who goes short. That this is the club that starts last is tested.
+
+Checked at every change to the store, and not proved: the waiting list is never reordered, and only a
+manager changes branches and the policy. Unless it's made by staff, a change can't add, move, lend or
+set aside a copy, or touch someone else's loan, place in line or reservation, apart from removing a
+place or a reservation that has run out. It may end someone else's offer early only if the title has
+a reservation, and whether that club really needs the copy isn't checked there.
 
 Only tested:
-- That the plan finds an arrangement whenever there is one, so that nothing is refused or held without
-  need. It's compared with a search of every arrangement, in random seasons of library life.
 - That a confirmed club really gets its copies on its first day, if returns keep within their margin
-  and staff do their tasks. The same seasons test that.
-- The rest of how a title's records feed the plan, how long offers last, saving a check-in's decision,
-  the branches' tasks, the expected dates and the replies.
-- Who can see and change what, requests that race, and crashes, power losses and disk faults.
+  and staff do their tasks, and that those tasks leave no copy idle. Random seasons of library life,
+  with new copies and changes of policy, compare both with a search of every arrangement.
+- That expected dates come true if everyone is punctual. The seasons live through each day to see.
+- That an offer lasts as long as it can, and is only taken back for a club that needs it.
+- That a member's replies, including refusals, are the same whoever else borrows, waits or reserves.
+  How long a reply takes isn't compared.
+- Who may use each route, and requests that race.
+- That the desk's loans, renewals and check-ins, and reservations, are kept and made once through
+  crashes, power losses, disk faults and retries with the same key.
 
 On a title that fills every quota, a check-in takes about 5 ms, and its expected dates about 0.7 s.
 
@@ -89,5 +112,6 @@ On a title that fills every quota, a check-in takes about 5 ms, and its expected
 
 src/planner.stet decides which copies serve which clubs. src/title.stet and its parts (check_in,
 loans, reservations, waiting) have the rules, and src/pull_list.stet and src/forecast.stet play those
-forward. None of them reads the clock or the store. src/state.stet has the stored data,
-src/access.stet says who may do what, and the rest are routes and their replies.
+forward. None of them reads the clock or the store. src/planner_proofs.stet and src/title_proofs.stet
+have their lemmas. src/state.stet has the stored data, src/title_changes.stet what a change may do to
+a title, and src/access.stet who may do what. The rest are routes and their replies.
