@@ -70,8 +70,8 @@ Proved:
   whatever a check-in decides. Renewals, loans and reservations also plan again on every call, and
   don't go through if that shows a club any shorter. For a loan, that comparison is with the reader
   going away and freeing any copy set aside for them.
-- A reservation within the quotas isn't refused if the clubs could be served along with it. Nor is a
-  reader's loan or renewal, if it's their turn and the clubs could be served without the copy.
+- A valid reservation isn't refused if the clubs could be served along with it, up to the quota. Nor
+  is a reader's loan or renewal, if it's their turn and the clubs could be served without the copy.
 - A check-in records its decision on that copy, and changes nothing else. It doesn't hold the copy if
   the clubs could be served with it out for a full loan and its margin, and then it's set aside unless
   every waiting reader has another.

@@ -107,9 +107,12 @@ pub fn Title.catch_up(edit self, today: Today) {
     @waiting.has(waiter) or was.has_missed_offer(waiter.reader, today)
   }
 
+  // Nobody is added, and no offer is left that has run out.
+  claim every waiter in @waiting { was.waiting.has(waiter) }
   claim every item in @items { item.place.is_current(today) }
 
   for item in 0..@items.size {
+    invariant every waiter in @waiting { was.waiting.has(waiter) }
     invariant if was.is_in_order() { @is_in_order() and @keeps_line_of(was) }
 
     @end_stale_offer(item, today)

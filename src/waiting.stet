@@ -96,10 +96,11 @@ spec fn Title.is_in_order(self) -> Bool {
     }
 }
 
-// Each reader has the ticket that they had, or one that's behind all of the earlier ones.
+// Each reader has the ticket that they had, or is new and has one that's behind all of those.
 spec fn Title.keeps_line_of(self, was: Title) -> Bool {
   was.next_ticket <= @next_ticket and every waiter in @waiting {
-    waiter.ticket >= was.next_ticket or any before in was.waiting {
+    is_new = every before in was.waiting { before.reader != waiter.reader }
+    (is_new and waiter.ticket >= was.next_ticket) or any before in was.waiting {
       before.reader == waiter.reader and before.ticket == waiter.ticket
     }
   }
@@ -160,6 +161,7 @@ fn Title.end_stale_offer(edit self, item: Size, today: Today) {
     @waiting.has(waiter) or was.has_missed_offer(waiter.reader, today)
   }
 
+  claim every waiter in @waiting { was.waiting.has(waiter) }
   claim @items[item].place.is_current(today)
 
   match @items[item].place {
