@@ -62,7 +62,6 @@ pub fn plan(supplies: [Supply], needs: [Need], today: Today) -> Plan {
   order = latest_first(supplies)
   all_turns = turns(needs, today)
   spec is_feasible = is_servable(supplies, needs, today)
-  proof starts_whole(supplies, needs, shortfalls, today)
   for taken, turn in all_turns {
     // If the clubs could be served at the start, what they still lack can be.
     invariant if is_feasible { can_finish(free, needs, shortfalls, today) }

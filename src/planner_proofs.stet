@@ -83,12 +83,6 @@ spec fn takes_least_useful(
   }
 }
 
-proof fn starts_whole(supplies: [Supply], needs: [Need], left: [Shortfall], today: Today) {
-  require left.size == needs.size
-  require every at in 0..needs.size { left[at].in_the_end == needs[at].wanted }
-  claim if is_servable(supplies, needs, today) { can_finish(supplies, needs, left, today) }
-}
-
 proof fn some_copy_reaches(
   free: [Supply],
   left: [Shortfall],

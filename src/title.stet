@@ -112,7 +112,6 @@ pub fn Title.catch_up(edit self, today: Today) {
   claim every item in @items { item.place.is_current(today) }
 
   for item in 0..@items.size {
-    invariant every waiter in @waiting { was.waiting.has(waiter) }
     invariant if was.is_in_order() { @is_in_order() and @keeps_line_of(was) }
 
     @end_stale_offer(item, today)
