@@ -101,6 +101,15 @@ test "an overdue copy can't be renewed while a club lacks it" {
   expect title.renew(0, on(39)).due == 60
 }
 
+test "a copy can't be renewed if it could still be handed in at a short club's own branch" {
+  var title = stocked(["north"])
+  _ = title.lend(0, "ann", on(0))
+  title.reserve(club(1, 31, 50), on(0))
+
+  // The club can collect until day 38, so it's too late for a transfer.
+  expect title.renew(0, on(each(36, 37, 38))) fails :club_would_be_short
+}
+
 test "a renewal doesn't shorten a loan that was made under a longer policy" {
   var title = stocked(["north", "north"]), today = on(1)
   _ = title.lend(0, "ann", on(0))
