@@ -79,6 +79,14 @@ pub fn Title.renew(edit self, item: Size, today: Today) -> Loan {
     @can_serve_clubs(today)
   }
 
+  // No club is worse off than if the reader had handed the copy in at that club's branch today.
+  claim if succeeds {
+    every club in old @reservations {
+      returned = (old self).with_place(item, :at_branch(club.branch, :undecided))
+      no_club_loses(returned.plan(today), @plan(today))
+    }
+  }
+
   // Only that loan's due date changes, and a refusal changes nothing.
   claim if succeeds {
     self == (old self).with_place(item, :on_loan(result))
