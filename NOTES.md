@@ -40,8 +40,9 @@ Readers:
 - A reader has the pickup days to collect, or fewer if a full loan wouldn't fit after that. They lose
   their place only by missing a full offer at their own branch. Nothing is sent to tell them of an offer.
 - Joining a list again changes the reader's branch, and keeps their place.
-- A renewal is a full loan from today, and never shortens one. There's no limit on how many. An overdue
-  loan can be renewed, unless having the copy back would help a club that's short.
+- A renewal is a full loan from today, and never shortens one. There's no limit on how many, and an
+  overdue loan can be renewed. But no loan can if handing the copy in today, at a short club's own
+  branch, would help that club.
 - Expected dates suppose that everyone is punctual, and that nobody else joins, renews or reserves. An
   overdue copy is expected on the last of its late days. A reader has no date if no copy can be counted on.
 - Any member sees how many readers are waiting. An expected date or a refusal can also show that

@@ -115,13 +115,26 @@ pub fn Title.renew(edit self, item: Size, today: Today) -> Loan {
   if loan.reservation is not none { fail Refusal.club_loan }
   renewed = Loan { ..loan, due: max(loan.due, today.due_after(today.day)) }
 
-  // A club may be short already, because this very copy is overdue. Renewing wouldn't make the plan
-  // any worse, so also compare it with having the copy back.
-  if_returned = @plan_with(item, :out(today.day), today)
-  if not @can_stay_out(item, renewed.due, if_returned, today) { fail Refusal.club_would_be_short }
-  if @next_in_line() is not none { fail Refusal.readers_ahead }
+  var trial = copy self
   proof @lending_agrees(item, renewed, today)
-  @start_loan(item, renewed, @plan(today), today)
+  trial.start_loan(item, renewed, @plan(today), today)
+
+  // A club may be short already, because this very copy is out. Renewing wouldn't make the plan any
+  // worse, so also compare it with the reader handing the copy in at each club's own branch.
+  after = trial.plan(today)
+  for done, club in @reservations {
+    invariant if done > 0 and @can_spare(item, today.day - today.policy.late_days, today) {
+      none_short(after)
+    }
+
+    var returned = copy self
+    returned.items[item].place = :at_branch(club.branch, :undecided)
+    proof @returning_is_best(item, club.branch, today)
+    if returned.plan(today).is_harmed_by(after) { fail Refusal.club_would_be_short }
+  }
+
+  if @next_in_line() is not none { fail Refusal.readers_ahead }
+  self = trial
   renewed
 }
 

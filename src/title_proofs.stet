@@ -64,6 +64,13 @@ proof fn Title.lending_agrees(self, item: Size, loan: Loan, today: Today) {
   }
 }
 
+// A copy that's at some branch today is at least as useful as one that may come back today.
+proof fn Title.returning_is_best(self, item: Size, branch: Str, today: Today) {
+  claim if item < @items.size and @can_spare(item, today.day - today.policy.late_days, today) {
+    @with_place(item, :at_branch(branch, :undecided)).can_serve_clubs(today)
+  }
+}
+
 // A copy that's no longer set aside is at least as useful to a club as it was.
 proof fn Title.ending_offers_is_safe(self, freed: Title, away: Int, due: Int, today: Today) {
   require freed.only_ends_offers(self) and freed.reservations == @reservations
