@@ -58,6 +58,24 @@ test "copies that a club doesn't collect are freed, and its reservation ends aft
   expect title.reservations == []
 }
 
+test "a club that doesn't come leaves the next one time to get its copies" {
+  var title = stocked(["north"]), today = on(0)
+  today.policy.late_days = 0
+  title.reserve(club(1, 10, 10), today)
+
+  // The copy is kept to the end of day 10, and can only be shipped on day 11.
+  next = Reservation { ..club(1, 13, 20), branch: "south" }
+  expect title.reserve(next, today) fails :too_few_copies(0)
+  title.reserve(Reservation { ..next, first_day: 14 }, today)
+  for day in [10, 11] {
+    today.day = day
+    title.catch_up(today)
+    title.check_in(0, "north", today)
+  }
+
+  expect title.items[0].place == :in_transit("south", 14, :club(next.id))
+}
+
 test "a title has quotas of copies and reservations" {
   var title = stocked(List.filled(max_items, "north"))
   expect title.add_item("more", "north") fails :too_many_items
