@@ -39,7 +39,7 @@ fn play_season(seed: u64, is_orderly: Bool) {
     if season.rng.below(30) == 0 { season.add_copy() }
     for _ in 0..season.rng.below(5) { season.serve_someone() }
     if is_orderly or season.rng.below(3) == 0 {
-      season.serve_clubs()
+      season.serve_clubs(all_come: false)
       season.receive_copies()  // A club's copies may be due on the day that it collects them.
       season.pull_shelves()
       season.check_shelves()
@@ -217,17 +217,18 @@ fn Season.check_shelves(self) {
   }
 }
 
-fn Season.serve_clubs(edit self) {
+// A club may come on any of its days or not at all, but its copies have to be there on the first.
+fn Season.serve_clubs(edit self, all_come: Bool) {
   @catch_up()
   for at in 0..@title.reservations.size {
-    club = copy @title.reservations[at]
-    is_first_day = club.first_day == @today.day
-    if @is_orderly and not is_first_day { continue }
-    for item in 0..@title.items.size {
-      _ = @title.lend_to_club(item, at, @today) catch _ { continue }
+    var served = copy @title
+    for item in 0..served.items.size {
+      _ = served.lend_to_club(item, at, @today) catch _ { continue }
     }
 
-    if @is_orderly { expect @title.reservations[at].collected == club.copies }
+    club = copy served.reservations[at]
+    if @is_orderly and club.first_day == @today.day { expect club.collected == club.copies }
+    if all_come or @rng.below(2) == 0 { @title = served }
   }
 }
 
@@ -251,7 +252,7 @@ fn Season.punctual_future(self) -> Map<Text, Day> {
       was = copy future.title
       future.receive_punctual_copies()
       future.serve_readers(edit borrowed)
-      future.serve_clubs()
+      future.serve_clubs(all_come: true)
       if future.title == was { break }
     }
   }
