@@ -27,6 +27,7 @@ Clubs:
 - A reservation is confirmed or refused at once. A refusal says how many copies could be gathered.
 - A club can collect from its first day until the pickup days, or its last day, are over. Copies that
   it leaves go back into circulation. It can't renew, and its reservation is removed after its last day.
+- A club has one late day even if the policy has none, since its copies may wait for it until then.
 - A club isn't tied to particular copies. After a copy's `last_loan_day`, it's still lent if another
   can take its place. If nobody is waiting, it's shipped to the club's branch meanwhile.
 - A copy that's later than its late days, or than its transfer, isn't counted on until it's checked in.

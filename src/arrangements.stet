@@ -42,11 +42,17 @@ spec fn Title.is_in_time(self, seat: Seat, away: Int, due: Int, today: Today) ->
 
 spec fn margin(today: Today) -> Int { today.policy.late_days + today.policy.transfer_days }
 
+// A club that doesn't come frees its copies only on the day after its last day to collect.
+spec fn club_late_days(today: Today) -> Int { max(today.policy.late_days, 1) }
+
+spec fn Loan.latest_return(self, today: Today) -> Int {
+  @due + if @reservation is none { today.policy.late_days } else { club_late_days(today) }
+}
+
 // Whether the copy will be there in time, even if its reader takes every day that they're allowed.
 spec fn Place.can_be_at(self, to: Str, by: Int, today: Today) -> Bool {
   match self {
-    :on_loan(loan) =>
-      today.day <= loan.due + today.policy.late_days and loan.due + margin(today) <= by
+    :on_loan(loan) => today.day <= loan.latest_return(today) <= by - today.policy.transfer_days
     :at_branch(_, :reader(offer)) | :in_transit(_, _, :reader(offer)) =>
       offer.collect_by + today.policy.loan_days + margin(today) <= by
     :at_branch(branch, _) => branch == to or today.day + today.policy.transfer_days <= by
@@ -56,7 +62,7 @@ spec fn Place.can_be_at(self, to: Str, by: Int, today: Today) -> Bool {
 }
 
 spec fn Reservation.is_over_before(self, next: Reservation, today: Today) -> Bool {
-  @last_day + margin(today) <= max(next.first_day, today.day)
+  @last_day + club_late_days(today) + today.policy.transfer_days <= max(next.first_day, today.day)
 }
 
 // How many copies the club may yet collect.

@@ -25,6 +25,10 @@ pub data Today { day: Day, policy: Policy }
 // The last day on which a copy that's due on `due` may come back without spoiling a plan.
 pub fn Today.back_by(self, due: Day) -> Day { due + @policy.late_days }
 
+// The same for a club's copies. Any that it doesn't collect may be kept for it to the end of its
+// last day, so a club always has at least one late day.
+pub fn Today.club_back_by(self, last_day: Day) -> Day { last_day + max(@policy.late_days, 1) }
+
 // The last day on which to collect a copy that's ready on `ready`.
 pub fn Today.collect_by(self, ready: Day) -> Day { ready + @policy.pickup_days }
 

@@ -44,7 +44,7 @@ fn turns_up(place: Place, today: Today) -> Day? {
   day = match place {
     :at_branch(_, _) => return none
     :in_transit(_, arrives, _) => arrives
-    :on_loan(loan) => if today.day <= loan.due { loan.due } else { today.back_by(loan.due) }
+    :on_loan(loan) => if today.day <= loan.due { loan.due } else { loan.back_by(today) }
   }
 
   if today.day <= day { day } else { none }

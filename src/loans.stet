@@ -8,6 +8,11 @@ pub data Loan {
   reservation: Text? = none,  // For a club's loan, the borrower is its leader.
 }
 
+// The last day on which the copy may come back without spoiling a plan.
+pub fn Loan.back_by(self, today: Today) -> Day {
+  if @reservation is none { today.back_by(@due) } else { today.club_back_by(@due) }
+}
+
 pub fn Title.lend(edit self, item: Size, reader: Str, today: Today) -> Loan {
   // No club is worse off than if the reader had gone away with nothing.
   claim if succeeds {
@@ -192,6 +197,7 @@ fn Title.start_loan(edit self, item: Size, take loan: Loan, before: Plan, today:
   claim if succeeds { no_club_loses(before, @plan(today)) }
   claim if succeeds and (old self).is_whole(before) { @can_serve_clubs(today) }
   claim if today.day <= loan.due
+      and loan.reservation is none
       and (old self).can_spare(item, loan.due, today)
       and are_counts(before) {
     succeeds

@@ -16,7 +16,7 @@ pub data Need {
   wanted: Size,
   day: Day,         // They should be at the branch on this day,
   collect_by: Day,  // and are no use after this one.
-  back: Day,        // They can be counted on to be returned by this day.
+  back: Day,        // They can be counted on to be free again by this day.
 } where wanted == 0 or day <= collect_by <= back
 
 // A copy, by its position in the supplies, is to be at a need's branch by a day.

@@ -29,7 +29,7 @@ spec fn Reservation.asks_for(self, need: Need, today: Today) -> Bool {
     and need.wanted == (if today.day <= last_chance { @copies - @collected } else { 0 })
     and need.day == max(@first_day, today.day)
     and need.collect_by == last_chance
-    and need.back == @last_day + today.policy.late_days
+    and need.back == @last_day + club_late_days(today)
 }
 
 fn Reservation.need(self, today: Today) -> Need {
@@ -41,7 +41,7 @@ fn Reservation.need(self, today: Today) -> Need {
     wanted: if today.day <= collect_by { @copies - @collected } else { 0 },
     day: max(@first_day, today.day),
     collect_by,
-    back: today.back_by(@last_day),
+    back: today.club_back_by(@last_day),
   }
 }
 

@@ -4,7 +4,7 @@ import ./calendar { Day, Policy, Today }
 import ./forecast
 import ./pull_list
 import ./search { can_serve, ModelClub, ModelItem }
-import ./title { Place, Refusal, Reservation, Title }
+import ./title { Loan, Place, Refusal, Reservation, Title }
 import ./title_changes
 
 const branches: List<Text> = ["north", "south", "west"]
@@ -80,7 +80,7 @@ fn Season.change_policy(edit self) {
   was = @today.policy
   @today.policy = any_policy(edit @rng)
   is_past_margin = @title.items.any(item => {
-    item.place is :on_loan(loan) and @today.day > loan.due + @today.policy.late_days
+    item.place is :on_loan(loan) and @today.day > @last_chance(loan)
   })
 
   if @is_orderly and (is_past_margin or not @can_serve_all(none, none)) { @today.policy = was }
@@ -93,13 +93,19 @@ fn Season.add_copy(edit self) {
   @scan(@title.add_item("added on {@today.day}", branch), branch)
 }
 
+// The last day on which a loan is within its margin.
+fn Season.last_chance(self, loan: Loan) -> Day {
+  late_days = @today.policy.late_days
+  loan.due + if loan.reservation is none { late_days } else { max(late_days, 1) }
+}
+
 fn Season.receive_copies(edit self) {
   for item in 0..@title.items.size {
     is_delayed = not @is_orderly and @rng.below(2) == 0
     match copy @title.items[item].place {
       :in_transit(to, arrives, _) if @today.day >= arrives and not is_delayed => @scan(item, to)
       :on_loan(loan) => {
-        is_last_chance = @today.day >= loan.due + @today.policy.late_days
+        is_last_chance = @today.day >= @last_chance(loan)
         if (is_last_chance and not is_delayed) or @rng.below(12) == 0 { @scan(item, @any_branch()) }
       }
       else => {}
@@ -264,9 +270,8 @@ fn Season.receive_punctual_copies(edit self) {
   for item in 0..@title.items.size {
     match copy @title.items[item].place {
       :in_transit(to, arrives, _) if @today.day == arrives => @scan(item, to)
-      :on_loan(loan)
-        if @today.day == loan.due or @today.day == loan.due + @today.policy.late_days =>
-          @scan(item, loan.branch)
+      :on_loan(loan) if @today.day == loan.due or @today.day == @last_chance(loan) =>
+        @scan(item, loan.branch)
       else => {}
     }
   }
@@ -301,7 +306,7 @@ fn Season.can_serve_all(self, lent: Size?, extra: Reservation?) -> Bool {
         (search.anywhere, offer.collect_by + loan_days + late_days)
       :at_branch(code, _) => (number_of(code), @today.day)
       :in_transit(code, arrives, _) => (number_of(code), arrives)
-      :on_loan(loan) => (search.anywhere, loan.due + late_days)
+      :on_loan(loan) => (search.anywhere, @last_chance(loan))
     }
 
     if day >= @today.day { items.push(ModelItem { branch, day }) }
@@ -311,7 +316,8 @@ fn Season.can_serve_all(self, lent: Size?, extra: Reservation?) -> Bool {
   for club in clubs {
     if @today.day > club.first_day + pickup_days or @today.day > club.last_day { continue }
     day = max(club.first_day, @today.day)
-    seat = ModelClub { branch: number_of(club.branch), day, back: club.last_day + late_days }
+    back = club.last_day + max(late_days, 1)
+    seat = ModelClub { branch: number_of(club.branch), day, back }
     seats.grow_by(club.copies - club.collected, seat)
   }
 

@@ -137,7 +137,7 @@ pub fn Title.plan(self, today: Today) -> Plan {
     every first in result.bookings[..later] {
       if first.item == second.item {
         @reservations.get(first.need) is some(club)
-          and club.last_day + today.policy.late_days + today.policy.transfer_days <= second.by
+          and club.last_day + club_late_days(today) + today.policy.transfer_days <= second.by
       }
     }
   }
@@ -189,8 +189,8 @@ spec fn Place.counts_as(self, supply: Supply, today: Today) -> Bool {
     :at_branch(branch, _) => supply is :at(there, day) and there == branch and day == today.day
     :in_transit(to, arrives, _) if today.day <= arrives =>
       supply is :at(there, day) and there == to and day == arrives
-    :on_loan(loan) if today.day <= loan.due + today.policy.late_days =>
-      supply is :out(day) and day == loan.due + today.policy.late_days
+    :on_loan(loan) if today.day <= loan.latest_return(today) =>
+      supply is :out(day) and day == loan.latest_return(today)
     :in_transit(_, _, _) | :on_loan(_) => supply is :missing
   }
 }
@@ -206,7 +206,7 @@ fn Place.supply(self, today: Today) -> Supply {
   match self {
     :at_branch(branch, _) => :at(branch, today.day)
     :in_transit(to, arrives, _) if today.day <= arrives => :at(to, arrives)
-    :on_loan(loan) if today.day <= today.back_by(loan.due) => :out(today.back_by(loan.due))
+    :on_loan(loan) if today.day <= loan.back_by(today) => :out(loan.back_by(today))
     :in_transit(_, _, _) | :on_loan(_) => :missing
   }
 }

@@ -59,7 +59,7 @@ proof fn Title.moving_is_safe(
 }
 
 proof fn Title.lending_agrees(self, item: Size, loan: Loan, today: Today) {
-  claim if item < @items.size and today.day <= loan.due {
+  claim if item < @items.size and today.day <= loan.due and loan.reservation is none {
     @with_place(item, :on_loan(loan)).can_serve_clubs(today) == @can_spare(item, loan.due, today)
   }
 }
