@@ -46,6 +46,21 @@ test "when a copy is lost, the club that starts last goes short" {
   expect title.shortfalls_on(0) == [1, 0]
 }
 
+test "a new reservation can't count on a copy that a short club would get when it's returned" {
+  var title = stocked(["north", "north", "north"])
+  title.reserve(club(1, 20, 50), on(0))
+  for item in 0..2 { _ = title.lend(item, "ann", on(0)) }
+  title.remove_item(2)
+  expect title.shortfalls_on(0) == [1]
+
+  // Both loans are due on day 21, and the first club can collect one of them until day 27.
+  expect title.reserve(club(2, 35, 50), on(0)) fails :too_few_copies(1)
+  title.reserve(club(1, 35, 50), on(0))
+  title.reserve(club(2, 60, 70), on(0))
+  for item in 0..2 { title.check_in(item, "north", on(21)) }
+  expect title.shortfalls_on(21) == [0, 0, 0]
+}
+
 test "copies that a club doesn't collect are freed, and its reservation ends after its last day" {
   var title = stocked(["north"])
   title.reserve(club(1, 10, 40), on(0))
