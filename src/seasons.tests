@@ -13,8 +13,9 @@ type Season {
   rng: random.Rng,
   title: Title,
   today: Today,
-  is_orderly: Bool,       // No copy is lost or later than its margin, and the staff do their tasks.
-  line: List<Text> = [],  // the readers in the order that they joined
+  is_orderly: Bool,           // No copy is later than its margin, and the staff do their tasks.
+  line: List<Text> = [],      // the readers in the order that they joined
+  promised: List<Text> = [],  // the clubs that have no excuse for going short
   clubs: Int = 0,
 }
 
@@ -27,25 +28,36 @@ fn any_policy(edit rng: random.Rng) -> Policy {
   }
 }
 
-fn play_season(seed: u64, is_orderly: Bool) {
+fn new_season(seed: u64, is_orderly: Bool) -> Season {
   var rng = random.new(seed), title = Title("Emma", "Austen")
   policy = any_policy(edit rng)
   for at in 0..1 + rng.below(5) { _ = title.add_item("c{at}", branches[rng.below(3)]) }
-  var season = Season { rng, title, today: Today { day: 0, policy }, is_orderly }
+  Season { rng, title, today: Today { day: 0, policy }, is_orderly }
+}
+
+fn play_season(seed: u64, is_orderly: Bool) {
+  var season = new_season(seed, is_orderly)
   for day in 0..80 {
     season.today.day = day
-    if season.rng.below(12) == 0 { season.change_policy() }
-    season.receive_copies()
-    if season.rng.below(30) == 0 { season.add_copy() }
-    for _ in 0..season.rng.below(5) { season.serve_someone() }
-    if is_orderly or season.rng.below(3) == 0 {
-      season.serve_clubs(all_come: false)
-      season.receive_copies()  // A club's copies may be due on the day that it collects them.
-      season.pull_shelves()
-      season.check_shelves()
+    season.play_day()
+    if is_orderly {
+      expect season.title.reservations.all(club => season.promised.has(club.id))
     }
 
     if day % 8 == 0 { season.check_forecast() }
+  }
+}
+
+fn Season.play_day(edit self) {
+  if @rng.below(12) == 0 { @change_policy() }
+  @receive_copies()
+  if @rng.below(30) == 0 { @add_copy() }
+  for _ in 0..@rng.below(5) { @serve_someone() }
+  if @is_orderly or @rng.below(3) == 0 {
+    @serve_clubs(all_come: false)
+    @receive_copies()  // A club's copies may be due on the day that it collects them.
+    @pull_shelves()
+    @check_shelves()
   }
 }
 
@@ -57,6 +69,37 @@ test "in an orderly season, every confirmed club has all of its copies on its fi
 
 test "the other rules hold even if copies are lost and tasks are neglected" (seed: u64) {
   play_season(seed, is_orderly: false)
+}
+
+// A loss may leave any club short, but it's no excuse for one that's confirmed afterward.
+test "a club that's confirmed while another is short has all of its copies on its first day" (
+  seed: u64,
+) {
+  var rng = random.new(seed)
+  for _ in 0..30 {
+    var season = new_season(u64(rng.below(1 << 60)), is_orderly: true)
+    for day in 0..40 {
+      season.today.day = day
+      if day % 10 == 0 { season.lose_a_needed_copy() }
+      season.play_day()
+    }
+  }
+}
+
+// Lends and reserves what it can, so that a loss is likely to be felt.
+fn Season.lose_a_needed_copy(edit self) {
+  @add_copy()
+  for item in 0..@title.items.size {
+    @catch_up()
+    @reserve()
+    @lend(item, @title.items[item].place.offer()?.reader else "r0")
+  }
+
+  item = @title.plan(@today).bookings.first()?.item else return
+  @title.remove_item(item)
+  @promised.clear()
+  @catch_up()
+  for _ in 0..4 { @reserve() }
 }
 
 fn Season.catch_up(edit self) {
@@ -158,6 +201,7 @@ fn Season.reserve(edit self) {
   }
 
   if was_whole { expect is_confirmed == fits }
+  if is_confirmed { @promised.push(wanted.id) }
 }
 
 fn Season.lend(edit self, item: Size, take reader: Text) {
@@ -168,6 +212,7 @@ fn Season.lend(edit self, item: Size, take reader: Text) {
     return
   }
 
+  if not is_theirs { @note_a_copy_spared() }
   if not is_theirs and passed_over is some(first) {
     expect @line.find(reader) is some(at) and @line.find(first) is some(first_at) and at <= first_at
   }
@@ -190,7 +235,15 @@ fn Season.scan(edit self, item: Size, take branch: Text) {
   @catch_up()
   had_offer = @title.items[item].place is :at_branch(_, :reader(_))
   @title.check_in(item, branch, @today)
-  if not had_offer { @check_instruction(item) }
+  if had_offer { return }
+  @check_instruction(item)
+  if @title.items[item].place.offer() is not none { @note_a_copy_spared() }
+}
+
+// A copy has to circulate if a loan fits, even while a club is short. That club may then get a copy
+// that a later one was left to count on, which is an open question in NOTES.md.
+fn Season.note_a_copy_spared(edit self) {
+  if @title.plan(@today).shortfalls.any(it => it.on_the_day > 0) { @promised.clear() }
 }
 
 fn Season.check_instruction(self, item: Size) {
@@ -233,7 +286,8 @@ fn Season.serve_clubs(edit self, all_come: Bool) {
     }
 
     club = copy served.reservations[at]
-    if @is_orderly and club.first_day == @today.day { expect club.collected == club.copies }
+    is_promised = @is_orderly and @promised.has(club.id) and club.first_day == @today.day
+    if is_promised { expect club.collected == club.copies }
     if all_come or @rng.below(2) == 0 { @title = served }
   }
 }
