@@ -9,6 +9,9 @@ SPEC.md is a brief. These are the readings that I chose, and that the owner may 
   a renewal would take the turn of the next reader in line.
 - **Which club goes short if a copy is lost or very late?** The one that starts last, since that
   leaves the most time to find a copy.
+- **While one club is short, should a spare be held for a later one?** No, a copy is lent if a loan
+  fits. But the short club gets any copy that's handed in while it can collect, so rarely the later
+  club then lacks the one that was lent. Holding a spare would keep rule 1 there, and break rule 2.
 - **What if the first reader is at another branch, and a loan only fits without the transfer?** They're
   offered the copy where it is. Lending it to a nearer reader would break the order, and holding it
   would leave it idle.
@@ -25,6 +28,7 @@ SPEC.md is a brief. These are the readings that I chose, and that the owner may 
 ## Other rules
 Clubs:
 - A reservation is confirmed or refused at once. A refusal says how many copies could be gathered.
+  While a club is short or late, one that starts during its dates has to leave it the copies it lacks.
 - A club can collect from its first day until the pickup days, or its last day, are over. Copies that
   it leaves go back into circulation. It can't renew, and its reservation is removed after its last day.
 - A club has one late day even if the policy has none, since its copies may wait for it until then.

@@ -50,7 +50,7 @@ pub fn Title.find_reservation(self, id: Str) -> Size? {
 }
 
 // Confirms the reservation if all of its copies can be there on its first day, at no cost to the
-// clubs that are already confirmed.
+// clubs that are already confirmed, even if those that are short get what they lack.
 pub fn Title.reserve(edit self, wanted: Reservation, today: Today) {
   claim if succeeds { no_club_loses((old self).plan(today), @plan(today)) }
   claim if succeeds {
@@ -86,8 +86,33 @@ pub fn Title.reserve(edit self, wanted: Reservation, today: Today) {
 fn Title.has_room_for(self, wanted: Reservation, today: Today) -> Bool {
   var trial = copy self
   trial.reservations.push(wanted)
-  plan = trial.plan(today)
-  plan.shortfalls[@reservations.size].on_the_day == 0 and not @plan(today).is_harmed_by(plan)
+  (before, plan) = (@plan(today), trial.plan(today))
+  if not fits(plan, before) { return false }
+
+  // A club that's short gets any copy that's handed in while it can still collect, which the plan
+  // doesn't foresee. So there has to be room for those copies too.
+  owed = @copies_owed_on(wanted.first_day, plan, today)
+  if owed == 0 { return true }
+  var needs = trial.needs(today)
+  needs[@reservations.size].wanted += owed
+  fits(planner.plan(trial.supplies(today), needs, today), before)
+}
+
+// Returns whether a plan with one more club serves that one, and leaves no other any shorter.
+fn fits(plan: Plan, before: Plan) -> Bool {
+  plan.shortfalls[before.shortfalls.size].on_the_day == 0 and not before.is_harmed_by(plan)
+}
+
+// Returns how many more copies the clubs would be using on a day, if none of them were short.
+fn Title.copies_owed_on(self, day: Day, plan: Plan, today: Today) -> Int {
+  var owed = 0
+  for at, club in @reservations {
+    if club.first_day <= day < today.arrival(today.club_back_by(club.last_day)) {
+      owed += plan.shortfalls[at].on_the_day
+    }
+  }
+
+  owed
 }
 
 fn Title.most_copies_for(self, refused: Reservation, today: Today) -> Int {

@@ -61,6 +61,34 @@ test "a new reservation can't count on a copy that a short club would get when i
   expect title.shortfalls_on(21) == [0, 0, 0]
 }
 
+test "a new reservation can't count on a copy that could beat another club's late shipment" {
+  var title = stocked(["north", "north", "south"])
+  _ = title.lend(0, "ann", on(0))
+  title.reserve(club(1, 28, 50), on(27))
+  title.remove_item(1)
+  expect title.scan(1, "south", 27) == :in_transit("north", 30, :club("28"))
+  expect title.reserve(
+    Reservation { ..club(1, 31, 50), branch: "south" },
+    on(27),
+  ) fails :too_few_copies(0)
+}
+
+// This is an open question in NOTES.md.
+test "no spare is held for a later club, in case a short one gets its copy" {
+  var title = stocked(["north", "north", "north"])
+  title.reserve(club(1, 10, 50), on(0))
+  for item in 0..2 { _ = title.lend(item, "ann", on(0)) }
+  title.remove_item(2)
+  title.reserve(club(1, 31, 50), on(0))
+  title.join("bo", "south")
+
+  // It's too late to ship this one to the first club, and the other is counted on for the second.
+  expect title.scan(0, "south", 16) == :at_branch("south", offer("bo", 23))
+  _ = title.lend(0, "bo", on(16))
+  expect title.scan(1, "north", 17) == :at_branch("north", :club("10"))
+  expect title.shortfalls_on(17) == [0, 1]
+}
+
 test "copies that a club doesn't collect are freed, and its reservation ends after its last day" {
   var title = stocked(["north"])
   title.reserve(club(1, 10, 40), on(0))
