@@ -251,6 +251,18 @@ test "readers wait in order, and each sees only their own place and loans" {
   })
 }
 
+test "a member can wait, borrow and be given a role, whatever name they joined with" {
+  name = each("ann@example.com", "@ann", "Ann O'Lee", "Zoë", "a%b?c#d")
+  with_server(() => {
+    (library, in_path) = (open_library(["north"]), name.percent_encode())
+    login = json.object().put("name", name).put("password", "a long password").finish()
+    member = as_user("member").with_login(anonymous().post("/join", login))
+    expect library.join(member, in_path, "north").status() == 204
+    expect library.lend("c0", name).status() == 201
+    expect library.boss.put("/members/{in_path}/role", `{"role":"leader"}`).status() == 204
+  })
+}
+
 test "a reader whose offer has run out joins again at the back" {
   with_server(() => {
     library = open_library(["north"])
