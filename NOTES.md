@@ -52,6 +52,8 @@ Readers:
   overdue copy is expected on the last of its late days. A reader has no date if no copy can be counted on.
 - Any member sees how many readers are waiting. An expected date or a refusal can also show that
   copies are out or reserved, and until when, but never who has them.
+- A name may be an email address, but nothing checks whose it is. Staff should trust it no more than
+  any other name.
 - No history of loans is kept, and accounts can't be deleted. A manager can't change their own role.
 
 Quotas:

@@ -51,7 +51,7 @@ pub fn Viewer.check_may_renew(self, item: Item) {
 
 // Returns the member's id. A reader gets 404 for any name but their own.
 pub fn Viewer.reader_named(self, name: Str, everyone: members.Members) -> Text {
-  member = error.found(everyone.by_name(name))
+  member = error.found(everyone.any_by_name(name))
   if not @acts_for(member.id) { fail error.not_found() }
   member.id
 }

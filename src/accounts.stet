@@ -35,7 +35,7 @@ data RoleForm is Json { role: Role }
 
 fn set_role(manager: Manager, request: Request, name: Str, form: RoleForm) -> Response {
   database.write(request, manager.caller, (_, tx) => {
-    member = error.found(tx.members.by_name(name))
+    member = error.found(tx.members.any_by_name(name))
     permission = access.permission_to_set_role(manager, member)
     members.set_role(edit tx, member.id, form.role.rank, permission, database)
     http.empty(204)

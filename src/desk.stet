@@ -73,7 +73,7 @@ data NewLoan is Json { reader: Text }
 fn lend(staff: Staff<Text>, request: Request, barcode: Str, new: NewLoan) -> Response {
   database.write(request, staff, (state, tx) => {
     (id, item) = state.find_copy(barcode)
-    reader = tx.members.by_name(new.reader)
+    reader = tx.members.any_by_name(new.reader)
       else fail error.bad_request("nobody has that name", "unknown_reader")
     loan = state.edit_title(id, tx.now, (title, today) => title.lend(item, reader.id, today))
     http.json_of(201, views.loan_view(barcode, loan))
