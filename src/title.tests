@@ -324,6 +324,15 @@ test "a reader who doesn't collect a full offer loses their place" {
   expect title.readers() == ["bo"]
 }
 
+test "a reader keeps their place if the offer that they miss is at a branch that they've left" {
+  var title = stocked(["north"])
+  for reader in ["ann", "bo"] { title.join(reader, "north") }
+  _ = title.scan(0, "north", 0)
+  title.join("ann", "south")
+  expect title.scan(0, "north", 8) == :in_transit("south", 11, offer("ann", 18))
+  expect title.readers() == ["ann", "bo"]
+}
+
 test "a reader who doesn't collect a short offer keeps their place" {
   var title = stocked(["north"])
   title.reserve(club(1, 33, 60), on(0))
