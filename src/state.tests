@@ -25,6 +25,8 @@ fn library() -> State {
   }
 
   state.titles.put("offered", copy title)
+  title.join("ann", "south")
+  state.titles.put("moved", copy title)
   title = stocked(["north", "north"])
   title.reserve(club(1, 10, 20), on(0))
   state.titles.put("reserved", title)
@@ -118,6 +120,7 @@ test "anyone's change may drop a reader who has missed a full offer, but not a d
   expect may_edit_on(8, "cy", :reader, "offered", title => title.leave("ann"))
   expect not may_edit_on(7, "cy", :reader, "offered", title => title.leave("ann"))
   expect not may_edit_on(20, "cy", :reader, "offered", title => title.leave("bo"))
+  expect not may_edit_on(8, "cy", :reader, "moved", title => title.leave("ann"))
 }
 
 test "only staff change someone else's reservation" {

@@ -101,7 +101,8 @@ pub fn Title.catch_up(edit self, today: Today) {
   // No copy moves, and no loan changes. Only offers end.
   claim @only_ends_offers(was)
 
-  // No club is dropped until its last day is over, and no reader unless they missed a full offer.
+  // No club is dropped until its last day is over, and no reader unless they missed a full offer
+  // at their own branch.
   claim @reservations == was.reservations.filter(club => today.day <= club.last_day)
   claim every waiter in was.waiting {
     @waiting.has(waiter) or was.has_missed_offer(waiter.reader, today)

@@ -3,7 +3,7 @@
 //
 // Any change first catches up with the date, so each of these allows for what that may have ended.
 import ./calendar { Day }
-import ./title { Loan, Offer, Place, Title }
+import ./title { Loan, Offer, Place, Title, Waiter }
 
 // Returns whether the title and its copies are as they were, except that this member's own loans
 // may be longer, and offers may have ended.
@@ -40,18 +40,19 @@ fn is_released(member: Str, was: Place, now: Place, day: Day, may_take_back: Boo
 }
 
 // Returns whether nobody but this member has joined, left or changed their branch, except for those
-// who missed a full offer.
+// who missed a full offer at their own branch.
 pub fn keeps_others_waiting(member: Str, was: Title, now: Title, day: Day) -> Bool {
   now.waiting.all(waiter => waiter.reader == member or was.waiting.has(waiter))
     and was.waiting.all(waiter => {
-      waiter.reader == member or now.waiting.has(waiter) or missed_offer(waiter.reader, was, day)
+      waiter.reader == member or now.waiting.has(waiter) or missed_offer(waiter, was, day)
     })
 }
 
-fn missed_offer(reader: Str, title: Title, day: Day) -> Bool {
+fn missed_offer(waiter: Waiter, title: Title, day: Day) -> Bool {
   title.items.any(item => {
-    item.place is :at_branch(_, :reader(offer))
-      and offer.reader == reader
+    item.place is :at_branch(branch, :reader(offer))
+      and branch == waiter.branch
+      and offer.reader == waiter.reader
       and offer.is_full
       and day > offer.collect_by
   })

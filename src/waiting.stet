@@ -129,10 +129,11 @@ spec fn Title.only_ends_offers(self, was: Title) -> Bool {
 
 spec fn Title.has_missed_offer(self, reader: Str, today: Today) -> Bool {
   any item in @items {
-    item.place is :at_branch(_, :reader(offer))
+    item.place is :at_branch(branch, :reader(offer))
       and offer.reader == reader
       and offer.is_full
       and offer.collect_by < today.day
+      and any waiter in @waiting { waiter.reader == reader and waiter.branch == branch }
   }
 }
 
