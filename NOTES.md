@@ -44,7 +44,8 @@ Readers:
   borrow, even from the open shelf. A copy that has to travel may arrive after a later reader's.
 - A reader has the pickup days to collect, or fewer if a full loan wouldn't fit after that. They lose
   their place only by missing a full offer at their own branch. Nothing is sent to tell them of an offer.
-- Joining a list again changes the reader's branch, and keeps their place.
+- Joining a list again changes the reader's branch, and keeps their place. A copy that's already
+  waiting for them stays where it is until that offer ends.
 - A renewal is a full loan from today, and never shortens one. There's no limit on how many, and an
   overdue loan can be renewed. But no loan can if handing the copy in today, at a short club's own
   branch, would help that club.

@@ -153,7 +153,7 @@ fn Title.would_jump_the_line(self, reader: Str) -> Bool {
 }
 
 // Ends an offer whose copy wasn't collected, or hasn't arrived. The reader only loses their place
-// if they could have borrowed it right up to the last day of a full offer.
+// if they could have borrowed it at their own branch, right up to the last day of a full offer.
 fn Title.end_stale_offer(edit self, item: Size, today: Today) {
   spec was = old self
   claim @only_ends_offers(was) and @reservations == was.reservations
@@ -167,9 +167,13 @@ fn Title.end_stale_offer(edit self, item: Size, today: Today) {
 
   match @items[item].place {
     :in_transit(_, arrives, :reader(_)) if today.day > arrives => @items[item].place.release()
-    :at_branch(_, :reader(offer)) if today.day > offer.collect_by => {
+    :at_branch(branch, :reader(offer)) if today.day > offer.collect_by => {
       last_chance = Today { ..today, day: offer.collect_by }
-      if offer.is_full and not @offer_harms_a_club(item, last_chance) { @leave(offer.reader) }
+      is_at_own_branch = @waiting.any(it => it.reader == offer.reader and it.branch == branch)
+      if offer.is_full and is_at_own_branch and not @offer_harms_a_club(item, last_chance) {
+        @leave(offer.reader)
+      }
+
       @items[item].place.release()
     }
     else => {}
