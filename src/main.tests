@@ -301,6 +301,28 @@ test "a member's change is saved along with whatever time has ended for others" 
   })
 }
 
+test "a reader whose copy is taken back keeps their place, even if nothing is saved meanwhile" {
+  cause = each("a lost copy", "a mistyped policy")
+  with_server(() => {
+    (library, ann) = (open_library(["north", "north"]), sign_up("ann"))
+    _ = library.reserve(library.desk, 1, 1, 1)
+    _ = library.reserve(library.desk, 2, 20, 25)
+    _ = library.join(ann, "ann", "north")
+    expect library.check_in("c0", "north").text_at("copy.collect_by") == "2027-03-03"
+    if cause == "a lost copy" {
+      _ = library.desk.delete("/copies/c1")
+    } else {
+      _ = library.boss.put("/policy", short_policy.replace("7", "70"))
+    }
+
+    expect library.lend("c0", "ann").text_at("error") == "club_would_be_short"
+    wait(day)  // Today's club never came.
+    if cause == "a mistyped policy" { _ = library.boss.put("/policy", short_policy) }
+    wait(2 * day)
+    expect ann.get("/me/titles").int_at("titles.size") == 1
+  })
+}
+
 test "a reader can wait for only so many titles" {
   with_server(() => {
     (library, ann) = (open_library([]), sign_up("ann"))

@@ -361,6 +361,20 @@ test "a club that goes short gets the copy of the reader who joined last" {
   expect title.readers() == ["ann", "bo"] and title.shortfalls_on(1) == [0]
 }
 
+test "a club that goes short when one offer is taken back gets another at once" {
+  var title = stocked(["north", "south", "north"])
+  title.reserve(club(1, 0, 50), on(0))
+  title.reserve(club(1, 38, 50), on(0))
+  for (reader, branch) in [("ann", "north"), ("bo", "south")] { title.join(reader, branch) }
+  expect title.scan(0, "north", 0) == :at_branch("north", offer("ann", 7))
+  expect title.scan(1, "south", 5) == :at_branch("south", offer("bo", 12))
+
+  // Only Ann's copy can reach the first club, and the second was to have it after her.
+  title.remove_item(2)
+  title.catch_up(on(5))
+  expect title.shortfalls_on(5) == [0, 0]
+}
+
 test "a reader keeps their place if a club needed their copy before the offer ran out" {
   var title = stocked(["north", "north"])
   _ = title.lend(1, "cy", on(0))
