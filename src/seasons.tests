@@ -53,6 +53,7 @@ fn Season.play_day(edit self) {
   @receive_copies()
   if @rng.below(30) == 0 { @add_copy() }
   for _ in 0..@rng.below(5) { @serve_someone() }
+  if not @is_orderly { @check_quiet_days() }
   if @is_orderly or @rng.below(3) == 0 {
     @serve_clubs(all_come: false)
     @receive_copies()  // A club's copies may be due on the day that it collects them.
@@ -113,6 +114,20 @@ fn Season.catch_up(edit self) {
 
   @line.retain(reader => @title.find_waiter(reader) is not none)
   expect @title.waiting.map(waiter => waiter.reader) == @line
+}
+
+// A read catches up too, and saves nothing. So what it shows has to be what a later one builds on.
+fn Season.check_quiet_days(self) {
+  var watched = copy @title
+  for day in @today.day..@today.day + 7 {
+    var unwatched = copy @title
+    today = Today { ..@today, day }
+    unwatched.catch_up(today)
+    for _ in 0..2 {
+      watched.catch_up(today)
+      expect watched == unwatched
+    }
+  }
 }
 
 fn Season.any_branch(edit self) -> Text { branches[@rng.below(3)] }
