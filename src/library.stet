@@ -37,8 +37,8 @@ fn put_branch(manager: Manager, request: Request, code: Code, form: BranchForm) 
 fn show_policy(_: SignedIn<Text>) -> Policy { database.state().policy }
 
 fn put_policy(manager: Manager, request: Request, policy: Policy) -> Response {
-  database.write(request, manager.caller, (state, _) => {
-    state.policy = policy
+  database.write(request, manager.caller, (state, tx) => {
+    state.set_policy(policy, tx.now)
     http.json_of(200, policy)
   })
 }

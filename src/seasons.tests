@@ -127,6 +127,14 @@ fn Season.check_quiet_days(self) {
       watched.catch_up(today)
       expect watched == unwatched
     }
+
+    // No offer is left whose copy would help a club.
+    for item in watched.items {
+      offer = item.place.offer() else continue
+      var freed = copy watched
+      freed.leave(offer.reader)
+      expect not freed.plan(today).is_harmed_by(watched.plan(today))
+    }
   }
 }
 

@@ -25,13 +25,15 @@ pub data TitleIndexes {
   barcode: store.Index<Text>,
   reservation: store.Index<Text>,
   waiter: store.Index<Text>,
-  member: store.Index<Text>,       // everyone who borrows, waits for or has reserved the title
-  busy_branch: store.Index<Text>,  // the branches that may have something to do about it
+  member: store.Index<Text>,         // everyone who borrows, waits for or has reserved the title
+  busy_branch: store.Index<Text>,    // the branches that may have something to do about it
+  may_take_back: store.Index<Bool>,  // whether a club could come to need a reader's copy
 }
 
 pub TitleIndexes is store.Indexes<Text, Title> {
   fn add_keys(edit self, _id: Text, title: Title) {
     @name.add(unicode.lower(title.name))
+    if title.has_offers() and not title.reservations.is_empty() { @may_take_back.add(true) }
     is_wanted = not title.waiting.is_empty() or not title.reservations.is_empty()
     for item in title.items {
       @barcode.add_unique(item.barcode)
@@ -103,6 +105,15 @@ pub fn State.edit_title<T: Owned>(
   outcome = change(edit title, today) catch Refusal(refusal) { fail refusals.to_error(refusal) }
   @titles.put(id, title)
   outcome
+}
+
+// The days so far were lived under the old policy, so any offer that it took back is saved first.
+pub fn State.set_policy(edit self, policy: Policy, now: Moment) {
+  for id in @titles.all_with_key(it => it.may_take_back, true).keys() {
+    @edit_title(id, now, (_, _) => {})
+  }
+
+  @policy = policy
 }
 
 pub State is saved_state.Stored {

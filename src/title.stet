@@ -21,6 +21,7 @@ pub type Title {
   pub readonly reservations: List<Reservation> = [],  // in the order that they were confirmed
   pub readonly waiting: List<Waiter> = [],            // in the order that they joined
   pub readonly next_ticket: Int = 0,
+  caught_up_to: Day? = none,
 }
   // Whatever is done to a title, its waiting list stays in order, and no offer passes anyone over.
   claim every pub method {
@@ -112,14 +113,16 @@ pub fn Title.catch_up(edit self, today: Today) {
   claim every waiter in @waiting { was.waiting.has(waiter) }
   claim every item in @items { item.place.is_current(today) }
 
-  for item in 0..@items.size {
-    invariant if was.is_in_order() { @is_in_order() and @keeps_line_of(was) }
-
-    @end_stale_offer(item, today)
+  // An offer that a club needed on any day stays ended, whether or not anything was saved that day.
+  var day = @caught_up_to else @first_offer_to_end(today)
+  while day < today.day and @has_offers() {
+    @end_offers(Today { ..today, day })
+    day += 1
   }
 
+  @end_offers(today)
   @reservations.retain(reservation => reservation.last_day >= today.day)
-  @take_back_offers(today)
+  @caught_up_to = today.day
 }
 
 // A plan's items and needs are positions in `items` and `reservations`.

@@ -152,8 +152,37 @@ fn Title.would_jump_the_line(self, reader: Str) -> Bool {
   not (@find_waiter(reader) is some(at) and at <= next)
 }
 
+pub fn Title.has_offers(self) -> Bool { @items.any(item => item.place.offer() is not none) }
+
+// Where to begin catching up a title that has no record of when it last was.
+fn Title.first_offer_to_end(self, today: Today) -> Day {
+  @items.filter_map(item => item.place.offer()?.collect_by).min() else today.day
+}
+
+// Ends the offers that have run out by this day, and those whose copies a club needs on it.
+fn Title.end_offers(edit self, today: Today) {
+  spec was = old self
+  claim @only_ends_offers(was) and @reservations == was.reservations
+  claim if was.is_in_order() { @is_in_order() and @keeps_line_of(was) }
+  claim every waiter in was.waiting {
+    @waiting.has(waiter) or was.has_missed_offer(waiter.reader, today)
+  }
+
+  claim every waiter in @waiting { was.waiting.has(waiter) }
+  claim every item in @items { item.place.is_current(today) }
+
+  for item in 0..@items.size {
+    invariant if was.is_in_order() { @is_in_order() and @keeps_line_of(was) }
+
+    @end_stale_offer(item, today)
+  }
+
+  // A club that gets a reader's copy may keep it from a later one, which then needs another's.
+  while @take_back_offers(today) {}
+}
+
 // Ends an offer whose copy wasn't collected, or hasn't arrived. The reader only loses their place
-// if they could have borrowed it at their own branch, right up to the last day of a full offer.
+// if it was a full offer at their own branch.
 fn Title.end_stale_offer(edit self, item: Size, today: Today) {
   spec was = old self
   claim @only_ends_offers(was) and @reservations == was.reservations
@@ -168,12 +197,8 @@ fn Title.end_stale_offer(edit self, item: Size, today: Today) {
   match @items[item].place {
     :in_transit(_, arrives, :reader(_)) if today.day > arrives => @items[item].place.release()
     :at_branch(branch, :reader(offer)) if today.day > offer.collect_by => {
-      last_chance = Today { ..today, day: offer.collect_by }
       is_at_own_branch = @waiting.any(it => it.reader == offer.reader and it.branch == branch)
-      if offer.is_full and is_at_own_branch and not @offer_harms_a_club(item, last_chance) {
-        @leave(offer.reader)
-      }
-
+      if offer.is_full and is_at_own_branch { @leave(offer.reader) }
       @items[item].place.release()
     }
     else => {}
@@ -181,19 +206,25 @@ fn Title.end_stale_offer(edit self, item: Size, today: Today) {
 }
 
 // If a club has gone short since the offers were made, it gets their copies. The readers who joined
-// last give theirs up first.
-fn Title.take_back_offers(edit self, today: Today) {
+// last give theirs up first. Returns whether any did.
+fn Title.take_back_offers(edit self, today: Today) -> Bool {
   claim @only_ends_offers(old self) and self == Title { ..old self, items: @items }
 
   // No reader loses a copy while every club can be served.
   claim if (old self).can_serve_clubs(today) { self == old self }
 
-  if @items.all(item => item.place.offer() is none) { return }
-  if @plan(today).shortfalls.all(shortfall => shortfall.on_the_day == 0) { return }
+  if not @has_offers() { return false }
+  var freed = copy self, has_taken = false
+  for edit item in freed.items { item.place.release() }
+  if not freed.plan(today).is_harmed_by(@plan(today)) { return false }
   for at in reverse 0..@waiting.size {
     item = @item_offered_to(@waiting[at].reader) else continue
-    if @offer_harms_a_club(item, today) { @items[item].place.release() }
+    if not @offer_harms_a_club(item, today) { continue }
+    @items[item].place.release()
+    has_taken = true
   }
+
+  has_taken
 }
 
 fn Title.offer_harms_a_club(self, item: Size, today: Today) -> Bool {
