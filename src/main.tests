@@ -334,6 +334,26 @@ test "a reader can wait for only so many titles" {
   })
 }
 
+test "a place that has run out counts neither in the catalog nor toward the reader's quota" {
+  where_counted = each("catalog", "quota")
+  with_server(() => {
+    (library, ann) = (open_library(["north"]), sign_up("ann"))
+    _ = library.join(ann, "ann", "north")
+    _ = library.check_in("c0", "north")
+    wait(3 * day)
+    expect ann.get("/titles/{library.title}").int_at("title.waiting") == 0
+    if where_counted == "catalog" {
+      expect ann.get("/titles").int_at("titles.0.waiting") == 0
+      return
+    }
+
+    for _ in 0..200 {
+      title = library.desk.post("/titles", `{"name":"Emma","author":"Austen"}`).text_at("id")
+      expect Library { ..library, title }.join(ann, "ann", "north").status() == 204
+    }
+  })
+}
+
 test "a branch is told which copies to pull, and which of its clubs are short" {
   with_server(() => {
     library = open_library(["south", "south"])
