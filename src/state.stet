@@ -56,10 +56,11 @@ pub TitleIndexes is store.Indexes<Text, Title> {
   }
 }
 
+// A saved title may be out of date, so other modules only get one that has caught up.
 pub type State {
   pub policy: Policy = calendar.first_policy,
   pub branches: store.Table<Text, Branch> = store.Table(),
-  pub titles: store.Table<Text, Title, store.InMemory, TitleIndexes> = store.Table(),
+  titles: store.Table<Text, Title, store.InMemory, TitleIndexes> = store.Table(),
 }
 
 pub State is store.Tables
