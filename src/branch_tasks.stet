@@ -26,9 +26,9 @@ fn list_tasks(_: Staff<Text>, request: Request, code: Str, cursor: Cursor) -> Ta
   database.read(request, state => {
     if not state.branches.has(code) { fail error.not_found() }
     today = state.today(now)
-    busy = state.titles.all_with_key(it => it.busy_branch, code)
-    page = busy.page(cursor.from, views.planned_titles_per_page, (id, _) => {
-      tasks_for(id, state.title(id, today), code, today)
+    limit = views.planned_titles_per_page
+    page = state.list_titles(:busy_at(code), cursor.from, limit, today, (id, title) => {
+      tasks_for(id, title, code, today)
     })
 
     TaskPage { tasks: page.items, next: page.next }

@@ -1,10 +1,9 @@
 // The routes for adding and finding titles.
 import json { Json }
-import unicode
 import server/http { Created, Reply, Request, Response, SignedIn, Staff }
 import server/verbs { Verbs }
 import ./access
-import ./state { database, Name }
+import ./state { database, Listing, Name }
 import ./title { Title }
 import ./views { Cursor, MemberView, TitleView }
 
@@ -20,7 +19,7 @@ data NewTitle is Json { name: Name, author: Name }
 fn add_title(staff: Staff<Text>, request: Request, new: NewTitle) -> Response {
   database.write(request, staff, (state, tx) => {
     (id, title) = (tx.new_id(), Title(new.name, new.author))
-    state.titles.insert(id, title)
+    state.add_title(id, title)
     Created(views.title_view(id, title)).respond()
   })
 }
@@ -32,9 +31,13 @@ data TitlePage { titles: List<TitleView>, next: Text? }
 TitlePage is Json { writes_null = true }
 
 fn list_titles(_: SignedIn<Text>, request: Request, search: Search) -> TitlePage {
+  now = Clock.now()
   database.read(request, state => {
-    found = state.titles.all_by(it => it.name).with_prefix(unicode.lower(search.starts_with))
-    page = found.page(search.from, search.limit, (id, title) => views.title_view(id, title))
+    found = Listing.named(search.starts_with)
+    page = state.list_titles(found, search.from, search.limit, state.today(now), (id, title) => {
+      some(views.title_view(id, title))
+    })
+
     TitlePage { titles: page.items, next: page.next }
   })
 }
@@ -54,10 +57,9 @@ fn list_own_titles(caller: SignedIn<Text>, request: Request, cursor: Cursor) -> 
   (now, members) = (Clock.now(), database.members())
   database.read(request, state => {
     (viewer, today) = (access.viewer_for(caller), state.today(now))
-    own = state.titles.all_with_key(it => it.member, viewer.own_id())
-    page = own.page(cursor.from, views.planned_titles_per_page, (id, _) => {
-      // The index still has a reservation or a place that has run out since the title was saved.
-      view = views.member_view(viewer, id, state.title(id, today), members, today)
+    (own, limit) = (Listing.of_member(viewer.own_id()), views.planned_titles_per_page)
+    page = state.list_titles(own, cursor.from, limit, today, (id, title) => {
+      view = views.member_view(viewer, id, title, members, today)
       if view.is_empty() { none } else { some(view) }
     })
 

@@ -24,7 +24,7 @@ data NewCopy is Json { barcode: Code, branch: Code }
 fn add_copy(staff: Staff<Text>, request: Request, id: Str, new: NewCopy) -> Response {
   database.write(request, staff, (state, tx) => {
     state.check_branch(new.branch)
-    if state.titles.find(it => it.barcode, new.barcode) is not none {
+    if state.has_copy(new.barcode) {
       fail error.conflict("another copy has that barcode", code: "barcode_taken")
     }
 

@@ -35,7 +35,7 @@ fn join(caller: SignedIn<Text>, request: Request, id: Str, name: Str, pickup: Pi
     reader = access.viewer_for(caller).reader_named(name, tx.members)
     state.check_branch(pickup.branch)
     state.edit_title(id, tx.now, (title, _) => title.join(reader, pickup.branch))
-    if state.titles.count_by(it => it.waiter, reader) > max_lists_per_reader {
+    if state.waits_for_more_than(reader, max_lists_per_reader, state.today(tx.now)) {
       fail error.conflict("a reader can wait for {max_lists_per_reader} titles", "too_many_lists")
     }
 

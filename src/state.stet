@@ -77,6 +77,12 @@ pub fn State.check_branch(self, code: Str) {
   }
 }
 
+pub fn State.add_title(edit self, id: Str, take title: Title) { @titles.insert(id, title) }
+
+pub fn State.has_copy(self, barcode: Str) -> Bool {
+  @titles.find(it => it.barcode, barcode) is not none
+}
+
 // Returns the id of the copy's title, and its position among that title's items.
 pub fn State.find_copy(self, barcode: Str) -> (Text, Size) {
   (id, title) = error.found(@titles.find(it => it.barcode, barcode))
@@ -92,6 +98,40 @@ pub fn State.title(self, id: Str, today: Today) -> Title {
   var title = error.found(@titles.get(id))
   title.catch_up(today)
   title
+}
+
+// A title may also be listed for a place or a reservation that has run out since it was saved.
+pub type Listing = named(prefix: Str) | of_member(id: Str) | busy_at(branch: Str)
+
+// Returns a page of what `show` makes of each title as it stands today, which may be nothing.
+pub fn State.list_titles<T: Owned>(
+  self,
+  listing: Listing,
+  cursor: Str,
+  limit: Int,
+  today: Today,
+  show: fn(Str, Title) -> T? fails error.Error,
+) -> store.Page<T> {
+  match listing {
+    :named(prefix) => @titles
+      .all_by(it => it.name)
+      .with_prefix(unicode.lower(prefix))
+      .page(cursor, limit, (id, _) => show(id, @title(id, today)))
+    :of_member(member) => @titles
+      .all_with_key(it => it.member, member)
+      .page(cursor, limit, (id, _) => show(id, @title(id, today)))
+    :busy_at(branch) => @titles
+      .all_with_key(it => it.busy_branch, branch)
+      .page(cursor, limit, (id, _) => show(id, @title(id, today)))
+  }
+}
+
+// Returns whether the reader is on more than `limit` waiting lists today.
+pub fn State.waits_for_more_than(self, reader: Str, limit: Int, today: Today) -> Bool {
+  // Time only takes readers off a list, so there's seldom any need to catch up.
+  saved = @titles.all_with_key(it => it.waiter, reader).keys()
+  saved.size > limit
+    and saved.count(id => @title(id, today).find_waiter(reader) is not none) > limit
 }
 
 // Every route changes a title through this.
