@@ -114,6 +114,17 @@ test "staff add titles and copies, which readers find by the start of a name" {
   })
 }
 
+test "a title is found whatever the case, and however an accent was typed" {
+  (name, typed) =
+    each(("ΟΔΥΣΣΕΙΑ", "ΟΔΥΣ"), ("\u{c9}mile", "e\u{301}m"), ("E\u{301}mile", "\u{e9}m"))
+  with_server(() => {
+    library = open_library([])
+    _ = library.desk.post("/titles", json.object().put("name", name).put("author", "A").finish())
+    found = library.desk.get("/titles?starts_with={typed.percent_encode()}")
+    expect found.int_at("titles.size") == 1 and found.text_at("titles.0.name") == name
+  })
+}
+
 // Reserves copies at the north branch, between two days of March.
 fn Library.reserve(self, leader: TestClient, copies: Int, first_day: Int, last_day: Int) -> Reply {
   body = json.object()
