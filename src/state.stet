@@ -20,6 +20,8 @@ pub type Name = Text where 1 <= it.size <= 400
 
 pub data Branch { name: Name }
 
+fn search_key(name: Str) -> Text { unicode.fold_simple(unicode.nfc(name)) }
+
 pub data TitleIndexes {
   name: store.Index<Text>,
   barcode: store.Index<Text>,
@@ -32,7 +34,7 @@ pub data TitleIndexes {
 
 pub TitleIndexes is store.Indexes<Text, Title> {
   fn add_keys(edit self, _id: Text, title: Title) {
-    @name.add(unicode.lower(title.name))
+    @name.add(search_key(title.name))
     if title.has_offers() and not title.reservations.is_empty() { @may_take_back.add(true) }
     is_wanted = not title.waiting.is_empty() or not title.reservations.is_empty()
     for item in title.items {
@@ -115,7 +117,7 @@ pub fn State.list_titles<T: Owned>(
   match listing {
     :named(prefix) => @titles
       .all_by(it => it.name)
-      .with_prefix(unicode.lower(prefix))
+      .with_prefix(search_key(prefix))
       .page(cursor, limit, (id, _) => show(id, @title(id, today)))
     :of_member(member) => @titles
       .all_with_key(it => it.member, member)
