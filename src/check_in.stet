@@ -42,7 +42,7 @@ pub fn Title.check_in(edit self, item: Size, branch: Str, today: Today) {
 
 // The copy stays at this branch, or leaves it today for a reader or a club. A club's copy goes to
 // the club's branch, and a reader can collect theirs from when it's there, for up to the pickup
-// days.
+// days. It's only a full offer, which can cost them their place, if they have all of those.
 spec fn Place.is_instruction(self, from: Str, clubs: [Reservation], today: Today) -> Bool {
   (to, ready, purpose) = match self {
     :at_branch(branch, purpose) if branch == from => (branch, today.day, purpose)
@@ -54,6 +54,7 @@ spec fn Place.is_instruction(self, from: Str, clubs: [Reservation], today: Today
   match purpose {
     :anyone => to == from
     :reader(offer) => ready <= offer.collect_by <= ready + today.policy.pickup_days
+      and (not offer.is_full or offer.collect_by == ready + today.policy.pickup_days)
     :club(id) => any club in clubs { club.id == id and club.branch == to }
     :undecided => false
   }
