@@ -6,7 +6,8 @@ SPEC.md is a brief. These are the readings that I chose, and that the owner may 
 - **What is a loan's margin?** The days that a return may be late, plus the days of one transfer. The
   transfer always counts, because a borrower may return a copy at any branch.
 - **May a reader renew while others wait?** No. The spec only names clubs as a reason to refuse, but
-  a renewal would take the turn of the next reader in line.
+  a renewal would take the turn of the next reader in line. That holds even if they're the only one
+  on the list themselves, and they have to leave it to renew.
 - **Which club goes short if a copy is lost or very late?** The one that starts last, since that
   leaves the most time to find a copy.
 - **While one club is short, should a spare be held for a later one?** No, a copy is lent if a loan
@@ -16,6 +17,17 @@ SPEC.md is a brief. These are the readings that I chose, and that the owner may 
   offered the copy where it is. Lending it to a nearer reader would break the order, and holding it
   would leave it idle.
 - **Is a transfer equally long between any two branches?** Yes, and every calendar day counts.
+- **Can a copy always be shipped today?** The plan supposes so, at any hour. A late loan can rely on a
+  van that has already left another branch, and a one-night club then goes short. Counting from
+  tomorrow would prevent that, and would stop some loans a day sooner.
+- **Should a copy go to the first reader even if that makes two copies cross?** Yes. If the second
+  reader's branch does its tasks first, each branch ships its copy to the other, and both readers get
+  theirs a transfer later than expected. A check-in could instead count on the other branch's shelf.
+- **How much may one member tie up?** Only the quotas limit it. A leader can reserve every copy for
+  three years. A reader can keep a copy set aside or traveling by changing branch again and again.
+  And since anyone may join, a stranger's accounts can fill a waiting list and stop its renewals.
+- **Can the desk undo a club's loan?** No. A copy that's checked in again still counts as collected,
+  so a club that was handed a damaged one needs a new reservation to replace it.
 
 ## Rules that must always hold
 1. No renewal, loan or new reservation leaves my confirmed club short.
@@ -37,7 +49,9 @@ Clubs:
 - A copy that's later than its late days, or than its transfer, isn't counted on until it's checked in.
 - A club that's short gets copies late if it can still collect them, and then it also gets copies that
   were set aside for readers. The readers who joined last give theirs up first, and keep their places.
-- Removing a copy or changing the policy is never refused, even if it leaves a club short.
+- Removing a copy or changing the policy is never refused, even if it leaves a club short. New
+  pickup days apply to confirmed clubs too, and can end a club's time to collect without warning.
+- A club's copy only shows as `late` once it can be there within one transfer. Until then it's `short`.
 
 Readers:
 - A copy is only set aside at a check-in. Until each waiting reader has one, nobody behind them may
@@ -51,6 +65,7 @@ Readers:
   branch, would help that club.
 - Expected dates suppose that everyone is punctual, and that nobody else joins, renews or reserves. An
   overdue copy is expected on the last of its late days. A reader has no date if no copy can be counted on.
+- A search by the start of a title ignores case, but not accents.
 - Any member sees how many readers are waiting. An expected date or a refusal can also show that
   copies are out or reserved, and until when, but never who has them.
 - A name may be an email address, but nothing checks whose it is. Staff should trust it no more than

@@ -60,8 +60,8 @@ day, and look again before its van leaves,** since a loan elsewhere can add one.
 ## What's proved, and what's only tested
 
 Here the clubs *can be served* if there's any way at all to give each of them every copy on its day,
-with every borrower as late as the policy allows. src/arrangements.stet defines that on a title's
-records, without the planner.
+with every borrower as late as the policy allows, and even if an earlier club never comes.
+src/arrangements.stet defines that on a title's records, without the planner.
 
 Proved:
 - A title's plan shows a club short exactly when the clubs can't be served. It never gives a copy to
@@ -70,8 +70,10 @@ Proved:
   whatever a check-in decides. Renewals, loans and reservations also plan again on every call, and
   don't go through if that shows a club any shorter. For a loan, that comparison is with the reader
   going away and freeing any copy set aside for them.
+- A renewal leaves no club shorter than if the copy had been handed in at that club's branch today.
 - A valid reservation isn't refused if the clubs could be served along with it, up to the quota. Nor
-  is a reader's loan or renewal, if it's their turn and the clubs could be served without the copy.
+  is a reader's loan if it's their turn, or a renewal if nobody is left waiting, so long as the clubs
+  could be served without the copy.
 - A check-in records its decision on that copy, and changes nothing else. It doesn't hold the copy if
   the clubs could be served with it out for a full loan and its margin, and then it's set aside unless
   every waiting reader has another.
@@ -79,14 +81,16 @@ Proved:
   sets one aside for a reader while someone ahead has none. A copy is only lent to a reader if it was
   set aside for them, or everyone ahead of them has one.
 - A loan, renewal or reservation is recorded as it's granted, and a refusal changes nothing. Time
-  only ends offers, drops readers who missed a full offer, and removes reservations that are over.
+  only ends offers, removes reservations that are over, and drops readers who missed a full offer at
+  their own branch.
 - A member's view of a title lists their own loans and reservations, and nobody else's.
 
 Where the proofs stop:
-- They're about one title on one day, and about calls that return. That each route first catches up
-  with the date, passes the right copy and person, saves the title and words its reply is only tested.
+- They're about one title on one day, and about calls that return. That each route uses today's date,
+  passes the right copy and person, saves the title and words its reply is only tested.
 - Once the clubs can't all be served, as after a copy is lost, a hold or a refusal is only proved
   against the planner's own choice of who goes short. That this is the club that starts last is tested.
+  A copy that's lent meanwhile can still be missed by a later club, as NOTES.md asks about.
 
 Checked at every change to the store, and not proved: the waiting list is never reordered, and only a
 manager changes branches and the policy. Unless it's made by staff, a change can't add, move, lend or
@@ -97,9 +101,11 @@ a reservation, and whether that club really needs the copy isn't checked there.
 Only tested:
 - That a confirmed club really gets its copies on its first day, if returns keep within their margin
   and staff do their tasks, and that those tasks leave no copy idle. Random seasons of library life,
-  with new copies and changes of policy, compare both with a search of every arrangement.
+  with new copies, changes of policy and clubs that don't come, compare both with a search of every
+  arrangement. Other seasons check a club that's confirmed while another is short.
 - That expected dates come true if everyone is punctual. The seasons live through each day to see.
-- That an offer lasts as long as it can, and is only taken back for a club that needs it.
+- That an offer lasts as long as it can, is only taken back for a club that needs it, and then stays
+  ended, whether or not anything was saved that day.
 - That a member's replies, including refusals, are the same whoever else borrows, waits or reserves.
   How long a reply takes isn't compared.
 - Who may use each route, and requests that race.
