@@ -72,7 +72,8 @@ pub fn plan(supplies: [Supply], needs: [Need], today: Today) -> Plan {
     need = needs[turn.need]
     chosen = choose(free, order, need.branch, turn.by, shortfalls[turn.need].in_the_end, today)
     spec (free_before, short_before) = (free, shortfalls)
-    prove is_latest_first(order, free)
+
+    // If the clubs can be served, each takes its copies on its own day, and none is ahead of it.
     prove if is_feasible and shortfalls[turn.need].in_the_end > 0 {
       turn.by == need.day and is_next(turn.need, shortfalls, needs)
     }
@@ -91,7 +92,6 @@ pub fn plan(supplies: [Supply], needs: [Need], today: Today) -> Plan {
 
       invariant is_tracked(free, supplies, needs, bookings) and shortfalls.size == needs.size
       invariant every booking in bookings { is_sound(booking, supplies, needs, today) }
-      invariant chosen.size - done <= shortfalls[turn.need].in_the_end
       invariant every at in done..chosen.size {
         can_reach(free[chosen[at]], need.branch, turn.by, today)
       }

@@ -214,6 +214,8 @@ fn Title.take_back_offers(edit self, today: Today) -> Bool {
   claim if (old self).can_serve_clubs(today) { self == old self }
 
   if not @has_offers() { return false }
+
+  // Trying each offer takes two plans, so first see whether all of them together would help.
   var freed = copy self, has_taken = false
   for edit item in freed.items { item.place.release() }
   if not freed.plan(today).is_harmed_by(@plan(today)) { return false }
