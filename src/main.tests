@@ -1,12 +1,14 @@
 // These tests run the real server on a simulated network, disk and clock.
 import json
 import tasks
+import time
 import server/access_test { Customer }
 import server/request_search
 import server/two_worlds
 import server/scenarios {
   Reply, TestClient, anonymous, as_user, day, kill, power_loss, start, wait,
 }
+import ./calendar
 
 with scenarios
 
@@ -399,6 +401,42 @@ test "a check-in updates the readers' expected dates" {
     expect library.plan().text_at("waiting.0.expected") == "2027-03-03"
     expect bo.get("/me/titles").text_at("titles.0.waiting.expected") == "2027-03-11"
   })
+}
+
+// Like `open_library`, with the first policy (21, 7, 3, 7) and a third branch, west.
+fn open_with_first_policy(branches: [Str]) -> Library {
+  library = open_library([])
+  _ = library.boss.put("/policy", json.encode(calendar.first_policy))
+  _ = library.boss.put("/branches/west", `{"name":"A branch"}`)
+  for at, branch in branches { expect library.add_copy("c{at}", branch).status() == 201 }
+  library
+}
+
+// Day 0 is the one on which a scene starts.
+fn date_of(number: Int) -> Text {
+  first = time.Date { year: 2027, month: 3, day: 1 }
+  "{calendar.date(first.day_number() + number)}"
+}
+
+test "a reader's own place in line doesn't stop their renewal, but one behind it does" {
+  with_server(() => {
+    (library, ann, bo) = (open_with_first_policy(["north"]), sign_up("ann"), sign_up("bo"))
+    _ = library.lend("c0", "ann")
+    _ = library.join(ann, "ann", "north")
+    wait(10 * day)
+    renewal = ann.post("/copies/c0/renewal", "")
+    expect renewal.status() == 200 and renewal.text_at("due") == date_of(31)
+    expect ann.get("/titles/{library.title}").int_at("waiting.position") == 1
+
+    _ = library.join(bo, "bo", "north")
+    wait(day)
+    expect refusal(ann.post("/copies/c0/renewal", "")) == "readers_ahead"
+  })
+}
+
+fn refusal(reply: Reply) -> Text {
+  expect reply.status() == 409
+  reply.text_at("error")
 }
 
 // This runs many times, each with a different crash, power loss or disk fault inside `simulate`.
