@@ -103,17 +103,18 @@ pub fn Title.renew(edit self, item: Size, today: Today) -> Loan {
     self == old self
   }
 
-  // It isn't refused if nobody is waiting for a copy and the clubs can spare this one.
+  // It isn't refused if nobody else is waiting for a copy and the clubs can spare this one.
   claim if (old @items)[item].place is :on_loan(was)
       and was.reservation is none
-      and (every waiter in old @waiting { (old self).is_served(waiter.reader) })
+      and (old self).all_others_are_served(was.borrower)
       and (old self).can_spare(item, max(was.due, today.day + today.policy.loan_days), today) {
     succeeds
   }
 
-  // It doesn't take a waiting reader's turn.
-  claim if succeeds {
-    every waiter in old @waiting { (old self).is_served(waiter.reader) }
+  // It doesn't take another reader's turn, and is only said to if it would.
+  claim if succeeds { (old self).all_others_are_served(result.borrower) }
+  claim if fails Refusal.readers_ahead {
+    (old @items)[item].place is :on_loan(was) and not (old self).all_others_are_served(was.borrower)
   }
 
   :on_loan(loan) = @items[item].place else fail Refusal.not_on_loan

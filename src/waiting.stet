@@ -79,6 +79,10 @@ spec fn Title.all_ahead_are_served(self, reader: Str) -> Bool {
   }
 }
 
+spec fn Title.all_others_are_served(self, reader: Str) -> Bool {
+  every waiter in @waiting { waiter.reader == reader or @is_served(waiter.reader) }
+}
+
 // Readers are on the list once each, in the order of their tickets. Each copy that's set aside is
 // for one of them, who has no other, and it arrives before their time to collect it is up.
 spec fn Title.is_in_order(self) -> Bool {
