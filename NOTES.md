@@ -5,9 +5,6 @@ SPEC.md is a brief. These are the readings that I chose, and that the owner may 
 
 - **What is a loan's margin?** The days that a return may be late, plus the days of one transfer. The
   transfer always counts, because a borrower may return a copy at any branch.
-- **May a reader renew while others wait?** No. The spec only names clubs as a reason to refuse, but
-  a renewal would take the turn of the next reader in line. That holds even if they're the only one
-  on the list themselves, and they have to leave it to renew.
 - **Which club goes short if a copy is lost or very late?** The one that starts last, since that
   leaves the most time to find a copy.
 - **While one club is short, should a spare be held for a later one?** No, a copy is lent if a loan
@@ -36,6 +33,7 @@ SPEC.md is a brief. These are the readings that I chose, and that the owner may 
 4. Nobody who joined the waiting list after me is offered a copy before me.
 5. What the desk has been told is recorded stays recorded, and is recorded once.
 6. Only I and the staff can see or change what I borrow, wait for and reserve.
+7. My own place in line never stops my renewal, and my renewal never takes another reader's turn.
 
 ## Other rules
 Clubs:
@@ -60,6 +58,8 @@ Readers:
   their place only by missing a full offer at their own branch. Nothing is sent to tell them of an offer.
 - Joining a list again changes the reader's branch, and keeps their place. A copy that's already
   waiting for them stays where it is until that offer ends.
+- A renewal is refused while another reader, ahead or behind, waits with no copy set aside. A reader
+  who renews keeps their own place.
 - A renewal is a full loan from today, and never shortens one. There's no limit on how many, and an
   overdue loan can be renewed. But no loan can if handing the copy in today, at a short club's own
   branch, would help that club.

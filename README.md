@@ -72,8 +72,8 @@ Proved:
   going away and freeing any copy set aside for them.
 - A renewal leaves no club shorter than if the copy had been handed in at that club's branch today.
 - A valid reservation isn't refused if the clubs could be served along with it, up to the quota. Nor
-  is a reader's loan if it's their turn, or a renewal if nobody is left waiting, so long as the clubs
-  could be served without the copy.
+  is a reader's loan if it's their turn, or a renewal if nobody else is left waiting, so long as the
+  clubs could be served without the copy. No renewal is granted while another reader is left waiting.
 - A check-in records its decision on that copy, and changes nothing else. It doesn't hold the copy if
   the clubs could be served with it out for a full loan and its margin, and then it's set aside unless
   every waiting reader has another.

@@ -139,7 +139,7 @@ pub fn Title.renew(edit self, item: Size, today: Today) -> Loan {
     if returned.plan(today).is_harmed_by(after) { fail Refusal.club_would_be_short }
   }
 
-  if @next_in_line() is not none { fail Refusal.readers_ahead }
+  if @keeps_another_waiting(loan.borrower) { fail Refusal.readers_ahead }
   self = trial
   renewed
 }

@@ -580,6 +580,7 @@ test "a member's replies are the same whoever else borrows, waits or reserves" {
 
     // A refusal could tell too, so Bo earns each one that depends on someone else.
     expect library.join(bo, "bo", "south").status() == 204
+    expect library.join(library.desk, "dee", "south").status() == 204
     expect library.reserve(bo, 3, 2, 3).text_at("error") == "too_few_copies"
     expect bo.post("/copies/c1/renewal", "").text_at("error") == "readers_ahead"
     expect bo.post("/copies/c0/renewal", "").status() == 404

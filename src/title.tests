@@ -274,6 +274,16 @@ test "nobody borrows or renews ahead of a reader who has no copy yet" {
   expect title.renew(0, on(5)).due == 26
 }
 
+test "a borrower who's on the list renews once every other reader has a copy set aside" {
+  var title = stocked(["north", "north"])
+  _ = title.lend(0, "ann", on(0))
+  for reader in ["bo", "ann"] { title.join(reader, "north") }
+  expect title.renew(0, on(5)) fails :readers_ahead
+  title.check_in(1, "north", on(5))
+  expect title.renew(0, on(5)).due == 26
+  expect title.waiting.map(waiter => waiter.reader) == ["bo", "ann"]
+}
+
 test "a copy is freed when its reader leaves, or borrows another" {
   var title = stocked(["north", "north"])
   title.join("ann", "north")

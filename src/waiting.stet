@@ -156,6 +156,11 @@ fn Title.would_jump_the_line(self, reader: Str) -> Bool {
   not (@find_waiter(reader) is some(at) and at <= next)
 }
 
+// Returns whether anyone but this borrower is waiting with no copy set aside.
+fn Title.keeps_another_waiting(self, borrower: Str) -> Bool {
+  @waiting.any(waiter => waiter.reader != borrower and @item_offered_to(waiter.reader) is none)
+}
+
 pub fn Title.has_offers(self) -> Bool { @items.any(item => item.place.offer() is not none) }
 
 // Where to begin catching up a title that has no record of when it last was.
