@@ -434,6 +434,42 @@ test "a reader's own place in line doesn't stop their renewal, but one behind it
   })
 }
 
+// Like `reserve`, at any branch and between two days from day 0.
+fn Library.reserve_at(self, branch: Str, copies: Int, first_day: Int, last_day: Int) -> Reply {
+  body = json.object()
+    .put("club", "Owls")
+    .put("branch", branch)
+    .put("copies", copies)
+    .put("first_day", date_of(first_day))
+    .put("last_day", date_of(last_day))
+  @desk.post("/titles/{@title}/reservations", body.finish())
+}
+
+fn Library.set_pickup_days(self, pickup_days: calendar.Days) {
+  policy = calendar.Policy { ..calendar.first_policy, pickup_days }
+  expect @boss.put("/policy", json.encode(policy)).status() == 200
+}
+
+test "a club can collect until the day that it was told, whatever the pickup days become" {
+  with_server(() => {
+    library = open_with_first_policy(["north", "north"])
+    club = library.reserve_at("north", 2, 10, 38).text_at("id")
+    wait(15 * day)
+    library.set_pickup_days(3)
+    expect library.desk.get("/reservations/{club}").text_at("collect_by") == date_of(17)
+    wait(2 * day)
+    expect library.lend_to_club("c0", club).status() == 201
+
+    library.set_pickup_days(14)
+    kill()
+    start([])
+    expect library.desk.get("/reservations/{club}").text_at("collect_by") == date_of(17)
+    wait(day)
+    expect refusal(library.lend_to_club("c1", club)) == "not_collection_day"
+    expect library.reserve_at("north", 1, 60, 90).text_at("collect_by") == date_of(74)
+  })
+}
+
 fn refusal(reply: Reply) -> Text {
   expect reply.status() == 409
   reply.text_at("error")
