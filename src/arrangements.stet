@@ -67,6 +67,10 @@ spec fn Reservation.is_over_before(self, next: Reservation, today: Today) -> Boo
 
 // How many copies the club may yet collect.
 spec fn Reservation.lacks(self, today: Today) -> Int {
-  can_collect = today.day <= min(@first_day + today.policy.pickup_days, @last_day)
-  if can_collect { @copies - @collected } else { 0 }
+  if today.day <= @last_chance(today) { @copies - @collected } else { 0 }
+}
+
+// The last day on which the club may collect.
+spec fn Reservation.last_chance(self, today: Today) -> Int {
+  min(@first_day + today.policy.pickup_days, @last_day)
 }

@@ -165,6 +165,11 @@ pub fn Title.lend_to_club(edit self, item: Size, reservation: Size, today: Today
     self == old self
   }
 
+  // A club can collect on each of its days, and on no other.
+  spec is_its_day = was.first_day <= today.day <= was.last_chance(today)
+  claim if succeeds { is_its_day }
+  claim if fails Refusal.not_collection_day { not is_its_day }
+
   // The copy was at the club's branch, and wasn't set aside for a reader.
   claim if succeeds {
     (old @items)[item].place is :at_branch(branch, purpose)

@@ -18,13 +18,15 @@ pub data Reservation {
 
 // Copies that the club hasn't collected by this day go back into circulation.
 pub fn Reservation.collect_by(self, today: Today) -> Day {
+  claim result == @last_chance(today)
+
   min(today.collect_by(@first_day), @last_day)
 }
 
 // What the planner is told of a club. Until its time to collect is over, it wants all that it
 // lacks, from its first day or else at once.
 spec fn Reservation.asks_for(self, need: Need, today: Today) -> Bool {
-  last_chance = min(@first_day + today.policy.pickup_days, @last_day)
+  last_chance = @last_chance(today)
   need.branch == @branch
     and need.wanted == (if today.day <= last_chance { @copies - @collected } else { 0 })
     and need.day == max(@first_day, today.day)
@@ -63,6 +65,14 @@ pub fn Title.reserve(edit self, wanted: Reservation, today: Today) {
   // It's added as it was asked for, and a refusal changes nothing.
   spec with_club = Title { ..old self, reservations: old @reservations + [wanted] }
   claim if succeeds { self == with_club } else { self == old self }
+
+  // Its last day to collect is the same from now on, whatever the policy becomes.
+  claim if succeeds {
+    every later: Today {
+      @reservations.last()?.last_chance(later)
+        == min(wanted.first_day + today.policy.pickup_days, wanted.last_day)
+    }
+  }
 
   // It isn't refused if its dates are valid, and any arrangement serves it along with the others.
   claim if today.day <= wanted.first_day <= wanted.last_day <= today.day + 1_100

@@ -13,9 +13,10 @@ type Season {
   rng: random.Rng,
   title: Title,
   today: Today,
-  is_orderly: Bool,           // No copy is later than its margin, and the staff do their tasks.
-  line: List<Text> = [],      // the readers in the order that they joined
-  promised: List<Text> = [],  // the clubs that have no excuse for going short
+  is_orderly: Bool,              // No copy is later than its margin, and the staff do their tasks.
+  line: List<Text> = [],         // the readers in the order that they joined
+  promised: List<Text> = [],     // the clubs that have no excuse for going short
+  told: Map<Text, Day> = Map(),  // each club's last day to collect, as it was confirmed
   clubs: Int = 0,
 }
 
@@ -224,7 +225,13 @@ fn Season.reserve(edit self) {
   }
 
   if was_whole { expect is_confirmed == fits }
-  if is_confirmed { @promised.push(wanted.id) }
+  if not is_confirmed { return }
+  @promised.push(wanted.id)
+  @told[wanted.id] = @last_day_to_collect(wanted)
+}
+
+fn Season.last_day_to_collect(self, club: Reservation) -> Day {
+  @told.get(club.id) else min(club.first_day + @today.policy.pickup_days, club.last_day)
 }
 
 fn Season.lend(edit self, item: Size, take reader: Text) {
@@ -309,6 +316,7 @@ fn Season.serve_clubs(edit self, all_come: Bool) {
     }
 
     club = copy served.reservations[at]
+    expect club.collect_by(@today) == @told.get(club.id)
     is_promised = @is_orderly and @promised.has(club.id) and club.first_day == @today.day
     if is_promised { expect club.collected == club.copies }
     if all_come or @rng.below(2) == 0 { @title = served }
@@ -372,7 +380,7 @@ fn Season.serve_readers(edit self, edit borrowed: Map<Text, Day>) {
 // Asks the slow model whether every club can be served, if one copy goes out on a full loan today
 // or one more club is confirmed. A renewal doesn't shorten a loan from an earlier policy.
 fn Season.can_serve_all(self, lent: Size?, extra: Reservation?) -> Bool {
-  Policy { loan_days, late_days, transfer_days, pickup_days } = @today.policy
+  Policy { loan_days, late_days, transfer_days, .. } = @today.policy
   var items = List<ModelItem>(), seats = List<ModelClub>(), clubs = copy @title.reservations
   for at, item in @title.items {
     (branch, day) = match item.place {
@@ -391,7 +399,7 @@ fn Season.can_serve_all(self, lent: Size?, extra: Reservation?) -> Bool {
 
   if extra is some(club) { clubs.push(club) }
   for club in clubs {
-    if @today.day > club.first_day + pickup_days or @today.day > club.last_day { continue }
+    if @today.day > @last_day_to_collect(club) { continue }
     day = max(club.first_day, @today.day)
     back = club.last_day + max(late_days, 1)
     seat = ModelClub { branch: number_of(club.branch), day, back }

@@ -132,7 +132,7 @@ pub fn Title.plan(self, today: Today) -> Plan {
     @items.get(booking.item) is some(item)
       and @reservations.get(booking.need) is some(club)
       and max(club.first_day, today.day) <= booking.by
-      and booking.by <= min(club.first_day + today.policy.pickup_days, club.last_day)
+      and booking.by <= club.last_chance(today)
       and item.place.can_be_at(club.branch, booking.by, today)
   }
 
@@ -148,7 +148,7 @@ pub fn Title.plan(self, today: Today) -> Plan {
 
   // While a club can collect, each of its copies is collected, promised or shown as short.
   claim result.shortfalls.size == @reservations.size and every at, club in @reservations {
-    if today.day <= min(club.first_day + today.policy.pickup_days, club.last_day) {
+    if today.day <= club.last_chance(today) {
       club.collected + result.bookings.count(it => it.need == at) + result.shortfalls[at].in_the_end
         == club.copies
     }
