@@ -34,6 +34,7 @@ SPEC.md is a brief. These are the readings that I chose, and that the owner may 
 5. What the desk has been told is recorded stays recorded, and is recorded once.
 6. Only I and the staff can see or change what I borrow, wait for and reserve.
 7. My own place in line never stops my renewal, and my renewal never takes another reader's turn.
+8. My club can collect until the day that it was told.
 
 ## Other rules
 Clubs:
@@ -47,8 +48,8 @@ Clubs:
 - A copy that's later than its late days, or than its transfer, isn't counted on until it's checked in.
 - A club that's short gets copies late if it can still collect them, and then it also gets copies that
   were set aside for readers. The readers who joined last give theirs up first, and keep their places.
-- Removing a copy or changing the policy is never refused, even if it leaves a club short. New
-  pickup days apply to confirmed clubs too, and can end a club's time to collect without warning.
+- Removing a copy or changing the policy is never refused, even if it leaves a club short. A
+  confirmed club keeps its last day to collect, and the policy's other numbers apply to it at once.
 - A club's copy only shows as `late` once it can be there within one transfer. Until then it's `short`.
 
 Readers:

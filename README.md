@@ -83,6 +83,8 @@ Proved:
 - A loan, renewal or reservation is recorded as it's granted, and a refusal changes nothing. Time
   only ends offers, removes reservations that are over, and drops readers who missed a full offer at
   their own branch.
+- A club's last day to collect is fixed when it's confirmed, whatever the policy becomes, and it's
+  never told that it has come on the wrong day from its first day until then.
 - A member's view of a title lists their own loans and reservations, and nobody else's.
 
 Where the proofs stop:
@@ -106,6 +108,7 @@ Only tested:
 - That expected dates come true if everyone is punctual. The seasons live through each day to see.
 - That an offer lasts as long as it can, is only taken back for a club that needs it, and then stays
   ended, whether or not anything was saved that day.
+- That a reservation which an earlier release saved keeps its last day to collect too.
 - That a member's replies, including refusals, are the same whoever else borrows, waits or reserves.
   How long a reply takes isn't compared.
 - Who may use each route, and requests that race.

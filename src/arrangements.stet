@@ -72,5 +72,5 @@ spec fn Reservation.lacks(self, today: Today) -> Int {
 
 // The last day on which the club may collect.
 spec fn Reservation.last_chance(self, today: Today) -> Int {
-  min(@first_day + today.policy.pickup_days, @last_day)
+  min(@first_day + (@pickup_days else today.policy.pickup_days), @last_day)
 }

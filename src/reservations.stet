@@ -14,13 +14,17 @@ pub data Reservation {
   first_day: Day,  // The club can collect its copies from this day,
   last_day: Day,   // and they're due back on this one.
   collected: Size = 0,
+
+  // The policy's, as it was confirmed. Earlier releases didn't save this, so theirs have none until
+  // the policy next changes.
+  pickup_days: Days? = none,
 } where collected <= copies
 
 // Copies that the club hasn't collected by this day go back into circulation.
 pub fn Reservation.collect_by(self, today: Today) -> Day {
   claim result == @last_chance(today)
 
-  min(today.collect_by(@first_day), @last_day)
+  min(@first_day + (@pickup_days else today.policy.pickup_days), @last_day)
 }
 
 // What the planner is told of a club. Until its time to collect is over, it wants all that it
@@ -54,16 +58,17 @@ pub fn Title.find_reservation(self, id: Str) -> Size? {
 // Confirms the reservation if all of its copies can be there on its first day, at no cost to the
 // clubs that are already confirmed, even if those that are short get what they lack.
 pub fn Title.reserve(edit self, wanted: Reservation, today: Today) {
+  spec as_told = Reservation { ..wanted, pickup_days: today.policy.pickup_days }
   claim if succeeds { no_club_loses((old self).plan(today), @plan(today)) }
   claim if succeeds {
-    @reservations.last() == wanted and @plan(today).shortfalls.last()?.on_the_day == 0
+    @reservations.last() == as_told and @plan(today).shortfalls.last()?.on_the_day == 0
   }
 
   // If every club could be served before, they all can be now, along with this one.
   claim if succeeds and (old self).can_serve_clubs(today) { @can_serve_clubs(today) }
 
   // It's added as it was asked for, and a refusal changes nothing.
-  spec with_club = Title { ..old self, reservations: old @reservations + [wanted] }
+  spec with_club = Title { ..old self, reservations: old @reservations + [as_told] }
   claim if succeeds { self == with_club } else { self == old self }
 
   // Its last day to collect is the same from now on, whatever the policy becomes.
@@ -86,11 +91,25 @@ pub fn Title.reserve(edit self, wanted: Reservation, today: Today) {
   }
 
   if @reservations.size >= max_reservations { fail Refusal.too_many_reservations }
-  if not @has_room_for(wanted, today) {
-    fail Refusal.too_few_copies(@most_copies_for(wanted, today))
+  club = Reservation { ..wanted, pickup_days: today.policy.pickup_days }
+  if not @has_room_for(club, today) { fail Refusal.too_few_copies(@most_copies_for(club, today)) }
+  @reservations.push(club)
+}
+
+// Gives the pickup days that they go by today to the reservations that were saved without any.
+pub fn Title.record_pickup_days(edit self, today: Today) {
+  // Each club's last day to collect stays as it's shown today, whatever the policy becomes.
+  claim self == Title { ..old self, reservations: @reservations }
+  claim @reservations.size == old @reservations.size and every at, was in old @reservations {
+    @reservations[at] == Reservation { ..was, pickup_days: @reservations[at].pickup_days }
+      and every later: Today {
+        @reservations[at].last_chance(later) == was.last_chance(today)
+      }
   }
 
-  @reservations.push(wanted)
+  for edit club in @reservations {
+    club.pickup_days = club.pickup_days else today.policy.pickup_days
+  }
 }
 
 fn Title.has_room_for(self, wanted: Reservation, today: Today) -> Bool {

@@ -27,15 +27,19 @@ pub data TitleIndexes {
   barcode: store.Index<Text>,
   reservation: store.Index<Text>,
   waiter: store.Index<Text>,
-  member: store.Index<Text>,         // everyone who borrows, waits for or has reserved the title
-  busy_branch: store.Index<Text>,    // the branches that may have something to do about it
-  may_take_back: store.Index<Bool>,  // whether a club could come to need a reader's copy
+  member: store.Index<Text>,          // everyone who borrows, waits for or has reserved the title
+  busy_branch: store.Index<Text>,     // the branches that may have something to do about it
+  follows_policy: store.Index<Bool>,  // whether it has to be saved before the policy changes
 }
 
 pub TitleIndexes is store.Indexes<Text, Title> {
   fn add_keys(edit self, _id: Text, title: Title) {
     @name.add(search_key(title.name))
-    if title.has_offers() and not title.reservations.is_empty() { @may_take_back.add(true) }
+    may_take_back = title.has_offers() and not title.reservations.is_empty()
+    if may_take_back or title.reservations.any(club => club.pickup_days is none) {
+      @follows_policy.add(true)
+    }
+
     is_wanted = not title.waiting.is_empty() or not title.reservations.is_empty()
     for item in title.items {
       @barcode.add_unique(item.barcode)
@@ -60,7 +64,7 @@ pub TitleIndexes is store.Indexes<Text, Title> {
 
 // A saved title may be out of date, so other modules only get one that has caught up.
 pub type State {
-  pub policy: Policy = calendar.first_policy,
+  pub readonly policy: Policy = calendar.first_policy,
   pub branches: store.Table<Text, Branch> = store.Table(),
   titles: store.Table<Text, Title, store.InMemory, TitleIndexes> = store.Table(),
 }
@@ -150,10 +154,11 @@ pub fn State.edit_title<T: Owned>(
   outcome
 }
 
-// The days so far were lived under the old policy, so any offer that it took back is saved first.
+// The days so far were lived under the old policy, so any offer that it took back is saved first,
+// and so is any club's time to collect that still depends on it.
 pub fn State.set_policy(edit self, policy: Policy, now: Moment) {
-  for id in @titles.all_with_key(it => it.may_take_back, true).keys() {
-    @edit_title(id, now, (_, _) => {})
+  for id in @titles.all_with_key(it => it.follows_policy, true).keys() {
+    @edit_title(id, now, (title, today) => title.record_pickup_days(today))
   }
 
   @policy = policy

@@ -157,3 +157,19 @@ test "waiting readers keep their order" {
   for reader in readers { reordered.join(reader, "north") }
   expect not is_allowed("dee", :desk, state => state.titles.put("wanted", reordered))
 }
+
+test "a reservation that an earlier release saved keeps the last day to collect that it shows" {
+  var state = State {}, emma = stocked(["north"])
+  emma.reserve(club(1, 10, 38), on(0))
+  state.policy.pickup_days = 5
+  state.titles.put("emma", title.as_saved_earlier(emma))
+
+  now = Moment.epoch() + each(0, 15, 16) * 24h
+  pickups: List<calendar.Days> = each([], [3], [14], [3, 14])
+  for pickup_days in pickups {
+    state.set_policy(Policy { ..state.policy, pickup_days }, now)
+  }
+
+  today = state.today(now)
+  expect state.title("emma", today).reservations[0].collect_by(today) == 15
+}

@@ -6,6 +6,12 @@ fn Title.shortfalls_on(self, day: Day) -> List<Int> {
   @plan(on(day)).shortfalls.map(shortfall => shortfall.on_the_day)
 }
 
+// Earlier releases didn't save a reservation's pickup days.
+pub fn as_saved_earlier(take title: Title) -> Title {
+  for edit reservation in title.reservations { reservation.pickup_days = none }
+  title
+}
+
 test "a reservation is confirmed only if its copies can be there in time" {
   var title = stocked(["north", "south", "south"])
   expect title.reserve(club(4, 30, 40), on(0)) fails :too_few_copies(3)
