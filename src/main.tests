@@ -470,6 +470,121 @@ test "a club can collect until the day that it was told, whatever the pickup day
   })
 }
 
+// Copy c0 is at north, and the Owls have one copy confirmed there for the night of day 10. So day 7
+// is the last on which to ship one of the others. Returns their reservation's path too.
+fn open_for_the_owls(others: [Str]) -> (Library, Text) {
+  library = open_with_first_policy(["north"] + others)
+  for name in ["ann", "bo"] { _ = sign_up(name) }
+  (library, "/reservations/{library.reserve_at("north", 1, 10, 10).text_at("id")}")
+}
+
+// Works through the branch's tasks until none is left.
+fn Library.clear_tasks(self, branch: Str) {
+  for _ in 0..10 {
+    tasks = @desk.get("/branches/{branch}/tasks")
+    if not tasks.contains("barcode") { return }
+    expect @check_in(tasks.text_at("tasks.0.pull.0.barcode"), branch).status() == 200
+  }
+
+  panic("the tasks never end")
+}
+
+test "a loan can't count on a copy leaving another shelf today" {
+  with_server(() => {
+    (library, _) = open_for_the_owls(["south"])
+    wait(7 * day)
+    expect refusal(library.lend("c0", "ann")) == "club_would_be_short"
+    expect library.check_in("c0", "north").text_at("action") == "hold"
+    expect library.lend("c1", "ann").status() == 201
+  })
+}
+
+test "a club whose copy is still to be shipped today isn't short, and stops no other club" {
+  with_server(() => {
+    (library, owls) = open_for_the_owls(["south"])
+    wait(6 * day)
+    expect library.lend("c0", "ann").status() == 201
+    wait(day)
+    shown = library.desk.get(owls)
+    expect shown.int_at("late") == 0 and shown.int_at("short") == 0
+    expect library.desk.get("/branches/south/tasks").json_at("tasks.0.pull")
+      == `[{"barcode":"c1","action":"ship"}]`
+    expect library.reserve_at("north", 2, 60, 70).status() == 201
+    shipped = library.check_in("c1", "south")
+    expect shipped.text_at("action") == "ship" and shipped.text_at("copy.arrives") == date_of(10)
+  })
+}
+
+test "a reader collects a copy that was set aside before the last day to ship" {
+  with_server(() => {
+    (library, _) = open_for_the_owls(["south"])
+    wait(6 * day)
+    _ = library.join(library.desk, "bo", "north")
+    offered = library.check_in("c0", "north")
+    expect offered.text_at("copy.for_reader") == "bo"
+    expect offered.text_at("copy.collect_by") == date_of(13)
+    wait(day)
+    expect library.lend("c0", "bo").status() == 201
+  })
+}
+
+test "a new offer can't count on a copy leaving another shelf today" {
+  with_server(() => {
+    (library, _) = open_for_the_owls(["south"])
+    wait(7 * day)
+    _ = library.join(library.desk, "bo", "north")
+    expect library.check_in("c0", "north").text_at("action") == "hold"
+  })
+}
+
+test "on the last day to ship, one copy leaves whichever branch does its tasks first" {
+  (first, second) = each(("south", "west"), ("west", "south"))
+  joins_at: Str? = each(none, some("south"), some("west"))
+  with_server(() => {
+    (library, _) = open_for_the_owls(["south", "west"])
+    wait(6 * day)
+    expect library.lend("c0", "ann").status() == 201
+    wait(day)
+    for barcode in ["c1", "c2"] {
+      expect refusal(library.lend(barcode, "ann")) == "club_would_be_short"
+    }
+
+    library.clear_tasks(first)
+    if joins_at is some(branch) { _ = library.join(library.desk, "bo", branch) }
+    library.clear_tasks(second)
+    plan = library.plan()
+    sent = [1, 2].filter(at => plan.text_at("copies.{at}.branch") == "north")
+    expect sent.size == 1 and plan.text_at("copies.{sent[0]}.arrives") == date_of(10)
+    if joins_at is none { expect library.lend("c{3 - sent[0]}", "ann").status() == 201 }
+  })
+}
+
+test "a new reservation can't count on a copy leaving a shelf today" {
+  (branch, first_day) = each(("north", 4), ("south", 0))
+  with_server(() => {
+    library = open_with_first_policy(["south"])
+    too_soon = library.reserve_at("north", 1, 3, 20)
+    expect refusal(too_soon) == "too_few_copies" and too_soon.contains("only 0")
+    expect library.reserve_at(branch, 1, first_day, 20).status() == 201
+  })
+}
+
+test "a renewal can't count on a copy leaving a shelf today" {
+  asks_on = each(27, 28)
+  with_server(() => {
+    (library, ann) = (open_with_first_policy(["north", "south"]), sign_up("ann"))
+    _ = library.lend("c0", "ann")
+    expect library.reserve_at("north", 1, 31, 31).status() == 201
+    wait(asks_on * day)
+    renewal = ann.post("/copies/c0/renewal", "")
+    if asks_on == 27 {
+      expect renewal.text_at("due") == date_of(48)
+    } else {
+      expect refusal(renewal) == "club_would_be_short"
+    }
+  })
+}
+
 fn refusal(reply: Reply) -> Text {
   expect reply.status() == 409
   reply.text_at("error")
