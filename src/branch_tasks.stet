@@ -14,9 +14,9 @@ pub fn add_routes(edit router: http.Router<Text>) {
 }
 
 // The action is what a check-in would say now. It's the check-in itself that decides.
-data Pull { barcode: Text, action: Action }
+data PullView { barcode: Text, action: Action }
 
-data TitleTasks { title: TitleView, pull: List<Pull>, short_clubs: List<ReservationView> }
+data TitleTasks { title: TitleView, pull: List<PullView>, short_clubs: List<ReservationView> }
 
 data TaskPage { tasks: List<TitleTasks>, next: Text? }
 TaskPage is Json { writes_null = true }
@@ -37,13 +37,12 @@ fn list_tasks(_: Staff<Text>, request: Request, code: Str, cursor: Cursor) -> Ta
 
 // Returns none if the branch has nothing to do about this title.
 fn tasks_for(id: Str, title: Title, branch: Str, today: Today) -> TitleTasks? {
-  var pulled = copy title, pull = List<Pull>(), short_clubs = List<ReservationView>()
-  for item in pull_list.check_in_shelves(edit pulled, today) {
-    if title.items[item].place.branch() != branch { continue }
-    action = views.action_for(pulled.items[item].place)
-    pull.push(Pull { barcode: title.items[item].barcode, action })
-  }
+  pull = pull_list.pulls_at(branch, title, today).map(it => PullView {
+    barcode: title.items[it.item].barcode,
+    action: views.action_for(it.place),
+  })
 
+  var short_clubs = List<ReservationView>()
   plan = title.plan(today)
   for at, reservation in title.reservations {
     if reservation.branch == branch and plan.shortfalls[at].on_the_day > 0 {

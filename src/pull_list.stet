@@ -3,6 +3,18 @@
 import ./calendar { Today }
 import ./title { Place, Title }
 
+// A copy to fetch and check in, with the place that it's expected to be given.
+pub data Pull { item: Size, place: Place }
+
+// Returns the copies that one branch has to fetch from its shelves.
+pub fn pulls_at(branch: Str, title: Title, today: Today) -> List<Pull> {
+  var pulled = copy title
+  moved = check_in_shelves(edit pulled, today)
+  moved
+    .filter(item => title.items[item].place.branch() == branch)
+    .map(item => Pull { item, place: pulled.items[item].place })
+}
+
 // Checks in each copy that's at a branch, and returns those that this gave a new place.
 pub fn check_in_shelves(edit title: Title, today: Today) -> List<Size> {
   var moved = List<Size>(), unchanged = List<Situation>(), plan = title.plan(today)
