@@ -49,17 +49,38 @@ fn play_season(seed: u64, is_orderly: Bool) {
   }
 }
 
+type Errand = tasks(branch: Text) | returns | new_copy | request | clubs
+
+// Each branch does its tasks once, at any point in the day.
 fn Season.play_day(edit self) {
   if @rng.below(12) == 0 { @change_policy() }
-  @receive_copies()
-  if @rng.below(30) == 0 { @add_copy() }
-  for _ in 0..@rng.below(5) { @serve_someone() }
+  is_staffed = @is_orderly or @rng.below(3) == 0
+  var errands: List<Errand> = [:returns]
+  if @rng.below(30) == 0 { errands.push(:new_copy) }
+  errands.grow_by(@rng.below(5), :request)
+  if is_staffed {
+    errands += branches.map(branch => Errand.tasks(branch)) + [Errand.clubs]
+  }
+
+  @rng.shuffle(edit errands)
+  for errand in errands { @run(errand) }
   if not @is_orderly { @check_quiet_days() }
-  if @is_orderly or @rng.below(3) == 0 {
-    @serve_clubs(all_come: false)
-    @receive_copies()  // A club's copies may be due on the day that it collects them.
-    @pull_shelves()
+  if is_staffed {
+    @serve_clubs(all_come: false)  // One may have been confirmed for today.
     @check_shelves()
+  }
+}
+
+fn Season.run(edit self, errand: Errand) {
+  match errand {
+    :tasks(branch) => @clear_tasks(branch)
+    :returns => @receive_copies()
+    :new_copy => @add_copy()
+    :request => @serve_someone()
+    :clubs => {
+      @receive_copies()  // A copy may arrive on its club's first day.
+      @serve_clubs(all_come: false)
+    }
   }
 }
 
@@ -71,6 +92,35 @@ test "in an orderly season, every confirmed club has all of its copies on its fi
 
 test "the other rules hold even if copies are lost and tasks are neglected" (seed: u64) {
   play_season(seed, is_orderly: false)
+}
+
+// In a long season, a club's last day to ship seldom finds its copies still on other shelves.
+test "on a club's last day to ship, its copies leave whatever order things happen in" (seed: u64) {
+  var rng = random.new(seed)
+  for _ in 0..30 {
+    var season = new_season(u64(rng.below(1 << 60)), is_orderly: true)
+    season.crowd_tomorrows_van()
+    for day in 1..=1 + season.today.policy.transfer_days {
+      season.today.day = day
+      season.play_day()
+    }
+  }
+}
+
+// Once today's tasks are done, confirms clubs whose last day to ship is tomorrow, and lets readers
+// have what they can.
+fn Season.crowd_tomorrows_van(edit self) {
+  @add_copy()
+  for _ in 0..3 { @reserve_for(@today.day + 1 + @today.policy.transfer_days) }
+  for _ in 0..4 { @serve_someone() }
+  for item in 0..@title.items.size {
+    if @title.items[item].place is :at_branch(branch, _) and @rng.below(4) == 0 {
+      @scan(item, branch)
+    }
+  }
+
+  @receive_copies()
+  @serve_clubs(all_come: false)
 }
 
 // A loss may leave any club short, but it's no excuse for one that's confirmed afterward.
@@ -203,8 +253,11 @@ fn Season.serve_someone(edit self) {
 }
 
 fn Season.reserve(edit self) {
+  @reserve_for(@today.day + @rng.below(if @rng.below(3) == 0 { 4 } else { 20 }))
+}
+
+fn Season.reserve_for(edit self, first_day: Day) {
   if @title.reservations.size >= 4 { return }
-  first_day = @today.day + @rng.below(20)
   @clubs += 1
   wanted = Reservation {
     id: "club{@clubs}",
@@ -216,7 +269,7 @@ fn Season.reserve(edit self) {
     last_day: first_day + @rng.below(6),
   }
 
-  (was_whole, fits) = (@can_serve_all(none, none), @can_serve_all(none, wanted))
+  was = copy self
   is_confirmed = {
     @title.reserve(wanted, @today)
     true
@@ -224,7 +277,14 @@ fn Season.reserve(edit self) {
     false
   }
 
-  if was_whole { expect is_confirmed == fits }
+  if was.can_serve_all(none, none) {
+    expect if is_confirmed {
+      was.is_safe_at_any_hour(none, wanted)
+    } else {
+      was.costs_a_club(none, wanted)
+    }
+  }
+
   if not is_confirmed { return }
   @promised.push(wanted.id)
   @told[wanted.id] = @last_day_to_collect(wanted)
@@ -237,11 +297,15 @@ fn Season.last_day_to_collect(self, club: Reservation) -> Day {
 fn Season.lend(edit self, item: Size, take reader: Text) {
   is_theirs = @title.items[item].place is :at_branch(_, :reader(_))
   passed_over = @line.first_where(other => @title.item_offered_to(other) is none)
-  _ = @title.lend(item, reader, @today) catch _ {
+  var gone_away = copy self
+  gone_away.title.leave(reader)
+  _ = @title.lend(item, reader, @today) catch refusal {
     expect not is_theirs
+    if refusal is :club_would_be_short { expect not gone_away.loan_fits(item) }
     return
   }
 
+  if not is_theirs and gone_away.can_serve_all(none, none) { expect gone_away.loan_fits(item) }
   if not is_theirs { @note_a_copy_spared() }
   if not is_theirs and passed_over is some(first) {
     expect @line.find(reader) is some(at) and @line.find(first) is some(first_at) and at <= first_at
@@ -249,7 +313,7 @@ fn Season.lend(edit self, item: Size, take reader: Text) {
 }
 
 fn Season.renew(edit self, item: Size) {
-  (was_whole, fits) = (@can_serve_all(none, none), @can_serve_all(item, none))
+  was = copy self
   refusal: Refusal? = {
     _ = @title.renew(item, @today)
     none
@@ -257,17 +321,29 @@ fn Season.renew(edit self, item: Size) {
     some(refusal)
   }
 
-  if refusal is none and was_whole { expect fits }
-  if refusal == :club_would_be_short { expect not fits }
+  if refusal is none and was.can_serve_all(none, none) { expect not was.costs_a_club(item, none) }
+  if refusal == :club_would_be_short {
+    expect not was.can_serve_all(item, none) or was.costs_a_club(item, none)
+  }
 }
 
 fn Season.scan(edit self, item: Size, take branch: Text) {
   @catch_up()
-  had_offer = @title.items[item].place is :at_branch(_, :reader(_))
+  was = copy self
   @title.check_in(item, branch, @today)
-  if had_offer { return }
+  if was.title.items[item].place is :at_branch(_, :reader(_)) { return }
   @check_instruction(item)
-  if @title.items[item].place.offer() is not none { @note_a_copy_spared() }
+  is_offered = @title.items[item].place.offer() is not none
+  if was.can_serve_all(none, none) {
+    // A copy that has come for a reader isn't taken back, and a new offer counts on no van today.
+    if was.title.items[item].place.offer() is not none {
+      expect is_offered
+    } else if is_offered {
+      expect @can_serve_all(none, none, @shelved())
+    }
+  }
+
+  if is_offered { @note_a_copy_spared() }
 }
 
 // A copy has to circulate if a loan fits, even while a club is short. That club may then get a copy
@@ -284,12 +360,25 @@ fn Season.check_instruction(self, item: Size) {
     if unserved is some(first) {
       expect @line.find(first) is some(at) and @line[..at].has(offer.reader)
     }
-  } else if @can_serve_all(item, none) {
+  } else if @loan_fits(item) {
     // A loan would fit, so the copy isn't held, and nobody is left waiting for it.
     expect place is not :at_branch(_, :club(_)) and unserved is none
   }
 }
 
+// Follows a branch's list, as its staff would, until nothing is left on it.
+fn Season.clear_tasks(edit self, branch: Str) {
+  for _ in 0..20 {
+    @catch_up()
+    pulls = pull_list.pulls_at(branch, @title, @today)
+    if pulls.is_empty() { return }
+    for pull in pulls { @scan(pull.item, branch) }
+  }
+
+  panic("the tasks never end")
+}
+
+// Does every branch's tasks together.
 fn Season.pull_shelves(edit self) {
   @catch_up()
   var pulled = copy @title
@@ -300,9 +389,11 @@ fn Season.pull_shelves(edit self) {
 
 // Once the tasks are done, no copy that they left on a shelf is idle either.
 fn Season.check_shelves(self) {
-  for item in 0..@title.items.size {
-    place = @title.items[item].place
-    if place is :at_branch(_, _) and place.offer() is none { @check_instruction(item) }
+  var done = copy self
+  done.pull_shelves()
+  for item in 0..done.title.items.size {
+    place = done.title.items[item].place
+    if place is :at_branch(_, _) and place.offer() is none { done.check_instruction(item) }
   }
 }
 
@@ -377,9 +468,45 @@ fn Season.serve_readers(edit self, edit borrowed: Map<Text, Day>) {
   }
 }
 
+fn Season.shelved(self) -> List<Size> {
+  var items = List<Size>()
+  for at, item in @title.items {
+    if item.place is :at_branch(_, _) and item.place.offer() is none { items.push(at) }
+  }
+
+  items
+}
+
+// A full loan only fits if no other copy has to leave a shelf today.
+fn Season.loan_fits(self, item: Size) -> Bool { @can_serve_all(item, none, @shelved()) }
+
+// Whether a request could be what leaves a club short, if some of the copies can't leave today.
+fn Season.costs_a_club(self, lent: Size?, extra: Reservation?) -> Bool {
+  if @can_serve_all(lent, extra, @shelved()) { return false }
+  subsets(@shelved()).any(stuck => @spoils(lent, extra, stuck))
+}
+
+// Whether a request leaves no club short, whichever branches have already done their tasks.
+fn Season.is_safe_at_any_hour(self, lent: Size?, extra: Reservation?) -> Bool {
+  not subsets(branches).any(done => {
+    @spoils(lent, extra, @shelved().filter(at => done.has(@title.items[at].place.branch())))
+  })
+}
+
+fn Season.spoils(self, lent: Size?, extra: Reservation?, stuck: [Size]) -> Bool {
+  not @can_serve_all(lent, extra, stuck) and @can_serve_all(none, none, stuck)
+}
+
+fn subsets<T: Copy>(items: [T]) -> List<List<T>> {
+  var all: List<List<T>> = [[]]
+  for item in items { all += all.map(some_items => some_items + [item]) }
+  all
+}
+
 // Asks the slow model whether every club can be served, if one copy goes out on a full loan today
-// or one more club is confirmed. A renewal doesn't shorten a loan from an earlier policy.
-fn Season.can_serve_all(self, lent: Size?, extra: Reservation?) -> Bool {
+// or one more club is confirmed, and those that are `stuck` on a shelf can only leave tomorrow. A
+// renewal doesn't shorten a loan from an earlier policy.
+fn Season.can_serve_all(self, lent: Size?, extra: Reservation?, stuck: [Size] = []) -> Bool {
   Policy { loan_days, late_days, transfer_days, .. } = @today.policy
   var items = List<ModelItem>(), seats = List<ModelClub>(), clubs = copy @title.reservations
   for at, item in @title.items {
@@ -394,7 +521,8 @@ fn Season.can_serve_all(self, lent: Size?, extra: Reservation?) -> Bool {
       :on_loan(loan) => (search.anywhere, @last_chance(loan))
     }
 
-    if day >= @today.day { items.push(ModelItem { branch, day }) }
+    misses_van = lent != at and stuck.has(at)
+    if day >= @today.day { items.push(ModelItem { branch, day, misses_van }) }
   }
 
   if extra is some(club) { clubs.push(club) }
