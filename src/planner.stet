@@ -7,6 +7,7 @@ import ./calendar { Day, Today }
 // Where a copy can be counted on to be, and from which day.
 pub type Supply =
   | at(branch: Str, day: Day)
+  | left_behind(branch: Str)  // It's there today, but can only leave from tomorrow.
   | out(day: Day)  // It may come back at any branch, so it needs a transfer wherever it goes next.
   | missing
 
@@ -17,7 +18,7 @@ pub data Need {
   day: Day,         // They should be at the branch on this day,
   collect_by: Day,  // and are no use after this one.
   back: Day,        // They can be counted on to be free again by this day.
-} where wanted == 0 or day <= collect_by <= back
+} where wanted == 0 or day <= collect_by < back
 
 // A copy, by its position in the supplies, is to be at a need's branch by a day.
 pub data Booking { item: Size, need: Size, by: Day }
@@ -59,8 +60,8 @@ pub fn plan(supplies: [Supply], needs: [Need], today: Today) -> Plan {
 
   var free = copy supplies, bookings = List<Booking>()
   var shortfalls = needs.map(need => Shortfall { on_the_day: need.wanted, in_the_end: need.wanted })
-  order = latest_first(supplies)
-  all_turns = turns(needs, today)
+  order = latest_first(supplies, today)
+  all_turns = turns(supplies, needs, today)
   spec is_feasible = is_servable(supplies, needs, today)
   for taken, turn in all_turns {
     // If the clubs could be served at the start, what they still lack can be.
@@ -90,7 +91,7 @@ pub fn plan(supplies: [Supply], needs: [Need], today: Today) -> Plan {
         }
       }
 
-      invariant is_tracked(free, supplies, needs, bookings) and shortfalls.size == needs.size
+      invariant is_tracked(free, supplies, needs, bookings, today) and shortfalls.size == needs.size
       invariant every booking in bookings { is_sound(booking, supplies, needs, today) }
       invariant every at in done..chosen.size {
         can_reach(free[chosen[at]], need.branch, turn.by, today)
@@ -124,6 +125,8 @@ pub fn plan(supplies: [Supply], needs: [Need], today: Today) -> Plan {
 spec fn can_reach(supply: Supply, to: Str, by: Int, today: Today) -> Bool {
   match supply {
     :at(branch, day) => day + (if branch == to { 0 } else { today.policy.transfer_days }) <= by
+    :left_behind(branch) =>
+      today.day + (if branch == to { 0 } else { 1 + today.policy.transfer_days }) <= by
     :out(day) => day + today.policy.transfer_days <= by
     :missing => false
   }
@@ -201,11 +204,17 @@ spec fn is_uncovered(shortfall: Shortfall, at: Int, need: Need, bookings: [Booki
 }
 
 // A copy is either as it was, or is out until all of its clubs have returned it.
-spec fn is_tracked(free: [Supply], supplies: [Supply], needs: [Need], bookings: [Booking]) -> Bool {
+spec fn is_tracked(
+  free: [Supply],
+  supplies: [Supply],
+  needs: [Need],
+  bookings: [Booking],
+  today: Today,
+) -> Bool {
   free.size == supplies.size
     and every item in 0..free.size {
       free[item] == supplies[item]
-        or (free[item] is :out(back) and supplies[item] is :at(_, day) | :out(day) and day <= back)
+        or (free[item] is :out(back) and leaves(supplies[item], today) is some(day) and day <= back)
     }
     and every booking in bookings {
       free.get(booking.item) is some(:out(back))
@@ -232,7 +241,9 @@ fn choose(
   claim result.size <= count
   claim every item in result { item < free.size and can_reach(free[item], to, by, today) }
   claim if are_distinct(order) { are_distinct(result) }
-  claim if is_latest_first(order, free) { takes_least_useful(result, count, free, to, by, today) }
+  claim if is_latest_first(order, free, today) {
+    takes_least_useful(result, count, free, to, by, today)
+  }
 
   var there = List<Size>(), shelved = List<Size>(), moving = List<Size>(), borrowed = List<Size>()
   last_to_ship = by - today.policy.transfer_days
@@ -251,8 +262,8 @@ fn choose(
       ready_to_leave(free[found], by, today) == last_to_ship
     }
 
-    invariant every found in there { free[found] is :at(_, _) and order[..done].has(found) }
-    invariant if is_latest_first(order, free) {
+    invariant every found in there { is_at_a_branch(free[found]) and order[..done].has(found) }
+    invariant if is_latest_first(order, free, today) {
       every later in 0..there.size {
         every earlier in 0..later {
           ready_to_leave(free[there[later]], by, today)
@@ -261,10 +272,10 @@ fn choose(
       }
     }
 
-    invariant if is_latest_first(order, free) {
+    invariant if is_latest_first(order, free, today) {
       every found in there {
         every rest in done..order.size {
-          if free[order[rest]] is :at(_, _) {
+          if is_at_a_branch(free[order[rest]]) {
             ready_to_leave(free[order[rest]], by, today) <= ready_to_leave(free[found], by, today)
           }
         }
@@ -285,6 +296,8 @@ fn choose(
       } else {
         moving.push(item)
       }
+      :left_behind(branch) if today.day <= by and branch == to => there.push(item)
+      :left_behind(_) if today.day < last_to_ship => shelved.push(item)
       :out(day) if day <= last_to_ship => borrowed.push(item)
       else => {}
     }
@@ -295,12 +308,14 @@ fn choose(
   chosen
 }
 
-fn latest_first(supplies: [Supply]) -> List<Size> {
-  claim are_distinct(result) and is_latest_first(result, supplies)
+fn latest_first(supplies: [Supply], today: Today) -> List<Size> {
+  claim are_distinct(result) and is_latest_first(result, supplies, today)
 
   var order = List.filled_by(supplies.size, item => Size(item))
+  tomorrow = today.day + 1
   order.sort_by_int(item => match supplies[item] {
     :at(_, day) | :out(day) => -1 - day  // Unlike -day, this can't overflow.
+    :left_behind(_) => -1 - tomorrow
     :missing => 0
   })
 
@@ -311,7 +326,7 @@ data Turn { need: Size, by: Day }
 
 // Each club has a turn to take copies for its day. If that's too soon for a transfer, it has a
 // second one, for copies that would come late but can still be collected.
-fn turns(needs: [Need], today: Today) -> List<Turn> {
+fn turns(supplies: [Supply], needs: [Need], today: Today) -> List<Turn> {
   claim every turn in result {
     needs.get(turn.need) is some(need)
       and (need.wanted == 0 or need.day <= turn.by <= need.collect_by)
@@ -324,8 +339,9 @@ fn turns(needs: [Need], today: Today) -> List<Turn> {
 
   var all = List<Turn>()
   for at, need in needs { all.push(Turn { need: at, by: need.day }) }
+  shipped = today.day + Int(supplies.any(supply => supply is :left_behind(_)))
   for at, need in needs {
-    by = min(today.arrival(today.day), need.collect_by)
+    by = min(today.arrival(shipped), need.collect_by)
     if need.day < by { all.push(Turn { need: at, by }) }
   }
 

@@ -6,7 +6,7 @@ import ./search { can_serve, ModelClub, ModelItem }
 const day_0 = Today { day: 0, policy: calendar.first_policy }
 
 fn need(branch: Str, wanted: Size, day: Day, back: Day) -> Need {
-  Need { branch, wanted, day, collect_by: back, back }
+  Need { branch, wanted, day, collect_by: back - 1, back }
 }
 
 fn Plan.items_for(self, at: Size) -> List<Size> {
@@ -50,10 +50,18 @@ test "a club leaves the copy that a later one can't do without" {
 
 test "a copy that can't be on time is still sent, if it can be collected" {
   supplies: List<Supply> = [:at("south", 0)]
-  late = plan(supplies, [need("north", 1, 1, 3)], day_0)
+  late = plan(supplies, [need("north", 1, 1, 4)], day_0)
   expect late.bookings == [Booking { item: 0, need: 0, by: 3 }]
   expect late.shortfalls == [Shortfall { on_the_day: 1, in_the_end: 0 }]
-  expect plan(supplies, [need("north", 1, 1, 2)], day_0).bookings == []
+  expect plan(supplies, [need("north", 1, 1, 3)], day_0).bookings == []
+}
+
+test "a copy that's left behind serves its own branch today, and others a day later" {
+  supplies: List<Supply> = [:left_behind("south")]
+  expect not plan(supplies, [need("south", 1, 0, 20)], day_0).is_short()
+  expect not plan(supplies, [need("north", 1, 4, 20)], day_0).is_short()
+  late = plan(supplies, [need("north", 1, 3, 20)], day_0)
+  expect late.is_short() and late.bookings == [Booking { item: 0, need: 0, by: 4 }]
 }
 
 test "a late copy isn't taken from a club that's about to collect it" {
@@ -69,12 +77,14 @@ test "the plan serves every club whenever any arrangement does" (seed: u64) {
     transfer_days = 1 + rng.below(3)
     var items = List<ModelItem>(), seats = List<ModelClub>(), needs = List<Need>()
     for _ in 0..1 + rng.below(4) {
-      items.push(ModelItem { branch: rng.below(3) - 1, day: rng.below(4) })
+      (branch, day) = (rng.below(3) - 1, rng.below(4))
+      misses_van = branch != search.anywhere and day == 0 and rng.below(2) == 0
+      items.push(ModelItem { branch, day, misses_van })
     }
 
     for _ in 0..1 + rng.below(4) {
       (branch, day, wanted) = (rng.below(2), rng.below(9), 1 + rng.below(2))
-      back = day + rng.below(3)
+      back = day + 1 + rng.below(3)
       needs.push(need(names[branch], wanted, day, back))
       seats.grow_by(wanted, ModelClub { branch, day, back })
     }
@@ -84,6 +94,8 @@ test "the plan serves every club whenever any arrangement does" (seed: u64) {
       supplies.push(
         if item.branch == search.anywhere {
           :out(item.day)
+        } else if item.misses_van {
+          :left_behind(names[item.branch])
         } else {
           :at(names[item.branch], item.day)
         }

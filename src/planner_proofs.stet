@@ -42,22 +42,32 @@ spec fn is_next(club: Int, left: [Shortfall], needs: [Need]) -> Bool {
 // The later this is, the less use a copy is to the clubs from `by` on. All copies that could be
 // shipped in time for `by` are alike.
 spec fn ready_to_leave(supply: Supply, by: Int, today: Today) -> Int {
+  if leaves(supply, today) is some(day) { max(day, by - today.policy.transfer_days) } else { by }
+}
+
+// The first day on which the copy can be shipped.
+spec fn leaves(supply: Supply, today: Today) -> Int? {
   match supply {
-    :at(_, day) | :out(day) => max(day, by - today.policy.transfer_days)
-    :missing => by
+    :at(_, day) | :out(day) => day
+    :left_behind(_) => today.day + 1
+    :missing => none
   }
 }
 
+spec fn is_at_a_branch(supply: Supply) -> Bool { supply is :at(_, _) | :left_behind(_) }
+
 // The order has every copy, and of two that are at branches, the one that's ready later is first.
-spec fn is_latest_first(order: [Size], free: [Supply]) -> Bool {
+spec fn is_latest_first(order: [Size], free: [Supply], today: Today) -> Bool {
   (every item in 0..free.size {
     any at in 0..order.size { order[at] == item }
   })
     and (every item in order { item < free.size })
     and every later in 0..order.size {
       every earlier in 0..later {
-        if free[order[earlier]] is :at(_, first) and free[order[later]] is :at(_, second) {
-          second <= first
+        if is_at_a_branch(free[order[earlier]]) and is_at_a_branch(free[order[later]]) {
+          leaves(free[order[earlier]], today) is some(first)
+            and leaves(free[order[later]], today) is some(second)
+            and second <= first
         }
       }
     }
