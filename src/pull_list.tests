@@ -29,3 +29,13 @@ test "a canceled club's copies go back to the readers" {
   expect title.items.map(item => item.place)
     == [:at_branch("north", offer("ann", 8)), :at_branch("north", :anyone)]
 }
+
+test "a branch's tasks run out, even if another branch has yet to do its own" {
+  var title = stocked(["south", "north"])
+  for first_day in [20, 21] { title.reserve(club(1, first_day, 50), on(0)) }
+  expect pulls_at("north", title, on(0)).map(pull => pull.item) == [1]
+
+  // Once south has shipped its copy, this one will be held for the other club.
+  title.check_in(1, "north", on(0))
+  expect pulls_at("north", title, on(0)) == []
+}
