@@ -8,11 +8,23 @@ pub data Pull { item: Size, place: Place }
 
 // Returns the copies that one branch has to fetch from its shelves.
 pub fn pulls_at(branch: Str, title: Title, today: Today) -> List<Pull> {
-  var pulled = copy title
-  moved = check_in_shelves(edit pulled, today)
-  moved
-    .filter(item => title.items[item].place.branch() == branch)
-    .map(item => Pull { item, place: pulled.items[item].place })
+  var alone = copy title, together = copy title, pulls = List<Pull>()
+  for item in check_in_shelves(edit together, today) {
+    if title.items[item].place.branch() != branch { continue }
+
+    // A list has to run out, so it doesn't start with a task that waits on another branch's.
+    if pulls.is_empty() and not changes_place(edit alone, item, today) { continue }
+    pulls.push(Pull { item, place: together.items[item].place })
+  }
+
+  pulls
+}
+
+// Checks in a copy from its shelf.
+fn changes_place(edit title: Title, item: Size, today: Today) -> Bool {
+  was = copy title.items[item].place
+  title.check_in(item, was.branch(), today)
+  title.items[item].place != was
 }
 
 // Checks in each copy that's at a branch, and returns those that this gave a new place.
@@ -29,8 +41,7 @@ pub fn check_in_shelves(edit title: Title, today: Today) -> List<Size> {
     }
 
     if unchanged.has(situation) { continue }
-    title.check_in(item, situation.place.branch(), today)
-    if title.items[item].place == situation.place {
+    if not changes_place(edit title, item, today) {
       unchanged.push(situation)
     } else {
       moved.push(item)
