@@ -14,9 +14,6 @@ SPEC.md is a brief. These are the readings that I chose, and that the owner may 
   offered the copy where it is. Lending it to a nearer reader would break the order, and holding it
   would leave it idle.
 - **Is a transfer equally long between any two branches?** Yes, and every calendar day counts.
-- **Can a copy always be shipped today?** The plan supposes so, at any hour. A late loan can rely on a
-  van that has already left another branch, and a one-night club then goes short. Counting from
-  tomorrow would prevent that, and would stop some loans a day sooner.
 - **Should a copy go to the first reader even if that makes two copies cross?** Yes. If the second
   reader's branch does its tasks first, each branch ships its copy to the other, and both readers get
   theirs a transfer later than expected. A check-in could instead count on the other branch's shelf.
@@ -35,6 +32,9 @@ SPEC.md is a brief. These are the readings that I chose, and that the owner may 
 6. Only I and the staff can see or change what I borrow, wait for and reserve.
 7. My own place in line never stops my renewal, and my renewal never takes another reader's turn.
 8. My club can collect until the day that it was told.
+9. If no copy is lost, returns and vans keep within their days, the policy stays the same, and each
+   branch clears its tasks once a day at any hour, my confirmed club has all of its copies on its
+   first day.
 
 ## Other rules
 Clubs:
@@ -51,6 +51,14 @@ Clubs:
 - Removing a copy or changing the policy is never refused, even if it leaves a club short. A
   confirmed club keeps its last day to collect, and the policy's other numbers apply to it at once.
 - A club's copy only shows as `late` once it can be there within one transfer. Until then it's `short`.
+
+A club's last day to ship, which is one transfer before its first day or its last day to collect:
+- Every branch with a copy to spare is told to ship it, until enough are on their way. A branch keeps
+  any that its own clubs need.
+- Until then the club isn't late or short, and no offer is taken back for it, even as its copy arrives.
+  A reader can collect a copy that's set aside for them, but no other is lent from a shelf.
+- A renewal or a reservation that costs the club nothing is granted. A reservation does cost it if it
+  takes a copy that its branch would have to ship, were every other branch's van gone.
 
 Readers:
 - A copy is only set aside at a check-in. Until each waiting reader has one, nobody behind them may

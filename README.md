@@ -54,14 +54,18 @@ list's `next` is the `?from=` of its next page.
 | manager | `PUT /policy` | `loan_days` (21), `late_days` (7), `transfer_days` (3), `pickup_days` (7) |
 | manager | `PUT /branches/:code`, `PUT /members/:name/role` | `name`, or `role` |
 
-Desk staff can renew, join, leave or cancel for anyone. **Each branch should clear its tasks every
-day, and look again before its van leaves,** since a loan elsewhere can add one.
+Desk staff can renew, join, leave or cancel for anyone. **Each branch should work through its tasks
+once a day, at any hour, until none is left.** Since its van may then have gone, a loan, a renewal, a
+new offer or a new reservation counts on another copy leaving a shelf for another branch only from
+tomorrow, and a full loan only fits if it fits on that count. The copy that's in hand at the desk can
+still be shipped today, and a transfer is counted from the check-in that says "ship".
 
 ## What's proved, and what's only tested
 
 Here the clubs *can be served* if there's any way at all to give each of them every copy on its day,
 with every borrower as late as the policy allows, and even if an earlier club never comes.
-src/arrangements.stet defines that on a title's records, without the planner.
+They can be served *without today's vans* if that's so with no copy leaving a shelf before tomorrow.
+src/arrangements.stet defines both on a title's records, without the planner.
 
 Proved:
 - A title's plan shows a club short exactly when the clubs can't be served. It never gives a copy to
@@ -70,13 +74,18 @@ Proved:
   whatever a check-in decides. Renewals, loans and reservations also plan again on every call, and
   don't go through if that shows a club any shorter. For a loan, that comparison is with the reader
   going away and freeing any copy set aside for them.
+- After a new offer, or a loan of a copy that wasn't set aside, clubs that could be served can be even
+  without today's vans. If they could be served without those before a renewal or a new reservation,
+  they still can be.
 - A renewal leaves no club shorter than if the copy had been handed in at that club's branch today.
 - A valid reservation isn't refused if the clubs could be served along with it, up to the quota. Nor
   is a reader's loan if it's their turn, or a renewal if nobody else is left waiting, so long as the
-  clubs could be served without the copy. No renewal is granted while another reader is left waiting.
+  clubs could be served without the copy. All three are counted without today's vans, except for a
+  loan of a copy that's set aside. No renewal is granted while another reader is left waiting.
 - A check-in records its decision on that copy, and changes nothing else. It doesn't hold the copy if
   the clubs could be served with it out for a full loan and its margin, and then it's set aside unless
-  every waiting reader has another.
+  every waiting reader has another. If they can only be served without that loan, it's held or shipped
+  for a club. The loan is counted without today's vans, unless the copy was already set aside.
 - Nothing that's done to a title reorders its waiting list, sets two copies aside for one reader, or
   sets one aside for a reader while someone ahead has none. A copy is only lent to a reader if it was
   set aside for them, or everyone ahead of them has one.
@@ -90,6 +99,8 @@ Proved:
 Where the proofs stop:
 - They're about one title on one day, and about calls that return. That each route uses today's date,
   passes the right copy and person, saves the title and words its reply is only tested.
+- On a club's last day to ship, a check-in that picks a club for its copy plans again to check that
+  this leaves no other any shorter. That it picks one that's waiting for the van is only tested.
 - Once the clubs can't all be served, as after a copy is lost, a hold or a refusal is only proved
   against the planner's own choice of who goes short. That this is the club that starts last is tested.
   A copy that's lent meanwhile can still be missed by a later club, as NOTES.md asks about.
@@ -102,9 +113,12 @@ a reservation, and whether that club really needs the copy isn't checked there.
 
 Only tested:
 - That a confirmed club really gets its copies on its first day, if returns keep within their margin
-  and staff do their tasks, and that those tasks leave no copy idle. Random seasons of library life,
-  with new copies, changes of policy and clubs that don't come, compare both with a search of every
-  arrangement. Other seasons check a club that's confirmed while another is short.
+  and each branch clears its tasks once a day at any hour. Also that a branch's tasks run out, and
+  that all of them together leave no copy idle. Random seasons of library life, with new copies,
+  changes of policy and clubs that don't come, compare those with a search of every arrangement. Other
+  seasons crowd a club's last day to ship, or check a club that's confirmed while another is short.
+- That while a club waits for today's van, a renewal or a reservation is refused only if it could
+  leave a club short, and that what's granted is safe whichever branches have done their tasks.
 - That expected dates come true if everyone is punctual. The seasons live through each day to see.
 - That an offer lasts as long as it can, is only taken back for a club that needs it, and then stays
   ended, whether or not anything was saved that day.
@@ -120,7 +134,8 @@ On a title that fills every quota, a check-in takes about 5 ms, and its expected
 ## The code
 
 src/planner.stet decides which copies serve which clubs. src/title.stet and its parts (check_in,
-loans, reservations, waiting) have the rules, and src/pull_list.stet and src/forecast.stet play those
-forward. None of them reads the clock or the store. src/planner_proofs.stet and src/title_proofs.stet
-have their lemmas. src/state.stet has the stored data, src/title_changes.stet what a change may do to
-a title, and src/access.stet who may do what. The rest are routes and their replies.
+loans, reservations, vans, waiting) have the rules, and src/pull_list.stet and src/forecast.stet play
+those forward. None of them reads the clock or the store. src/planner_proofs.stet and
+src/title_proofs.stet have their lemmas. src/state.stet has the stored data, src/title_changes.stet
+what a change may do to a title, and src/access.stet who may do what. The rest are routes and their
+replies.

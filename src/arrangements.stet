@@ -3,17 +3,33 @@
 part of title
 
 // Whether there's any way at all to give each club every copy that it lacks, on its day.
-spec fn Title.can_serve_clubs(self, today: Today) -> Bool { @can_spare(-1, 0, today) }
+spec fn Title.can_serve_clubs(self, today: Today) -> Bool { @can_serve_clubs_if(:to_leave, today) }
 
 // Whether there's still a way if the copy `away` is lent until `due`, and comes back as late as it
 // may.
 spec fn Title.can_spare(self, away: Int, due: Int, today: Today) -> Bool {
-  opaque
-  any arrangement: Arrangement { @is_served_by(arrangement.seats, away, due, today) }
+  @can_spare_if(:to_leave, away, due, today)
 }
 
-spec fn Title.is_served_by(self, seats: [Seat], away: Int, due: Int, today: Today) -> Bool {
-  all_arrive = every seat in seats { @is_in_time(seat, away, due, today) }
+// The same two questions, if some of today's vans may have left.
+spec fn Title.can_serve_clubs_if(self, vans: Vans, today: Today) -> Bool {
+  @can_spare_if(vans, -1, 0, today)
+}
+
+spec fn Title.can_spare_if(self, vans: Vans, away: Int, due: Int, today: Today) -> Bool {
+  opaque
+  any arrangement: Arrangement { @is_served_by(arrangement.seats, away, due, today, vans) }
+}
+
+spec fn Title.is_served_by(
+  self,
+  seats: [Seat],
+  away: Int,
+  due: Int,
+  today: Today,
+  vans: Vans,
+) -> Bool {
+  all_arrive = every seat in seats { @is_in_time(seat, away, due, today, vans) }
   one_club_at_a_time = every i in 0..seats.size {
     every j in 0..seats.size {
       if i != j and seats[i].item == seats[j].item {
@@ -29,13 +45,13 @@ spec fn Title.is_served_by(self, seats: [Seat], away: Int, due: Int, today: Toda
   }
 }
 
-spec fn Title.is_in_time(self, seat: Seat, away: Int, due: Int, today: Today) -> Bool {
+spec fn Title.is_in_time(self, seat: Seat, away: Int, due: Int, today: Today, vans: Vans) -> Bool {
   @items.get(seat.item) is some(item) and @reservations.get(seat.need) is some(club) and {
     day = max(club.first_day, today.day)
     if seat.item == away {
       due + margin(today) <= day
     } else {
-      item.place.can_be_at(club.branch, day, today)
+      item.place.can_be_at(club.branch, day, today, vans)
     }
   }
 }
@@ -50,15 +66,30 @@ spec fn Loan.latest_return(self, today: Today) -> Int {
 }
 
 // Whether the copy will be there in time, even if its reader takes every day that they're allowed.
-spec fn Place.can_be_at(self, to: Str, by: Int, today: Today) -> Bool {
+spec fn Place.can_be_at(self, to: Str, by: Int, today: Today, vans: Vans) -> Bool {
   match self {
     :on_loan(loan) => today.day <= loan.latest_return(today) <= by - today.policy.transfer_days
     :at_branch(_, :reader(offer)) | :in_transit(_, _, :reader(offer)) =>
       offer.collect_by + today.policy.loan_days + margin(today) <= by
-    :at_branch(branch, _) => branch == to or today.day + today.policy.transfer_days <= by
+    :at_branch(branch, _) =>
+      branch == to or first_van(branch, today, vans) + today.policy.transfer_days <= by
     :in_transit(branch, arrives, _) =>
       today.day <= arrives <= by and (branch == to or arrives + today.policy.transfer_days <= by)
   }
+}
+
+// The first day on which a copy on this branch's shelves can be shipped.
+spec fn first_van(branch: Str, today: Today, vans: Vans) -> Int {
+  match vans {
+    :to_leave => today.day
+    :gone => today.day + 1
+    :gone_except(last) => if branch == last { today.day } else { today.day + 1 }
+  }
+}
+
+// A full loan has to fit without today's vans, unless the copy was promised to a reader earlier.
+spec fn Place.vans_for_a_loan(self) -> Vans {
+  if @offer() is none { :gone } else { :to_leave }
 }
 
 spec fn Reservation.is_over_before(self, next: Reservation, today: Today) -> Bool {

@@ -6,13 +6,15 @@ part of title
 pub fn Title.check_in(edit self, item: Size, branch: Str, today: Today) {
   spec stays = (old @items)[item].place is :at_branch(was_at, :reader(_)) and was_at == branch
   spec in_hand = (old self).with_place(item, :at_branch(branch, :undecided))
-  spec loan_fits = in_hand.can_spare(item, today.day + today.policy.loan_days, today)
+  spec vans_for_loan = (old @items)[item].place.vans_for_a_loan()
+  spec loan_fits =
+    in_hand.can_spare_if(vans_for_loan, item, today.day + today.policy.loan_days, today)
 
   // It saves the decision, and changes nothing else.
   claim if stays {
     self == old self
   } else {
-    self == (old self).with_place(item, in_hand.best_place(item, branch, today))
+    self == (old self).with_place(item, in_hand.best_place(item, branch, today, vans_for_loan))
   }
 
   claim stays or @items[item].place.is_instruction(branch, @reservations, today)
@@ -34,10 +36,18 @@ pub fn Title.check_in(edit self, item: Size, branch: Str, today: Today) {
   // If the clubs could be served with the copy here, they still can once it's where it was sent.
   claim if not stays and in_hand.can_serve_clubs(today) { @can_serve_clubs(today) }
 
+  // If it isn't then meant for a club, a loan fits, and so does any offer that's made.
+  claim if not stays and in_hand.can_serve_clubs(today) {
+    @items[item].place.is_for_a_club() or (loan_fits and @can_serve_clubs_if(vans_for_loan, today))
+  }
+
   // Scanning a copy that's waiting for a reader doesn't give them more time.
   if @items[item].place is :at_branch(was_at, :reader(_)) and was_at == branch { return }
+
+  // A new offer can't count on today's vans, but one that has been made isn't taken back for them.
+  vans: Vans = if @items[item].place.offer() is none { :gone } else { :to_leave }
   @items[item].place = :at_branch(branch, :undecided)
-  @items[item].place = @best_place(item, branch, today)
+  @items[item].place = @best_place(item, branch, today, vans)
 }
 
 // The copy stays at this branch, or leaves it today for a reader or a club. A club's copy goes to
@@ -60,21 +70,26 @@ spec fn Place.is_instruction(self, from: Str, clubs: [Reservation], today: Today
   }
 }
 
+spec fn Place.is_for_a_club(self) -> Bool {
+  self is :at_branch(_, :club(_)) | :in_transit(_, _, :club(_))
+}
+
 spec fn Title.with_place(self, item: Size, place: Place) -> Title {
   require item < @items.size
 
   Title { ..self, items: @items.with_item_at(item, Item { barcode: @items[item].barcode, place }) }
 }
 
-fn Title.best_place(self, item: Size, branch: Str, today: Today) -> Place {
+fn Title.best_place(self, item: Size, branch: Str, today: Today, vans: Vans) -> Place {
+  spec due = today.day + today.policy.loan_days
   spec back = today.day + today.policy.loan_days + today.policy.late_days
   spec loan_fits = no_club_loses(@plan(today), @plan_with(item, :out(back), today))
+    and (not @is_last_day_to_ship(today)
+      or no_club_loses(@plan(today), @plan_with(item, :out(back), today, vans)))
 
   // A copy is held only if a full loan and its margin don't fit, and then it's never offered.
   claim if result is :at_branch(_, :club(_)) { not loan_fits }
-  claim if not loan_fits {
-    result is :at_branch(_, :club(_)) | :in_transit(_, _, :club(_))
-  }
+  claim if not loan_fits { result.is_for_a_club() }
 
   // If a loan fits and a reader has no copy, it goes to a reader, and nobody is passed over.
   claim if loan_fits and any waiter in @waiting { not @is_served(waiter.reader) } {
@@ -85,7 +100,7 @@ fn Title.best_place(self, item: Size, branch: Str, today: Today) -> Place {
     not @is_served(offer.reader) and @all_ahead_are_served(offer.reader)
   }
 
-  claim if @can_spare(item, today.day + today.policy.loan_days, today) { loan_fits }
+  claim if @can_spare_if(vans, item, due, today) { loan_fits }
   claim result.is_instruction(branch, @reservations, today)
   claim if result.offer() is some(offer) {
     any waiter in @waiting { waiter.reader == offer.reader }
@@ -94,18 +109,27 @@ fn Title.best_place(self, item: Size, branch: Str, today: Today) -> Place {
   claim if @items[item].place == :at_branch(branch, :undecided) and @can_serve_clubs(today) {
     @with_place(item, result).can_serve_clubs(today)
   } by {
-    @moving_is_safe(item, branch, result, @plan(today), today)
+    if result != @place_if_vans_are_gone(item, branch, @plan(today), today) {
+      @moving_is_safe(item, branch, result, @plan(today), today, vans)
+    }
+  }
+
+  claim if @items[item].place == :at_branch(branch, :undecided) and @can_serve_clubs(today) {
+    result.is_for_a_club()
+      or (@can_spare_if(vans, item, due, today)
+        and @with_place(item, result).can_serve_clubs_if(vans, today))
   }
 
   plan = @plan(today)
   booking = plan.next_booking(item)
-  if not @can_stay_out(item, today.due_after(today.day), plan, today) {
-    needed = booking else panic("lending a copy that's in no club's plan can't harm one")
+  if not @can_stay_out(item, today.due_after(today.day), plan, today, vans) {
+    if @place_if_vans_are_gone(item, branch, plan, today) is some(place) { return place }
+    needed = booking else panic("lending a copy that no club could use can't harm one")
     return @place_for_club(needed, branch, today)
   }
 
   if @next_in_line() is some(next) {
-    return @place_for_reader(item, branch, @waiting[next], plan, today)
+    return @place_for_reader(item, branch, @waiting[next], plan, today, vans)
   }
 
   // Another copy could stand in for this one, but some copy has to travel. If each of them stayed
@@ -128,27 +152,39 @@ fn Title.place_for_reader(
   waiter: Waiter,
   plan: Plan,
   today: Today,
+  vans: Vans,
 ) -> Place {
   arrives = today.arrival(today.day)
   is_shipped =
-    waiter.branch != branch and @can_stay_out(item, today.due_after(arrives), plan, today)
+    waiter.branch != branch and @can_stay_out(item, today.due_after(arrives), plan, today, vans)
   (to, ready): (Str, Day) = if is_shipped { (waiter.branch, arrives) } else { (branch, today.day) }
-  collect_by = @last_day_to_collect(item, ready, plan, today)
+  collect_by = @last_day_to_collect(item, ready, plan, today, vans)
   is_full = to == waiter.branch and collect_by == today.collect_by(ready)
   place_for(:reader(Offer { reader: waiter.reader, collect_by, is_full }), branch, to, today)
 }
 
 // A loan fits if it starts on `ready`, and once one doesn't fit, no later one does.
-fn Title.last_day_to_collect(self, item: Size, ready: Day, plan: Plan, today: Today) -> Day {
+fn Title.last_day_to_collect(
+  self,
+  item: Size,
+  ready: Day,
+  plan: Plan,
+  today: Today,
+  vans: Vans,
+) -> Day {
   claim ready <= result <= ready + today.policy.pickup_days
   claim if @is_whole(plan) and result != ready {
-    @can_spare(item, result + today.policy.loan_days, today)
+    @can_spare_if(vans, item, result + today.policy.loan_days, today)
   }
 
   var fits = ready, too_late = today.collect_by(ready) + 1
   while too_late - fits > 1 {
     day = fits + (too_late - fits) / 2
-    if @can_stay_out(item, today.due_after(day), plan, today) { fits = day } else { too_late = day }
+    if @can_stay_out(item, today.due_after(day), plan, today, vans) {
+      fits = day
+    } else {
+      too_late = day
+    }
   }
 
   fits

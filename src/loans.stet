@@ -31,6 +31,12 @@ pub fn Title.lend(edit self, item: Size, reader: Str, today: Today) -> Loan {
   // If every club could be served before, they all still can be.
   claim if succeeds and is_caught_up and was.can_serve_clubs(today) { @can_serve_clubs(today) }
 
+  // Unless the copy was set aside, that's so even if no other can leave a shelf today.
+  spec vans = was.items[item].place.vans_for_a_loan()
+  claim if succeeds and is_caught_up and was.can_serve_clubs(today) {
+    @can_serve_clubs_if(vans, today)
+  }
+
   // The reader has a full loan and leaves the list, and a refusal changes nothing.
   claim if succeeds {
     self == was.without(reader).with_place(item, :on_loan(result))
@@ -49,7 +55,7 @@ pub fn Title.lend(edit self, item: Size, reader: Str, today: Today) -> Loan {
       } else {
         was.all_ahead_are_served(reader)
       })
-      and was.can_spare(item, due, today) {
+      and was.can_spare_if(vans, item, due, today) {
     succeeds
   }
 
@@ -62,8 +68,15 @@ pub fn Title.lend(edit self, item: Size, reader: Str, today: Today) -> Loan {
 
   loan = Loan { borrower: reader, branch, due: today.due_after(today.day) }
   var trial = @without(reader)
-  proof @ending_offers_is_safe(trial, -1, 0, today)
-  trial.start_loan(item, loan, trial.plan(today), today)
+  proof @ending_offers_is_safe(trial, -1, 0, today, :to_leave)
+  proof @ending_offers_is_safe(trial, item, due, today, vans)
+  proof trial.lending_agrees(item, loan, today, vans)
+  before = trial.plan(today)
+  trial.start_loan(item, loan, before, today)
+
+  // No club was counting on a copy that's set aside, so its reader can collect it in any case.
+  is_set_aside = @items[item].place.offer() is not none
+  if not is_set_aside and trial.needs_a_van(before, today) { fail Refusal.club_would_be_short }
   self = trial
   loan
 }
@@ -78,6 +91,9 @@ fn Title.without(self, reader: Str) -> Title {
 pub fn Title.renew(edit self, item: Size, today: Today) -> Loan {
   claim if succeeds { no_club_loses((old self).plan(today), @plan(today)) }
   claim if succeeds and (old self).can_serve_clubs(today) { @can_serve_clubs(today) }
+  claim if succeeds and (old self).can_serve_clubs_if(:gone, today) {
+    @can_serve_clubs_if(:gone, today)
+  }
 
   // Nor may an overdue copy stay out if its return today would let every club be served.
   claim if succeeds and (old self).can_spare(item, today.day - today.policy.late_days, today) {
@@ -103,11 +119,17 @@ pub fn Title.renew(edit self, item: Size, today: Today) -> Loan {
     self == old self
   }
 
-  // It isn't refused if nobody else is waiting for a copy and the clubs can spare this one.
+  // It isn't refused if nobody else is waiting for a copy, and the clubs can spare this one without
+  // today's vans.
   claim if (old @items)[item].place is :on_loan(was)
       and was.reservation is none
       and (old self).all_others_are_served(was.borrower)
-      and (old self).can_spare(item, max(was.due, today.day + today.policy.loan_days), today) {
+      and (old self).can_spare_if(
+        :gone,
+        item,
+        max(was.due, today.day + today.policy.loan_days),
+        today,
+      ) {
     succeeds
   }
 
@@ -122,8 +144,14 @@ pub fn Title.renew(edit self, item: Size, today: Today) -> Loan {
   renewed = Loan { ..loan, due: max(loan.due, today.due_after(today.day)) }
 
   var trial = copy self
-  proof @lending_agrees(item, renewed, today)
+  proof @lending_agrees(item, renewed, today, :to_leave)
+  proof @lending_agrees(item, renewed, today, :gone)
   trial.start_loan(item, renewed, @plan(today), today)
+
+  // A club that's waiting for today's van doesn't stop a renewal, unless that adds to its wait.
+  if @is_last_day_to_ship(today) and trial.needs_a_van(@plan_if(:gone, today), today) {
+    fail Refusal.club_would_be_short
+  }
 
   // A club may be short already, because this very copy is out. Renewing wouldn't make the plan any
   // worse, so also compare it with the reader handing the copy in at each club's own branch.
@@ -217,11 +245,13 @@ fn Title.start_loan(edit self, item: Size, take loan: Loan, before: Plan, today:
 
 // Returns whether the copy can be out until `due`, and be late, without leaving any club shorter
 // than it is in `before`.
-fn Title.can_stay_out(self, item: Size, due: Day, before: Plan, today: Today) -> Bool {
-  claim if @is_whole(before) { result == @can_spare(item, due, today) }
-  claim if @can_spare(item, due, today) and are_counts(before) { result }
+fn Title.can_stay_out(self, item: Size, due: Day, before: Plan, today: Today, vans: Vans) -> Bool {
+  claim if @is_whole(before) { result == @can_spare_if(vans, item, due, today) }
+  claim if @can_spare_if(vans, item, due, today) and are_counts(before) { result }
 
-  not before.is_harmed_by(@plan_with(item, :out(today.back_by(due)), today))
+  out: Supply = :out(today.back_by(due))
+  if before.is_harmed_by(@plan_with(item, out, today)) { return false }
+  not (@is_last_day_to_ship(today) and before.is_harmed_by(@plan_with(item, out, today, vans)))
 }
 
 spec fn Title.is_whole(self, plan: Plan) -> Bool {
@@ -229,16 +259,16 @@ spec fn Title.is_whole(self, plan: Plan) -> Bool {
 }
 
 // Returns what the plan would be if one copy were somewhere else.
-fn Title.plan_with(self, item: Size, supply: Supply, today: Today) -> Plan {
+fn Title.plan_with(self, item: Size, supply: Supply, today: Today, vans: Vans = :to_leave) -> Plan {
   spec due = if supply is :out(back) { back - today.policy.late_days } else { 0 }
   claim result.shortfalls.size == @reservations.size and are_counts(result)
-  claim if supply is :out(_) { none_short(result) == @can_spare(item, due, today) }
+  claim if supply is :out(_) { none_short(result) == @can_spare_if(vans, item, due, today) }
 
-  var supplies = @supplies(today)
+  var supplies = @supplies(today, vans)
   supplies[item] = supply
   needs = @needs(today)
   prove if supply is :out(_) {
-    is_servable(supplies, needs, today) == @can_spare(item, due, today)
+    is_servable(supplies, needs, today) == @can_spare_if(vans, item, due, today)
   }
 
   planner.plan(supplies, needs, today)

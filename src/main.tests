@@ -559,6 +559,20 @@ test "on the last day to ship, one copy leaves whichever branch does its tasks f
   })
 }
 
+test "when two branches race to ship a club's last copy, only one does" {
+  with_server(() => {
+    (library, _) = open_for_the_owls(["south", "west"])
+    wait(6 * day)
+    _ = library.lend("c0", "ann")
+    wait(day)
+    actions = simulate(only: [], () => tasks.map_index(2, i => {
+      library.check_in("c{i + 1}", ["south", "west"][i]).text_at("action")
+    }))
+
+    expect actions.sorted() == ["lend", "ship"]
+  })
+}
+
 test "a new reservation can't count on a copy leaving a shelf today" {
   (branch, first_day) = each(("north", 4), ("south", 0))
   with_server(() => {

@@ -26,6 +26,10 @@ pub data Booking { item: Size, need: Size, by: Day }
 // How many copies a club lacks on its day, and how many it lacks even with those that come late.
 pub data Shortfall { on_the_day: Int, in_the_end: Int }
 
+pub fn Shortfall.exceeds(self, other: Shortfall) -> Bool {
+  @on_the_day > other.on_the_day or @in_the_end > other.in_the_end
+}
+
 pub type Plan {
   pub readonly bookings: List<Booking>,      // The earliest is first.
   pub readonly shortfalls: List<Shortfall>,  // There's one for each need.
@@ -363,8 +367,7 @@ pub fn Plan.is_harmed_by(self, other: Plan) -> Bool {
   claim result != no_club_loses(self, other)
 
   for at, was in @shortfalls {
-    now = other.shortfalls[at]
-    if now.on_the_day > was.on_the_day or now.in_the_end > was.in_the_end { return true }
+    if other.shortfalls[at].exceeds(was) { return true }
   }
 
   false

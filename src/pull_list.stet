@@ -8,9 +8,19 @@ pub data Pull { item: Size, place: Place }
 
 // Returns the copies that one branch has to fetch from its shelves.
 pub fn pulls_at(branch: Str, title: Title, today: Today) -> List<Pull> {
-  var alone = copy title, together = copy title, pulls = List<Pull>()
+  // Any other branch may have done its tasks, so what has to leave today can't be left to them.
+  var alone = copy title, pulls = List<Pull>()
+  for item in 0..title.items.size {
+    if not (title.items[item].place is :at_branch(here, _) and here == branch) { continue }
+    if not alone.needs_a_van(alone.plan(today), today) { break }
+    if changes_place(edit alone, item, today) {
+      pulls.push(Pull { item, place: alone.items[item].place })
+    }
+  }
+
+  var together = copy alone
   for item in check_in_shelves(edit together, today) {
-    if title.items[item].place.branch() != branch { continue }
+    if title.items[item].place.branch() != branch or pulls.any(it => it.item == item) { continue }
 
     // A list has to run out, so it doesn't start with a task that waits on another branch's.
     if pulls.is_empty() and not changes_place(edit alone, item, today) { continue }
@@ -29,6 +39,18 @@ fn changes_place(edit title: Title, item: Size, today: Today) -> Bool {
 
 // Checks in each copy that's at a branch, and returns those that this gave a new place.
 pub fn check_in_shelves(edit title: Title, today: Today) -> List<Size> {
+  var moved = List<Size>()
+  loop {
+    latest = check_in_each(edit title, today)
+    moved.retain(item => not latest.has(item))
+    moved.extend(latest)
+
+    // On a last day to ship, a copy that was held may be free now that another is on its way.
+    if latest.is_empty() or not title.is_last_day_to_ship(today) { return moved }
+  }
+}
+
+fn check_in_each(edit title: Title, today: Today) -> List<Size> {
   var moved = List<Size>(), unchanged = List<Situation>(), plan = title.plan(today)
   var left = List.filled_by(title.items.size, item => Size(item))
   left.retain(item => title.items[item].place is :at_branch(_, _))

@@ -64,8 +64,12 @@ pub fn Title.reserve(edit self, wanted: Reservation, today: Today) {
     @reservations.last() == as_told and @plan(today).shortfalls.last()?.on_the_day == 0
   }
 
-  // If every club could be served before, they all can be now, along with this one.
+  // If every club could be served before, they all can be now, along with this one. That's also so
+  // if today's vans have left, or all but the one from its own branch.
   claim if succeeds and (old self).can_serve_clubs(today) { @can_serve_clubs(today) }
+  claim every vans in [Vans.gone, :gone_except(wanted.branch)] {
+    if succeeds and (old self).can_serve_clubs_if(vans, today) { @can_serve_clubs_if(vans, today) }
+  }
 
   // It's added as it was asked for, and a refusal changes nothing.
   spec with_club = Title { ..old self, reservations: old @reservations + [as_told] }
@@ -79,10 +83,11 @@ pub fn Title.reserve(edit self, wanted: Reservation, today: Today) {
     }
   }
 
-  // It isn't refused if its dates are valid, and any arrangement serves it along with the others.
+  // It isn't refused if its dates are valid, and any arrangement serves it along with the others
+  // without today's vans.
   claim if today.day <= wanted.first_day <= wanted.last_day <= today.day + 1_100
       and old @reservations.size < 24
-      and with_club.can_serve_clubs(today) {
+      and with_club.can_serve_clubs_if(:gone, today) {
     succeeds
   }
 
@@ -117,6 +122,14 @@ fn Title.has_room_for(self, wanted: Reservation, today: Today) -> Bool {
   trial.reservations.push(wanted)
   (before, plan) = (@plan(today), trial.plan(today))
   if not fits(plan, before) { return false }
+
+  // It can't count on today's vans. Nor can it take a copy from its own branch's shelves that
+  // another club is waiting for, since every other branch may have done its tasks.
+  if trial.is_last_day_to_ship(today) {
+    for vans in [Vans.gone, :gone_except(wanted.branch)] {
+      if not fits(trial.plan_if(vans, today), @plan_if(vans, today)) { return false }
+    }
+  }
 
   // A club that's short gets any copy that's handed in while it can still collect, which the plan
   // doesn't foresee. So there has to be room for those copies too.

@@ -278,11 +278,7 @@ fn Season.reserve_for(edit self, first_day: Day) {
   }
 
   if was.can_serve_all(none, none) {
-    expect if is_confirmed {
-      was.is_safe_at_any_hour(none, wanted)
-    } else {
-      was.costs_a_club(none, wanted)
-    }
+    expect if is_confirmed { @is_as_safe_as(was) } else { was.costs_a_club(none, wanted) }
   }
 
   if not is_confirmed { return }
@@ -335,11 +331,13 @@ fn Season.scan(edit self, item: Size, take branch: Text) {
   @check_instruction(item)
   is_offered = @title.items[item].place.offer() is not none
   if was.can_serve_all(none, none) {
+    expect @is_as_safe_as(was)
+
     // A copy that has come for a reader isn't taken back, and a new offer counts on no van today.
     if was.title.items[item].place.offer() is not none {
       expect is_offered
     } else if is_offered {
-      expect @can_serve_all(none, none, @shelved())
+      expect @can_serve_after(branches)
     }
   }
 
@@ -483,18 +481,19 @@ fn Season.loan_fits(self, item: Size) -> Bool { @can_serve_all(item, none, @shel
 // Whether a request could be what leaves a club short, if some of the copies can't leave today.
 fn Season.costs_a_club(self, lent: Size?, extra: Reservation?) -> Bool {
   if @can_serve_all(lent, extra, @shelved()) { return false }
-  subsets(@shelved()).any(stuck => @spoils(lent, extra, stuck))
+  subsets(@shelved())
+    .any(stuck => not @can_serve_all(lent, extra, stuck) and @can_serve_all(none, none, stuck))
 }
 
-// Whether a request leaves no club short, whichever branches have already done their tasks.
-fn Season.is_safe_at_any_hour(self, lent: Size?, extra: Reservation?) -> Bool {
-  not subsets(branches).any(done => {
-    @spoils(lent, extra, @shelved().filter(at => done.has(@title.items[at].place.branch())))
-  })
+// Whether the clubs can still be served if they could before, whichever branches have done their
+// tasks.
+fn Season.is_as_safe_as(self, was: Season) -> Bool {
+  @can_serve_after(branches)
+    or subsets(branches).all(done => @can_serve_after(done) or not was.can_serve_after(done))
 }
 
-fn Season.spoils(self, lent: Size?, extra: Reservation?, stuck: [Size]) -> Bool {
-  not @can_serve_all(lent, extra, stuck) and @can_serve_all(none, none, stuck)
+fn Season.can_serve_after(self, done: [Text]) -> Bool {
+  @can_serve_all(none, none, @shelved().filter(at => done.has(@title.items[at].place.branch())))
 }
 
 fn subsets<T: Copy>(items: [T]) -> List<List<T>> {

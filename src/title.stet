@@ -1,6 +1,6 @@
 // One title's copies, reservations and waiting list. Only this module's methods can change them,
 // and each takes the day as an argument, so none of them touches the clock or the store.
-part arrangements, check_in, loans, reservations, title_proofs, waiting
+part arrangements, check_in, loans, reservations, title_proofs, vans, waiting
 
 import server/store
 import ./calendar { Day, Days, Today }
@@ -133,7 +133,7 @@ pub fn Title.plan(self, today: Today) -> Plan {
       and @reservations.get(booking.need) is some(club)
       and max(club.first_day, today.day) <= booking.by
       and booking.by <= club.last_chance(today)
-      and item.place.can_be_at(club.branch, booking.by, today)
+      and item.place.can_be_at(club.branch, booking.by, today, :to_leave)
   }
 
   // Between two clubs, a copy has time to be returned late and to be transferred.
@@ -167,15 +167,15 @@ pub fn Title.plan(self, today: Today) -> Plan {
   }
 
   (supplies, needs) = (@supplies(today), @needs(today))
-  proof @planner_agrees(supplies, needs, -1, 0, today)
+  proof @planner_agrees(supplies, needs, -1, 0, today, :to_leave)
   planner.plan(supplies, needs, today)
 }
 
-fn Title.supplies(self, today: Today) -> List<Supply> {
+fn Title.supplies(self, today: Today, vans: Vans = :to_leave) -> List<Supply> {
   claim result.size == @items.size
-    and every at, item in @items { item.place.counts_as(result[at], today) }
+    and every at, item in @items { item.place.counts_as(result[at], today, vans) }
 
-  @items.map(item => item.place.supply(today))
+  @items.map(item => item.place.supply(today, vans))
 }
 
 fn Title.needs(self, today: Today) -> List<Need> {
@@ -186,10 +186,12 @@ fn Title.needs(self, today: Today) -> List<Need> {
 }
 
 // What the planner is told of a copy, which is neither more nor less than can be counted on.
-spec fn Place.counts_as(self, supply: Supply, today: Today) -> Bool {
+spec fn Place.counts_as(self, supply: Supply, today: Today, vans: Vans) -> Bool {
   match self {
     :at_branch(_, :reader(offer)) | :in_transit(_, _, :reader(offer)) => supply is :out(day)
       and day == offer.collect_by + today.policy.loan_days + today.policy.late_days
+    :at_branch(branch, _) if first_van(branch, today, vans) > today.day =>
+      supply is :left_behind(there) and there == branch
     :at_branch(branch, _) => supply is :at(there, day) and there == branch and day == today.day
     :in_transit(to, arrives, _) if today.day <= arrives =>
       supply is :at(there, day) and there == to and day == arrives
@@ -200,14 +202,15 @@ spec fn Place.counts_as(self, supply: Supply, today: Today) -> Bool {
 }
 
 // A copy that's later than the policy allows for isn't counted on until it turns up.
-fn Place.supply(self, today: Today) -> Supply {
-  claim @counts_as(result, today)
+fn Place.supply(self, today: Today, vans: Vans = :to_leave) -> Supply {
+  claim @counts_as(result, today, vans)
 
   if @offer() is some(offer) {
     return :out(today.back_by(today.due_after(offer.collect_by)))
   }
 
   match self {
+    :at_branch(branch, _) if vans.has_left(branch) => :left_behind(branch)
     :at_branch(branch, _) => :at(branch, today.day)
     :in_transit(to, arrives, _) if today.day <= arrives => :at(to, arrives)
     :on_loan(loan) if today.day <= loan.back_by(today) => :out(loan.back_by(today))

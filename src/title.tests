@@ -15,8 +15,8 @@ pub fn as_saved_earlier(take title: Title) -> Title {
 test "a reservation is confirmed only if its copies can be there in time" {
   var title = stocked(["north", "south", "south"])
   expect title.reserve(club(4, 30, 40), on(0)) fails :too_few_copies(3)
-  expect title.reserve(club(3, 2, 40), on(0)) fails :too_few_copies(1)
-  title.reserve(club(3, 3, 40), on(0))
+  expect title.reserve(club(3, each(2, 3), 40), on(0)) fails :too_few_copies(1)
+  title.reserve(club(3, 4, 40), on(0))
   expect title.shortfalls_on(0) == [0]
 }
 
@@ -144,9 +144,9 @@ test "a copy is lent up to the last day that leaves its margin" {
 test "a copy that was planned for a club is lent if another can take its place" {
   var title = stocked(["north", "south"])
   title.reserve(club(1, 10, 50), on(0))
-  expect title.lend(0, "ann", on(8)) fails :club_would_be_short
-  _ = title.lend(0, "ann", on(7))
-  expect title.lend(1, "bo", on(7)) fails :club_would_be_short
+  expect title.lend(0, "ann", on(each(7, 8))) fails :club_would_be_short
+  _ = title.lend(0, "ann", on(6))
+  expect title.lend(1, "bo", on(each(6, 7))) fails :club_would_be_short
 }
 
 test "a renewal is refused if it would leave a club short" {
@@ -401,4 +401,56 @@ test "a reader keeps their place if a club needed their copy before the offer ra
   // Cy's copy stops counting on day 29, but nobody looks until Ann's time is up.
   title.catch_up(on(30))
   expect title.readers() == ["ann"]
+}
+
+// Day 7 is the last on which to ship a copy to the club, and the one at its branch is out.
+fn waiting_for_a_van(others: [Str]) -> Title {
+  var title = stocked(["north"] + others)
+  title.reserve(club(1, 10, 10), on(0))
+  _ = title.lend(0, "ann", on(6))
+  title
+}
+
+test "a club that's waiting for today's van stops no renewal that it doesn't need" {
+  var title = waiting_for_a_van(["south"])
+  expect title.renew(0, on(7)).due == 28
+}
+
+test "a copy that arrives for a reader isn't taken back for a club that's waiting for a van" {
+  var title = waiting_for_a_van(["south", "west"])
+  title.join("bo", "south")
+  expect title.scan(2, "west", 6) == :in_transit("south", 9, offer("bo", 16))
+  expect title.scan(2, "south", 7) == :at_branch("south", offer("bo", 14))
+  _ = title.lend(2, "bo", on(7))
+}
+
+test "a new club can't take a copy that may be the only one left to catch today's van" {
+  var title = waiting_for_a_van(["south", "west"])
+  at_south = Reservation { ..club(1, 8, 9), branch: "south" }
+  expect title.reserve(at_south, on(7)) fails :too_few_copies(0)
+
+  // Now south has one to ship as well, whatever west has done.
+  _ = title.add_item("another", "south")
+  title.reserve(at_south, on(7))
+}
+
+test "on the last day to ship, a branch keeps the copy that its own club needs" {
+  var title = waiting_for_a_van(["south", "west"])
+  title.reserve(Reservation { ..club(1, 10, 10), id: "own", branch: "south" }, on(6))
+  expect title.scan(1, "south", 7) == :at_branch("south", :club("own"))
+  expect title.scan(2, "west", 7) == :in_transit("north", 10, :club("10"))
+}
+
+test "a late club's copy is left to another shelf only if tomorrow's van is in time to collect" {
+  var title = stocked(["south", "west", "north"])
+  title.reserve(club(1, 10, 50), on(0))
+  title.remove_item(2)
+
+  // The club can collect until day 17.
+  if each(true, false) {
+    _ = title.lend(1, "ann", on(13))
+  } else {
+    expect title.lend(1, "ann", on(14)) fails :club_would_be_short
+    expect title.scan(1, "west", 14) == :in_transit("north", 17, :club("10"))
+  }
 }

@@ -9,18 +9,19 @@ proof fn Title.planner_agrees(
   away: Int,
   due: Int,
   today: Today,
+  vans: Vans,
 ) {
   require supplies.size == @items.size and needs.size == @reservations.size
   require every at, item in @items {
     if at == away {
       supplies[at] is :out(day) and day == due + today.policy.late_days
     } else {
-      item.place.counts_as(supplies[at], today)
+      item.place.counts_as(supplies[at], today, vans)
     }
   }
 
   require every at, club in @reservations { club.asks_for(needs[at], today) }
-  claim is_servable(supplies, needs, today) == @can_spare(away, due, today)
+  claim is_servable(supplies, needs, today) == @can_spare_if(vans, away, due, today)
 }
 
 // The clubs can still be served once a copy that's in hand stays where it is, goes to its next
@@ -32,12 +33,13 @@ proof fn Title.moving_is_safe(
   place: Place,
   plan: Plan,
   today: Today,
+  vans: Vans,
 ) {
   require item < @items.size and @items[item].place == :at_branch(branch, :undecided)
   require @can_serve_clubs(today) and plan == @plan(today)
   require match place {
     :at_branch(_, :reader(offer)) | :in_transit(_, _, :reader(offer)) =>
-      @can_spare(item, offer.collect_by + today.policy.loan_days, today)
+      @can_spare_if(vans, item, offer.collect_by + today.policy.loan_days, today)
     :at_branch(here, _) => here == branch
     :in_transit(to, arrives, _) => plan.next_booking(item) is some(next)
       and @reservations.get(next.need) is some(club)
@@ -58,9 +60,10 @@ proof fn Title.moving_is_safe(
   }
 }
 
-proof fn Title.lending_agrees(self, item: Size, loan: Loan, today: Today) {
+proof fn Title.lending_agrees(self, item: Size, loan: Loan, today: Today, vans: Vans) {
   claim if item < @items.size and today.day <= loan.due and loan.reservation is none {
-    @with_place(item, :on_loan(loan)).can_serve_clubs(today) == @can_spare(item, loan.due, today)
+    @with_place(item, :on_loan(loan)).can_serve_clubs_if(vans, today)
+      == @can_spare_if(vans, item, loan.due, today)
   }
 }
 
@@ -72,9 +75,18 @@ proof fn Title.returning_is_best(self, item: Size, branch: Str, today: Today) {
 }
 
 // A copy that's no longer set aside is at least as useful to a club as it was.
-proof fn Title.ending_offers_is_safe(self, freed: Title, away: Int, due: Int, today: Today) {
+proof fn Title.ending_offers_is_safe(
+  self,
+  freed: Title,
+  away: Int,
+  due: Int,
+  today: Today,
+  vans: Vans,
+) {
   require freed.only_ends_offers(self) and freed.reservations == @reservations
 
   spec is_caught_up = @is_in_order() and every item in @items { item.place.is_current(today) }
-  claim if is_caught_up and @can_spare(away, due, today) { freed.can_spare(away, due, today) }
+  claim if is_caught_up and @can_spare_if(vans, away, due, today) {
+    freed.can_spare_if(vans, away, due, today)
+  }
 }
