@@ -1,27 +1,7 @@
 # Notes
 
 ## Open questions
-SPEC.md is a brief. These are the readings that I chose, and that the owner may want to change.
-
-- **What is a loan's margin?** The days that a return may be late, plus the days of one transfer. The
-  transfer always counts, because a borrower may return a copy at any branch.
-- **Which club goes short if a copy is lost or very late?** The one that starts last, since that
-  leaves the most time to find a copy.
-- **While one club is short, should a spare be held for a later one?** No, a copy is lent if a loan
-  fits. But the short club gets any copy that's handed in while it can collect, so rarely the later
-  club then lacks the one that was lent. Holding a spare would keep rule 1 there, and break rule 2.
-- **What if the first reader is at another branch, and a loan only fits without the transfer?** They're
-  offered the copy where it is. Lending it to a nearer reader would break the order, and holding it
-  would leave it idle.
-- **Is a transfer equally long between any two branches?** Yes, and every calendar day counts.
-- **Should a copy go to the first reader even if that makes two copies cross?** Yes. If the second
-  reader's branch does its tasks first, each branch ships its copy to the other, and both readers get
-  theirs a transfer later than expected. A check-in could instead count on the other branch's shelf.
-- **How much may one member tie up?** Only the quotas limit it. A leader can reserve every copy for
-  three years. A reader can keep a copy set aside or traveling by changing branch again and again.
-  And since anyone may join, a stranger's accounts can fill a waiting list and stop its renewals.
-- **Can the desk undo a club's loan?** No. A copy that's checked in again still counts as collected,
-  so a club that was handed a damaged one needs a new reservation to replace it.
+None.
 
 ## Rules that must always hold
 1. No renewal, loan or new reservation leaves my confirmed club short.
@@ -37,6 +17,11 @@ SPEC.md is a brief. These are the readings that I chose, and that the owner may 
    first day.
 
 ## Other rules
+Days:
+- A transfer is equally long between any two branches, and every calendar day counts.
+- A loan's margin is the days that a return may be late, plus the days of one transfer. The transfer
+  always counts, because a borrower may return a copy at any branch.
+
 Clubs:
 - A reservation is confirmed or refused at once. A refusal says how many copies could be gathered.
   While a club is short or late, one that starts during its dates has to leave it the copies it lacks.
@@ -46,11 +31,17 @@ Clubs:
 - A club isn't tied to particular copies. After a copy's `last_loan_day`, it's still lent if another
   can take its place. If nobody is waiting, it's shipped to the club's branch meanwhile.
 - A copy that's later than its late days, or than its transfer, isn't counted on until it's checked in.
+- If a copy is lost or very late, the club that starts last goes short.
+- While one club is short, no spare is held for a later one: a copy is lent if a loan fits. The short
+  club gets any copy that's handed in while it can collect, so rarely the later club then lacks the one
+  that was lent. Rule 2 outranks rule 1 there.
 - A club that's short gets copies late if it can still collect them, and then it also gets copies that
   were set aside for readers. The readers who joined last give theirs up first, and keep their places.
 - Removing a copy or changing the policy is never refused, even if it leaves a club short. A
   confirmed club keeps its last day to collect, and the policy's other numbers apply to it at once.
 - A club's copy only shows as `late` once it can be there within one transfer. Until then it's `short`.
+- The desk can't undo a club's loan. A copy that's checked in again still counts as collected, so a
+  club that was handed a damaged one needs a new reservation to replace it.
 
 A club's last day to ship, which is one transfer before its first day or its last day to collect:
 - Every branch with a copy to spare is told to ship it, until enough are on their way. A branch keeps
@@ -63,6 +54,10 @@ A club's last day to ship, which is one transfer before its first day or its las
 Readers:
 - A copy is only set aside at a check-in. Until each waiting reader has one, nobody behind them may
   borrow, even from the open shelf. A copy that has to travel may arrive after a later reader's.
+- If the first reader is at another branch, and a loan only fits without the transfer, they're offered
+  the copy where it is.
+- A copy goes to the first reader even if that makes two copies cross. If the second reader's branch
+  does its tasks first, both readers get theirs a transfer later than expected.
 - A reader has the pickup days to collect, or fewer if a full loan wouldn't fit after that. They lose
   their place only by missing a full offer at their own branch. Nothing is sent to tell them of an offer.
 - Joining a list again changes the reader's branch, and keeps their place. A copy that's already
@@ -84,3 +79,6 @@ Readers:
 Quotas:
 - A title has at most 300 copies, 24 reservations and 500 waiting readers.
 - A reservation is for at most 50 copies, and ends within 1,100 days. A reader can wait for 200 titles.
+- Only the quotas limit what one member ties up. A leader can reserve every copy for three years. A
+  reader can keep a copy set aside or traveling by changing branch again and again. And since anyone
+  may join, a stranger's accounts can fill a waiting list and stop its renewals.

@@ -103,7 +103,7 @@ Where the proofs stop:
   this leaves no other any shorter. That it picks one that's waiting for the van is only tested.
 - Once the clubs can't all be served, as after a copy is lost, a hold or a refusal is only proved
   against the planner's own choice of who goes short. That this is the club that starts last is tested.
-  A copy that's lent meanwhile can still be missed by a later club, as NOTES.md asks about.
+  A copy that's lent meanwhile can still be missed by a later club, as NOTES.md allows.
 
 Checked at every change to the store, and not proved: the waiting list is never reordered, and only a
 manager changes branches and the policy. Unless it's made by staff, a change can't add, move, lend or

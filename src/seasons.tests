@@ -345,7 +345,7 @@ fn Season.scan(edit self, item: Size, take branch: Text) {
 }
 
 // A copy has to circulate if a loan fits, even while a club is short. That club may then get a copy
-// that a later one was left to count on, which is an open question in NOTES.md.
+// that a later one was left to count on, as NOTES.md allows.
 fn Season.note_a_copy_spared(edit self) {
   if @title.plan(@today).shortfalls.any(it => it.on_the_day > 0) { @promised.clear() }
 }

@@ -79,7 +79,6 @@ test "a new reservation can't count on a copy that could beat another club's lat
   ) fails :too_few_copies(0)
 }
 
-// This is an open question in NOTES.md.
 test "no spare is held for a later club, in case a short one gets its copy" {
   var title = stocked(["north", "north", "north"])
   title.reserve(club(1, 10, 50), on(0))
