@@ -50,12 +50,12 @@ fn login(name: Str) -> json.Writer { json.object().put("name", name).put("passwo
 fn days_from_now(days: Int) -> time.Date { time.date(Clock.now() + days * 24h) }
 
 // The clubs come in waves, each of which takes as many of the copies as it can.
-fn add_full_title(api: web.Client, copies: Int) -> Text {
+fn add_full_title(api: web.Client, shelf: Str, copies: Int) -> Text {
   id = post(api, "/titles", json.object().put("name", "Emma").put("author", "Austen"))
     .at("id")
     .text()
   for at in 0..copies {
-    new_copy = json.object().put("barcode", "{copies}-{at}").put("branch", "b{at % branches}")
+    new_copy = json.object().put("barcode", "{shelf}-{at}").put("branch", "b{at % branches}")
     _ = post(api, "/titles/{id}/copies", new_copy)
   }
 
@@ -85,6 +85,26 @@ fn check_plan(api: web.Client, id: Str) {
   if short != List.filled(clubs, 0) { panic("a club is short") }
 }
 
+// Longer transfers make today the first club's last day to ship, when everything is planned twice.
+fn check_last_day_to_ship(api: web.Client) {
+  id = add_full_title(api, "last", 300)
+  policy = json.object()
+    .put("loan_days", 21)
+    .put("late_days", 7)
+    .put("transfer_days", 10)
+    .put("pickup_days", 7)
+  put(api, "/policy", policy)
+  check_plan(api, id)
+  _ = timed_get(api, "tasks on a last day to ship", "/branches/b1/tasks")
+  began = Clock.monotonic()
+  for at in 0..300 {
+    _ = post(api, "/copies/last-{at}/check-in", json.object().put("branch", "b{at % branches}"))
+  }
+
+  Console.print("each check-in on that day: {(Clock.monotonic() - began) / 300}")
+  check_plan(api, id)
+}
+
 fn main() {
   url = settings.url("URL") else panic("URL isn't set")
   var api = web.Client { site: web.site(url) }, server = start()
@@ -99,12 +119,12 @@ fn main() {
     put(api, "/branches/b{at}", json.object().put("name", "Branch {at}"))
   }
 
-  titles = [add_full_title(api, 300), add_full_title(api, 60)]
+  titles = [add_full_title(api, "many", 300), add_full_title(api, "few", 60)]
 
   _ = timed_get(api, "tasks", "/branches/b0/tasks")
   began = Clock.monotonic()
   for at in 0..300 {
-    _ = post(api, "/copies/300-{at}/check-in", json.object().put("branch", "b0"))
+    _ = post(api, "/copies/many-{at}/check-in", json.object().put("branch", "b0"))
   }
 
   Console.print("each check-in: {(Clock.monotonic() - began) / 300}")
@@ -122,5 +142,6 @@ fn main() {
   _ = exec.stop(server, :kill, 0s)
   server = start()
   for id in titles { check_plan(api, id) }
+  check_last_day_to_ship(api)
   if exec.stop(server, :term, 10s) is not :exited(0) { panic("the server didn't stop cleanly") }
 }
