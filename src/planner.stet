@@ -294,6 +294,7 @@ fn choose(
 
     if there.size == count { break }
     match free[item] {
+      :out(day) => if day <= last_to_ship { borrowed.push(item) }
       :at(branch, day) if day <= by and branch == to => there.push(item)
       :at(_, day) if day <= last_to_ship => if day <= today.day {
         shelved.push(item)
@@ -302,7 +303,6 @@ fn choose(
       }
       :left_behind(branch) if today.day <= by and branch == to => there.push(item)
       :left_behind(_) if today.day < last_to_ship => shelved.push(item)
-      :out(day) if day <= last_to_ship => borrowed.push(item)
       else => {}
     }
   }
