@@ -67,8 +67,12 @@ pub fn Title.reserve(edit self, wanted: Reservation, today: Today) {
   // If every club could be served before, they all can be now, along with this one. That's also so
   // if today's vans have left, or all but the one from its own branch.
   claim if succeeds and (old self).can_serve_clubs(today) { @can_serve_clubs(today) }
-  claim every vans in [Vans.gone, :gone_except(wanted.branch)] {
-    if succeeds and (old self).can_serve_clubs_if(vans, today) { @can_serve_clubs_if(vans, today) }
+  claim if succeeds and (old self).can_serve_clubs_if(:gone, today) {
+    @can_serve_clubs_if(:gone, today)
+  }
+
+  claim if succeeds and (old self).can_serve_clubs_if(:gone_except(wanted.branch), today) {
+    @can_serve_clubs_if(:gone_except(wanted.branch), today)
   }
 
   // It's added as it was asked for, and a refusal changes nothing.

@@ -13,15 +13,11 @@ fn Vans.has_left(self, branch: Str) -> Bool {
   }
 }
 
-// Whether a copy that's shipped tomorrow would just miss its first day, or its last day to collect.
-fn Reservation.is_last_day_to_ship(self, today: Today) -> Bool {
-  arrives = today.arrival(today.day)
-  @first_day == arrives or @collect_by(today) == arrives
-}
-
-// On any other day the vans make no difference, so there's no need to plan without them.
+// Whether a copy that's shipped tomorrow would just miss a club's first day, or its last day to
+// collect. On any other day the vans make no difference, so there's no need to plan without them.
 pub fn Title.is_last_day_to_ship(self, today: Today) -> Bool {
-  @reservations.any(club => club.is_last_day_to_ship(today))
+  arrives = today.arrival(today.day)
+  @reservations.any(club => club.first_day == arrives or club.collect_by(today) == arrives)
 }
 
 fn Title.plan_if(self, vans: Vans, today: Today) -> Plan {
@@ -45,42 +41,33 @@ pub fn Title.needs_a_van(self, plan: Plan, today: Today) -> Bool {
 }
 
 // On a last day to ship, the plan may count on other shelves, but only the copy in hand is sure to
-// leave. So it goes to a club that would lack it if none of those did, if there is one.
+// leave. Returns where it would go if no other did, or none if that can wait until tomorrow.
 fn Title.place_if_vans_are_gone(self, item: Size, branch: Str, plan: Plan, today: Today) -> Place? {
   claim if result is some(place) {
     place.is_for_a_club() and place.is_instruction(branch, @reservations, today)
   }
 
-  claim if result is some(place) and @is_whole(plan) {
+  spec is_in_hand = @items[item].place == :at_branch(branch, :undecided)
+  claim if result is some(place) and is_in_hand and @is_whole(plan) and @can_serve_clubs(today) {
     @with_place(item, place).can_serve_clubs(today)
   }
 
   if not @is_last_day_to_ship(today) { return none }
+  arrives = today.arrival(today.day)
+
+  // It isn't sent away from a club at this branch, which would then need a van too.
   without = @plan_with(item, :missing, today, :gone)
-  var lacking = List<Size>()
-  for at, club in @reservations {
-    is_in_reach = if club.branch == branch {
-      club.first_day <= today.arrival(today.day)
-    } else {
-      club.is_last_day_to_ship(today)
-    }
-
-    if is_in_reach and without.shortfalls[at].exceeds(plan.shortfalls[at]) { lacking.push(at) }
+  var own = List.filled_by(@reservations.size, at => Size(at))
+  own.retain(at => @reservations[at].branch == branch and @reservations[at].first_day <= arrives)
+  own.retain(at => without.shortfalls[at].exceeds(plan.shortfalls[at]))
+  if own.min_by(at => @reservations[at].first_day) is some(first) {
+    return :at_branch(branch, :club(@reservations[first].id))
   }
 
-  // This branch's own clubs come first. Of the others, one that's late already comes last.
-  lacking.sort_by(at => {
-    club = @reservations[at]
-    if club.branch == branch { (0, club.first_day) } else { (1, -club.first_day) }
-  })
-
-  for at in lacking {
-    club = @reservations[at]
-    place = place_for(:club(club.id), branch, club.branch, today)
-    var trial = copy self
-    trial.items[item].place = place
-    if not plan.is_harmed_by(trial.plan(today)) { return place }
-  }
-
-  none
+  booking = try @plan_with(item, :at(branch, today.day), today, :gone).next_booking(item)
+  if booking.by > arrives { return none }
+  place = @place_for_club(booking, branch, today)
+  var trial = copy self
+  trial.items[item].place = place
+  if plan.is_harmed_by(trial.plan(today)) { none } else { place }
 }
