@@ -39,3 +39,18 @@ test "a branch's tasks run out, even if another branch has yet to do its own" {
   title.check_in(1, "north", on(0))
   expect pulls_at("north", title, on(0)) == []
 }
+
+test "on the last day to ship, every branch that has a spare is told to, until one has" {
+  var title = stocked(["south", "west", "west"])
+  title.reserve(club(1, 10, 10), on(0))
+  for item in [1, 2] { title.check_in(item, "west", on(0)) }
+  branch = each("south", "west")
+  if each(true, false) { title.join("bo", "west") }
+  pull = pulls_at(branch, title, on(7))[0]
+  expect pull.place == :in_transit("north", 10, :club("10"))
+
+  title.check_in(pull.item, branch, on(7))
+  for other in ["south", "west"] {
+    expect pulls_at(other, title, on(7)).all(it => it.place is not :in_transit("north", _, _))
+  }
+}

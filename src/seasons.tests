@@ -369,11 +369,19 @@ fn Season.clear_tasks(edit self, branch: Str) {
   for _ in 0..20 {
     @catch_up()
     pulls = pull_list.pulls_at(branch, @title, @today)
-    if pulls.is_empty() { return }
+    if pulls.is_empty() { return @check_van_can_leave(branch) }
     for pull in pulls { @scan(pull.item, branch) }
   }
 
   panic("the tasks never end")
+}
+
+// No club needs this branch to look again, whichever others have done their tasks already.
+fn Season.check_van_can_leave(self, branch: Str) {
+  if @can_serve_after(branches) { return }
+  for done in subsets(branches) {
+    if @can_serve_after(done) { expect @can_serve_after(done + [branch]) }
+  }
 }
 
 // Does every branch's tasks together.
