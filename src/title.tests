@@ -79,6 +79,24 @@ test "a new reservation can't count on a copy that could beat another club's lat
   ) fails :too_few_copies(0)
 }
 
+test "a new reservation can't count on a copy that could be shipped late to a short club in vain" {
+  var title = stocked(["north", "north", "north"])
+  title.reserve(club(1, 24, 50), on(0))
+  for item in 0..2 { _ = title.lend(item, "ann", on(0)) }
+  title.remove_item(2)
+
+  // The first club can collect until day 31, so a copy that's sent to it can be at south by day 34.
+  (branch, first_day): (Text, Day) = each(("south", 31), ("south", 34), ("north", 31))
+  title.reserve(Reservation { ..club(1, first_day, 50), branch }, on(0)) catch refusal {
+    expect refusal == :too_few_copies(0) and (branch, first_day) == ("south", 31)
+    return
+  }
+
+  expect title.scan(0, "west", 26) == :in_transit("north", 29, :club("24"))
+  expect title.scan(1, "north", 27) == :at_branch("north", :club("24"))
+  expect title.shortfalls_on(27) == [0, 0]
+}
+
 test "no spare is held for a later club, in case a short one gets its copy" {
   var title = stocked(["north", "north", "north"])
   title.reserve(club(1, 10, 50), on(0))
