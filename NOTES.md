@@ -25,6 +25,8 @@ Days:
 Clubs:
 - A reservation is confirmed or refused at once. A refusal says how many copies could be gathered.
   While a club is short or late, one that starts during its dates has to leave it the copies it lacks.
+  At another branch, it also can't count on a copy that could be shipped there late and not be needed,
+  unless there'd be time to ship it on.
 - A club can collect from its first day until the pickup days, or its last day, are over. Copies that
   it leaves go back into circulation. It can't renew, and its reservation is removed after its last day.
 - A club has one late day even if the policy has none, since its copies may wait for it until then.

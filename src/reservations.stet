@@ -137,7 +137,7 @@ fn Title.has_room_for(self, wanted: Reservation, today: Today) -> Bool {
 
   // A club that's short gets any copy that's handed in while it can still collect, which the plan
   // doesn't foresee. So there has to be room for those copies too.
-  owed = @copies_owed_on(wanted.first_day, plan, today)
+  owed = @copies_owed_before(wanted, plan, today)
   if owed == 0 { return true }
   var needs = trial.needs(today)
   needs[@reservations.size].wanted += owed
@@ -149,13 +149,21 @@ fn fits(plan: Plan, before: Plan) -> Bool {
   plan.shortfalls[before.shortfalls.size].on_the_day == 0 and not before.is_harmed_by(plan)
 }
 
-// Returns how many more copies the clubs would be using on a day, if none of them were short.
-fn Title.copies_owed_on(self, day: Day, plan: Plan, today: Today) -> Int {
+// Returns how many more copies the short clubs could be keeping from a new one on its first day.
+fn Title.copies_owed_before(self, wanted: Reservation, plan: Plan, today: Today) -> Int {
   var owed = 0
   for at, club in @reservations {
-    if club.first_day <= day < today.arrival(today.club_back_by(club.last_day)) {
-      owed += plan.shortfalls[at].on_the_day
+    if not (club.first_day <= wanted.first_day < today.arrival(today.club_back_by(club.last_day))) {
+      continue
     }
+
+    owed += plan.shortfalls[at].on_the_day
+
+    // It may be shipped a copy late, and then get another first. That one has to travel again.
+    collect_by = club.collect_by(today)
+    may_be_shipped = club.first_day < collect_by and today.arrival(today.day) <= collect_by
+    is_too_far = club.branch != wanted.branch and wanted.first_day < today.arrival(collect_by)
+    if may_be_shipped and is_too_far { owed += plan.shortfalls[at].in_the_end }
   }
 
   owed

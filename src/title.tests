@@ -476,8 +476,8 @@ test "on the last day to ship, a club that can be on time gets the copy in hand 
   var title = stocked(["north", "north", "north"])
   title.reserve(club(1, 28, 31), on(0))
   for item in 0..2 { _ = title.lend(item, "ann", on(0)) }
-  title.remove_item(2)
   title.reserve(Reservation { ..club(1, 31, 50), branch: "south" }, on(0))
+  title.remove_item(2)
 
   // The other copy could serve either club, until it's handed in at the late one's own branch.
   expect title.scan(0, "west", 28) == :in_transit("south", 31, :club("31"))
