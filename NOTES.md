@@ -1,13 +1,18 @@
 # Notes
 
 ## Open questions
-None.
+- Tasks include "each copy that a check-in would now offer for a short loan". With twelve held copies
+  and one reader, any of the twelve would be offered, but only one can be. A branch's list has one
+  copy for each such reader, and doesn't run out while a check-in there would make a short offer.
+  Should it list all twelve?
 
 ## Rules that must always hold
 1. No renewal, loan or new reservation leaves my confirmed club short.
-2. No copy is held idle while a full loan and its margin would still fit.
+2. No copy is held idle while a full loan, or a shorter one that a waiting reader accepts at their
+   branch, would still fit with its margin.
 3. A copy serves one reservation at a time.
-4. Nobody who joined the waiting list after me is offered a copy before me.
+4. While I have no offer, a copy only goes to someone behind me if it couldn't give me a loan that I
+   accept. Everyone accepts a full loan.
 5. What the desk has been told is recorded stays recorded, and is recorded once.
 6. Only I and the staff can see or change what I borrow, wait for and reserve.
 7. My own place in line never stops my renewal, and my renewal never takes another reader's turn.
@@ -15,6 +20,8 @@ None.
 9. If no copy is lost, returns and vans keep within their days, the policy stays the same, and each
    branch clears its tasks once a day at any hour, my confirmed club has all of its copies on its
    first day.
+10. A short loan never leaves a confirmed club short, and never gives me fewer days than I'd asked
+    for when it was offered.
 
 ## Other rules
 Days:
@@ -30,13 +37,13 @@ Clubs:
 - A club can collect from its first day until the pickup days, or its last day, are over. Copies that
   it leaves go back into circulation. It can't renew, and its reservation is removed after its last day.
 - A club has one late day even if the policy has none, since its copies may wait for it until then.
-- A club isn't tied to particular copies. After a copy's `last_loan_day`, it's still lent if another
-  can take its place. If nobody is waiting, it's shipped to the club's branch meanwhile.
+- A club isn't tied to particular copies. After a copy's `last_loan_day`, it still gets a full loan
+  if another can take its place. If nobody is waiting, it's shipped to the club's branch meanwhile.
 - A copy that's later than its late days, or than its transfer, isn't counted on until it's checked in.
 - If a copy is lost or very late, the club that starts last goes short.
 - While one club is short, no spare is held for a later one: a copy is lent if a loan fits. The short
   club gets any copy that's handed in while it can collect, so rarely the later club then lacks the one
-  that was lent. Rule 2 outranks rule 1 there.
+  that was lent. Rule 2 outranks rules 1 and 10 there.
 - A club that's short gets copies late if it can still collect them, and then it also gets copies that
   were set aside for readers. The readers who joined last give theirs up first, and keep their places.
 - Removing a copy or changing the policy is never refused, even if it leaves a club short. A
@@ -55,15 +62,16 @@ A club's last day to ship, which is one transfer before its first day or its las
 
 Readers:
 - A copy is only set aside at a check-in. Until each waiting reader has one, nobody behind them may
-  borrow, even from the open shelf. A copy that has to travel may arrive after a later reader's.
-- If the first reader is at another branch, and a loan only fits without the transfer, they're offered
-  the copy where it is.
+  have a full loan, even from the open shelf. A copy that has to travel may arrive after a later reader's.
+- If the first reader is at another branch, and a full loan only fits without the transfer, they're
+  offered the copy where it is.
 - A copy goes to the first reader even if that makes two copies cross. If the second reader's branch
   does its tasks first, both readers get theirs a transfer later than expected.
 - A reader has the pickup days to collect, or fewer if a full loan wouldn't fit after that. They lose
-  their place only by missing a full offer at their own branch. Nothing is sent to tell them of an offer.
-- Joining a list again changes the reader's branch, and keeps their place. A copy that's already
-  waiting for them stays where it is until that offer ends.
+  their place only by missing a full loan that waited all of those days at their own branch. Nothing
+  is sent to tell them of an offer.
+- Joining a list again replaces the reader's branch and `min_days`, and keeps their place. A copy
+  that's already waiting for them stays where it is, with its dates, until that offer ends.
 - A renewal is refused while another reader, ahead or behind, waits with no copy set aside. A reader
   who renews keeps their own place.
 - A renewal is a full loan from today, and never shortens one. There's no limit on how many, and an
@@ -77,6 +85,26 @@ Readers:
 - A name may be an email address, but nothing checks whose it is. Staff should trust it no more than
   any other name.
 - No history of loans is kept, and accounts can't be deleted. A manager can't change their own role.
+
+Short loans:
+- A reader's `min_days`, from 1 to 365, is the fewest days that they accept. With none, they take only
+  full loans. It makes no difference to a check-in at which a full loan fits.
+- Otherwise the loan is due on the latest date that fits, with a full loan's margin and count of vans.
+  The copy is offered to the first reader with none set aside who'd have their `min_days` from the day
+  that it's at their own branch, and only at that branch. If it suits nobody, it goes to the club.
+- A short offer lasts for the pickup days, or until the last day that leaves the reader's `min_days`.
+  It counts as a copy set aside, and is taken back for a club as any offer is.
+- It's decided again when its copy arrives, by the branch and `min_days` that each reader has then.
+- Missing one costs no place. If it waited all of the pickup days at the branch that's still the
+  reader's, their `min_days` is cleared, even one that they've set since.
+- It's lent until its `due`, whichever day it's collected, even if the club has canceled or the
+  policy has changed.
+- The desk's `min_days` only matters if the copy isn't set aside and a full loan doesn't fit. The one
+  on the reader's entry isn't used in its place. The loan is due on the latest date that fits, counting
+  any other copy that's set aside for this reader as free. Too few days get `club_would_be_short`.
+  After that, it gets `readers_ahead` only if a check-in would offer the copy to someone ahead.
+- A branch is told to fetch a copy for a short loan, even a held one, and even if the reader's own
+  branch has one too. If it does its tasks first, they get theirs a transfer later than expected.
 
 Quotas:
 - A title has at most 300 copies, 24 reservations and 500 waiting readers.
