@@ -599,6 +599,37 @@ test "a renewal can't count on a copy leaving a shelf today" {
   })
 }
 
+// Joins at the desk. `min_days` is JSON, so that a test can send anything.
+fn Library.ask(self, reader: Str, min_days: Str, branch: Str = "north") -> Reply {
+  body = `{"branch":"` + branch + `","min_days":` + min_days + "}"
+  @desk.put("/titles/{@title}/waiting/{reader}", body)
+}
+
+test "a reader says how few days they'd accept, and joining again replaces or clears that" {
+  with_server(() => {
+    (library, ann, bo) = (open_with_first_policy([]), sign_up("ann"), sign_up("bo"))
+    path = "/titles/{library.title}"
+    expect ann.put("{path}/waiting/ann", `{"branch":"north","min_days":1}`).status() == 204
+    _ = library.join(bo, "bo", "north")
+    for bad in ["0", "366", "-1", "7.5", `"7"`, `""`, "true", "[7]"] {
+      expect library.ask("ann", bad).status() == 400
+    }
+
+    expect ann.get(path).int_at("waiting.min_days") == 1 and not bo.get(path).contains("min_days")
+    expect library.ask("ann", "365").status() == 204
+    expect library.plan().int_at("waiting.0.min_days") == 365
+
+    cleared = if each(true, false) {
+      library.ask("ann", "null")
+    } else {
+      library.join(ann, "ann", "north")
+    }
+
+    expect cleared.status() == 204 and not library.plan().contains("min_days")
+    expect ann.get(path).int_at("waiting.position") == 1
+  })
+}
+
 fn refusal(reply: Reply) -> Text {
   expect reply.status() == 409
   reply.text_at("error")

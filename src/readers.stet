@@ -4,6 +4,7 @@ import json { Json }
 import server/http { Request, Response, SignedIn }
 import server/verbs { Verbs }
 import ./access
+import ./calendar { SomeDays }
 import ./state { Code, database }
 import ./views
 
@@ -28,13 +29,13 @@ fn renew(caller: SignedIn<Text>, request: Request, barcode: Str) -> Response {
   })
 }
 
-data Pickup is Json { branch: Code }
+data Pickup is Json { branch: Code, min_days: SomeDays? }
 
 fn join(caller: SignedIn<Text>, request: Request, id: Str, name: Str, pickup: Pickup) -> Response {
   database.write(request, caller, (state, tx) => {
     reader = access.viewer_for(caller).reader_named(name, tx.members)
     state.check_branch(pickup.branch)
-    state.edit_title(id, tx.now, (title, _) => title.join(reader, pickup.branch))
+    state.edit_title(id, tx.now, (title, _) => title.join(reader, pickup.branch, pickup.min_days))
     if state.waits_for_more_than(reader, max_lists_per_reader, state.today(tx.now)) {
       fail error.conflict("a reader can wait for {max_lists_per_reader} titles", "too_many_lists")
     }

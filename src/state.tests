@@ -107,6 +107,7 @@ test "only staff change someone else's place on a waiting list" {
   (role, is_staff): (Role, Bool) = each((:leader, false), (:desk, true))
   expect may_edit("bo", role, "wanted", title => title.leave("ann")) == is_staff
   expect may_edit("bo", role, "wanted", title => title.join("ann", "south")) == is_staff
+  expect may_edit("bo", role, "wanted", title => title.join("ann", "north", 7)) == is_staff
   expect may_edit("bo", role, "wanted", title => title.join("cy", "north")) == is_staff
   expect may_edit("bo", role, "wanted", title => {
     title.leave("ann")

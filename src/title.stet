@@ -3,7 +3,7 @@
 part arrangements, check_in, loans, reservations, title_proofs, vans, waiting
 
 import server/store
-import ./calendar { Day, Days, Today }
+import ./calendar { Day, Days, SomeDays, Today }
 import ./planner {
   are_counts, Arrangement, Booking, is_servable, Need, no_club_loses, none_short, Plan, Seat,
   Supply,

@@ -39,7 +39,7 @@ fn is_released(member: Str, was: Place, now: Place, day: Day, may_take_back: Boo
   }
 }
 
-// Returns whether nobody but this member has joined, left or changed their branch, except for those
+// Returns whether nobody but this member has joined, left or changed their entry, except for those
 // who missed a full offer at their own branch.
 pub fn keeps_others_waiting(member: Str, was: Title, now: Title, day: Day) -> Bool {
   now.waiting.all(waiter => waiter.reader == member or was.waiting.has(waiter))

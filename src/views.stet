@@ -81,6 +81,7 @@ pub data WaiterView is Json {
   position: Int,  // The first is 1.
   reader: Text,
   branch: Text,
+  min_days: Int?,
   expected: Date?,  // none if no copy can be counted on
   offer: OfferView?,
 }
@@ -98,6 +99,7 @@ fn waiter_view(title: Title, at: Size, expected: Map<Text, Day>, members: Member
     position: at + 1,
     reader: name_of(waiter.reader, members),
     branch: waiter.branch,
+    min_days: waiter.min_days,
     expected: expected.get(waiter.reader).map(day => date(day)),
     offer: offer_view(title, waiter.reader),
   }

@@ -7,6 +7,9 @@ pub data Waiter {
   reader: Text,
   branch: Text,
   ticket: Int,  // A reader who loses their place and joins again gets a new one.
+
+  // The fewest days that they'd accept. With none, they take only full loans.
+  min_days: SomeDays? = none,
 }
 
 // A copy that's set aside for a reader. It's a full offer if it's at the branch that they chose,
@@ -17,8 +20,8 @@ pub fn Title.find_waiter(self, reader: Str) -> Size? {
   @waiting.find_where(waiter => waiter.reader == reader)
 }
 
-// A reader who's already waiting keeps their place, and only changes their branch.
-pub fn Title.join(edit self, reader: Str, branch: Str) {
+// A reader who's already waiting keeps their place, and only changes what they ask for.
+pub fn Title.join(edit self, reader: Str, branch: Str, min_days: SomeDays? = none) {
   spec was = old @waiting
 
   // A new reader goes to the back, and nobody else is affected.
@@ -29,7 +32,9 @@ pub fn Title.join(edit self, reader: Str, branch: Str) {
   }
 
   claim if succeeds {
-    any waiter in @waiting { waiter.reader == reader and waiter.branch == branch }
+    any waiter in @waiting {
+      waiter.reader == reader and waiter.branch == branch and waiter.min_days == min_days
+    }
   }
 
   claim @waiting.filter(it => it.reader != reader) == was.filter(it => it.reader != reader)
@@ -37,11 +42,12 @@ pub fn Title.join(edit self, reader: Str, branch: Str) {
 
   if @find_waiter(reader) is some(at) {
     @waiting[at].branch = branch
+    @waiting[at].min_days = min_days
     return
   }
 
   if @waiting.size >= max_waiting { fail Refusal.too_many_waiting }
-  @waiting.push(Waiter { reader, branch, ticket: @next_ticket })
+  @waiting.push(Waiter { reader, branch, ticket: @next_ticket, min_days })
   @next_ticket += 1
 }
 
