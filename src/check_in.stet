@@ -158,33 +158,34 @@ fn Title.place_for_reader(
   is_shipped =
     waiter.branch != branch and @can_stay_out(item, today.due_after(arrives), plan, today, vans)
   (to, ready): (Str, Day) = if is_shipped { (waiter.branch, arrives) } else { (branch, today.day) }
-  collect_by = @last_day_to_collect(item, ready, plan, today, vans)
+  (earliest, latest) = (today.due_after(ready), today.due_after(today.collect_by(ready)))
+  collect_by = @latest_due(item, earliest, latest, plan, today, vans) - today.policy.loan_days
   is_full = to == waiter.branch and collect_by == today.collect_by(ready)
   place_for(:reader(Offer { reader: waiter.reader, collect_by, is_full }), branch, to, today)
 }
 
-// A loan fits if it starts on `ready`, and once one doesn't fit, no later one does.
-fn Title.last_day_to_collect(
+// Returns the latest due date that fits, up to `latest`, given that `earliest` does. Once one
+// doesn't fit, no later one does.
+fn Title.latest_due(
   self,
   item: Size,
-  ready: Day,
+  earliest: Day,
+  latest: Day,
   plan: Plan,
   today: Today,
   vans: Vans,
 ) -> Day {
-  claim ready <= result <= ready + today.policy.pickup_days
-  claim if @is_whole(plan) and result != ready {
-    @can_spare_if(vans, item, result + today.policy.loan_days, today)
+  require earliest <= latest
+  claim earliest <= result <= latest
+  claim if @is_whole(plan) and result != earliest { @can_spare_if(vans, item, result, today) }
+  claim if are_counts(plan) and result != latest {
+    not @can_spare_if(vans, item, result + 1, today)
   }
 
-  var fits = ready, too_late = today.collect_by(ready) + 1
+  var fits = earliest, too_late = latest + 1
   while too_late - fits > 1 {
-    day = fits + (too_late - fits) / 2
-    if @can_stay_out(item, today.due_after(day), plan, today, vans) {
-      fits = day
-    } else {
-      too_late = day
-    }
+    due = fits + (too_late - fits) / 2
+    if @can_stay_out(item, due, plan, today, vans) { fits = due } else { too_late = due }
   }
 
   fits
