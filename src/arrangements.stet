@@ -65,12 +65,17 @@ spec fn Loan.latest_return(self, today: Today) -> Int {
   @due + if @reservation is none { today.policy.late_days } else { club_late_days(today) }
 }
 
+// When the loan is due if its reader comes on the last day that they may.
+spec fn Offer.last_due(self, today: Today) -> Int {
+  if @due is some(due) { due } else { @collect_by + today.policy.loan_days }
+}
+
 // Whether the copy will be there in time, even if its reader takes every day that they're allowed.
 spec fn Place.can_be_at(self, to: Str, by: Int, today: Today, vans: Vans) -> Bool {
   match self {
     :on_loan(loan) => today.day <= loan.latest_return(today) <= by - today.policy.transfer_days
     :at_branch(_, :reader(offer)) | :in_transit(_, _, :reader(offer)) =>
-      offer.collect_by + today.policy.loan_days + margin(today) <= by
+      offer.last_due(today) + margin(today) <= by
     :at_branch(branch, _) =>
       branch == to or first_van(branch, today, vans) + today.policy.transfer_days <= by
     :in_transit(branch, arrives, _) =>

@@ -123,6 +123,7 @@ fn Title.best_place(self, item: Size, branch: Str, today: Today, vans: Vans) -> 
   plan = @plan(today)
   booking = plan.next_booking(item)
   if not @can_stay_out(item, today.due_after(today.day), plan, today, vans) {
+    if @place_for_short_loan(item, branch, plan, today, vans) is some(place) { return place }
     if @place_if_vans_are_gone(item, branch, plan, today) is some(place) { return place }
     needed = booking else panic("lending a copy that no club could use can't harm one")
     return @place_for_club(needed, branch, today)

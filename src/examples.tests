@@ -29,3 +29,7 @@ pub fn club(copies: CopyCount, first_day: Day, last_day: Day) -> Reservation {
 pub fn offer(reader: Str, collect_by: Day, is_full: Bool = true) -> Purpose {
   :reader(Offer { reader, collect_by, is_full })
 }
+
+pub fn short_offer(reader: Str, collect_by: Day, due: Day, is_full: Bool = true) -> Purpose {
+  :reader(Offer { reader, collect_by, is_full, due })
+}

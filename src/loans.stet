@@ -60,13 +60,7 @@ pub fn Title.lend(edit self, item: Size, reader: Str, today: Today) -> Loan {
   }
 
   :at_branch(branch, _) = @items[item].place else fail Refusal.not_at_a_branch
-  if @items[item].place.offer() is some(offer) {
-    if offer.reader != reader { fail Refusal.set_aside }
-  } else if @would_jump_the_line(reader) {
-    fail Refusal.readers_ahead
-  }
-
-  loan = Loan { borrower: reader, branch, due: today.due_after(today.day) }
+  loan = Loan { borrower: reader, branch, due: @due_for(item, reader, today) }
   var trial = @without(reader)
   proof @ending_offers_is_safe(trial, -1, 0, today, :to_leave)
   proof @ending_offers_is_safe(trial, item, due, today, vans)
@@ -79,6 +73,17 @@ pub fn Title.lend(edit self, item: Size, reader: Str, today: Today) -> Loan {
   if not is_set_aside and trial.needs_a_van(before, today) { fail Refusal.club_would_be_short }
   self = trial
   loan
+}
+
+// Returns when the reader's loan would be due, and fails if it isn't their turn.
+fn Title.due_for(self, item: Size, reader: Str, today: Today) -> Day {
+  if @items[item].place.offer() is some(offer) {
+    if offer.reader != reader { fail Refusal.set_aside }
+    return offer.due_after(today.day, today)
+  }
+
+  if @would_jump_the_line(reader) { fail Refusal.readers_ahead }
+  today.due_after(today.day)
 }
 
 fn Title.without(self, reader: Str) -> Title {

@@ -630,6 +630,141 @@ test "a reader says how few days they'd accept, and joining again replaces or cl
   })
 }
 
+// Copy c0 is at north, and the Owls have one copy confirmed there for days 30 to 40. The readers
+// join at north, each with their `min_days`. Returns the Owls' path too.
+fn open_for_short_loans(readers: [(Str, Str)]) -> (Library, Text) {
+  library = open_with_first_policy(["north"])
+  owls = library.reserve_at("north", 1, 30, 40).text_at("id")
+  for (name, min_days) in readers {
+    _ = sign_up(name)
+    expect library.ask(name, min_days).status() == 204
+  }
+
+  (library, "/reservations/{owls}")
+}
+
+// Returns a check-in's action and reader, and the days of its `collect_by` and `due`.
+fn short_offer_in(reply: Reply) -> (Text, Text, Int, Int) {
+  (
+    reply.text_at("action"),
+    reply.text_at("copy.for_reader"),
+    day_in(reply, "copy.collect_by"),
+    day_in(reply, "copy.due"),
+  )
+}
+
+fn day_in(reply: Reply, field: Str) -> Int {
+  shown = reply.text_at(field)
+  List.filled_by(100, number => date_of(number)).find(shown) else panic("{shown} is far off")
+}
+
+test "a held copy is offered for a short loan, and is lent until the day that the offer shows" {
+  with_server(() => {
+    (library, _) = open_for_short_loans([("ann", "null")])
+    ann = log_in("ann")
+    expect library.check_in("c0", "north").text_at("action") == "hold"
+    for bad in ["0", "366", `"7"`] { expect library.ask("ann", bad).status() == 400 }
+    expect library.ask("ann", "7").status() == 204
+    expect library.desk.get("/branches/north/tasks").json_at("tasks.0.pull")
+      == `[{"barcode":"c0","action":"lend"}]`
+    expect short_offer_in(library.check_in("c0", "north")) == ("lend", "ann", 7, 20)
+    seen = ann.get("/titles/{library.title}")
+    expect day_in(seen, "waiting.offer.collect_by") == 7 and day_in(seen, "waiting.offer.due") == 20
+
+    wait(5 * day)
+    expect day_in(library.lend("c0", "ann"), "due") == 20
+    expect library.plan().int_at("waiting.size") == 0
+    wait(5 * day)
+    expect refusal(ann.post("/copies/c0/renewal", "")) == "club_would_be_short"
+  })
+}
+
+test "a short offer goes to the first reader whom it suits, and the others keep their places" {
+  checked_in_on = each(6, 7, 14)
+  with_server(() => {
+    (library, _) = open_for_short_loans([("ann", "null"), ("bo", "14"), ("cy", "7")])
+    wait(checked_in_on * day)
+    reply = library.check_in("c0", "north")
+    match checked_in_on {
+      6 => expect short_offer_in(reply) == ("lend", "bo", 6, 20)
+      7 => expect short_offer_in(reply) == ("lend", "cy", 13, 20)
+      else => expect reply.text_at("action") == "hold"
+    }
+
+    plan = library.plan()
+    expect [0, 1, 2].map(at => plan.text_at("waiting.{at}.reader")) == ["ann", "bo", "cy"]
+  })
+}
+
+test "if a full loan fits, the first reader is offered that, whatever anyone asked for" {
+  with_server(() => {
+    (library, owls) = open_for_short_loans([("ann", "null"), ("bo", "14"), ("cy", "7")])
+    _ = library.desk.delete(owls)
+    reply = library.check_in("c0", "north")
+    expect reply.text_at("copy.for_reader") == "ann" and day_in(reply, "copy.collect_by") == 7
+    expect not reply.contains(`"due"`) and not library.plan().contains(`"due"`)
+  })
+}
+
+test "a short offer counts its days from when the copy is at the reader's own branch" {
+  checked_in_on = each(3, 4)
+  with_server(() => {
+    (library, _) = open_for_short_loans([("bo", "14"), ("cy", "7")])
+    _ = library.ask("bo", "14", "south")
+    wait(checked_in_on * day)
+    reply = library.check_in("c0", "north")
+    if checked_in_on == 4 {
+      expect short_offer_in(reply) == ("lend", "cy", 11, 20)
+      return
+    }
+
+    expect short_offer_in(reply) == ("ship", "bo", 6, 20) and day_in(reply, "copy.arrives") == 6
+    wait(3 * day)
+    expect short_offer_in(library.check_in("c0", "south")) == ("lend", "bo", 6, 20)
+  })
+}
+
+test "a short offer is taken back for a new margin, and otherwise outlasts its club and a restart" {
+  with_server(() => {
+    (library, owls) = open_for_short_loans([("ann", "7")])
+    expect short_offer_in(library.check_in("c0", "north")) == ("lend", "ann", 7, 20)
+    wait(day)
+    policy = calendar.Policy { ..calendar.first_policy, late_days: 10 }
+    expect library.boss.put("/policy", json.encode(policy)).status() == 200
+    plan = library.plan()
+    expect not plan.contains("offer") and plan.int_at("waiting.0.min_days") == 7
+    expect short_offer_in(library.check_in("c0", "north")) == ("lend", "ann", 8, 17)
+
+    expect library.desk.delete(owls).status() == 204
+    kill()
+    start([])
+    wait(day)
+    expect day_in(library.lend("c0", "ann"), "due") == 17
+  })
+}
+
+test "a short offer can't count on a copy leaving another shelf today" {
+  checked_in_on = each(6, 7)
+  with_server(() => {
+    (library, _) = open_for_short_loans([])
+    _ = library.add_copy("c1", "south")
+    expect library.reserve_at("north", 1, 10, 40).status() == 201
+    _ = sign_up("ann")
+    _ = library.ask("ann", "7")
+    wait(checked_in_on * day)
+    reply = library.check_in("c0", "north")
+    if checked_in_on == 7 {
+      expect reply.text_at("action") == "hold"
+      return
+    }
+
+    expect short_offer_in(reply) == ("lend", "ann", 13, 20)
+    wait(day)
+    expect day_in(library.lend("c0", "ann"), "due") == 20
+    expect library.plan().text_at("copies.1.branch") == "south"
+  })
+}
+
 fn refusal(reply: Reply) -> Text {
   expect reply.status() == 409
   reply.text_at("error")

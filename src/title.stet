@@ -1,6 +1,6 @@
 // One title's copies, reservations and waiting list. Only this module's methods can change them,
 // and each takes the day as an argument, so none of them touches the clock or the store.
-part arrangements, check_in, loans, reservations, title_proofs, vans, waiting
+part arrangements, check_in, loans, reservations, short_loans, title_proofs, vans, waiting
 
 import server/store
 import ./calendar { Day, Days, SomeDays, Today }
@@ -188,8 +188,8 @@ fn Title.needs(self, today: Today) -> List<Need> {
 // What the planner is told of a copy, which is neither more nor less than can be counted on.
 spec fn Place.counts_as(self, supply: Supply, today: Today, vans: Vans) -> Bool {
   match self {
-    :at_branch(_, :reader(offer)) | :in_transit(_, _, :reader(offer)) => supply is :out(day)
-      and day == offer.collect_by + today.policy.loan_days + today.policy.late_days
+    :at_branch(_, :reader(offer)) | :in_transit(_, _, :reader(offer)) =>
+      supply is :out(day) and day == offer.last_due(today) + today.policy.late_days
     :at_branch(branch, _) if first_van(branch, today, vans) > today.day =>
       supply is :left_behind(there) and there == branch
     :at_branch(branch, _) => supply is :at(there, day) and there == branch and day == today.day
@@ -206,7 +206,7 @@ fn Place.supply(self, today: Today, vans: Vans = :to_leave) -> Supply {
   claim @counts_as(result, today, vans)
 
   if @offer() is some(offer) {
-    return :out(today.back_by(today.due_after(offer.collect_by)))
+    return :out(today.back_by(offer.due_after(offer.collect_by, today)))
   }
 
   match self {

@@ -1,5 +1,5 @@
 import ./calendar { Day }
-import ./examples { club, offer, on, stocked }
+import ./examples { club, offer, on, short_offer, stocked }
 import ./planner { Shortfall }
 
 fn Title.shortfalls_on(self, day: Day) -> List<Int> {
@@ -366,7 +366,7 @@ test "a reader keeps their place if the offer that they miss is at a branch that
   expect title.readers() == ["ann", "bo"]
 }
 
-test "a reader who doesn't collect a short offer keeps their place" {
+test "a reader who had fewer than the pickup days to collect keeps their place" {
   var title = stocked(["north"])
   title.reserve(club(1, 33, 60), on(0))
   title.join("ann", "north")
@@ -483,4 +483,76 @@ test "on the last day to ship, a club that can be on time gets the copy in hand 
   expect title.scan(0, "west", 28) == :in_transit("south", 31, :club("31"))
   expect title.scan(1, "north", 28) == :at_branch("north", :club("28"))
   expect title.shortfalls_on(28) == [0, 0]
+}
+
+// The club needs every copy on day 30, so a loan has to be due by day 20.
+fn held_for_a_club(branches: [Str]) -> Title {
+  var title = stocked(branches)
+  title.reserve(club(branches.size, 30, 40), on(0))
+  title
+}
+
+test "a reader with a short offer is passed over for the next copy" {
+  var title = held_for_a_club(["north", "north", "north"])
+  for reader in ["ann", "bo"] { title.join(reader, "north", 7) }
+  expect title.scan(0, "north", 0) == :at_branch("north", short_offer("ann", 7, 20))
+  expect title.scan(1, "north", 0) == :at_branch("north", short_offer("bo", 7, 20))
+  expect title.scan(2, "north", 0) == :at_branch("north", :club("30"))
+  expect title.lend(0, "bo", on(0)) fails :set_aside
+}
+
+test "a full loan suits a reader who asked for more days, and a short one doesn't" {
+  var title = stocked(["north"])
+  title.reserve(club(1, 31, 40), on(0))
+  title.join("ann", "north", each(21, 365))
+  (day, purpose) = each((0, offer("ann", 0, is_full: false)), (1, Purpose.club("31")))
+  expect title.scan(0, "north", day) == :at_branch("north", purpose)
+}
+
+test "joining again leaves a short offer as it is" {
+  var title = held_for_a_club(["north"])
+  title.join("ann", "north", 7)
+  offered = title.scan(0, "north", 0)
+  title.join("ann", each("north", "south"), each(none, some(1), some(19)))
+  expect title.scan(0, "north", 7) == offered
+  expect title.lend(0, "ann", on(7)).due == 20
+}
+
+test "a short offer is decided again when its copy arrives" {
+  var title = held_for_a_club(["north"])
+  title.join("ann", "south")
+  title.join("bo", "south", 7)
+  expect title.scan(0, "north", 0) == :in_transit("south", 3, short_offer("bo", 10, 20))
+
+  var changed = copy title
+  changed.join("ann", "south", 7)
+  expect changed.scan(0, "south", 2) == :at_branch("south", short_offer("ann", 9, 20))
+
+  changed = copy title
+  changed.join("bo", "south", 18)
+  expect changed.scan(0, "south", 3) == :in_transit("north", 6, :club("30"))
+
+  title.cancel(0)
+  expect title.scan(0, "south", 3) == :at_branch("south", offer("ann", 10))
+}
+
+test "a short offer keeps its due date, even if a full loan has become shorter" {
+  var title = held_for_a_club(["north"]), today = on(1)
+  title.join("ann", "north", 14)
+  _ = title.scan(0, "north", 0)
+  today.policy.loan_days = each(1, 365)
+  title.catch_up(today)
+  expect title.lend(0, "ann", today).due == 20
+}
+
+test "a short offer is taken back for a club, from the reader who joined last" {
+  var title = stocked(["north", "north", "north"])
+  title.reserve(club(1, 20, 60), on(0))
+  title.reserve(club(2, 30, 60), on(0))
+  for reader in ["ann", "bo"] { title.join(reader, "north", 14) }
+  for item in 0..2 { expect title.scan(item, "north", 0).offer()?.due == 20 }
+  title.remove_item(2)
+  title.catch_up(on(1))
+  expect title.item_offered_to("ann") == 0 and title.item_offered_to("bo") is none
+  expect title.waiting.map(waiter => waiter.min_days) == [14, 14]
 }

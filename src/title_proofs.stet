@@ -39,7 +39,7 @@ proof fn Title.moving_is_safe(
   require @can_serve_clubs(today) and plan == @plan(today)
   require match place {
     :at_branch(_, :reader(offer)) | :in_transit(_, _, :reader(offer)) =>
-      @can_spare_if(vans, item, offer.collect_by + today.policy.loan_days, today)
+      @can_spare_if(vans, item, offer.last_due(today), today)
     :at_branch(here, _) => here == branch
     :in_transit(to, arrives, _) => plan.next_booking(item) is some(next)
       and @reservations.get(next.need) is some(club)

@@ -86,7 +86,13 @@ pub data WaiterView is Json {
   offer: OfferView?,
 }
 
-pub data OfferView { barcode: Text, status: Status, branch: Text, collect_by: Date }
+pub data OfferView {
+  barcode: Text,
+  status: Status,
+  branch: Text,
+  collect_by: Date,
+  due: Date?,  // Only a short offer has one.
+}
 
 pub fn waiting_views(title: Title, members: Members, today: Today) -> List<WaiterView> {
   expected = forecast.expected_days(title, today)
@@ -113,6 +119,7 @@ fn offer_view(title: Title, reader: Str) -> OfferView? {
     status: status_of(place),
     branch: place.branch(),
     collect_by: date(offer.collect_by),
+    due: offer.due.map(day => date(day)),
   }
 }
 
@@ -181,14 +188,14 @@ pub data CopyView is Json {
   branch: Text,  // where it is, is going or was lent
   arrives: Date? = none,
   borrower: Text? = none,
-  due: Date? = none,
+  due: Date? = none,  // of a loan, or a short offer
   for_reader: Text? = none,
   collect_by: Date? = none,
   for_reservation: Text? = none,  // the one that it's held, shipped or lent for
   next_club: NextClub? = none,
 }
 
-// After `last_loan_day`, the copy is only lent if another can take its place.
+// After `last_loan_day`, the copy only gets a full loan if another can take its place.
 pub data NextClub { reservation: Text, club: Text, needed_on: Date, last_loan_day: Date }
 
 pub fn copy_view(title: Title, item: Size, plan: Plan, members: Members, today: Today) -> CopyView {
@@ -226,6 +233,7 @@ fn CopyView.show_purpose(edit self, purpose: Purpose, members: Members) {
     :reader(offer) => {
       @for_reader = name_of(offer.reader, members)
       @collect_by = date(offer.collect_by)
+      @due = offer.due.map(day => date(day))
     }
     :club(reservation) => @for_reservation = reservation
   }

@@ -12,9 +12,19 @@ pub data Waiter {
   min_days: SomeDays? = none,
 }
 
-// A copy that's set aside for a reader. It's a full offer if it's at the branch that they chose,
-// for all of the pickup days. Near a club's date there may only be time for less.
-pub data Offer { reader: Text, collect_by: Day, is_full: Bool }
+// A copy that's set aside for a reader.
+pub data Offer {
+  reader: Text,
+  collect_by: Day,
+
+  // Whether it waits for all of the pickup days, at the branch that they chose. Near a club's date
+  // there may only be time for less.
+  is_full: Bool,
+  due: Day? = none,  // Only a short offer has one.
+} where due is none or (due is some(day) and collect_by < day)
+
+// The day on which the loan is due, if it's collected on `start`.
+fn Offer.due_after(self, start: Day, today: Today) -> Day { @due else today.due_after(start) }
 
 pub fn Title.find_waiter(self, reader: Str) -> Size? {
   @waiting.find_where(waiter => waiter.reader == reader)
@@ -213,7 +223,7 @@ fn Title.end_stale_offer(edit self, item: Size, today: Today) {
     :in_transit(_, arrives, :reader(_)) if today.day > arrives => @items[item].place.release()
     :at_branch(branch, :reader(offer)) if today.day > offer.collect_by => {
       is_at_own_branch = @waiting.any(it => it.reader == offer.reader and it.branch == branch)
-      if offer.is_full and is_at_own_branch { @leave(offer.reader) }
+      if offer.is_full and offer.due is none and is_at_own_branch { @leave(offer.reader) }
       @items[item].place.release()
     }
     else => {}
