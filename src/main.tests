@@ -765,6 +765,28 @@ test "a short offer can't count on a copy leaving another shelf today" {
   })
 }
 
+test "missing a short offer costs no place, and clears min_days only after all the pickup days" {
+  with_server(() => {
+    (library, _) = open_for_short_loans([("ann", "7"), ("bo", "7")])
+    expect short_offer_in(library.check_in("c0", "north")) == ("lend", "ann", 7, 20)
+    wait(8 * day)
+
+    // Another reader's change is the first to be saved, and the store's rules have to allow it.
+    if each(true, false) {
+      expect library.join(sign_up("cy"), "cy", "north").status() == 204
+    }
+
+    seen = log_in("ann").get("/titles/{library.title}")
+    expect seen.int_at("waiting.position") == 1 and not seen.contains("min_days")
+    expect short_offer_in(library.check_in("c0", "north")) == ("lend", "bo", 13, 20)
+
+    wait(6 * day)
+    seen_by_bo = log_in("bo").get("/titles/{library.title}")
+    expect seen_by_bo.int_at("waiting.position") == 2 and seen_by_bo.int_at("waiting.min_days") == 7
+    expect library.check_in("c0", "north").text_at("action") == "hold"
+  })
+}
+
 fn refusal(reply: Reply) -> Text {
   expect reply.status() == 409
   reply.text_at("error")

@@ -29,7 +29,16 @@ fn library() -> State {
   state.titles.put("moved", copy title)
   title = stocked(["north", "north"])
   title.reserve(club(1, 10, 20), on(0))
-  state.titles.put("reserved", title)
+  state.titles.put("reserved", copy title)
+
+  // Ann and Bo are offered loans until day 20. She has all of the pickup days, and he has six.
+  title = Title("Dubliners", "Joyce")
+  for barcode in ["d0", "d1"] { _ = title.add_item(barcode, "north") }
+  title.reserve(club(2, 30, 40), on(0))
+  title.join("ann", "north", 7)
+  title.join("bo", "north", 14)
+  for item in 0..2 { title.check_in(item, "north", on(0)) }
+  state.titles.put("short", title)
   state
 }
 
@@ -122,6 +131,17 @@ test "anyone's change may drop a reader who has missed a full offer, but not a d
   expect not may_edit_on(7, "cy", :reader, "offered", title => title.leave("ann"))
   expect not may_edit_on(20, "cy", :reader, "offered", title => title.leave("bo"))
   expect not may_edit_on(8, "cy", :reader, "moved", title => title.leave("ann"))
+}
+
+test "anyone's change may clear the min_days of a reader who had all the days of a short offer" {
+  expect may_edit_on(8, "cy", :reader, "short", title => title.catch_up(on(8)))
+  expect may_edit_on(8, "cy", :reader, "short", title => title.join("ann", "north"))
+  expect not may_edit_on(7, "cy", :reader, "short", title => title.join("ann", "north"))
+  expect not may_edit_on(8, "cy", :reader, "short", title => title.join("ann", "north", 1))
+  expect not may_edit_on(8, "cy", :reader, "short", title => title.join("ann", "south"))
+  expect not may_edit_on(8, "cy", :reader, "short", title => title.leave("ann"))
+  expect not may_edit_on(8, "cy", :reader, "short", title => title.join("bo", "north"))
+  expect not may_edit_on(8, "cy", :reader, "offered", title => title.join("ann", "north", 1))
 }
 
 test "only staff change someone else's reservation" {

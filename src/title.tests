@@ -556,3 +556,21 @@ test "a short offer is taken back for a club, from the reader who joined last" {
   expect title.item_offered_to("ann") == 0 and title.item_offered_to("bo") is none
   expect title.waiting.map(waiter => waiter.min_days) == [14, 14]
 }
+
+test "a reader keeps their min_days if the short offer that they miss is at a branch they've left" {
+  var title = held_for_a_club(["north"])
+  title.join("ann", "north", 7)
+  _ = title.scan(0, "north", 0)
+  (branch, min_days): (Text, SomeDays?) = each(("south", some(5)), ("north", none))
+  title.join("ann", branch, 5)
+  title.catch_up(on(8))
+  expect title.waiting == [Waiter { reader: "ann", branch, ticket: 0, min_days }]
+}
+
+test "a reader keeps their min_days if their short offer's copy doesn't arrive" {
+  var title = held_for_a_club(["north"])
+  title.join("ann", "south", 7)
+  expect title.scan(0, "north", 0) == :in_transit("south", 3, short_offer("ann", 10, 20))
+  title.catch_up(on(each(4, 11)))
+  expect not title.has_offers() and title.waiting[0].min_days == 7
+}

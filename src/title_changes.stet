@@ -40,22 +40,33 @@ fn is_released(member: Str, was: Place, now: Place, day: Day, may_take_back: Boo
 }
 
 // Returns whether nobody but this member has joined, left or changed their entry, except for those
-// who missed a full offer at their own branch.
+// who missed a full offer at their own branch. They may lose their place, or only their `min_days`
+// if it was for a short loan.
 pub fn keeps_others_waiting(member: Str, was: Title, now: Title, day: Day) -> Bool {
-  now.waiting.all(waiter => waiter.reader == member or was.waiting.has(waiter))
-    and was.waiting.all(waiter => {
-      waiter.reader == member or now.waiting.has(waiter) or missed_offer(waiter, was, day)
-    })
+  var unexplained = copy now.waiting
+  unexplained.retain(waiter => waiter.reader != member and not was.waiting.has(waiter))
+  for waiter in was.waiting {
+    if waiter.reader == member or now.waiting.has(waiter) { continue }
+    offer = missed_offer(waiter, was, day) else return false
+    if offer.due is none { continue }
+    _ = unexplained.remove(unexplained.find(Waiter { ..waiter, min_days: none }) else return false)
+  }
+
+  unexplained.is_empty()
 }
 
-fn missed_offer(waiter: Waiter, title: Title, day: Day) -> Bool {
-  title.items.any(item => {
-    item.place is :at_branch(branch, :reader(offer))
-      and branch == waiter.branch
-      and offer.reader == waiter.reader
-      and offer.is_full
-      and day > offer.collect_by
-  })
+fn missed_offer(waiter: Waiter, title: Title, day: Day) -> Offer? {
+  for item in title.items {
+    if item.place is :at_branch(branch, :reader(offer))
+        and branch == waiter.branch
+        and offer.reader == waiter.reader
+        and offer.is_full
+        and day > offer.collect_by {
+      return offer
+    }
+  }
+
+  none
 }
 
 // Returns whether each reservation that's new or different is this member's to make, and each

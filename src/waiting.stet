@@ -206,8 +206,8 @@ fn Title.end_offers(edit self, today: Today) {
   while @take_back_offers(today) {}
 }
 
-// Ends an offer whose copy wasn't collected, or hasn't arrived. The reader only loses their place
-// if it was a full offer at their own branch.
+// Ends an offer whose copy wasn't collected, or hasn't arrived. That only costs the reader if it
+// was a full offer at their own branch: their place, or for a short loan their `min_days`.
 fn Title.end_stale_offer(edit self, item: Size, today: Today) {
   spec was = old self
   claim @only_ends_offers(was) and @reservations == was.reservations
@@ -222,8 +222,11 @@ fn Title.end_stale_offer(edit self, item: Size, today: Today) {
   match @items[item].place {
     :in_transit(_, arrives, :reader(_)) if today.day > arrives => @items[item].place.release()
     :at_branch(branch, :reader(offer)) if today.day > offer.collect_by => {
-      is_at_own_branch = @waiting.any(it => it.reader == offer.reader and it.branch == branch)
-      if offer.is_full and offer.due is none and is_at_own_branch { @leave(offer.reader) }
+      here = @waiting.find_where(it => it.reader == offer.reader and it.branch == branch)
+      if offer.is_full and here is some(at) {
+        if offer.due is none { @leave(offer.reader) } else { @waiting[at].min_days = none }
+      }
+
       @items[item].place.release()
     }
     else => {}
