@@ -50,6 +50,14 @@ pub fn Title.check_in(edit self, item: Size, branch: Str, today: Today) {
   @items[item].place = @best_place(item, branch, today, vans)
 }
 
+// Returns the new offer, if any, that checking in a copy from its shelf would make.
+pub fn Title.offer_if_checked_in(self, item: Size, today: Today) -> Offer? {
+  :at_branch(branch, purpose) = @items[item].place else return none
+  if purpose is :reader(_) { return none }
+  place = @best_place(item, branch, today, :gone)
+  place.offer()
+}
+
 // The copy stays at this branch, or leaves it today for a reader or a club. A club's copy goes to
 // the club's branch, and a reader can collect theirs from when it's there, for up to the pickup
 // days. It's only a full offer, which can cost them their place, if they have all of those.

@@ -4,7 +4,7 @@ import json { Json }
 import server/http { Request, Response, Staff }
 import server/members { Members }
 import server/verbs { Verbs }
-import ./calendar { Today }
+import ./calendar { SomeDays, Today }
 import ./state { Code, database }
 import ./title { Title }
 import ./views { Action, CopyView, ReservationView, WaiterView }
@@ -68,14 +68,17 @@ fn instruction(id: Str, title: Title, item: Size, members: Members, today: Today
   }
 }
 
-data NewLoan is Json { reader: Text }
+data NewLoan is Json { reader: Text, min_days: SomeDays? }
 
 fn lend(staff: Staff<Text>, request: Request, barcode: Str, new: NewLoan) -> Response {
   database.write(request, staff, (state, tx) => {
     (id, item) = state.find_copy(barcode)
     reader = tx.members.any_by_name(new.reader)
       else fail error.bad_request("nobody has that name", "unknown_reader")
-    loan = state.edit_title(id, tx.now, (title, today) => title.lend(item, reader.id, today))
+    loan = state.edit_title(id, tx.now, (title, today) => {
+      title.lend(item, reader.id, today, new.min_days)
+    })
+
     http.json_of(201, views.loan_view(barcode, loan))
   })
 }

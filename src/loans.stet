@@ -13,7 +13,14 @@ pub fn Loan.back_by(self, today: Today) -> Day {
   if @reservation is none { today.back_by(@due) } else { today.club_back_by(@due) }
 }
 
-pub fn Title.lend(edit self, item: Size, reader: Str, today: Today) -> Loan {
+// `min_days` is the fewest days that the reader would accept, if a full loan doesn't fit.
+pub fn Title.lend(
+  edit self,
+  item: Size,
+  reader: Str,
+  today: Today,
+  min_days: SomeDays? = none,
+) -> Loan {
   // No club is worse off than if the reader had gone away with nothing.
   claim if succeeds {
     no_club_loses((old self).without(reader).plan(today), @plan(today))
@@ -60,7 +67,7 @@ pub fn Title.lend(edit self, item: Size, reader: Str, today: Today) -> Loan {
   }
 
   :at_branch(branch, _) = @items[item].place else fail Refusal.not_at_a_branch
-  loan = Loan { borrower: reader, branch, due: @due_for(item, reader, today) }
+  loan = Loan { borrower: reader, branch, due: @due_for(item, reader, min_days, today) }
   var trial = @without(reader)
   proof @ending_offers_is_safe(trial, -1, 0, today, :to_leave)
   proof @ending_offers_is_safe(trial, item, due, today, vans)
@@ -75,15 +82,30 @@ pub fn Title.lend(edit self, item: Size, reader: Str, today: Today) -> Loan {
   loan
 }
 
-// Returns when the reader's loan would be due, and fails if it isn't their turn.
-fn Title.due_for(self, item: Size, reader: Str, today: Today) -> Day {
+// Returns when the reader's loan would be due, and fails if it isn't their turn, or if no loan that
+// they accept would fit. Whether a full one fits is otherwise left to `lend`.
+fn Title.due_for(self, item: Size, reader: Str, min_days: SomeDays?, today: Today) -> Day {
   if @items[item].place.offer() is some(offer) {
     if offer.reader != reader { fail Refusal.set_aside }
     return offer.due_after(today.day, today)
   }
 
+  full = today.due_after(today.day)
+  if min_days is some(days) {
+    freed = @without(reader)
+    plan = freed.plan(today)
+    if not freed.can_stay_out(item, full, plan, today, :gone) {
+      due = freed.short_due(item, days, plan, today, :gone) else fail Refusal.club_would_be_short
+      if @offer_if_checked_in(item, today) is some(offer) and @is_ahead(offer.reader, reader) {
+        fail Refusal.readers_ahead
+      }
+
+      return due
+    }
+  }
+
   if @would_jump_the_line(reader) { fail Refusal.readers_ahead }
-  today.due_after(today.day)
+  full
 }
 
 fn Title.without(self, reader: Str) -> Title {

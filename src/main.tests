@@ -787,6 +787,61 @@ test "missing a short offer costs no place, and clears min_days only after all t
   })
 }
 
+fn Library.lend_for(self, barcode: Str, reader: Str, min_days: Str) -> Reply {
+  @desk.post("/copies/{barcode}/loan", `{"reader":"` + reader + `","min_days":` + min_days + "}")
+}
+
+test "the desk makes a short loan to a reader who's there, unless it suits someone ahead" {
+  with_server(() => {
+    (library, _) = open_for_short_loans([("ann", "7")])
+    _ = sign_up("bo")
+    wait(2 * day)
+    expect refusal(library.lend_for("c0", "bo", "18")) == "readers_ahead"
+
+    _ = library.ask("ann", "null")
+    for bad in ["0", "366", `"7"`] { expect library.lend_for("c0", "bo", bad).status() == 400 }
+    expect refusal(library.lend("c0", "bo")) == "readers_ahead"
+    expect refusal(library.lend_for("c0", "bo", "null")) == "readers_ahead"
+    expect refusal(library.lend_for("c0", "bo", "19")) == "club_would_be_short"
+    loan = library.lend_for("c0", "bo", "18")
+    expect loan.status() == 201 and day_in(loan, "due") == 20
+  })
+}
+
+test "with no club, the desk's min_days changes nothing" {
+  with_server(() => {
+    (library, owls) = open_for_short_loans([("ann", "null")])
+    _ = library.desk.delete(owls)
+    _ = sign_up("bo")
+    wait(2 * day)
+    expect refusal(library.lend_for("c0", "bo", "18")) == "readers_ahead"
+    _ = library.desk.delete("/titles/{library.title}/waiting/ann")
+    expect day_in(library.lend_for("c0", "bo", "18"), "due") == 23
+  })
+}
+
+test "when two short loans and an offer race for the one copy that can be spared, one gets it" {
+  with_server(() => {
+    library = open_with_first_policy(["north", "north", "north"])
+    _ = library.reserve_at("north", 2, 5, 40)
+    _ = library.reserve_at("north", 1, 30, 40)
+    for (name, min_days) in [("ann", "null"), ("bo", "null"), ("cy", "7")] {
+      _ = sign_up(name)
+      _ = library.ask(name, min_days)
+    }
+
+    got_it = simulate(only: [], () => tasks.map_index(3, i => {
+      if i == 2 {
+        return library.check_in("c2", "north").text_at("action") == "lend"
+      }
+
+      library.lend_for("c{i}", ["ann", "bo"][i], "7").status() == 201
+    }))
+
+    expect got_it.count(it => it) == 1
+  })
+}
+
 fn refusal(reply: Reply) -> Text {
   expect reply.status() == 409
   reply.text_at("error")

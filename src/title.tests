@@ -574,3 +574,53 @@ test "a reader keeps their min_days if their short offer's copy doesn't arrive" 
   title.catch_up(on(each(4, 11)))
   expect not title.has_offers() and title.waiting[0].min_days == 7
 }
+
+test "the desk's short loan passes only those readers ahead whom the copy wouldn't suit" {
+  var title = held_for_a_club(["north"])
+  title.join("ann", "south", 16)
+  title.join("bo", "north")
+  title.join("cy", "north", 7)
+  title.join("di", "north", 7)
+
+  // From day 2, there's no time to ship it to Ann.
+  expect title.lend(0, "bo", on(1), 7) fails :readers_ahead
+  expect title.lend(0, each("di", "eve"), on(2), 7) fails :readers_ahead
+  expect title.lend(0, "cy", on(2)) fails :readers_ahead
+  reader = each("ann", "bo", "cy")
+  expect title.lend(0, reader, on(2), 7).due == 20 and not title.readers().has(reader)
+}
+
+test "the desk's short loan is refused for a club before it's refused for the readers ahead" {
+  var title = held_for_a_club(["north"])
+  title.join("ann", "north", 1)
+  (day, min_days): (Day, SomeDays) = each((0, 21), (0, 365), (19, 2), (20, 1), (30, 1))
+  expect title.lend(0, "bo", on(day), min_days) fails :club_would_be_short
+}
+
+test "the desk's min_days makes no difference to a copy that's set aside, or to a full loan" {
+  var title = held_for_a_club(["north"])
+  title.join("ann", "north", 7)
+  expect title.lend(0, "ann", on(0)) fails :club_would_be_short
+  _ = title.scan(0, "north", 0)
+  expect title.lend(0, "bo", on(1), 1) fails :set_aside
+  expect title.lend(0, "ann", on(1), 365).due == 20
+
+  title = stocked(["north"])
+  expect title.lend(0, "ann", on(1), each(1, 365)).due == 22
+}
+
+test "the desk's short loan frees the copy that was set aside for its reader" {
+  var title = stocked(["north", "north"])
+  title.reserve(club(1, 20, 60), on(0))
+  title.reserve(club(1, 30, 60), on(0))
+  title.join("ann", "north", 7)
+  expect title.scan(0, "north", 0) == :at_branch("north", short_offer("ann", 7, 20))
+  expect title.lend(1, "ann", on(0), 14).due == 20 and title.shortfalls_on(0) == [0, 0]
+}
+
+test "the desk's short loan can't count on a copy leaving another shelf today" {
+  var title = stocked(["north", "south"])
+  for first_day in [10, 30] { title.reserve(club(1, first_day, 40), on(0)) }
+  expect title.lend(0, "ann", on(7), 1) fails :club_would_be_short
+  expect title.lend(1, "ann", on(7), 1).due == 20
+}

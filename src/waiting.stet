@@ -166,10 +166,16 @@ spec fn Place.is_current(self, today: Today) -> Bool {
   }
 }
 
-// Returns whether lending a copy that isn't set aside to this reader would pass someone over.
+// Returns whether a full loan to this reader, of a copy that isn't set aside, would pass someone
+// over.
 fn Title.would_jump_the_line(self, reader: Str) -> Bool {
   next = @next_in_line() else return false
   not (@find_waiter(reader) is some(at) and at <= next)
+}
+
+// Everyone on the list is ahead of a reader who isn't on it.
+fn Title.is_ahead(self, waiter: Str, reader: Str) -> Bool {
+  @waiting[..(@find_waiter(reader) else @waiting.size)].any(it => it.reader == waiter)
 }
 
 // Returns whether anyone but this borrower is waiting with no copy set aside.
