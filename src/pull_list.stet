@@ -18,6 +18,15 @@ pub fn pulls_at(branch: Str, title: Title, today: Today) -> List<Pull> {
     }
   }
 
+  // Nor is a short loan. A branch's copies are alike, so if one wouldn't be offered, none would.
+  for item in 0..title.items.size {
+    if not (title.items[item].place is :at_branch(here, _) and here == branch) { continue }
+    if title.items[item].place.offer() is not none or pulls.any(it => it.item == item) { continue }
+    if short_borrower(alone, item, today) is none { break }
+    alone.check_in(item, branch, today)
+    pulls.push(Pull { item, place: alone.items[item].place })
+  }
+
   var together = copy alone
   for item in check_in_shelves(edit together, today) {
     if title.items[item].place.branch() != branch or pulls.any(it => it.item == item) { continue }
@@ -28,6 +37,13 @@ pub fn pulls_at(branch: Str, title: Title, today: Today) -> List<Pull> {
   }
 
   pulls
+}
+
+// Returns the position of the reader who'd be offered a short loan, if the copy were checked in.
+fn short_borrower(title: Title, item: Size, today: Today) -> Size? {
+  if title.waiting.all(waiter => waiter.min_days is none) { return none }
+  offer = try title.offer_if_checked_in(item, today)
+  if offer.due is none { none } else { title.find_waiter(offer.reader) }
 }
 
 // Checks in a copy from its shelf.
@@ -56,13 +72,24 @@ fn check_in_each(edit title: Title, today: Today) -> List<Size> {
   left.retain(item => title.items[item].place is :at_branch(_, _))
   var next_reader = title.next_in_line()
   while not left.is_empty() {
-    item = left.remove(nearest_to(next_reader, title, left) else 0)
+    at = nearest_to(next_reader, title, left) else 0
+    item = left.remove(at)
     situation = Situation {
       place: title.items[item].place,
       next_club: plan.next_booking(item)?.need,
     }
 
     if unchanged.has(situation) { continue }
+
+    // A short offer may pass the next reader over, and then it's its own reader's branch to ask.
+    if next_reader is some(next)
+        and short_borrower(title, item, today) is some(later)
+        and later > next {
+      next_reader = later
+      left.insert(at, item)
+      continue
+    }
+
     if not changes_place(edit title, item, today) {
       unchanged.push(situation)
     } else {

@@ -1,4 +1,5 @@
-import ./examples { club, offer, on, stocked }
+import ./examples { club, offer, on, short_offer, stocked }
+import ./title { Reservation }
 
 test "a waiting reader gets one copy, from their own branch if it has one" {
   var title = stocked(["south", "north", "north"])
@@ -53,4 +54,47 @@ test "on the last day to ship, every branch that has a spare is told to, until o
   for other in ["south", "west"] {
     expect pulls_at(other, title, on(7)).all(it => it.place is not :in_transit("north", _, _))
   }
+}
+
+test "a held copy is pulled for each reader who'd be offered a short loan" {
+  var title = stocked(["north", "north", "north"])
+  title.reserve(club(3, 30, 40), on(0))
+  _ = check_in_shelves(edit title, on(0))
+  title.join("ann", "north")
+  title.join("bo", "south", 7)
+  title.join("cy", "north", 14)
+  expect pulls_at("north", title, on(0)).map(pull => pull.place) == [
+    :in_transit("south", 3, short_offer("bo", 10, 20)),
+    :at_branch("north", short_offer("cy", 6, 20, is_full: false)),
+  ]
+
+  expect pulls_at("north", title, on(10)).size == 1 and pulls_at("north", title, on(11)) == []
+}
+
+// South and north each hold a copy for a club of their own. Only Bo takes a short loan.
+fn held_at_two_branches() -> Title {
+  var title = stocked(["south", "north"])
+  title.reserve(club(1, 30, 40), on(0))
+  title.reserve(Reservation { ..club(1, 30, 40), id: "own", branch: "south" }, on(0))
+  _ = check_in_shelves(edit title, on(0))
+  title.join("ann", "south")
+  title.join("bo", "north", 7)
+  title
+}
+
+test "each branch whose copy would be offered for a short loan is told, until one has been" {
+  var title = held_at_two_branches()
+  (item, branch) = each((0, "south"), (1, "north"))
+  expect pulls_at(branch, title, on(0)).map(pull => (pull.item, pull.place.offer()?.due))
+    == [(item, 20)]
+  title.check_in(item, branch, on(0))
+  for other in ["south", "north"] {
+    expect pulls_at(other, title, on(0)).all(pull => pull.place.offer() is none)
+  }
+}
+
+test "taken together, the shelves give a short loan from its reader's own branch" {
+  var title = held_at_two_branches()
+  _ = check_in_shelves(edit title, on(0))
+  expect title.items[1].place == :at_branch("north", short_offer("bo", 7, 20))
 }
