@@ -2,22 +2,27 @@
 // rules, supposing that everyone is punctual and that nobody else joins, renews or reserves.
 import ./calendar { Day, Today }
 import ./pull_list
-import ./title { Place, Title }
+import ./title { Loan, Place, Title }
 
-// Returns the day on which each reader can collect a copy. One is left out if no copy can be
-// counted on to reach them.
-pub fn expected_days(title: Title, today: Today) -> Map<Text, Day> {
-  var future = copy title, now = today, expected = Map<Text, Day>()
+// The day on which a reader can collect a copy, and the day on which that loan is due.
+pub data ExpectedLoan { day: Day, due: Day }
+
+// Returns each reader's loan. One is left out if no copy can be counted on to reach them.
+pub fn expected_loans(title: Title, today: Today) -> Map<Text, ExpectedLoan> {
+  var future = copy title, now = today, expected = Map<Text, ExpectedLoan>()
   while not future.waiting.is_empty() {
-    for reader in play_day(edit future, now) { expected[reader] = now.day }
+    for loan in play_day(edit future, now) {
+      expected[loan.borrower] = ExpectedLoan { day: now.day, due: loan.due }
+    }
+
     now.day = next_event(future, now) else break
   }
 
   expected
 }
 
-// Returns the readers who borrow a copy.
-fn play_day(edit title: Title, today: Today) -> List<Text> {
+// Returns the loans that readers are given.
+fn play_day(edit title: Title, today: Today) -> List<Loan> {
   title.catch_up(today)
   for item in 0..title.items.size {
     place = copy title.items[item].place
@@ -25,17 +30,17 @@ fn play_day(edit title: Title, today: Today) -> List<Text> {
   }
 
   // A reader who comes early leaves pickup days unused, which may free another copy.
-  var served = List<Text>()
+  var lent = List<Loan>()
   loop {
     title.catch_up(today)
     _ = pull_list.check_in_shelves(edit title, today)
-    readers = lend_offers(edit title, today)
-    if readers.is_empty() { break }
-    served += readers
+    loans = lend_offers(edit title, today)
+    if loans.is_empty() { break }
+    lent += loans
   }
 
   lend_to_clubs(edit title, today)
-  served
+  lent
 }
 
 // Returns the day on which a copy that's away is checked in. One that's overdue is expected as late
@@ -50,16 +55,16 @@ fn turns_up(place: Place, today: Today) -> Day? {
   if today.day <= day { day } else { none }
 }
 
-fn lend_offers(edit title: Title, today: Today) -> List<Text> {
-  var readers = List<Text>()
+fn lend_offers(edit title: Title, today: Today) -> List<Loan> {
+  var loans = List<Loan>()
   for item in 0..title.items.size {
     :at_branch(_, :reader(offer)) = title.items[item].place else continue
     reader = copy offer.reader
-    _ = title.lend(item, reader, today) catch _ { panic("an offer that stands can be taken up") }
-    readers.push(reader)
+    loan = title.lend(item, reader, today) catch _ { panic("an offer that stands can be taken up") }
+    loans.push(loan)
   }
 
-  readers
+  loans
 }
 
 fn lend_to_clubs(edit title: Title, today: Today) {

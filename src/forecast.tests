@@ -3,8 +3,8 @@ import ./examples { club, on, stocked }
 
 // Returns the expected days in the order of the waiting list.
 fn expected_on(title: Title, day: Day) -> List<Day?> {
-  expected = expected_days(title, on(day))
-  title.waiting.map(waiter => expected.get(waiter.reader))
+  expected = expected_loans(title, on(day))
+  title.waiting.map(waiter => expected.get(waiter.reader)?.day)
 }
 
 test "each reader waits for the loans ahead of them, and for any transfer" {
@@ -57,7 +57,20 @@ test "a spare copy is expected to be shipped to its club in time, so a reader ke
   title.reserve(club(1, 8, 20), today)
   title.join("ann", "north")
   title.check_in(0, "south", today)
-  expect expected_days(title, today).get("ann") == 5
+  expect expected_loans(title, today).get("ann")?.day == 5
+}
+
+test "short loans count from when a copy comes back, and from when it reaches its reader" {
+  var title = stocked(["north", "north"])
+  for item in 0..2 { _ = title.lend(item, "eve", on(0)) }
+  title.reserve(club(2, 45, 50), on(0))
+  title.join("ann", "north", 15)
+  title.join("bo", "south", 11)
+  title.join("cy", "north", 14)
+  expected = expected_loans(title, on(0))
+  expect expected.get("ann") == ExpectedLoan { day: 50, due: 71 }
+  expect expected.get("bo") == ExpectedLoan { day: 24, due: 35 }
+  expect expected.get("cy") == ExpectedLoan { day: 21, due: 35 }
 }
 
 type LoanDay = Int where 0 <= it <= 20

@@ -842,6 +842,23 @@ test "when two short loans and an offer race for the one copy that can be spared
   })
 }
 
+test "expected dates count short loans, and show when each loan would be due" {
+  with_server(() => {
+    (library, _) = open_for_short_loans([("ann", "null"), ("bo", "7")])
+    (bo, plan) = (log_in("bo"), library.plan())
+    expect expected_in(plan, "waiting.0") == (40, 61) and expected_in(plan, "waiting.1") == (0, 20)
+    expect expected_in(bo.get("/me/titles"), "titles.0.waiting") == (0, 20)
+    _ = library.join(bo, "bo", "north")
+    expect expected_in(bo.get("/titles/{library.title}"), "waiting") == (61, 82)
+    _ = library.desk.delete("/copies/c0")
+    expect not library.plan().contains("expected")
+  })
+}
+
+fn expected_in(reply: Reply, entry: Str) -> (Int, Int) {
+  (day_in(reply, "{entry}.expected"), day_in(reply, "{entry}.expected_due"))
+}
+
 fn refusal(reply: Reply) -> Text {
   expect reply.status() == 409
   reply.text_at("error")

@@ -1,7 +1,7 @@
 // Plays seasons of random library life, and looks for the harm that each rule is there to prevent.
 import random
 import ./calendar { Day, Policy, Today }
-import ./forecast
+import ./forecast { ExpectedLoan }
 import ./pull_list
 import ./search { can_serve, ModelClub, ModelItem }
 import ./title { Loan, Place, Refusal, Reservation, Title }
@@ -422,16 +422,16 @@ fn Season.serve_clubs(edit self, all_come: Bool) {
 
 fn Season.check_forecast(edit self) {
   @catch_up()
-  expected = forecast.expected_days(@title, @today)
-  expect expected.all((_, day) => day >= @today.day)
+  expected = forecast.expected_loans(@title, @today)
+  expect expected.all((_, loan) => loan.day >= @today.day)
   if @is_orderly { expect @line.all(reader => expected.has(reader)) }
   expect @punctual_future() == expected
 }
 
-// Returns the day on which each reader really borrows, if everyone is punctual from now on and
+// Returns the loan that each reader really gets, if everyone is punctual from now on and
 // nobody new asks for anything. Unlike the forecast, this lives through every day.
-fn Season.punctual_future(self) -> Map<Text, Day> {
-  var future = copy self, borrowed = Map<Text, Day>()
+fn Season.punctual_future(self) -> Map<Text, ExpectedLoan> {
+  var future = copy self, borrowed = Map<Text, ExpectedLoan>()
   future.is_orderly = false  // A club may be short already.
   for day in @today.day..@today.day + 120 {
     if future.line.is_empty() { break }
@@ -460,14 +460,15 @@ fn Season.receive_punctual_copies(edit self) {
 }
 
 // Clears the branches' tasks and lends what's set aside, until there's no more of either to do.
-fn Season.serve_readers(edit self, edit borrowed: Map<Text, Day>) {
+fn Season.serve_readers(edit self, edit borrowed: Map<Text, ExpectedLoan>) {
   loop {
     @pull_shelves()
     served = borrowed.size
     for item in 0..@title.items.size {
       :at_branch(_, :reader(offer)) = copy @title.items[item].place else continue
       @lend(item, offer.reader)
-      borrowed[offer.reader] = @today.day
+      :on_loan(loan) = @title.items[item].place else panic("the copy was set aside for them")
+      borrowed[offer.reader] = ExpectedLoan { day: @today.day, due: loan.due }
     }
 
     if borrowed.size == served { return }

@@ -5,8 +5,8 @@ import time { Date }
 import server/http
 import server/members { Members }
 import ./access { Viewer }
-import ./calendar { date, Day, Today }
-import ./forecast
+import ./calendar { date, Today }
+import ./forecast { ExpectedLoan }
 import ./planner { Plan }
 import ./title { Item, Loan, Place, Purpose, Title }
 
@@ -73,7 +73,7 @@ pub fn member_view(
   }
 
   waiting = title.find_waiter(member)
-    .map(at => waiter_view(title, at, forecast.expected_days(title, today), members))
+    .map(at => waiter_view(title, at, forecast.expected_loans(title, today), members))
   MemberView { title: title_view(id, title), loans, waiting, reservations }
 }
 
@@ -83,6 +83,7 @@ pub data WaiterView is Json {
   branch: Text,
   min_days: Int?,
   expected: Date?,  // none if no copy can be counted on
+  expected_due: Date?,
   offer: OfferView?,
 }
 
@@ -95,18 +96,25 @@ pub data OfferView {
 }
 
 pub fn waiting_views(title: Title, members: Members, today: Today) -> List<WaiterView> {
-  expected = forecast.expected_days(title, today)
+  expected = forecast.expected_loans(title, today)
   List.filled_by(title.waiting.size, at => waiter_view(title, at, expected, members))
 }
 
-fn waiter_view(title: Title, at: Size, expected: Map<Text, Day>, members: Members) -> WaiterView {
+fn waiter_view(
+  title: Title,
+  at: Size,
+  expected: Map<Text, ExpectedLoan>,
+  members: Members,
+) -> WaiterView {
   waiter = title.waiting[at]
+  loan = expected.get(waiter.reader)
   WaiterView {
     position: at + 1,
     reader: name_of(waiter.reader, members),
     branch: waiter.branch,
     min_days: waiter.min_days,
-    expected: expected.get(waiter.reader).map(day => date(day)),
+    expected: loan.map(it => date(it.day)),
+    expected_due: loan.map(it => date(it.due)),
     offer: offer_view(title, waiter.reader),
   }
 }
