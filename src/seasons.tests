@@ -1,10 +1,10 @@
 // Plays seasons of random library life, and looks for the harm that each rule is there to prevent.
 import random
-import ./calendar { Day, Policy, Today }
+import ./calendar { Day, Policy, SomeDays, Today }
 import ./forecast { ExpectedLoan }
 import ./pull_list
 import ./search { can_serve, ModelClub, ModelItem }
-import ./title { Loan, Place, Refusal, Reservation, Title }
+import ./title { Loan, Offer, Place, Refusal, Reservation, Title, Waiter }
 import ./title_changes
 
 const branches: List<Text> = ["north", "south", "west"]
@@ -13,31 +13,33 @@ type Season {
   rng: random.Rng,
   title: Title,
   today: Today,
-  is_orderly: Bool,              // No copy is later than its margin, and the staff do their tasks.
-  line: List<Text> = [],         // the readers in the order that they joined
-  promised: List<Text> = [],     // the clubs that have no excuse for going short
+  is_orderly: Bool,  // No copy is later than its margin, and the staff do their tasks.
+  line: List<Text> = [],  // the readers in the order that they joined
+  promised: List<Text> = [],  // the clubs that have no excuse for going short
   told: Map<Text, Day> = Map(),  // each club's last day to collect, as it was confirmed
+  asked: Map<Text, SomeDays> = Map(),  // each reader's `min_days`, as of their last short offer
+  has_short_loans: Bool = false,  // Full loans are longer, and most readers accept less.
   clubs: Int = 0,
 }
 
-fn any_policy(edit rng: random.Rng) -> Policy {
+fn any_policy(edit rng: random.Rng, has_short_loans: Bool) -> Policy {
   Policy {
-    loan_days: 1 + rng.below(5),
+    loan_days: 1 + rng.below(if has_short_loans { 14 } else { 5 }),
     late_days: rng.below(3),
     transfer_days: 1 + rng.below(3),
     pickup_days: rng.below(4),
   }
 }
 
-fn new_season(seed: u64, is_orderly: Bool) -> Season {
+fn new_season(seed: u64, is_orderly: Bool, has_short_loans: Bool) -> Season {
   var rng = random.new(seed), title = Title("Emma", "Austen")
-  policy = any_policy(edit rng)
+  policy = any_policy(edit rng, has_short_loans)
   for at in 0..1 + rng.below(5) { _ = title.add_item("c{at}", branches[rng.below(3)]) }
-  Season { rng, title, today: Today { day: 0, policy }, is_orderly }
+  Season { rng, title, today: Today { day: 0, policy }, is_orderly, has_short_loans }
 }
 
 fn play_season(seed: u64, is_orderly: Bool) {
-  var season = new_season(seed, is_orderly)
+  var season = new_season(seed, is_orderly, has_short_loans: each(false, true))
   for day in 0..80 {
     season.today.day = day
     season.play_day()
@@ -97,8 +99,8 @@ test "the other rules hold even if copies are lost and tasks are neglected" (see
 // In a long season, a club's last day to ship seldom finds its copies still on other shelves.
 test "on a club's last day to ship, its copies leave whatever order things happen in" (seed: u64) {
   var rng = random.new(seed)
-  for _ in 0..30 {
-    var season = new_season(u64(rng.below(1 << 60)), is_orderly: true)
+  for round in 0..60 {
+    var season = new_season(u64(rng.below(1 << 60)), is_orderly: true, has_short_loans: round >= 30)
     season.crowd_tomorrows_van()
     for day in 1..=1 + season.today.policy.transfer_days {
       season.today.day = day
@@ -112,6 +114,11 @@ test "on a club's last day to ship, its copies leave whatever order things happe
 fn Season.crowd_tomorrows_van(edit self) {
   @add_copy()
   for _ in 0..3 { @reserve_for(@today.day + 1 + @today.policy.transfer_days) }
+  if @has_short_loans {
+    @reserve()
+    for reader in ["r0", "r1"] { @join(reader) }
+  }
+
   for _ in 0..4 { @serve_someone() }
   for item in 0..@title.items.size {
     if @title.items[item].place is :at_branch(branch, _) and @rng.below(4) == 0 {
@@ -128,8 +135,8 @@ test "a club that's confirmed while another is short has all of its copies on it
   seed: u64,
 ) {
   var rng = random.new(seed)
-  for _ in 0..30 {
-    var season = new_season(u64(rng.below(1 << 60)), is_orderly: true)
+  for round in 0..45 {
+    var season = new_season(u64(rng.below(1 << 60)), is_orderly: true, has_short_loans: round >= 30)
     for day in 0..40 {
       season.today.day = day
       if day % 10 == 0 { season.lose_a_needed_copy() }
@@ -195,7 +202,7 @@ fn Season.any_branch(edit self) -> Text { branches[@rng.below(3)] }
 // one if the new one would leave a club short or put a loan past its margin.
 fn Season.change_policy(edit self) {
   was = @today.policy
-  @today.policy = any_policy(edit @rng)
+  @today.policy = any_policy(edit @rng, @has_short_loans)
   is_past_margin = @title.items.any(item => {
     item.place is :on_loan(loan) and @today.day > @last_chance(loan)
   })
@@ -235,10 +242,7 @@ fn Season.serve_someone(edit self) {
   (item, reader) = (@rng.below(@title.items.size), "r{@rng.below(6)}")
   match @rng.below(12) {
     0..=2 => @reserve()
-    3..=4 => {
-      @title.join(reader, @any_branch())
-      @line.push_unique(reader)
-    }
+    3..=4 => @join(reader)
     5..=7 => @lend(item, @title.items[item].place.offer()?.reader else reader)
     8..=9 => @renew(item)
     10 => if @rng.below(3) == 0 and not @title.reservations.is_empty() {
@@ -250,6 +254,15 @@ fn Season.serve_someone(edit self) {
       @title.remove_item(item)
     }
   }
+}
+
+fn Season.join(edit self, reader: Str) {
+  @title.join(reader, @any_branch(), @any_min_days())
+  @line.push_unique(reader)
+}
+
+fn Season.any_min_days(edit self) -> SomeDays? {
+  if @has_short_loans and @rng.below(4) > 0 { some(1 + @rng.below(6)) } else { none }
 }
 
 fn Season.reserve(edit self) {
@@ -295,9 +308,25 @@ fn Season.lend(edit self, item: Size, take reader: Text) {
   passed_over = @line.first_where(other => @title.item_offered_to(other) is none)
   var gone_away = copy self
   gone_away.title.leave(reader)
-  _ = @title.lend(item, reader, @today) catch refusal {
+  (was, min_days) = (copy self, @any_min_days())
+  loan = @title.lend(item, reader, @today, min_days) catch refusal {
     expect not is_theirs
     if refusal is :club_would_be_short { expect not gone_away.loan_fits(item) }
+    was.check_short_loan(item, reader, min_days, gone_away, :refused(refusal))
+    return
+  }
+
+  was.check_short_loan(item, reader, min_days, gone_away, :due(loan.due))
+  if was.title.items[item].place.offer()?.due is some(due) {
+    expect loan.due == due and @asked.get(reader) is some(days) and @today.day + days <= due
+    return
+  }
+
+  if loan.due != @today.day + @today.policy.loan_days {
+    expect min_days is some(days)
+      and @today.day + days <= loan.due
+      and not gone_away.loan_fits(item)
+    @note_a_copy_spared()
     return
   }
 
@@ -305,6 +334,32 @@ fn Season.lend(edit self, item: Size, take reader: Text) {
   if not is_theirs { @note_a_copy_spared() }
   if not is_theirs and passed_over is some(first) {
     expect @line.find(reader) is some(at) and @line.find(first) is some(first_at) and at <= first_at
+  }
+}
+
+type Answer = due(Day) | refused(Refusal)
+
+// The desk's answer, if the reader accepts less than a full loan, and only that could fit.
+fn Season.check_short_loan(
+  self,
+  item: Size,
+  reader: Str,
+  min_days: SomeDays?,
+  gone_away: Season,
+  answer: Answer,
+) {
+  days = min_days else return
+  if not (@shelved().has(item) and @can_serve_all(none, none)) { return }
+  if gone_away.loan_fits(item) { return }
+  offer = @short_offer(item, @title.items[item].place.branch(), @shelved())
+  ahead = @line[..(@line.find(reader) else @line.size)]
+  expect answer == match gone_away.short_due(item, gone_away.shelved()) {
+    some(due) if due - @today.day >= days => if offer is some(first) and ahead.has(first.reader) {
+      :refused(:readers_ahead)
+    } else {
+      :due(due)
+    }
+    else => :refused(:club_would_be_short)
   }
 }
 
@@ -329,13 +384,15 @@ fn Season.scan(edit self, item: Size, take branch: Text) {
   @title.check_in(item, branch, @today)
   if was.title.items[item].place is :at_branch(_, :reader(_)) { return }
   @check_instruction(item)
+  @check_short_offer(item, branch, was)
   is_offered = @title.items[item].place.offer() is not none
   if was.can_serve_all(none, none) {
     expect @is_as_safe_as(was)
 
     // A copy that has come for a reader isn't taken back, and a new offer counts on no van today.
-    if was.title.items[item].place.offer() is not none {
+    if was.title.items[item].place.offer() is some(offer) {
       expect is_offered
+        or (offer.due is some(due) and not @suits(@waiter(offer.reader), branch, due))
     } else if is_offered {
       expect @can_serve_after(branches)
     }
@@ -354,14 +411,74 @@ fn Season.check_instruction(self, item: Size) {
   place = @title.items[item].place
   unserved = @line.first_where(reader => @title.item_offered_to(reader) is none)
   if place.offer() is some(offer) {
-    // Nobody who joined earlier is still without a copy.
-    if unserved is some(first) {
+    // Nobody who joined earlier is still without a copy, if this one is for a full loan.
+    if offer.due is none and unserved is some(first) {
       expect @line.find(first) is some(at) and @line[..at].has(offer.reader)
     }
   } else if @loan_fits(item) {
     // A loan would fit, so the copy isn't held, and nobody is left waiting for it.
     expect place is not :at_branch(_, :club(_)) and unserved is none
+  } else if place is :at_branch(branch, _) {
+    expect @short_offer(item, branch, @shelved()) is none
   }
+}
+
+// Checks what a check-in at this branch has just done about a short loan.
+fn Season.check_short_offer(edit self, item: Size, branch: Str, was: Season) {
+  place = copy @title.items[item].place
+  stuck = if was.title.items[item].place.offer() is none { was.shelved() } else { [] }
+  if was.can_serve_all(item, none, stuck) {
+    expect place.offer()?.due is none
+  } else if was.can_serve_all(none, none) {
+    expect place.offer() == was.short_offer(item, branch, stuck)
+  }
+
+  // Even while a club is short, it's at its reader's branch, and suits nobody who's passed over.
+  offer = place.offer() else return
+  due = offer.due else return
+  waiter = copy @waiter(offer.reader)
+  expect place.branch() == waiter.branch and @suits(waiter, branch, due)
+  for ahead in @title.waiting.filter(it => it.ticket < waiter.ticket) {
+    expect @title.item_offered_to(ahead.reader) is not none or not @suits(ahead, branch, due)
+  }
+
+  @asked[offer.reader] = waiter.min_days else panic("a short loan suits them")
+}
+
+fn Season.waiter(self, reader: Str) -> Waiter {
+  @title.waiting.first_where(it => it.reader == reader) else panic("they're waiting")
+}
+
+// The day on which a copy that's at `from` today can be at the reader's own branch.
+fn Season.reaches(self, waiter: Waiter, from: Str) -> Day {
+  @today.day + if waiter.branch == from { 0 } else { @today.policy.transfer_days }
+}
+
+fn Season.suits(self, waiter: Waiter, from: Str, due: Day) -> Bool {
+  waiter.min_days is some(days) and due - @reaches(waiter, from) >= days
+}
+
+// The offer that the slow model makes of a copy at this branch, given that a full loan doesn't fit.
+fn Season.short_offer(self, item: Size, branch: Str, stuck: [Size]) -> Offer? {
+  askers = @title.waiting.filter(waiter => {
+    waiter.min_days is not none and (@title.item_offered_to(waiter.reader) else item) == item
+  })
+
+  if askers.is_empty() { return none }
+  due = try @short_due(item, stuck)
+  first = try askers.first_where(waiter => @suits(waiter, branch, due))
+  pickup_ends = @reaches(first, branch) + @today.policy.pickup_days
+  collect_by = min(pickup_ends, due - (try first.min_days))
+  Offer { reader: first.reader, collect_by, is_full: collect_by == pickup_ends, due }
+}
+
+// Tries every due date that's sooner than a full loan's, from the latest.
+fn Season.short_due(self, item: Size, stuck: [Size]) -> Day? {
+  for due in reverse @today.day + 1..@today.day + @today.policy.loan_days {
+    if @can_serve_all(item, none, stuck, due) { return due }
+  }
+
+  none
 }
 
 // Follows a branch's list, as its staff would, until nothing is left on it.
@@ -369,11 +486,24 @@ fn Season.clear_tasks(edit self, branch: Str) {
   for _ in 0..20 {
     @catch_up()
     pulls = pull_list.pulls_at(branch, @title, @today)
-    if pulls.is_empty() { return @check_van_can_leave(branch) }
+    if pulls.is_empty() {
+      @check_no_short_offer_is_left(branch)
+      return @check_van_can_leave(branch)
+    }
+
     for pull in pulls { @scan(pull.item, branch) }
   }
 
   panic("the tasks never end")
+}
+
+fn Season.check_no_short_offer_is_left(self, branch: Str) {
+  if not @has_short_loans { return }
+  for item in @shelved().filter(at => @title.items[at].place.branch() == branch) {
+    var scanned = copy @title
+    scanned.check_in(item, branch, @today)
+    expect scanned.items[item].place.offer()?.due is none
+  }
 }
 
 // No club needs this branch to look again, whichever others have done their tasks already.
@@ -511,19 +641,26 @@ fn subsets<T: Copy>(items: [T]) -> List<List<T>> {
   all
 }
 
-// Asks the slow model whether every club can be served, if one copy goes out on a full loan today
-// or one more club is confirmed, and those that are `stuck` on a shelf can only leave tomorrow. A
-// renewal doesn't shorten a loan from an earlier policy.
-fn Season.can_serve_all(self, lent: Size?, extra: Reservation?, stuck: [Size] = []) -> Bool {
+// Asks the slow model whether every club can be served, if one copy goes out today, on a full loan
+// or until `short_due`, or one more club is confirmed, and those that are `stuck` on a shelf can
+// only leave tomorrow. A renewal doesn't shorten a loan from an earlier policy.
+fn Season.can_serve_all(
+  self,
+  lent: Size?,
+  extra: Reservation?,
+  stuck: [Size] = [],
+  short_due: Day? = none,
+) -> Bool {
   Policy { loan_days, late_days, transfer_days, .. } = @today.policy
   var items = List<ModelItem>(), seats = List<ModelClub>(), clubs = copy @title.reservations
   for at, item in @title.items {
     (branch, day) = match item.place {
+      _ if lent == at and short_due is some(due) => (search.anywhere, due + late_days)
       :on_loan(loan) if lent == at =>
         (search.anywhere, max(loan.due, @today.day + loan_days) + late_days)
       _ if lent == at => (search.anywhere, @today.day + loan_days + late_days)
       :at_branch(_, :reader(offer)) | :in_transit(_, _, :reader(offer)) =>
-        (search.anywhere, offer.collect_by + loan_days + late_days)
+        (search.anywhere, (offer.due else (offer.collect_by + loan_days)) + late_days)
       :at_branch(code, _) => (number_of(code), @today.day)
       :in_transit(code, arrives, _) => (number_of(code), arrives)
       :on_loan(loan) => (search.anywhere, @last_chance(loan))
