@@ -1,5 +1,6 @@
 import ./calendar { Policy }
 import ./examples { club, on, stocked }
+import ./title { Reservation }
 
 // Returns the expected days in the order of the waiting list.
 fn expected_on(title: Title, day: Day) -> List<Day?> {
@@ -71,6 +72,21 @@ test "short loans count from when a copy comes back, and from when it reaches it
   expect expected.get("ann") == ExpectedLoan { day: 50, due: 71 }
   expect expected.get("bo") == ExpectedLoan { day: 24, due: 35 }
   expect expected.get("cy") == ExpectedLoan { day: 21, due: 35 }
+}
+
+test "an offer is expected to be taken back between two of a day's returns, as the desk would" {
+  policy = Policy { loan_days: 1, late_days: 2, transfer_days: 3, pickup_days: 0 }
+  var title = stocked(["south", "south", "west", "south", "south"])
+  var today = Today { day: 0, policy }
+  title.reserve(club(1, 7, 10), today)
+  title.reserve(Reservation { ..club(2, 4, 5), branch: "south" }, today)
+  for (item, day) in [(0, 0), (2, 1), (1, 2)] { _ = title.lend(item, "eve", Today { day, policy }) }
+  title.remove_item(4)
+  title.join("ann", "north")
+
+  // The first copy to come back on day 3 goes to south's short club, and north's then needs Ann's.
+  today.day = 2
+  expect expected_loans(title, today).get("ann")?.day == 6
 }
 
 type LoanDay = Int where 0 <= it <= 20
