@@ -26,19 +26,39 @@ pub fn Title.check_in(edit self, item: Size, branch: Str, today: Today) {
     every waiter in @waiting { in_hand.is_served(waiter.reader) }
   }
 
-  // It's only set aside for a waiting reader who has no other copy, and who passes nobody over.
+  // It's only set aside for a waiting reader who has no other copy. For a full loan, they pass
+  // nobody over.
   claim if not stays and @items[item].place.offer() is some(offer) {
     (any waiter in @waiting { waiter.reader == offer.reader })
       and not in_hand.is_served(offer.reader)
-      and in_hand.all_ahead_are_served(offer.reader)
+      and (offer.due is not none or in_hand.all_ahead_are_served(offer.reader))
+  }
+
+  // A short offer is only made if a full loan doesn't fit, and is for the longest one that does.
+  claim if not stays and @items[item].place.offer()?.due is some(due) {
+    not loan_fits
+      and due < today.day + today.policy.loan_days
+      and not in_hand.can_spare_if(vans_for_loan, item, due + 1, today)
+      and in_hand.is_short_offer(@items[item].place, branch, today)
+  }
+
+  // If the copy could give a reader a loan that they accept, it's set aside, and not for anyone
+  // behind them.
+  claim every at, waiter in @waiting {
+    if not stays and in_hand.could_lend_to(waiter, item, branch, today, vans_for_loan) {
+      @items[item].place.offer() is some(offer) and in_hand.is_among_first(offer.reader, at)
+    }
   }
 
   // If the clubs could be served with the copy here, they still can once it's where it was sent.
   claim if not stays and in_hand.can_serve_clubs(today) { @can_serve_clubs(today) }
 
-  // If it isn't then meant for a club, a loan fits, and so does any offer that's made.
+  // If it isn't then meant for a club or a short loan, a full one fits. So does any offer that's
+  // made.
   claim if not stays and in_hand.can_serve_clubs(today) {
-    @items[item].place.is_for_a_club() or (loan_fits and @can_serve_clubs_if(vans_for_loan, today))
+    @items[item].place.is_for_a_club()
+      or ((loan_fits or @items[item].place.is_for_a_short_loan())
+        and @can_serve_clubs_if(vans_for_loan, today))
   }
 
   // Scanning a copy that's waiting for a reader doesn't give them more time.
@@ -52,6 +72,14 @@ pub fn Title.check_in(edit self, item: Size, branch: Str, today: Today) {
 
 // Returns the new offer, if any, that checking in a copy from its shelf would make.
 pub fn Title.offer_if_checked_in(self, item: Size, today: Today) -> Offer? {
+  claim if @items[item].place is :at_branch(branch, purpose) and purpose is not :reader(_) {
+    every at, waiter in @waiting {
+      if @could_lend_to(waiter, item, branch, today, :gone) {
+        result is some(offer) and @is_among_first(offer.reader, at)
+      }
+    }
+  }
+
   :at_branch(branch, purpose) = @items[item].place else return none
   if purpose is :reader(_) { return none }
   place = @best_place(item, branch, today, :gone)
@@ -82,6 +110,8 @@ spec fn Place.is_for_a_club(self) -> Bool {
   self is :at_branch(_, :club(_)) | :in_transit(_, _, :club(_))
 }
 
+spec fn Place.is_for_a_short_loan(self) -> Bool { @offer()?.due is not none }
+
 spec fn Title.with_place(self, item: Size, place: Place) -> Title {
   require item < @items.size
 
@@ -95,9 +125,22 @@ fn Title.best_place(self, item: Size, branch: Str, today: Today, vans: Vans) -> 
     and (not @is_last_day_to_ship(today)
       or no_club_loses(@plan(today), @plan_with(item, :out(back), today, vans)))
 
-  // A copy is held only if a full loan and its margin don't fit, and then it's never offered.
+  // A copy is held only if a full loan and its margin don't fit, and then it's only offered for
+  // less.
   claim if result is :at_branch(_, :club(_)) { not loan_fits }
-  claim if not loan_fits { result.is_for_a_club() }
+  claim if not loan_fits { result.is_for_a_club() or result.is_for_a_short_loan() }
+  claim if result.offer()?.due is some(short) {
+    not loan_fits
+      and short < due
+      and not @can_spare_if(vans, item, short + 1, today)
+      and @is_short_offer(result, branch, today)
+  }
+
+  claim every at, waiter in @waiting {
+    if @could_lend_to(waiter, item, branch, today, vans) {
+      result.offer() is some(offer) and @is_among_first(offer.reader, at)
+    }
+  }
 
   // If a loan fits and a reader has no copy, it goes to a reader, and nobody is passed over.
   claim if loan_fits and any waiter in @waiting { not @is_served(waiter.reader) } {
@@ -105,7 +148,7 @@ fn Title.best_place(self, item: Size, branch: Str, today: Today, vans: Vans) -> 
   }
 
   claim if result.offer() is some(offer) {
-    not @is_served(offer.reader) and @all_ahead_are_served(offer.reader)
+    not @is_served(offer.reader) and (offer.due is not none or @all_ahead_are_served(offer.reader))
   }
 
   claim if @can_spare_if(vans, item, due, today) { loan_fits }
@@ -124,7 +167,7 @@ fn Title.best_place(self, item: Size, branch: Str, today: Today, vans: Vans) -> 
 
   claim if @items[item].place == :at_branch(branch, :undecided) and @can_serve_clubs(today) {
     result.is_for_a_club()
-      or (@can_spare_if(vans, item, due, today)
+      or ((@can_spare_if(vans, item, due, today) or result.is_for_a_short_loan())
         and @with_place(item, result).can_serve_clubs_if(vans, today))
   }
 

@@ -26,14 +26,19 @@ pub fn Title.lend(
     no_club_loses((old self).without(reader).plan(today), @plan(today))
   }
 
-  // The copy was set aside for this reader, or everyone ahead of them has one set aside.
-  claim if succeeds {
-    (old @items)[item].place.is_offered_to(reader) or (old self).all_ahead_are_served(reader)
-  }
-
   spec was = old self
   spec is_caught_up = was.is_in_order() and every it in was.items { it.place.is_current(today) }
-  spec due = today.day + today.policy.loan_days
+  spec due = was.items[item].place.usual_due(today)
+
+  // The copy was set aside for this reader, or everyone ahead of them has one set aside, or it's a
+  // short loan at the desk that passes over only those whom the copy couldn't suit.
+  claim if succeeds and result.due == due {
+    was.items[item].place.is_offered_to(reader) or was.all_ahead_are_served(reader)
+  }
+
+  claim if succeeds and result.due != due {
+    was.is_short_loan(item, reader, min_days, result.due, was.without(reader), today)
+  }
 
   // If every club could be served before, they all still can be.
   claim if succeeds and is_caught_up and was.can_serve_clubs(today) { @can_serve_clubs(today) }
@@ -44,11 +49,10 @@ pub fn Title.lend(
     @can_serve_clubs_if(vans, today)
   }
 
-  // The reader has a full loan and leaves the list, and a refusal changes nothing.
+  // The reader has the loan and leaves the list, and a refusal changes nothing.
   claim if succeeds {
     self == was.without(reader).with_place(item, :on_loan(result))
       and result.borrower == reader
-      and result.due == due
       and result.reservation is none
   } else {
     self == was
@@ -67,10 +71,10 @@ pub fn Title.lend(
   }
 
   :at_branch(branch, _) = @items[item].place else fail Refusal.not_at_a_branch
-  loan = Loan { borrower: reader, branch, due: @due_for(item, reader, min_days, today) }
   var trial = @without(reader)
   proof @ending_offers_is_safe(trial, -1, 0, today, :to_leave)
   proof @ending_offers_is_safe(trial, item, due, today, vans)
+  loan = Loan { borrower: reader, branch, due: @due_for(item, reader, min_days, today) }
   proof trial.lending_agrees(item, loan, today, vans)
   before = trial.plan(today)
   trial.start_loan(item, loan, before, today)
@@ -85,6 +89,28 @@ pub fn Title.lend(
 // Returns when the reader's loan would be due, and fails if it isn't their turn, or if no loan that
 // they accept would fit. Whether a full one fits is otherwise left to `lend`.
 fn Title.due_for(self, item: Size, reader: Str, min_days: SomeDays?, today: Today) -> Day {
+  spec usual = @items[item].place.usual_due(today)
+  spec is_their_turn = if @items[item].place.offer() is some(offer) {
+    offer.reader == reader
+  } else {
+    @all_ahead_are_served(reader)
+  }
+
+  proved require @items[item].place is :at_branch(_, _)
+  claim if succeeds {
+    if result == usual {
+      is_their_turn
+    } else {
+      @is_short_loan(item, reader, min_days, result, @without(reader), today)
+    }
+  }
+
+  claim if is_their_turn and @without(reader).can_spare_if(:gone, item, usual, today) {
+    succeeds and result == usual
+  }
+
+  claim if is_their_turn and @items[item].place.offer() is not none { succeeds and result == usual }
+
   if @items[item].place.offer() is some(offer) {
     if offer.reader != reader { fail Refusal.set_aside }
     return offer.due_after(today.day, today)
@@ -106,6 +132,12 @@ fn Title.due_for(self, item: Size, reader: Str, min_days: SomeDays?, today: Toda
 
   if @would_jump_the_line(reader) { fail Refusal.readers_ahead }
   full
+}
+
+// A short offer is lent until its `due`, on any day and under any policy. Otherwise it's a full
+// loan.
+spec fn Place.usual_due(self, today: Today) -> Int {
+  if @offer()?.due is some(due) { due } else { today.day + today.policy.loan_days }
 }
 
 fn Title.without(self, reader: Str) -> Title {

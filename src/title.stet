@@ -23,7 +23,8 @@ pub type Title {
   pub readonly next_ticket: Int = 0,
   caught_up_to: Day? = none,
 }
-  // Whatever is done to a title, its waiting list stays in order, and no offer passes anyone over.
+  // Whatever is done to a title, its waiting list stays in order, and no full loan's offer passes
+  // anyone over.
   claim every pub method {
     if (old self).is_in_order() {
       @is_in_order() and @keeps_line_of(old self) and @offers_follow(old self)
@@ -102,15 +103,12 @@ pub fn Title.catch_up(edit self, today: Today) {
   // No copy moves, and no loan changes. Only offers end.
   claim @only_ends_offers(was)
 
-  // No club is dropped until its last day is over, and no reader unless they missed a full offer
-  // at their own branch.
+  // No club is dropped until its last day is over, and no reader's entry changes unless they missed
+  // a full offer at their own branch. Nobody is added.
   claim @reservations == was.reservations.filter(club => today.day <= club.last_day)
-  claim every waiter in was.waiting {
-    @waiting.has(waiter) or was.has_missed_offer(waiter.reader, today)
-  }
+  claim @only_loses_absent(was, today)
 
-  // Nobody is added, and no offer is left that has run out.
-  claim every waiter in @waiting { was.waiting.has(waiter) }
+  // No offer is left that has run out.
   claim every item in @items { item.place.is_current(today) }
 
   // An offer that a club needed on any day stays ended, whether or not anything was saved that day.

@@ -126,11 +126,12 @@ spec fn Title.keeps_line_of(self, was: Title) -> Bool {
   }
 }
 
-// Anyone who has a copy set aside either had one already, or has nobody ahead who's without one.
+// Anyone who has a full loan set aside either had a copy already, or has nobody ahead who's without
+// one. Whom a short offer may pass over depends on the day, so `check_in` says that.
 spec fn Title.offers_follow(self, was: Title) -> Bool {
   every item in @items {
     if item.place.offer() is some(offer) {
-      was.is_served(offer.reader) or @all_ahead_are_served(offer.reader)
+      was.is_served(offer.reader) or offer.due is not none or @all_ahead_are_served(offer.reader)
     }
   }
 }
@@ -147,11 +148,30 @@ spec fn Title.only_ends_offers(self, was: Title) -> Bool {
   }
 }
 
-spec fn Title.has_missed_offer(self, reader: Str, today: Today) -> Bool {
+// The list is as it was, except for those who missed a full offer at their own branch. They may
+// have lost their place, or only their `min_days` if it was for a short loan.
+spec fn Title.only_loses_absent(self, was: Title, today: Today) -> Bool {
+  (every before in was.waiting {
+    was.has_missed_offer(before.reader, false, today)
+      or any waiter in @waiting { was.may_become(before, waiter, today) }
+  })
+    and every waiter in @waiting {
+      any before in was.waiting { was.may_become(before, waiter, today) }
+    }
+}
+
+spec fn Title.may_become(self, before: Waiter, waiter: Waiter, today: Today) -> Bool {
+  waiter == before
+    or (waiter == Waiter { ..before, min_days: none }
+      and @has_missed_offer(before.reader, true, today))
+}
+
+spec fn Title.has_missed_offer(self, reader: Str, is_short: Bool, today: Today) -> Bool {
   any item in @items {
     item.place is :at_branch(branch, :reader(offer))
       and offer.reader == reader
       and offer.is_full
+      and (offer.due is not none) == is_short
       and offer.collect_by < today.day
       and any waiter in @waiting { waiter.reader == reader and waiter.branch == branch }
   }
@@ -195,11 +215,7 @@ fn Title.end_offers(edit self, today: Today) {
   spec was = old self
   claim @only_ends_offers(was) and @reservations == was.reservations
   claim if was.is_in_order() { @is_in_order() and @keeps_line_of(was) }
-  claim every waiter in was.waiting {
-    @waiting.has(waiter) or was.has_missed_offer(waiter.reader, today)
-  }
-
-  claim every waiter in @waiting { was.waiting.has(waiter) }
+  claim @only_loses_absent(was, today)
   claim every item in @items { item.place.is_current(today) }
 
   for item in 0..@items.size {
@@ -218,11 +234,7 @@ fn Title.end_stale_offer(edit self, item: Size, today: Today) {
   spec was = old self
   claim @only_ends_offers(was) and @reservations == was.reservations
   claim if was.is_in_order() { @is_in_order() and @keeps_line_of(was) }
-  claim every waiter in was.waiting {
-    @waiting.has(waiter) or was.has_missed_offer(waiter.reader, today)
-  }
-
-  claim every waiter in @waiting { was.waiting.has(waiter) }
+  claim @only_loses_absent(was, today)
   claim @items[item].place.is_current(today)
 
   match @items[item].place {
