@@ -85,15 +85,19 @@ fn check_plan(api: web.Client, id: Str) {
   if short != List.filled(clubs, 0) { panic("a club is short") }
 }
 
+fn set_policy(api: web.Client, loan_days: Int, transfer_days: Int) {
+  policy = json.object()
+    .put("loan_days", loan_days)
+    .put("late_days", 7)
+    .put("transfer_days", transfer_days)
+    .put("pickup_days", 7)
+  put(api, "/policy", policy)
+}
+
 // Longer transfers make today the first club's last day to ship, when everything is planned twice.
 fn check_last_day_to_ship(api: web.Client) {
   id = add_full_title(api, "last", 300)
-  policy = json.object()
-    .put("loan_days", 21)
-    .put("late_days", 7)
-    .put("transfer_days", 10)
-    .put("pickup_days", 7)
-  put(api, "/policy", policy)
+  set_policy(api, loan_days: 21, transfer_days: 10)
   check_plan(api, id)
   _ = timed_get(api, "tasks on a last day to ship", "/branches/b1/tasks")
   began = Clock.monotonic()
@@ -102,6 +106,39 @@ fn check_last_day_to_ship(api: web.Client) {
   }
 
   Console.print("each check-in on that day: {(Clock.monotonic() - began) / 300}")
+  check_plan(api, id)
+}
+
+// Every reader but the first takes a short loan, so each offer passes someone over. No full loan
+// fits before the last club, and each due date takes the longest search.
+fn check_short_loans(api: web.Client) {
+  set_policy(api, loan_days: 365, transfer_days: 3)
+  id = add_full_title(api, "short", 300)
+  for at in 1..readers {
+    entry = json.object().put("branch", "b{at % branches}").put("min_days", 1 + at % 9)
+    put(api, "/titles/{id}/waiting/r{at}", entry)
+  }
+
+  check_plan(api, id)
+  _ = timed_get(api, "tasks with short loans", "/branches/b1/tasks")
+  lent = Clock.monotonic()
+  loan = post(api, "/copies/short-7/loan", json.object().put("reader", "r0").put("min_days", 1))
+  Console.print("a short loan at the desk: {Clock.monotonic() - lent}")
+  if loan.at("due").text() > "{days_from_now(20)}" { panic("the loan isn't short") }
+  put(api, "/titles/{id}/waiting/r0", json.object().put("branch", "b0"))  // back on the list
+
+  began = Clock.monotonic()
+  var offers = 0
+  for at in 8..300 {
+    branch = json.object().put("branch", "b{at % branches}")
+    reply = post(api, "/copies/short-{at}/check-in", branch)
+    if reply.at("copy").at("due").opt_text() is not none { offers += 1 }
+  }
+
+  Console.print(
+    "each check-in, of which {offers} made short offers: {(Clock.monotonic() - began) / 292}"
+  )
+  if offers == 0 { panic("no short loan is offered") }
   check_plan(api, id)
 }
 
@@ -143,5 +180,6 @@ fn main() {
   server = start()
   for id in titles { check_plan(api, id) }
   check_last_day_to_ship(api)
+  check_short_loans(api)
   if exec.stop(server, :term, 10s) is not :exited(0) { panic("the server didn't stop cleanly") }
 }
