@@ -1,3 +1,4 @@
+import random
 import ./calendar { Day }
 import ./examples { club, offer, on, short_offer, stocked }
 import ./planner { Shortfall }
@@ -623,4 +624,32 @@ test "the desk's short loan can't count on a copy leaving another shelf today" {
   for first_day in [10, 30] { title.reserve(club(1, first_day, 40), on(0)) }
   expect title.lend(0, "ann", on(7), 1) fails :club_would_be_short
   expect title.lend(1, "ann", on(7), 1).due == 20
+}
+
+// The seasons' model has no answer while a club is short, so this asks the plan about every due
+// date.
+test "while a club is short, a short loan is still the longest that leaves none any shorter" (
+  seed: u64,
+) {
+  var rng = random.new(seed)
+  branches: List<Text> = ["north", "south"]
+  var title = stocked(List.filled_by(6, _ => branches[rng.below(2)]))
+  for item in 2..6 {
+    if rng.below(2) == 0 { _ = title.lend(item, "eve", on(-rng.below(25))) }
+  }
+
+  for _ in 0..4 {
+    first_day = rng.below(35)
+    wanted = club(1 + rng.below(3), first_day, first_day + rng.below(10))
+    title.reserve(Reservation { ..wanted, branch: branches[rng.below(2)] }, on(0)) catch _ {}
+  }
+
+  for _ in 0..2 { title.remove_item(1 + rng.below(title.items.size - 1)) }
+  (today, branch) = (on(rng.below(5)), copy title.items[0].place.branch())
+  title.join("ann", branch, 1)
+  plan = title.plan(today)
+  dues = List.filled_by(21, days => today.day + days + 1)
+  latest = dues.last_where(due => title.can_stay_out(0, due, plan, today, :gone))
+  title.check_in(0, branch, today)
+  expect title.items[0].place.offer().map(it => it.due_after(today.day, today)) == latest
 }
