@@ -3,7 +3,8 @@
 An HTTP service that gathers a library's copies of one title for a book club's date, and keeps the
 ordinary waiting list moving for as long as it can. Club leaders reserve copies, and desk staff
 record loans and returns. Each check-in answers **lend**, **hold** or **ship**, and readers' expected
-dates follow from it. [NOTES.md](NOTES.md) has the rules in detail.
+dates follow from it. When a full loan no longer fits before a club, a reader who has said how few
+days they'd accept (`min_days`) can be offered a short one. [NOTES.md](NOTES.md) has the rules in detail.
 
 ## Running it
 
@@ -38,16 +39,16 @@ list's `next` is the `?from=` of its next page.
 | | `POST /join`, `POST /login` | `name`, `password`. Returns a bearer `token` |
 | reader | `POST /logout` | |
 | reader | `GET /branches`, `GET /policy`, `GET /titles?starts_with=` | |
-| reader | `GET /titles/:id`, `GET /me/titles` | Your loans, reservations, place in line and expected date |
-| reader | `PUT`, `DELETE /titles/:id/waiting/:name` | `branch`. Joins or leaves the waiting list |
+| reader | `GET /titles/:id`, `GET /me/titles` | Your loans, reservations, place in line, any `offer`, and the `expected` and `expected_due` dates |
+| reader | `PUT`, `DELETE /titles/:id/waiting/:name` | `branch`, and optionally `min_days` (1 to 365). Joins or leaves the waiting list |
 | reader | `POST /copies/:barcode/renewal` | |
 | leader | `POST /titles/:id/reservations` | `club`, `branch`, `copies`, `first_day`, `last_day` |
 | leader | `GET`, `DELETE /reservations/:id` | Shows how many copies are there, `late` or `short` |
 | desk | `POST /titles` | `name`, `author` |
 | desk | `POST /titles/:id/copies` | `barcode`, `branch`. It also checks the copy in |
 | desk | `DELETE /copies/:barcode` | For a copy that's lost or withdrawn |
-| desk | `POST /copies/:barcode/check-in` | `branch`. For a return, an arrival or a copy from the shelf |
-| desk | `POST /copies/:barcode/loan` | `reader`, by name |
+| desk | `POST /copies/:barcode/check-in` | `branch`. For a return, an arrival or a copy from the shelf. A short offer shows its `due` |
+| desk | `POST /copies/:barcode/loan` | `reader`, by name, and optionally `min_days` |
 | desk | `POST /copies/:barcode/club-loan` | `reservation` |
 | desk | `GET /titles/:id/plan` | Each copy's `last_loan_day`, each club, and each reader's `expected` date |
 | desk | `GET /branches/:code/tasks` | Copies to fetch from the shelves and check in, and clubs that are short |
@@ -57,7 +58,7 @@ list's `next` is the `?from=` of its next page.
 Desk staff can renew, join, leave or cancel for anyone. **Each branch should work through its tasks
 once a day, at any hour, until none is left.** Since its van may then have gone, a loan, a renewal, a
 new offer or a new reservation counts on another copy leaving a shelf for another branch only from
-tomorrow, and a full loan only fits if it fits on that count. The copy that's in hand at the desk can
+tomorrow, and a loan, full or short, only fits if it fits on that count. The copy that's in hand at the desk can
 still be shipped today, and a transfer is counted from the check-in that says "ship".
 
 ## What's proved, and what's only tested
@@ -70,28 +71,39 @@ src/arrangements.stet defines both on a title's records, without the planner.
 Proved:
 - A title's plan shows a club short exactly when the clubs can't be served. It never gives a copy to
   two reservations at once, or promises it for a day that it can't make, wherever the copy is.
-- If the clubs can be served, they still can be after any renewal, loan or new reservation, and after
-  whatever a check-in decides. Renewals, loans and reservations also plan again on every call, and
-  don't go through if that shows a club any shorter. For a loan, that comparison is with the reader
-  going away and freeing any copy set aside for them.
+- If the clubs can be served, they still can be after any renewal, full or short loan, or new
+  reservation, and after whatever a check-in decides. Renewals, loans and reservations also plan
+  again on every call, and don't go through if that shows a club any shorter. For a loan, that
+  comparison is with the reader going away and freeing any copy set aside for them.
 - After a new offer, or a loan of a copy that wasn't set aside, clubs that could be served can be even
   without today's vans. If they could be served without those before a renewal or a new reservation,
   they still can be.
 - A renewal leaves no club shorter than if the copy had been handed in at that club's branch today.
 - A valid reservation isn't refused if the clubs could be served along with it, up to the quota. Nor
-  is a reader's loan if it's their turn, or a renewal if nobody else is left waiting, so long as the
-  clubs could be served without the copy. All three are counted without today's vans, except for a
-  loan of a copy that's set aside. No renewal is granted while another reader is left waiting.
+  is a reader's offer, their full loan if it's their turn, or a renewal if nobody else is left waiting,
+  so long as the clubs could be served without the copy. These are counted without today's vans, except
+  for a loan of a copy that's set aside. No renewal is granted while another reader is left waiting.
 - A check-in records its decision on that copy, and changes nothing else. It doesn't hold the copy if
   the clubs could be served with it out for a full loan and its margin, and then it's set aside unless
-  every waiting reader has another. If they can only be served without that loan, it's held or shipped
-  for a club. The loan is counted without today's vans, unless the copy was already set aside.
+  every waiting reader has another. If they can only be served without that loan, it's offered for a
+  short one, or held or shipped for a club. A loan is counted without today's vans, unless the copy was
+  already set aside.
+- If a reader has no copy set aside, and the clubs could be served with this one out for their
+  `min_days` from when it can be at their branch, a check-in offers it to them or to someone ahead.
+  The exception is a copy that's already waiting for a reader at that desk, which stays as it is.
+- A short offer is only made if a full loan doesn't fit, and only at its reader's branch. It's due on
+  the latest date that fits, and can be collected for as many of the pickup days as leave the reader
+  their `min_days`. It's lent until that date, whatever the policy and the clubs have become.
+- A short loan at the desk gives at least the `min_days` that was sent, and is due on the latest date
+  that fits. It passes over no reader without a copy whom a check-in could have given a loan that
+  they accept.
 - Nothing that's done to a title reorders its waiting list, sets two copies aside for one reader, or
-  sets one aside for a reader while someone ahead has none. A copy is only lent to a reader if it was
-  set aside for them, or everyone ahead of them has one.
+  sets one aside for a full loan while someone ahead has none. A reader only gets a full loan if the
+  copy was set aside for them, or everyone ahead of them has one.
 - A loan, renewal or reservation is recorded as it's granted, and a refusal changes nothing. Time
-  only ends offers, removes reservations that are over, and drops readers who missed a full offer at
-  their own branch.
+  only ends offers, removes reservations that are over, and affects readers who missed an offer that
+  waited all the pickup days at their own branch. It can drop those, or if the offer was for a short
+  loan, only clear their `min_days`.
 - A club's last day to collect is fixed when it's confirmed, whatever the policy becomes, and it's
   never told that it has come on the wrong day from its first day until then.
 - A member's view of a title lists their own loans and reservations, and nobody else's.
@@ -103,13 +115,14 @@ Where the proofs stop:
   this leaves no other any shorter. That it picks one that's waiting for the van is only tested.
 - Once the clubs can't all be served, as after a copy is lost, a hold or a refusal is only proved
   against the planner's own choice of who goes short. That this is the club that starts last is tested.
+  That a short loan that costs no club more is then still offered, for as long as fits, is only tested.
   A copy that's lent meanwhile can still be missed by a later club, as NOTES.md allows.
 
 Checked at every change to the store, and not proved: the waiting list is never reordered, and only a
 manager changes branches and the policy. Unless it's made by staff, a change can't add, move, lend or
 set aside a copy, or touch someone else's loan, place in line or reservation, apart from removing a
-place or a reservation that has run out. It may end someone else's offer early only if the title has
-a reservation, and whether that club really needs the copy isn't checked there.
+place, a `min_days` or a reservation that has run out. It may end someone else's offer early only if
+the title has a reservation, and whether that club really needs the copy isn't checked there.
 
 Only tested:
 - That a confirmed club really gets its copies on its first day, if returns keep within their margin
@@ -119,7 +132,12 @@ Only tested:
   seasons crowd a club's last day to ship, or check a club that's confirmed while another is short.
 - That while a club waits for today's van, a renewal or a reservation is refused only if it could
   leave a club short, and that what's granted is safe whichever branches have done their tasks.
-- That expected dates come true if everyone is punctual. The seasons live through each day to see.
+- That the desk's short loan is refused only for too few days or for a reader ahead, and with which
+  error, and that a branch's tasks don't run out while a check-in there would make a short offer.
+  Seasons with short loans compare each offer and desk loan with a model that tries every due date.
+- That missing an offer does drop the reader, or clear their `min_days`.
+- That expected dates and due dates come true if everyone is punctual. The seasons live through each
+  day to see.
 - That an offer lasts as long as it can, is only taken back for a club that needs it, and then stays
   ended, whether or not anything was saved that day.
 - That a reservation which an earlier release saved keeps its last day to collect too.
@@ -129,13 +147,14 @@ Only tested:
 - That the desk's loans, renewals and check-ins, and reservations, are kept and made once through
   crashes, power losses, disk faults and retries with the same key.
 
-On a title that fills every quota, a check-in takes about 5 ms, and its expected dates about 0.7 s.
+On a title that fills every quota, a check-in takes about 5 ms, and its expected dates about 0.7 s,
+or up to twice that if its readers take short loans.
 
 ## The code
 
 src/planner.stet decides which copies serve which clubs. src/title.stet and its parts (check_in,
-loans, reservations, vans, waiting) have the rules, and src/pull_list.stet and src/forecast.stet play
-those forward. None of them reads the clock or the store. src/planner_proofs.stet and
-src/title_proofs.stet have their lemmas. src/state.stet has the stored data, src/title_changes.stet
-what a change may do to a title, and src/access.stet who may do what. The rest are routes and their
-replies.
+loans, reservations, short_loans, vans, waiting) have the rules, and src/pull_list.stet and
+src/forecast.stet play those forward. None of them reads the clock or the store.
+src/planner_proofs.stet and src/title_proofs.stet have their lemmas. src/state.stet has the stored
+data, src/title_changes.stet what a change may do to a title, and src/access.stet who may do what. The
+rest are routes and their replies.
