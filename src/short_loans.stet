@@ -28,7 +28,6 @@ fn Title.place_for_short_loan(
     }
   }
 
-  proof @sooner_is_safe(item, today, vans)
   fewest = try @waiting.filter_map(waiter => waiter.min_days).min()
   due = try @short_due(item, fewest, plan, today, vans)
   for waiter in @waiting {
@@ -63,7 +62,6 @@ fn Title.short_due(
       and (not @is_whole(plan) or @can_spare_if(vans, item, due, today))
   }
 
-  proof @sooner_is_safe(item, today, vans)
   (earliest, latest) = (today.day + min_days, today.due_after(today.day) - 1)
   if earliest > latest or not @can_stay_out(item, earliest, plan, today, vans) { return none }
   @latest_due(item, earliest, latest, plan, today, vans)

@@ -67,17 +67,6 @@ proof fn Title.lending_agrees(self, item: Size, loan: Loan, today: Today, vans: 
   }
 }
 
-// If the clubs can spare a copy until some day, they can until any earlier one.
-proof fn Title.sooner_is_safe(self, item: Size, today: Today, vans: Vans) {
-  claim every later: Int {
-    every sooner: Int {
-      if sooner <= later and @can_spare_if(vans, item, later, today) {
-        @can_spare_if(vans, item, sooner, today)
-      }
-    }
-  }
-}
-
 // A copy that's at some branch today is at least as useful as one that may come back today.
 proof fn Title.returning_is_best(self, item: Size, branch: Str, today: Today) {
   claim if item < @items.size and @can_spare(item, today.day - today.policy.late_days, today) {
