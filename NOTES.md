@@ -62,7 +62,8 @@ A club's last day to ship, which is one transfer before its first day or its las
 
 Readers:
 - A copy is only set aside at a check-in. Until each waiting reader has one, nobody behind them may
-  have a full loan, even from the open shelf. A copy that has to travel may arrive after a later reader's.
+  have a full loan, even from the open shelf. A copy that has to travel may arrive after a later
+  reader's.
 - If the first reader is at another branch, and a full loan only fits without the transfer, they're
   offered the copy where it is.
 - A copy goes to the first reader even if that makes two copies cross. If the second reader's branch

@@ -58,8 +58,8 @@ list's `next` is the `?from=` of its next page.
 Desk staff can renew, join, leave or cancel for anyone. **Each branch should work through its tasks
 once a day, at any hour, until none is left.** Since its van may then have gone, a loan, a renewal, a
 new offer or a new reservation counts on another copy leaving a shelf for another branch only from
-tomorrow, and a loan, full or short, only fits if it fits on that count. The copy that's in hand at the desk can
-still be shipped today, and a transfer is counted from the check-in that says "ship".
+tomorrow, and a loan, full or short, only fits if it fits on that count. The copy that's in hand at
+the desk can still be shipped today, and a transfer is counted from the check-in that says "ship".
 
 ## What's proved, and what's only tested
 
