@@ -1,10 +1,12 @@
 # Notes
 
 ## Open questions
-- Tasks include "each copy that a check-in would now offer for a short loan". With twelve held copies
-  and one reader, any of the twelve would be offered, but only one can be. A branch's list has one
-  copy for each such reader, and doesn't run out while a check-in there would make a short offer.
-  Should it list all twelve?
+- The ticket for more time doesn't mention clubs or short offers. Rules 1, 9 and 10 outrank it, so
+  the desk is refused if the later date would leave a club short, or would leave a short loan fewer
+  days than its reader had asked for. Should a reader who lowers their `min_days` be able to waive that?
+- Rule 11's "last day that I've been given" is taken to be my offer's `collect_by`, and any later one
+  that the desk gave me. A date that the desk never moved can still come forward, as when a van is
+  early and the pickup days start sooner. Should the first date that I was shown protect my place too?
 
 ## Rules that must always hold
 1. No renewal, loan or new reservation leaves my confirmed club short.
@@ -22,6 +24,8 @@
    first day.
 10. A short loan never leaves a confirmed club short, and never gives me fewer days than I'd asked
     for when it was offered.
+11. I don't lose my place in line before the last day that I've been given to collect is over.
+12. Only staff can give a reader more time.
 
 ## Other rules
 Days:
@@ -106,6 +110,22 @@ Short loans:
   After that, it gets `readers_ahead` only if a check-in would offer the copy to someone ahead.
 - A branch is told to fetch a copy for a short loan, even a held one, and even if the reader's own
   branch has one too. If it does its tasks first, they get theirs a transfer later than expected.
+- A branch's tasks list one copy for each reader who'd get a short offer, and not every copy that could
+  be offered. They don't run out while a check-in there would make one.
+
+More time to collect:
+- The desk can move `collect_by` 1 to 14 days later, any number of times, while the copy is waiting at
+  a branch. It gives all of those days or none.
+- Missing the new date costs what missing the old one would have, however long the copy has waited.
+- It gets `club_would_be_short` if a full loan from the new date would leave any club shorter. As with
+  a loan, no spare is held for a later club while one is short.
+- A short offer keeps its `due`. It gets `too_few_days` if the new date wouldn't leave the `min_days`
+  that its reader had when it was offered, whatever they've set since. So does any short offer that an
+  earlier release made, since that number wasn't saved.
+- The offer can still be taken back for a club, or end because its copy is removed or checked in at
+  another branch. The reader's next offer has the usual dates, but if it runs out before the day that
+  the desk gave them, it doesn't cost their place.
+- Expected dates still suppose that the reader collects the copy today.
 
 Quotas:
 - A title has at most 300 copies, 24 reservations and 500 waiting readers.
