@@ -1,5 +1,5 @@
 // What the tests of titles build their examples from.
-import ./calendar { Day, Today }
+import ./calendar { Day, SomeDays, Today }
 import ./title { CopyCount, Offer, Purpose, Reservation, Title }
 
 // A loan is 21 days and may be 7 days late, a transfer takes 3, and a copy waits 7 to be collected.
@@ -30,6 +30,12 @@ pub fn offer(reader: Str, collect_by: Day, is_full: Bool = true) -> Purpose {
   :reader(Offer { reader, collect_by, is_full })
 }
 
-pub fn short_offer(reader: Str, collect_by: Day, due: Day, is_full: Bool = true) -> Purpose {
-  :reader(Offer { reader, collect_by, is_full, due })
+pub fn short_offer(
+  reader: Str,
+  collect_by: Day,
+  due: Day,
+  min_days: SomeDays = 7,
+  is_full: Bool = true,
+) -> Purpose {
+  :reader(Offer { reader, collect_by, is_full, due, min_days })
 }

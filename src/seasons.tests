@@ -468,8 +468,9 @@ fn Season.short_offer(self, item: Size, branch: Str, stuck: [Size]) -> Offer? {
   due = try @short_due(item, stuck)
   first = try askers.first_where(waiter => @suits(waiter, branch, due))
   pickup_ends = @reaches(first, branch) + @today.policy.pickup_days
-  collect_by = min(pickup_ends, due - (try first.min_days))
-  Offer { reader: first.reader, collect_by, is_full: collect_by == pickup_ends, due }
+  min_days = try first.min_days
+  collect_by = min(pickup_ends, due - min_days)
+  Offer { reader: first.reader, collect_by, is_full: collect_by == pickup_ends, due, min_days }
 }
 
 // Tries every due date that's sooner than a full loan's, from the latest.

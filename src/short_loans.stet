@@ -36,7 +36,7 @@ fn Title.place_for_short_loan(
     collect_by = min(today.collect_by(ready), due - min_days)
     if collect_by < ready or @item_offered_to(waiter.reader) is not none { continue }
     is_full = collect_by == today.collect_by(ready)
-    offer = Offer { reader: waiter.reader, collect_by, is_full, due }
+    offer = Offer { reader: waiter.reader, collect_by, is_full, due, min_days }
     return place_for(:reader(offer), branch, waiter.branch, today)
   }
 
@@ -105,6 +105,7 @@ spec fn Title.is_short_offer(self, place: Place, from: Str, today: Today) -> Boo
       waiter.reader == offer.reader
         and waiter.branch == place.branch()
         and waiter.min_days is some(days)
+        and offer.min_days == days
         and offer.collect_by == min(pickup_ends, due - days)
         and offer.is_full == (offer.collect_by == pickup_ends)
     }

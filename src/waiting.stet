@@ -21,6 +21,9 @@ pub data Offer {
   // there may only be time for less.
   is_full: Bool,
   due: Day? = none,  // Only a short offer has one.
+
+  // For a short offer, the reader's as it was made. Earlier releases didn't save this.
+  min_days: SomeDays? = none,
 } where due is none or (due is some(day) and collect_by < day)
 
 // The day on which the loan is due, if it's collected on `start`.
