@@ -26,5 +26,9 @@ pub fn to_error(refusal: Refusal) -> error.Error {
       error.conflict("at most {max_waiting} readers can wait for a title", "too_many_waiting")
     :set_aside => error.conflict("the copy is set aside for another reader", "set_aside")
     :readers_ahead => error.conflict("other readers are waiting for this title", "readers_ahead")
+    :not_set_aside =>
+      error.conflict("the copy isn't waiting at a branch for a reader", "not_set_aside")
+    :too_few_days =>
+      error.conflict("the loan could be shorter than the reader asked for", "too_few_days")
   }
 }

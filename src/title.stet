@@ -1,6 +1,14 @@
 // One title's copies, reservations and waiting list. Only this module's methods can change them,
 // and each takes the day as an argument, so none of them touches the clock or the store.
-part arrangements, check_in, loans, reservations, short_loans, title_proofs, vans, waiting
+part arrangements
+part check_in
+part extensions
+part loans
+part reservations
+part short_loans
+part title_proofs
+part vans
+part waiting
 
 import server/store
 import ./calendar { Day, Days, SomeDays, Today }
@@ -71,6 +79,8 @@ pub type Refusal =
   | too_many_waiting
   | set_aside
   | readers_ahead
+  | not_set_aside
+  | too_few_days
 
 pub fn Title.new(name: Str, author: Str) -> Title {
   claim result.is_in_order()
