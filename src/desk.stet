@@ -6,13 +6,14 @@ import server/members { Members }
 import server/verbs { Verbs }
 import ./calendar { SomeDays, Today }
 import ./state { Code, database }
-import ./title { Title }
+import ./title { ExtraDays, Title }
 import ./views { Action, CopyView, ReservationView, WaiterView }
 
 pub fn add_routes(edit router: http.Router<Text>) {
   router.write("POST /titles/:id/copies", add_copy)
   router.write("DELETE /copies/:barcode", remove_copy)
   router.write("POST /copies/:barcode/check-in", check_in)
+  router.write("POST /copies/:barcode/extension", extend)
   router.write("POST /copies/:barcode/loan", lend)
   router.write("POST /copies/:barcode/club-loan", lend_to_club)
   router.read("GET /titles/:id/plan", show_plan)
@@ -66,6 +67,18 @@ fn instruction(id: Str, title: Title, item: Size, members: Members, today: Today
     title: id,
     item: views.copy_view(title, item, title.plan(today), members, today),
   }
+}
+
+data Extension is Json { days: ExtraDays }
+
+fn extend(staff: Staff<Text>, request: Request, barcode: Str, form: Extension) -> Response {
+  database.write(request, staff, (state, tx) => {
+    (id, item) = state.find_copy(barcode)
+    state.edit_title(id, tx.now, (title, today) => {
+      title.extend(item, form.days, today)
+      http.json_of(200, views.copy_view(title, item, title.plan(today), tx.members, today))
+    })
+  })
 }
 
 data NewLoan is Json { reader: Text, min_days: SomeDays? }

@@ -859,6 +859,159 @@ fn expected_in(reply: Reply, entry: Str) -> (Int, Int) {
   (day_in(reply, "{entry}.expected"), day_in(reply, "{entry}.expected_due"))
 }
 
+// `days` is JSON, so that a test can send anything.
+fn Library.extend(self, barcode: Str, days: Str) -> Reply {
+  @desk.post("/copies/{barcode}/extension", `{"days":` + days + "}")
+}
+
+// Ann and then Bo join, and the only copy, c0 at north, is checked in for her.
+fn open_with_an_offer(anns_branch: Str = "north") -> (Library, TestClient) {
+  (library, ann) = (open_with_first_policy(["north"]), sign_up("ann"))
+  _ = library.join(ann, "ann", anns_branch)
+  _ = library.join(sign_up("bo"), "bo", "north")
+  expect library.check_in("c0", "north").text_at("copy.for_reader") == "ann"
+  (library, ann)
+}
+
+// Returns a check-in's action and reader, and the day of its `collect_by`.
+fn offer_in(reply: Reply) -> (Text, Text, Int) {
+  (reply.text_at("action"), reply.text_at("copy.for_reader"), day_in(reply, "copy.collect_by"))
+}
+
+test "the desk gives a reader more time, and they borrow the copy on their new last day" {
+  with_server(() => {
+    (library, ann) = open_with_an_offer()
+    wait(6 * day)
+    reply = library.extend("c0", "5")
+    expect reply.status() == 200 and reply.body == library.plan().json_at("copies.0")
+    expect reply.text_at("for_reader") == "ann" and day_in(reply, "collect_by") == 12
+    expect day_in(ann.get("/titles/{library.title}"), "waiting.offer.collect_by") == 12
+
+    wait(6 * day)
+    expect day_in(library.lend("c0", "ann"), "due") == 33
+    expect library.plan().text_at("waiting.0.reader") == "bo"
+  })
+}
+
+test "a reader who was given more time loses their place only once that's over" {
+  with_server(() => {
+    (library, ann) = open_with_an_offer()
+    wait(6 * day)
+    _ = library.extend("c0", "5")
+    wait(6 * day)
+    expect ann.get("/titles/{library.title}").int_at("waiting.position") == 1
+    expect refusal(library.lend("c0", "bo")) == "set_aside"
+
+    wait(day)
+    expect ann.get("/me/titles").int_at("titles.size") == 0
+    expect offer_in(library.check_in("c0", "north")) == ("lend", "bo", 20)
+  })
+}
+
+test "more time adds up, is given once for each key, and outlasts a restart and a check-in" {
+  with_server(() => {
+    (library, _) = open_with_an_offer()
+    wait(7 * day)
+    keyed = Library { ..library, desk: library.desk.with_header("idempotency-key", "one") }
+    for _ in 0..2 { expect day_in(keyed.extend("c0", "1"), "collect_by") == 8 }
+    wait(day)
+    expect library.extend("c0", "14").status() == 200
+
+    kill()
+    start([])
+    wait(day)
+    expect offer_in(library.check_in("c0", "north")) == ("lend", "ann", 22)
+  })
+}
+
+test "only staff give more time, of 1 to 14 days, for a copy that exists" {
+  with_server(() => {
+    (library, ann) = open_with_an_offer()
+    for bad in ["0", "15", "-1", "2.5", `"3"`, "null"] {
+      expect library.extend("c0", bad).status() == 400
+    }
+
+    expect library.desk.post("/copies/c0/extension", `{}`).status() == 400
+    for member in [ann, appoint(library.boss, "lee", "leader")] {
+      expect member.post("/copies/c0/extension", `{"days":3}`).status() == 403
+    }
+
+    expect library.extend("c9", "3").status() == 404
+    expect day_in(library.plan(), "copies.0.collect_by") == 7
+  })
+}
+
+test "there's no more time for an offer that has run out, or a copy that's lent" {
+  has_run_out = each(true, false)
+  with_server(() => {
+    (library, ann) = open_with_an_offer()
+    wait(day)
+    if has_run_out { wait(6 * day) } else { expect library.lend("c0", "ann").status() == 201 }
+    wait(day)
+    expect refusal(library.extend("c0", "3")) == "not_set_aside"
+    expect ann.get("/titles/{library.title}").int_at("title.waiting") == 1
+    expect library.plan().text_at("waiting.0.reader") == "bo"
+  })
+}
+
+test "there's no more time for a copy that's on the open shelf, or held for a club" {
+  with_server(() => {
+    (library, _) = open_for_short_loans([])
+    expect refusal(library.extend("c0", "3")) == "not_set_aside"
+    expect library.check_in("c0", "north").text_at("action") == "hold"
+    expect refusal(library.extend("c0", "3")) == "not_set_aside"
+  })
+}
+
+test "a copy that's on its way to a reader has to arrive before they get more time" {
+  with_server(() => {
+    (library, _) = open_with_an_offer("south")
+    expect library.plan().text_at("copies.0.status") == "in_transit"
+    wait(day)
+    expect refusal(library.extend("c0", "2")) == "not_set_aside"
+    wait(2 * day)
+    expect offer_in(library.check_in("c0", "south")) == ("lend", "ann", 10)
+    expect day_in(library.extend("c0", "2"), "collect_by") == 12
+  })
+}
+
+test "missing a later date at a branch that the reader has left doesn't cost their place" {
+  with_server(() => {
+    (library, ann) = open_with_an_offer()
+    wait(day)
+    _ = library.join(ann, "ann", "south")
+    reply = library.extend("c0", "3")
+    expect reply.text_at("branch") == "north" and day_in(reply, "collect_by") == 10
+    wait(10 * day)
+    seen = ann.get("/titles/{library.title}")
+    expect seen.int_at("waiting.position") == 1 and not seen.contains("offer")
+  })
+}
+
+test "more time is refused if a club needs the copy, or a short loan would be too short" {
+  (first_day, error) = each((43, "club_would_be_short"), (29, "too_few_days"))
+  with_server(() => {
+    (library, _) = (open_with_first_policy(["north"]), sign_up("ann"))
+    _ = library.reserve_at("north", 1, first_day, 50)
+    _ = library.ask("ann", "7")
+    expect offer_in(library.check_in("c0", "north")) == ("lend", "ann", 7)
+    before = library.plan().body
+    expect refusal(library.extend("c0", "6")) == error and library.plan().body == before
+    expect library.extend("c0", "5").body == library.plan().json_at("copies.0")
+    expect day_in(library.plan(), "waiting.0.offer.collect_by") == 12
+  })
+}
+
+test "when requests for more time race, they add up until the club would be short" {
+  with_server(() => {
+    (library, _) = open_with_an_offer()
+    _ = library.reserve_at("north", 1, 49, 50)
+    statuses = simulate(only: [], () => tasks.map_index(3, _ => library.extend("c0", "5").status()))
+    expect statuses.sorted() == [200, 200, 409]
+    expect day_in(library.plan(), "copies.0.collect_by") == 17
+  })
+}
+
 fn refusal(reply: Reply) -> Text {
   expect reply.status() == 409
   reply.text_at("error")
@@ -881,6 +1034,18 @@ test "whatever fails, an acknowledged reservation is kept and a retry doesn't ma
 
 fn Library.reserve_with_key(self, key: Int) -> Reply {
   @reserve(@desk.with_header("idempotency-key", "key-{key}"), 1, 10, 20)
+}
+
+test "whatever fails, more time that was acknowledged is kept, and a retry doesn't add to it" {
+  with_server(() => {
+    (library, _) = open_with_an_offer()
+    keyed = Library { ..library, desk: library.desk.with_header("idempotency-key", "one") }
+    reply = simulate(() => keyed.extend("c0", "5"))
+    saved = day_in(library.plan(), "copies.0.collect_by")
+    expect saved == 12 or (saved == 7 and reply.end is not :status(200))
+    expect keyed.extend("c0", "5").status() == 200
+    expect day_in(library.plan(), "copies.0.collect_by") == 12
+  })
 }
 
 // The desk's writes, each to the copy of the same position, as in c0 for a loan.
@@ -1055,6 +1220,7 @@ fn set_up_customer(name: Str) -> Customer {
   _ = library.lend_to_club(barcodes[1], library.reserve(leader, 2, 1, 5).text_at("id"))
   _ = library.join(leader, name, "north")
   _ = library.check_in(barcodes[2], "north")
+  _ = library.extend(barcodes[2], "1")
   Customer {
     people: [leader],
     staff: [boss, desk],
@@ -1066,6 +1232,7 @@ fn set_up_customer(name: Str) -> Customer {
       "POST /titles/:id/copies",
       "DELETE /copies/:barcode",
       "POST /copies/:barcode/check-in",
+      "POST /copies/:barcode/extension",
       "POST /copies/:barcode/loan",
       "POST /copies/:barcode/club-loan",
       "GET /titles/:id/plan",

@@ -105,6 +105,12 @@ test "only staff move a copy, or set one aside" {
   }) == is_staff
 }
 
+test "only staff give a reader more time" {
+  (role, is_staff): (Role, Bool) = each((:reader, false), (:leader, false), (:desk, true))
+  (member, id) = (each("ann", "cy"), each("offered", "short"))
+  expect may_edit(member, role, id, title => title.extend(0, 1, on(0))) == is_staff
+}
+
 test "only staff end someone else's offer before its time" {
   expect may_edit("ann", :reader, "offered", title => title.leave("ann"))
   expect may_edit("dee", :desk, "offered", title => title.catch_up(on(4)))
