@@ -212,7 +212,8 @@ fn Title.place_for_reader(
   (to, ready): (Str, Day) = if is_shipped { (waiter.branch, arrives) } else { (branch, today.day) }
   (earliest, latest) = (today.due_after(ready), today.due_after(today.collect_by(ready)))
   collect_by = @latest_due(item, earliest, latest, plan, today, vans) - today.policy.loan_days
-  is_full = to == waiter.branch and collect_by == today.collect_by(ready)
+  ends_too_soon = waiter.given_until is some(day) and collect_by < day
+  is_full = to == waiter.branch and collect_by == today.collect_by(ready) and not ends_too_soon
   place_for(:reader(Offer { reader: waiter.reader, collect_by, is_full }), branch, to, today)
 }
 

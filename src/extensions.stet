@@ -15,6 +15,8 @@ pub fn Title.extend(edit self, item: Size, days: ExtraDays, today: Today) {
     fail Refusal.club_would_be_short
   }
 
+  at = @find_waiter(offer.reader) else panic("a copy is only set aside for a waiting reader")
+  @waiting[at].given_until = max(collect_by, @waiting[at].given_until else collect_by)
   @items[item].place = :at_branch(branch, :reader(Offer { ..offer, collect_by }))
 }
 

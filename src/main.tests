@@ -988,6 +988,37 @@ test "missing a later date at a branch that the reader has left doesn't cost the
   })
 }
 
+test "a reader keeps their place until the day that the desk gave, if a new offer ends sooner" {
+  cause = each("a lost copy", "a check-in at another branch", "a mistyped policy")
+  with_server(() => {
+    (library, ann) = open_with_an_offer()
+    _ = library.reserve_at("north", 1, 90, 95)
+    expect day_in(library.extend("c0", "14"), "collect_by") == 21
+    match cause {
+      "a lost copy" => {
+        _ = library.desk.delete("/copies/c0")
+        _ = library.add_copy("c0", "north")
+      }
+      "a check-in at another branch" => _ = library.check_in("c0", "south")
+      else => for loan_days in [210, 21] {
+        policy = calendar.Policy { ..calendar.first_policy, loan_days }
+        _ = library.boss.put("/policy", json.encode(policy))
+      }
+    }
+
+    expect library.join(ann, "ann", "north").status() == 204
+    expect offer_in(library.check_in("c0", "north")) == ("lend", "ann", 7)
+    kill()
+    start([])
+    wait(14 * day)
+    expect offer_in(library.check_in("c0", "north")) == ("lend", "ann", 21)
+    wait(7 * day)
+    expect ann.get("/titles/{library.title}").int_at("waiting.position") == 1
+    wait(day)
+    expect ann.get("/me/titles").int_at("titles.size") == 0
+  })
+}
+
 test "more time is refused if a club needs the copy, or a short loan would be too short" {
   (first_day, error) = each((43, "club_would_be_short"), (29, "too_few_days"))
   with_server(() => {

@@ -168,6 +168,7 @@ fn Season.catch_up(edit self) {
   // Any member's change begins with this, so the store's rules have to allow it.
   expect title_changes.only_renews("someone", was, @title, day)
     and title_changes.keeps_others_waiting("someone", was, @title, day)
+    and title_changes.gives_no_time(was, @title)
     and title_changes.keeps_others_reservations("someone", false, was, @title, day)
 
   @line.retain(reader => @title.find_waiter(reader) is not none)

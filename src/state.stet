@@ -197,6 +197,13 @@ pub State is saved_state.Stored {
 
     tx.guard_rule("only staff change someone else's place on a waiting list", own_place_only)
 
+    no_more_time = is_staff or titles.all_changes(before.titles, (_, was, now) => {
+      (some(old_title), some(title)) = (was, now) else return false
+      title_changes.gives_no_time(old_title, title)
+    })
+
+    tx.guard_rule("only staff give a reader more time", no_more_time)
+
     own_reservations_only = is_staff or titles.all_changes(before.titles, (_, was, now) => {
       (some(old_title), some(title)) = (was, now) else return false
       title_changes.keeps_others_reservations(tx.user_id, may_reserve, old_title, title, day)

@@ -39,6 +39,14 @@ fn library() -> State {
   title.join("bo", "north", 14)
   for item in 0..2 { title.check_in(item, "north", on(0)) }
   state.titles.put("short", title)
+
+  // Ann was given until day 8 to collect a copy that has since been lost.
+  title = stocked(["north"])
+  title.join("ann", "north")
+  title.check_in(0, "north", on(0))
+  title.extend(0, 1, on(0))
+  title.remove_item(0)
+  state.titles.put("given time", title)
   state
 }
 
@@ -109,6 +117,19 @@ test "only staff give a reader more time" {
   (role, is_staff): (Role, Bool) = each((:reader, false), (:leader, false), (:desk, true))
   (member, id) = (each("ann", "cy"), each("offered", "short"))
   expect may_edit(member, role, id, title => title.extend(0, 1, on(0))) == is_staff
+}
+
+test "a reader keeps the day that the desk gave them, but can't change it" {
+  expect may_edit("ann", :reader, "given time", title => title.join("ann", "south"))
+  expect may_edit("ann", :reader, "given time", title => title.leave("ann"))
+
+  var forged = stocked(["north"])
+  forged.join("ann", "north")
+  forged.check_in(0, "north", on(0))
+  forged.extend(0, 2, on(0))
+  forged.remove_item(0)
+  (role, is_staff): (Role, Bool) = each((:leader, false), (:desk, true))
+  expect is_allowed("ann", role, state => state.titles.put("given time", forged)) == is_staff
 }
 
 test "only staff end someone else's offer before its time" {

@@ -734,3 +734,17 @@ test "missing a later date costs nothing if the reader first had fewer than the 
   title.catch_up(on(17))
   expect not title.has_offers() and title.readers() == ["ann"]
 }
+
+test "a little more time on a new offer doesn't take back the later day that the reader was given" {
+  var title = stocked(["north", "north"])
+  title.join("ann", "north")
+  _ = title.scan(1, "north", 0)
+  title.extend(1, 14, on(0))
+  title.remove_item(1)
+  expect title.scan(0, "north", 0) == :at_branch("north", offer("ann", 7, is_full: false))
+  title.extend(0, 1, on(0))
+  title.catch_up(on(13))
+  expect title.scan(0, "north", 13) == :at_branch("north", offer("ann", 20, is_full: false))
+  title.catch_up(on(21))
+  expect title.readers() == ["ann"]
+}

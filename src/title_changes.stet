@@ -69,6 +69,14 @@ fn missed_offer(waiter: Waiter, title: Title, day: Day) -> Offer? {
   none
 }
 
+// Returns whether each reader who has a day from the desk had that same day already.
+pub fn gives_no_time(was: Title, now: Title) -> Bool {
+  now.waiting.all(waiter => {
+    waiter.given_until is none
+      or was.waiting.any(it => it.given_until == waiter.given_until and it.reader == waiter.reader)
+  })
+}
+
 // Returns whether each reservation that's new or different is this member's to make, and each
 // that's gone was theirs or is over.
 pub fn keeps_others_reservations(

@@ -10,6 +10,10 @@ pub data Waiter {
 
   // The fewest days that they'd accept. With none, they take only full loans.
   min_days: SomeDays? = none,
+
+  // The latest day to collect that the desk has given them. It keeps their place until it's over,
+  // even if that offer has been replaced by one that ends sooner.
+  given_until: Day? = none,
 }
 
 // A copy that's set aside for a reader.
@@ -18,7 +22,7 @@ pub data Offer {
   collect_by: Day,
 
   // Whether it waits for all of the pickup days, at the branch that they chose. Near a club's date
-  // there may only be time for less.
+  // there may only be time for less. A full loan's offer also has to last to their `given_until`.
   is_full: Bool,
   due: Day? = none,  // Only a short offer has one.
 
