@@ -18,6 +18,7 @@ type Season {
   promised: List<Text> = [],  // the clubs that have no excuse for going short
   told: Map<Text, Day> = Map(),  // each club's last day to collect, as it was confirmed
   asked: Map<Text, SomeDays> = Map(),  // each reader's `min_days`, as of their last short offer
+  given: Map<Int, Day> = Map(),  // by ticket, the latest day to collect that the desk has given
   has_short_loans: Bool = false,  // Full loans are longer, and most readers accept less.
   clubs: Int = 0,
 }
@@ -51,7 +52,7 @@ fn play_season(seed: u64, is_orderly: Bool) {
   }
 }
 
-type Errand = tasks(branch: Text) | returns | new_copy | request | clubs
+type Errand = tasks(branch: Text) | returns | new_copy | request | more_time | clubs
 
 // Each branch does its tasks once, at any point in the day.
 fn Season.play_day(edit self) {
@@ -60,6 +61,7 @@ fn Season.play_day(edit self) {
   var errands: List<Errand> = [:returns]
   if @rng.below(30) == 0 { errands.push(:new_copy) }
   errands.grow_by(@rng.below(5), :request)
+  if @rng.below(3) == 0 { errands.push(:more_time) }
   if is_staffed {
     errands += branches.map(branch => Errand.tasks(branch)) + [Errand.clubs]
   }
@@ -79,6 +81,7 @@ fn Season.run(edit self, errand: Errand) {
     :returns => @receive_copies()
     :new_copy => @add_copy()
     :request => @serve_someone()
+    :more_time => @extend()
     :clubs => {
       @receive_copies()  // A copy may arrive on its club's first day.
       @serve_clubs(all_come: false)
@@ -170,6 +173,14 @@ fn Season.catch_up(edit self) {
     and title_changes.keeps_others_waiting("someone", was, @title, day)
     and title_changes.gives_no_time(was, @title)
     and title_changes.keeps_others_reservations("someone", false, was, @title, day)
+
+  // Nobody loses their place while they still have a day that they were given.
+  for waiter in was.waiting.filter(it => @title.find_waiter(it.reader) is none) {
+    expect was.item_offered_to(waiter.reader) is some(item)
+      and was.items[item].place.offer() is some(offer)
+      and offer.collect_by < day
+    if @given.get(waiter.ticket) is some(last) { expect last < day }
+  }
 
   @line.retain(reader => @title.find_waiter(reader) is not none)
   expect @title.waiting.map(waiter => waiter.reader) == @line
@@ -377,6 +388,50 @@ fn Season.renew(edit self, item: Size) {
   if refusal == :club_would_be_short {
     expect not was.can_serve_all(item, none) or was.costs_a_club(item, none)
   }
+}
+
+// Asks for more time, mostly for a copy that's set aside.
+fn Season.extend(edit self) {
+  @catch_up()
+  first = @rng.below(@title.items.size)
+  item = first + (@title.items[first..].find_where(it => it.place.offer() is not none) else 0)
+  days = 1 + @rng.below(if @rng.below(3) == 0 { 14 } else { 3 })
+  was = copy self
+  refusal: Refusal? = {
+    @title.extend(item, days, @today)
+    none
+  } catch refusal {
+    some(refusal)
+  }
+
+  if refusal is not none { expect @title == was.title }
+  :at_branch(branch, :reader(offer)) = was.title.items[item].place else {
+    expect refusal == :not_set_aside
+    return
+  }
+
+  collect_by = offer.collect_by + days
+  due = offer.due else (collect_by + @today.policy.loan_days)
+  if offer.due is not none
+      and @asked.get(offer.reader) is some(asked)
+      and due - collect_by < asked {
+    expect refusal == :too_few_days
+  } else if was.can_serve_all(item, none, [], due) {
+    expect refusal is none
+  } else if was.can_serve_all(none, none) {
+    expect refusal == :club_would_be_short
+  }
+
+  if refusal is not none { return }
+  expect @title.items[item].place == :at_branch(branch, :reader(Offer { ..offer, collect_by }))
+  expect @is_as_safe_as(was)
+  ticket = @waiter(offer.reader).ticket
+  @given[ticket] = max(collect_by, @given.get(ticket) else 0)
+
+  // Even while a club is short, nobody's offer is taken back because of it.
+  extended = copy @title
+  @catch_up()
+  expect @title == extended
 }
 
 fn Season.scan(edit self, item: Size, take branch: Text) {
