@@ -1,5 +1,6 @@
 // Runs the built server on titles that fill every quota, and checks that they're really on the
 // disk. It starts in an empty folder, with the program's path in PROGRAM and its address in URL.
+import error
 import exec
 import json
 import settings
@@ -50,7 +51,7 @@ fn login(name: Str) -> json.Writer { json.object().put("name", name).put("passwo
 fn days_from_now(days: Int) -> time.Date { time.date(Clock.now() + days * 24h) }
 
 // The clubs come in waves, each of which takes as many of the copies as it can.
-fn add_full_title(api: web.Client, shelf: Str, copies: Int) -> Text {
+fn add_full_title(api: web.Client, shelf: Str, copies: Int, start: Int = 10) -> Text {
   id = post(api, "/titles", json.object().put("name", "Emma").put("author", "Austen"))
     .at("id")
     .text()
@@ -60,7 +61,7 @@ fn add_full_title(api: web.Client, shelf: Str, copies: Int) -> Text {
   }
 
   for at in 0..clubs {
-    first_day = 10 + 40 * (at / (copies / club_size)) + at % 6
+    first_day = start + 40 * (at / (copies / club_size)) + at % 6
     reservation = json.object()
       .put("club", "Club {at}")
       .put("branch", "b{at % branches}")
@@ -92,6 +93,47 @@ fn set_policy(api: web.Client, loan_days: Int, transfer_days: Int) {
     .put("transfer_days", transfer_days)
     .put("pickup_days", 7)
   put(api, "/policy", policy)
+}
+
+// Asks for the most days, and then for one more, for each copy that's waiting for a reader.
+// Returns how many of those are given.
+fn extend_all(api: web.Client, id: Str) -> Int {
+  copies = api.get("/titles/{id}/plan").json()
+  var given = 0, refused = 0
+  began = Clock.monotonic()
+  for item in copies.at("copies").items() {
+    if item.at("for_reader").opt_text() is none or item.at("status").text() != "at_branch" {
+      continue
+    }
+
+    path: Url = "/copies/{item.at("barcode").text()}/extension"
+    for days in [14, 1] {
+      _ = post(api, path, json.object().put("days", days)) catch error.Error { code: "409", .. } {
+        refused += 1
+        continue
+      }
+
+      given += 1
+    }
+  }
+
+  each_one = (Clock.monotonic() - began) / (given + refused)
+  Console.print("each extension, of which {given} were given and {refused} refused: {each_one}")
+  given
+}
+
+// Every copy is set aside, and the clubs can spare only some of them for two more weeks.
+fn check_more_time(api: web.Client, reader: web.Client) {
+  id = add_full_title(api, "more", 300, start: 50)
+  for at in 0..300 {
+    _ = post(api, "/copies/more-{at}/check-in", json.object().put("branch", "b{at % branches}"))
+  }
+
+  if not (300 < extend_all(api, id) < 600) { panic("all or none are given two weeks") }
+  began = Clock.monotonic()
+  put(reader, "/titles/{id}/waiting/r0", json.object().put("branch", "b1"))
+  Console.print("a reader's change after those: {Clock.monotonic() - began}")
+  check_plan(api, id)
 }
 
 // Longer transfers make today the first club's last day to ship, when everything is planned twice.
@@ -139,6 +181,9 @@ fn check_short_loans(api: web.Client) {
     "each check-in, of which {offers} made short offers: {(Clock.monotonic() - began) / 292}"
   )
   if offers == 0 { panic("no short loan is offered") }
+
+  // Each is due within the pickup days, so it already lasts as long as its `min_days` allows.
+  if extend_all(api, id) > 0 { panic("a short loan is cut shorter") }
   check_plan(api, id)
 }
 
@@ -179,6 +224,7 @@ fn main() {
   _ = exec.stop(server, :kill, 0s)
   server = start()
   for id in titles { check_plan(api, id) }
+  check_more_time(api, reader)
   check_last_day_to_ship(api)
   check_short_loans(api)
   if exec.stop(server, :term, 10s) is not :exited(0) { panic("the server didn't stop cleanly") }
