@@ -4,21 +4,70 @@ part of title
 pub type ExtraDays = Int where 1 <= it <= 14
 
 pub fn Title.extend(edit self, item: Size, days: ExtraDays, today: Today) {
+  spec was = old self
+  spec place = was.items[item].place
+
+  // Only that offer's date moves, and the day that its reader has been given. A refusal changes
+  // nothing.
+  claim if succeeds {
+    place is :at_branch(branch, :reader(offer)) and {
+      later = Offer { ..offer, collect_by: offer.collect_by + days }
+      self
+          == Title { ..was.with_place(item, :at_branch(branch, :reader(later))), waiting: @waiting }
+        and @only_gives_time(was, offer.reader, later.collect_by)
+    }
+  } else {
+    self == was
+  }
+
+  claim fails Refusal.not_set_aside == (place is not :at_branch(_, :reader(_)))
+
+  // No club is worse off, even if the reader comes on their last day.
+  claim if succeeds { no_club_loses(was.plan(today), @plan(today)) }
+  claim if succeeds and was.can_serve_clubs(today) { @can_serve_clubs(today) }
+
+  // A short loan from that day is still as long as the reader had asked for.
+  claim if succeeds and @items[item].place.offer() is some(offer) and offer.due is some(due) {
+    offer.min_days is some(asked) and due - offer.collect_by >= asked
+  }
+
+  // It isn't refused for any other reason.
+  claim if place is :at_branch(_, :reader(offer)) and match offer.due {
+    none => was.can_spare(item, offer.collect_by + days + today.policy.loan_days, today)
+    some(due) => was.can_spare(item, due, today)
+      and offer.min_days is some(asked)
+      and due - (offer.collect_by + days) >= asked
+  } {
+    succeeds
+  }
+
   :at_branch(branch, :reader(offer)) = @items[item].place else fail Refusal.not_set_aside
   collect_by = offer.collect_by + days
   if not offer.leaves_min_days(collect_by) { fail Refusal.too_few_days }
 
+  var trial = copy self
+  at = @find_waiter(offer.reader) else panic("a copy is only set aside for a waiting reader")
+  trial.waiting[at].given_until = max(collect_by, @waiting[at].given_until else collect_by)
+  trial.items[item].place = :at_branch(branch, :reader(Offer { ..offer, collect_by }))
+
   // Today's vans make no difference. Any club that this copy could still have reached can also be
   // reached by a copy that leaves a shelf tomorrow.
-  due = offer.due_after(collect_by, today)
-  if not @can_stay_out(item, due, @plan(today), today, :to_leave) {
-    fail Refusal.club_would_be_short
-  }
-
-  at = @find_waiter(offer.reader) else panic("a copy is only set aside for a waiting reader")
-  @waiting[at].given_until = max(collect_by, @waiting[at].given_until else collect_by)
-  @items[item].place = :at_branch(branch, :reader(Offer { ..offer, collect_by }))
+  if @plan(today).is_harmed_by(trial.plan(today)) { fail Refusal.club_would_be_short }
+  self = trial
 }
+
+// The list is as it was, except that this reader has been given at least until `day`.
+spec fn Title.only_gives_time(self, was: Title, reader: Str, day: Int) -> Bool {
+  @waiting.size == was.waiting.size
+    and (any waiter in @waiting { waiter.reader == reader and waiter.has_until(day) })
+    and every at, before in was.waiting {
+      @waiting[at] == before
+        or (before.reader == reader and @waiting[at] == Waiter { ..before, given_until: day })
+    }
+}
+
+// Whether the desk has given the reader until this day, or a later one.
+spec fn Waiter.has_until(self, day: Int) -> Bool { @given_until is some(last) and day <= last }
 
 // Returns whether a loan from `start` is known to be as long as the reader had asked for. Everyone
 // accepts a full one.

@@ -118,6 +118,23 @@ pub fn Title.catch_up(edit self, today: Today) {
   claim @reservations == was.reservations.filter(club => today.day <= club.last_day)
   claim @only_loses_absent(was, today)
 
+  // Nobody loses their place while they have a day that the desk gave them, or one on their offer.
+  claim if was.is_in_order() {
+    every before in was.waiting {
+      has_an_offer = any item in was.items {
+        item.place.offer() is some(offer)
+          and offer.reader == before.reader
+          and today.day <= offer.collect_by
+      }
+
+      if before.has_until(today.day) or has_an_offer {
+        any waiter in @waiting {
+          waiter.reader == before.reader and waiter.ticket == before.ticket
+        }
+      }
+    }
+  }
+
   // No offer is left that has run out.
   claim every item in @items { item.place.is_current(today) }
 

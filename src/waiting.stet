@@ -107,7 +107,8 @@ spec fn Title.all_others_are_served(self, reader: Str) -> Bool {
 }
 
 // Readers are on the list once each, in the order of their tickets. Each copy that's set aside is
-// for one of them, who has no other, and it arrives before their time to collect it is up.
+// for one of them, who has no other, and it arrives before their time to collect it is up. No
+// offer that can cost them their place ends before a day that the desk gave them.
 spec fn Title.is_in_order(self) -> Bool {
   (every later, waiter in @waiting {
     waiter.ticket < @next_ticket and every earlier in 0..later {
@@ -119,16 +120,24 @@ spec fn Title.is_in_order(self) -> Bool {
         (any waiter in @waiting { waiter.reader == offer.reader })
           and (every other in 0..at { not @items[other].place.is_offered_to(offer.reader) })
           and (if item.place is :in_transit(_, arrives, _) { arrives <= offer.collect_by })
+          and (if offer.is_full and offer.due is none {
+            every waiter in @waiting {
+              waiter.reader != offer.reader or not waiter.has_until(offer.collect_by + 1)
+            }
+          })
       }
     }
 }
 
-// Each reader has the ticket that they had, or is new and has one that's behind all of those.
+// Each reader has the ticket that they had and any day that the desk gave them, or is new and has a
+// ticket that's behind all of those.
 spec fn Title.keeps_line_of(self, was: Title) -> Bool {
   was.next_ticket <= @next_ticket and every waiter in @waiting {
     is_new = every before in was.waiting { before.reader != waiter.reader }
     (is_new and waiter.ticket >= was.next_ticket) or any before in was.waiting {
-      before.reader == waiter.reader and before.ticket == waiter.ticket
+      before.reader == waiter.reader
+        and before.ticket == waiter.ticket
+        and (if before.given_until is some(day) { waiter.has_until(day) })
     }
   }
 }
