@@ -48,6 +48,7 @@ list's `next` is the `?from=` of its next page.
 | desk | `POST /titles/:id/copies` | `barcode`, `branch`. It also checks the copy in |
 | desk | `DELETE /copies/:barcode` | For a copy that's lost or withdrawn |
 | desk | `POST /copies/:barcode/check-in` | `branch`. For a return, an arrival or a copy from the shelf. A short offer shows its `due` |
+| desk | `POST /copies/:barcode/extension` | `days` (1 to 14). Gives a reader longer to collect the copy that's waiting, unless a club needs it or a short loan would be too short |
 | desk | `POST /copies/:barcode/loan` | `reader`, by name, and optionally `min_days` |
 | desk | `POST /copies/:barcode/club-loan` | `reservation` |
 | desk | `GET /titles/:id/plan` | Each copy's `last_loan_day`, each club, and each reader's `expected` date |
@@ -104,6 +105,12 @@ Proved:
   only ends offers, removes reservations that are over, and affects readers who missed an offer that
   waited all the pickup days at their own branch. It can drop those, or if the offer was for a short
   loan, only clear their `min_days`.
+- Giving more time moves that offer's `collect_by` by the days that were sent, and changes nothing else
+  in it, or in anyone else's. It leaves no club shorter, which is checked by planning again on every
+  call, and leaves a short loan the `min_days` that its offer was made for. For a copy that's waiting
+  for a reader, it isn't refused if that's so and the clubs could be served. A refusal changes nothing.
+- Time takes no reader off the list until their offer's `collect_by` is over, and so is every day that
+  the desk has given them, even for an offer that has since ended.
 - A club's last day to collect is fixed when it's confirmed, whatever the policy becomes, and it's
   never told that it has come on the wrong day from its first day until then.
 - A member's view of a title lists their own loans and reservations, and nobody else's.
@@ -120,9 +127,10 @@ Where the proofs stop:
 
 Checked at every change to the store, and not proved: the waiting list is never reordered, and only a
 manager changes branches and the policy. Unless it's made by staff, a change can't add, move, lend or
-set aside a copy, or touch someone else's loan, place in line or reservation, apart from removing a
-place, a `min_days` or a reservation that has run out. It may end someone else's offer early only if
-the title has a reservation, and whether that club really needs the copy isn't checked there.
+set aside a copy, give a reader more time, or touch someone else's loan, place in line or reservation,
+apart from removing a place, a `min_days` or a reservation that has run out. It may end someone else's
+offer early only if the title has a reservation, and whether that club really needs the copy isn't
+checked there.
 
 Only tested:
 - That a confirmed club really gets its copies on its first day, if returns keep within their margin
@@ -135,7 +143,9 @@ Only tested:
 - That the desk's short loan is refused only for too few days or for a reader ahead, and with which
   error, and that a branch's tasks don't run out while a check-in there would make a short offer.
   Seasons with short loans compare each offer and desk loan with a model that tries every due date.
-- That missing an offer does drop the reader, or clear their `min_days`.
+- That missing an offer does drop the reader, or clear their `min_days`, also after more time.
+- That more time is safe whichever branches have done their tasks, and which error the desk gets for
+  a club or a short loan. The seasons compare those with the search of every arrangement.
 - That expected dates and due dates come true if everyone is punctual. The seasons live through each
   day to see.
 - That an offer lasts as long as it can, is only taken back for a club that needs it, and then stays
@@ -144,17 +154,17 @@ Only tested:
 - That a member's replies, including refusals, are the same whoever else borrows, waits or reserves.
   How long a reply takes isn't compared.
 - Who may use each route, and requests that race.
-- That the desk's loans, renewals and check-ins, and reservations, are kept and made once through
-  crashes, power losses, disk faults and retries with the same key.
+- That the desk's loans, renewals, check-ins and extensions, and reservations, are kept and made once
+  through crashes, power losses, disk faults and retries with the same key.
 
-On a title that fills every quota, a check-in takes about 5 ms, and its expected dates about 0.7 s,
-or up to twice that if its readers take short loans.
+On a title that fills every quota, a check-in or an extension takes about 5 ms, and its expected dates
+about 0.7 s, or up to twice that if its readers take short loans.
 
 ## The code
 
 src/planner.stet decides which copies serve which clubs. src/title.stet and its parts (check_in,
-loans, reservations, short_loans, vans, waiting) have the rules, and src/pull_list.stet and
-src/forecast.stet play those forward. None of them reads the clock or the store.
+extensions, loans, reservations, short_loans, vans, waiting) have the rules, and src/pull_list.stet
+and src/forecast.stet play those forward. None of them reads the clock or the store.
 src/planner_proofs.stet and src/title_proofs.stet have their lemmas. src/state.stet has the stored
 data, src/title_changes.stet what a change may do to a title, and src/access.stet who may do what. The
 rest are routes and their replies.
