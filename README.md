@@ -64,73 +64,88 @@ the desk can still be shipped today, and a transfer is counted from the check-in
 
 ## What's proved, and what's only tested
 
-Here the clubs *can be served* if there's any way at all to give each of them every copy on its day,
-with every borrower as late as the policy allows, and even if an earlier club never comes.
-They can be served *without today's vans* if that's so with no copy leaving a shelf before tomorrow.
-src/arrangements.stet defines both on a title's records, without the planner.
+The clubs *can be served* if there's any way at all to give each of them every copy on its day. That
+supposes that readers collect on their last day, that every borrower is as late as the policy allows,
+and that an earlier club may never come. A copy that's already later than that isn't counted.
 
-Proved:
-- A title's plan shows a club short exactly when the clubs can't be served. It never gives a copy to
-  two reservations at once, or promises it for a day that it can't make, wherever the copy is.
-- If the clubs can be served, they still can be after any renewal, full or short loan, or new
-  reservation, and after whatever a check-in decides. Renewals, loans and reservations also plan
-  again on every call, and don't go through if that shows a club any shorter. For a loan, that
-  comparison is with the reader going away and freeing any copy set aside for them.
-- After a new offer, or a loan of a copy that wasn't set aside, clubs that could be served can be even
-  without today's vans. If they could be served without those before a renewal or a new reservation,
-  they still can be.
-- A renewal leaves no club shorter than if the copy had been handed in at that club's branch today.
-- A valid reservation isn't refused if the clubs could be served along with it, up to the quota. Nor
-  is a reader's offer, their full loan if it's their turn, or a renewal if nobody else is left waiting,
-  so long as the clubs could be served without the copy. These are counted without today's vans, except
-  for a loan of a copy that's set aside. No renewal is granted while another reader is left waiting.
-- A check-in records its decision on that copy, and changes nothing else. It doesn't hold the copy if
-  the clubs could be served with it out for a full loan and its margin, and then it's set aside unless
-  every waiting reader has another. If they can only be served without that loan, it's offered for a
-  short one, or held or shipped for a club. A loan is counted without today's vans, unless the copy was
-  already set aside.
-- If a reader has no copy set aside, and the clubs could be served with this one out for their
-  `min_days` from when it can be at their branch, a check-in offers it to them or to someone ahead.
-  The exception is a copy that's already waiting for a reader at that desk, which stays as it is.
+A loan *fits* if the clubs can be served with the copy out for that loan, even *without today's vans*,
+that is, with no other copy leaving a shelf before tomorrow. For a copy that's already set aside,
+today's vans do count. src/arrangements.stet defines all this on a title's records, without the planner.
+
+Proved, for clubs:
+- A title's plan shows a club short or late exactly when the clubs can't be served. It never gives a
+  copy to two reservations at once, or promises it for a day that it can't make.
+- If the clubs can be served, they still can be after any loan, renewal, new reservation or extension.
+- If they can be served with a copy at the branch where it's checked in, they still can be after
+  whatever that check-in decides. This doesn't cover a copy that turns up too far from its club, and
+  [REVIEWS.md](REVIEWS.md) has a case in which that check-in leaves another club short.
+- If they can be served, a copy that isn't set aside is only offered or lent to a reader for a loan
+  that fits. If they can be served without today's vans, a renewal or a new reservation keeps that so.
+- A reservation with valid dates isn't refused, up to the quota, if the clubs could be served along
+  with it without today's vans.
+- A club's last day to collect is fixed when it's confirmed, whatever the policy becomes. From its
+  first day until then, it's never told that it has come on the wrong day.
+
+For check-ins:
+- A check-in records its decision on that copy, and changes nothing else. A copy that's already waiting
+  for a reader at that desk stays as it is. The next three rules are about any other.
+- If a full loan fits, the copy isn't held, and it's set aside unless every waiting reader has another.
+  If it doesn't fit, but the clubs can be served, the copy is offered for a short loan, or is held or
+  shipped for a club.
+- If a reader has no copy set aside, and a loan of their `min_days` fits from when this one can be at
+  their branch, it's offered to them or to someone ahead.
 - A short offer is only made if a full loan doesn't fit, and only at its reader's branch. It's due on
-  the latest date that fits, and can be collected for as many of the pickup days as leave the reader
-  their `min_days`. It's lent until that date, whatever the policy and the clubs have become.
+  the latest date that fits, and waits for as many of the pickup days as leave them their `min_days`.
+
+For readers:
+- A waiting list is never reordered, and no reader has two copies set aside. None is set aside for a
+  full loan while someone ahead has none.
+- A reader only gets a full loan if the copy was set aside for them, or everyone ahead has one set
+  aside. If it's their turn and the loan fits, it isn't refused.
+- A short offer that's collected is due on the date that it showed, whatever the policy and the clubs
+  have become. Before that, it can be taken back for a club, as any offer can.
 - A short loan at the desk gives at least the `min_days` that was sent, and is due on the latest date
   that fits. It passes over no reader without a copy whom a check-in could have given a loan that
   they accept.
-- Nothing that's done to a title reorders its waiting list, sets two copies aside for one reader, or
-  sets one aside for a full loan while someone ahead has none. A reader only gets a full loan if the
-  copy was set aside for them, or everyone ahead of them has one.
-- A loan, renewal or reservation is recorded as it's granted, and a refusal changes nothing. Time
-  only ends offers, removes reservations that are over, and affects readers who missed an offer that
-  waited all the pickup days at their own branch. It can drop those, or if the offer was for a short
-  loan, only clear their `min_days`.
-- Giving more time moves that offer's `collect_by` by the days that were sent, and changes nothing else
-  in it, or in anyone else's. It leaves no club shorter, which is checked by planning again on every
-  call, and leaves a short loan the `min_days` that its offer was made for. For a copy that's waiting
-  for a reader, it isn't refused if that's so and the clubs could be served. A refusal changes nothing.
+- A reader's renewal is refused while another reader waits with no copy set aside. Otherwise it's
+  granted if it fits.
+- An extension moves the offer's `collect_by` by the days that were sent, and changes nothing else in
+  any offer. A short loan keeps the `min_days` that its offer was made for. If the copy is waiting for
+  a reader, the extension is granted whenever it leaves those days and the clubs can still be served.
+  The exception is a short offer that an earlier release made.
 - Time takes no reader off the list until their offer's `collect_by` is over, and so is every day that
-  the desk has given them, even for an offer that has since ended.
-- A club's last day to collect is fixed when it's confirmed, whatever the policy becomes, and it's
-  never told that it has come on the wrong day from its first day until then.
+  an extension has given them, even for an offer that has since ended. **Only an extension's date is
+  kept like that.** Any other that they were shown can come forward, as when a van is early.
+- Time only ends offers, removes reservations that are over, and affects readers who missed an offer
+  that waited all the pickup days at their own branch. It can drop those, or if the offer was for a
+  short loan, only clear their `min_days`.
+- A loan, renewal, reservation or extension is recorded as it's granted, and a refusal changes nothing.
 - A member's view of a title lists their own loans and reservations, and nobody else's.
+
+Checked on every call, by planning again, even while a club is short:
+- No loan, renewal, new reservation or extension leaves a club any shorter. A reader's loan is compared
+  with their going away and freeing any copy set aside for them.
+- A renewal leaves no club shorter than if the copy had been handed in at that club's branch today.
 
 Where the proofs stop:
 - They're about one title on one day, and about calls that return. That each route uses today's date,
   passes the right copy and person, saves the title and words its reply is only tested.
-- On a club's last day to ship, a check-in that picks a club for its copy plans again to check that
-  this leaves no other any shorter. That it picks one that's waiting for the van is only tested.
+- On a club's last day to ship, a check-in may ship its copy to a club that the plan didn't pick for
+  it. It then plans again to check that no other is any shorter. That it picks a club that's waiting
+  for the van is only tested.
 - Once the clubs can't all be served, as after a copy is lost, a hold or a refusal is only proved
   against the planner's own choice of who goes short. That this is the club that starts last is tested.
   That a short loan that costs no club more is then still offered, for as long as fits, is only tested.
   A copy that's lent meanwhile can still be missed by a later club, as NOTES.md allows.
 
-Checked at every change to the store, and not proved: the waiting list is never reordered, and only a
-manager changes branches and the policy. Unless it's made by staff, a change can't add, move, lend or
-set aside a copy, give a reader more time, or touch someone else's loan, place in line or reservation,
-apart from removing a place, a `min_days` or a reservation that has run out. It may end someone else's
-offer early only if the title has a reservation, and whether that club really needs the copy isn't
-checked there.
+Checked at every change to the store, and not proved:
+- The waiting list is never reordered, and only a manager changes branches and the policy.
+- Only staff add, move, lend or set aside a copy, or extend an offer. A reader can still gain time by
+  changing branch, which gets them a new offer when theirs runs out.
+- Only staff touch someone else's loan, place in line or reservation, apart from removing a place, a
+  `min_days` or a reservation that has run out.
+- Anyone's change may end someone else's offer early, but only if the title has a reservation. Whether
+  that club really needs the copy isn't checked there.
 
 Only tested:
 - That a confirmed club really gets its copies on its first day, if returns keep within their margin
@@ -148,8 +163,9 @@ Only tested:
   a club or a short loan. The seasons compare those with the search of every arrangement.
 - That expected dates and due dates come true if everyone is punctual. The seasons live through each
   day to see.
-- That an offer lasts as long as it can, is only taken back for a club that needs it, and then stays
-  ended, whether or not anything was saved that day.
+- That a full offer goes to its reader's own branch if there's time. That an offer lasts as long as it
+  can, is only taken back for a club that needs it, and then stays ended, whether or not anything was
+  saved that day.
 - That a reservation which an earlier release saved keeps its last day to collect too.
 - That a member's replies, including refusals, are the same whoever else borrows, waits or reserves.
   How long a reply takes isn't compared.
