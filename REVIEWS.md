@@ -62,3 +62,69 @@ NOTES.md names each of these, and each can hurt someone. The worst is first. All
 7. **One person can tie up a title.** Signing up 500 accounts took two seconds. They filled a waiting
    list, which refused a real reader and stopped a renewal. A leader reserved the only copy for 1,100
    days, which stopped its loans.
+
+## 2027-01-09, second review, at be7968c
+
+One more bug, which needs a copy to be lost or late. The first review's findings weren't tried again.
+Every case here uses the first policy, and each club wants one copy at north.
+
+### What was tried
+- 750,000 short, crowded seasons on a title's own methods, with losses, early vans, cancellations and
+  new policies. Each then ran on with nothing going wrong, and clubs that collect at once or on their
+  last day, to compare what each club got with what its plan had shown. If no club was short, late or
+  waiting for a van, every club got its copies. Nothing panicked, and tasks always ran out.
+- Data saved by four earlier releases (ca079ab, de06e12, 4cc977e and 250199c), opened by this one. The
+  plans were unchanged, and old sessions, searches and extensions worked.
+- A journal cut in half, and a second server on the same data through a link. Both refuse to start.
+  A restart in a time zone that puts the date back a day.
+- Paging through equal and very long titles, and a branch's tasks among 8,000 reserved titles (12 ms).
+- Names that need escaping in a path, a key reused for another request or by another member, a retry
+  after losing a role, and two managers demoting each other at once. Only one of them ever succeeds.
+- The cases below, on the real server with the tests' clock. The bug was also seen on the built server,
+  with first days one day apart, by restarting it in a later time zone.
+
+### Bug: a club loses the copy that's held for it to a club that starts later
+It happens on the later club's first day, if that club was confirmed first and is at the same branch.
+
+**With a lost copy:**
+1. Copies a and b are at north. On day 0 the Larks reserve days 12 to 40, and then the Owls days 10
+   to 40. The Owls can collect until day 17.
+2. Copy b is removed. Up to day 11, a is held for the Owls, who show `short` 0. The Larks show 1.
+3. On day 12 the Owls come, and the desk sends a club loan of a.
+
+**The right answer** is 201. NOTES.md says "If a copy is lost or very late, the club that starts last
+goes short", and by rule 8 the Owls can collect until day 17. Nothing has happened since day 0.
+
+**The program** says 409 `club_would_be_short`. Overnight the Owls have become `short` 1 and the Larks
+0, so each leader was told the opposite for 12 days. The Owls are still refused on day 17, and the
+Larks get the copy.
+
+**With an overdue copy,** a club gets nothing although there's a copy for each:
+1. Copy a is at north, and b is lent on day 0. The Larks reserve days 38 to 60, and then the Owls days
+   31 to 60. The Owls can collect until day 38, and the Larks until day 45.
+2. On day 37, b is returned at south and shipped for the Larks, who show `late` 1. The Owls show
+   `at_the_branch` 1 and `short` 0.
+3. On day 38 the Owls come for a.
+
+**The right answer** is 201, with b for the Larks on day 40. That's what happens if the two clubs
+reserve in the other order. **The program** says 409 `club_would_be_short`, and lends a to the Larks.
+On day 40, b arrives and goes to the open shelf.
+
+### For the owner to decide
+NOTES.md allows each of these, or says nothing of it. The worst is first.
+1. **Of two late clubs, one can get nothing when both could be served.** The Owls have days 6 to 30,
+   and then the Larks reserve days 7 to 8. North's two copies are lost on days 5 and 6, and south ships
+   one on each of those days. Both clubs show `late` 1 and `short` 0, and the first van's copy is
+   marked for the Larks. When it comes on day 8, the Larks are refused it and the Owls get it. The
+   second comes on day 9, in time for the Owls but not the Larks, and goes to the open shelf.
+2. **A check-in by mistake costs a reader their loan and their place.** Ann collects her copy, and the
+   desk scans it in again. It's set aside for Bo, lending it to her again gets `set_aside`, and she's
+   no longer on the list. Staff can only add her at the back.
+3. **A van that's one day late undoes an extension.** A club starts on day 30. Ann has a until day 14,
+   by an extension, and b is due at north for the club on day 3. When b is checked in on day 4, she has
+   lost a, and is offered b until day 11. Nothing tells her or the desk that her date has moved.
+4. **A `min_days` that was set yesterday is cleared.** A club starts on day 30, and Ann (`min_days` 7)
+   has a short offer until day 7. That day she can't come, and lowers it to 3. On day 8 she has none,
+   the copy is held although a 12-day loan fits, and she's expected on day 40.
+5. **A club that got nothing shows `short` 0** once its last day to collect is over, as the Owls do on
+   day 40 of the overdue case. Its reservation then looks like that of a club that never came.
