@@ -1043,6 +1043,64 @@ test "when requests for more time race, they add up until the club would be shor
   })
 }
 
+// Confirms one copy for a club, and returns its reservation's id.
+fn Library.confirm(self, first_day: Int, last_day: Int, branch: Str = "north") -> Text {
+  @reserve_at(branch, 1, first_day, last_day).text_at("id")
+}
+
+// Returns how many of the club's copies show as late, and how many as short.
+fn Library.late_and_short(self, club: Str) -> (Int, Int) {
+  shown = @desk.get("/reservations/{club}")
+  (shown.int_at("late"), shown.int_at("short"))
+}
+
+test "a club keeps its copy after the first day of a later club that was confirmed before it" {
+  owls_come = each(true, false)
+  with_server(() => {
+    library = open_with_first_policy(["north", "north"])
+    (larks, owls) = (library.confirm(12, 40), library.confirm(10, 40))
+    _ = library.desk.delete("/copies/c1")
+    waits: List<Int> = if owls_come { [0, 12] } else { [0, 12, 5] }
+    for days in waits {
+      wait(days * day)
+      expect library.late_and_short(owls) == (0, 0) and library.late_and_short(larks) == (0, 1)
+    }
+
+    expect refusal(library.lend_to_club("c0", larks)) == "club_would_be_short"
+    if not owls_come { wait(day) }
+    expect library.lend_to_club("c0", if owls_come { owls } else { larks }).status() == 201
+  })
+}
+
+test "of two clubs with the same first day, the one that was confirmed last goes short" {
+  with_server(() => {
+    library = open_with_first_policy(["north", "north"])
+    (larks, owls) = (library.confirm(10, 40), library.confirm(10, 40))
+    _ = library.desk.delete("/copies/c1")
+    for days in [0, 12] {
+      wait(days * day)
+      expect library.late_and_short(owls) == (0, 1) and library.late_and_short(larks) == (0, 0)
+    }
+  })
+}
+
+test "a club collects the copy at its branch, and a later club waits for the one that's late" {
+  with_server(() => {
+    var library = open_with_first_policy(["north", "north"])
+    _ = library.lend("c1", "dee")
+    (larks, owls) = (library.confirm(38, 60), library.confirm(31, 60))
+    wait(37 * day)
+    library.desk = log_in("dee")  // A session lasts for 30 days.
+    expect library.check_in("c1", "south").text_at("action") == "ship"
+    wait(day)
+    expect library.late_and_short(larks) == (1, 0)
+    expect library.lend_to_club("c0", owls).status() == 201
+    wait(2 * day)
+    expect library.check_in("c1", "north").text_at("action") == "hold"
+    expect library.lend_to_club("c1", larks).status() == 201
+  })
+}
+
 fn refusal(reply: Reply) -> Text {
   expect reply.status() == 409
   reply.text_at("error")
