@@ -183,3 +183,10 @@ pub fn Title.cancel(edit self, reservation: Size) {
 
   _ = @reservations.remove(reservation)
 }
+
+// Whether one club starts before another, or on the same day and wasn't confirmed after it.
+spec fn Title.is_no_later(self, one: Int, other: Int) -> Bool {
+  @reservations.get(one) is some(a)
+    and @reservations.get(other) is some(b)
+    and (a.first_day < b.first_day or (a.first_day == b.first_day and one <= other))
+}

@@ -191,6 +191,20 @@ pub fn Title.plan(self, today: Today) -> Plan {
     }
   }
 
+  // While a club lacks a copy on its day, any that could be there by then goes to that club, or
+  // first to one that's ahead of it.
+  claim every at, club in @reservations {
+    day = max(club.first_day, today.day)
+    every position, item in @items {
+      if result.shortfalls[at].on_the_day > 0
+          and item.place.can_be_at(club.branch, day, today, :to_leave) {
+        any booking in result.bookings {
+          booking.item == position and booking.by <= day and @is_no_later(booking.need, at)
+        }
+      }
+    }
+  }
+
   (supplies, needs) = (@supplies(today), @needs(today))
   proof @planner_agrees(supplies, needs, -1, 0, today, :to_leave)
   planner.plan(supplies, needs, today)

@@ -226,6 +226,63 @@ test "a club can't collect a copy that an earlier club is still to collect" {
   _ = title.lend_to_club(0, 0, on(11))
 }
 
+// Clubs crowd two branches, and then copies are lost, overdue or still on a van.
+test "on any day, a club is only refused a copy at its branch for the clubs there that come first" (
+  seed: u64,
+) {
+  var rng = random.new(seed), title = stocked([])
+  branches: List<Text> = ["north", "south"]
+  for at in 0..9 { _ = title.add_item("c{at}", branches[rng.below(2)]) }
+  for at in 0..6 {
+    first_day = rng.below(8)
+    wanted = club(1 + rng.below(2), first_day, first_day + rng.below(10))
+    branch = branches[rng.below(2)]
+    title.reserve(Reservation { ..wanted, id: "{at}", branch }, on(0)) catch _ {}
+  }
+
+  for edit item in title.items {
+    match rng.below(4) {
+      0 => item.place = :in_transit(branches[rng.below(2)], rng.below(12), :undecided)
+      1 => item.place = :on_loan(Loan { borrower: "eve", branch: "north", due: rng.below(10) - 10 })
+      else => {}
+    }
+  }
+
+  for day in 0..15 {
+    for at in 0..title.reservations.size {
+      for item in 0..title.items.size {
+        var served = copy title
+        _ = served.lend_to_club(item, at, on(day)) catch refusal {
+          if refusal is :club_would_be_short { expect not title.has_a_copy_left_for(at, day) }
+          continue
+        }
+
+        expect title.has_a_copy_left_for(at, day)
+        if rng.below(8) == 0 { title = served }
+      }
+    }
+  }
+}
+
+// Whether the club's branch has more copies today than the clubs ahead of it there may collect.
+fn Title.has_a_copy_left_for(self, reservation: Size, day: Day) -> Bool {
+  own = @reservations[reservation]
+  var left = @items.count(item => match item.place {
+    :at_branch(branch, _) => branch == own.branch
+    :in_transit(to, arrives, _) => to == own.branch and arrives == day
+    :on_loan(_) => false
+  })
+
+  for at, other in @reservations {
+    is_ahead = (other.first_day, at) < (own.first_day, reservation)
+    if is_ahead and other.branch == own.branch and day <= min(other.first_day + 7, other.last_day) {
+      left -= other.copies - other.collected
+    }
+  }
+
+  left > 0
+}
+
 // Checks the copy in, and returns where it's to go.
 fn Title.scan(edit self, item: Size, branch: Str, day: Day) -> Place {
   @catch_up(on(day))
