@@ -26,6 +26,8 @@
     for when it was offered.
 11. I don't lose my place in line before the last day that I've been given to collect is over.
 12. Only staff can give a reader more time.
+13. While my club can collect, it's never refused a copy at its branch for the sake of a club there that
+    starts later.
 
 ## Other rules
 Days:
@@ -44,7 +46,9 @@ Clubs:
 - A club isn't tied to particular copies. After a copy's `last_loan_day`, it still gets a full loan
   if another can take its place. If nobody is waiting, it's shipped to the club's branch meanwhile.
 - A copy that's later than its late days, or than its transfer, isn't counted on until it's checked in.
-- If a copy is lost or very late, the club that starts last goes short.
+- If a copy is lost or very late, the club that starts last goes short, even once both have started.
+  On a tie, it's the one that was confirmed last. A copy whose van is due at a branch today counts as
+  there, so a later club may collect first if that leaves enough for an earlier one.
 - While one club is short, no spare is held for a later one: a copy is lent if a loan fits. The short
   club gets any copy that's handed in while it can collect, so rarely the later club then lacks the one
   that was lent. Rule 2 outranks rules 1 and 10 there.

@@ -62,6 +62,12 @@ new offer or a new reservation counts on another copy leaving a shelf for anothe
 tomorrow, and a loan, full or short, only fits if it fits on that count. The copy that's in hand at
 the desk can still be shipped today, and a transfer is counted from the check-in that says "ship".
 
+## Limits
+
+- A copy at a branch serves the clubs there in the order of their first days, even if both are late and
+  the other order would serve both. So a copy that shows as `late`, or any other that's still on its way,
+  can go to an earlier club when it arrives.
+
 ## What's proved, and what's only tested
 
 The clubs *can be served* if there's any way at all to give each of them every copy on its day. That
@@ -75,6 +81,8 @@ today's vans do count. src/arrangements.stet defines all this on a title's recor
 Proved, for clubs:
 - A title's plan shows a club short or late exactly when the clubs can't be served. It never gives a
   copy to two reservations at once, or promises it for a day that it can't make.
+- While the plan shows a club short or late, any copy that could be at its branch on its day is planned
+  for it, or first for a club that starts earlier, or that starts with it and was confirmed first.
 - If the clubs can be served, they still can be after any loan, renewal, new reservation or extension.
 - If they can be served with a copy at the branch where it's checked in, they still can be after
   whatever that check-in decides. This doesn't cover a copy that turns up too far from its club, and
@@ -134,7 +142,8 @@ Where the proofs stop:
   it. It then plans again to check that no other is any shorter. That it picks a club that's waiting
   for the van is only tested.
 - Once the clubs can't all be served, as after a copy is lost, a hold or a refusal is only proved
-  against the planner's own choice of who goes short. That this is the club that starts last is tested.
+  against the planner's own choice of who goes short. That the desk then lends a club a copy exactly
+  when its branch has one left over from the clubs ahead of it there is only tested.
   That a short loan that costs no club more is then still offered, for as long as fits, is only tested.
   A copy that's lent meanwhile can still be missed by a later club, as NOTES.md allows.
 

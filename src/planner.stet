@@ -15,6 +15,7 @@ pub type Supply =
 pub data Need {
   branch: Str,
   wanted: Size,
+  first_day: Day,   // This says which club comes first, even once it has passed.
   day: Day,         // They should be at the branch on this day,
   collect_by: Day,  // and are no use after this one.
   back: Day,        // They can be counted on to be free again by this day.
@@ -35,7 +36,7 @@ pub type Plan {
   pub readonly shortfalls: List<Shortfall>,  // There's one for each need.
 }
 
-// Serves the clubs in the order of their days.
+// Serves the clubs in the order of their first days, and on a tie in the order of `needs`.
 //
 // This covers every club whenever any arrangement could. A copy that reaches one club in time even
 // with a transfer reaches every later club too, so it doesn't matter which of those is taken. The
@@ -62,6 +63,12 @@ pub fn plan(supplies: [Supply], needs: [Need], today: Today) -> Plan {
   // If no club is short, no copy comes late.
   claim if none_short(result) { are_on_the_day(result.bookings, needs) }
 
+  // A club only goes without a copy that could reach it for the sake of one that's ahead of it.
+  claim every at in 0..needs.size {
+    result.shortfalls[at].on_the_day == 0
+      or none_goes_behind(at, result.bookings, supplies, needs, today)
+  }
+
   var free = copy supplies, bookings = List<Booking>()
   var shortfalls = needs.map(need => Shortfall { on_the_day: need.wanted, in_the_end: need.wanted })
   order = latest_first(supplies, today)
@@ -73,10 +80,27 @@ pub fn plan(supplies: [Supply], needs: [Need], today: Today) -> Plan {
     invariant if is_feasible { is_on_schedule(shortfalls, needs, all_turns, taken) }
     invariant one_at_a_time(bookings, needs, today)
     invariant every at in 0..needs.size { is_uncovered(shortfalls[at], at, needs[at], bookings) }
+    invariant every booking in bookings { is_sound(booking, supplies, needs, today) }
+    invariant are_ahead_of_turns(bookings, all_turns, taken, needs)
+    invariant are_booked_or_free(free, supplies, bookings)
+    invariant every at in 0..needs.size {
+      shortfalls[at].on_the_day == 0
+        or none_goes_behind(at, bookings, supplies, needs, today)
+        or any to_come in taken..all_turns.size {
+          all_turns[to_come].need == at and all_turns[to_come].by == needs[at].day
+        }
+    }
 
     need = needs[turn.need]
     chosen = choose(free, order, need.branch, turn.by, shortfalls[turn.need].in_the_end, today)
-    spec (free_before, short_before) = (free, shortfalls)
+    spec (free_before, short_before, booked_before) = (free, shortfalls, bookings)
+    prove if turn.by == need.day {
+      every booking in bookings { booking.need != turn.need or booking.by == need.day }
+    }
+
+    prove if turn.by == need.day {
+      shortfalls[turn.need].on_the_day == shortfalls[turn.need].in_the_end
+    }
 
     // If the clubs can be served, each takes its copies on its own day, and none is ahead of it.
     prove if is_feasible and shortfalls[turn.need].in_the_end > 0 {
@@ -86,6 +110,21 @@ pub fn plan(supplies: [Supply], needs: [Need], today: Today) -> Plan {
     for done, item in chosen {
       invariant if is_feasible { is_on_schedule(shortfalls, needs, all_turns, taken) }
       invariant shortfalls[turn.need].in_the_end == short_before[turn.need].in_the_end - done
+      invariant are_ahead_of_turns(bookings, all_turns, taken, needs)
+      invariant are_booked_or_free(free, supplies, bookings)
+      invariant every booking in booked_before { bookings.has(booking) }
+      invariant every at in 0..needs.size {
+        shortfalls[at].on_the_day <= short_before[at].on_the_day
+      }
+
+      invariant every at in 0..needs.size { shortfalls[at].on_the_day >= shortfalls[at].in_the_end }
+      invariant if turn.by == need.day {
+        shortfalls[turn.need].on_the_day == shortfalls[turn.need].in_the_end
+      }
+
+      invariant every at in 0..done {
+        any booking in bookings { booking.item == chosen[at] }
+      }
 
       invariant every other in 0..free.size {
         if chosen[..done].has(other) {
@@ -114,6 +153,16 @@ pub fn plan(supplies: [Supply], needs: [Need], today: Today) -> Plan {
       if turn.by == need.day { shortfalls[turn.need].on_the_day -= 1 }
       prove if is_feasible { can_finish(free, needs, shortfalls, today) } by {
         taking_is_safe(was_free, was_short, free, shortfalls, needs, turn.need, item, today)
+      }
+    }
+
+    prove if turn.by == need.day and shortfalls[turn.need].on_the_day != 0 {
+      none_goes_behind(turn.need, bookings, supplies, needs, today)
+    }
+
+    prove every at in 0..needs.size {
+      if none_goes_behind(at, booked_before, supplies, needs, today) {
+        none_goes_behind(at, bookings, supplies, needs, today)
       }
     }
 
@@ -195,6 +244,37 @@ spec fn one_at_a_time(bookings: [Booking], needs: [Need], today: Today) -> Bool 
       if bookings[earlier].item == bookings[later].item {
         needs.get(bookings[earlier].need) is some(need)
           and need.back + today.policy.transfer_days <= bookings[later].by
+      }
+    }
+  }
+}
+
+// Whether one club's turn for the day `by` is no later than another's. On the same day, a club that
+// would be on time comes before one that would be late.
+spec fn is_no_later(one: Int, by: Int, other: Int, other_by: Int, needs: [Need]) -> Bool {
+  needs.get(one) is some(a) and needs.get(other) is some(b) and {
+    if by != other_by {
+      by < other_by
+    } else if (by == a.day) != (by == b.day) {
+      by == a.day
+    } else {
+      a.first_day < b.first_day or (a.first_day == b.first_day and one <= other)
+    }
+  }
+}
+
+// Each copy that could reach the club on its day is booked for it, or for one that's ahead of it.
+spec fn none_goes_behind(
+  club: Int,
+  bookings: [Booking],
+  supplies: [Supply],
+  needs: [Need],
+  today: Today,
+) -> Bool {
+  needs.get(club) is some(need) and every item in 0..supplies.size {
+    if can_reach(supplies[item], need.branch, need.day, today) {
+      any booking in bookings {
+        booking.item == item and is_no_later(booking.need, booking.by, club, need.day, needs)
       }
     }
   }
@@ -338,7 +418,15 @@ fn turns(supplies: [Supply], needs: [Need], today: Today) -> List<Turn> {
 
   claim every at in 0..needs.size { result.has(Turn { need: at, by: needs[at].day }) }
   claim every later in 0..result.size {
-    every earlier in 0..later { result[earlier].by <= result[later].by }
+    every earlier in 0..later {
+      is_no_later(
+        result[earlier].need,
+        result[earlier].by,
+        result[later].need,
+        result[later].by,
+        needs,
+      )
+    }
   }
 
   var all = List<Turn>()
@@ -349,7 +437,11 @@ fn turns(supplies: [Supply], needs: [Need], today: Today) -> List<Turn> {
     if need.day < by { all.push(Turn { need: at, by }) }
   }
 
-  all.sort_by_int(turn => turn.by)
+  all.sort_by(turn => {
+    is_late = turn.by != needs[turn.need].day
+    (turn.by, is_late, needs[turn.need].first_day, turn.need)
+  })
+
   all
 }
 

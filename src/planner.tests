@@ -6,7 +6,7 @@ import ./search { can_serve, ModelClub, ModelItem }
 const day_0 = Today { day: 0, policy: calendar.first_policy }
 
 fn need(branch: Str, wanted: Size, day: Day, back: Day) -> Need {
-  Need { branch, wanted, day, collect_by: back - 1, back }
+  Need { branch, wanted, first_day: day, day, collect_by: back - 1, back }
 }
 
 fn Plan.items_for(self, at: Size) -> List<Size> {
@@ -67,6 +67,12 @@ test "a copy that's left behind serves its own branch today, and others a day la
 test "a late copy isn't taken from a club that's about to collect it" {
   supplies: List<Supply> = [:at("south", 0)]
   both = plan(supplies, [need("north", 1, 1, 20), need("south", 1, 2, 20)], day_0)
+  expect both.items_for(0) == [] and both.items_for(1) == [0]
+}
+
+test "of two late clubs, the one that starts first is sent the copy" {
+  supplies: List<Supply> = [:at("south", 0)]
+  both = plan(supplies, [need(each("north", "west"), 1, 2, 20), need("north", 1, 1, 20)], day_0)
   expect both.items_for(0) == [] and both.items_for(1) == [0]
 }
 

@@ -216,3 +216,18 @@ proof fn full_plan_is_arrangement(
     prove is_possible(Arrangement { seats }.seats, supplies, needs, today)
   }
 }
+
+// No booking is behind a turn that has yet to be taken.
+spec fn are_ahead_of_turns(bookings: [Booking], all: [Turn], taken: Int, needs: [Need]) -> Bool {
+  every booking in bookings {
+    every to_come in max(taken, 0)..all.size {
+      is_no_later(booking.need, booking.by, all[to_come].need, all[to_come].by, needs)
+    }
+  }
+}
+
+spec fn are_booked_or_free(free: [Supply], supplies: [Supply], bookings: [Booking]) -> Bool {
+  free.size == supplies.size and every item in 0..free.size {
+    free[item] == supplies[item] or any booking in bookings { booking.item == item }
+  }
+}

@@ -33,6 +33,7 @@ spec fn Reservation.asks_for(self, need: Need, today: Today) -> Bool {
   last_chance = @last_chance(today)
   need.branch == @branch
     and need.wanted == (if today.day <= last_chance { @copies - @collected } else { 0 })
+    and need.first_day == @first_day
     and need.day == max(@first_day, today.day)
     and need.collect_by == last_chance
     and need.back == @last_day + club_late_days(today)
@@ -45,6 +46,7 @@ fn Reservation.need(self, today: Today) -> Need {
   Need {
     branch: @branch,
     wanted: if today.day <= collect_by { @copies - @collected } else { 0 },
+    first_day: @first_day,
     day: max(@first_day, today.day),
     collect_by,
     back: today.club_back_by(@last_day),

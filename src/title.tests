@@ -226,6 +226,21 @@ test "a club can't collect a copy that an earlier club is still to collect" {
   _ = title.lend_to_club(0, 0, on(11))
 }
 
+test "the earlier of two late clubs gets the first copy, even if the other order would serve both" {
+  var title = stocked(["north", "north", "south", "south"])
+  title.reserve(club(1, 7, 8), on(0))
+  title.reserve(club(1, 6, 30), on(0))
+  for day in [5, 6] {
+    title.remove_item(0)
+    title.check_in(1, "south", on(day))
+  }
+
+  expect title.plan(on(7)).shortfalls.all(it => it == Shortfall { on_the_day: 1, in_the_end: 0 })
+  expect title.scan(0, "north", 8) == :at_branch("north", :club("6"))
+  expect title.lend_to_club(0, 0, on(8)) fails :club_would_be_short
+  _ = title.lend_to_club(0, 1, on(8))
+}
+
 // Clubs crowd two branches, and then copies are lost, overdue or still on a van.
 test "on any day, a club is only refused a copy at its branch for the clubs there that come first" (
   seed: u64,
