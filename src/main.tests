@@ -446,8 +446,7 @@ fn Library.reserve_at(self, branch: Str, copies: Int, first_day: Int, last_day: 
 }
 
 fn Library.set_pickup_days(self, pickup_days: calendar.Days) {
-  policy = calendar.Policy { ..calendar.first_policy, pickup_days }
-  expect @boss.put("/policy", json.encode(policy)).status() == 200
+  @set_policy(calendar.Policy { ..calendar.first_policy, pickup_days })
 }
 
 test "a club can collect until the day that it was told, whatever the pickup days become" {
@@ -1098,6 +1097,47 @@ test "a club collects the copy at its branch, and a later club waits for the one
     wait(2 * day)
     expect library.check_in("c1", "north").text_at("action") == "hold"
     expect library.lend_to_club("c1", larks).status() == 201
+  })
+}
+
+fn Library.set_policy(self, policy: calendar.Policy) {
+  expect @boss.put("/policy", json.encode(policy)).status() == 200
+}
+
+test "a copy that turns up at the wrong branch is held, if a club has to take back the other one" {
+  bo_joins = each(true, false)
+  with_server(() => {
+    library = open_with_first_policy(["south", "south"])
+    library.set_policy(calendar.Policy { ..calendar.first_policy, late_days: 0, pickup_days: 2 })
+    (owls, larks) = (library.confirm(0, 20, "south"), library.confirm(5, 5))
+    _ = sign_up("ann")
+    _ = library.ask("ann", "1", "south")
+    expect library.check_in("c1", "south").text_at("copy.for_reader") == "ann"
+    expect library.check_in("c0", "south").text_at("action") == "hold"
+    if bo_joins { _ = library.join(sign_up("bo"), "bo", "west") }
+
+    reply = library.check_in("c0", "north")
+    expect reply.text_at("action") == "hold" and reply.text_at("copy.for_reservation") == larks
+    expect library.late_and_short(owls) == (0, 0) and library.late_and_short(larks) == (0, 0)
+    plan = library.plan()
+    expect not plan.contains("offer") and plan.text_at("waiting.0.reader") == "ann"
+  })
+}
+
+test "a copy that turns up at the wrong branch goes to the reader whose own a club has taken back" {
+  with_server(() => {
+    (library, ann, bo) = (open_with_first_policy(["south", "south"]), sign_up("ann"), sign_up("bo"))
+    _ = (library.confirm(0, 35, "south"), library.confirm(38, 45))
+    _ = library.join(ann, "ann", "south")
+    expect library.check_in("c1", "south").text_at("copy.for_reader") == "ann"
+    _ = library.join(bo, "bo", "north")
+    wait(5 * day)
+
+    expect offer_in(library.check_in("c0", "north")) == ("lend", "ann", 7)
+    seen = ann.get("/titles/{library.title}")
+    expect seen.text_at("waiting.offer.barcode") == "c0"
+    expect day_in(seen, "waiting.offer.collect_by") == 7
+    expect not bo.get("/titles/{library.title}").contains("offer")
   })
 }
 
