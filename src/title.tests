@@ -341,6 +341,52 @@ test "a shipment that doesn't arrive is replaced, even if the club gets it late"
   expect title.plan(on(4)).shortfalls == [Shortfall { on_the_day: 1, in_the_end: 0 }]
 }
 
+// Clubs and readers compete for a few copies, which are lost or turn up anywhere at any time.
+test "a check-in leaves no club shorter than keeping the copy would, and what it decides stands" (
+  seed: u64,
+) {
+  var rng = random.new(seed)
+  branches: List<Text> = ["north", "south", "west"]
+  for _ in 0..40 {
+    var title = stocked(List.filled_by(2 + rng.below(4), _ => branches[rng.below(3)]))
+    var today = on(0)
+    today.policy.loan_days = 1 + rng.below(8)
+    today.policy.late_days = rng.below(2)
+    today.policy.pickup_days = rng.below(5)
+    for step in 0..60 {
+      today.day += Int(rng.below(6) == 0)
+      title.catch_up(today)
+      (item, branch) = (rng.below(title.items.size), branches[rng.below(3)])
+      match rng.below(12) {
+        0..=2 => {
+          first_day = today.day + rng.below(if rng.below(2) == 0 { 3 } else { 15 })
+          wanted = club(1 + rng.below(2), first_day, first_day + rng.below(12))
+          title.reserve(Reservation { ..wanted, id: "{step}", branch }, today) catch _ {}
+        }
+        3..=4 => title.join("r{rng.below(4)}", branch, SomeDays.of(rng.below(3)))
+        5 => if title.items.size > 2 and rng.below(3) == 0 { title.remove_item(item) }
+        else => title.scan_and_compare(item, branch, today)
+      }
+    }
+  }
+}
+
+fn Title.scan_and_compare(edit self, item: Size, branch: Str, today: Today) {
+  var kept = copy self
+  is_waiting_here = @items[item].place is :at_branch(here, :reader(_)) and here == branch
+  if not is_waiting_here { kept.items[item].place = :at_branch(branch, :undecided) }
+  kept.catch_up(today)
+
+  @check_in(item, branch, today)
+  decided = copy self
+  @catch_up(today)
+  expect not kept.plan(today).is_harmed_by(@plan(today))
+  expect @items[item] == decided.items[item]
+
+  // Nor is it decided on the strength of any other offer that's about to end.
+  expect self == decided
+}
+
 fn Title.readers(self) -> List<Text> { @waiting.map(waiter => waiter.reader) }
 
 test "copies go to readers in the order that they joined, wherever each of them is" {
