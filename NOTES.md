@@ -28,6 +28,8 @@
 12. Only staff can give a reader more time.
 13. While my club can collect, it's never refused a copy at its branch for the sake of a club there that
     starts later.
+14. After a check-in, the plan never shows my club shorter than if that copy had stayed at the desk,
+    and still has any offer that the reply named.
 
 ## Other rules
 Days:
@@ -54,6 +56,7 @@ Clubs:
   that was lent. Rule 2 outranks rules 1 and 10 there.
 - A club that's short gets copies late if it can still collect them, and then it also gets copies that
   were set aside for readers. The readers who joined last give theirs up first, and keep their places.
+  If a check-in is what shows the need, that happens first, so one of them may get the copy in hand.
 - Removing a copy or changing the policy is never refused, even if it leaves a club short. A
   confirmed club keeps its last day to collect, and the policy's other numbers apply to it at once.
 - A club's copy only shows as `late` once it can be there within one transfer. Until then it's `short`.

@@ -84,9 +84,8 @@ Proved, for clubs:
 - While the plan shows a club short or late, any copy that could be at its branch on its day is planned
   for it, or first for a club that starts earlier, or that starts with it and was confirmed first.
 - If the clubs can be served, they still can be after any loan, renewal, new reservation or extension.
-- If they can be served with a copy at the branch where it's checked in, they still can be after
-  whatever that check-in decides. This doesn't cover a copy that turns up too far from its club, and
-  [REVIEWS.md](REVIEWS.md) has a case in which that check-in leaves another club short.
+- If they can be served with a copy at the branch where it's checked in, once that check-in has taken
+  back any offers for them, they still can be after whatever it decides.
 - If they can be served, a copy that isn't set aside is only offered or lent to a reader for a loan
   that fits. If they can be served without today's vans, a renewal or a new reservation keeps that so.
 - A reservation with valid dates isn't refused, up to the quota, if the clubs could be served along
@@ -95,8 +94,9 @@ Proved, for clubs:
   first day until then, it's never told that it has come on the wrong day.
 
 For check-ins:
-- A check-in records its decision on that copy, and changes nothing else. A copy that's already waiting
-  for a reader at that desk stays as it is. The next three rules are about any other.
+- A check-in records its decision on that copy. It moves no other, and only ends another's offer if the
+  clubs can't be served with this one at the desk. A copy that's already waiting for a reader at that
+  desk stays as it is. The next three rules are about any other, once those offers have ended.
 - If a full loan fits, the copy isn't held, and it's set aside unless every waiting reader has another.
   If it doesn't fit, but the clubs can be served, the copy is offered for a short loan, or is held or
   shipped for a club.
@@ -162,6 +162,9 @@ Only tested:
   that all of them together leave no copy idle. Random seasons of library life, with new copies,
   changes of policy and clubs that don't come, compare those with a search of every arrangement. Other
   seasons crowd a club's last day to ship, or check a club that's confirmed while another is short.
+- That a check-in takes back every offer that a club needs before it decides, and that even while a
+  club is short, the next plan has the offer that it named, and no club shorter than if the copy had
+  stayed at the desk. Random titles whose copies turn up anywhere compare the two plans.
 - That while a club waits for today's van, a renewal or a reservation is refused only if it could
   leave a club short, and that what's granted is safe whichever branches have done their tasks.
 - That the desk's short loan is refused only for too few days or for a reader ahead, and with which

@@ -5,16 +5,16 @@ part of title
 // shelf. Its new place is the desk's instruction.
 pub fn Title.check_in(edit self, item: Size, branch: Str, today: Today) {
   spec stays = (old @items)[item].place is :at_branch(was_at, :reader(_)) and was_at == branch
-  spec in_hand = (old self).with_place(item, :at_branch(branch, :undecided))
+  spec in_hand = (old self).with_in_hand(item, branch, today)
   spec vans_for_loan = (old @items)[item].place.vans_for_a_loan()
   spec loan_fits =
     in_hand.can_spare_if(vans_for_loan, item, today.day + today.policy.loan_days, today)
 
-  // It saves the decision, and changes nothing else.
+  // It saves the decision, and changes nothing else once the copy is in hand.
   claim if stays {
     self == old self
   } else {
-    self == (old self).with_place(item, in_hand.best_place(item, branch, today, vans_for_loan))
+    self == in_hand.with_place(item, in_hand.best_place(item, branch, today, vans_for_loan))
   }
 
   claim stays or @items[item].place.is_instruction(branch, @reservations, today)
@@ -66,8 +66,20 @@ pub fn Title.check_in(edit self, item: Size, branch: Str, today: Today) {
 
   // A new offer can't count on today's vans, but one that has been made isn't taken back for them.
   vans: Vans = if @items[item].place.offer() is none { :gone } else { :to_leave }
-  @items[item].place = :at_branch(branch, :undecided)
+  self = @with_in_hand(item, branch, today)
   @items[item].place = @best_place(item, branch, today, vans)
+}
+
+// Returns the title as it stands with the copy at this desk, and meant for nobody. If it wasn't
+// expected here, a club may now need a reader's copy, which changes what this one is needed for.
+fn Title.with_in_hand(take self, item: Size, branch: Str, today: Today) -> Title {
+  spec turned_up = (old self).with_place(item, :at_branch(branch, :undecided))
+  claim result.only_ends_offers(turned_up) and result == Title { ..old self, items: result.items }
+  claim if turned_up.can_serve_clubs(today) { result == turned_up }
+
+  @items[item].place = :at_branch(branch, :undecided)
+  @take_back_offers(today)
+  self
 }
 
 // Returns the new offer, if any, that checking in a copy from its shelf would make.

@@ -24,14 +24,9 @@ pub fn expected_loans(title: Title, today: Today) -> Map<Text, ExpectedLoan> {
 // Returns the loans that readers are given.
 fn play_day(edit title: Title, today: Today) -> List<Loan> {
   title.catch_up(today)
-  is_any_short = title.plan(today).shortfalls.any(it => it.on_the_day > 0)
   for item in 0..title.items.size {
     place = copy title.items[item].place
-    if turns_up(place, today) != today.day { continue }
-    title.check_in(item, place.branch(), today)
-
-    // A short club may take a copy that a later one counted on, which then takes an offer back.
-    if is_any_short { title.catch_up(today) }
+    if turns_up(place, today) == today.day { title.check_in(item, place.branch(), today) }
   }
 
   // A reader who comes early leaves pickup days unused, which may free another copy.

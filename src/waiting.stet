@@ -240,8 +240,7 @@ fn Title.end_offers(edit self, today: Today) {
     @end_stale_offer(item, today)
   }
 
-  // A club that gets a reader's copy may keep it from a later one, which then needs another's.
-  while @take_back_offers(today) {}
+  @take_back_offers(today)
 }
 
 // Ends an offer whose copy wasn't collected, or hasn't arrived. That only costs the reader if it
@@ -267,20 +266,30 @@ fn Title.end_stale_offer(edit self, item: Size, today: Today) {
   }
 }
 
-// If a club has gone short since the offers were made, it gets their copies. The readers who joined
-// last give theirs up first. Returns whether any did.
-fn Title.take_back_offers(edit self, today: Today) -> Bool {
+// If a club has gone short since the offers were made, it gets their copies.
+fn Title.take_back_offers(edit self, today: Today) {
+  claim @only_ends_offers(old self) and self == Title { ..old self, items: @items }
+  claim if (old self).can_serve_clubs(today) { self == old self }
+
+  // A club that gets a reader's copy may keep it from a later one, which then needs another's.
+  while @take_back_some(today) {}
+}
+
+// The readers who joined last give their copies up first. Returns whether any did.
+fn Title.take_back_some(edit self, today: Today) -> Bool {
   claim @only_ends_offers(old self) and self == Title { ..old self, items: @items }
 
   // No reader loses a copy while every club can be served.
   claim if (old self).can_serve_clubs(today) { self == old self }
 
   if not @has_offers() { return false }
+  plan = @plan(today)
+  if plan.shortfalls.all(it => it.on_the_day == 0) { return false }
 
   // Trying each offer takes two plans, so first see whether all of them together would help.
   var freed = copy self, has_taken = false
   for edit item in freed.items { item.place.release() }
-  if not freed.plan(today).is_harmed_by(@plan(today)) { return false }
+  if not freed.plan(today).is_harmed_by(plan) { return false }
   for at in reverse 0..@waiting.size {
     item = @item_offered_to(@waiting[at].reader) else continue
     if not @offer_harms_a_club(item, today) { continue }
