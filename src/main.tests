@@ -1141,6 +1141,75 @@ test "a copy that turns up at the wrong branch goes to the reader whose own a cl
   })
 }
 
+test "a copy whose van is early waits until the day that its reader was shown" {
+  ann_comes = each(true, false)
+  with_server(() => {
+    (library, ann) = (open_with_first_policy(["south"]), sign_up("ann"))
+    _ = library.join(ann, "ann", "north")
+    _ = library.join(sign_up("bo"), "bo", "north")
+    expect offer_in(library.check_in("c0", "south")) == ("ship", "ann", 10)
+    kill()
+    start([])
+    wait(day)
+    expect offer_in(library.check_in("c0", "north")) == ("lend", "ann", 10)
+
+    wait(9 * day)
+    if ann_comes {
+      expect day_in(library.lend("c0", "ann"), "due") == 31
+      return
+    }
+
+    wait(day)
+    expect ann.get("/me/titles").int_at("titles.size") == 0
+    expect offer_in(library.check_in("c0", "north")) == ("lend", "bo", 18)
+  })
+}
+
+test "a copy waits until the day that its reader was shown, if the pickup days have become fewer" {
+  with_server(() => {
+    (library, _) = open_with_an_offer("south")
+    wait(day)
+    library.set_pickup_days(2)
+    wait(2 * day)
+    expect offer_in(library.check_in("c0", "south")) == ("lend", "ann", 10)
+  })
+}
+
+test "an offer that a club cuts short of the day that its reader was shown doesn't cost their place" {
+  with_server(() => {
+    (library, ann) = (open_with_first_policy(["south"]), sign_up("ann"))
+    _ = library.confirm(41, 50)
+    _ = library.join(ann, "ann", "north")
+    _ = library.join(sign_up("bo"), "bo", "north")
+    expect offer_in(library.check_in("c0", "south")) == ("ship", "ann", 10)
+    wait(day)
+    library.set_policy(calendar.Policy { ..calendar.first_policy, late_days: 9 })
+    expect offer_in(library.check_in("c0", "north")) == ("lend", "ann", 8)
+    for days in [8, 2] {
+      wait(days * day)
+      seen = ann.get("/titles/{library.title}")
+      expect seen.int_at("waiting.position") == 1 and not seen.contains("offer")
+    }
+  })
+}
+
+test "a late van doesn't take back the day that the desk gave a reader" {
+  with_server(() => {
+    (library, ann) = (open_with_first_policy(["north", "south"]), sign_up("ann"))
+    _ = library.confirm(30, 40)
+    _ = library.join(ann, "ann", "north")
+    expect offer_in(library.check_in("c0", "north")) == ("lend", "ann", 7)
+    expect library.check_in("c1", "south").text_at("action") == "ship"
+    expect day_in(library.extend("c0", "7"), "collect_by") == 14
+    wait(4 * day)
+    expect offer_in(library.check_in("c1", "north")) == ("lend", "ann", 14)
+    wait(10 * day)
+    expect ann.get("/titles/{library.title}").int_at("waiting.position") == 1
+    wait(day)
+    expect ann.get("/me/titles").int_at("titles.size") == 0
+  })
+}
+
 fn refusal(reply: Reply) -> Text {
   expect reply.status() == 409
   reply.text_at("error")
