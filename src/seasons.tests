@@ -18,7 +18,7 @@ type Season {
   promised: List<Text> = [],  // the clubs that have no excuse for going short
   told: Map<Text, Day> = Map(),  // each club's last day to collect, as it was confirmed
   asked: Map<Text, SomeDays> = Map(),  // each reader's `min_days`, as of their last short offer
-  given: Map<Int, Day> = Map(),  // by ticket, the latest day to collect that the desk has given
+  given: Map<Int, Day> = Map(),  // by ticket, the latest day to collect that any offer has shown
   has_short_loans: Bool = false,  // Full loans are longer, and most readers accept less.
   clubs: Int = 0,
 }
@@ -240,6 +240,7 @@ fn Season.receive_copies(edit self) {
     is_delayed = not @is_orderly and @rng.below(2) == 0
     match copy @title.items[item].place {
       :in_transit(to, arrives, _) if @today.day >= arrives and not is_delayed => @scan(item, to)
+      :in_transit(to, arrives, _) if @today.day < arrives and @rng.below(4) == 0 => @scan(item, to)
       :on_loan(loan) => {
         is_last_chance = @today.day >= @last_chance(loan)
         if (is_last_chance and not is_delayed) or @rng.below(12) == 0 { @scan(item, @any_branch()) }
@@ -425,8 +426,7 @@ fn Season.extend(edit self) {
   if refusal is not none { return }
   expect @title.items[item].place == :at_branch(branch, :reader(Offer { ..offer, collect_by }))
   expect @is_as_safe_as(was)
-  ticket = @waiter(offer.reader).ticket
-  @given[ticket] = max(collect_by, @given.get(ticket) else 0)
+  @note_day_shown(item)
 
   // Even while a club is short, nobody's offer is taken back because of it.
   extended = copy @title
@@ -441,6 +441,8 @@ fn Season.scan(edit self, item: Size, take branch: Text) {
   if was.title.items[item].place is :at_branch(_, :reader(_)) { return }
   @check_instruction(item)
   @check_short_offer(item, branch, was)
+  @check_full_offer(item, branch, was)
+  @note_day_shown(item)
   is_offered = @title.items[item].place.offer() is not none
   if was.can_serve_all(none, none) {
     expect @is_as_safe_as(was)
@@ -455,6 +457,34 @@ fn Season.scan(edit self, item: Size, take branch: Text) {
   }
 
   if is_offered { @note_a_copy_spared() }
+}
+
+fn Season.note_day_shown(edit self, item: Size) {
+  offer = @title.items[item].place.offer() else return
+  ticket = @waiter(offer.reader).ticket
+  @given[ticket] = max(offer.collect_by, @given.get(ticket) else 0)
+}
+
+// The day until which a new offer should last, if its copy is ready on `ready`.
+fn Season.owed_until(self, waiter: Waiter, ready: Day) -> Day {
+  max(ready + @today.policy.pickup_days, @given.get(waiter.ticket) else 0)
+}
+
+// A new offer of a full loan lasts as long as is owed, or else for as long as its loan fits. Only
+// the first kind can cost a place.
+fn Season.check_full_offer(self, item: Size, branch: Str, was: Season) {
+  place = @title.items[item].place
+  offer = place.offer() else return
+  if offer.due is not none { return }
+  waiter = @waiter(offer.reader)
+  ready = if place.branch() == branch { @today.day } else { @reaches(waiter, branch) }
+  owed = @owed_until(waiter, ready)
+  expect offer.collect_by <= owed
+  expect offer.is_full == (offer.collect_by == owed and place.branch() == waiter.branch)
+  if offer.collect_by < owed {
+    stuck = if was.title.items[item].place.offer() is none { was.shelved() } else { [] }
+    expect not @can_serve_all(item, none, stuck, offer.collect_by + 1 + @today.policy.loan_days)
+  }
 }
 
 // A copy has to circulate if a loan fits, even while a club is short. That club may then get a copy
@@ -523,10 +553,10 @@ fn Season.short_offer(self, item: Size, branch: Str, stuck: [Size]) -> Offer? {
   if askers.is_empty() { return none }
   due = try @short_due(item, stuck)
   first = try askers.first_where(waiter => @suits(waiter, branch, due))
-  pickup_ends = @reaches(first, branch) + @today.policy.pickup_days
-  min_days = try first.min_days
-  collect_by = min(pickup_ends, due - min_days)
-  Offer { reader: first.reader, collect_by, is_full: collect_by == pickup_ends, due, min_days }
+  (ready, min_days) = (@reaches(first, branch), try first.min_days)
+  collect_by = min(@owed_until(first, ready), due - min_days)
+  is_full = collect_by >= ready + @today.policy.pickup_days
+  Offer { reader: first.reader, collect_by, is_full, due, min_days }
 }
 
 // Tries every due date that's sooner than a full loan's, from the latest.

@@ -107,8 +107,9 @@ spec fn Title.all_others_are_served(self, reader: Str) -> Bool {
 }
 
 // Readers are on the list once each, in the order of their tickets. Each copy that's set aside is
-// for one of them, who has no other, and it arrives before their time to collect it is up. No
-// offer that can cost them their place ends before a day that the desk gave them.
+// for one of them, who has no other, and it arrives before their time to collect it is up. Each
+// offer's date has been given to its reader for good, and none that can cost them their place ends
+// before a day that they've been given.
 spec fn Title.is_in_order(self) -> Bool {
   (every later, waiter in @waiting {
     waiter.ticket < @next_ticket and every earlier in 0..later {
@@ -117,7 +118,7 @@ spec fn Title.is_in_order(self) -> Bool {
   })
     and every at, item in @items {
       if item.place.offer() is some(offer) {
-        (any waiter in @waiting { waiter.reader == offer.reader })
+        (any waiter in @waiting { waiter.reader == offer.reader and waiter.has_until(offer.collect_by) })
           and (every other in 0..at { not @items[other].place.is_offered_to(offer.reader) })
           and (if item.place is :in_transit(_, arrives, _) { arrives <= offer.collect_by })
           and (if offer.is_full and offer.due is none {
@@ -129,7 +130,7 @@ spec fn Title.is_in_order(self) -> Bool {
     }
 }
 
-// Each reader has the ticket that they had and any day that the desk gave them, or is new and has a
+// Each reader has the ticket that they had and any day that they were given, or is new and has a
 // ticket that's behind all of those.
 spec fn Title.keeps_line_of(self, was: Title) -> Bool {
   was.next_ticket <= @next_ticket and every waiter in @waiting {
