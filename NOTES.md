@@ -4,9 +4,6 @@
 - The ticket for more time doesn't mention clubs or short offers. Rules 1, 9 and 10 outrank it, so
   the desk is refused if the later date would leave a club short, or would leave a short loan fewer
   days than its reader had asked for. Should a reader who lowers their `min_days` be able to waive that?
-- Rule 11's "last day that I've been given" is taken to be my offer's `collect_by`, and any later one
-  that the desk gave me. A date that the desk never moved can still come forward, as when a van is
-  early and the pickup days start sooner. Should the first date that I was shown protect my place too?
 
 ## Rules that must always hold
 1. No renewal, loan or new reservation leaves my confirmed club short.
@@ -24,7 +21,7 @@
    first day.
 10. A short loan never leaves a confirmed club short, and never gives me fewer days than I'd asked
     for when it was offered.
-11. I don't lose my place in line before the last day that I've been given to collect is over.
+11. I don't lose my place in line before every `collect_by` that I've been shown is over.
 12. Only staff can give a reader more time.
 13. While my club can collect, it's never refused a copy at its branch for the sake of a club there that
     starts later.
@@ -79,9 +76,12 @@ Readers:
   offered the copy where it is.
 - A copy goes to the first reader even if that makes two copies cross. If the second reader's branch
   does its tasks first, both readers get theirs a transfer later than expected.
-- A reader has the pickup days to collect, or fewer if a full loan wouldn't fit after that. They lose
-  their place only by missing a full loan that waited all of those days at their own branch. Nothing
-  is sent to tell them of an offer.
+- A reader's last day is the latest `collect_by` that any offer has shown since they took their place.
+  An offer that an earlier release saved counts with the date that it had.
+- Each new offer, even one that's decided again as its copy arrives, lasts for the pickup days, or until
+  the reader's last day if that's later. It's cut short only enough for a full loan to fit.
+- A reader loses their place only by missing a full loan that waited at their own branch, and wasn't cut
+  short. Nothing is sent to tell them of an offer.
 - Joining a list again replaces the reader's branch and `min_days`, and keeps their place. A copy
   that's already waiting for them stays where it is, with its dates, until that offer ends.
 - A renewal is refused while another reader, ahead or behind, waits with no copy set aside. A reader
@@ -104,11 +104,11 @@ Short loans:
 - Otherwise the loan is due on the latest date that fits, with a full loan's margin and count of vans.
   The copy is offered to the first reader with none set aside who'd have their `min_days` from the day
   that it's at their own branch, and only at that branch. If it suits nobody, it goes to the club.
-- A short offer lasts for the pickup days, or until the last day that leaves the reader's `min_days`.
+- A short offer lasts as long as any other, but is cut short enough to leave the reader's `min_days`.
   It counts as a copy set aside, and is taken back for a club as any offer is.
 - It's decided again when its copy arrives, by the branch and `min_days` that each reader has then.
 - Missing one costs no place. If it waited all of the pickup days at the branch that's still the
-  reader's, their `min_days` is cleared, even one that they've set since.
+  reader's, their `min_days` is cleared, even one that they've set since, and even before their last day.
 - It's lent until its `due`, whichever day it's collected, even if the club has canceled or the
   policy has changed.
 - The desk's `min_days` only matters if the copy isn't set aside and a full loan doesn't fit. The one
@@ -130,8 +130,7 @@ More time to collect:
   that its reader had when it was offered, whatever they've set since. So does any short offer that an
   earlier release made, since that number wasn't saved.
 - The offer can still be taken back for a club, or end because its copy is removed or checked in at
-  another branch. The reader's next offer has the usual dates, but if it runs out before the day that
-  the desk gave them, it doesn't cost their place.
+  another branch. The day that the desk gave still counts toward the reader's last day.
 - Expected dates still suppose that the reader collects the copy today.
 
 Quotas:

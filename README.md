@@ -12,7 +12,8 @@ days they'd accept (`min_days`) can be offered a short one. [NOTES.md](NOTES.md)
     MANAGER_NAME=boss MANAGER_PASSWORD='a long password' TIME_ZONE=Europe/London tmp/main
 
 It listens on `HOST` and `PORT` (127.0.0.1:8080), and saves its data in the folder `DATA` (data).
-Days change at midnight in `TIME_ZONE` (UTC). In another terminal, with bash and GNU date:
+Days change at midnight in `TIME_ZONE` (UTC). It upgrades an earlier release's data, which that
+release then can't open, so take a backup first. In another terminal, with bash and GNU date:
 
     call() { curl -s -X "$1" "127.0.0.1:8080$2" -H "Authorization: Bearer $TOKEN" ${3:+--json "$3"}; echo; }
     field() { sed -E "s/.*\"$1\":\"([^\"]*)\".*/\1/"; }
@@ -94,16 +95,20 @@ Proved, for clubs:
   first day until then, it's never told that it has come on the wrong day.
 
 For check-ins:
-- A check-in records its decision on that copy. It moves no other, and only ends another's offer if the
-  clubs can't be served with this one at the desk. A copy that's already waiting for a reader at that
-  desk stays as it is. The next three rules are about any other, once those offers have ended.
+- A check-in records its decision on that copy, and any date that this gives a reader. It moves no other
+  copy, and only ends another's offer if the clubs can't be served with this one at the desk. A copy
+  that's already waiting for a reader at that desk stays as it is. The next four rules are about any
+  other, once those offers have ended.
 - If a full loan fits, the copy isn't held, and it's set aside unless every waiting reader has another.
   If it doesn't fit, but the clubs can be served, the copy is offered for a short loan, or is held or
   shipped for a club.
 - If a reader has no copy set aside, and a loan of their `min_days` fits from when this one can be at
   their branch, it's offered to them or to someone ahead.
 - A short offer is only made if a full loan doesn't fit, and only at its reader's branch. It's due on
-  the latest date that fits, and waits for as many of the pickup days as leave them their `min_days`.
+  the latest date that fits.
+- An offer waits for the pickup days, or until the latest `collect_by` that its reader has had if that's
+  later. It ends sooner only if a full loan from one day later wouldn't fit, or just enough to leave a
+  short loan their `min_days`.
 
 For readers:
 - A waiting list is never reordered, and no reader has two copies set aside. None is set aside for a
@@ -121,9 +126,8 @@ For readers:
   any offer. A short loan keeps the `min_days` that its offer was made for. If the copy is waiting for
   a reader, the extension is granted whenever it leaves those days and the clubs can still be served.
   The exception is a short offer that an earlier release made.
-- Time takes no reader off the list until their offer's `collect_by` is over, and so is every day that
-  an extension has given them, even for an offer that has since ended. **Only an extension's date is
-  kept like that.** Any other that they were shown can come forward, as when a van is early.
+- Time takes no reader off the list until every `collect_by` that they've had since they took their place
+  is over, even that of an offer which has since ended or been replaced.
 - Time only ends offers, removes reservations that are over, and affects readers who missed an offer
   that waited all the pickup days at their own branch. It can drop those, or if the offer was for a
   short loan, only clear their `min_days`.
@@ -175,10 +179,9 @@ Only tested:
   a club or a short loan. The seasons compare those with the search of every arrangement.
 - That expected dates and due dates come true if everyone is punctual. The seasons live through each
   day to see.
-- That a full offer goes to its reader's own branch if there's time. That an offer lasts as long as it
-  can, is only taken back for a club that needs it, and then stays ended, whether or not anything was
-  saved that day.
-- That a reservation which an earlier release saved keeps its last day to collect too.
+- That a full offer goes to its reader's own branch if there's time. That an offer is only taken back
+  for a club that needs it, and then stays ended, whether or not anything was saved that day.
+- That a reservation or an offer which an earlier release saved keeps its last day to collect too.
 - That a member's replies, including refusals, are the same whoever else borrows, waits or reserves.
   How long a reply takes isn't compared.
 - Who may use each route, and requests that race.

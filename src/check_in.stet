@@ -10,11 +10,12 @@ pub fn Title.check_in(edit self, item: Size, branch: Str, today: Today) {
   spec loan_fits =
     in_hand.can_spare_if(vans_for_loan, item, today.day + today.policy.loan_days, today)
 
-  // It saves the decision, and changes nothing else once the copy is in hand.
+  // Once the copy is in hand, it only saves the decision, and the day that this gives a reader.
   claim if stays {
     self == old self
   } else {
-    self == in_hand.with_place(item, in_hand.best_place(item, branch, today, vans_for_loan))
+    decided = in_hand.with_place(item, in_hand.best_place(item, branch, today, vans_for_loan))
+    @only_gives_time(decided, item)
   }
 
   claim stays or @items[item].place.is_instruction(branch, @reservations, today)
@@ -32,6 +33,12 @@ pub fn Title.check_in(edit self, item: Size, branch: Str, today: Today) {
     (any waiter in @waiting { waiter.reader == offer.reader })
       and not in_hand.is_served(offer.reader)
       and (offer.due is not none or in_hand.all_ahead_are_served(offer.reader))
+  }
+
+  // An offer of a full loan lasts for the pickup days, and until any day that its reader has been
+  // given, unless the clubs can't spare it for that long.
+  claim if not stays and @items[item].place.offer() is some(offer) and offer.due is none {
+    in_hand.lasts_as_owed(item, @items[item].place, today, vans_for_loan)
   }
 
   // A short offer is only made if a full loan doesn't fit, and is for the longest one that does.
@@ -68,6 +75,7 @@ pub fn Title.check_in(edit self, item: Size, branch: Str, today: Today) {
   vans: Vans = if @items[item].place.offer() is none { :gone } else { :to_leave }
   self = @with_in_hand(item, branch, today)
   @items[item].place = @best_place(item, branch, today, vans)
+  @record_day_given(item)
 }
 
 // Returns the title as it stands with the copy at this desk, and meant for nobody. If it wasn't
@@ -99,8 +107,8 @@ pub fn Title.offer_if_checked_in(self, item: Size, today: Today) -> Offer? {
 }
 
 // The copy stays at this branch, or leaves it today for a reader or a club. A club's copy goes to
-// the club's branch, and a reader can collect theirs from when it's there, for up to the pickup
-// days. It's only a full offer, which can cost them their place, if they have all of those.
+// the club's branch, and a reader can collect theirs from when it's there. It's only a full offer,
+// which can cost them their place, if they then have all of the pickup days.
 spec fn Place.is_instruction(self, from: Str, clubs: [Reservation], today: Today) -> Bool {
   (to, ready, purpose) = match self {
     :at_branch(branch, purpose) if branch == from => (branch, today.day, purpose)
@@ -111,10 +119,24 @@ spec fn Place.is_instruction(self, from: Str, clubs: [Reservation], today: Today
 
   match purpose {
     :anyone => to == from
-    :reader(offer) => ready <= offer.collect_by <= ready + today.policy.pickup_days
-      and (not offer.is_full or offer.collect_by == ready + today.policy.pickup_days)
+    :reader(offer) => ready <= offer.collect_by
+      and (not offer.is_full or ready + today.policy.pickup_days <= offer.collect_by)
     :club(id) => any club in clubs { club.id == id and club.branch == to }
     :undecided => false
+  }
+}
+
+// The copy waits for as long as its reader is owed, or else a full loan from a day later wouldn't
+// fit. Missing it can only cost their place if it does wait that long, at their own branch.
+spec fn Title.lasts_as_owed(self, item: Int, place: Place, today: Today, vans: Vans) -> Bool {
+  ready = if place is :in_transit(_, arrives, _) { arrives } else { today.day }
+  place.offer() is some(offer) and any waiter in @waiting {
+    owed = waiter.owed_until(ready, today)
+    waiter.reader == offer.reader
+      and offer.collect_by <= owed
+      and (offer.collect_by == owed
+        or not @can_spare_if(vans, item, offer.last_due(today) + 1, today))
+      and offer.is_full == (offer.collect_by == owed and place.branch() == waiter.branch)
   }
 }
 
@@ -161,6 +183,10 @@ fn Title.best_place(self, item: Size, branch: Str, today: Today, vans: Vans) -> 
 
   claim if result.offer() is some(offer) {
     not @is_served(offer.reader) and (offer.due is not none or @all_ahead_are_served(offer.reader))
+  }
+
+  claim if result.offer() is some(offer) and offer.due is none {
+    @lasts_as_owed(item, result, today, vans)
   }
 
   claim if @can_spare_if(vans, item, due, today) { loan_fits }
@@ -222,10 +248,10 @@ fn Title.place_for_reader(
   is_shipped =
     waiter.branch != branch and @can_stay_out(item, today.due_after(arrives), plan, today, vans)
   (to, ready): (Str, Day) = if is_shipped { (waiter.branch, arrives) } else { (branch, today.day) }
-  (earliest, latest) = (today.due_after(ready), today.due_after(today.collect_by(ready)))
+  owed = waiter.collect_by(ready, today)
+  (earliest, latest) = (today.due_after(ready), today.due_after(owed))
   collect_by = @latest_due(item, earliest, latest, plan, today, vans) - today.policy.loan_days
-  ends_too_soon = waiter.given_until is some(day) and collect_by < day
-  is_full = to == waiter.branch and collect_by == today.collect_by(ready) and not ends_too_soon
+  is_full = to == waiter.branch and collect_by == owed
   place_for(:reader(Offer { reader: waiter.reader, collect_by, is_full }), branch, to, today)
 }
 

@@ -12,9 +12,7 @@ pub fn Title.extend(edit self, item: Size, days: ExtraDays, today: Today) {
   claim if succeeds {
     place is :at_branch(branch, :reader(offer)) and {
       later = Offer { ..offer, collect_by: offer.collect_by + days }
-      self
-          == Title { ..was.with_place(item, :at_branch(branch, :reader(later))), waiting: @waiting }
-        and @only_gives_time(was, offer.reader, later.collect_by)
+      @only_gives_time(was.with_place(item, :at_branch(branch, :reader(later))), item)
     }
   } else {
     self == was
@@ -46,28 +44,14 @@ pub fn Title.extend(edit self, item: Size, days: ExtraDays, today: Today) {
   if not offer.leaves_min_days(collect_by) { fail Refusal.too_few_days }
 
   var trial = copy self
-  at = @find_waiter(offer.reader) else panic("a copy is only set aside for a waiting reader")
-  trial.waiting[at].given_until = max(collect_by, @waiting[at].given_until else collect_by)
   trial.items[item].place = :at_branch(branch, :reader(Offer { ..offer, collect_by }))
+  trial.record_day_given(item)
 
   // Today's vans make no difference. Any club that this copy could still have reached can also be
   // reached by a copy that leaves a shelf tomorrow.
   if @plan(today).is_harmed_by(trial.plan(today)) { fail Refusal.club_would_be_short }
   self = trial
 }
-
-// The list is as it was, except that this reader has been given at least until `day`.
-spec fn Title.only_gives_time(self, was: Title, reader: Str, day: Int) -> Bool {
-  @waiting.size == was.waiting.size
-    and (any waiter in @waiting { waiter.reader == reader and waiter.has_until(day) })
-    and every at, before in was.waiting {
-      @waiting[at] == before
-        or (before.reader == reader and @waiting[at] == Waiter { ..before, given_until: day })
-    }
-}
-
-// Whether the desk has given the reader until this day, or a later one.
-spec fn Waiter.has_until(self, day: Int) -> Bool { @given_until is some(last) and day <= last }
 
 // Returns whether a loan from `start` is known to be as long as the reader had asked for. Everyone
 // accepts a full one.

@@ -258,8 +258,8 @@ test "readers wait in order, and each sees only their own place and loans" {
     expect library.check_in("c0", "north").text_at("action") == "ship"
     expect library.plan().text_at("waiting.0.offer.status") == "in_transit"
 
-    _ = library.check_in("c0", "south")
-    wait(3 * day)
+    expect library.check_in("c0", "south").text_at("copy.collect_by") == "2027-03-04"
+    wait(4 * day)
     expect bo.get("/me/titles").int_at("titles.size") == 0
   })
 }
@@ -987,7 +987,7 @@ test "missing a later date at a branch that the reader has left doesn't cost the
   })
 }
 
-test "a reader keeps their place until the day that the desk gave, if a new offer ends sooner" {
+test "a reader's next offer lasts until the day that the desk gave, and so does their place" {
   cause = each("a lost copy", "a check-in at another branch", "a mistyped policy")
   with_server(() => {
     (library, ann) = open_with_an_offer()
@@ -1006,7 +1006,7 @@ test "a reader keeps their place until the day that the desk gave, if a new offe
     }
 
     expect library.join(ann, "ann", "north").status() == 204
-    expect offer_in(library.check_in("c0", "north")) == ("lend", "ann", 7)
+    expect offer_in(library.check_in("c0", "north")) == ("lend", "ann", 21)
     kill()
     start([])
     wait(14 * day)

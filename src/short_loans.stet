@@ -33,9 +33,9 @@ fn Title.place_for_short_loan(
   for waiter in @waiting {
     min_days = waiter.min_days else continue
     ready = if waiter.branch == branch { today.day } else { today.arrival(today.day) }
-    collect_by = min(today.collect_by(ready), due - min_days)
+    collect_by = min(waiter.collect_by(ready, today), due - min_days)
     if collect_by < ready or @item_offered_to(waiter.reader) is not none { continue }
-    is_full = collect_by == today.collect_by(ready)
+    is_full = collect_by >= today.collect_by(ready)
     offer = Offer { reader: waiter.reader, collect_by, is_full, due, min_days }
     return place_for(:reader(offer), branch, waiter.branch, today)
   }
@@ -94,20 +94,20 @@ spec fn Title.is_among_first(self, reader: Str, last: Int) -> Bool {
 }
 
 // The copy is for a reader who has no other, at their own branch, and its `due` leaves them their
-// `min_days` on any day that they may collect it. They have as many of the pickup days as that
-// allows.
+// `min_days` on any day that they may collect it. They have as many of the days that they're
+// owed as that allows.
 spec fn Title.is_short_offer(self, place: Place, from: Str, today: Today) -> Bool {
   place.offer() is some(offer)
     and offer.due is some(due)
     and not @is_served(offer.reader)
     and any waiter in @waiting {
-      pickup_ends = waiter.reached_on(from, today) + today.policy.pickup_days
+      ready = waiter.reached_on(from, today)
       waiter.reader == offer.reader
         and waiter.branch == place.branch()
         and waiter.min_days is some(days)
         and offer.min_days == days
-        and offer.collect_by == min(pickup_ends, due - days)
-        and offer.is_full == (offer.collect_by == pickup_ends)
+        and offer.collect_by == min(waiter.owed_until(ready, today), due - days)
+        and offer.is_full == (offer.collect_by >= ready + today.policy.pickup_days)
     }
 }
 

@@ -39,7 +39,29 @@ pub type Title {
     }
   }
 
-pub Title is store.Row
+pub Title is store.Row {
+  version = 2
+
+  fn upgrade(take old: TitleV1) -> Title {
+    TitleV1 { name, author, items, reservations, waiting, next_ticket, caught_up_to } = take old
+    var title = Title { name, author, items, reservations, waiting, next_ticket, caught_up_to }
+    for item in 0..title.items.size { title.record_day_given(item) }
+    title
+  }
+}
+
+// A title as earlier releases saved it, when only an extension's date went into `given_until`.
+data TitleV1 {
+  name: Text,
+  author: Text,
+  items: List<Item> = [],
+  reservations: List<Reservation> = [],
+  waiting: List<Waiter> = [],
+  next_ticket: Int = 0,
+  caught_up_to: Day? = none,
+}
+
+pub TitleV1 is store.Row
 
 // One copy of the title.
 pub data Item { barcode: Text, place: Place }
@@ -118,7 +140,7 @@ pub fn Title.catch_up(edit self, today: Today) {
   claim @reservations == was.reservations.filter(club => today.day <= club.last_day)
   claim @only_loses_absent(was, today)
 
-  // Nobody loses their place while they have a day that the desk gave them, or one on their offer.
+  // Nobody loses their place while they have a day that they were given, or one on their offer.
   claim if was.is_in_order() {
     every before in was.waiting {
       has_an_offer = any item in was.items {

@@ -397,8 +397,8 @@ test "copies go to readers in the order that they joined, wherever each of them 
   expect title.scan(0, "north", 0) == :in_transit("south", 3, offer("ann", 10))
   expect title.scan(1, "north", 0) == :at_branch("north", offer("bo", 7))
   expect title.scan(2, "north", 0) == :at_branch("north", :anyone)
-  expect title.scan(0, "south", 2) == :at_branch("south", offer("ann", 9))
-  expect title.scan(0, "south", 5) == :at_branch("south", offer("ann", 9))
+  expect title.scan(0, "south", 2) == :at_branch("south", offer("ann", 10))
+  expect title.scan(0, "south", 5) == :at_branch("south", offer("ann", 10))
 
   expect title.lend(0, "bo", on(5)) fails :set_aside
   _ = title.lend(0, "ann", on(5))
@@ -556,7 +556,7 @@ test "a copy that arrives for a reader isn't taken back for a club that's waitin
   var title = waiting_for_a_van(["south", "west"])
   title.join("bo", "south")
   expect title.scan(2, "west", 6) == :in_transit("south", 9, offer("bo", 16))
-  expect title.scan(2, "south", 7) == :at_branch("south", offer("bo", 14))
+  expect title.scan(2, "south", 7) == :at_branch("south", offer("bo", 16))
   _ = title.lend(2, "bo", on(7))
 }
 
@@ -683,7 +683,7 @@ test "a reader keeps their min_days if the short offer that they miss is at a br
   (branch, min_days): (Text, SomeDays?) = each(("south", some(5)), ("north", none))
   title.join("ann", branch, 5)
   title.catch_up(on(8))
-  expect title.waiting == [Waiter { reader: "ann", branch, ticket: 0, min_days }]
+  expect title.waiting == [Waiter { reader: "ann", branch, ticket: 0, min_days, given_until: 7 }]
 }
 
 test "a reader keeps their min_days if their short offer's copy doesn't arrive" {
@@ -859,10 +859,56 @@ test "a little more time on a new offer doesn't take back the later day that the
   _ = title.scan(1, "north", 0)
   title.extend(1, 14, on(0))
   title.remove_item(1)
+  title.reserve(club(1, 38, 50), on(0))
   expect title.scan(0, "north", 0) == :at_branch("north", offer("ann", 7, is_full: false))
+  title.cancel(0)
   title.extend(0, 1, on(0))
-  title.catch_up(on(13))
-  expect title.scan(0, "north", 13) == :at_branch("north", offer("ann", 20, is_full: false))
+  expect title.scan(0, "north", 13) == :at_branch("north", offer("ann", 21))
   title.catch_up(on(21))
   expect title.readers() == ["ann"]
+}
+
+test "a short offer lasts until its reader's last day, if that leaves their min_days" {
+  var title = held_for_a_club(["south"])
+  title.join("ann", "north", 7)
+  expect title.scan(0, "south", 0) == :in_transit("north", 3, short_offer("ann", 10, 20))
+  (min_days, collect_by): (SomeDays, Day) = each((7, 10), (11, 9), (12, 8), (13, 7))
+  title.join("ann", "north", min_days)
+
+  // Missing it still clears her `min_days` if it waited for all of the pickup days.
+  is_full = collect_by >= 8
+  expect title.scan(0, "north", 1)
+    == :at_branch("north", short_offer("ann", collect_by, 20, min_days, is_full))
+  title.catch_up(on(11))
+  expect title.readers() == ["ann"] and (title.waiting[0].min_days is none) == is_full
+}
+
+test "a reader's last day outlasts their offer, but not their place in line" {
+  var title = stocked(["south", "north"])
+  title.join("ann", "north")
+  expect title.scan(0, "south", 0) == :in_transit("north", 3, offer("ann", 10))
+  title.remove_item(0)
+  has_left = each(true, false)
+  if has_left { title.leave("ann") }
+  title.join("ann", "north")
+  expect title.scan(0, "north", 1)
+    == :at_branch("north", offer("ann", if has_left { 8 } else { 10 }))
+}
+
+test "an offer that an earlier release saved counts with its date, unless the desk gave a later one" {
+  (given_until, last_day): (Day?, Day) = each((none, 10), (some(9), 10), (some(14), 14))
+  ann = Waiter { reader: "ann", branch: "north", ticket: 0, given_until }
+  bo = Waiter { reader: "bo", branch: "north", ticket: 1 }
+  place: Place = :in_transit("north", 3, offer("ann", 10, is_full: last_day == 10))
+  var title = Title.upgrade(TitleV1 {
+    name: "Emma",
+    author: "Austen",
+    items: [Item { barcode: "c0", place }],
+    waiting: [ann, bo],
+    next_ticket: 2,
+  })
+
+  expect title.waiting == [Waiter { ..ann, given_until: last_day }, bo]
+  expect title.items[0].place == place
+  expect title.scan(0, "north", 1) == :at_branch("north", offer("ann", last_day))
 }

@@ -69,7 +69,7 @@ fn missed_offer(waiter: Waiter, title: Title, day: Day) -> Offer? {
   none
 }
 
-// Returns whether each reader who has a day from the desk had that same day already.
+// Returns whether each reader who has been given a day had that same day already.
 pub fn gives_no_time(was: Title, now: Title) -> Bool {
   now.waiting.all(waiter => {
     waiter.given_until is none

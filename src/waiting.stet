@@ -11,9 +11,24 @@ pub data Waiter {
   // The fewest days that they'd accept. With none, they take only full loans.
   min_days: SomeDays? = none,
 
-  // The latest day to collect that the desk has given them. It keeps their place until it's over,
-  // even if that offer has been replaced by one that ends sooner.
+  // The latest `collect_by` that any of their offers has shown. It keeps their place until it's
+  // over, even if that offer has ended.
   given_until: Day? = none,
+}
+
+// Whether the reader has been given until this day, or a later one.
+spec fn Waiter.has_until(self, day: Int) -> Bool { @given_until is some(last) and day <= last }
+
+// The day until which a copy that's ready on `ready` waits for them, unless its loan wouldn't fit.
+fn Waiter.collect_by(self, ready: Day, today: Today) -> Day {
+  claim result == @owed_until(ready, today)
+
+  max(today.collect_by(ready), @given_until else ready)
+}
+
+spec fn Waiter.owed_until(self, ready: Int, today: Today) -> Int {
+  pickup_ends = ready + today.policy.pickup_days
+  if @given_until is some(last) and pickup_ends < last { last } else { pickup_ends }
 }
 
 // A copy that's set aside for a reader.
@@ -32,6 +47,34 @@ pub data Offer {
 
 // The day on which the loan is due, if it's collected on `start`.
 fn Offer.due_after(self, start: Day, today: Today) -> Day { @due else today.due_after(start) }
+
+// If the copy is set aside, its reader keeps the date that it shows, whatever becomes of the offer.
+fn Title.record_day_given(edit self, item: Size) {
+  claim @only_gives_time(old self, item)
+
+  offer = @items[item].place.offer() else return
+  for edit waiter in @waiting {
+    if waiter.reader != offer.reader { continue }
+    waiter.given_until = max(offer.collect_by, waiter.given_until else offer.collect_by)
+  }
+}
+
+// The title is as it was, except that any reader whom this copy is set aside for has been given at
+// least until its date.
+spec fn Title.only_gives_time(self, was: Title, item: Int) -> Bool {
+  self == Title { ..was, waiting: @waiting }
+    and @waiting.size == was.waiting.size
+    and every at, before in was.waiting {
+      @waiting[at] == match was.items.get(item)?.place.offer() {
+        some(offer)
+          if offer.reader == before.reader and not before.has_until(offer.collect_by) => Waiter {
+            ..before,
+            given_until: offer.collect_by,
+          }
+        else => before
+      }
+    }
+}
 
 pub fn Title.find_waiter(self, reader: Str) -> Size? {
   @waiting.find_where(waiter => waiter.reader == reader)
@@ -118,7 +161,9 @@ spec fn Title.is_in_order(self) -> Bool {
   })
     and every at, item in @items {
       if item.place.offer() is some(offer) {
-        (any waiter in @waiting { waiter.reader == offer.reader and waiter.has_until(offer.collect_by) })
+        (any waiter in @waiting {
+          waiter.reader == offer.reader and waiter.has_until(offer.collect_by)
+        })
           and (every other in 0..at { not @items[other].place.is_offered_to(offer.reader) })
           and (if item.place is :in_transit(_, arrives, _) { arrives <= offer.collect_by })
           and (if offer.is_full and offer.due is none {
