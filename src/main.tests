@@ -1210,6 +1210,43 @@ test "a late van doesn't take back the day that the desk gave a reader" {
   })
 }
 
+test "a reader can't change branch while a copy is waiting for her, and so loses her place in time" {
+  with_server(() => {
+    (library, ann) = open_with_an_offer()
+    path = "/titles/{library.title}/waiting/ann"
+    wait(7 * day)
+    before = library.plan().body
+    moved = ann.put(path, `{"branch":"south","min_days":5}`)
+    expect refusal(moved) == "set_aside" and moved.text_at("message").contains("ask the desk")
+    expect library.plan().body == before
+
+    expect ann.put(path, `{"branch":"north","min_days":5}`).status() == 204
+    expect library.plan().int_at("waiting.0.min_days") == 5
+    expect library.join(log_in("bo"), "bo", "south").status() == 204
+    wait(day)
+    expect ann.get("/me/titles").int_at("titles.size") == 0
+    expect library.join(ann, "ann", "south").status() == 204
+    expect library.plan().text_at("waiting.1.reader") == "ann"
+  })
+}
+
+test "the desk can change a reader's branch, but she can't while a copy is on its way to her" {
+  with_server(() => {
+    (library, ann) = open_with_an_offer()
+    wait(7 * day)
+    expect library.join(library.desk, "ann", "south").status() == 204
+    expect refusal(library.join(ann, "ann", "north")) == "set_aside"
+    expect library.join(ann, "ann", "south").status() == 204
+    wait(day)
+    expect ann.get("/titles/{library.title}").int_at("waiting.position") == 1
+    expect offer_in(library.check_in("c0", "north")) == ("ship", "ann", 18)
+
+    wait(day)
+    expect refusal(library.join(ann, "ann", "north")) == "set_aside"
+    expect ann.delete("/titles/{library.title}/waiting/ann").status() == 204
+  })
+}
+
 fn refusal(reply: Reply) -> Text {
   expect reply.status() == 409
   reply.text_at("error")
