@@ -200,6 +200,7 @@ pub State is saved_state.Stored {
     no_more_time = is_staff or titles.all_changes(before.titles, (_, was, now) => {
       (some(old_title), some(title)) = (was, now) else return false
       title_changes.gives_no_time(old_title, title)
+        and title_changes.moves_nobody_with_an_offer(old_title, title)
     })
 
     tx.guard_rule("only staff give a reader more time", no_more_time)

@@ -132,6 +132,19 @@ test "a reader keeps the day that the desk gave them, but can't change it" {
   expect is_allowed("ann", role, state => state.titles.put("given time", forged)) == is_staff
 }
 
+test "only staff change the branch of a reader whose copy is waiting or on its way" {
+  (role, is_staff): (Role, Bool) = each((:reader, false), (:leader, false), (:desk, true))
+  (member, id) = (each("ann", "bo"), each("offered", "short"))
+  expect may_edit(member, role, id, title => title.join(member, "south")) == is_staff
+  expect may_edit(member, role, id, title => title.join(member, "north", 5))
+
+  // Bo's offer has ended by day 7, and that's saved along with his change.
+  expect may_edit_on(7, "bo", role, id, title => {
+    title.catch_up(on(7))
+    title.join("bo", "south")
+  })
+}
+
 test "only staff end someone else's offer before its time" {
   expect may_edit("ann", :reader, "offered", title => title.leave("ann"))
   expect may_edit("dee", :desk, "offered", title => title.catch_up(on(4)))

@@ -77,6 +77,16 @@ pub fn gives_no_time(was: Title, now: Title) -> Bool {
   })
 }
 
+// Returns whether each reader who has a copy set aside is waiting at the same branch as before. One
+// who moved could miss that copy for free, and be offered it again.
+pub fn moves_nobody_with_an_offer(was: Title, now: Title) -> Bool {
+  branches = Map.of(was.waiting, waiter => (copy waiter.reader, copy waiter.branch))
+  now.waiting.all(waiter => {
+    branches.get(waiter.reader) == waiter.branch
+      or now.items.all(item => item.place.offer()?.reader != waiter.reader)
+  })
+}
+
 // Returns whether each reservation that's new or different is this member's to make, and each
 // that's gone was theirs or is over.
 pub fn keeps_others_reservations(
