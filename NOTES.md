@@ -22,7 +22,8 @@
 10. A short loan never leaves a confirmed club short, and never gives me fewer days than I'd asked
     for when it was offered.
 11. I don't lose my place in line before every `collect_by` that I've been shown is over.
-12. Only staff can give a reader more time.
+12. Only staff can give a reader more time, though setting `min_days` again can get them another short
+    offer.
 13. While my club can collect, it's never refused a copy at its branch for the sake of a club there that
     starts later.
 14. After a check-in, the plan never shows my club shorter than if that copy had stayed at the desk,
@@ -84,6 +85,9 @@ Readers:
   short. Nothing is sent to tell them of an offer.
 - Joining a list again replaces the reader's branch and `min_days`, and keeps their place. A copy
   that's already waiting for them stays where it is, with its dates, until that offer ends.
+- While a copy is waiting or on its way for a reader, only staff can change their branch, and staff can
+  change their own. The reader's request for any branch but their entry's gets `set_aside`, even if
+  it's the one where the copy is, and changes nothing.
 - A renewal is refused while another reader, ahead or behind, waits with no copy set aside. A reader
   who renews keeps their own place.
 - A renewal is a full loan from today, and never shortens one. There's no limit on how many, and an
@@ -136,6 +140,5 @@ More time to collect:
 Quotas:
 - A title has at most 300 copies, 24 reservations and 500 waiting readers.
 - A reservation is for at most 50 copies, and ends within 1,100 days. A reader can wait for 200 titles.
-- Only the quotas limit what one member ties up. A leader can reserve every copy for three years. A
-  reader can keep a copy set aside or traveling by changing branch again and again. And since anyone
-  may join, a stranger's accounts can fill a waiting list and stop its renewals.
+- Only the quotas limit what one member ties up. A leader can reserve every copy for three years. And
+  since anyone may join, a stranger's accounts can fill a waiting list and stop its renewals.

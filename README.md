@@ -41,7 +41,7 @@ list's `next` is the `?from=` of its next page.
 | reader | `POST /logout` | |
 | reader | `GET /branches`, `GET /policy`, `GET /titles?starts_with=` | |
 | reader | `GET /titles/:id`, `GET /me/titles` | Your loans, reservations, place in line, any `offer`, and the `expected` and `expected_due` dates |
-| reader | `PUT`, `DELETE /titles/:id/waiting/:name` | `branch`, and optionally `min_days` (1 to 365). Joins or leaves the waiting list |
+| reader | `PUT`, `DELETE /titles/:id/waiting/:name` | `branch`, and optionally `min_days` (1 to 365). Joins or leaves the waiting list. While a copy is waiting or on its way for you, only the desk can change your branch |
 | reader | `POST /copies/:barcode/renewal` | |
 | leader | `POST /titles/:id/reservations` | `club`, `branch`, `copies`, `first_day`, `last_day` |
 | leader | `GET`, `DELETE /reservations/:id` | Shows how many copies are there, `late` or `short` |
@@ -68,6 +68,8 @@ the desk can still be shipped today, and a transfer is counted from the check-in
 - A copy at a branch serves the clubs there in the order of their first days, even if both are late and
   the other order would serve both. So a copy that shows as `late`, or any other that's still on its way,
   can go to an earlier club when it arrives.
+- Missing a short offer never costs a reader their place. It may clear their `min_days`, but setting that
+  again can get them another short offer, ahead of those behind them, for as long as one fits.
 
 ## What's proved, and what's only tested
 
@@ -153,8 +155,8 @@ Where the proofs stop:
 
 Checked at every change to the store, and not proved:
 - The waiting list is never reordered, and only a manager changes branches and the policy.
-- Only staff add, move, lend or set aside a copy, or extend an offer. A reader can still gain time by
-  changing branch, which gets them a new offer when theirs runs out.
+- Only staff add, move, lend or set aside a copy, extend an offer, or change the branch of a reader
+  whose copy is waiting or on its way.
 - Only staff touch someone else's loan, place in line or reservation, apart from removing a place, a
   `min_days` or a reservation that has run out.
 - Anyone's change may end someone else's offer early, but only if the title has a reservation. Whether

@@ -49,6 +49,14 @@ pub fn Viewer.check_may_renew(self, item: Item) {
   if not (is_own or @is_staff) { fail error.not_found() }
 }
 
+// Missing a copy at a branch that a reader has left costs nothing, so moving gives them more time.
+pub fn Viewer.check_may_join(self, title: Title, reader: Str, branch: Str) {
+  is_moving = title.find_waiter(reader) is some(at) and title.waiting[at].branch != branch
+  if is_moving and title.item_offered_to(reader) is not none and not @is_staff {
+    fail error.conflict("your copy is set aside, so ask the desk to change branch", "set_aside")
+  }
+}
+
 // Returns the member's id. A reader gets 404 for any name but their own.
 pub fn Viewer.reader_named(self, name: Str, everyone: members.Members) -> Text {
   member = error.found(everyone.any_by_name(name))

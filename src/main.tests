@@ -978,7 +978,7 @@ test "missing a later date at a branch that the reader has left doesn't cost the
   with_server(() => {
     (library, ann) = open_with_an_offer()
     wait(day)
-    _ = library.join(ann, "ann", "south")
+    expect library.join(library.desk, "ann", "south").status() == 204
     reply = library.extend("c0", "3")
     expect reply.text_at("branch") == "north" and day_in(reply, "collect_by") == 10
     wait(10 * day)
@@ -1244,6 +1244,38 @@ test "the desk can change a reader's branch, but she can't while a copy is on it
     wait(day)
     expect refusal(library.join(ann, "ann", "north")) == "set_aside"
     expect ann.delete("/titles/{library.title}/waiting/ann").status() == 204
+  })
+}
+
+test "a leader can't change their own branch while a copy is set aside for them, but staff can" {
+  (role, status) = each(("leader", 409), ("desk", 204))
+  with_server(() => {
+    (library, ann) = open_with_an_offer()
+    _ = library.boss.put("/members/ann/role", json.object().put("role", role).finish())
+    expect library.join(ann, "ann", "south").status() == status
+  })
+}
+
+test "a reader can change branch again once her offer has ended, even if nothing has saved that" {
+  with_server(() => {
+    (library, ann) = open_with_an_offer("south")
+    wait(4 * day)  // The van hasn't come.
+    expect library.join(ann, "ann", "west").status() == 204
+    expect ann.get("/titles/{library.title}").int_at("waiting.position") == 1
+  })
+}
+
+test "when a reader's change of branch races a check-in, her copy goes to the branch on her entry" {
+  with_server(() => {
+    (library, ann) = (open_with_first_policy(["north"]), sign_up("ann"))
+    _ = library.join(ann, "ann", "north")
+    replies = simulate(only: [], () => tasks.map_index(2, i => {
+      if i == 0 { library.join(ann, "ann", "south") } else { library.check_in("c0", "north") }
+    }))
+
+    branch = library.plan().text_at("waiting.0.branch")
+    expect replies[0].status() == if branch == "south" { 204 } else { 409 }
+    expect replies[1].text_at("copy.branch") == branch
   })
 }
 

@@ -33,9 +33,14 @@ data Pickup is Json { branch: Code, min_days: SomeDays? }
 
 fn join(caller: SignedIn<Text>, request: Request, id: Str, name: Str, pickup: Pickup) -> Response {
   database.write(request, caller, (state, tx) => {
-    reader = access.viewer_for(caller).reader_named(name, tx.members)
+    viewer = access.viewer_for(caller)
+    reader = viewer.reader_named(name, tx.members)
     state.check_branch(pickup.branch)
-    state.edit_title(id, tx.now, (title, _) => title.join(reader, pickup.branch, pickup.min_days))
+    state.edit_title(id, tx.now, (title, _) => {
+      viewer.check_may_join(title, reader, pickup.branch)
+      title.join(reader, pickup.branch, pickup.min_days)
+    })
+
     if state.waits_for_more_than(reader, max_lists_per_reader, state.today(tx.now)) {
       fail error.conflict("a reader can wait for {max_lists_per_reader} titles", "too_many_lists")
     }

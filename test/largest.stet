@@ -12,6 +12,7 @@ const branches = 8
 const readers = 500
 const clubs = 24
 const club_size = 50
+const last_reader = "r499"  // No copy is left to set aside for them, so they can change branch.
 const password = "a long password"
 
 fn start() -> exec.Child {
@@ -131,7 +132,7 @@ fn check_more_time(api: web.Client, reader: web.Client) {
 
   if not (300 < extend_all(api, id) < 600) { panic("all or none are given two weeks") }
   began = Clock.monotonic()
-  put(reader, "/titles/{id}/waiting/r0", json.object().put("branch", "b1"))
+  put(reader, "/titles/{id}/waiting/{last_reader}", json.object().put("branch", "b1"))
   Console.print("a reader's change after those: {Clock.monotonic() - began}")
   check_plan(api, id)
 }
@@ -213,10 +214,12 @@ fn main() {
 
   // The store compares a member's change with the whole title, which it doesn't do for staff.
   var reader = web.Client { site: web.site(url) }
-  reader.auth = web.bearer_from_secret(post(api, "/login", login("r0")).at("token").text(), url)
+  session = post(api, "/login", login(last_reader))
+  reader.auth = web.bearer_from_secret(session.at("token").text(), url)
   joined = Clock.monotonic()
   for at in 0..20 {
-    put(reader, "/titles/{titles[0]}/waiting/r0", json.object().put("branch", "b{at % branches}"))
+    entry = json.object().put("branch", "b{at % branches}")
+    put(reader, "/titles/{titles[0]}/waiting/{last_reader}", entry)
   }
 
   Console.print("each reader's change: {(Clock.monotonic() - joined) / 20}")
