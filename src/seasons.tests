@@ -240,12 +240,28 @@ fn Season.receive_copies(edit self) {
     is_delayed = not @is_orderly and @rng.below(2) == 0
     match copy @title.items[item].place {
       :in_transit(to, arrives, _) if @today.day >= arrives and not is_delayed => @scan(item, to)
-      :in_transit(to, arrives, _) if @today.day < arrives and @rng.below(4) == 0 => @scan(item, to)
+      :in_transit(to, arrives, _) if @today.day < arrives and @rng.below(4) == 0 =>
+        @receive_early(item, to)
       :on_loan(loan) => {
         is_last_chance = @today.day >= @last_chance(loan)
         if (is_last_chance and not is_delayed) or @rng.below(12) == 0 { @scan(item, @any_branch()) }
       }
       else => {}
+    }
+  }
+}
+
+// An early van may be in time for a club that was short. That one then gets a copy that a later one
+// was counting on, and no spare was shipped in case it did.
+fn Season.receive_early(edit self, item: Size, branch: Str) {
+  @catch_up()
+  before = @title.plan(@today).shortfalls
+  @scan(item, branch)
+  after = @title.plan(@today).shortfalls
+  for at, helped in @title.reservations {
+    if not before[at].exceeds(after[at]) { continue }
+    for later in @title.reservations.filter(club => club.first_day > helped.first_day) {
+      @promised.retain(id => id != later.id)
     }
   }
 }

@@ -113,6 +113,18 @@ test "no spare is held for a later club, in case a short one gets its copy" {
   expect title.shortfalls_on(17) == [0, 1]
 }
 
+test "a short club gets the copy from an early van, even if a later club was counting on it" {
+  var title = stocked(["north", "south", "south", "south"])
+  title.reserve(club(1, 2, 2), on(0))
+  title.reserve(club(1, 20, 30), on(0))
+  title.remove_item(0)
+  title.items[0].place = :in_transit("north", 3, :club("20"))
+  title.reserve(club(1, 4, 10), on(0))
+  expect title.shortfalls_on(0) == [1, 0, 0]
+  expect title.scan(0, "north", 2) == :at_branch("north", :club("2"))
+  expect title.plan(on(2)).shortfalls[2] == Shortfall { on_the_day: 1, in_the_end: 0 }
+}
+
 test "copies that a club doesn't collect are freed, and its reservation ends after its last day" {
   var title = stocked(["north"])
   title.reserve(club(1, 10, 40), on(0))
