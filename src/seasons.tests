@@ -639,7 +639,11 @@ fn Season.check_shelves(self) {
 // A club may come on any of its days or not at all, but its copies have to be there on the first.
 fn Season.serve_clubs(edit self, all_come: Bool) {
   @catch_up()
-  for at in 0..@title.reservations.size {
+
+  // Which copy each club gets can move an expected date, and the forecast has them come in turn.
+  var order = List.filled_by(@title.reservations.size, at => Size(at))
+  if all_come { order.sort_by(at => @title.reservations[at].first_day) }
+  for at in order {
     var served = copy @title
     for item in 0..served.items.size {
       _ = served.lend_to_club(item, at, @today) catch _ { continue }
