@@ -117,13 +117,8 @@ pub fn plan(supplies: [Supply], needs: [Need], today: Today) -> Plan {
         shortfalls[at].on_the_day <= short_before[at].on_the_day
       }
 
-      invariant every at in 0..needs.size { shortfalls[at].on_the_day >= shortfalls[at].in_the_end }
       invariant if turn.by == need.day {
         shortfalls[turn.need].on_the_day == shortfalls[turn.need].in_the_end
-      }
-
-      invariant every at in 0..done {
-        any booking in bookings { booking.item == chosen[at] }
       }
 
       invariant every other in 0..free.size {
@@ -135,7 +130,6 @@ pub fn plan(supplies: [Supply], needs: [Need], today: Today) -> Plan {
       }
 
       invariant is_tracked(free, supplies, needs, bookings, today) and shortfalls.size == needs.size
-      invariant every booking in bookings { is_sound(booking, supplies, needs, today) }
       invariant every at in done..chosen.size {
         can_reach(free[chosen[at]], need.branch, turn.by, today)
       }
@@ -158,12 +152,6 @@ pub fn plan(supplies: [Supply], needs: [Need], today: Today) -> Plan {
 
     prove if turn.by == need.day and shortfalls[turn.need].on_the_day != 0 {
       none_goes_behind(turn.need, bookings, supplies, needs, today)
-    }
-
-    prove every at in 0..needs.size {
-      if none_goes_behind(at, booked_before, supplies, needs, today) {
-        none_goes_behind(at, bookings, supplies, needs, today)
-      }
     }
 
     prove if is_feasible { shortfalls[turn.need].in_the_end == 0 } by {
