@@ -895,6 +895,19 @@ test "a short offer lasts until its reader's last day, if that leaves their min_
   expect title.readers() == ["ann"] and (title.waiting[0].min_days is none) == is_full
 }
 
+test "while a club is short anyway, an offer is still only cut short for a club that needs it" {
+  var title = stocked(["south", "west", "north"])
+  title.reserve(Reservation { ..club(1, 1, 1), branch: "west" }, on(0))
+  title.join("ann", "north")
+  expect title.scan(0, "south", 0) == :in_transit("north", 3, offer("ann", 10))
+  (first_day, collect_by) = each((41, 10), (40, 9))
+  title.reserve(club(1, first_day, 50), on(0))
+  for _ in 0..2 { title.remove_item(1) }
+  expect title.scan(0, "north", 1)
+    == :at_branch("north", offer("ann", collect_by, is_full: collect_by == 10))
+  expect title.shortfalls_on(1) == [1, 0]
+}
+
 test "a reader's last day outlasts their offer, but not their place in line" {
   var title = stocked(["south", "north"])
   title.join("ann", "north")
