@@ -1175,7 +1175,7 @@ test "a copy waits until the day that its reader was shown, if the pickup days h
   })
 }
 
-test "an offer that a club cuts short of the day that its reader was shown doesn't cost their place" {
+test "an offer that a club cuts short of its reader's last day doesn't cost their place" {
   with_server(() => {
     (library, ann) = (open_with_first_policy(["south"]), sign_up("ann"))
     _ = library.confirm(41, 50)
@@ -1210,7 +1210,7 @@ test "a late van doesn't take back the day that the desk gave a reader" {
   })
 }
 
-test "a reader can't change branch while a copy is waiting for her, and so loses her place in time" {
+test "a reader can't keep her place by changing branch while a copy is waiting for her" {
   with_server(() => {
     (library, ann) = open_with_an_offer()
     path = "/titles/{library.title}/waiting/ann"

@@ -920,7 +920,7 @@ test "a reader's last day outlasts their offer, but not their place in line" {
     == :at_branch("north", offer("ann", if has_left { 8 } else { 10 }))
 }
 
-test "an offer that an earlier release saved counts with its date, unless the desk gave a later one" {
+test "an offer that an earlier release saved counts toward its reader's last day" {
   (given_until, last_day): (Day?, Day) = each((none, 10), (some(9), 10), (some(14), 14))
   ann = Waiter { reader: "ann", branch: "north", ticket: 0, given_until }
   bo = Waiter { reader: "bo", branch: "north", ticket: 1 }

@@ -65,13 +65,12 @@ spec fn Title.only_gives_time(self, was: Title, item: Int) -> Bool {
   self == Title { ..was, waiting: @waiting }
     and @waiting.size == was.waiting.size
     and every at, before in was.waiting {
-      @waiting[at] == match was.items.get(item)?.place.offer() {
-        some(offer)
-          if offer.reader == before.reader and not before.has_until(offer.collect_by) => Waiter {
-            ..before,
-            given_until: offer.collect_by,
-          }
-        else => before
+      if was.items.get(item)?.place.offer() is some(offer)
+          and offer.reader == before.reader
+          and not before.has_until(offer.collect_by) {
+        @waiting[at] == Waiter { ..before, given_until: offer.collect_by }
+      } else {
+        @waiting[at] == before
       }
     }
 }
