@@ -1,9 +1,11 @@
 # Notes
 
 ## Open questions
-- The ticket for more time doesn't mention clubs or short offers. Rules 1, 9 and 10 outrank it, so
-  the desk is refused if the later date would leave a club short, or would leave a short loan fewer
-  days than its reader had asked for. Should a reader who lowers their `min_days` be able to waive that?
+- A club that's confirmed while an earlier one is short can count on a copy that's on a van, if that's
+  due too late for the short club. If the van is early, the short club gets the copy, and the new one
+  can be late or short. Should that reservation be refused, or a spare be shipped for it?
+- An offer that was cut short of its reader's last day can't cost their place, even if the desk then
+  extends it past that day, since an extension doesn't change what a miss costs. Should it?
 
 ## Rules that must always hold
 1. No renewal, loan or new reservation leaves my confirmed club short.
@@ -112,7 +114,8 @@ Short loans:
   It counts as a copy set aside, and is taken back for a club as any offer is.
 - It's decided again when its copy arrives, by the branch and `min_days` that each reader has then.
 - Missing one costs no place. If it waited all of the pickup days at the branch that's still the
-  reader's, their `min_days` is cleared, even one that they've set since, and even before their last day.
+  reader's, their `min_days` is cleared, even one that they've set since, and even before their last
+  day.
 - It's lent until its `due`, whichever day it's collected, even if the club has canceled or the
   policy has changed.
 - The desk's `min_days` only matters if the copy isn't set aside and a full loan doesn't fit. The one

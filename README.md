@@ -12,8 +12,8 @@ days they'd accept (`min_days`) can be offered a short one. [NOTES.md](NOTES.md)
     MANAGER_NAME=boss MANAGER_PASSWORD='a long password' TIME_ZONE=Europe/London tmp/main
 
 It listens on `HOST` and `PORT` (127.0.0.1:8080), and saves its data in the folder `DATA` (data).
-Days change at midnight in `TIME_ZONE` (UTC). It upgrades an earlier release's data, which that
-release then can't open, so take a backup first. In another terminal, with bash and GNU date:
+An earlier release can't open that data afterward, so take a backup before you upgrade.
+Days change at midnight in `TIME_ZONE` (UTC). In another terminal, with bash and GNU date:
 
     call() { curl -s -X "$1" "127.0.0.1:8080$2" -H "Authorization: Bearer $TOKEN" ${3:+--json "$3"}; echo; }
     field() { sed -E "s/.*\"$1\":\"([^\"]*)\".*/\1/"; }
@@ -65,11 +65,11 @@ the desk can still be shipped today, and a transfer is counted from the check-in
 
 ## Limits
 
-- A copy at a branch serves the clubs there in the order of their first days, even if both are late and
-  the other order would serve both. So a copy that shows as `late`, or any other that's still on its way,
-  can go to an earlier club when it arrives.
-- Missing a short offer never costs a reader their place. It may clear their `min_days`, but setting that
-  again can get them another short offer, ahead of those behind them, for as long as one fits.
+- A copy at a branch serves the clubs there in the order of their first days, even if both are late
+  and the other order would serve both. So a copy that shows as `late`, or any other that's still on
+  its way, can go to an earlier club when it arrives.
+- Missing a short offer never costs a reader their place. It may clear their `min_days`, but setting
+  that again can get them another short offer, ahead of those behind them, for as long as one fits.
 
 ## What's proved, and what's only tested
 
@@ -128,8 +128,8 @@ For readers:
   any offer. A short loan keeps the `min_days` that its offer was made for. If the copy is waiting for
   a reader, the extension is granted whenever it leaves those days and the clubs can still be served.
   The exception is a short offer that an earlier release made.
-- Time takes no reader off the list until every `collect_by` that they've had since they took their place
-  is over, even that of an offer which has since ended or been replaced.
+- Time takes no reader off the list until every `collect_by` that they've had since they took their
+  place is over, even that of an offer which has since ended or been replaced.
 - Time only ends offers, removes reservations that are over, and affects readers who missed an offer
   that waited all the pickup days at their own branch. It can drop those, or if the offer was for a
   short loan, only clear their `min_days`.
@@ -149,9 +149,10 @@ Where the proofs stop:
   for the van is only tested.
 - Once the clubs can't all be served, as after a copy is lost, a hold or a refusal is only proved
   against the planner's own choice of who goes short. That the desk then lends a club a copy exactly
-  when its branch has one left over from the clubs ahead of it there is only tested.
-  That a short loan that costs no club more is then still offered, for as long as fits, is only tested.
-  A copy that's lent meanwhile can still be missed by a later club, as NOTES.md allows.
+  when its branch has one left over from the clubs ahead of it there is only tested. So is that a
+  short loan that costs no club more is then still offered, for as long as fits, and that an offer is
+  cut short no more than a club needs. A copy that's lent meanwhile can still be missed by a later
+  club, as NOTES.md allows.
 
 Checked at every change to the store, and not proved:
 - The waiting list is never reordered, and only a manager changes branches and the policy.
@@ -167,7 +168,8 @@ Only tested:
   and each branch clears its tasks once a day at any hour. Also that a branch's tasks run out, and
   that all of them together leave no copy idle. Random seasons of library life, with new copies,
   changes of policy and clubs that don't come, compare those with a search of every arrangement. Other
-  seasons crowd a club's last day to ship, or check a club that's confirmed while another is short.
+  seasons crowd a club's last day to ship, or check a club that's confirmed while another is short,
+  unless an early van then brings the short one a copy.
 - That a check-in takes back every offer that a club needs before it decides, and that even while a
   club is short, the next plan has the offer that it named, and no club shorter than if the copy had
   stayed at the desk. Random titles whose copies turn up anywhere compare the two plans.
