@@ -4,7 +4,8 @@ An HTTP service that gathers a library's copies of one title for a book club's d
 ordinary waiting list moving for as long as it can. Club leaders reserve copies, and desk staff
 record loans and returns. Each check-in answers **lend**, **hold** or **ship**, and readers' expected
 dates follow from it. When a full loan no longer fits before a club, a reader who has said how few
-days they'd accept (`min_days`) can be offered a short one. [NOTES.md](NOTES.md) has the rules in detail.
+days they'd accept (`min_days`) can be offered a short one. A loan's margin is the days that a return
+may be late, plus the days of one transfer. [NOTES.md](NOTES.md) has the rules in detail.
 
 ## Running it
 
@@ -68,6 +69,14 @@ the desk can still be shipped today, and a transfer is counted from the check-in
 - A copy at a branch serves the clubs there in the order of their first days, even if both are late
   and the other order would serve both. So a copy that shows as `late`, or any other that's still on
   its way, can go to an earlier club when it arrives.
+- A club that's confirmed while an earlier one is short can count on a copy whose van is due too late
+  for the short club. If the van is early, the short club gets that copy, and the new one can be late
+  or short. Such a reservation isn't refused, and no spare is shipped for it.
+- A club that got nothing shows `short` 0 once its last day to collect is over, just like a club that
+  never came.
+- A mistaken check-in can't be undone, and nor can a club's loan. If the desk checks in a copy that a
+  reader has just borrowed, the loan ends and the copy may be set aside for the next in line. Staff can
+  only add the first reader again at the back of the list.
 - Missing a short offer never costs a reader their place. It may clear their `min_days`, but setting
   that again can get them another short offer, ahead of those behind them, for as long as one fits.
 
