@@ -64,7 +64,6 @@ test "a manager gives and takes away roles, except their own" {
   })
 }
 
-// A scene starts on 2027-03-01.
 type Library { boss: TestClient, desk: TestClient, title: Text }
 
 fn appoint(boss: TestClient, name: Str, role: Str) -> TestClient {
@@ -73,7 +72,7 @@ fn appoint(boss: TestClient, name: Str, role: Str) -> TestClient {
   member
 }
 
-// A copy that's lent on the 1st is due on the 8th, and can be counted on for the 11th.
+// A copy that's lent on day 0 is due on day 7, and can be counted on for day 10.
 const short_policy = `{"loan_days":7,"late_days":2,"transfer_days":1,"pickup_days":2}`
 
 // Sets up two branches, and one title with a copy at each of `branches`. Its barcodes are c0, c1
@@ -127,28 +126,35 @@ test "a title is found whatever the case, and however an accent was typed" {
   })
 }
 
-// Reserves copies at the north branch, between two days of March.
-fn Library.reserve(self, leader: TestClient, copies: Int, first_day: Int, last_day: Int) -> Reply {
+fn Library.reserve(
+  self,
+  copies: Int,
+  first_day: Int,
+  last_day: Int,
+  branch: Str = "north",
+  club: Str = "Owls",
+  by: TestClient? = none,
+) -> Reply {
   body = json.object()
-    .put("club", "Owls")
-    .put("branch", "north")
+    .put("club", club)
+    .put("branch", branch)
     .put("copies", copies)
-    .put("first_day", "2027-03-{first_day.zero_pad(2)}")
-    .put("last_day", "2027-03-{last_day.zero_pad(2)}")
-  leader.post("/titles/{@title}/reservations", body.finish())
+    .put("first_day", date_of(first_day))
+    .put("last_day", date_of(last_day))
+  (by else @desk).post("/titles/{@title}/reservations", body.finish())
 }
 
 test "a leader reserves copies, and only they and the staff can see or cancel that" {
   with_server(() => {
     library = open_library(["north", "south"])
     (lee, max) = (appoint(library.boss, "lee", "leader"), appoint(library.boss, "max", "leader"))
-    expect library.reserve(sign_up("ann"), 2, 20, 25).status() == 403
-    expect library.reserve(lee, 0, 20, 25).status() == 400
-    expect library.reserve(lee, 2, 25, 20).text_at("error") == "bad_dates"
-    expect library.reserve(lee, 3, 20, 25).text_at("message")
+    expect library.reserve(2, 19, 24, by: sign_up("ann")).status() == 403
+    expect library.reserve(0, 19, 24, by: lee).status() == 400
+    expect library.reserve(2, 24, 19, by: lee).text_at("error") == "bad_dates"
+    expect library.reserve(3, 19, 24, by: lee).text_at("message")
       == "only 2 can be gathered for those dates"
 
-    path = "/reservations/{library.reserve(lee, 2, 20, 25).text_at("id")}"
+    path = "/reservations/{library.reserve(2, 19, 24, by: lee).text_at("id")}"
     expect max.get(path).status() == 404 and max.delete(path).status() == 404
     expect lee.get(path).int_at("at_the_branch") == 1 and lee.get(path).int_at("short") == 0
     _ = library.desk.delete("/copies/c0")
@@ -161,9 +167,9 @@ test "days change at midnight in the library's time zone" {
   settings = manager_settings + ["TIME_ZONE=Pacific/Auckland"]
   scenarios.run(main, settings: settings, () => {
     library = open_library(["north", "north"])
-    expect library.reserve(library.desk, 1, 1, 5).status() == 201
+    expect library.reserve(1, 0, 4).status() == 201
     wait(2h)  // It's now just after 11:00 in UTC.
-    expect library.reserve(library.desk, 1, 1, 5).text_at("error") == "bad_dates"
+    expect library.reserve(1, 0, 4).text_at("error") == "bad_dates"
   })
 }
 
@@ -182,15 +188,15 @@ test "a copy is lent, renewed while there's time, and then gathered for a club" 
   with_server(() => {
     library = open_library(["south"])
     (ann, bo) = (sign_up("ann"), sign_up("bo"))
-    club = library.reserve(appoint(library.boss, "lee", "leader"), 1, 13, 20).text_at("id")
-    expect library.plan().text_at("copies.0.next_club.last_loan_day") == "2027-03-03"
+    club = library.reserve(1, 12, 19, by: appoint(library.boss, "lee", "leader")).text_at("id")
+    expect day_in(library.plan(), "copies.0.next_club.last_loan_day") == 2
     expect library.lend("c0", "nobody").text_at("error") == "unknown_reader"
-    expect library.lend("c0", "ann").text_at("due") == "2027-03-08"
+    expect day_in(library.lend("c0", "ann"), "due") == 7
     expect library.plan().text_at("copies.0.borrower") == "ann"
 
     wait(2 * day)
     expect bo.post("/copies/c0/renewal", "").status() == 404
-    expect ann.post("/copies/c0/renewal", "").text_at("due") == "2027-03-10"
+    expect day_in(ann.post("/copies/c0/renewal", ""), "due") == 9
     wait(day)
     expect ann.post("/copies/c0/renewal", "").text_at("error") == "club_would_be_short"
 
@@ -202,7 +208,7 @@ test "a copy is lent, renewed while there's time, and then gathered for a club" 
     expect held.text_at("action") == "hold" and held.text_at("copy.for_reservation") == club
     expect library.lend("c0", "bo").text_at("error") == "club_would_be_short"
     expect library.lend_to_club("c0", "other").text_at("error") == "unknown_reservation"
-    expect library.lend_to_club("c0", club).text_at("due") == "2027-03-20"
+    expect day_in(library.lend_to_club("c0", club), "due") == 19
     expect library.plan().int_at("reservations.0.collected") == 1
   })
 }
@@ -211,7 +217,7 @@ test "when two loans race for the one spare copy, only one is made" {
   with_server(() => {
     library = open_library(["north", "north"])
     _ = sign_up("ann")
-    _ = library.reserve(library.desk, 1, 5, 20)
+    _ = library.reserve(1, 4, 19)
     statuses =
       simulate(only: [], () => tasks.map_index(2, i => library.lend("c{i}", "ann").status()))
     expect statuses.sorted() == [201, 409]
@@ -221,10 +227,8 @@ test "when two loans race for the one spare copy, only one is made" {
 test "when two clubs race for the same copies, only one is confirmed" {
   with_server(() => {
     library = open_library(["north", "north"])
-    statuses = simulate(
-      only: [],
-      () => tasks.map_index(2, i => library.reserve(library.desk, 2, 5 + i, 20).status()),
-    )
+    statuses =
+      simulate(only: [], () => tasks.map_index(2, i => library.reserve(2, 4 + i, 19).status()))
     expect statuses.sorted() == [201, 409]
   })
 }
@@ -242,13 +246,13 @@ test "readers wait in order, and each sees only their own place and loans" {
     expect library.join(ann, "ann", "west").text_at("error") == "unknown_branch"
     expect library.join(ann, "ann", "north").status() == 204
     expect library.join(library.desk, "bo", "south").status() == 204
-    expect cy.get("/me/titles").text_at("titles.0.loans.0.due") == "2027-03-08"
+    expect day_in(cy.get("/me/titles"), "titles.0.loans.0.due") == 7
     expect cy.post("/copies/c0/renewal", "").text_at("error") == "readers_ahead"
 
     returned = library.check_in("c0", "north")
     expect returned.text_at("action") == "lend" and returned.text_at("copy.for_reader") == "ann"
     expect cy.get("/me/titles").int_at("titles.size") == 0
-    expect ann.get("/me/titles").text_at("titles.0.waiting.offer.collect_by") == "2027-03-03"
+    expect day_in(ann.get("/me/titles"), "titles.0.waiting.offer.collect_by") == 2
     seen_by_bo = bo.get("/titles/{library.title}")
     expect seen_by_bo.int_at("waiting.position") == 2 and not seen_by_bo.contains("ann")
     expect library.lend("c0", "bo").text_at("error") == "set_aside"
@@ -258,7 +262,7 @@ test "readers wait in order, and each sees only their own place and loans" {
     expect library.check_in("c0", "north").text_at("action") == "ship"
     expect library.plan().text_at("waiting.0.offer.status") == "in_transit"
 
-    expect library.check_in("c0", "south").text_at("copy.collect_by") == "2027-03-04"
+    expect day_in(library.check_in("c0", "south"), "copy.collect_by") == 3
     wait(4 * day)
     expect bo.get("/me/titles").int_at("titles.size") == 0
   })
@@ -293,7 +297,7 @@ test "a member's change is saved along with whatever time has ended for others" 
   with_server(() => {
     library = open_library(["north", "south", "north", "north"])
     (ann, _, di) = (sign_up("ann"), sign_up("bo"), sign_up("di"))
-    _ = library.reserve(library.desk, 1, 1, 1)
+    _ = library.reserve(1, 0, 0)
     for name in ["ann", "bo"] { _ = library.join(library.desk, name, "north") }
     for (barcode, branch) in [("c0", "north"), ("c1", "south")] {
       _ = library.check_in(barcode, branch)
@@ -305,7 +309,7 @@ test "a member's change is saved along with whatever time has ended for others" 
     expect library.plan().int_at("reservations.size") == 0
 
     // Now a club turns out to need Bo's next copy.
-    _ = library.reserve(library.desk, 2, 5, 6)
+    _ = library.reserve(2, 4, 5)
     expect library.check_in("c0", "north").text_at("copy.for_reader") == "bo"
     _ = library.desk.delete("/copies/c2")
     expect di.delete("/titles/{library.title}/waiting/di").status() == 204
@@ -318,10 +322,10 @@ test "a reader whose copy is taken back keeps their place, even if nothing is sa
   cause = each("a lost copy", "a mistyped policy")
   with_server(() => {
     (library, ann) = (open_library(["north", "north"]), sign_up("ann"))
-    _ = library.reserve(library.desk, 1, 1, 1)
-    _ = library.reserve(library.desk, 2, 20, 25)
+    _ = library.reserve(1, 0, 0)
+    _ = library.reserve(2, 19, 24)
     _ = library.join(ann, "ann", "north")
-    expect library.check_in("c0", "north").text_at("copy.collect_by") == "2027-03-03"
+    expect day_in(library.check_in("c0", "north"), "copy.collect_by") == 2
     if cause == "a lost copy" {
       _ = library.desk.delete("/copies/c1")
     } else {
@@ -370,7 +374,7 @@ test "a place that has run out counts neither in the catalog nor toward the read
 test "a branch is told which copies to pull, and which of its clubs are short" {
   with_server(() => {
     library = open_library(["south", "south"])
-    _ = library.reserve(library.desk, 1, 12, 20)
+    _ = library.reserve(1, 11, 19)
     expect library.desk.get("/branches/west/tasks").status() == 404
     expect library.desk.get("/branches/south/tasks").int_at("tasks.size") == 0
 
@@ -393,13 +397,13 @@ test "a check-in updates the readers' expected dates" {
     _ = library.lend("c0", "cy")
     _ = library.join(ann, "ann", "north")
     _ = library.join(bo, "bo", "south")
-    expect library.plan().text_at("waiting.0.expected") == "2027-03-08"
-    expect bo.get("/me/titles").text_at("titles.0.waiting.expected") == "2027-03-16"
+    expect day_in(library.plan(), "waiting.0.expected") == 7
+    expect day_in(bo.get("/me/titles"), "titles.0.waiting.expected") == 15
 
     wait(2 * day)
     _ = library.check_in("c0", "north")
-    expect library.plan().text_at("waiting.0.expected") == "2027-03-03"
-    expect bo.get("/me/titles").text_at("titles.0.waiting.expected") == "2027-03-11"
+    expect day_in(library.plan(), "waiting.0.expected") == 2
+    expect day_in(bo.get("/me/titles"), "titles.0.waiting.expected") == 10
   })
 }
 
@@ -412,7 +416,7 @@ fn open_with_first_policy(branches: [Str]) -> Library {
   library
 }
 
-// Day 0 is the one on which a scene starts.
+// These tests count days from day 0, on which a scene starts.
 fn date_of(number: Int) -> Text {
   first = time.Date { year: 2027, month: 3, day: 1 }
   "{calendar.date(first.day_number() + number)}"
@@ -425,24 +429,13 @@ test "a reader's own place in line doesn't stop their renewal, but one behind it
     _ = library.join(ann, "ann", "north")
     wait(10 * day)
     renewal = ann.post("/copies/c0/renewal", "")
-    expect renewal.status() == 200 and renewal.text_at("due") == date_of(31)
+    expect renewal.status() == 200 and day_in(renewal, "due") == 31
     expect ann.get("/titles/{library.title}").int_at("waiting.position") == 1
 
     _ = library.join(bo, "bo", "north")
     wait(day)
     expect refusal(ann.post("/copies/c0/renewal", "")) == "readers_ahead"
   })
-}
-
-// Like `reserve`, at any branch and between two days from day 0.
-fn Library.reserve_at(self, branch: Str, copies: Int, first_day: Int, last_day: Int) -> Reply {
-  body = json.object()
-    .put("club", "Owls")
-    .put("branch", branch)
-    .put("copies", copies)
-    .put("first_day", date_of(first_day))
-    .put("last_day", date_of(last_day))
-  @desk.post("/titles/{@title}/reservations", body.finish())
 }
 
 fn Library.set_pickup_days(self, pickup_days: calendar.Days) {
@@ -452,20 +445,20 @@ fn Library.set_pickup_days(self, pickup_days: calendar.Days) {
 test "a club can collect until the day that it was told, whatever the pickup days become" {
   with_server(() => {
     library = open_with_first_policy(["north", "north"])
-    club = library.reserve_at("north", 2, 10, 38).text_at("id")
+    club = library.reserve(2, 10, 38).text_at("id")
     wait(15 * day)
     library.set_pickup_days(3)
-    expect library.desk.get("/reservations/{club}").text_at("collect_by") == date_of(17)
+    expect day_in(library.desk.get("/reservations/{club}"), "collect_by") == 17
     wait(2 * day)
     expect library.lend_to_club("c0", club).status() == 201
 
     library.set_pickup_days(14)
     kill()
     start([])
-    expect library.desk.get("/reservations/{club}").text_at("collect_by") == date_of(17)
+    expect day_in(library.desk.get("/reservations/{club}"), "collect_by") == 17
     wait(day)
     expect refusal(library.lend_to_club("c1", club)) == "not_collection_day"
-    expect library.reserve_at("north", 1, 60, 90).text_at("collect_by") == date_of(74)
+    expect day_in(library.reserve(1, 60, 90), "collect_by") == 74
   })
 }
 
@@ -474,7 +467,7 @@ test "a club can collect until the day that it was told, whatever the pickup day
 fn open_for_the_owls(others: [Str]) -> (Library, Text) {
   library = open_with_first_policy(["north"] + others)
   for name in ["ann", "bo"] { _ = sign_up(name) }
-  (library, "/reservations/{library.reserve_at("north", 1, 10, 10).text_at("id")}")
+  (library, "/reservations/{library.reserve(1, 10, 10).text_at("id")}")
 }
 
 // Works through the branch's tasks until none is left.
@@ -508,9 +501,9 @@ test "a club whose copy is still to be shipped today isn't short, and stops no o
     expect shown.int_at("late") == 0 and shown.int_at("short") == 0
     expect library.desk.get("/branches/south/tasks").json_at("tasks.0.pull")
       == `[{"barcode":"c1","action":"ship"}]`
-    expect library.reserve_at("north", 2, 60, 70).status() == 201
+    expect library.reserve(2, 60, 70).status() == 201
     shipped = library.check_in("c1", "south")
-    expect shipped.text_at("action") == "ship" and shipped.text_at("copy.arrives") == date_of(10)
+    expect shipped.text_at("action") == "ship" and day_in(shipped, "copy.arrives") == 10
   })
 }
 
@@ -521,7 +514,7 @@ test "a reader collects a copy that was set aside before the last day to ship" {
     _ = library.join(library.desk, "bo", "north")
     offered = library.check_in("c0", "north")
     expect offered.text_at("copy.for_reader") == "bo"
-    expect offered.text_at("copy.collect_by") == date_of(13)
+    expect day_in(offered, "copy.collect_by") == 13
     wait(day)
     expect library.lend("c0", "bo").status() == 201
   })
@@ -553,7 +546,7 @@ test "on the last day to ship, one copy leaves whichever branch does its tasks f
     library.clear_tasks(second)
     plan = library.plan()
     sent = [1, 2].filter(at => plan.text_at("copies.{at}.branch") == "north")
-    expect sent.size == 1 and plan.text_at("copies.{sent[0]}.arrives") == date_of(10)
+    expect sent.size == 1 and day_in(plan, "copies.{sent[0]}.arrives") == 10
     if joins_at is none { expect library.lend("c{3 - sent[0]}", "ann").status() == 201 }
   })
 }
@@ -576,9 +569,9 @@ test "a new reservation can't count on a copy leaving a shelf today" {
   (branch, first_day) = each(("north", 4), ("south", 0))
   with_server(() => {
     library = open_with_first_policy(["south"])
-    too_soon = library.reserve_at("north", 1, 3, 20)
+    too_soon = library.reserve(1, 3, 20)
     expect refusal(too_soon) == "too_few_copies" and too_soon.contains("only 0")
-    expect library.reserve_at(branch, 1, first_day, 20).status() == 201
+    expect library.reserve(1, first_day, 20, branch).status() == 201
   })
 }
 
@@ -587,11 +580,11 @@ test "a renewal can't count on a copy leaving a shelf today" {
   with_server(() => {
     (library, ann) = (open_with_first_policy(["north", "south"]), sign_up("ann"))
     _ = library.lend("c0", "ann")
-    expect library.reserve_at("north", 1, 31, 31).status() == 201
+    expect library.reserve(1, 31, 31).status() == 201
     wait(asks_on * day)
     renewal = ann.post("/copies/c0/renewal", "")
     if asks_on == 27 {
-      expect renewal.text_at("due") == date_of(48)
+      expect day_in(renewal, "due") == 48
     } else {
       expect refusal(renewal) == "club_would_be_short"
     }
@@ -633,7 +626,7 @@ test "a reader says how few days they'd accept, and joining again replaces or cl
 // join at north, each with their `min_days`. Returns the Owls' path too.
 fn open_for_short_loans(readers: [(Str, Str)]) -> (Library, Text) {
   library = open_with_first_policy(["north"])
-  owls = library.reserve_at("north", 1, 30, 40).text_at("id")
+  owls = library.reserve(1, 30, 40).text_at("id")
   for (name, min_days) in readers {
     _ = sign_up(name)
     expect library.ask(name, min_days).status() == 204
@@ -747,7 +740,7 @@ test "a short offer can't count on a copy leaving another shelf today" {
   with_server(() => {
     (library, _) = open_for_short_loans([])
     _ = library.add_copy("c1", "south")
-    expect library.reserve_at("north", 1, 10, 40).status() == 201
+    expect library.reserve(1, 10, 40).status() == 201
     _ = sign_up("ann")
     _ = library.ask("ann", "7")
     wait(checked_in_on * day)
@@ -822,8 +815,8 @@ test "with no club, the desk's min_days changes nothing" {
 test "when two short loans and an offer race for the one copy that can be spared, one gets it" {
   with_server(() => {
     library = open_with_first_policy(["north", "north", "north"])
-    _ = library.reserve_at("north", 2, 5, 40)
-    _ = library.reserve_at("north", 1, 30, 40)
+    _ = library.reserve(2, 5, 40)
+    _ = library.reserve(1, 30, 40)
     for (name, min_days) in [("ann", "null"), ("bo", "null"), ("cy", "7")] {
       _ = sign_up(name)
       _ = library.ask(name, min_days)
@@ -991,7 +984,7 @@ test "a reader's next offer lasts until the day that the desk gave, and so does 
   cause = each("a lost copy", "a check-in at another branch", "a mistyped policy")
   with_server(() => {
     (library, ann) = open_with_an_offer()
-    _ = library.reserve_at("north", 1, 90, 95)
+    _ = library.reserve(1, 90, 95)
     expect day_in(library.extend("c0", "14"), "collect_by") == 21
     match cause {
       "a lost copy" => {
@@ -1022,7 +1015,7 @@ test "more time is refused if a club needs the copy, or a short loan would be to
   (first_day, error) = each((43, "club_would_be_short"), (29, "too_few_days"))
   with_server(() => {
     (library, _) = (open_with_first_policy(["north"]), sign_up("ann"))
-    _ = library.reserve_at("north", 1, first_day, 50)
+    _ = library.reserve(1, first_day, 50)
     _ = library.ask("ann", "7")
     expect offer_in(library.check_in("c0", "north")) == ("lend", "ann", 7)
     before = library.plan().body
@@ -1035,16 +1028,11 @@ test "more time is refused if a club needs the copy, or a short loan would be to
 test "when requests for more time race, they add up until the club would be short" {
   with_server(() => {
     (library, _) = open_with_an_offer()
-    _ = library.reserve_at("north", 1, 49, 50)
+    _ = library.reserve(1, 49, 50)
     statuses = simulate(only: [], () => tasks.map_index(3, _ => library.extend("c0", "5").status()))
     expect statuses.sorted() == [200, 200, 409]
     expect day_in(library.plan(), "copies.0.collect_by") == 17
   })
-}
-
-// Confirms one copy for a club, and returns its reservation's id.
-fn Library.confirm(self, first_day: Int, last_day: Int, branch: Str = "north") -> Text {
-  @reserve_at(branch, 1, first_day, last_day).text_at("id")
 }
 
 // Returns how many of the club's copies show as late, and how many as short.
@@ -1057,7 +1045,8 @@ test "a club keeps its copy after the first day of a later club that was confirm
   owls_come = each(true, false)
   with_server(() => {
     library = open_with_first_policy(["north", "north"])
-    (larks, owls) = (library.confirm(12, 40), library.confirm(10, 40))
+    larks = library.reserve(1, 12, 40).text_at("id")
+    owls = library.reserve(1, 10, 40).text_at("id")
     _ = library.desk.delete("/copies/c1")
     waits: List<Int> = if owls_come { [0, 12] } else { [0, 12, 5] }
     for days in waits {
@@ -1074,7 +1063,8 @@ test "a club keeps its copy after the first day of a later club that was confirm
 test "of two clubs with the same first day, the one that was confirmed last goes short" {
   with_server(() => {
     library = open_with_first_policy(["north", "north"])
-    (larks, owls) = (library.confirm(10, 40), library.confirm(10, 40))
+    larks = library.reserve(1, 10, 40).text_at("id")
+    owls = library.reserve(1, 10, 40).text_at("id")
     _ = library.desk.delete("/copies/c1")
     for days in [0, 12] {
       wait(days * day)
@@ -1087,7 +1077,8 @@ test "a club collects the copy at its branch, and a later club waits for the one
   with_server(() => {
     var library = open_with_first_policy(["north", "north"])
     _ = library.lend("c1", "dee")
-    (larks, owls) = (library.confirm(38, 60), library.confirm(31, 60))
+    larks = library.reserve(1, 38, 60).text_at("id")
+    owls = library.reserve(1, 31, 60).text_at("id")
     wait(37 * day)
     library.desk = log_in("dee")  // A session lasts for 30 days.
     expect library.check_in("c1", "south").text_at("action") == "ship"
@@ -1109,7 +1100,8 @@ test "a copy that turns up at the wrong branch is held, if a club has to take ba
   with_server(() => {
     library = open_with_first_policy(["south", "south"])
     library.set_policy(calendar.Policy { ..calendar.first_policy, late_days: 0, pickup_days: 2 })
-    (owls, larks) = (library.confirm(0, 20, "south"), library.confirm(5, 5))
+    owls = library.reserve(1, 0, 20, "south").text_at("id")
+    larks = library.reserve(1, 5, 5).text_at("id")
     _ = sign_up("ann")
     _ = library.ask("ann", "1", "south")
     expect library.check_in("c1", "south").text_at("copy.for_reader") == "ann"
@@ -1127,7 +1119,8 @@ test "a copy that turns up at the wrong branch is held, if a club has to take ba
 test "a copy that turns up at the wrong branch goes to the reader whose own a club has taken back" {
   with_server(() => {
     (library, ann, bo) = (open_with_first_policy(["south", "south"]), sign_up("ann"), sign_up("bo"))
-    _ = (library.confirm(0, 35, "south"), library.confirm(38, 45))
+    expect library.reserve(1, 0, 35, "south").status() == 201
+    expect library.reserve(1, 38, 45).status() == 201
     _ = library.join(ann, "ann", "south")
     expect library.check_in("c1", "south").text_at("copy.for_reader") == "ann"
     _ = library.join(bo, "bo", "north")
@@ -1178,7 +1171,7 @@ test "a copy waits until the day that its reader was shown, if the pickup days h
 test "an offer that a club cuts short of its reader's last day doesn't cost their place" {
   with_server(() => {
     (library, ann) = (open_with_first_policy(["south"]), sign_up("ann"))
-    _ = library.confirm(41, 50)
+    expect library.reserve(1, 41, 50).status() == 201
     _ = library.join(ann, "ann", "north")
     _ = library.join(sign_up("bo"), "bo", "north")
     expect offer_in(library.check_in("c0", "south")) == ("ship", "ann", 10)
@@ -1196,7 +1189,7 @@ test "an offer that a club cuts short of its reader's last day doesn't cost thei
 test "a late van doesn't take back the day that the desk gave a reader" {
   with_server(() => {
     (library, ann) = (open_with_first_policy(["north", "south"]), sign_up("ann"))
-    _ = library.confirm(30, 40)
+    expect library.reserve(1, 30, 40).status() == 201
     _ = library.join(ann, "ann", "north")
     expect offer_in(library.check_in("c0", "north")) == ("lend", "ann", 7)
     expect library.check_in("c1", "south").text_at("action") == "ship"
@@ -1300,7 +1293,7 @@ test "whatever fails, an acknowledged reservation is kept and a retry doesn't ma
 }
 
 fn Library.reserve_with_key(self, key: Int) -> Reply {
-  @reserve(@desk.with_header("idempotency-key", "key-{key}"), 1, 10, 20)
+  @reserve(1, 9, 19, by: @desk.with_header("idempotency-key", "key-{key}"))
 }
 
 test "whatever fails, more time that was acknowledged is kept, and a retry doesn't add to it" {
@@ -1328,11 +1321,19 @@ fn Library.send_with_key(self, write: DeskWrite, club: Str) -> Reply {
   }
 }
 
-table recorded_as(write: DeskWrite) -> Str {
-  :loan      => `"c0","status":"on_loan","branch":"north","borrower":"ann","due":"2027-03-09"`
-  :club_loan => `"c1","status":"on_loan","branch":"north","borrower":"dee","due":"2027-03-20"`
-  :renewal   => `"c2","status":"on_loan","branch":"north","borrower":"ann","due":"2027-03-09"`
-  :check_in  => `"c3","status":"at_branch","branch":"south"`
+// What the plan shows of the write's copy afterward.
+fn recorded_as(write: DeskWrite) -> Text {
+  match write {
+    :loan => on_loan_as("c0", "ann", 8)
+    :club_loan => on_loan_as("c1", "dee", 19)
+    :renewal => on_loan_as("c2", "ann", 8)
+    :check_in => `"c3","status":"at_branch","branch":"south"`
+  }
+}
+
+fn on_loan_as(barcode: Str, borrower: Str, due: Int) -> Text {
+  lent = `"` + barcode + `","status":"on_loan","branch":"north",`
+  lent + `"borrower":"` + borrower + `","due":"` + date_of(due) + `"`
 }
 
 test "whatever fails, the desk's loans, renewals and check-ins are kept, and made once" {
@@ -1342,8 +1343,8 @@ test "whatever fails, the desk's loans, renewals and check-ins are kept, and mad
     library = open_library(["north", "north", "north", "north"])
     _ = sign_up("ann")
     for barcode in ["c2", "c3"] { _ = library.lend(barcode, "ann") }
-    club = library.reserve(library.desk, 1, 2, 20).text_at("id")
-    wait(day + 14h)  // It's 23:00 on the 2nd.
+    club = library.reserve(1, 1, 19).text_at("id")
+    wait(day + 14h)  // It's 23:00 on day 1.
     before = library.plan().body
 
     // An impatient client sends it again before it has an answer.
@@ -1372,7 +1373,7 @@ test "loans, offers, shipments and the waiting order survive a power loss" {
   with_server(() => {
     library = open_library(["north", "south", "south"])
     for name in ["ann", "bo", "cy"] { _ = library.join(sign_up(name), name, "north") }
-    _ = library.reserve(library.desk, 1, 5, 20)
+    _ = library.reserve(1, 4, 19)
     _ = library.lend("c0", "ann")
     for barcode in ["c1", "c2"] {
       expect library.check_in(barcode, "south").text_at("action") == "ship"
@@ -1394,16 +1395,7 @@ fn Library.make_secret(self, secret: Secret, member: TestClient, name: Str) -> R
   reply = match secret {
     :loan => @lend("c0", name)
     :place | :offer => @join(member, name, "north")
-    :reservation | :club_loan => member.post(
-      "/titles/{@title}/reservations",
-      json.object()
-        .put("club", "{name}'s club")
-        .put("branch", "north")
-        .put("copies", 1)
-        .put("first_day", "2027-03-01")
-        .put("last_day", "2027-03-05")
-        .finish(),
-    )
+    :reservation | :club_loan => @reserve(1, 0, 4, club: "{name}'s club", by: member)
   }
 
   expect reply.status() is 201 | 204
@@ -1427,7 +1419,7 @@ test "a member's replies are the same whoever else borrows, waits or reserves" {
     [ann, cy, bo] = ["ann", "cy", "bo"].map(name => appoint(library.boss, name, "leader"))
       else panic("there are three")
     _ = library.lend("c1", "bo")
-    _ = library.reserve(bo, 2, 20, 25)
+    _ = library.reserve(2, 19, 24, by: bo)
     _ = worlds.secretly_either(
       owner: ann,
       outsiders: [bo, anonymous()],
@@ -1438,7 +1430,7 @@ test "a member's replies are the same whoever else borrows, waits or reserves" {
     // A refusal could tell too, so Bo earns each one that depends on someone else.
     expect library.join(bo, "bo", "south").status() == 204
     expect library.join(library.desk, "dee", "south").status() == 204
-    expect library.reserve(bo, 3, 2, 3).text_at("error") == "too_few_copies"
+    expect library.reserve(3, 1, 2, by: bo).text_at("error") == "too_few_copies"
     expect bo.post("/copies/c1/renewal", "").text_at("error") == "readers_ahead"
     expect bo.post("/copies/c0/renewal", "").status() == 404
     for name in ["ann", "cy"] {
@@ -1462,7 +1454,7 @@ test "a reader who isn't waiting can't tell that there's a loan or a reservation
     )
 
     expect bo.post("/copies/c0/renewal", "").status() == 404
-    expect library.reserve(bo, 1, 2, 3).status() == 403
+    expect library.reserve(1, 1, 2, by: bo).status() == 403
   })
 }
 
@@ -1484,7 +1476,7 @@ fn set_up_customer(name: Str) -> Customer {
   for barcode in barcodes { _ = library.add_copy(barcode, "north") }
   _ = library.lend(barcodes[0], name)
   _ = leader.post("/copies/{barcodes[0]}/renewal", "")
-  _ = library.lend_to_club(barcodes[1], library.reserve(leader, 2, 1, 5).text_at("id"))
+  _ = library.lend_to_club(barcodes[1], library.reserve(2, 0, 4, by: leader).text_at("id"))
   _ = library.join(leader, name, "north")
   _ = library.check_in(barcodes[2], "north")
   _ = library.extend(barcodes[2], "1")
