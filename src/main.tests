@@ -173,8 +173,9 @@ test "days change at midnight in the library's time zone" {
   })
 }
 
-fn Library.lend(self, barcode: Str, reader: Str) -> Reply {
-  @desk.post("/copies/{barcode}/loan", json.object().put("reader", reader).finish())
+// `min_days` is JSON, as for `join`.
+fn Library.lend(self, barcode: Str, reader: Str, min_days: Str? = none) -> Reply {
+  @desk.post("/copies/{barcode}/loan", with_min_days(json.object().put("reader", reader), min_days))
 }
 
 fn Library.lend_to_club(self, barcode: Str, reservation: Str) -> Reply {
@@ -233,8 +234,20 @@ test "when two clubs race for the same copies, only one is confirmed" {
   })
 }
 
-fn Library.join(self, client: TestClient, reader: Str, branch: Str) -> Reply {
-  client.put("/titles/{@title}/waiting/{reader}", json.object().put("branch", branch).finish())
+// `min_days` is JSON, so that a test can send anything.
+fn Library.join(
+  self,
+  reader: Str,
+  branch: Str,
+  min_days: Str? = none,
+  by: TestClient? = none,
+) -> Reply {
+  body = with_min_days(json.object().put("branch", branch), min_days)
+  (by else @desk).put("/titles/{@title}/waiting/{reader}", body)
+}
+
+fn with_min_days(take body: json.Writer, min_days: Str?) -> Text {
+  if min_days is some(days) { body.raw("min_days", days).finish() } else { body.finish() }
 }
 
 test "readers wait in order, and each sees only their own place and loans" {
@@ -242,10 +255,10 @@ test "readers wait in order, and each sees only their own place and loans" {
     library = open_library(["north"])
     (ann, bo, cy) = (sign_up("ann"), sign_up("bo"), sign_up("cy"))
     _ = library.lend("c0", "cy")
-    expect library.join(bo, "ann", "north").status() == 404
-    expect library.join(ann, "ann", "west").text_at("error") == "unknown_branch"
-    expect library.join(ann, "ann", "north").status() == 204
-    expect library.join(library.desk, "bo", "south").status() == 204
+    expect library.join("ann", "north", by: bo).status() == 404
+    expect library.join("ann", "west", by: ann).text_at("error") == "unknown_branch"
+    expect library.join("ann", "north", by: ann).status() == 204
+    expect library.join("bo", "south").status() == 204
     expect day_in(cy.get("/me/titles"), "titles.0.loans.0.due") == 7
     expect cy.post("/copies/c0/renewal", "").text_at("error") == "readers_ahead"
 
@@ -274,7 +287,7 @@ test "a member can wait, borrow and be given a role, whatever name they joined w
     (library, in_path) = (open_library(["north"]), name.percent_encode())
     login = json.object().put("name", name).put("password", "a long password").finish()
     member = as_user("member").with_login(anonymous().post("/join", login))
-    expect library.join(member, in_path, "north").status() == 204
+    expect library.join(in_path, "north", by: member).status() == 204
     expect library.lend("c0", name).status() == 201
     expect library.boss.put("/members/{in_path}/role", `{"role":"leader"}`).status() == 204
   })
@@ -284,11 +297,11 @@ test "a reader whose offer has run out joins again at the back" {
   with_server(() => {
     library = open_library(["north"])
     (ann, bo) = (sign_up("ann"), sign_up("bo"))
-    _ = library.join(ann, "ann", "north")
-    _ = library.join(bo, "bo", "north")
+    _ = library.join("ann", "north", by: ann)
+    _ = library.join("bo", "north", by: bo)
     _ = library.check_in("c0", "north")
     wait(3 * day)
-    expect library.join(ann, "ann", "north").status() == 204
+    expect library.join("ann", "north", by: ann).status() == 204
     expect ann.get("/me/titles").int_at("titles.0.waiting.position") == 2
   })
 }
@@ -298,13 +311,13 @@ test "a member's change is saved along with whatever time has ended for others" 
     library = open_library(["north", "south", "north", "north"])
     (ann, _, di) = (sign_up("ann"), sign_up("bo"), sign_up("di"))
     _ = library.reserve(1, 0, 0)
-    for name in ["ann", "bo"] { _ = library.join(library.desk, name, "north") }
+    for name in ["ann", "bo"] { _ = library.join(name, "north") }
     for (barcode, branch) in [("c0", "north"), ("c1", "south")] {
       _ = library.check_in(barcode, branch)
     }
 
     wait(3 * day)  // Ann hasn't come, Bo's copy hasn't arrived, and the club is over.
-    expect library.join(di, "di", "north").status() == 204
+    expect library.join("di", "north", by: di).status() == 204
     expect ann.get("/me/titles").int_at("titles.size") == 0
     expect library.plan().int_at("reservations.size") == 0
 
@@ -324,7 +337,7 @@ test "a reader whose copy is taken back keeps their place, even if nothing is sa
     (library, ann) = (open_library(["north", "north"]), sign_up("ann"))
     _ = library.reserve(1, 0, 0)
     _ = library.reserve(2, 19, 24)
-    _ = library.join(ann, "ann", "north")
+    _ = library.join("ann", "north", by: ann)
     expect day_in(library.check_in("c0", "north"), "copy.collect_by") == 2
     if cause == "a lost copy" {
       _ = library.desk.delete("/copies/c1")
@@ -345,7 +358,7 @@ test "a reader can wait for only so many titles" {
     (library, ann) = (open_library([]), sign_up("ann"))
     for count in 1..=201 {
       title = library.desk.post("/titles", `{"name":"Emma","author":"Austen"}`).text_at("id")
-      reply = Library { ..library, title }.join(ann, "ann", "north")
+      reply = Library { ..library, title }.join("ann", "north", by: ann)
       expect reply.status() == if count <= 200 { 204 } else { 409 }
     }
   })
@@ -355,7 +368,7 @@ test "a place that has run out counts neither in the catalog nor toward the read
   where_counted = each("catalog", "quota")
   with_server(() => {
     (library, ann) = (open_library(["north"]), sign_up("ann"))
-    _ = library.join(ann, "ann", "north")
+    _ = library.join("ann", "north", by: ann)
     _ = library.check_in("c0", "north")
     wait(3 * day)
     expect ann.get("/titles/{library.title}").int_at("title.waiting") == 0
@@ -366,7 +379,7 @@ test "a place that has run out counts neither in the catalog nor toward the read
 
     for _ in 0..200 {
       title = library.desk.post("/titles", `{"name":"Emma","author":"Austen"}`).text_at("id")
-      expect Library { ..library, title }.join(ann, "ann", "north").status() == 204
+      expect Library { ..library, title }.join("ann", "north", by: ann).status() == 204
     }
   })
 }
@@ -395,8 +408,8 @@ test "a check-in updates the readers' expected dates" {
     library = open_library(["north"])
     (ann, bo, _) = (sign_up("ann"), sign_up("bo"), sign_up("cy"))
     _ = library.lend("c0", "cy")
-    _ = library.join(ann, "ann", "north")
-    _ = library.join(bo, "bo", "south")
+    _ = library.join("ann", "north", by: ann)
+    _ = library.join("bo", "south", by: bo)
     expect day_in(library.plan(), "waiting.0.expected") == 7
     expect day_in(bo.get("/me/titles"), "titles.0.waiting.expected") == 15
 
@@ -426,13 +439,13 @@ test "a reader's own place in line doesn't stop their renewal, but one behind it
   with_server(() => {
     (library, ann, bo) = (open_with_first_policy(["north"]), sign_up("ann"), sign_up("bo"))
     _ = library.lend("c0", "ann")
-    _ = library.join(ann, "ann", "north")
+    _ = library.join("ann", "north", by: ann)
     wait(10 * day)
     renewal = ann.post("/copies/c0/renewal", "")
     expect renewal.status() == 200 and day_in(renewal, "due") == 31
     expect ann.get("/titles/{library.title}").int_at("waiting.position") == 1
 
-    _ = library.join(bo, "bo", "north")
+    _ = library.join("bo", "north", by: bo)
     wait(day)
     expect refusal(ann.post("/copies/c0/renewal", "")) == "readers_ahead"
   })
@@ -511,7 +524,7 @@ test "a reader collects a copy that was set aside before the last day to ship" {
   with_server(() => {
     (library, _) = open_for_the_owls(["south"])
     wait(6 * day)
-    _ = library.join(library.desk, "bo", "north")
+    _ = library.join("bo", "north")
     offered = library.check_in("c0", "north")
     expect offered.text_at("copy.for_reader") == "bo"
     expect day_in(offered, "copy.collect_by") == 13
@@ -524,7 +537,7 @@ test "a new offer can't count on a copy leaving another shelf today" {
   with_server(() => {
     (library, _) = open_for_the_owls(["south"])
     wait(7 * day)
-    _ = library.join(library.desk, "bo", "north")
+    _ = library.join("bo", "north")
     expect library.check_in("c0", "north").text_at("action") == "hold"
   })
 }
@@ -542,7 +555,7 @@ test "on the last day to ship, one copy leaves whichever branch does its tasks f
     }
 
     library.clear_tasks(first)
-    if joins_at is some(branch) { _ = library.join(library.desk, "bo", branch) }
+    if joins_at is some(branch) { _ = library.join("bo", branch) }
     library.clear_tasks(second)
     plan = library.plan()
     sent = [1, 2].filter(at => plan.text_at("copies.{at}.branch") == "north")
@@ -591,30 +604,24 @@ test "a renewal can't count on a copy leaving a shelf today" {
   })
 }
 
-// Joins at the desk. `min_days` is JSON, so that a test can send anything.
-fn Library.ask(self, reader: Str, min_days: Str, branch: Str = "north") -> Reply {
-  body = `{"branch":"` + branch + `","min_days":` + min_days + "}"
-  @desk.put("/titles/{@title}/waiting/{reader}", body)
-}
-
 test "a reader says how few days they'd accept, and joining again replaces or clears that" {
   with_server(() => {
     (library, ann, bo) = (open_with_first_policy([]), sign_up("ann"), sign_up("bo"))
     path = "/titles/{library.title}"
-    expect ann.put("{path}/waiting/ann", `{"branch":"north","min_days":1}`).status() == 204
-    _ = library.join(bo, "bo", "north")
+    expect library.join("ann", "north", min_days: "1", by: ann).status() == 204
+    _ = library.join("bo", "north", by: bo)
     for bad in ["0", "366", "-1", "7.5", `"7"`, `""`, "true", "[7]"] {
-      expect library.ask("ann", bad).status() == 400
+      expect library.join("ann", "north", min_days: bad).status() == 400
     }
 
     expect ann.get(path).int_at("waiting.min_days") == 1 and not bo.get(path).contains("min_days")
-    expect library.ask("ann", "365").status() == 204
+    expect library.join("ann", "north", min_days: "365").status() == 204
     expect library.plan().int_at("waiting.0.min_days") == 365
 
     cleared = if each(true, false) {
-      library.ask("ann", "null")
+      library.join("ann", "north", min_days: "null")
     } else {
-      library.join(ann, "ann", "north")
+      library.join("ann", "north", by: ann)
     }
 
     expect cleared.status() == 204 and not library.plan().contains("min_days")
@@ -629,20 +636,10 @@ fn open_for_short_loans(readers: [(Str, Str)]) -> (Library, Text) {
   owls = library.reserve(1, 30, 40).text_at("id")
   for (name, min_days) in readers {
     _ = sign_up(name)
-    expect library.ask(name, min_days).status() == 204
+    expect library.join(name, "north", min_days: min_days).status() == 204
   }
 
   (library, "/reservations/{owls}")
-}
-
-// Returns a check-in's action and reader, and the days of its `collect_by` and `due`.
-fn short_offer_in(reply: Reply) -> (Text, Text, Int, Int) {
-  (
-    reply.text_at("action"),
-    reply.text_at("copy.for_reader"),
-    day_in(reply, "copy.collect_by"),
-    day_in(reply, "copy.due"),
-  )
 }
 
 fn day_in(reply: Reply, field: Str) -> Int {
@@ -655,11 +652,14 @@ test "a held copy is offered for a short loan, and is lent until the day that th
     (library, _) = open_for_short_loans([("ann", "null")])
     ann = log_in("ann")
     expect library.check_in("c0", "north").text_at("action") == "hold"
-    for bad in ["0", "366", `"7"`] { expect library.ask("ann", bad).status() == 400 }
-    expect library.ask("ann", "7").status() == 204
+    for bad in ["0", "366", `"7"`] {
+      expect library.join("ann", "north", min_days: bad).status() == 400
+    }
+
+    expect library.join("ann", "north", min_days: "7").status() == 204
     expect library.desk.get("/branches/north/tasks").json_at("tasks.0.pull")
       == `[{"barcode":"c0","action":"lend"}]`
-    expect short_offer_in(library.check_in("c0", "north")) == ("lend", "ann", 7, 20)
+    expect offer_in(library.check_in("c0", "north")) == ("lend", "ann", 7, 20)
     seen = ann.get("/titles/{library.title}")
     expect day_in(seen, "waiting.offer.collect_by") == 7 and day_in(seen, "waiting.offer.due") == 20
 
@@ -678,8 +678,8 @@ test "a short offer goes to the first reader whom it suits, and the others keep 
     wait(checked_in_on * day)
     reply = library.check_in("c0", "north")
     match checked_in_on {
-      6 => expect short_offer_in(reply) == ("lend", "bo", 6, 20)
-      7 => expect short_offer_in(reply) == ("lend", "cy", 13, 20)
+      6 => expect offer_in(reply) == ("lend", "bo", 6, 20)
+      7 => expect offer_in(reply) == ("lend", "cy", 13, 20)
       else => expect reply.text_at("action") == "hold"
     }
 
@@ -702,30 +702,30 @@ test "a short offer counts its days from when the copy is at the reader's own br
   checked_in_on = each(3, 4)
   with_server(() => {
     (library, _) = open_for_short_loans([("bo", "14"), ("cy", "7")])
-    _ = library.ask("bo", "14", "south")
+    _ = library.join("bo", "south", min_days: "14")
     wait(checked_in_on * day)
     reply = library.check_in("c0", "north")
     if checked_in_on == 4 {
-      expect short_offer_in(reply) == ("lend", "cy", 11, 20)
+      expect offer_in(reply) == ("lend", "cy", 11, 20)
       return
     }
 
-    expect short_offer_in(reply) == ("ship", "bo", 6, 20) and day_in(reply, "copy.arrives") == 6
+    expect offer_in(reply) == ("ship", "bo", 6, 20) and day_in(reply, "copy.arrives") == 6
     wait(3 * day)
-    expect short_offer_in(library.check_in("c0", "south")) == ("lend", "bo", 6, 20)
+    expect offer_in(library.check_in("c0", "south")) == ("lend", "bo", 6, 20)
   })
 }
 
 test "a short offer is taken back for a new margin, and otherwise outlasts its club and a restart" {
   with_server(() => {
     (library, owls) = open_for_short_loans([("ann", "7")])
-    expect short_offer_in(library.check_in("c0", "north")) == ("lend", "ann", 7, 20)
+    expect offer_in(library.check_in("c0", "north")) == ("lend", "ann", 7, 20)
     wait(day)
     policy = calendar.Policy { ..calendar.first_policy, late_days: 10 }
     expect library.boss.put("/policy", json.encode(policy)).status() == 200
     plan = library.plan()
     expect not plan.contains("offer") and plan.int_at("waiting.0.min_days") == 7
-    expect short_offer_in(library.check_in("c0", "north")) == ("lend", "ann", 8, 17)
+    expect offer_in(library.check_in("c0", "north")) == ("lend", "ann", 8, 17)
 
     expect library.desk.delete(owls).status() == 204
     kill()
@@ -742,7 +742,7 @@ test "a short offer can't count on a copy leaving another shelf today" {
     _ = library.add_copy("c1", "south")
     expect library.reserve(1, 10, 40).status() == 201
     _ = sign_up("ann")
-    _ = library.ask("ann", "7")
+    _ = library.join("ann", "north", min_days: "7")
     wait(checked_in_on * day)
     reply = library.check_in("c0", "north")
     if checked_in_on == 7 {
@@ -750,7 +750,7 @@ test "a short offer can't count on a copy leaving another shelf today" {
       return
     }
 
-    expect short_offer_in(reply) == ("lend", "ann", 13, 20)
+    expect offer_in(reply) == ("lend", "ann", 13, 20)
     wait(day)
     expect day_in(library.lend("c0", "ann"), "due") == 20
     expect library.plan().text_at("copies.1.branch") == "south"
@@ -760,17 +760,17 @@ test "a short offer can't count on a copy leaving another shelf today" {
 test "missing a short offer costs no place, and clears min_days only after all the pickup days" {
   with_server(() => {
     (library, _) = open_for_short_loans([("ann", "7"), ("bo", "7")])
-    expect short_offer_in(library.check_in("c0", "north")) == ("lend", "ann", 7, 20)
+    expect offer_in(library.check_in("c0", "north")) == ("lend", "ann", 7, 20)
     wait(8 * day)
 
     // Another reader's change is the first to be saved, and the store's rules have to allow it.
     if each(true, false) {
-      expect library.join(sign_up("cy"), "cy", "north").status() == 204
+      expect library.join("cy", "north", by: sign_up("cy")).status() == 204
     }
 
     seen = log_in("ann").get("/titles/{library.title}")
     expect seen.int_at("waiting.position") == 1 and not seen.contains("min_days")
-    expect short_offer_in(library.check_in("c0", "north")) == ("lend", "bo", 13, 20)
+    expect offer_in(library.check_in("c0", "north")) == ("lend", "bo", 13, 20)
 
     wait(6 * day)
     seen_by_bo = log_in("bo").get("/titles/{library.title}")
@@ -779,23 +779,22 @@ test "missing a short offer costs no place, and clears min_days only after all t
   })
 }
 
-fn Library.lend_for(self, barcode: Str, reader: Str, min_days: Str) -> Reply {
-  @desk.post("/copies/{barcode}/loan", `{"reader":"` + reader + `","min_days":` + min_days + "}")
-}
-
 test "the desk makes a short loan to a reader who's there, unless it suits someone ahead" {
   with_server(() => {
     (library, _) = open_for_short_loans([("ann", "7")])
     _ = sign_up("bo")
     wait(2 * day)
-    expect refusal(library.lend_for("c0", "bo", "18")) == "readers_ahead"
+    expect refusal(library.lend("c0", "bo", min_days: "18")) == "readers_ahead"
 
-    _ = library.ask("ann", "null")
-    for bad in ["0", "366", `"7"`] { expect library.lend_for("c0", "bo", bad).status() == 400 }
+    _ = library.join("ann", "north", min_days: "null")
+    for bad in ["0", "366", `"7"`] {
+      expect library.lend("c0", "bo", min_days: bad).status() == 400
+    }
+
     expect refusal(library.lend("c0", "bo")) == "readers_ahead"
-    expect refusal(library.lend_for("c0", "bo", "null")) == "readers_ahead"
-    expect refusal(library.lend_for("c0", "bo", "19")) == "club_would_be_short"
-    loan = library.lend_for("c0", "bo", "18")
+    expect refusal(library.lend("c0", "bo", min_days: "null")) == "readers_ahead"
+    expect refusal(library.lend("c0", "bo", min_days: "19")) == "club_would_be_short"
+    loan = library.lend("c0", "bo", min_days: "18")
     expect loan.status() == 201 and day_in(loan, "due") == 20
   })
 }
@@ -806,9 +805,9 @@ test "with no club, the desk's min_days changes nothing" {
     _ = library.desk.delete(owls)
     _ = sign_up("bo")
     wait(2 * day)
-    expect refusal(library.lend_for("c0", "bo", "18")) == "readers_ahead"
+    expect refusal(library.lend("c0", "bo", min_days: "18")) == "readers_ahead"
     _ = library.desk.delete("/titles/{library.title}/waiting/ann")
-    expect day_in(library.lend_for("c0", "bo", "18"), "due") == 23
+    expect day_in(library.lend("c0", "bo", min_days: "18"), "due") == 23
   })
 }
 
@@ -819,7 +818,7 @@ test "when two short loans and an offer race for the one copy that can be spared
     _ = library.reserve(1, 30, 40)
     for (name, min_days) in [("ann", "null"), ("bo", "null"), ("cy", "7")] {
       _ = sign_up(name)
-      _ = library.ask(name, min_days)
+      _ = library.join(name, "north", min_days: min_days)
     }
 
     got_it = simulate(only: [], () => tasks.map_index(3, i => {
@@ -827,7 +826,7 @@ test "when two short loans and an offer race for the one copy that can be spared
         return library.check_in("c2", "north").text_at("action") == "lend"
       }
 
-      library.lend_for("c{i}", ["ann", "bo"][i], "7").status() == 201
+      library.lend("c{i}", ["ann", "bo"][i], min_days: "7").status() == 201
     }))
 
     expect got_it.count(it => it) == 1
@@ -840,7 +839,7 @@ test "expected dates count short loans, and show when each loan would be due" {
     (bo, plan) = (log_in("bo"), library.plan())
     expect expected_in(plan, "waiting.0") == (40, 61) and expected_in(plan, "waiting.1") == (0, 20)
     expect expected_in(bo.get("/me/titles"), "titles.0.waiting") == (0, 20)
-    _ = library.join(bo, "bo", "north")
+    _ = library.join("bo", "north", by: bo)
     expect expected_in(bo.get("/titles/{library.title}"), "waiting") == (61, 82)
     _ = library.desk.delete("/copies/c0")
     expect not library.plan().contains("expected")
@@ -859,15 +858,16 @@ fn Library.extend(self, barcode: Str, days: Str) -> Reply {
 // Ann and then Bo join, and the only copy, c0 at north, is checked in for her.
 fn open_with_an_offer(anns_branch: Str = "north") -> (Library, TestClient) {
   (library, ann) = (open_with_first_policy(["north"]), sign_up("ann"))
-  _ = library.join(ann, "ann", anns_branch)
-  _ = library.join(sign_up("bo"), "bo", "north")
+  _ = library.join("ann", anns_branch, by: ann)
+  _ = library.join("bo", "north", by: sign_up("bo"))
   expect library.check_in("c0", "north").text_at("copy.for_reader") == "ann"
   (library, ann)
 }
 
-// Returns a check-in's action and reader, and the day of its `collect_by`.
-fn offer_in(reply: Reply) -> (Text, Text, Int) {
-  (reply.text_at("action"), reply.text_at("copy.for_reader"), day_in(reply, "copy.collect_by"))
+// Returns a check-in's action and reader, the day of its `collect_by`, and a short offer's `due`.
+fn offer_in(reply: Reply) -> (Text, Text, Int, Int?) {
+  due: Int? = if reply.contains(`"due"`) { some(day_in(reply, "copy.due")) } else { none }
+  (reply.text_at("action"), reply.text_at("copy.for_reader"), day_in(reply, "copy.collect_by"), due)
 }
 
 test "the desk gives a reader more time, and they borrow the copy on their new last day" {
@@ -896,7 +896,7 @@ test "a reader who was given more time loses their place only once that's over" 
 
     wait(day)
     expect ann.get("/me/titles").int_at("titles.size") == 0
-    expect offer_in(library.check_in("c0", "north")) == ("lend", "bo", 20)
+    expect offer_in(library.check_in("c0", "north")) == ("lend", "bo", 20, none)
   })
 }
 
@@ -912,7 +912,7 @@ test "more time adds up, is given once for each key, and outlasts a restart and 
     kill()
     start([])
     wait(day)
-    expect offer_in(library.check_in("c0", "north")) == ("lend", "ann", 22)
+    expect offer_in(library.check_in("c0", "north")) == ("lend", "ann", 22, none)
   })
 }
 
@@ -962,7 +962,7 @@ test "a copy that's on its way to a reader has to arrive before they get more ti
     wait(day)
     expect refusal(library.extend("c0", "2")) == "not_set_aside"
     wait(2 * day)
-    expect offer_in(library.check_in("c0", "south")) == ("lend", "ann", 10)
+    expect offer_in(library.check_in("c0", "south")) == ("lend", "ann", 10, none)
     expect day_in(library.extend("c0", "2"), "collect_by") == 12
   })
 }
@@ -971,7 +971,7 @@ test "missing a later date at a branch that the reader has left doesn't cost the
   with_server(() => {
     (library, ann) = open_with_an_offer()
     wait(day)
-    expect library.join(library.desk, "ann", "south").status() == 204
+    expect library.join("ann", "south").status() == 204
     reply = library.extend("c0", "3")
     expect reply.text_at("branch") == "north" and day_in(reply, "collect_by") == 10
     wait(10 * day)
@@ -998,12 +998,12 @@ test "a reader's next offer lasts until the day that the desk gave, and so does 
       }
     }
 
-    expect library.join(ann, "ann", "north").status() == 204
-    expect offer_in(library.check_in("c0", "north")) == ("lend", "ann", 21)
+    expect library.join("ann", "north", by: ann).status() == 204
+    expect offer_in(library.check_in("c0", "north")) == ("lend", "ann", 21, none)
     kill()
     start([])
     wait(14 * day)
-    expect offer_in(library.check_in("c0", "north")) == ("lend", "ann", 21)
+    expect offer_in(library.check_in("c0", "north")) == ("lend", "ann", 21, none)
     wait(7 * day)
     expect ann.get("/titles/{library.title}").int_at("waiting.position") == 1
     wait(day)
@@ -1012,12 +1012,13 @@ test "a reader's next offer lasts until the day that the desk gave, and so does 
 }
 
 test "more time is refused if a club needs the copy, or a short loan would be too short" {
-  (first_day, error) = each((43, "club_would_be_short"), (29, "too_few_days"))
+  (first_day, due, error): (Int, Int?, Str) =
+    each((43, none, "club_would_be_short"), (29, some(19), "too_few_days"))
   with_server(() => {
     (library, _) = (open_with_first_policy(["north"]), sign_up("ann"))
     _ = library.reserve(1, first_day, 50)
-    _ = library.ask("ann", "7")
-    expect offer_in(library.check_in("c0", "north")) == ("lend", "ann", 7)
+    _ = library.join("ann", "north", min_days: "7")
+    expect offer_in(library.check_in("c0", "north")) == ("lend", "ann", 7, due)
     before = library.plan().body
     expect refusal(library.extend("c0", "6")) == error and library.plan().body == before
     expect library.extend("c0", "5").body == library.plan().json_at("copies.0")
@@ -1103,10 +1104,10 @@ test "a copy that turns up at the wrong branch is held, if a club has to take ba
     owls = library.reserve(1, 0, 20, "south").text_at("id")
     larks = library.reserve(1, 5, 5).text_at("id")
     _ = sign_up("ann")
-    _ = library.ask("ann", "1", "south")
+    _ = library.join("ann", "south", min_days: "1")
     expect library.check_in("c1", "south").text_at("copy.for_reader") == "ann"
     expect library.check_in("c0", "south").text_at("action") == "hold"
-    if bo_joins { _ = library.join(sign_up("bo"), "bo", "west") }
+    if bo_joins { _ = library.join("bo", "west", by: sign_up("bo")) }
 
     reply = library.check_in("c0", "north")
     expect reply.text_at("action") == "hold" and reply.text_at("copy.for_reservation") == larks
@@ -1121,12 +1122,12 @@ test "a copy that turns up at the wrong branch goes to the reader whose own a cl
     (library, ann, bo) = (open_with_first_policy(["south", "south"]), sign_up("ann"), sign_up("bo"))
     expect library.reserve(1, 0, 35, "south").status() == 201
     expect library.reserve(1, 38, 45).status() == 201
-    _ = library.join(ann, "ann", "south")
+    _ = library.join("ann", "south", by: ann)
     expect library.check_in("c1", "south").text_at("copy.for_reader") == "ann"
-    _ = library.join(bo, "bo", "north")
+    _ = library.join("bo", "north", by: bo)
     wait(5 * day)
 
-    expect offer_in(library.check_in("c0", "north")) == ("lend", "ann", 7)
+    expect offer_in(library.check_in("c0", "north")) == ("lend", "ann", 7, none)
     seen = ann.get("/titles/{library.title}")
     expect seen.text_at("waiting.offer.barcode") == "c0"
     expect day_in(seen, "waiting.offer.collect_by") == 7
@@ -1138,13 +1139,13 @@ test "a copy whose van is early waits until the day that its reader was shown" {
   ann_comes = each(true, false)
   with_server(() => {
     (library, ann) = (open_with_first_policy(["south"]), sign_up("ann"))
-    _ = library.join(ann, "ann", "north")
-    _ = library.join(sign_up("bo"), "bo", "north")
-    expect offer_in(library.check_in("c0", "south")) == ("ship", "ann", 10)
+    _ = library.join("ann", "north", by: ann)
+    _ = library.join("bo", "north", by: sign_up("bo"))
+    expect offer_in(library.check_in("c0", "south")) == ("ship", "ann", 10, none)
     kill()
     start([])
     wait(day)
-    expect offer_in(library.check_in("c0", "north")) == ("lend", "ann", 10)
+    expect offer_in(library.check_in("c0", "north")) == ("lend", "ann", 10, none)
 
     wait(9 * day)
     if ann_comes {
@@ -1154,7 +1155,7 @@ test "a copy whose van is early waits until the day that its reader was shown" {
 
     wait(day)
     expect ann.get("/me/titles").int_at("titles.size") == 0
-    expect offer_in(library.check_in("c0", "north")) == ("lend", "bo", 18)
+    expect offer_in(library.check_in("c0", "north")) == ("lend", "bo", 18, none)
   })
 }
 
@@ -1164,7 +1165,7 @@ test "a copy waits until the day that its reader was shown, if the pickup days h
     wait(day)
     library.set_pickup_days(2)
     wait(2 * day)
-    expect offer_in(library.check_in("c0", "south")) == ("lend", "ann", 10)
+    expect offer_in(library.check_in("c0", "south")) == ("lend", "ann", 10, none)
   })
 }
 
@@ -1172,12 +1173,12 @@ test "an offer that a club cuts short of its reader's last day doesn't cost thei
   with_server(() => {
     (library, ann) = (open_with_first_policy(["south"]), sign_up("ann"))
     expect library.reserve(1, 41, 50).status() == 201
-    _ = library.join(ann, "ann", "north")
-    _ = library.join(sign_up("bo"), "bo", "north")
-    expect offer_in(library.check_in("c0", "south")) == ("ship", "ann", 10)
+    _ = library.join("ann", "north", by: ann)
+    _ = library.join("bo", "north", by: sign_up("bo"))
+    expect offer_in(library.check_in("c0", "south")) == ("ship", "ann", 10, none)
     wait(day)
     library.set_policy(calendar.Policy { ..calendar.first_policy, late_days: 9 })
-    expect offer_in(library.check_in("c0", "north")) == ("lend", "ann", 8)
+    expect offer_in(library.check_in("c0", "north")) == ("lend", "ann", 8, none)
     for days in [8, 2] {
       wait(days * day)
       seen = ann.get("/titles/{library.title}")
@@ -1190,12 +1191,12 @@ test "a late van doesn't take back the day that the desk gave a reader" {
   with_server(() => {
     (library, ann) = (open_with_first_policy(["north", "south"]), sign_up("ann"))
     expect library.reserve(1, 30, 40).status() == 201
-    _ = library.join(ann, "ann", "north")
-    expect offer_in(library.check_in("c0", "north")) == ("lend", "ann", 7)
+    _ = library.join("ann", "north", by: ann)
+    expect offer_in(library.check_in("c0", "north")) == ("lend", "ann", 7, none)
     expect library.check_in("c1", "south").text_at("action") == "ship"
     expect day_in(library.extend("c0", "7"), "collect_by") == 14
     wait(4 * day)
-    expect offer_in(library.check_in("c1", "north")) == ("lend", "ann", 14)
+    expect offer_in(library.check_in("c1", "north")) == ("lend", "ann", 14, none)
     wait(10 * day)
     expect ann.get("/titles/{library.title}").int_at("waiting.position") == 1
     wait(day)
@@ -1206,19 +1207,18 @@ test "a late van doesn't take back the day that the desk gave a reader" {
 test "a reader can't keep her place by changing branch while a copy is waiting for her" {
   with_server(() => {
     (library, ann) = open_with_an_offer()
-    path = "/titles/{library.title}/waiting/ann"
     wait(7 * day)
     before = library.plan().body
-    moved = ann.put(path, `{"branch":"south","min_days":5}`)
+    moved = library.join("ann", "south", min_days: "5", by: ann)
     expect refusal(moved) == "set_aside" and moved.text_at("message").contains("ask the desk")
     expect library.plan().body == before
 
-    expect ann.put(path, `{"branch":"north","min_days":5}`).status() == 204
+    expect library.join("ann", "north", min_days: "5", by: ann).status() == 204
     expect library.plan().int_at("waiting.0.min_days") == 5
-    expect library.join(log_in("bo"), "bo", "south").status() == 204
+    expect library.join("bo", "south", by: log_in("bo")).status() == 204
     wait(day)
     expect ann.get("/me/titles").int_at("titles.size") == 0
-    expect library.join(ann, "ann", "south").status() == 204
+    expect library.join("ann", "south", by: ann).status() == 204
     expect library.plan().text_at("waiting.1.reader") == "ann"
   })
 }
@@ -1227,15 +1227,15 @@ test "the desk can change a reader's branch, but she can't while a copy is on it
   with_server(() => {
     (library, ann) = open_with_an_offer()
     wait(7 * day)
-    expect library.join(library.desk, "ann", "south").status() == 204
-    expect refusal(library.join(ann, "ann", "north")) == "set_aside"
-    expect library.join(ann, "ann", "south").status() == 204
+    expect library.join("ann", "south").status() == 204
+    expect refusal(library.join("ann", "north", by: ann)) == "set_aside"
+    expect library.join("ann", "south", by: ann).status() == 204
     wait(day)
     expect ann.get("/titles/{library.title}").int_at("waiting.position") == 1
-    expect offer_in(library.check_in("c0", "north")) == ("ship", "ann", 18)
+    expect offer_in(library.check_in("c0", "north")) == ("ship", "ann", 18, none)
 
     wait(day)
-    expect refusal(library.join(ann, "ann", "north")) == "set_aside"
+    expect refusal(library.join("ann", "north", by: ann)) == "set_aside"
     expect ann.delete("/titles/{library.title}/waiting/ann").status() == 204
   })
 }
@@ -1245,7 +1245,7 @@ test "a leader can't change their own branch while a copy is set aside for them,
   with_server(() => {
     (library, ann) = open_with_an_offer()
     _ = library.boss.put("/members/ann/role", json.object().put("role", role).finish())
-    expect library.join(ann, "ann", "south").status() == status
+    expect library.join("ann", "south", by: ann).status() == status
   })
 }
 
@@ -1253,7 +1253,7 @@ test "a reader can change branch again once her offer has ended, even if nothing
   with_server(() => {
     (library, ann) = open_with_an_offer("south")
     wait(4 * day)  // The van hasn't come.
-    expect library.join(ann, "ann", "west").status() == 204
+    expect library.join("ann", "west", by: ann).status() == 204
     expect ann.get("/titles/{library.title}").int_at("waiting.position") == 1
   })
 }
@@ -1261,9 +1261,9 @@ test "a reader can change branch again once her offer has ended, even if nothing
 test "when a reader's change of branch races a check-in, her copy goes to the branch on her entry" {
   with_server(() => {
     (library, ann) = (open_with_first_policy(["north"]), sign_up("ann"))
-    _ = library.join(ann, "ann", "north")
+    _ = library.join("ann", "north", by: ann)
     replies = simulate(only: [], () => tasks.map_index(2, i => {
-      if i == 0 { library.join(ann, "ann", "south") } else { library.check_in("c0", "north") }
+      if i == 0 { library.join("ann", "south", by: ann) } else { library.check_in("c0", "north") }
     }))
 
     branch = library.plan().text_at("waiting.0.branch")
@@ -1372,7 +1372,7 @@ test "whatever fails, the desk's loans, renewals and check-ins are kept, and mad
 test "loans, offers, shipments and the waiting order survive a power loss" {
   with_server(() => {
     library = open_library(["north", "south", "south"])
-    for name in ["ann", "bo", "cy"] { _ = library.join(sign_up(name), name, "north") }
+    for name in ["ann", "bo", "cy"] { _ = library.join(name, "north", by: sign_up(name)) }
     _ = library.reserve(1, 4, 19)
     _ = library.lend("c0", "ann")
     for barcode in ["c1", "c2"] {
@@ -1394,7 +1394,7 @@ type Secret = loan | place | offer | reservation | club_loan
 fn Library.make_secret(self, secret: Secret, member: TestClient, name: Str) -> Reply {
   reply = match secret {
     :loan => @lend("c0", name)
-    :place | :offer => @join(member, name, "north")
+    :place | :offer => @join(name, "north", by: member)
     :reservation | :club_loan => @reserve(1, 0, 4, club: "{name}'s club", by: member)
   }
 
@@ -1428,13 +1428,13 @@ test "a member's replies are the same whoever else borrows, waits or reserves" {
     )
 
     // A refusal could tell too, so Bo earns each one that depends on someone else.
-    expect library.join(bo, "bo", "south").status() == 204
-    expect library.join(library.desk, "dee", "south").status() == 204
+    expect library.join("bo", "south", by: bo).status() == 204
+    expect library.join("dee", "south").status() == 204
     expect library.reserve(3, 1, 2, by: bo).text_at("error") == "too_few_copies"
     expect bo.post("/copies/c1/renewal", "").text_at("error") == "readers_ahead"
     expect bo.post("/copies/c0/renewal", "").status() == 404
     for name in ["ann", "cy"] {
-      expect library.join(bo, name, "north").status() == 404
+      expect library.join(name, "north", by: bo).status() == 404
       expect bo.delete("/titles/{library.title}/waiting/{name}").status() == 404
     }
   })
@@ -1477,7 +1477,7 @@ fn set_up_customer(name: Str) -> Customer {
   _ = library.lend(barcodes[0], name)
   _ = leader.post("/copies/{barcodes[0]}/renewal", "")
   _ = library.lend_to_club(barcodes[1], library.reserve(2, 0, 4, by: leader).text_at("id"))
-  _ = library.join(leader, name, "north")
+  _ = library.join(name, "north", by: leader)
   _ = library.check_in(barcodes[2], "north")
   _ = library.extend(barcodes[2], "1")
   Customer {
