@@ -8,7 +8,7 @@ import server/two_worlds
 import server/scenarios {
   Reply, TestClient, anonymous, as_user, day, kill, power_loss, start, wait,
 }
-import ./calendar
+import ./calendar { first_policy, Policy }
 
 with scenarios
 
@@ -53,39 +53,57 @@ test "a manager sets the policy, within its bounds" {
 test "a manager gives and takes away roles, except their own" {
   with_server(() => {
     (boss, ann) = (log_in("boss"), sign_up("ann"))
-    expect ann.put("/members/ann/role", `{"role":"manager"}`).status() == 403
-    expect boss.put("/members/boss/role", `{"role":"reader"}`).status() == 403
-    expect boss.put("/members/nobody/role", `{"role":"desk"}`).status() == 404
+    expect set_role(ann, "ann", "manager").status() == 403
+    expect set_role(boss, "boss", "reader").status() == 403
+    expect set_role(boss, "nobody", "desk").status() == 404
 
-    expect boss.put("/members/ann/role", `{"role":"manager"}`).status() == 204
+    expect set_role(boss, "ann", "manager").status() == 204
     expect ann.put("/branches/north", `{"name":"North"}`).status() == 200
-    expect boss.put("/members/ann/role", `{"role":"desk"}`).status() == 204
+    expect set_role(boss, "ann", "desk").status() == 204
     expect ann.put("/branches/north", `{"name":"North"}`).status() == 403
   })
 }
 
 type Library { boss: TestClient, desk: TestClient, title: Text }
 
+fn set_role(by: TestClient, name: Str, role: Str) -> Reply {
+  by.put("/members/{name}/role", json.object().put("role", role).finish())
+}
+
 fn appoint(boss: TestClient, name: Str, role: Str) -> TestClient {
   member = sign_up(name)
-  expect boss.put("/members/{name}/role", json.object().put("role", role).finish()).status() == 204
+  expect set_role(boss, name, role).status() == 204
   member
 }
 
 // A copy that's lent on day 0 is due on day 7, and can be counted on for day 10.
-const short_policy = `{"loan_days":7,"late_days":2,"transfer_days":1,"pickup_days":2}`
+const brisk_policy = Policy { loan_days: 7, late_days: 2, transfer_days: 1, pickup_days: 2 }
 
-// Sets up two branches, and one title with a copy at each of `branches`. Its barcodes are c0, c1
-// and so on.
-fn open_library(branches: [Str]) -> Library {
+// Sets up the branches north, south and west, and one title with a copy at each of `branches`. Its
+// barcodes are c0, c1 and so on. The first policy has 21 loan, 7 late, 3 transfer and 7 pickup
+// days.
+fn open_library(branches: [Str], policy: Policy = first_policy) -> Library {
   boss = log_in("boss")
-  _ = boss.put("/policy", short_policy)
-  for code in ["north", "south"] { _ = boss.put("/branches/{code}", `{"name":"A branch"}`) }
-  desk = appoint(boss, "dee", "desk")
-  title = desk.post("/titles", `{"name":"Emma","author":"Austen"}`).text_at("id")
-  library = Library { boss, desk, title }
+  for code in ["north", "south", "west"] { _ = boss.put("/branches/{code}", `{"name":"A branch"}`) }
+  library = library_with_new_title(boss, appoint(boss, "dee", "desk"))
+  library.set_policy(policy)
   for at, branch in branches { expect library.add_copy("c{at}", branch).status() == 201 }
   library
+}
+
+fn library_with_new_title(boss: TestClient, desk: TestClient, name: Str = "Emma") -> Library {
+  added = desk.post("/titles", json.object().put("name", name).put("author", "Austen").finish())
+  Library { boss, desk, title: added.text_at("id") }
+}
+
+// The same library, with another title as the one that requests are about.
+fn Library.add_title(self, name: Str = "Emma") -> Library {
+  library_with_new_title(@boss, @desk, name)
+}
+
+// The same library, whose desk sends this idempotency key.
+fn Library.with_key(self, key: Str) -> Library {
+  Library { ..self, desk: @desk.with_header("idempotency-key", key) }
 }
 
 fn Library.add_copy(self, barcode: Str, branch: Str) -> Reply {
@@ -99,12 +117,12 @@ fn Library.check_in(self, barcode: Str, branch: Str) -> Reply {
 
 test "staff add titles and copies, which readers find by the start of a name" {
   with_server(() => {
-    (library, ann) = (open_library(["north", "south"]), sign_up("ann"))
+    (library, ann) = (open_library(["north", "south"], brisk_policy), sign_up("ann"))
     expect ann.post("/titles", `{"name":"Ulysses","author":"Joyce"}`).status() == 403
     expect library.desk.post("/titles", `{"name":"Ulysses","author":"Joyce"}`).status() == 201
     expect library.add_copy("c0", "north").text_at("error") == "barcode_taken"
-    expect library.add_copy("c2", "west").text_at("error") == "unknown_branch"
-    expect library.check_in("c0", "west").text_at("error") == "unknown_branch"
+    expect library.add_copy("c2", "east").text_at("error") == "unknown_branch"
+    expect library.check_in("c0", "east").text_at("error") == "unknown_branch"
     expect library.check_in("c0", "south").text_at("action") == "lend"
     expect library.desk.delete("/copies/c0").status() == 204
     expect library.check_in("c0", "south").status() == 404
@@ -119,8 +137,8 @@ test "a title is found whatever the case, and however an accent was typed" {
   (name, typed) =
     each(("ΟΔΥΣΣΕΙΑ", "ΟΔΥΣ"), ("\u{c9}mile", "e\u{301}m"), ("E\u{301}mile", "\u{e9}m"))
   with_server(() => {
-    library = open_library([])
-    _ = library.desk.post("/titles", json.object().put("name", name).put("author", "A").finish())
+    library = open_library([], brisk_policy)
+    _ = library.add_title(name)
     found = library.desk.get("/titles?starts_with={typed.percent_encode()}")
     expect found.int_at("titles.size") == 1 and found.text_at("titles.0.name") == name
   })
@@ -146,7 +164,7 @@ fn Library.reserve(
 
 test "a leader reserves copies, and only they and the staff can see or cancel that" {
   with_server(() => {
-    library = open_library(["north", "south"])
+    library = open_library(["north", "south"], brisk_policy)
     (lee, max) = (appoint(library.boss, "lee", "leader"), appoint(library.boss, "max", "leader"))
     expect library.reserve(2, 19, 24, by: sign_up("ann")).status() == 403
     expect library.reserve(0, 19, 24, by: lee).status() == 400
@@ -166,7 +184,7 @@ test "a leader reserves copies, and only they and the staff can see or cancel th
 test "days change at midnight in the library's time zone" {
   settings = manager_settings + ["TIME_ZONE=Pacific/Auckland"]
   scenarios.run(main, settings: settings, () => {
-    library = open_library(["north", "north"])
+    library = open_library(["north", "north"], brisk_policy)
     expect library.reserve(1, 0, 4).status() == 201
     wait(2h)  // It's now just after 11:00 in UTC.
     expect library.reserve(1, 0, 4).text_at("error") == "bad_dates"
@@ -187,7 +205,7 @@ fn Library.plan(self) -> Reply { @desk.get("/titles/{@title}/plan") }
 
 test "a copy is lent, renewed while there's time, and then gathered for a club" {
   with_server(() => {
-    library = open_library(["south"])
+    library = open_library(["south"], brisk_policy)
     (ann, bo) = (sign_up("ann"), sign_up("bo"))
     club = library.reserve(1, 12, 19, by: appoint(library.boss, "lee", "leader")).text_at("id")
     expect day_in(library.plan(), "copies.0.next_club.last_loan_day") == 2
@@ -216,7 +234,7 @@ test "a copy is lent, renewed while there's time, and then gathered for a club" 
 
 test "when two loans race for the one spare copy, only one is made" {
   with_server(() => {
-    library = open_library(["north", "north"])
+    library = open_library(["north", "north"], brisk_policy)
     _ = sign_up("ann")
     _ = library.reserve(1, 4, 19)
     statuses =
@@ -227,7 +245,7 @@ test "when two loans race for the one spare copy, only one is made" {
 
 test "when two clubs race for the same copies, only one is confirmed" {
   with_server(() => {
-    library = open_library(["north", "north"])
+    library = open_library(["north", "north"], brisk_policy)
     statuses =
       simulate(only: [], () => tasks.map_index(2, i => library.reserve(2, 4 + i, 19).status()))
     expect statuses.sorted() == [201, 409]
@@ -252,11 +270,11 @@ fn with_min_days(take body: json.Writer, min_days: Str?) -> Text {
 
 test "readers wait in order, and each sees only their own place and loans" {
   with_server(() => {
-    library = open_library(["north"])
+    library = open_library(["north"], brisk_policy)
     (ann, bo, cy) = (sign_up("ann"), sign_up("bo"), sign_up("cy"))
     _ = library.lend("c0", "cy")
     expect library.join("ann", "north", by: bo).status() == 404
-    expect library.join("ann", "west", by: ann).text_at("error") == "unknown_branch"
+    expect library.join("ann", "east", by: ann).text_at("error") == "unknown_branch"
     expect library.join("ann", "north", by: ann).status() == 204
     expect library.join("bo", "south").status() == 204
     expect day_in(cy.get("/me/titles"), "titles.0.loans.0.due") == 7
@@ -284,18 +302,18 @@ test "readers wait in order, and each sees only their own place and loans" {
 test "a member can wait, borrow and be given a role, whatever name they joined with" {
   name = each("ann@example.com", "@ann", "Ann O'Lee", "Zoë", "a%b?c#d")
   with_server(() => {
-    (library, in_path) = (open_library(["north"]), name.percent_encode())
+    (library, in_path) = (open_library(["north"], brisk_policy), name.percent_encode())
     login = json.object().put("name", name).put("password", "a long password").finish()
     member = as_user("member").with_login(anonymous().post("/join", login))
     expect library.join(in_path, "north", by: member).status() == 204
     expect library.lend("c0", name).status() == 201
-    expect library.boss.put("/members/{in_path}/role", `{"role":"leader"}`).status() == 204
+    expect set_role(library.boss, in_path, "leader").status() == 204
   })
 }
 
 test "a reader whose offer has run out joins again at the back" {
   with_server(() => {
-    library = open_library(["north"])
+    library = open_library(["north"], brisk_policy)
     (ann, bo) = (sign_up("ann"), sign_up("bo"))
     _ = library.join("ann", "north", by: ann)
     _ = library.join("bo", "north", by: bo)
@@ -308,7 +326,7 @@ test "a reader whose offer has run out joins again at the back" {
 
 test "a member's change is saved along with whatever time has ended for others" {
   with_server(() => {
-    library = open_library(["north", "south", "north", "north"])
+    library = open_library(["north", "south", "north", "north"], brisk_policy)
     (ann, _, di) = (sign_up("ann"), sign_up("bo"), sign_up("di"))
     _ = library.reserve(1, 0, 0)
     for name in ["ann", "bo"] { _ = library.join(name, "north") }
@@ -334,7 +352,7 @@ test "a member's change is saved along with whatever time has ended for others" 
 test "a reader whose copy is taken back keeps their place, even if nothing is saved meanwhile" {
   cause = each("a lost copy", "a mistyped policy")
   with_server(() => {
-    (library, ann) = (open_library(["north", "north"]), sign_up("ann"))
+    (library, ann) = (open_library(["north", "north"], brisk_policy), sign_up("ann"))
     _ = library.reserve(1, 0, 0)
     _ = library.reserve(2, 19, 24)
     _ = library.join("ann", "north", by: ann)
@@ -342,12 +360,12 @@ test "a reader whose copy is taken back keeps their place, even if nothing is sa
     if cause == "a lost copy" {
       _ = library.desk.delete("/copies/c1")
     } else {
-      _ = library.boss.put("/policy", short_policy.replace("7", "70"))
+      library.set_policy(Policy { ..brisk_policy, loan_days: 70 })
     }
 
     expect library.lend("c0", "ann").text_at("error") == "club_would_be_short"
     wait(day)  // Today's club never came.
-    if cause == "a mistyped policy" { _ = library.boss.put("/policy", short_policy) }
+    if cause == "a mistyped policy" { library.set_policy(brisk_policy) }
     wait(2 * day)
     expect ann.get("/me/titles").int_at("titles.size") == 1
   })
@@ -355,10 +373,9 @@ test "a reader whose copy is taken back keeps their place, even if nothing is sa
 
 test "a reader can wait for only so many titles" {
   with_server(() => {
-    (library, ann) = (open_library([]), sign_up("ann"))
+    (library, ann) = (open_library([], brisk_policy), sign_up("ann"))
     for count in 1..=201 {
-      title = library.desk.post("/titles", `{"name":"Emma","author":"Austen"}`).text_at("id")
-      reply = Library { ..library, title }.join("ann", "north", by: ann)
+      reply = library.add_title().join("ann", "north", by: ann)
       expect reply.status() == if count <= 200 { 204 } else { 409 }
     }
   })
@@ -367,7 +384,7 @@ test "a reader can wait for only so many titles" {
 test "a place that has run out counts neither in the catalog nor toward the reader's quota" {
   where_counted = each("catalog", "quota")
   with_server(() => {
-    (library, ann) = (open_library(["north"]), sign_up("ann"))
+    (library, ann) = (open_library(["north"], brisk_policy), sign_up("ann"))
     _ = library.join("ann", "north", by: ann)
     _ = library.check_in("c0", "north")
     wait(3 * day)
@@ -378,17 +395,16 @@ test "a place that has run out counts neither in the catalog nor toward the read
     }
 
     for _ in 0..200 {
-      title = library.desk.post("/titles", `{"name":"Emma","author":"Austen"}`).text_at("id")
-      expect Library { ..library, title }.join("ann", "north", by: ann).status() == 204
+      expect library.add_title().join("ann", "north", by: ann).status() == 204
     }
   })
 }
 
 test "a branch is told which copies to pull, and which of its clubs are short" {
   with_server(() => {
-    library = open_library(["south", "south"])
+    library = open_library(["south", "south"], brisk_policy)
     _ = library.reserve(1, 11, 19)
-    expect library.desk.get("/branches/west/tasks").status() == 404
+    expect library.desk.get("/branches/east/tasks").status() == 404
     expect library.desk.get("/branches/south/tasks").int_at("tasks.size") == 0
 
     wait(2 * day)
@@ -405,7 +421,7 @@ test "a branch is told which copies to pull, and which of its clubs are short" {
 
 test "a check-in updates the readers' expected dates" {
   with_server(() => {
-    library = open_library(["north"])
+    library = open_library(["north"], brisk_policy)
     (ann, bo, _) = (sign_up("ann"), sign_up("bo"), sign_up("cy"))
     _ = library.lend("c0", "cy")
     _ = library.join("ann", "north", by: ann)
@@ -420,15 +436,6 @@ test "a check-in updates the readers' expected dates" {
   })
 }
 
-// Like `open_library`, with the first policy (21, 7, 3, 7) and a third branch, west.
-fn open_with_first_policy(branches: [Str]) -> Library {
-  library = open_library([])
-  _ = library.boss.put("/policy", json.encode(calendar.first_policy))
-  _ = library.boss.put("/branches/west", `{"name":"A branch"}`)
-  for at, branch in branches { expect library.add_copy("c{at}", branch).status() == 201 }
-  library
-}
-
 // These tests count days from day 0, on which a scene starts.
 fn date_of(number: Int) -> Text {
   first = time.Date { year: 2027, month: 3, day: 1 }
@@ -437,7 +444,7 @@ fn date_of(number: Int) -> Text {
 
 test "a reader's own place in line doesn't stop their renewal, but one behind it does" {
   with_server(() => {
-    (library, ann, bo) = (open_with_first_policy(["north"]), sign_up("ann"), sign_up("bo"))
+    (library, ann, bo) = (open_library(["north"]), sign_up("ann"), sign_up("bo"))
     _ = library.lend("c0", "ann")
     _ = library.join("ann", "north", by: ann)
     wait(10 * day)
@@ -451,21 +458,17 @@ test "a reader's own place in line doesn't stop their renewal, but one behind it
   })
 }
 
-fn Library.set_pickup_days(self, pickup_days: calendar.Days) {
-  @set_policy(calendar.Policy { ..calendar.first_policy, pickup_days })
-}
-
 test "a club can collect until the day that it was told, whatever the pickup days become" {
   with_server(() => {
-    library = open_with_first_policy(["north", "north"])
+    library = open_library(["north", "north"])
     club = library.reserve(2, 10, 38).text_at("id")
     wait(15 * day)
-    library.set_pickup_days(3)
+    library.set_policy(Policy { ..first_policy, pickup_days: 3 })
     expect day_in(library.desk.get("/reservations/{club}"), "collect_by") == 17
     wait(2 * day)
     expect library.lend_to_club("c0", club).status() == 201
 
-    library.set_pickup_days(14)
+    library.set_policy(Policy { ..first_policy, pickup_days: 14 })
     kill()
     start([])
     expect day_in(library.desk.get("/reservations/{club}"), "collect_by") == 17
@@ -478,7 +481,7 @@ test "a club can collect until the day that it was told, whatever the pickup day
 // Copy c0 is at north, and the Owls have one copy confirmed there for the night of day 10. So day 7
 // is the last on which to ship one of the others. Returns their reservation's path too.
 fn open_for_the_owls(others: [Str]) -> (Library, Text) {
-  library = open_with_first_policy(["north"] + others)
+  library = open_library(["north"] + others)
   for name in ["ann", "bo"] { _ = sign_up(name) }
   (library, "/reservations/{library.reserve(1, 10, 10).text_at("id")}")
 }
@@ -581,7 +584,7 @@ test "when two branches race to ship a club's last copy, only one does" {
 test "a new reservation can't count on a copy leaving a shelf today" {
   (branch, first_day) = each(("north", 4), ("south", 0))
   with_server(() => {
-    library = open_with_first_policy(["south"])
+    library = open_library(["south"])
     too_soon = library.reserve(1, 3, 20)
     expect refusal(too_soon) == "too_few_copies" and too_soon.contains("only 0")
     expect library.reserve(1, first_day, 20, branch).status() == 201
@@ -591,7 +594,7 @@ test "a new reservation can't count on a copy leaving a shelf today" {
 test "a renewal can't count on a copy leaving a shelf today" {
   asks_on = each(27, 28)
   with_server(() => {
-    (library, ann) = (open_with_first_policy(["north", "south"]), sign_up("ann"))
+    (library, ann) = (open_library(["north", "south"]), sign_up("ann"))
     _ = library.lend("c0", "ann")
     expect library.reserve(1, 31, 31).status() == 201
     wait(asks_on * day)
@@ -606,7 +609,7 @@ test "a renewal can't count on a copy leaving a shelf today" {
 
 test "a reader says how few days they'd accept, and joining again replaces or clears that" {
   with_server(() => {
-    (library, ann, bo) = (open_with_first_policy([]), sign_up("ann"), sign_up("bo"))
+    (library, ann, bo) = (open_library([]), sign_up("ann"), sign_up("bo"))
     path = "/titles/{library.title}"
     expect library.join("ann", "north", min_days: "1", by: ann).status() == 204
     _ = library.join("bo", "north", by: bo)
@@ -632,7 +635,7 @@ test "a reader says how few days they'd accept, and joining again replaces or cl
 // Copy c0 is at north, and the Owls have one copy confirmed there for days 30 to 40. The readers
 // join at north, each with their `min_days`. Returns the Owls' path too.
 fn open_for_short_loans(readers: [(Str, Str)]) -> (Library, Text) {
-  library = open_with_first_policy(["north"])
+  library = open_library(["north"])
   owls = library.reserve(1, 30, 40).text_at("id")
   for (name, min_days) in readers {
     _ = sign_up(name)
@@ -721,8 +724,7 @@ test "a short offer is taken back for a new margin, and otherwise outlasts its c
     (library, owls) = open_for_short_loans([("ann", "7")])
     expect offer_in(library.check_in("c0", "north")) == ("lend", "ann", 7, 20)
     wait(day)
-    policy = calendar.Policy { ..calendar.first_policy, late_days: 10 }
-    expect library.boss.put("/policy", json.encode(policy)).status() == 200
+    library.set_policy(Policy { ..first_policy, late_days: 10 })
     plan = library.plan()
     expect not plan.contains("offer") and plan.int_at("waiting.0.min_days") == 7
     expect offer_in(library.check_in("c0", "north")) == ("lend", "ann", 8, 17)
@@ -813,7 +815,7 @@ test "with no club, the desk's min_days changes nothing" {
 
 test "when two short loans and an offer race for the one copy that can be spared, one gets it" {
   with_server(() => {
-    library = open_with_first_policy(["north", "north", "north"])
+    library = open_library(["north", "north", "north"])
     _ = library.reserve(2, 5, 40)
     _ = library.reserve(1, 30, 40)
     for (name, min_days) in [("ann", "null"), ("bo", "null"), ("cy", "7")] {
@@ -857,7 +859,7 @@ fn Library.extend(self, barcode: Str, days: Str) -> Reply {
 
 // Ann and then Bo join, and the only copy, c0 at north, is checked in for her.
 fn open_with_an_offer(anns_branch: Str = "north") -> (Library, TestClient) {
-  (library, ann) = (open_with_first_policy(["north"]), sign_up("ann"))
+  (library, ann) = (open_library(["north"]), sign_up("ann"))
   _ = library.join("ann", anns_branch, by: ann)
   _ = library.join("bo", "north", by: sign_up("bo"))
   expect library.check_in("c0", "north").text_at("copy.for_reader") == "ann"
@@ -904,7 +906,7 @@ test "more time adds up, is given once for each key, and outlasts a restart and 
   with_server(() => {
     (library, _) = open_with_an_offer()
     wait(7 * day)
-    keyed = Library { ..library, desk: library.desk.with_header("idempotency-key", "one") }
+    keyed = library.with_key("one")
     for _ in 0..2 { expect day_in(keyed.extend("c0", "1"), "collect_by") == 8 }
     wait(day)
     expect library.extend("c0", "14").status() == 200
@@ -993,8 +995,7 @@ test "a reader's next offer lasts until the day that the desk gave, and so does 
       }
       "a check-in at another branch" => _ = library.check_in("c0", "south")
       else => for loan_days in [210, 21] {
-        policy = calendar.Policy { ..calendar.first_policy, loan_days }
-        _ = library.boss.put("/policy", json.encode(policy))
+        library.set_policy(Policy { ..first_policy, loan_days })
       }
     }
 
@@ -1015,7 +1016,7 @@ test "more time is refused if a club needs the copy, or a short loan would be to
   (first_day, due, error): (Int, Int?, Str) =
     each((43, none, "club_would_be_short"), (29, some(19), "too_few_days"))
   with_server(() => {
-    (library, _) = (open_with_first_policy(["north"]), sign_up("ann"))
+    (library, _) = (open_library(["north"]), sign_up("ann"))
     _ = library.reserve(1, first_day, 50)
     _ = library.join("ann", "north", min_days: "7")
     expect offer_in(library.check_in("c0", "north")) == ("lend", "ann", 7, due)
@@ -1045,7 +1046,7 @@ fn Library.late_and_short(self, club: Str) -> (Int, Int) {
 test "a club keeps its copy after the first day of a later club that was confirmed before it" {
   owls_come = each(true, false)
   with_server(() => {
-    library = open_with_first_policy(["north", "north"])
+    library = open_library(["north", "north"])
     larks = library.reserve(1, 12, 40).text_at("id")
     owls = library.reserve(1, 10, 40).text_at("id")
     _ = library.desk.delete("/copies/c1")
@@ -1063,7 +1064,7 @@ test "a club keeps its copy after the first day of a later club that was confirm
 
 test "of two clubs with the same first day, the one that was confirmed last goes short" {
   with_server(() => {
-    library = open_with_first_policy(["north", "north"])
+    library = open_library(["north", "north"])
     larks = library.reserve(1, 10, 40).text_at("id")
     owls = library.reserve(1, 10, 40).text_at("id")
     _ = library.desk.delete("/copies/c1")
@@ -1076,7 +1077,7 @@ test "of two clubs with the same first day, the one that was confirmed last goes
 
 test "a club collects the copy at its branch, and a later club waits for the one that's late" {
   with_server(() => {
-    var library = open_with_first_policy(["north", "north"])
+    var library = open_library(["north", "north"])
     _ = library.lend("c1", "dee")
     larks = library.reserve(1, 38, 60).text_at("id")
     owls = library.reserve(1, 31, 60).text_at("id")
@@ -1092,15 +1093,15 @@ test "a club collects the copy at its branch, and a later club waits for the one
   })
 }
 
-fn Library.set_policy(self, policy: calendar.Policy) {
+fn Library.set_policy(self, policy: Policy) {
   expect @boss.put("/policy", json.encode(policy)).status() == 200
 }
 
 test "a copy that turns up at the wrong branch is held, if a club has to take back the other one" {
   bo_joins = each(true, false)
   with_server(() => {
-    library = open_with_first_policy(["south", "south"])
-    library.set_policy(calendar.Policy { ..calendar.first_policy, late_days: 0, pickup_days: 2 })
+    library = open_library(["south", "south"])
+    library.set_policy(Policy { ..first_policy, late_days: 0, pickup_days: 2 })
     owls = library.reserve(1, 0, 20, "south").text_at("id")
     larks = library.reserve(1, 5, 5).text_at("id")
     _ = sign_up("ann")
@@ -1119,7 +1120,7 @@ test "a copy that turns up at the wrong branch is held, if a club has to take ba
 
 test "a copy that turns up at the wrong branch goes to the reader whose own a club has taken back" {
   with_server(() => {
-    (library, ann, bo) = (open_with_first_policy(["south", "south"]), sign_up("ann"), sign_up("bo"))
+    (library, ann, bo) = (open_library(["south", "south"]), sign_up("ann"), sign_up("bo"))
     expect library.reserve(1, 0, 35, "south").status() == 201
     expect library.reserve(1, 38, 45).status() == 201
     _ = library.join("ann", "south", by: ann)
@@ -1138,7 +1139,7 @@ test "a copy that turns up at the wrong branch goes to the reader whose own a cl
 test "a copy whose van is early waits until the day that its reader was shown" {
   ann_comes = each(true, false)
   with_server(() => {
-    (library, ann) = (open_with_first_policy(["south"]), sign_up("ann"))
+    (library, ann) = (open_library(["south"]), sign_up("ann"))
     _ = library.join("ann", "north", by: ann)
     _ = library.join("bo", "north", by: sign_up("bo"))
     expect offer_in(library.check_in("c0", "south")) == ("ship", "ann", 10, none)
@@ -1163,7 +1164,7 @@ test "a copy waits until the day that its reader was shown, if the pickup days h
   with_server(() => {
     (library, _) = open_with_an_offer("south")
     wait(day)
-    library.set_pickup_days(2)
+    library.set_policy(Policy { ..first_policy, pickup_days: 2 })
     wait(2 * day)
     expect offer_in(library.check_in("c0", "south")) == ("lend", "ann", 10, none)
   })
@@ -1171,13 +1172,13 @@ test "a copy waits until the day that its reader was shown, if the pickup days h
 
 test "an offer that a club cuts short of its reader's last day doesn't cost their place" {
   with_server(() => {
-    (library, ann) = (open_with_first_policy(["south"]), sign_up("ann"))
+    (library, ann) = (open_library(["south"]), sign_up("ann"))
     expect library.reserve(1, 41, 50).status() == 201
     _ = library.join("ann", "north", by: ann)
     _ = library.join("bo", "north", by: sign_up("bo"))
     expect offer_in(library.check_in("c0", "south")) == ("ship", "ann", 10, none)
     wait(day)
-    library.set_policy(calendar.Policy { ..calendar.first_policy, late_days: 9 })
+    library.set_policy(Policy { ..first_policy, late_days: 9 })
     expect offer_in(library.check_in("c0", "north")) == ("lend", "ann", 8, none)
     for days in [8, 2] {
       wait(days * day)
@@ -1189,7 +1190,7 @@ test "an offer that a club cuts short of its reader's last day doesn't cost thei
 
 test "a late van doesn't take back the day that the desk gave a reader" {
   with_server(() => {
-    (library, ann) = (open_with_first_policy(["north", "south"]), sign_up("ann"))
+    (library, ann) = (open_library(["north", "south"]), sign_up("ann"))
     expect library.reserve(1, 30, 40).status() == 201
     _ = library.join("ann", "north", by: ann)
     expect offer_in(library.check_in("c0", "north")) == ("lend", "ann", 7, none)
@@ -1244,7 +1245,7 @@ test "a leader can't change their own branch while a copy is set aside for them,
   (role, status) = each(("leader", 409), ("desk", 204))
   with_server(() => {
     (library, ann) = open_with_an_offer()
-    _ = library.boss.put("/members/ann/role", json.object().put("role", role).finish())
+    _ = set_role(library.boss, "ann", role)
     expect library.join("ann", "south", by: ann).status() == status
   })
 }
@@ -1260,7 +1261,7 @@ test "a reader can change branch again once her offer has ended, even if nothing
 
 test "when a reader's change of branch races a check-in, her copy goes to the branch on her entry" {
   with_server(() => {
-    (library, ann) = (open_with_first_policy(["north"]), sign_up("ann"))
+    (library, ann) = (open_library(["north"]), sign_up("ann"))
     _ = library.join("ann", "north", by: ann)
     replies = simulate(only: [], () => tasks.map_index(2, i => {
       if i == 0 { library.join("ann", "south", by: ann) } else { library.check_in("c0", "north") }
@@ -1280,26 +1281,25 @@ fn refusal(reply: Reply) -> Text {
 // This runs many times, each with a different crash, power loss or disk fault inside `simulate`.
 test "whatever fails, an acknowledged reservation is kept and a retry doesn't make it twice" {
   with_server(() => {
-    library = open_library(["north", "north", "north", "north"])
-    replies = simulate(() => tasks.map_index(2, i => library.reserve_with_key(i)))
+    library = open_library(["north", "north", "north", "north"], brisk_policy)
+    replies = simulate(() => tasks.map_index(2, i => library.with_key("key-{i}").reserve(1, 9, 19)))
     saved = library.plan()
     for reply in replies {
       if reply.end is :status(201) { expect saved.contains(reply.text_at("id")) }
     }
 
-    for i in 0..2 { expect library.reserve_with_key(i).status() == 201 }
+    for i in 0..2 {
+      expect library.with_key("key-{i}").reserve(1, 9, 19).status() == 201
+    }
+
     expect library.plan().int_at("reservations.size") == 2
   })
-}
-
-fn Library.reserve_with_key(self, key: Int) -> Reply {
-  @reserve(1, 9, 19, by: @desk.with_header("idempotency-key", "key-{key}"))
 }
 
 test "whatever fails, more time that was acknowledged is kept, and a retry doesn't add to it" {
   with_server(() => {
     (library, _) = open_with_an_offer()
-    keyed = Library { ..library, desk: library.desk.with_header("idempotency-key", "one") }
+    keyed = library.with_key("one")
     reply = simulate(() => keyed.extend("c0", "5"))
     saved = day_in(library.plan(), "copies.0.collect_by")
     expect saved == 12 or (saved == 7 and reply.end is not :status(200))
@@ -1312,7 +1312,7 @@ test "whatever fails, more time that was acknowledged is kept, and a retry doesn
 type DeskWrite = loan | club_loan | renewal | check_in
 
 fn Library.send_with_key(self, write: DeskWrite, club: Str) -> Reply {
-  keyed = Library { ..self, desk: @desk.with_header("idempotency-key", write.name) }
+  keyed = @with_key(write.name)
   match write {
     :loan => keyed.lend("c0", "ann")
     :club_loan => keyed.lend_to_club("c1", club)
@@ -1340,7 +1340,7 @@ test "whatever fails, the desk's loans, renewals and check-ins are kept, and mad
   set_time_limit(5m)
   write = each(DeskWrite.all)
   with_server(() => {
-    library = open_library(["north", "north", "north", "north"])
+    library = open_library(["north", "north", "north", "north"], brisk_policy)
     _ = sign_up("ann")
     for barcode in ["c2", "c3"] { _ = library.lend(barcode, "ann") }
     club = library.reserve(1, 1, 19).text_at("id")
@@ -1371,7 +1371,7 @@ test "whatever fails, the desk's loans, renewals and check-ins are kept, and mad
 
 test "loans, offers, shipments and the waiting order survive a power loss" {
   with_server(() => {
-    library = open_library(["north", "south", "south"])
+    library = open_library(["north", "south", "south"], brisk_policy)
     for name in ["ann", "bo", "cy"] { _ = library.join(name, "north", by: sign_up(name)) }
     _ = library.reserve(1, 4, 19)
     _ = library.lend("c0", "ann")
@@ -1415,7 +1415,7 @@ test "a member's replies are the same whoever else borrows, waits or reserves" {
   set_time_limit(5m)
   secret = each(Secret.all)
   two_worlds.run(with_server, worlds => {
-    library = open_library(["north", "north", "south"])
+    library = open_library(["north", "north", "south"], brisk_policy)
     [ann, cy, bo] = ["ann", "cy", "bo"].map(name => appoint(library.boss, name, "leader"))
       else panic("there are three")
     _ = library.lend("c1", "bo")
@@ -1445,7 +1445,7 @@ test "a reader who isn't waiting can't tell that there's a loan or a reservation
   secret: Secret = each(:loan, :reservation, :club_loan)
   tells: List<Str> = ["PUT /titles/:id/waiting/:name"]  // Joining gets them an expected date.
   two_worlds.run(with_server, except: tells, scene: worlds => {
-    library = open_library(["north"])
+    library = open_library(["north"], brisk_policy)
     (ann, bo) = (appoint(library.boss, "ann", "leader"), sign_up("bo"))
     _ = worlds.secretly(
       owner: ann,
@@ -1462,7 +1462,7 @@ test "a reader who isn't waiting can't tell that there's a loan or a reservation
 // borrows and waits.
 fn with_library(scene: fn()) {
   with_server(() => {
-    _ = open_library([])
+    _ = open_library([], brisk_policy)
     scene()
   })
 }
@@ -1470,9 +1470,8 @@ fn with_library(scene: fn()) {
 fn set_up_customer(name: Str) -> Customer {
   (boss, desk) = (log_in("boss"), log_in("dee"))
   (leader, spare) = (appoint(boss, name, "leader"), log_in(name))
-  title = desk.post("/titles", `{"name":"Emma","author":"Austen"}`).text_at("id")
-  library = Library { boss, desk, title }
-  barcodes = List.filled_by(4, at => "{title.first_bytes(30)}-{at}")
+  library = library_with_new_title(boss, desk)
+  barcodes = List.filled_by(4, at => "{library.title.first_bytes(30)}-{at}")
   for barcode in barcodes { _ = library.add_copy(barcode, "north") }
   _ = library.lend(barcodes[0], name)
   _ = leader.post("/copies/{barcodes[0]}/renewal", "")
