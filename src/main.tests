@@ -1,7 +1,6 @@
 // These tests run the real server on a simulated network, disk and clock.
 import json
 import tasks
-import time
 import server/access_test { Customer }
 import server/request_search
 import server/two_worlds
@@ -9,21 +8,16 @@ import server/scenarios {
   Reply, TestClient, anonymous, as_user, day, kill, power_loss, start, wait,
 }
 import ./calendar { first_policy, Policy }
+import ./scenes/helpers {
+  appoint, brisk_policy, date_of, day_in, Library, library_with_new_title, log_in, offer_in,
+  open_for_short_loans, open_library, open_with_an_offer, refusal, set_role, sign_up,
+}
 
 with scenarios
 
 const manager_settings: List<Text> = ["MANAGER_NAME=boss", "MANAGER_PASSWORD=boss password"]
 
 fn with_server(scene: fn()) { scenarios.run(main, settings: manager_settings, scene) }
-
-fn sign_up(name: Str) -> TestClient {
-  as_user(name).with_login(anonymous().post("/join", "name={name}&password={name}+password", :form))
-}
-
-fn log_in(name: Str) -> TestClient {
-  as_user(name)
-    .with_login(anonymous().post("/login", "name={name}&password={name}+password", :form))
-}
 
 test "only a manager adds a branch, and it survives a crash" {
   with_server(() => {
@@ -64,57 +58,6 @@ test "a manager gives and takes away roles, except their own" {
   })
 }
 
-type Library { boss: TestClient, desk: TestClient, title: Text }
-
-fn set_role(by: TestClient, name: Str, role: Str) -> Reply {
-  by.put("/members/{name}/role", json.object().put("role", role).finish())
-}
-
-fn appoint(boss: TestClient, name: Str, role: Str) -> TestClient {
-  member = sign_up(name)
-  expect set_role(boss, name, role).status() == 204
-  member
-}
-
-// A copy that's lent on day 0 is due on day 7, and can be counted on for day 10.
-const brisk_policy = Policy { loan_days: 7, late_days: 2, transfer_days: 1, pickup_days: 2 }
-
-// Sets up the branches north, south and west, and one title with a copy at each of `branches`. Its
-// barcodes are c0, c1 and so on. The first policy has 21 loan, 7 late, 3 transfer and 7 pickup
-// days.
-fn open_library(branches: [Str], policy: Policy = first_policy) -> Library {
-  boss = log_in("boss")
-  for code in ["north", "south", "west"] { _ = boss.put("/branches/{code}", `{"name":"A branch"}`) }
-  library = library_with_new_title(boss, appoint(boss, "dee", "desk"))
-  library.set_policy(policy)
-  for at, branch in branches { expect library.add_copy("c{at}", branch).status() == 201 }
-  library
-}
-
-fn library_with_new_title(boss: TestClient, desk: TestClient, name: Str = "Emma") -> Library {
-  added = desk.post("/titles", json.object().put("name", name).put("author", "Austen").finish())
-  Library { boss, desk, title: added.text_at("id") }
-}
-
-// The same library, with another title as the one that requests are about.
-fn Library.add_title(self, name: Str = "Emma") -> Library {
-  library_with_new_title(@boss, @desk, name)
-}
-
-// The same library, whose desk sends this idempotency key.
-fn Library.with_key(self, key: Str) -> Library {
-  Library { ..self, desk: @desk.with_header("idempotency-key", key) }
-}
-
-fn Library.add_copy(self, barcode: Str, branch: Str) -> Reply {
-  body = json.object().put("barcode", barcode).put("branch", branch).finish()
-  @desk.post("/titles/{@title}/copies", body)
-}
-
-fn Library.check_in(self, barcode: Str, branch: Str) -> Reply {
-  @desk.post("/copies/{barcode}/check-in", json.object().put("branch", branch).finish())
-}
-
 test "staff add titles and copies, which readers find by the start of a name" {
   with_server(() => {
     (library, ann) = (open_library(["north", "south"], brisk_policy), sign_up("ann"))
@@ -142,24 +85,6 @@ test "a title is found whatever the case, and however an accent was typed" {
     found = library.desk.get("/titles?starts_with={typed.percent_encode()}")
     expect found.int_at("titles.size") == 1 and found.text_at("titles.0.name") == name
   })
-}
-
-fn Library.reserve(
-  self,
-  copies: Int,
-  first_day: Int,
-  last_day: Int,
-  branch: Str = "north",
-  club: Str = "Owls",
-  by: TestClient? = none,
-) -> Reply {
-  body = json.object()
-    .put("club", club)
-    .put("branch", branch)
-    .put("copies", copies)
-    .put("first_day", date_of(first_day))
-    .put("last_day", date_of(last_day))
-  (by else @desk).post("/titles/{@title}/reservations", body.finish())
 }
 
 test "a leader reserves copies, and only they and the staff can see or cancel that" {
@@ -190,18 +115,6 @@ test "days change at midnight in the library's time zone" {
     expect library.reserve(1, 0, 4).text_at("error") == "bad_dates"
   })
 }
-
-// `min_days` is JSON, as for `join`.
-fn Library.lend(self, barcode: Str, reader: Str, min_days: Str? = none) -> Reply {
-  @desk.post("/copies/{barcode}/loan", with_min_days(json.object().put("reader", reader), min_days))
-}
-
-fn Library.lend_to_club(self, barcode: Str, reservation: Str) -> Reply {
-  body = json.object().put("reservation", reservation).finish()
-  @desk.post("/copies/{barcode}/club-loan", body)
-}
-
-fn Library.plan(self) -> Reply { @desk.get("/titles/{@title}/plan") }
 
 test "a copy is lent, renewed while there's time, and then gathered for a club" {
   with_server(() => {
@@ -250,22 +163,6 @@ test "when two clubs race for the same copies, only one is confirmed" {
       simulate(only: [], () => tasks.map_index(2, i => library.reserve(2, 4 + i, 19).status()))
     expect statuses.sorted() == [201, 409]
   })
-}
-
-// `min_days` is JSON, so that a test can send anything.
-fn Library.join(
-  self,
-  reader: Str,
-  branch: Str,
-  min_days: Str? = none,
-  by: TestClient? = none,
-) -> Reply {
-  body = with_min_days(json.object().put("branch", branch), min_days)
-  (by else @desk).put("/titles/{@title}/waiting/{reader}", body)
-}
-
-fn with_min_days(take body: json.Writer, min_days: Str?) -> Text {
-  if min_days is some(days) { body.raw("min_days", days).finish() } else { body.finish() }
 }
 
 test "readers wait in order, and each sees only their own place and loans" {
@@ -434,12 +331,6 @@ test "a check-in updates the readers' expected dates" {
     expect day_in(library.plan(), "waiting.0.expected") == 2
     expect day_in(bo.get("/me/titles"), "titles.0.waiting.expected") == 10
   })
-}
-
-// These tests count days from day 0, on which a scene starts.
-fn date_of(number: Int) -> Text {
-  first = time.Date { year: 2027, month: 3, day: 1 }
-  "{calendar.date(first.day_number() + number)}"
 }
 
 test "a reader's own place in line doesn't stop their renewal, but one behind it does" {
@@ -630,24 +521,6 @@ test "a reader says how few days they'd accept, and joining again replaces or cl
     expect cleared.status() == 204 and not library.plan().contains("min_days")
     expect ann.get(path).int_at("waiting.position") == 1
   })
-}
-
-// Copy c0 is at north, and the Owls have one copy confirmed there for days 30 to 40. The readers
-// join at north, each with their `min_days`. Returns the Owls' path too.
-fn open_for_short_loans(readers: [(Str, Str)]) -> (Library, Text) {
-  library = open_library(["north"])
-  owls = library.reserve(1, 30, 40).text_at("id")
-  for (name, min_days) in readers {
-    _ = sign_up(name)
-    expect library.join(name, "north", min_days: min_days).status() == 204
-  }
-
-  (library, "/reservations/{owls}")
-}
-
-fn day_in(reply: Reply, field: Str) -> Int {
-  shown = reply.text_at(field)
-  List.filled_by(100, number => date_of(number)).find(shown) else panic("{shown} is far off")
 }
 
 test "a held copy is offered for a short loan, and is lent until the day that the offer shows" {
@@ -850,26 +723,6 @@ test "expected dates count short loans, and show when each loan would be due" {
 
 fn expected_in(reply: Reply, entry: Str) -> (Int, Int) {
   (day_in(reply, "{entry}.expected"), day_in(reply, "{entry}.expected_due"))
-}
-
-// `days` is JSON, so that a test can send anything.
-fn Library.extend(self, barcode: Str, days: Str) -> Reply {
-  @desk.post("/copies/{barcode}/extension", `{"days":` + days + "}")
-}
-
-// Ann and then Bo join, and the only copy, c0 at north, is checked in for her.
-fn open_with_an_offer(anns_branch: Str = "north") -> (Library, TestClient) {
-  (library, ann) = (open_library(["north"]), sign_up("ann"))
-  _ = library.join("ann", anns_branch, by: ann)
-  _ = library.join("bo", "north", by: sign_up("bo"))
-  expect library.check_in("c0", "north").text_at("copy.for_reader") == "ann"
-  (library, ann)
-}
-
-// Returns a check-in's action and reader, the day of its `collect_by`, and a short offer's `due`.
-fn offer_in(reply: Reply) -> (Text, Text, Int, Int?) {
-  due: Int? = if reply.contains(`"due"`) { some(day_in(reply, "copy.due")) } else { none }
-  (reply.text_at("action"), reply.text_at("copy.for_reader"), day_in(reply, "copy.collect_by"), due)
 }
 
 test "the desk gives a reader more time, and they borrow the copy on their new last day" {
@@ -1093,10 +946,6 @@ test "a club collects the copy at its branch, and a later club waits for the one
   })
 }
 
-fn Library.set_policy(self, policy: Policy) {
-  expect @boss.put("/policy", json.encode(policy)).status() == 200
-}
-
 test "a copy that turns up at the wrong branch is held, if a club has to take back the other one" {
   bo_joins = each(true, false)
   with_server(() => {
@@ -1271,11 +1120,6 @@ test "when a reader's change of branch races a check-in, her copy goes to the br
     expect replies[0].status() == if branch == "south" { 204 } else { 409 }
     expect replies[1].text_at("copy.branch") == branch
   })
-}
-
-fn refusal(reply: Reply) -> Text {
-  expect reply.status() == 409
-  reply.text_at("error")
 }
 
 // This runs many times, each with a different crash, power loss or disk fault inside `simulate`.
