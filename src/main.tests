@@ -1,12 +1,9 @@
 // These tests run the real server on a simulated network, disk and clock.
-import json
 import tasks
 import server/access_test { Customer }
 import server/request_search
+import server/scenarios { Reply, TestClient, anonymous, day, kill, power_loss, start, wait }
 import server/two_worlds
-import server/scenarios {
-  Reply, TestClient, anonymous, as_user, day, kill, power_loss, start, wait,
-}
 import ./calendar { first_policy, Policy }
 import ./scenes/helpers {
   appoint, brisk_policy, date_of, day_in, Library, library_with_new_title, log_in, offer_in,
@@ -17,152 +14,9 @@ with scenarios
 
 const manager_settings: List<Text> = ["MANAGER_NAME=boss", "MANAGER_PASSWORD=boss password"]
 
-fn with_server(scene: fn()) { scenarios.run(main, settings: manager_settings, scene) }
-
-test "only a manager adds a branch, and it survives a crash" {
-  with_server(() => {
-    (boss, ann) = (log_in("boss"), sign_up("ann"))
-    expect ann.put("/branches/north", `{"name":"North"}`).status() == 403
-    expect boss.put("/branches/north", `{"name":"North"}`).status() == 200
-    expect boss.put("/branches/no%20spaces", `{"name":"North"}`).status() == 404
-
-    kill()
-    start([])
-    expect ann.get("/branches").json_at("branches") == `[{"code":"north","name":"North"}]`
-  })
-}
-
-test "a manager sets the policy, within its bounds" {
-  with_server(() => {
-    (boss, ann) = (log_in("boss"), sign_up("ann"))
-    policy = `{"loan_days":14,"late_days":0,"transfer_days":1,"pickup_days":2}`
-    expect ann.get("/policy").int_at("loan_days") == 21
-    expect ann.put("/policy", policy).status() == 403
-    expect boss.put("/policy", policy.replace("14", "0")).status() == 400
-    expect boss.put("/policy", policy).status() == 200
-    expect ann.get("/policy").int_at("loan_days") == 14
-  })
-}
-
-test "a manager gives and takes away roles, except their own" {
-  with_server(() => {
-    (boss, ann) = (log_in("boss"), sign_up("ann"))
-    expect set_role(ann, "ann", "manager").status() == 403
-    expect set_role(boss, "boss", "reader").status() == 403
-    expect set_role(boss, "nobody", "desk").status() == 404
-
-    expect set_role(boss, "ann", "manager").status() == 204
-    expect ann.put("/branches/north", `{"name":"North"}`).status() == 200
-    expect set_role(boss, "ann", "desk").status() == 204
-    expect ann.put("/branches/north", `{"name":"North"}`).status() == 403
-  })
-}
-
-test "staff add titles and copies, which readers find by the start of a name" {
-  with_server(() => {
-    (library, ann) = (open_library(["north", "south"], brisk_policy), sign_up("ann"))
-    expect ann.post("/titles", `{"name":"Ulysses","author":"Joyce"}`).status() == 403
-    expect library.desk.post("/titles", `{"name":"Ulysses","author":"Joyce"}`).status() == 201
-    expect library.add_copy("c0", "north").text_at("error") == "barcode_taken"
-    expect library.add_copy("c2", "east").text_at("error") == "unknown_branch"
-    expect library.check_in("c0", "east").text_at("error") == "unknown_branch"
-    expect library.check_in("c0", "south").text_at("action") == "lend"
-    expect library.desk.delete("/copies/c0").status() == 204
-    expect library.check_in("c0", "south").status() == 404
-
-    expect ann.get("/titles").int_at("titles.size") == 2
-    found = ann.get("/titles?starts_with=EM")
-    expect found.int_at("titles.size") == 1 and found.int_at("titles.0.copies") == 1
-  })
-}
-
-test "a title is found whatever the case, and however an accent was typed" {
-  (name, typed) =
-    each(("ΟΔΥΣΣΕΙΑ", "ΟΔΥΣ"), ("\u{c9}mile", "e\u{301}m"), ("E\u{301}mile", "\u{e9}m"))
-  with_server(() => {
-    library = open_library([], brisk_policy)
-    _ = library.add_title(name)
-    found = library.desk.get("/titles?starts_with={typed.percent_encode()}")
-    expect found.int_at("titles.size") == 1 and found.text_at("titles.0.name") == name
-  })
-}
-
-test "a leader reserves copies, and only they and the staff can see or cancel that" {
-  with_server(() => {
-    library = open_library(["north", "south"], brisk_policy)
-    (lee, max) = (appoint(library.boss, "lee", "leader"), appoint(library.boss, "max", "leader"))
-    expect library.reserve(2, 19, 24, by: sign_up("ann")).status() == 403
-    expect library.reserve(0, 19, 24, by: lee).status() == 400
-    expect library.reserve(2, 24, 19, by: lee).text_at("error") == "bad_dates"
-    expect library.reserve(3, 19, 24, by: lee).text_at("message")
-      == "only 2 can be gathered for those dates"
-
-    path = "/reservations/{library.reserve(2, 19, 24, by: lee).text_at("id")}"
-    expect max.get(path).status() == 404 and max.delete(path).status() == 404
-    expect lee.get(path).int_at("at_the_branch") == 1 and lee.get(path).int_at("short") == 0
-    _ = library.desk.delete("/copies/c0")
-    expect library.desk.get(path).int_at("short") == 1
-    expect lee.delete(path).status() == 204 and lee.get(path).status() == 404
-  })
-}
-
-test "days change at midnight in the library's time zone" {
-  settings = manager_settings + ["TIME_ZONE=Pacific/Auckland"]
-  scenarios.run(main, settings: settings, () => {
-    library = open_library(["north", "north"], brisk_policy)
-    expect library.reserve(1, 0, 4).status() == 201
-    wait(2h)  // It's now just after 11:00 in UTC.
-    expect library.reserve(1, 0, 4).text_at("error") == "bad_dates"
-  })
-}
-
-test "a copy is lent, renewed while there's time, and then gathered for a club" {
-  with_server(() => {
-    library = open_library(["south"], brisk_policy)
-    (ann, bo) = (sign_up("ann"), sign_up("bo"))
-    club = library.reserve(1, 12, 19, by: appoint(library.boss, "lee", "leader")).text_at("id")
-    expect day_in(library.plan(), "copies.0.next_club.last_loan_day") == 2
-    expect library.lend("c0", "nobody").text_at("error") == "unknown_reader"
-    expect day_in(library.lend("c0", "ann"), "due") == 7
-    expect library.plan().text_at("copies.0.borrower") == "ann"
-
-    wait(2 * day)
-    expect bo.post("/copies/c0/renewal", "").status() == 404
-    expect day_in(ann.post("/copies/c0/renewal", ""), "due") == 9
-    wait(day)
-    expect ann.post("/copies/c0/renewal", "").text_at("error") == "club_would_be_short"
-
-    wait(8 * day)  // It comes back two days late.
-    shipped = library.check_in("c0", "south")
-    expect shipped.text_at("action") == "ship" and shipped.text_at("copy.branch") == "north"
-    wait(day)
-    held = library.check_in("c0", "north")
-    expect held.text_at("action") == "hold" and held.text_at("copy.for_reservation") == club
-    expect library.lend("c0", "bo").text_at("error") == "club_would_be_short"
-    expect library.lend_to_club("c0", "other").text_at("error") == "unknown_reservation"
-    expect day_in(library.lend_to_club("c0", club), "due") == 19
-    expect library.plan().int_at("reservations.0.collected") == 1
-  })
-}
-
-test "when two loans race for the one spare copy, only one is made" {
-  with_server(() => {
-    library = open_library(["north", "north"], brisk_policy)
-    _ = sign_up("ann")
-    _ = library.reserve(1, 4, 19)
-    statuses =
-      simulate(only: [], () => tasks.map_index(2, i => library.lend("c{i}", "ann").status()))
-    expect statuses.sorted() == [201, 409]
-  })
-}
-
-test "when two clubs race for the same copies, only one is confirmed" {
-  with_server(() => {
-    library = open_library(["north", "north"], brisk_policy)
-    statuses =
-      simulate(only: [], () => tasks.map_index(2, i => library.reserve(2, 4 + i, 19).status()))
-    expect statuses.sorted() == [201, 409]
-  })
+// Runs a scene on a new server, whose manager is boss.
+pub fn with_server(scene: fn(), settings: List<Text> = []) {
+  scenarios.run(main, settings: manager_settings + settings, scene)
 }
 
 test "readers wait in order, and each sees only their own place and loans" {
@@ -193,18 +47,6 @@ test "readers wait in order, and each sees only their own place and loans" {
     expect day_in(library.check_in("c0", "south"), "copy.collect_by") == 3
     wait(4 * day)
     expect bo.get("/me/titles").int_at("titles.size") == 0
-  })
-}
-
-test "a member can wait, borrow and be given a role, whatever name they joined with" {
-  name = each("ann@example.com", "@ann", "Ann O'Lee", "Zoë", "a%b?c#d")
-  with_server(() => {
-    (library, in_path) = (open_library(["north"], brisk_policy), name.percent_encode())
-    login = json.object().put("name", name).put("password", "a long password").finish()
-    member = as_user("member").with_login(anonymous().post("/join", login))
-    expect library.join(in_path, "north", by: member).status() == 204
-    expect library.lend("c0", name).status() == 201
-    expect set_role(library.boss, in_path, "leader").status() == 204
   })
 }
 
@@ -330,42 +172,6 @@ test "a check-in updates the readers' expected dates" {
     _ = library.check_in("c0", "north")
     expect day_in(library.plan(), "waiting.0.expected") == 2
     expect day_in(bo.get("/me/titles"), "titles.0.waiting.expected") == 10
-  })
-}
-
-test "a reader's own place in line doesn't stop their renewal, but one behind it does" {
-  with_server(() => {
-    (library, ann, bo) = (open_library(["north"]), sign_up("ann"), sign_up("bo"))
-    _ = library.lend("c0", "ann")
-    _ = library.join("ann", "north", by: ann)
-    wait(10 * day)
-    renewal = ann.post("/copies/c0/renewal", "")
-    expect renewal.status() == 200 and day_in(renewal, "due") == 31
-    expect ann.get("/titles/{library.title}").int_at("waiting.position") == 1
-
-    _ = library.join("bo", "north", by: bo)
-    wait(day)
-    expect refusal(ann.post("/copies/c0/renewal", "")) == "readers_ahead"
-  })
-}
-
-test "a club can collect until the day that it was told, whatever the pickup days become" {
-  with_server(() => {
-    library = open_library(["north", "north"])
-    club = library.reserve(2, 10, 38).text_at("id")
-    wait(15 * day)
-    library.set_policy(Policy { ..first_policy, pickup_days: 3 })
-    expect day_in(library.desk.get("/reservations/{club}"), "collect_by") == 17
-    wait(2 * day)
-    expect library.lend_to_club("c0", club).status() == 201
-
-    library.set_policy(Policy { ..first_policy, pickup_days: 14 })
-    kill()
-    start([])
-    expect day_in(library.desk.get("/reservations/{club}"), "collect_by") == 17
-    wait(day)
-    expect refusal(library.lend_to_club("c1", club)) == "not_collection_day"
-    expect day_in(library.reserve(1, 60, 90), "collect_by") == 74
   })
 }
 
@@ -887,83 +693,6 @@ test "when requests for more time race, they add up until the club would be shor
     statuses = simulate(only: [], () => tasks.map_index(3, _ => library.extend("c0", "5").status()))
     expect statuses.sorted() == [200, 200, 409]
     expect day_in(library.plan(), "copies.0.collect_by") == 17
-  })
-}
-
-// Returns how many of the club's copies show as late, and how many as short.
-fn Library.late_and_short(self, club: Str) -> (Int, Int) {
-  shown = @desk.get("/reservations/{club}")
-  (shown.int_at("late"), shown.int_at("short"))
-}
-
-test "a club keeps its copy after the first day of a later club that was confirmed before it" {
-  owls_come = each(true, false)
-  with_server(() => {
-    library = open_library(["north", "north"])
-    larks = library.reserve(1, 12, 40).text_at("id")
-    owls = library.reserve(1, 10, 40).text_at("id")
-    _ = library.desk.delete("/copies/c1")
-    waits: List<Int> = if owls_come { [0, 12] } else { [0, 12, 5] }
-    for days in waits {
-      wait(days * day)
-      expect library.late_and_short(owls) == (0, 0) and library.late_and_short(larks) == (0, 1)
-    }
-
-    expect refusal(library.lend_to_club("c0", larks)) == "club_would_be_short"
-    if not owls_come { wait(day) }
-    expect library.lend_to_club("c0", if owls_come { owls } else { larks }).status() == 201
-  })
-}
-
-test "of two clubs with the same first day, the one that was confirmed last goes short" {
-  with_server(() => {
-    library = open_library(["north", "north"])
-    larks = library.reserve(1, 10, 40).text_at("id")
-    owls = library.reserve(1, 10, 40).text_at("id")
-    _ = library.desk.delete("/copies/c1")
-    for days in [0, 12] {
-      wait(days * day)
-      expect library.late_and_short(owls) == (0, 1) and library.late_and_short(larks) == (0, 0)
-    }
-  })
-}
-
-test "a club collects the copy at its branch, and a later club waits for the one that's late" {
-  with_server(() => {
-    var library = open_library(["north", "north"])
-    _ = library.lend("c1", "dee")
-    larks = library.reserve(1, 38, 60).text_at("id")
-    owls = library.reserve(1, 31, 60).text_at("id")
-    wait(37 * day)
-    library.desk = log_in("dee")  // A session lasts for 30 days.
-    expect library.check_in("c1", "south").text_at("action") == "ship"
-    wait(day)
-    expect library.late_and_short(larks) == (1, 0)
-    expect library.lend_to_club("c0", owls).status() == 201
-    wait(2 * day)
-    expect library.check_in("c1", "north").text_at("action") == "hold"
-    expect library.lend_to_club("c1", larks).status() == 201
-  })
-}
-
-test "a copy that turns up at the wrong branch is held, if a club has to take back the other one" {
-  bo_joins = each(true, false)
-  with_server(() => {
-    library = open_library(["south", "south"])
-    library.set_policy(Policy { ..first_policy, late_days: 0, pickup_days: 2 })
-    owls = library.reserve(1, 0, 20, "south").text_at("id")
-    larks = library.reserve(1, 5, 5).text_at("id")
-    _ = sign_up("ann")
-    _ = library.join("ann", "south", min_days: "1")
-    expect library.check_in("c1", "south").text_at("copy.for_reader") == "ann"
-    expect library.check_in("c0", "south").text_at("action") == "hold"
-    if bo_joins { _ = library.join("bo", "west", by: sign_up("bo")) }
-
-    reply = library.check_in("c0", "north")
-    expect reply.text_at("action") == "hold" and reply.text_at("copy.for_reservation") == larks
-    expect library.late_and_short(owls) == (0, 0) and library.late_and_short(larks) == (0, 0)
-    plan = library.plan()
-    expect not plan.contains("offer") and plan.text_at("waiting.0.reader") == "ann"
   })
 }
 
