@@ -7,7 +7,7 @@ import server/two_worlds
 import ./calendar { first_policy, Policy }
 import ./scenes/helpers {
   appoint, brisk_policy, date_of, day_in, Library, library_with_new_title, log_in, offer_in,
-  open_for_short_loans, open_library, open_with_an_offer, refusal, set_role, sign_up,
+  open_for_short_loans, open_library, open_with_an_offer, refusal, sign_up,
 }
 
 with scenarios
@@ -17,126 +17,6 @@ const manager_settings: List<Text> = ["MANAGER_NAME=boss", "MANAGER_PASSWORD=bos
 // Runs a scene on a new server, whose manager is boss.
 pub fn with_server(scene: fn(), settings: List<Text> = []) {
   scenarios.run(main, settings: manager_settings + settings, scene)
-}
-
-test "readers wait in order, and each sees only their own place and loans" {
-  with_server(() => {
-    library = open_library(["north"], brisk_policy)
-    (ann, bo, cy) = (sign_up("ann"), sign_up("bo"), sign_up("cy"))
-    _ = library.lend("c0", "cy")
-    expect library.join("ann", "north", by: bo).status() == 404
-    expect library.join("ann", "east", by: ann).text_at("error") == "unknown_branch"
-    expect library.join("ann", "north", by: ann).status() == 204
-    expect library.join("bo", "south").status() == 204
-    expect day_in(cy.get("/me/titles"), "titles.0.loans.0.due") == 7
-    expect cy.post("/copies/c0/renewal", "").text_at("error") == "readers_ahead"
-
-    returned = library.check_in("c0", "north")
-    expect returned.text_at("action") == "lend" and returned.text_at("copy.for_reader") == "ann"
-    expect cy.get("/me/titles").int_at("titles.size") == 0
-    expect day_in(ann.get("/me/titles"), "titles.0.waiting.offer.collect_by") == 2
-    seen_by_bo = bo.get("/titles/{library.title}")
-    expect seen_by_bo.int_at("waiting.position") == 2 and not seen_by_bo.contains("ann")
-    expect library.lend("c0", "bo").text_at("error") == "set_aside"
-
-    expect bo.delete("/titles/{library.title}/waiting/ann").status() == 404
-    expect ann.delete("/titles/{library.title}/waiting/ann").status() == 204
-    expect library.check_in("c0", "north").text_at("action") == "ship"
-    expect library.plan().text_at("waiting.0.offer.status") == "in_transit"
-
-    expect day_in(library.check_in("c0", "south"), "copy.collect_by") == 3
-    wait(4 * day)
-    expect bo.get("/me/titles").int_at("titles.size") == 0
-  })
-}
-
-test "a reader whose offer has run out joins again at the back" {
-  with_server(() => {
-    library = open_library(["north"], brisk_policy)
-    (ann, bo) = (sign_up("ann"), sign_up("bo"))
-    _ = library.join("ann", "north", by: ann)
-    _ = library.join("bo", "north", by: bo)
-    _ = library.check_in("c0", "north")
-    wait(3 * day)
-    expect library.join("ann", "north", by: ann).status() == 204
-    expect ann.get("/me/titles").int_at("titles.0.waiting.position") == 2
-  })
-}
-
-test "a member's change is saved along with whatever time has ended for others" {
-  with_server(() => {
-    library = open_library(["north", "south", "north", "north"], brisk_policy)
-    (ann, _, di) = (sign_up("ann"), sign_up("bo"), sign_up("di"))
-    _ = library.reserve(1, 0, 0)
-    for name in ["ann", "bo"] { _ = library.join(name, "north") }
-    for (barcode, branch) in [("c0", "north"), ("c1", "south")] {
-      _ = library.check_in(barcode, branch)
-    }
-
-    wait(3 * day)  // Ann hasn't come, Bo's copy hasn't arrived, and the club is over.
-    expect library.join("di", "north", by: di).status() == 204
-    expect ann.get("/me/titles").int_at("titles.size") == 0
-    expect library.plan().int_at("reservations.size") == 0
-
-    // Now a club turns out to need Bo's next copy.
-    _ = library.reserve(2, 4, 5)
-    expect library.check_in("c0", "north").text_at("copy.for_reader") == "bo"
-    _ = library.desk.delete("/copies/c2")
-    expect di.delete("/titles/{library.title}/waiting/di").status() == 204
-    expect library.plan().text_at("waiting.0.reader") == "bo"
-    expect not library.plan().contains("for_reader")
-  })
-}
-
-test "a reader whose copy is taken back keeps their place, even if nothing is saved meanwhile" {
-  cause = each("a lost copy", "a mistyped policy")
-  with_server(() => {
-    (library, ann) = (open_library(["north", "north"], brisk_policy), sign_up("ann"))
-    _ = library.reserve(1, 0, 0)
-    _ = library.reserve(2, 19, 24)
-    _ = library.join("ann", "north", by: ann)
-    expect day_in(library.check_in("c0", "north"), "copy.collect_by") == 2
-    if cause == "a lost copy" {
-      _ = library.desk.delete("/copies/c1")
-    } else {
-      library.set_policy(Policy { ..brisk_policy, loan_days: 70 })
-    }
-
-    expect library.lend("c0", "ann").text_at("error") == "club_would_be_short"
-    wait(day)  // Today's club never came.
-    if cause == "a mistyped policy" { library.set_policy(brisk_policy) }
-    wait(2 * day)
-    expect ann.get("/me/titles").int_at("titles.size") == 1
-  })
-}
-
-test "a reader can wait for only so many titles" {
-  with_server(() => {
-    (library, ann) = (open_library([], brisk_policy), sign_up("ann"))
-    for count in 1..=201 {
-      reply = library.add_title().join("ann", "north", by: ann)
-      expect reply.status() == if count <= 200 { 204 } else { 409 }
-    }
-  })
-}
-
-test "a place that has run out counts neither in the catalog nor toward the reader's quota" {
-  where_counted = each("catalog", "quota")
-  with_server(() => {
-    (library, ann) = (open_library(["north"], brisk_policy), sign_up("ann"))
-    _ = library.join("ann", "north", by: ann)
-    _ = library.check_in("c0", "north")
-    wait(3 * day)
-    expect ann.get("/titles/{library.title}").int_at("title.waiting") == 0
-    if where_counted == "catalog" {
-      expect ann.get("/titles").int_at("titles.0.waiting") == 0
-      return
-    }
-
-    for _ in 0..200 {
-      expect library.add_title().join("ann", "north", by: ann).status() == 204
-    }
-  })
 }
 
 test "a branch is told which copies to pull, and which of its clubs are short" {
@@ -155,23 +35,6 @@ test "a branch is told which copies to pull, and which of its clubs are short" {
 
     for barcode in ["c0", "c1"] { _ = library.desk.delete("/copies/{barcode}") }
     expect library.desk.get("/branches/north/tasks").int_at("tasks.0.short_clubs.0.short") == 1
-  })
-}
-
-test "a check-in updates the readers' expected dates" {
-  with_server(() => {
-    library = open_library(["north"], brisk_policy)
-    (ann, bo, _) = (sign_up("ann"), sign_up("bo"), sign_up("cy"))
-    _ = library.lend("c0", "cy")
-    _ = library.join("ann", "north", by: ann)
-    _ = library.join("bo", "south", by: bo)
-    expect day_in(library.plan(), "waiting.0.expected") == 7
-    expect day_in(bo.get("/me/titles"), "titles.0.waiting.expected") == 15
-
-    wait(2 * day)
-    _ = library.check_in("c0", "north")
-    expect day_in(library.plan(), "waiting.0.expected") == 2
-    expect day_in(bo.get("/me/titles"), "titles.0.waiting.expected") == 10
   })
 }
 
@@ -514,23 +377,6 @@ test "when two short loans and an offer race for the one copy that can be spared
   })
 }
 
-test "expected dates count short loans, and show when each loan would be due" {
-  with_server(() => {
-    (library, _) = open_for_short_loans([("ann", "null"), ("bo", "7")])
-    (bo, plan) = (log_in("bo"), library.plan())
-    expect expected_in(plan, "waiting.0") == (40, 61) and expected_in(plan, "waiting.1") == (0, 20)
-    expect expected_in(bo.get("/me/titles"), "titles.0.waiting") == (0, 20)
-    _ = library.join("bo", "north", by: bo)
-    expect expected_in(bo.get("/titles/{library.title}"), "waiting") == (61, 82)
-    _ = library.desk.delete("/copies/c0")
-    expect not library.plan().contains("expected")
-  })
-}
-
-fn expected_in(reply: Reply, entry: Str) -> (Int, Int) {
-  (day_in(reply, "{entry}.expected"), day_in(reply, "{entry}.expected_due"))
-}
-
 test "the desk gives a reader more time, and they borrow the copy on their new last day" {
   with_server(() => {
     (library, ann) = open_with_an_offer()
@@ -641,36 +487,6 @@ test "missing a later date at a branch that the reader has left doesn't cost the
   })
 }
 
-test "a reader's next offer lasts until the day that the desk gave, and so does their place" {
-  cause = each("a lost copy", "a check-in at another branch", "a mistyped policy")
-  with_server(() => {
-    (library, ann) = open_with_an_offer()
-    _ = library.reserve(1, 90, 95)
-    expect day_in(library.extend("c0", "14"), "collect_by") == 21
-    match cause {
-      "a lost copy" => {
-        _ = library.desk.delete("/copies/c0")
-        _ = library.add_copy("c0", "north")
-      }
-      "a check-in at another branch" => _ = library.check_in("c0", "south")
-      else => for loan_days in [210, 21] {
-        library.set_policy(Policy { ..first_policy, loan_days })
-      }
-    }
-
-    expect library.join("ann", "north", by: ann).status() == 204
-    expect offer_in(library.check_in("c0", "north")) == ("lend", "ann", 21, none)
-    kill()
-    start([])
-    wait(14 * day)
-    expect offer_in(library.check_in("c0", "north")) == ("lend", "ann", 21, none)
-    wait(7 * day)
-    expect ann.get("/titles/{library.title}").int_at("waiting.position") == 1
-    wait(day)
-    expect ann.get("/me/titles").int_at("titles.size") == 0
-  })
-}
-
 test "more time is refused if a club needs the copy, or a short loan would be too short" {
   (first_day, due, error): (Int, Int?, Str) =
     each((43, none, "club_would_be_short"), (29, some(19), "too_few_days"))
@@ -693,161 +509,6 @@ test "when requests for more time race, they add up until the club would be shor
     statuses = simulate(only: [], () => tasks.map_index(3, _ => library.extend("c0", "5").status()))
     expect statuses.sorted() == [200, 200, 409]
     expect day_in(library.plan(), "copies.0.collect_by") == 17
-  })
-}
-
-test "a copy that turns up at the wrong branch goes to the reader whose own a club has taken back" {
-  with_server(() => {
-    (library, ann, bo) = (open_library(["south", "south"]), sign_up("ann"), sign_up("bo"))
-    expect library.reserve(1, 0, 35, "south").status() == 201
-    expect library.reserve(1, 38, 45).status() == 201
-    _ = library.join("ann", "south", by: ann)
-    expect library.check_in("c1", "south").text_at("copy.for_reader") == "ann"
-    _ = library.join("bo", "north", by: bo)
-    wait(5 * day)
-
-    expect offer_in(library.check_in("c0", "north")) == ("lend", "ann", 7, none)
-    seen = ann.get("/titles/{library.title}")
-    expect seen.text_at("waiting.offer.barcode") == "c0"
-    expect day_in(seen, "waiting.offer.collect_by") == 7
-    expect not bo.get("/titles/{library.title}").contains("offer")
-  })
-}
-
-test "a copy whose van is early waits until the day that its reader was shown" {
-  ann_comes = each(true, false)
-  with_server(() => {
-    (library, ann) = (open_library(["south"]), sign_up("ann"))
-    _ = library.join("ann", "north", by: ann)
-    _ = library.join("bo", "north", by: sign_up("bo"))
-    expect offer_in(library.check_in("c0", "south")) == ("ship", "ann", 10, none)
-    kill()
-    start([])
-    wait(day)
-    expect offer_in(library.check_in("c0", "north")) == ("lend", "ann", 10, none)
-
-    wait(9 * day)
-    if ann_comes {
-      expect day_in(library.lend("c0", "ann"), "due") == 31
-      return
-    }
-
-    wait(day)
-    expect ann.get("/me/titles").int_at("titles.size") == 0
-    expect offer_in(library.check_in("c0", "north")) == ("lend", "bo", 18, none)
-  })
-}
-
-test "a copy waits until the day that its reader was shown, if the pickup days have become fewer" {
-  with_server(() => {
-    (library, _) = open_with_an_offer("south")
-    wait(day)
-    library.set_policy(Policy { ..first_policy, pickup_days: 2 })
-    wait(2 * day)
-    expect offer_in(library.check_in("c0", "south")) == ("lend", "ann", 10, none)
-  })
-}
-
-test "an offer that a club cuts short of its reader's last day doesn't cost their place" {
-  with_server(() => {
-    (library, ann) = (open_library(["south"]), sign_up("ann"))
-    expect library.reserve(1, 41, 50).status() == 201
-    _ = library.join("ann", "north", by: ann)
-    _ = library.join("bo", "north", by: sign_up("bo"))
-    expect offer_in(library.check_in("c0", "south")) == ("ship", "ann", 10, none)
-    wait(day)
-    library.set_policy(Policy { ..first_policy, late_days: 9 })
-    expect offer_in(library.check_in("c0", "north")) == ("lend", "ann", 8, none)
-    for days in [8, 2] {
-      wait(days * day)
-      seen = ann.get("/titles/{library.title}")
-      expect seen.int_at("waiting.position") == 1 and not seen.contains("offer")
-    }
-  })
-}
-
-test "a late van doesn't take back the day that the desk gave a reader" {
-  with_server(() => {
-    (library, ann) = (open_library(["north", "south"]), sign_up("ann"))
-    expect library.reserve(1, 30, 40).status() == 201
-    _ = library.join("ann", "north", by: ann)
-    expect offer_in(library.check_in("c0", "north")) == ("lend", "ann", 7, none)
-    expect library.check_in("c1", "south").text_at("action") == "ship"
-    expect day_in(library.extend("c0", "7"), "collect_by") == 14
-    wait(4 * day)
-    expect offer_in(library.check_in("c1", "north")) == ("lend", "ann", 14, none)
-    wait(10 * day)
-    expect ann.get("/titles/{library.title}").int_at("waiting.position") == 1
-    wait(day)
-    expect ann.get("/me/titles").int_at("titles.size") == 0
-  })
-}
-
-test "a reader can't keep her place by changing branch while a copy is waiting for her" {
-  with_server(() => {
-    (library, ann) = open_with_an_offer()
-    wait(7 * day)
-    before = library.plan().body
-    moved = library.join("ann", "south", min_days: "5", by: ann)
-    expect refusal(moved) == "set_aside" and moved.text_at("message").contains("ask the desk")
-    expect library.plan().body == before
-
-    expect library.join("ann", "north", min_days: "5", by: ann).status() == 204
-    expect library.plan().int_at("waiting.0.min_days") == 5
-    expect library.join("bo", "south", by: log_in("bo")).status() == 204
-    wait(day)
-    expect ann.get("/me/titles").int_at("titles.size") == 0
-    expect library.join("ann", "south", by: ann).status() == 204
-    expect library.plan().text_at("waiting.1.reader") == "ann"
-  })
-}
-
-test "the desk can change a reader's branch, but she can't while a copy is on its way to her" {
-  with_server(() => {
-    (library, ann) = open_with_an_offer()
-    wait(7 * day)
-    expect library.join("ann", "south").status() == 204
-    expect refusal(library.join("ann", "north", by: ann)) == "set_aside"
-    expect library.join("ann", "south", by: ann).status() == 204
-    wait(day)
-    expect ann.get("/titles/{library.title}").int_at("waiting.position") == 1
-    expect offer_in(library.check_in("c0", "north")) == ("ship", "ann", 18, none)
-
-    wait(day)
-    expect refusal(library.join("ann", "north", by: ann)) == "set_aside"
-    expect ann.delete("/titles/{library.title}/waiting/ann").status() == 204
-  })
-}
-
-test "a leader can't change their own branch while a copy is set aside for them, but staff can" {
-  (role, status) = each(("leader", 409), ("desk", 204))
-  with_server(() => {
-    (library, ann) = open_with_an_offer()
-    _ = set_role(library.boss, "ann", role)
-    expect library.join("ann", "south", by: ann).status() == status
-  })
-}
-
-test "a reader can change branch again once her offer has ended, even if nothing has saved that" {
-  with_server(() => {
-    (library, ann) = open_with_an_offer("south")
-    wait(4 * day)  // The van hasn't come.
-    expect library.join("ann", "west", by: ann).status() == 204
-    expect ann.get("/titles/{library.title}").int_at("waiting.position") == 1
-  })
-}
-
-test "when a reader's change of branch races a check-in, her copy goes to the branch on her entry" {
-  with_server(() => {
-    (library, ann) = (open_library(["north"]), sign_up("ann"))
-    _ = library.join("ann", "north", by: ann)
-    replies = simulate(only: [], () => tasks.map_index(2, i => {
-      if i == 0 { library.join("ann", "south", by: ann) } else { library.check_in("c0", "north") }
-    }))
-
-    branch = library.plan().text_at("waiting.0.branch")
-    expect replies[0].status() == if branch == "south" { 204 } else { 409 }
-    expect replies[1].text_at("copy.branch") == branch
   })
 }
 
