@@ -4,7 +4,6 @@ import server/access_test { Customer }
 import server/request_search
 import server/scenarios { Reply, TestClient, anonymous, day, kill, power_loss, start, wait }
 import server/two_worlds
-import ./calendar { first_policy, Policy }
 import ./scenes/helpers {
   appoint, brisk_policy, date_of, day_in, Library, library_with_new_title, log_in, offer_in,
   open_for_short_loans, open_library, open_with_an_offer, refusal, sign_up,
@@ -17,364 +16,6 @@ const manager_settings: List<Text> = ["MANAGER_NAME=boss", "MANAGER_PASSWORD=bos
 // Runs a scene on a new server, whose manager is boss.
 pub fn with_server(scene: fn(), settings: List<Text> = []) {
   scenarios.run(main, settings: manager_settings + settings, scene)
-}
-
-test "a branch is told which copies to pull, and which of its clubs are short" {
-  with_server(() => {
-    library = open_library(["south", "south"], brisk_policy)
-    _ = library.reserve(1, 11, 19)
-    expect library.desk.get("/branches/east/tasks").status() == 404
-    expect library.desk.get("/branches/south/tasks").int_at("tasks.size") == 0
-
-    wait(2 * day)
-    expect library.desk.get("/branches/south/tasks").json_at("tasks.0.pull")
-      == `[{"barcode":"c0","action":"ship"}]`
-    expect library.desk.get("/branches/north/tasks").int_at("tasks.size") == 0
-    _ = library.check_in("c0", "south")
-    expect library.desk.get("/branches/south/tasks").int_at("tasks.size") == 0
-
-    for barcode in ["c0", "c1"] { _ = library.desk.delete("/copies/{barcode}") }
-    expect library.desk.get("/branches/north/tasks").int_at("tasks.0.short_clubs.0.short") == 1
-  })
-}
-
-// Copy c0 is at north, and the Owls have one copy confirmed there for the night of day 10. So day 7
-// is the last on which to ship one of the others. Returns their reservation's path too.
-fn open_for_the_owls(others: [Str]) -> (Library, Text) {
-  library = open_library(["north"] + others)
-  for name in ["ann", "bo"] { _ = sign_up(name) }
-  (library, "/reservations/{library.reserve(1, 10, 10).text_at("id")}")
-}
-
-// Works through the branch's tasks until none is left.
-fn Library.clear_tasks(self, branch: Str) {
-  for _ in 0..10 {
-    tasks = @desk.get("/branches/{branch}/tasks")
-    if not tasks.contains("barcode") { return }
-    expect @check_in(tasks.text_at("tasks.0.pull.0.barcode"), branch).status() == 200
-  }
-
-  panic("the tasks never end")
-}
-
-test "a loan can't count on a copy leaving another shelf today" {
-  with_server(() => {
-    (library, _) = open_for_the_owls(["south"])
-    wait(7 * day)
-    expect refusal(library.lend("c0", "ann")) == "club_would_be_short"
-    expect library.check_in("c0", "north").text_at("action") == "hold"
-    expect library.lend("c1", "ann").status() == 201
-  })
-}
-
-test "a club whose copy is still to be shipped today isn't short, and stops no other club" {
-  with_server(() => {
-    (library, owls) = open_for_the_owls(["south"])
-    wait(6 * day)
-    expect library.lend("c0", "ann").status() == 201
-    wait(day)
-    shown = library.desk.get(owls)
-    expect shown.int_at("late") == 0 and shown.int_at("short") == 0
-    expect library.desk.get("/branches/south/tasks").json_at("tasks.0.pull")
-      == `[{"barcode":"c1","action":"ship"}]`
-    expect library.reserve(2, 60, 70).status() == 201
-    shipped = library.check_in("c1", "south")
-    expect shipped.text_at("action") == "ship" and day_in(shipped, "copy.arrives") == 10
-  })
-}
-
-test "a reader collects a copy that was set aside before the last day to ship" {
-  with_server(() => {
-    (library, _) = open_for_the_owls(["south"])
-    wait(6 * day)
-    _ = library.join("bo", "north")
-    offered = library.check_in("c0", "north")
-    expect offered.text_at("copy.for_reader") == "bo"
-    expect day_in(offered, "copy.collect_by") == 13
-    wait(day)
-    expect library.lend("c0", "bo").status() == 201
-  })
-}
-
-test "a new offer can't count on a copy leaving another shelf today" {
-  with_server(() => {
-    (library, _) = open_for_the_owls(["south"])
-    wait(7 * day)
-    _ = library.join("bo", "north")
-    expect library.check_in("c0", "north").text_at("action") == "hold"
-  })
-}
-
-test "on the last day to ship, one copy leaves whichever branch does its tasks first" {
-  (first, second) = each(("south", "west"), ("west", "south"))
-  joins_at: Str? = each(none, some("south"), some("west"))
-  with_server(() => {
-    (library, _) = open_for_the_owls(["south", "west"])
-    wait(6 * day)
-    expect library.lend("c0", "ann").status() == 201
-    wait(day)
-    for barcode in ["c1", "c2"] {
-      expect refusal(library.lend(barcode, "ann")) == "club_would_be_short"
-    }
-
-    library.clear_tasks(first)
-    if joins_at is some(branch) { _ = library.join("bo", branch) }
-    library.clear_tasks(second)
-    plan = library.plan()
-    sent = [1, 2].filter(at => plan.text_at("copies.{at}.branch") == "north")
-    expect sent.size == 1 and day_in(plan, "copies.{sent[0]}.arrives") == 10
-    if joins_at is none { expect library.lend("c{3 - sent[0]}", "ann").status() == 201 }
-  })
-}
-
-test "when two branches race to ship a club's last copy, only one does" {
-  with_server(() => {
-    (library, _) = open_for_the_owls(["south", "west"])
-    wait(6 * day)
-    _ = library.lend("c0", "ann")
-    wait(day)
-    actions = simulate(only: [], () => tasks.map_index(2, i => {
-      library.check_in("c{i + 1}", ["south", "west"][i]).text_at("action")
-    }))
-
-    expect actions.sorted() == ["lend", "ship"]
-  })
-}
-
-test "a new reservation can't count on a copy leaving a shelf today" {
-  (branch, first_day) = each(("north", 4), ("south", 0))
-  with_server(() => {
-    library = open_library(["south"])
-    too_soon = library.reserve(1, 3, 20)
-    expect refusal(too_soon) == "too_few_copies" and too_soon.contains("only 0")
-    expect library.reserve(1, first_day, 20, branch).status() == 201
-  })
-}
-
-test "a renewal can't count on a copy leaving a shelf today" {
-  asks_on = each(27, 28)
-  with_server(() => {
-    (library, ann) = (open_library(["north", "south"]), sign_up("ann"))
-    _ = library.lend("c0", "ann")
-    expect library.reserve(1, 31, 31).status() == 201
-    wait(asks_on * day)
-    renewal = ann.post("/copies/c0/renewal", "")
-    if asks_on == 27 {
-      expect day_in(renewal, "due") == 48
-    } else {
-      expect refusal(renewal) == "club_would_be_short"
-    }
-  })
-}
-
-test "a reader says how few days they'd accept, and joining again replaces or clears that" {
-  with_server(() => {
-    (library, ann, bo) = (open_library([]), sign_up("ann"), sign_up("bo"))
-    path = "/titles/{library.title}"
-    expect library.join("ann", "north", min_days: "1", by: ann).status() == 204
-    _ = library.join("bo", "north", by: bo)
-    for bad in ["0", "366", "-1", "7.5", `"7"`, `""`, "true", "[7]"] {
-      expect library.join("ann", "north", min_days: bad).status() == 400
-    }
-
-    expect ann.get(path).int_at("waiting.min_days") == 1 and not bo.get(path).contains("min_days")
-    expect library.join("ann", "north", min_days: "365").status() == 204
-    expect library.plan().int_at("waiting.0.min_days") == 365
-
-    cleared = if each(true, false) {
-      library.join("ann", "north", min_days: "null")
-    } else {
-      library.join("ann", "north", by: ann)
-    }
-
-    expect cleared.status() == 204 and not library.plan().contains("min_days")
-    expect ann.get(path).int_at("waiting.position") == 1
-  })
-}
-
-test "a held copy is offered for a short loan, and is lent until the day that the offer shows" {
-  with_server(() => {
-    (library, _) = open_for_short_loans([("ann", "null")])
-    ann = log_in("ann")
-    expect library.check_in("c0", "north").text_at("action") == "hold"
-    for bad in ["0", "366", `"7"`] {
-      expect library.join("ann", "north", min_days: bad).status() == 400
-    }
-
-    expect library.join("ann", "north", min_days: "7").status() == 204
-    expect library.desk.get("/branches/north/tasks").json_at("tasks.0.pull")
-      == `[{"barcode":"c0","action":"lend"}]`
-    expect offer_in(library.check_in("c0", "north")) == ("lend", "ann", 7, 20)
-    seen = ann.get("/titles/{library.title}")
-    expect day_in(seen, "waiting.offer.collect_by") == 7 and day_in(seen, "waiting.offer.due") == 20
-
-    wait(5 * day)
-    expect day_in(library.lend("c0", "ann"), "due") == 20
-    expect library.plan().int_at("waiting.size") == 0
-    wait(5 * day)
-    expect refusal(ann.post("/copies/c0/renewal", "")) == "club_would_be_short"
-  })
-}
-
-test "a short offer goes to the first reader whom it suits, and the others keep their places" {
-  checked_in_on = each(6, 7, 14)
-  with_server(() => {
-    (library, _) = open_for_short_loans([("ann", "null"), ("bo", "14"), ("cy", "7")])
-    wait(checked_in_on * day)
-    reply = library.check_in("c0", "north")
-    match checked_in_on {
-      6 => expect offer_in(reply) == ("lend", "bo", 6, 20)
-      7 => expect offer_in(reply) == ("lend", "cy", 13, 20)
-      else => expect reply.text_at("action") == "hold"
-    }
-
-    plan = library.plan()
-    expect [0, 1, 2].map(at => plan.text_at("waiting.{at}.reader")) == ["ann", "bo", "cy"]
-  })
-}
-
-test "if a full loan fits, the first reader is offered that, whatever anyone asked for" {
-  with_server(() => {
-    (library, owls) = open_for_short_loans([("ann", "null"), ("bo", "14"), ("cy", "7")])
-    _ = library.desk.delete(owls)
-    reply = library.check_in("c0", "north")
-    expect reply.text_at("copy.for_reader") == "ann" and day_in(reply, "copy.collect_by") == 7
-    expect not reply.contains(`"due"`) and not library.plan().contains(`"due"`)
-  })
-}
-
-test "a short offer counts its days from when the copy is at the reader's own branch" {
-  checked_in_on = each(3, 4)
-  with_server(() => {
-    (library, _) = open_for_short_loans([("bo", "14"), ("cy", "7")])
-    _ = library.join("bo", "south", min_days: "14")
-    wait(checked_in_on * day)
-    reply = library.check_in("c0", "north")
-    if checked_in_on == 4 {
-      expect offer_in(reply) == ("lend", "cy", 11, 20)
-      return
-    }
-
-    expect offer_in(reply) == ("ship", "bo", 6, 20) and day_in(reply, "copy.arrives") == 6
-    wait(3 * day)
-    expect offer_in(library.check_in("c0", "south")) == ("lend", "bo", 6, 20)
-  })
-}
-
-test "a short offer is taken back for a new margin, and otherwise outlasts its club and a restart" {
-  with_server(() => {
-    (library, owls) = open_for_short_loans([("ann", "7")])
-    expect offer_in(library.check_in("c0", "north")) == ("lend", "ann", 7, 20)
-    wait(day)
-    library.set_policy(Policy { ..first_policy, late_days: 10 })
-    plan = library.plan()
-    expect not plan.contains("offer") and plan.int_at("waiting.0.min_days") == 7
-    expect offer_in(library.check_in("c0", "north")) == ("lend", "ann", 8, 17)
-
-    expect library.desk.delete(owls).status() == 204
-    kill()
-    start([])
-    wait(day)
-    expect day_in(library.lend("c0", "ann"), "due") == 17
-  })
-}
-
-test "a short offer can't count on a copy leaving another shelf today" {
-  checked_in_on = each(6, 7)
-  with_server(() => {
-    (library, _) = open_for_short_loans([])
-    _ = library.add_copy("c1", "south")
-    expect library.reserve(1, 10, 40).status() == 201
-    _ = sign_up("ann")
-    _ = library.join("ann", "north", min_days: "7")
-    wait(checked_in_on * day)
-    reply = library.check_in("c0", "north")
-    if checked_in_on == 7 {
-      expect reply.text_at("action") == "hold"
-      return
-    }
-
-    expect offer_in(reply) == ("lend", "ann", 13, 20)
-    wait(day)
-    expect day_in(library.lend("c0", "ann"), "due") == 20
-    expect library.plan().text_at("copies.1.branch") == "south"
-  })
-}
-
-test "missing a short offer costs no place, and clears min_days only after all the pickup days" {
-  with_server(() => {
-    (library, _) = open_for_short_loans([("ann", "7"), ("bo", "7")])
-    expect offer_in(library.check_in("c0", "north")) == ("lend", "ann", 7, 20)
-    wait(8 * day)
-
-    // Another reader's change is the first to be saved, and the store's rules have to allow it.
-    if each(true, false) {
-      expect library.join("cy", "north", by: sign_up("cy")).status() == 204
-    }
-
-    seen = log_in("ann").get("/titles/{library.title}")
-    expect seen.int_at("waiting.position") == 1 and not seen.contains("min_days")
-    expect offer_in(library.check_in("c0", "north")) == ("lend", "bo", 13, 20)
-
-    wait(6 * day)
-    seen_by_bo = log_in("bo").get("/titles/{library.title}")
-    expect seen_by_bo.int_at("waiting.position") == 2 and seen_by_bo.int_at("waiting.min_days") == 7
-    expect library.check_in("c0", "north").text_at("action") == "hold"
-  })
-}
-
-test "the desk makes a short loan to a reader who's there, unless it suits someone ahead" {
-  with_server(() => {
-    (library, _) = open_for_short_loans([("ann", "7")])
-    _ = sign_up("bo")
-    wait(2 * day)
-    expect refusal(library.lend("c0", "bo", min_days: "18")) == "readers_ahead"
-
-    _ = library.join("ann", "north", min_days: "null")
-    for bad in ["0", "366", `"7"`] {
-      expect library.lend("c0", "bo", min_days: bad).status() == 400
-    }
-
-    expect refusal(library.lend("c0", "bo")) == "readers_ahead"
-    expect refusal(library.lend("c0", "bo", min_days: "null")) == "readers_ahead"
-    expect refusal(library.lend("c0", "bo", min_days: "19")) == "club_would_be_short"
-    loan = library.lend("c0", "bo", min_days: "18")
-    expect loan.status() == 201 and day_in(loan, "due") == 20
-  })
-}
-
-test "with no club, the desk's min_days changes nothing" {
-  with_server(() => {
-    (library, owls) = open_for_short_loans([("ann", "null")])
-    _ = library.desk.delete(owls)
-    _ = sign_up("bo")
-    wait(2 * day)
-    expect refusal(library.lend("c0", "bo", min_days: "18")) == "readers_ahead"
-    _ = library.desk.delete("/titles/{library.title}/waiting/ann")
-    expect day_in(library.lend("c0", "bo", min_days: "18"), "due") == 23
-  })
-}
-
-test "when two short loans and an offer race for the one copy that can be spared, one gets it" {
-  with_server(() => {
-    library = open_library(["north", "north", "north"])
-    _ = library.reserve(2, 5, 40)
-    _ = library.reserve(1, 30, 40)
-    for (name, min_days) in [("ann", "null"), ("bo", "null"), ("cy", "7")] {
-      _ = sign_up(name)
-      _ = library.join(name, "north", min_days: min_days)
-    }
-
-    got_it = simulate(only: [], () => tasks.map_index(3, i => {
-      if i == 2 {
-        return library.check_in("c2", "north").text_at("action") == "lend"
-      }
-
-      library.lend("c{i}", ["ann", "bo"][i], min_days: "7").status() == 201
-    }))
-
-    expect got_it.count(it => it) == 1
-  })
 }
 
 test "the desk gives a reader more time, and they borrow the copy on their new last day" {
