@@ -55,6 +55,38 @@ test "a club can collect until the day that it was told, whatever the pickup day
   })
 }
 
+test "a club borrows what it reserved at its own branch, and that can't be renewed or lent on" {
+  with_server(() => {
+    (library, _) = (open_library(["north", "north", "south"]), sign_up("ann"))
+    owls = library.reserve(1, 0, 20).text_at("id")
+    expect refusal(library.lend_to_club("c2", owls)) == "wrong_branch"
+    expect library.lend_to_club("c0", owls).status() == 201
+    expect refusal(library.lend_to_club("c1", owls)) == "all_collected"
+    expect refusal(library.desk.post("/copies/c0/renewal", "")) == "club_loan"
+    expect refusal(library.desk.post("/copies/c1/renewal", "")) == "not_on_loan"
+    expect refusal(library.lend("c0", "ann")) == "not_checked_in"
+  })
+}
+
+test "a club that cancels keeps the copy that it has borrowed, and frees the one that's held" {
+  with_server(() => {
+    (library, _) = (open_library(["north", "north"]), sign_up("ann"))
+    lee = appoint(library.boss, "lee", "leader")
+    owls = library.reserve(2, 0, 20, by: lee).text_at("id")
+    expect library.lend_to_club("c0", owls).status() == 201
+    expect library.check_in("c1", "north").text_at("action") == "hold"
+    expect lee.delete("/reservations/{owls}").status() == 204
+
+    seen = lee.get("/titles/{library.title}")
+    expect seen.int_at("reservations.size") == 0 and seen.int_at("loans.size") == 1
+    expect seen.text_at("loans.0.barcode") == "c0" and day_in(seen, "loans.0.due") == 20
+    expect refusal(lee.post("/copies/c0/renewal", "")) == "club_loan"
+    expect library.desk.get("/branches/north/tasks").json_at("tasks.0.pull")
+      == `[{"barcode":"c1","action":"lend"}]`
+    expect day_in(library.lend("c1", "ann"), "due") == 21
+  })
+}
+
 // Returns how many of the club's copies show as late, and how many as short.
 fn Library.late_and_short(self, club: Str) -> (Int, Int) {
   shown = @desk.get("/reservations/{club}")

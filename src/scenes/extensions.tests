@@ -1,6 +1,7 @@
 // Giving a reader more time to collect.
 import tasks
 import server/scenarios { day, kill, start, wait }
+import ../calendar { first_policy, Policy }
 import ../main { with_server }
 import ./helpers {
   appoint, day_in, offer_in, open_for_short_loans, open_library, open_with_an_offer, refusal,
@@ -114,6 +115,25 @@ test "missing a later date at a branch that the reader has left doesn't cost the
     reply = library.extend("c0", "3")
     expect reply.text_at("branch") == "north" and day_in(reply, "collect_by") == 10
     wait(10 * day)
+    seen = ann.get("/titles/{library.title}")
+    expect seen.int_at("waiting.position") == 1 and not seen.contains("offer")
+  })
+}
+
+test "an offer that was cut short costs no place, even once it's extended past her last day" {
+  with_server(() => {
+    (library, ann) = (open_library(["south"]), sign_up("ann"))
+    owls = library.reserve(1, 41, 50).text_at("id")
+    _ = library.join("ann", "north", by: ann)
+    _ = library.join("bo", "north", by: sign_up("bo"))
+    expect offer_in(library.check_in("c0", "south")) == ("ship", "ann", 10, none)
+    wait(day)
+    library.set_policy(Policy { ..first_policy, late_days: 9 })
+    expect offer_in(library.check_in("c0", "north")) == ("lend", "ann", 8, none)
+    expect library.desk.delete("/reservations/{owls}").status() == 204
+    expect day_in(library.extend("c0", "5"), "collect_by") == 13
+
+    wait(13 * day)
     seen = ann.get("/titles/{library.title}")
     expect seen.int_at("waiting.position") == 1 and not seen.contains("offer")
   })

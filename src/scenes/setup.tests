@@ -65,3 +65,12 @@ test "a member can wait, borrow and be given a role, whatever name they joined w
     expect set_role(library.boss, in_path, "leader").status() == 204
   })
 }
+
+test "logging out ends just that session" {
+  with_server(() => {
+    _ = sign_up("ann")
+    (one, other) = (log_in("ann"), log_in("ann"))
+    expect one.post("/logout", "").status() == 204
+    expect one.get("/policy").status() == 401 and other.get("/policy").status() == 200
+  })
+}

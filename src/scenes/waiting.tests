@@ -99,6 +99,21 @@ test "a check-in updates the readers' expected dates" {
   })
 }
 
+test "removing the only copy ends its loan, and leaves a reader their place with no dates" {
+  with_server(() => {
+    (library, bo, cy) = (open_library(["north"]), sign_up("bo"), sign_up("cy"))
+    path = "/titles/{library.title}"
+    expect library.lend("c0", "bo").status() == 201
+    _ = library.join("cy", "north", by: cy)
+    expect day_in(cy.get(path), "waiting.expected") == 21
+
+    expect library.desk.delete("/copies/c0").status() == 204
+    expect bo.get(path).int_at("loans.size") == 0
+    expect cy.get(path).int_at("waiting.position") == 1 and not cy.get(path).contains("expected")
+    expect bo.delete("{path}/waiting/bo").status() == 204  // He isn't on the list.
+  })
+}
+
 test "expected dates count short loans, and show when each loan would be due" {
   with_server(() => {
     (library, _) = open_for_short_loans([("ann", "null"), ("bo", "7")])
