@@ -192,7 +192,7 @@ Only tested:
   a club or a short loan. The seasons compare those with the search of every arrangement.
 - That expected dates and due dates come true if everyone is punctual. The seasons live through each
   day to see.
-- That a full offer goes to its reader's own branch if there's time. That an offer is only taken back
+- That an offer of a full loan goes to its reader's own branch if there's time. That an offer is only taken back
   for a club that needs it, and then stays ended, whether or not anything was saved that day.
 - That a reservation or an offer which an earlier release saved keeps its last day to collect too.
 - That a member's replies, including refusals, are the same whoever else borrows, waits or reserves.

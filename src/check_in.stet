@@ -10,12 +10,13 @@ pub fn Title.check_in(edit self, item: Size, branch: Str, today: Today) {
   spec loan_fits =
     in_hand.can_spare_if(vans_for_loan, item, today.day + today.policy.loan_days, today)
 
-  // Once the copy is in hand, it only saves the decision, and the day that this gives a reader.
+  // Once the copy is in hand, it only saves the decision, and the last day that this gives a
+  // reader.
   claim if stays {
     self == old self
   } else {
     decided = in_hand.with_place(item, in_hand.best_place(item, branch, today, vans_for_loan))
-    @only_gives_time(decided, item)
+    @only_records_last_day(decided, item)
   }
 
   claim stays or @items[item].place.is_instruction(branch, @reservations, today)
@@ -35,8 +36,8 @@ pub fn Title.check_in(edit self, item: Size, branch: Str, today: Today) {
       and (offer.due is not none or in_hand.all_ahead_are_served(offer.reader))
   }
 
-  // An offer of a full loan lasts for the pickup days, and until any day that its reader has been
-  // given, unless the clubs can't spare it for that long.
+  // An offer of a full loan lasts for the pickup days, and until its reader's last day,
+  // unless the clubs can't spare it for that long.
   claim if not stays and @items[item].place.offer() is some(offer) and offer.due is none {
     in_hand.lasts_as_owed(item, @items[item].place, today, vans_for_loan)
   }
@@ -75,7 +76,7 @@ pub fn Title.check_in(edit self, item: Size, branch: Str, today: Today) {
   vans: Vans = if @items[item].place.offer() is none { :gone } else { :to_leave }
   self = @with_in_hand(item, branch, today)
   @items[item].place = @best_place(item, branch, today, vans)
-  @record_day_given(item)
+  @record_last_day(item)
 }
 
 // Returns the title as it stands with the copy at this desk, and meant for nobody. If it wasn't
@@ -107,8 +108,8 @@ pub fn Title.offer_if_checked_in(self, item: Size, today: Today) -> Offer? {
 }
 
 // The copy stays at this branch, or leaves it today for a reader or a club. A club's copy goes to
-// the club's branch, and a reader can collect theirs from when it's there. It's only a full offer,
-// which can cost them their place, if they then have all of the pickup days.
+// the club's branch, and a reader can collect theirs from when it's there. It's only costly to
+// miss if they then have all of the pickup days.
 spec fn Place.is_instruction(self, from: Str, clubs: [Reservation], today: Today) -> Bool {
   (to, ready, purpose) = match self {
     :at_branch(branch, purpose) if branch == from => (branch, today.day, purpose)
@@ -120,7 +121,7 @@ spec fn Place.is_instruction(self, from: Str, clubs: [Reservation], today: Today
   match purpose {
     :anyone => to == from
     :reader(offer) => ready <= offer.collect_by
-      and (not offer.is_full or ready + today.policy.pickup_days <= offer.collect_by)
+      and (not offer.is_costly_to_miss or ready + today.policy.pickup_days <= offer.collect_by)
     :club(id) => any club in clubs { club.id == id and club.branch == to }
     :undecided => false
   }
@@ -136,7 +137,7 @@ spec fn Title.lasts_as_owed(self, item: Int, place: Place, today: Today, vans: V
       and offer.collect_by <= owed
       and (offer.collect_by == owed
         or not @can_spare_if(vans, item, offer.last_due(today) + 1, today))
-      and offer.is_full == (offer.collect_by == owed and place.branch() == waiter.branch)
+      and offer.is_costly_to_miss == (offer.collect_by == owed and place.branch() == waiter.branch)
   }
 }
 
@@ -248,11 +249,10 @@ fn Title.place_for_reader(
   is_shipped =
     waiter.branch != branch and @can_stay_out(item, today.due_after(arrives), plan, today, vans)
   (to, ready): (Str, Day) = if is_shipped { (waiter.branch, arrives) } else { (branch, today.day) }
-  owed = waiter.collect_by(ready, today)
+  owed = waiter.uncut_offer_end(ready, today)
   (earliest, latest) = (today.due_after(ready), today.due_after(owed))
   collect_by = @latest_due(item, earliest, latest, plan, today, vans) - today.policy.loan_days
-  is_full = to == waiter.branch and collect_by == owed
-  place_for(:reader(Offer { reader: waiter.reader, collect_by, is_full }), branch, to, today)
+  place_for(:reader(waiter.offer(to, ready, collect_by, due: none, today)), branch, to, today)
 }
 
 // Returns the latest due date that fits, up to `latest`, given that `earliest` does. Once one

@@ -26,8 +26,8 @@ pub fn club(copies: CopyCount, first_day: Day, last_day: Day) -> Reservation {
   }
 }
 
-pub fn offer(reader: Str, collect_by: Day, is_full: Bool = true) -> Purpose {
-  :reader(Offer { reader, collect_by, is_full })
+pub fn offer(reader: Str, collect_by: Day, is_costly_to_miss: Bool = true) -> Purpose {
+  :reader(Offer { reader, collect_by, is_costly_to_miss })
 }
 
 pub fn short_offer(
@@ -35,7 +35,7 @@ pub fn short_offer(
   collect_by: Day,
   due: Day,
   min_days: SomeDays = 7,
-  is_full: Bool = true,
+  is_costly_to_miss: Bool = true,
 ) -> Purpose {
-  :reader(Offer { reader, collect_by, is_full, due, min_days })
+  :reader(Offer { reader, collect_by, is_costly_to_miss, due, min_days })
 }

@@ -7,12 +7,11 @@ pub fn Title.extend(edit self, item: Size, days: ExtraDays, today: Today) {
   spec was = old self
   spec place = was.items[item].place
 
-  // Only that offer's date moves, and the day that its reader has been given. A refusal changes
-  // nothing.
+  // Only that offer's date moves, and its reader's last day. A refusal changes nothing.
   claim if succeeds {
     place is :at_branch(branch, :reader(offer)) and {
       later = Offer { ..offer, collect_by: offer.collect_by + days }
-      @only_gives_time(was.with_place(item, :at_branch(branch, :reader(later))), item)
+      @only_records_last_day(was.with_place(item, :at_branch(branch, :reader(later))), item)
     }
   } else {
     self == was
@@ -45,7 +44,7 @@ pub fn Title.extend(edit self, item: Size, days: ExtraDays, today: Today) {
 
   var trial = copy self
   trial.items[item].place = :at_branch(branch, :reader(Offer { ..offer, collect_by }))
-  trial.record_day_given(item)
+  trial.record_last_day(item)
 
   // Today's vans make no difference. Any club that this copy could still have reached can also be
   // reached by a copy that leaves a shelf tomorrow.

@@ -65,7 +65,7 @@ test "a held copy is pulled for each reader who'd be offered a short loan" {
   title.join("cy", "north", 14)
   expect pulls_at("north", title, on(0)).map(pull => pull.place) == [
     :in_transit("south", 3, short_offer("bo", 10, 20)),
-    :at_branch("north", short_offer("cy", 6, 20, min_days: 14, is_full: false)),
+    :at_branch("north", short_offer("cy", 6, 20, min_days: 14, is_costly_to_miss: false)),
   ]
 
   expect pulls_at("north", title, on(10)).size == 1 and pulls_at("north", title, on(11)) == []

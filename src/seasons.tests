@@ -18,7 +18,8 @@ type Season {
   promised: List<Text> = [],  // the clubs that have no excuse for going short
   told: Map<Text, Day> = Map(),  // each club's last day to collect, as it was confirmed
   asked: Map<Text, SomeDays> = Map(),  // each reader's `min_days`, as of their last short offer
-  given: Map<Int, Day> = Map(),  // by ticket, the latest day to collect that any offer has shown
+  // by ticket, the latest day to collect that any offer has shown
+  last_days: Map<Int, Day> = Map(),
   has_short_loans: Bool = false,  // Full loans are longer, and most readers accept less.
   clubs: Int = 0,
 }
@@ -174,12 +175,12 @@ fn Season.catch_up(edit self) {
     and title_changes.gives_no_time(was, @title)
     and title_changes.keeps_others_reservations("someone", false, was, @title, day)
 
-  // Nobody loses their place while they still have a day that they were given.
+  // Nobody loses their place before their last day is over.
   for waiter in was.waiting.filter(it => @title.find_waiter(it.reader) is none) {
     expect was.item_offered_to(waiter.reader) is some(item)
       and was.items[item].place.offer() is some(offer)
       and offer.collect_by < day
-    if @given.get(waiter.ticket) is some(last) { expect last < day }
+    if @last_days.get(waiter.ticket) is some(last) { expect last < day }
   }
 
   @line.retain(reader => @title.find_waiter(reader) is not none)
@@ -457,7 +458,7 @@ fn Season.scan(edit self, item: Size, take branch: Text) {
   if was.title.items[item].place is :at_branch(_, :reader(_)) { return }
   @check_instruction(item)
   @check_short_offer(item, branch, was)
-  @check_full_offer(item, branch, was)
+  @check_offer_of_full_loan(item, branch, was)
   @note_day_shown(item)
   is_offered = @title.items[item].place.offer() is not none
   if was.can_serve_all(none, none) {
@@ -478,17 +479,17 @@ fn Season.scan(edit self, item: Size, take branch: Text) {
 fn Season.note_day_shown(edit self, item: Size) {
   offer = @title.items[item].place.offer() else return
   ticket = @waiter(offer.reader).ticket
-  @given[ticket] = max(offer.collect_by, @given.get(ticket) else 0)
+  @last_days[ticket] = max(offer.collect_by, @last_days.get(ticket) else 0)
 }
 
 // The day until which a new offer should last, if its copy is ready on `ready`.
 fn Season.owed_until(self, waiter: Waiter, ready: Day) -> Day {
-  max(ready + @today.policy.pickup_days, @given.get(waiter.ticket) else 0)
+  max(ready + @today.policy.pickup_days, @last_days.get(waiter.ticket) else 0)
 }
 
 // A new offer of a full loan lasts as long as is owed, or else for as long as its loan fits. Only
 // the first kind can cost a place.
-fn Season.check_full_offer(self, item: Size, branch: Str, was: Season) {
+fn Season.check_offer_of_full_loan(self, item: Size, branch: Str, was: Season) {
   place = @title.items[item].place
   offer = place.offer() else return
   if offer.due is not none { return }
@@ -496,7 +497,7 @@ fn Season.check_full_offer(self, item: Size, branch: Str, was: Season) {
   ready = if place.branch() == branch { @today.day } else { @reaches(waiter, branch) }
   owed = @owed_until(waiter, ready)
   expect offer.collect_by <= owed
-  expect offer.is_full == (offer.collect_by == owed and place.branch() == waiter.branch)
+  expect offer.is_costly_to_miss == (offer.collect_by == owed and place.branch() == waiter.branch)
   if offer.collect_by < owed {
     stuck = if was.title.items[item].place.offer() is none { was.shelved() } else { [] }
     expect not @can_serve_all(item, none, stuck, offer.collect_by + 1 + @today.policy.loan_days)
@@ -571,8 +572,8 @@ fn Season.short_offer(self, item: Size, branch: Str, stuck: [Size]) -> Offer? {
   first = try askers.first_where(waiter => @suits(waiter, branch, due))
   (ready, min_days) = (@reaches(first, branch), try first.min_days)
   collect_by = min(@owed_until(first, ready), due - min_days)
-  is_full = collect_by >= ready + @today.policy.pickup_days
-  Offer { reader: first.reader, collect_by, is_full, due, min_days }
+  is_costly_to_miss = collect_by >= ready + @today.policy.pickup_days
+  Offer { reader: first.reader, collect_by, is_costly_to_miss, due, min_days }
 }
 
 // Tries every due date that's sooner than a full loan's, from the latest.

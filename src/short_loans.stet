@@ -33,10 +33,9 @@ fn Title.place_for_short_loan(
   for waiter in @waiting {
     min_days = waiter.min_days else continue
     ready = if waiter.branch == branch { today.day } else { today.arrival(today.day) }
-    collect_by = min(waiter.collect_by(ready, today), due - min_days)
+    collect_by = min(waiter.uncut_offer_end(ready, today), due - min_days)
     if collect_by < ready or @item_offered_to(waiter.reader) is not none { continue }
-    is_full = collect_by >= today.collect_by(ready)
-    offer = Offer { reader: waiter.reader, collect_by, is_full, due, min_days }
+    offer = waiter.offer(waiter.branch, ready, collect_by, due, today)
     return place_for(:reader(offer), branch, waiter.branch, today)
   }
 
@@ -107,7 +106,7 @@ spec fn Title.is_short_offer(self, place: Place, from: Str, today: Today) -> Boo
         and waiter.min_days is some(days)
         and offer.min_days == days
         and offer.collect_by == min(waiter.owed_until(ready, today), due - days)
-        and offer.is_full == (offer.collect_by >= ready + today.policy.pickup_days)
+        and offer.is_costly_to_miss == (offer.collect_by >= ready + today.policy.pickup_days)
     }
 }
 

@@ -166,7 +166,7 @@ test "only staff change someone else's place on a waiting list" {
   expect may_edit("bo", role, "wanted", title => title.join("bo", "south"))
 }
 
-test "anyone's change may drop a reader who has missed a full offer, but not a day sooner" {
+test "anyone's change may drop a reader who has missed a full loan, but not a day sooner" {
   expect may_edit_on(8, "cy", :reader, "offered", title => title.leave("ann"))
   expect not may_edit_on(7, "cy", :reader, "offered", title => title.leave("ann"))
   expect not may_edit_on(20, "cy", :reader, "offered", title => title.leave("bo"))

@@ -45,12 +45,12 @@ pub Title is store.Row {
   fn upgrade(take old: TitleV1) -> Title {
     TitleV1 { name, author, items, reservations, waiting, next_ticket, caught_up_to } = take old
     var title = Title { name, author, items, reservations, waiting, next_ticket, caught_up_to }
-    for item in 0..title.items.size { title.record_day_given(item) }
+    for item in 0..title.items.size { title.record_last_day(item) }
     title
   }
 }
 
-// A title as earlier releases saved it, when only an extension's date went into `given_until`.
+// A title as earlier releases saved it, when only an extension's date became a reader's `last_day`.
 data TitleV1 {
   name: Text,
   author: Text,
@@ -136,11 +136,11 @@ pub fn Title.catch_up(edit self, today: Today) {
   claim @only_ends_offers(was)
 
   // No club is dropped until its last day is over, and no reader's entry changes unless they missed
-  // a full offer at their own branch. Nobody is added.
+  // a costly offer at their own branch. Nobody is added.
   claim @reservations == was.reservations.filter(club => today.day <= club.last_day)
   claim @only_loses_absent(was, today)
 
-  // Nobody loses their place while they have a day that they were given, or one on their offer.
+  // Nobody loses their place before their last day is over, or the one on their offer.
   claim if was.is_in_order() {
     every before in was.waiting {
       has_an_offer = any item in was.items {
@@ -149,7 +149,7 @@ pub fn Title.catch_up(edit self, today: Today) {
           and today.day <= offer.collect_by
       }
 
-      if before.has_until(today.day) or has_an_offer {
+      if before.last_day_is_at_least(today.day) or has_an_offer {
         any waiter in @waiting {
           waiter.reader == before.reader and waiter.ticket == before.ticket
         }

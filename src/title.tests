@@ -453,10 +453,10 @@ test "as a club's date nears, a reader gets less time to collect, and then has t
   title.join("bo", "north")
   (day, place): (Day, Place) = each(
     (9, :in_transit("south", 12, offer("ann", 19))),
-    (10, :in_transit("south", 13, offer("ann", 19, is_full: false))),
-    (16, :in_transit("south", 19, offer("ann", 19, is_full: false))),
-    (17, :at_branch("north", offer("ann", 19, is_full: false))),
-    (19, :at_branch("north", offer("ann", 19, is_full: false))),
+    (10, :in_transit("south", 13, offer("ann", 19, is_costly_to_miss: false))),
+    (16, :in_transit("south", 19, offer("ann", 19, is_costly_to_miss: false))),
+    (17, :at_branch("north", offer("ann", 19, is_costly_to_miss: false))),
+    (19, :at_branch("north", offer("ann", 19, is_costly_to_miss: false))),
     (20, :at_branch("north", :club("50"))),
   )
 
@@ -479,7 +479,7 @@ test "a waiting list has a quota" {
   title.join("0", "south")
 }
 
-test "a reader who doesn't collect a full offer loses their place" {
+test "a reader who doesn't collect a full loan in time loses their place" {
   var title = stocked(["north"])
   for reader in ["ann", "bo"] { title.join(reader, "north") }
   _ = title.scan(0, "north", 0)
@@ -501,7 +501,7 @@ test "a reader who had fewer than the pickup days to collect keeps their place" 
   var title = stocked(["north"])
   title.reserve(club(1, 33, 60), on(0))
   title.join("ann", "north")
-  expect title.scan(0, "north", 0) == :at_branch("north", offer("ann", 2, is_full: false))
+  expect title.scan(0, "north", 0) == :at_branch("north", offer("ann", 2, is_costly_to_miss: false))
   expect title.scan(0, "north", 3) == :at_branch("north", :club("33"))
   expect title.readers() == ["ann"]
 }
@@ -636,7 +636,7 @@ test "a full loan suits a reader who asked for more days, and a short one doesn'
   var title = stocked(["north"])
   title.reserve(club(1, 31, 40), on(0))
   title.join("ann", "north", each(21, 365))
-  (day, purpose) = each((0, offer("ann", 0, is_full: false)), (1, Purpose.club("31")))
+  (day, purpose) = each((0, offer("ann", 0, is_costly_to_miss: false)), (1, Purpose.club("31")))
   expect title.scan(0, "north", day) == :at_branch("north", purpose)
 }
 
@@ -695,7 +695,7 @@ test "a reader keeps their min_days if the short offer that they miss is at a br
   (branch, min_days): (Text, SomeDays?) = each(("south", some(5)), ("north", none))
   title.join("ann", branch, 5)
   title.catch_up(on(8))
-  expect title.waiting == [Waiter { reader: "ann", branch, ticket: 0, min_days, given_until: 7 }]
+  expect title.waiting == [Waiter { reader: "ann", branch, ticket: 0, min_days, last_day: 7 }]
 }
 
 test "a reader keeps their min_days if their short offer's copy doesn't arrive" {
@@ -837,7 +837,7 @@ test "a short offer keeps its due date, and the days that its reader had asked f
 test "a short offer that an earlier release saved gets no more time, and is lent as before" {
   var title = held_for_a_club(["north"])
   title.join("ann", "north", 1)
-  saved = Offer { reader: "ann", collect_by: 7, is_full: true, due: 20 }
+  saved = Offer { reader: "ann", collect_by: 7, is_costly_to_miss: true, due: 20 }
   title.items[0].place = :at_branch("north", :reader(saved))
   expect title.extend(0, 1, on(0)) fails :too_few_days
   expect title.lend(0, "ann", on(7)).due == 20
@@ -858,7 +858,7 @@ test "missing a later date costs nothing if the reader first had fewer than the 
   var title = stocked(["north"])
   title.reserve(club(1, 33, 40), on(0))
   title.join("ann", "north")
-  expect title.scan(0, "north", 0) == :at_branch("north", offer("ann", 2, is_full: false))
+  expect title.scan(0, "north", 0) == :at_branch("north", offer("ann", 2, is_costly_to_miss: false))
   title.cancel(0)
   title.extend(0, 14, on(0))
   title.catch_up(on(17))
@@ -872,7 +872,7 @@ test "a little more time on a new offer doesn't take back the later day that the
   title.extend(1, 14, on(0))
   title.remove_item(1)
   title.reserve(club(1, 38, 50), on(0))
-  expect title.scan(0, "north", 0) == :at_branch("north", offer("ann", 7, is_full: false))
+  expect title.scan(0, "north", 0) == :at_branch("north", offer("ann", 7, is_costly_to_miss: false))
   title.cancel(0)
   title.extend(0, 1, on(0))
   expect title.scan(0, "north", 13) == :at_branch("north", offer("ann", 21))
@@ -888,11 +888,11 @@ test "a short offer lasts until its reader's last day, if that leaves their min_
   title.join("ann", "north", min_days)
 
   // Missing it still clears her `min_days` if it waited for all of the pickup days.
-  is_full = collect_by >= 8
+  is_costly_to_miss = collect_by >= 8
   expect title.scan(0, "north", 1)
-    == :at_branch("north", short_offer("ann", collect_by, 20, min_days, is_full))
+    == :at_branch("north", short_offer("ann", collect_by, 20, min_days, is_costly_to_miss))
   title.catch_up(on(11))
-  expect title.readers() == ["ann"] and (title.waiting[0].min_days is none) == is_full
+  expect title.readers() == ["ann"] and (title.waiting[0].min_days is none) == is_costly_to_miss
 }
 
 test "while a club is short anyway, an offer is still only cut short for a club that needs it" {
@@ -904,7 +904,7 @@ test "while a club is short anyway, an offer is still only cut short for a club 
   title.reserve(club(1, first_day, 50), on(0))
   for _ in 0..2 { title.remove_item(1) }
   expect title.scan(0, "north", 1)
-    == :at_branch("north", offer("ann", collect_by, is_full: collect_by == 10))
+    == :at_branch("north", offer("ann", collect_by, is_costly_to_miss: collect_by == 10))
   expect title.shortfalls_on(1) == [1, 0]
 }
 
@@ -921,10 +921,10 @@ test "a reader's last day outlasts their offer, but not their place in line" {
 }
 
 test "an offer that an earlier release saved counts toward its reader's last day" {
-  (given_until, last_day): (Day?, Day) = each((none, 10), (some(9), 10), (some(14), 14))
-  ann = Waiter { reader: "ann", branch: "north", ticket: 0, given_until }
+  (saved, last_day): (Day?, Day) = each((none, 10), (some(9), 10), (some(14), 14))
+  ann = Waiter { reader: "ann", branch: "north", ticket: 0, last_day: saved }
   bo = Waiter { reader: "bo", branch: "north", ticket: 1 }
-  place: Place = :in_transit("north", 3, offer("ann", 10, is_full: last_day == 10))
+  place: Place = :in_transit("north", 3, offer("ann", 10, is_costly_to_miss: last_day == 10))
   var title = Title.upgrade(TitleV1 {
     name: "Emma",
     author: "Austen",
@@ -933,7 +933,7 @@ test "an offer that an earlier release saved counts toward its reader's last day
     next_ticket: 2,
   })
 
-  expect title.waiting == [Waiter { ..ann, given_until: last_day }, bo]
+  expect title.waiting == [Waiter { ..ann, last_day }, bo]
   expect title.items[0].place == place
   expect title.scan(0, "north", 1) == :at_branch("north", offer("ann", last_day))
 }

@@ -40,14 +40,14 @@ fn is_released(member: Str, was: Place, now: Place, day: Day, may_take_back: Boo
 }
 
 // Returns whether nobody but this member has joined, left or changed their entry, except for those
-// who missed a full offer at their own branch. They may lose their place, or only their `min_days`
-// if it was for a short loan.
+// who missed a costly offer at their own branch. They may lose their place, or only their
+// `min_days` if it was for a short loan.
 pub fn keeps_others_waiting(member: Str, was: Title, now: Title, day: Day) -> Bool {
   var unexplained = copy now.waiting
   unexplained.retain(waiter => waiter.reader != member and not was.waiting.has(waiter))
   for waiter in was.waiting {
     if waiter.reader == member or now.waiting.has(waiter) { continue }
-    offer = missed_offer(waiter, was, day) else return false
+    offer = missed_costly_offer(waiter, was, day) else return false
     if offer.due is none { continue }
     _ = unexplained.remove(unexplained.find(Waiter { ..waiter, min_days: none }) else return false)
   }
@@ -55,12 +55,12 @@ pub fn keeps_others_waiting(member: Str, was: Title, now: Title, day: Day) -> Bo
   unexplained.is_empty()
 }
 
-fn missed_offer(waiter: Waiter, title: Title, day: Day) -> Offer? {
+fn missed_costly_offer(waiter: Waiter, title: Title, day: Day) -> Offer? {
   for item in title.items {
     if item.place is :at_branch(branch, :reader(offer))
         and branch == waiter.branch
         and offer.reader == waiter.reader
-        and offer.is_full
+        and offer.is_costly_to_miss
         and day > offer.collect_by {
       return offer
     }
@@ -69,11 +69,11 @@ fn missed_offer(waiter: Waiter, title: Title, day: Day) -> Offer? {
   none
 }
 
-// Returns whether each reader who has been given a day had that same day already.
+// Returns whether each reader who has a last day had that same one already.
 pub fn gives_no_time(was: Title, now: Title) -> Bool {
   now.waiting.all(waiter => {
-    waiter.given_until is none
-      or was.waiting.any(it => it.given_until == waiter.given_until and it.reader == waiter.reader)
+    waiter.last_day is none
+      or was.waiting.any(it => it.last_day == waiter.last_day and it.reader == waiter.reader)
   })
 }
 

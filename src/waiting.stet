@@ -13,22 +13,25 @@ pub data Waiter {
 
   // The latest `collect_by` that any of their offers has shown. It keeps their place until it's
   // over, even if that offer has ended.
-  given_until: Day? = none,
+  last_day: Day? = none,
 }
 
-// Whether the reader has been given until this day, or a later one.
-spec fn Waiter.has_until(self, day: Int) -> Bool { @given_until is some(last) and day <= last }
+pub Waiter is store.Row { last_day as "given_until" }
+
+spec fn Waiter.last_day_is_at_least(self, day: Int) -> Bool {
+  @last_day is some(last) and day <= last
+}
 
 // The day until which a copy that's ready on `ready` waits for them, unless its loan wouldn't fit.
-fn Waiter.collect_by(self, ready: Day, today: Today) -> Day {
+fn Waiter.uncut_offer_end(self, ready: Day, today: Today) -> Day {
   claim result == @owed_until(ready, today)
 
-  max(today.collect_by(ready), @given_until else ready)
+  max(today.collect_by(ready), @last_day else ready)
 }
 
 spec fn Waiter.owed_until(self, ready: Int, today: Today) -> Int {
   pickup_ends = ready + today.policy.pickup_days
-  if @given_until is some(last) and pickup_ends < last { last } else { pickup_ends }
+  if @last_day is some(last) and pickup_ends < last { last } else { pickup_ends }
 }
 
 // A copy that's set aside for a reader.
@@ -36,39 +39,56 @@ pub data Offer {
   reader: Text,
   collect_by: Day,
 
-  // Whether it waits for all of the pickup days, at the branch that they chose. Near a club's date
-  // there may only be time for less. A full loan's offer also has to last to their `given_until`.
-  is_full: Bool,
+  // Whether missing it can cost the reader their place, or for a short loan their `min_days`.
+  // `Waiter.offer` settles this, and an extension never changes it.
+  is_costly_to_miss: Bool,
   due: Day? = none,  // Only a short offer has one.
 
   // For a short offer, the reader's as it was made. Earlier releases didn't save this.
   min_days: SomeDays? = none,
 } where due is none or (due is some(day) and collect_by < day)
 
+pub Offer is store.Row { is_costly_to_miss as "is_full" }
+
+// Makes an offer of a copy that waits at `branch` from `ready`. With a `due`, it's for a short
+// loan.
+fn Waiter.offer(self, branch: Str, ready: Day, collect_by: Day, due: Day?, today: Today) -> Offer {
+  // A miss only counts against a reader who had their time, at the branch that they chose. It takes
+  // all that they're owed to cost their place, but only the pickup days to cost their `min_days`.
+  enough = if due is none { @uncut_offer_end(ready, today) } else { today.collect_by(ready) }
+  Offer {
+    reader: @reader,
+    collect_by,
+    is_costly_to_miss: branch == @branch and collect_by >= enough,
+    due,
+    min_days: if due is none { none } else { @min_days },
+  }
+}
+
 // The day on which the loan is due, if it's collected on `start`.
 fn Offer.due_after(self, start: Day, today: Today) -> Day { @due else today.due_after(start) }
 
 // If the copy is set aside, its reader keeps the date that it shows, whatever becomes of the offer.
-fn Title.record_day_given(edit self, item: Size) {
-  claim @only_gives_time(old self, item)
+fn Title.record_last_day(edit self, item: Size) {
+  claim @only_records_last_day(old self, item)
 
   offer = @items[item].place.offer() else return
   for edit waiter in @waiting {
     if waiter.reader != offer.reader { continue }
-    waiter.given_until = max(offer.collect_by, waiter.given_until else offer.collect_by)
+    waiter.last_day = max(offer.collect_by, waiter.last_day else offer.collect_by)
   }
 }
 
-// The title is as it was, except that any reader whom this copy is set aside for has been given at
-// least until its date.
-spec fn Title.only_gives_time(self, was: Title, item: Int) -> Bool {
+// The title is as it was, except that any reader whom this copy is set aside for has a last day
+// that's no earlier than its date.
+spec fn Title.only_records_last_day(self, was: Title, item: Int) -> Bool {
   self == Title { ..was, waiting: @waiting }
     and @waiting.size == was.waiting.size
     and every at, before in was.waiting {
       if was.items.get(item)?.place.offer() is some(offer)
           and offer.reader == before.reader
-          and not before.has_until(offer.collect_by) {
-        @waiting[at] == Waiter { ..before, given_until: offer.collect_by }
+          and not before.last_day_is_at_least(offer.collect_by) {
+        @waiting[at] == Waiter { ..before, last_day: offer.collect_by }
       } else {
         @waiting[at] == before
       }
@@ -149,9 +169,8 @@ spec fn Title.all_others_are_served(self, reader: Str) -> Bool {
 }
 
 // Readers are on the list once each, in the order of their tickets. Each copy that's set aside is
-// for one of them, who has no other, and it arrives before their time to collect it is up. Each
-// offer's date has been given to its reader for good, and none that can cost them their place ends
-// before a day that they've been given.
+// for one of them, who has no other, and it arrives before their time to collect it is up. No
+// offer ends after its reader's last day, and none that can cost them their place ends before it.
 spec fn Title.is_in_order(self) -> Bool {
   (every later, waiter in @waiting {
     waiter.ticket < @next_ticket and every earlier in 0..later {
@@ -161,20 +180,20 @@ spec fn Title.is_in_order(self) -> Bool {
     and every at, item in @items {
       if item.place.offer() is some(offer) {
         (any waiter in @waiting {
-          waiter.reader == offer.reader and waiter.has_until(offer.collect_by)
+          waiter.reader == offer.reader and waiter.last_day_is_at_least(offer.collect_by)
         })
           and (every other in 0..at { not @items[other].place.is_offered_to(offer.reader) })
           and (if item.place is :in_transit(_, arrives, _) { arrives <= offer.collect_by })
-          and (if offer.is_full and offer.due is none {
+          and (if offer.is_costly_to_miss and offer.due is none {
             every waiter in @waiting {
-              waiter.reader != offer.reader or not waiter.has_until(offer.collect_by + 1)
+              waiter.reader != offer.reader or not waiter.last_day_is_at_least(offer.collect_by + 1)
             }
           })
       }
     }
 }
 
-// Each reader has the ticket that they had and any day that they were given, or is new and has a
+// Each reader has the ticket that they had and no earlier a last day, or is new and has a
 // ticket that's behind all of those.
 spec fn Title.keeps_line_of(self, was: Title) -> Bool {
   was.next_ticket <= @next_ticket and every waiter in @waiting {
@@ -182,7 +201,7 @@ spec fn Title.keeps_line_of(self, was: Title) -> Bool {
     (is_new and waiter.ticket >= was.next_ticket) or any before in was.waiting {
       before.reader == waiter.reader
         and before.ticket == waiter.ticket
-        and (if before.given_until is some(day) { waiter.has_until(day) })
+        and (if before.last_day is some(day) { waiter.last_day_is_at_least(day) })
     }
   }
 }
@@ -209,11 +228,11 @@ spec fn Title.only_ends_offers(self, was: Title) -> Bool {
   }
 }
 
-// The list is as it was, except for those who missed a full offer at their own branch. They may
+// The list is as it was, except for those who missed a costly offer at their own branch. They may
 // have lost their place, or only their `min_days` if it was for a short loan.
 spec fn Title.only_loses_absent(self, was: Title, today: Today) -> Bool {
   (every before in was.waiting {
-    was.has_missed_offer(before.reader, false, today)
+    was.has_missed_costly_offer(before.reader, false, today)
       or any waiter in @waiting { was.may_become(before, waiter, today) }
   })
     and every waiter in @waiting {
@@ -224,14 +243,14 @@ spec fn Title.only_loses_absent(self, was: Title, today: Today) -> Bool {
 spec fn Title.may_become(self, before: Waiter, waiter: Waiter, today: Today) -> Bool {
   waiter == before
     or (waiter == Waiter { ..before, min_days: none }
-      and @has_missed_offer(before.reader, true, today))
+      and @has_missed_costly_offer(before.reader, true, today))
 }
 
-spec fn Title.has_missed_offer(self, reader: Str, is_short: Bool, today: Today) -> Bool {
+spec fn Title.has_missed_costly_offer(self, reader: Str, is_short: Bool, today: Today) -> Bool {
   any item in @items {
     item.place is :at_branch(branch, :reader(offer))
       and offer.reader == reader
-      and offer.is_full
+      and offer.is_costly_to_miss
       and (offer.due is not none) == is_short
       and offer.collect_by < today.day
       and any waiter in @waiting { waiter.reader == reader and waiter.branch == branch }
@@ -288,8 +307,8 @@ fn Title.end_offers(edit self, today: Today) {
   @take_back_offers(today)
 }
 
-// Ends an offer whose copy wasn't collected, or hasn't arrived. That only costs the reader if it
-// was a full offer at their own branch: their place, or for a short loan their `min_days`.
+// Ends an offer whose copy wasn't collected, or hasn't arrived. If it was costly to miss, and at
+// the reader's own branch, they lose their place, or for a short loan their `min_days`.
 fn Title.end_stale_offer(edit self, item: Size, today: Today) {
   spec was = old self
   claim @only_ends_offers(was) and @reservations == was.reservations
@@ -301,7 +320,7 @@ fn Title.end_stale_offer(edit self, item: Size, today: Today) {
     :in_transit(_, arrives, :reader(_)) if today.day > arrives => @items[item].place.release()
     :at_branch(branch, :reader(offer)) if today.day > offer.collect_by => {
       here = @waiting.find_where(it => it.reader == offer.reader and it.branch == branch)
-      if offer.is_full and here is some(at) {
+      if offer.is_costly_to_miss and here is some(at) {
         if offer.due is none { @leave(offer.reader) } else { @waiting[at].min_days = none }
       }
 
