@@ -8,35 +8,71 @@ pub data Pull { item: Size, place: Place }
 
 // Returns the copies that one branch has to fetch from its shelves.
 pub fn pulls_at(branch: Str, title: Title, today: Today) -> List<Pull> {
-  // Any other branch may have done its tasks, so what has to leave today can't be left to them.
-  var alone = copy title, pulls = List<Pull>()
-  for item in 0..title.items.size {
-    if not (title.items[item].place is :at_branch(here, _) and here == branch) { continue }
-    if not alone.needs_a_van(alone.plan(today), today) { break }
-    if changes_place(edit alone, item, today) {
-      pulls.push(Pull { item, place: alone.items[item].place })
+  shelf = on_shelves(title).filter(item => title.items[item].place.branch() == branch)
+  var draft = Draft { shelf, after: copy title }
+
+  // Any other branch may have done its tasks already, so these two can't be left to them.
+  draft.add_for_todays_van(today)
+  draft.add_for_short_loans(title, today)
+
+  draft.add_share_of_the_rest(today)
+  take draft.pulls
+}
+
+// One branch's list, as it's drawn up.
+type Draft {
+  shelf: List<Size>,  // the copies that are at the branch
+  pulls: List<Pull> = [],
+  after: Title,  // the title once this branch has done its urgent tasks, and no other has done any
+}
+
+fn Draft.unlisted(self) -> List<Size> {
+  @shelf.filter(item => not @pulls.any(pull => pull.item == item))
+}
+
+// Lists copies until no club is waiting for one to leave a shelf today.
+fn Draft.add_for_todays_van(edit self, today: Today) {
+  for item in @unlisted() {
+    if not @after.needs_a_van(@after.plan(today), today) { return }
+    if check_in_from_shelf(edit @after, item, today) is :new_place {
+      @pulls.push(Pull { item, place: @after.items[item].place })
     }
   }
+}
 
-  // Nor is a short loan. A branch's copies are alike, so if one wouldn't be offered, none would.
-  for item in 0..title.items.size {
-    if not (title.items[item].place is :at_branch(here, _) and here == branch) { continue }
-    if title.items[item].place.offer() is not none or pulls.any(it => it.item == item) { continue }
-    if short_borrower(alone, item, today) is none { break }
-    alone.check_in(item, branch, today)
-    pulls.push(Pull { item, place: alone.items[item].place })
+// Lists a copy that isn't set aside for each reader who'd be offered a short loan.
+fn Draft.add_for_short_loans(edit self, title: Title, today: Today) {
+  for item in @unlisted() {
+    if title.items[item].place.offer() is not none { continue }
+
+    // A branch's copies are alike, so if this one wouldn't be offered, none would.
+    if short_borrower(@after, item, today) is none { return }
+    _ = check_in_from_shelf(edit @after, item, today)
+    @pulls.push(Pull { item, place: @after.items[item].place })
   }
+}
 
-  var together = copy alone
+// Lists the copies here that would get a new place if every branch did its tasks together.
+fn Draft.add_share_of_the_rest(edit self, today: Today) {
+  var together = copy @after
+  unlisted = @unlisted()
   for item in check_in_shelves(edit together, today) {
-    if title.items[item].place.branch() != branch or pulls.any(it => it.item == item) { continue }
+    if not unlisted.has(item) { continue }
 
     // A list has to run out, so it doesn't start with a task that waits on another branch's.
-    if pulls.is_empty() and not changes_place(edit alone, item, today) { continue }
-    pulls.push(Pull { item, place: together.items[item].place })
-  }
+    if @pulls.is_empty() and check_in_from_shelf(edit @after, item, today) is :same_place {
+      continue
+    }
 
-  pulls
+    @pulls.push(Pull { item, place: together.items[item].place })
+  }
+}
+
+// Returns the copies that are at a branch, whomever they're meant for.
+fn on_shelves(title: Title) -> List<Size> {
+  var items = List.filled_by(title.items.size, item => Size(item))
+  items.retain(item => title.items[item].place is :at_branch(_, _))
+  items
 }
 
 // Returns the position of the reader who'd be offered a short loan, if the copy were checked in.
@@ -46,11 +82,12 @@ fn short_borrower(title: Title, item: Size, today: Today) -> Size? {
   if offer.due is none { none } else { title.find_waiter(offer.reader) }
 }
 
-// Checks in a copy from its shelf.
-fn changes_place(edit title: Title, item: Size, today: Today) -> Bool {
+type Outcome = new_place | same_place
+
+fn check_in_from_shelf(edit title: Title, item: Size, today: Today) -> Outcome {
   was = copy title.items[item].place
   title.check_in(item, was.branch(), today)
-  title.items[item].place != was
+  if title.items[item].place == was { :same_place } else { :new_place }
 }
 
 // Checks in each copy that's at a branch, and returns those that this gave a new place.
@@ -68,8 +105,7 @@ pub fn check_in_shelves(edit title: Title, today: Today) -> List<Size> {
 
 fn check_in_each(edit title: Title, today: Today) -> List<Size> {
   var moved = List<Size>(), unchanged = List<Situation>(), plan = title.plan(today)
-  var left = List.filled_by(title.items.size, item => Size(item))
-  left.retain(item => title.items[item].place is :at_branch(_, _))
+  var left = on_shelves(title)
   var next_reader = title.next_in_line()
   while not left.is_empty() {
     at = nearest_to(next_reader, title, left) else 0
@@ -90,7 +126,7 @@ fn check_in_each(edit title: Title, today: Today) -> List<Size> {
       continue
     }
 
-    if not changes_place(edit title, item, today) {
+    if check_in_from_shelf(edit title, item, today) is :same_place {
       unchanged.push(situation)
     } else {
       moved.push(item)
