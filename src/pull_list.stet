@@ -1,6 +1,7 @@
 // Which copies to take from the shelves. Time passes and plans change while a copy sits there, so
 // the desk can't wait for its next return to be told.
 import ./calendar { Today }
+import ./planner { Plan }
 import ./title { Place, Title }
 
 // A copy to fetch and check in, with the place that it's expected to be given.
@@ -103,43 +104,61 @@ pub fn check_in_shelves(edit title: Title, today: Today) -> List<Size> {
   }
 }
 
+// Tries each copy that's at a branch once, and returns those that got a new place.
 fn check_in_each(edit title: Title, today: Today) -> List<Size> {
-  var moved = List<Size>(), unchanged = List<Situation>(), plan = title.plan(today)
-  var left = on_shelves(title)
-  var next_reader = title.next_in_line()
-  while not left.is_empty() {
-    at = nearest_to(next_reader, title, left) else 0
-    item = left.remove(at)
-    situation = Situation {
-      place: title.items[item].place,
-      next_club: plan.next_booking(item)?.need,
-    }
-
-    if unchanged.has(situation) { continue }
-
-    // A short offer may pass the next reader over, and then it's its own reader's branch to ask.
-    if next_reader is some(next)
-        and short_borrower(title, item, today) is some(later)
-        and later > next {
-      next_reader = later
-      left.insert(at, item)
-      continue
-    }
-
-    if check_in_from_shelf(edit title, item, today) is :same_place {
-      unchanged.push(situation)
-    } else {
-      moved.push(item)
-      plan = title.plan(today)
-      next_reader = title.next_in_line()
+  var round = Round { left: on_shelves(title), plan: title.plan(today) }
+  var moved = List<Size>(), reader = title.next_in_line()
+  while not round.left.is_empty() {
+    choice = round.choose_for(reader, title, today)
+    item = round.left.remove(choice.at)
+    reader = choice.reader
+    situation = choice.new_situation else continue
+    match check_in_from_shelf(edit title, item, today) {
+      :same_place => round.unchanged.push(situation)
+      :new_place => {
+        moved.push(item)
+        (round.plan, reader) = (title.plan(today), title.next_in_line())
+      }
     }
   }
 
   moved
 }
 
+// How far `check_in_each` has got.
+type Round {
+  left: List<Size>,  // the copies that are yet to be tried
+  plan: Plan,
+  unchanged: List<Situation> = [],  // those in which a check-in has left a copy as it was
+}
+
 // Copies in the same situation get the same answer, so only one of them has to be tried.
 data Situation { place: Place, next_club: Size? }
+
+// The copy to try next.
+data Choice {
+  at: Size,                   // its position in `left`
+  reader: Size?,              // whose branch to keep asking, until some copy gets a new place
+  new_situation: Situation?,  // none if it's in one of the `unchanged`, and needn't be tried
+}
+
+// Chooses the copy that's nearest to a reader. If that would pass them over for a short loan, it
+// chooses again for that loan's reader. Each such step goes down the waiting list, so they end.
+fn Round.choose_for(self, reader: Size?, title: Title, today: Today) -> Choice {
+  at = nearest_to(reader, title, @left) else 0
+  item = @left[at]
+  situation = Situation {
+    place: title.items[item].place,
+    next_club: @plan.next_booking(item)?.need,
+  }
+
+  if @unchanged.has(situation) { return Choice { at, reader, new_situation: none } }
+  if reader is some(first) and short_borrower(title, item, today) is some(later) and later > first {
+    return @choose_for(later, title, today)
+  }
+
+  Choice { at, reader, new_situation: situation }
+}
 
 // Returns a position in `items`, so that a reader's own branch is asked before a copy is shipped.
 fn nearest_to(reader: Size?, title: Title, items: [Size]) -> Size? {
