@@ -255,33 +255,6 @@ fn Title.place_for_reader(
   place_for(:reader(waiter.offer(to, ready, collect_by, due: none, today)), branch, to, today)
 }
 
-// Returns the latest due date that fits, up to `latest`, given that `earliest` does. Once one
-// doesn't fit, no later one does.
-fn Title.latest_due(
-  self,
-  item: Size,
-  earliest: Day,
-  latest: Day,
-  plan: Plan,
-  today: Today,
-  vans: Vans,
-) -> Day {
-  require earliest <= latest
-  claim earliest <= result <= latest
-  claim if @is_whole(plan) and result != earliest { @can_spare_if(vans, item, result, today) }
-  claim if are_counts(plan) and result != latest {
-    not @can_spare_if(vans, item, result + 1, today)
-  }
-
-  var fits = earliest, too_late = latest + 1
-  while too_late - fits > 1 {
-    due = fits + (too_late - fits) / 2
-    if @can_stay_out(item, due, plan, today, vans) { fits = due } else { too_late = due }
-  }
-
-  fits
-}
-
 fn Title.place_for_club(self, booking: Booking, branch: Str, today: Today) -> Place {
   club = @reservations[booking.need]
   place_for(:club(club.id), branch, club.branch, today)

@@ -301,34 +301,3 @@ fn Title.start_loan(edit self, item: Size, take loan: Loan, before: Plan, today:
   if before.is_harmed_by(trial.plan(today)) { fail Refusal.club_would_be_short }
   self = trial
 }
-
-// Returns whether the copy can be out until `due`, and be late, without leaving any club shorter
-// than it is in `before`.
-fn Title.can_stay_out(self, item: Size, due: Day, before: Plan, today: Today, vans: Vans) -> Bool {
-  claim if @is_whole(before) { result == @can_spare_if(vans, item, due, today) }
-  claim if @can_spare_if(vans, item, due, today) and are_counts(before) { result }
-
-  out: Supply = :out(today.back_by(due))
-  if before.is_harmed_by(@plan_with(item, out, today)) { return false }
-  not (@is_last_day_to_ship(today) and before.is_harmed_by(@plan_with(item, out, today, vans)))
-}
-
-spec fn Title.is_whole(self, plan: Plan) -> Bool {
-  plan.shortfalls.size == @reservations.size and none_short(plan)
-}
-
-// Returns what the plan would be if one copy were somewhere else.
-fn Title.plan_with(self, item: Size, supply: Supply, today: Today, vans: Vans = :to_leave) -> Plan {
-  spec due = if supply is :out(back) { back - today.policy.late_days } else { 0 }
-  claim result.shortfalls.size == @reservations.size and are_counts(result)
-  claim if supply is :out(_) { none_short(result) == @can_spare_if(vans, item, due, today) }
-
-  var supplies = @supplies(today, vans)
-  supplies[item] = supply
-  needs = @needs(today)
-  prove if supply is :out(_) {
-    is_servable(supplies, needs, today) == @can_spare_if(vans, item, due, today)
-  }
-
-  planner.plan(supplies, needs, today)
-}

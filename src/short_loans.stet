@@ -42,30 +42,6 @@ fn Title.place_for_short_loan(
   none
 }
 
-// Given that a full loan doesn't fit, returns the latest due date that does, or none if there isn't
-// one that's at least `min_days` from today.
-fn Title.short_due(
-  self,
-  item: Size,
-  min_days: SomeDays,
-  plan: Plan,
-  today: Today,
-  vans: Vans,
-) -> Day? {
-  proved require are_counts(plan)
-  proved require not @can_spare_if(vans, item, today.day + today.policy.loan_days, today)
-  claim if @can_spare_if(vans, item, today.day + min_days, today) { result is not none }
-  claim if result is some(due) {
-    today.day + min_days <= due < today.day + today.policy.loan_days
-      and not @can_spare_if(vans, item, due + 1, today)
-      and (not @is_whole(plan) or @can_spare_if(vans, item, due, today))
-  }
-
-  (earliest, latest) = (today.day + min_days, today.due_after(today.day) - 1)
-  if earliest > latest or not @can_stay_out(item, earliest, plan, today, vans) { return none }
-  @latest_due(item, earliest, latest, plan, today, vans)
-}
-
 // The day on which a copy that's at `from` today can be at the reader's own branch.
 spec fn Waiter.reached_on(self, from: Str, today: Today) -> Int {
   if @branch == from { today.day } else { today.day + today.policy.transfer_days }

@@ -6,6 +6,7 @@ part extensions
 part loans
 part reservations
 part short_loans
+part sparing
 part title_proofs
 part vans
 part waiting

@@ -20,15 +20,6 @@ pub fn Title.is_last_day_to_ship(self, today: Today) -> Bool {
   @reservations.any(club => club.first_day == arrives or club.collect_by(today) == arrives)
 }
 
-fn Title.plan_if(self, vans: Vans, today: Today) -> Plan {
-  claim result.shortfalls.size == @reservations.size and are_counts(result)
-  claim none_short(result) == @can_serve_clubs_if(vans, today)
-
-  (supplies, needs) = (@supplies(today, vans), @needs(today))
-  proof @planner_agrees(supplies, needs, -1, 0, today, vans)
-  planner.plan(supplies, needs, today)
-}
-
 // Returns whether some copy has to leave a shelf today, for no club to be shorter than in `plan`.
 pub fn Title.needs_a_van(self, plan: Plan, today: Today) -> Bool {
   claim if @is_whole(plan) and @can_serve_clubs(today) {
