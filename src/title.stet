@@ -2,11 +2,13 @@
 // and each takes the day as an argument, so none of them touches the clock or the store.
 part arrangements
 part check_in
+part expiry
 part extensions
 part loans
 part reservations
 part short_loans
 part sparing
+part taking_back
 part title_proofs
 part vans
 part waiting
@@ -127,50 +129,6 @@ pub fn Title.remove_item(edit self, item: Size) {
   claim self == Title { ..old self, items: (old @items).without(item) }
 
   _ = @items.remove(item)
-}
-
-// Applies what the passing of time has changed. Call it before deciding or showing anything.
-pub fn Title.catch_up(edit self, today: Today) {
-  spec was = old self
-
-  // No copy moves, and no loan changes. Only offers end.
-  claim @only_ends_offers(was)
-
-  // No club is dropped until its last day is over, and no reader's entry changes unless they missed
-  // a costly offer at their own branch. Nobody is added.
-  claim @reservations == was.reservations.filter(club => today.day <= club.last_day)
-  claim @only_loses_absent(was, today)
-
-  // Nobody loses their place before their last day is over, or the one on their offer.
-  claim if was.is_in_order() {
-    every before in was.waiting {
-      has_an_offer = any item in was.items {
-        item.place.offer() is some(offer)
-          and offer.reader == before.reader
-          and today.day <= offer.collect_by
-      }
-
-      if before.last_day_is_at_least(today.day) or has_an_offer {
-        any waiter in @waiting {
-          waiter.reader == before.reader and waiter.ticket == before.ticket
-        }
-      }
-    }
-  }
-
-  // No offer is left that has run out.
-  claim every item in @items { item.place.is_current(today) }
-
-  // An offer that a club needed on any day stays ended, whether or not anything was saved that day.
-  var day = @caught_up_to else @first_offer_to_end(today)
-  while day < today.day and @has_offers() {
-    @end_offers(Today { ..today, day })
-    day += 1
-  }
-
-  @end_offers(today)
-  @reservations.retain(reservation => reservation.last_day >= today.day)
-  @caught_up_to = today.day
 }
 
 // A plan's items and needs are positions in `items` and `reservations`.

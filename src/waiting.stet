@@ -228,44 +228,6 @@ spec fn Title.only_ends_offers(self, was: Title) -> Bool {
   }
 }
 
-// The list is as it was, except for those who missed a costly offer at their own branch. They may
-// have lost their place, or only their `min_days` if it was for a short loan.
-spec fn Title.only_loses_absent(self, was: Title, today: Today) -> Bool {
-  (every before in was.waiting {
-    was.has_missed_costly_offer(before.reader, false, today)
-      or any waiter in @waiting { was.may_become(before, waiter, today) }
-  })
-    and every waiter in @waiting {
-      any before in was.waiting { was.may_become(before, waiter, today) }
-    }
-}
-
-spec fn Title.may_become(self, before: Waiter, waiter: Waiter, today: Today) -> Bool {
-  waiter == before
-    or (waiter == Waiter { ..before, min_days: none }
-      and @has_missed_costly_offer(before.reader, true, today))
-}
-
-spec fn Title.has_missed_costly_offer(self, reader: Str, is_short: Bool, today: Today) -> Bool {
-  any item in @items {
-    item.place is :at_branch(branch, :reader(offer))
-      and offer.reader == reader
-      and offer.is_costly_to_miss
-      and (offer.due is not none) == is_short
-      and offer.collect_by < today.day
-      and any waiter in @waiting { waiter.reader == reader and waiter.branch == branch }
-  }
-}
-
-// If the copy is set aside, it's neither late to arrive nor past its time to be collected.
-spec fn Place.is_current(self, today: Today) -> Bool {
-  match self {
-    :at_branch(_, :reader(offer)) => today.day <= offer.collect_by
-    :in_transit(_, arrives, :reader(_)) => today.day <= arrives
-    else => true
-  }
-}
-
 // Returns whether a full loan to this reader, of a copy that isn't set aside, would pass someone
 // over.
 fn Title.would_jump_the_line(self, reader: Str) -> Bool {
@@ -284,91 +246,6 @@ fn Title.keeps_another_waiting(self, borrower: Str) -> Bool {
 }
 
 pub fn Title.has_offers(self) -> Bool { @items.any(item => item.place.offer() is not none) }
-
-// Where to begin catching up a title that has no record of when it last was.
-fn Title.first_offer_to_end(self, today: Today) -> Day {
-  @items.filter_map(item => item.place.offer()?.collect_by).min() else today.day
-}
-
-// Ends the offers that have run out by this day, and those whose copies a club needs on it.
-fn Title.end_offers(edit self, today: Today) {
-  spec was = old self
-  claim @only_ends_offers(was) and @reservations == was.reservations
-  claim if was.is_in_order() { @is_in_order() and @keeps_line_of(was) }
-  claim @only_loses_absent(was, today)
-  claim every item in @items { item.place.is_current(today) }
-
-  for item in 0..@items.size {
-    invariant if was.is_in_order() { @is_in_order() and @keeps_line_of(was) }
-
-    @end_stale_offer(item, today)
-  }
-
-  @take_back_offers(today)
-}
-
-// Ends an offer whose copy wasn't collected, or hasn't arrived. If it was costly to miss, and at
-// the reader's own branch, they lose their place, or for a short loan their `min_days`.
-fn Title.end_stale_offer(edit self, item: Size, today: Today) {
-  spec was = old self
-  claim @only_ends_offers(was) and @reservations == was.reservations
-  claim if was.is_in_order() { @is_in_order() and @keeps_line_of(was) }
-  claim @only_loses_absent(was, today)
-  claim @items[item].place.is_current(today)
-
-  match @items[item].place {
-    :in_transit(_, arrives, :reader(_)) if today.day > arrives => @items[item].place.release()
-    :at_branch(branch, :reader(offer)) if today.day > offer.collect_by => {
-      here = @waiting.find_where(it => it.reader == offer.reader and it.branch == branch)
-      if offer.is_costly_to_miss and here is some(at) {
-        if offer.due is none { @leave(offer.reader) } else { @waiting[at].min_days = none }
-      }
-
-      @items[item].place.release()
-    }
-    else => {}
-  }
-}
-
-// If a club has gone short since the offers were made, it gets their copies.
-fn Title.take_back_offers(edit self, today: Today) {
-  claim @only_ends_offers(old self) and self == Title { ..old self, items: @items }
-  claim if (old self).can_serve_clubs(today) { self == old self }
-
-  // A club that gets a reader's copy may keep it from a later one, which then needs another's.
-  while @take_back_some(today) {}
-}
-
-// The readers who joined last give their copies up first. Returns whether any did.
-fn Title.take_back_some(edit self, today: Today) -> Bool {
-  claim @only_ends_offers(old self) and self == Title { ..old self, items: @items }
-
-  // No reader loses a copy while every club can be served.
-  claim if (old self).can_serve_clubs(today) { self == old self }
-
-  if not @has_offers() { return false }
-  plan = @plan(today)
-  if plan.shortfalls.all(it => it.on_the_day == 0) { return false }
-
-  // Trying each offer takes two plans, so first see whether all of them together would help.
-  var freed = copy self, has_taken = false
-  for edit item in freed.items { item.place.release() }
-  if not freed.plan(today).is_harmed_by(plan) { return false }
-  for at in reverse 0..@waiting.size {
-    item = @item_offered_to(@waiting[at].reader) else continue
-    if not @offer_harms_a_club(item, today) { continue }
-    @items[item].place.release()
-    has_taken = true
-  }
-
-  has_taken
-}
-
-fn Title.offer_harms_a_club(self, item: Size, today: Today) -> Bool {
-  var released = copy @items[item].place
-  released.release()
-  @plan_with(item, released.supply(today), today).is_harmed_by(@plan(today))
-}
 
 pub fn Place.offer(self) -> read Offer? {
   match self {
