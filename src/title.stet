@@ -5,6 +5,7 @@ part check_in
 part expiry
 part extensions
 part loans
+part offers
 part reservations
 part short_loans
 part sparing
