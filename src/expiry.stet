@@ -14,7 +14,7 @@ pub fn Title.catch_up(edit self, today: Today) {
   claim @only_loses_absent(was, today)
 
   // Nobody loses their place before their last day is over, or the one on their offer.
-  claim if was.is_in_order() {
+  claim if was.is_consistent() {
     every before in was.waiting {
       has_an_offer = any item in was.items {
         item.place.offer() is some(offer)
@@ -54,12 +54,12 @@ fn Title.first_offer_to_end(self, today: Today) -> Day {
 fn Title.end_offers(edit self, today: Today) {
   spec was = old self
   claim @only_ends_offers(was) and @reservations == was.reservations
-  claim if was.is_in_order() { @is_in_order() and @keeps_line_of(was) }
+  claim if was.is_consistent() { @is_consistent() and @keeps_line_of(was) }
   claim @only_loses_absent(was, today)
   claim every item in @items { item.place.is_current(today) }
 
   for item in 0..@items.size {
-    invariant if was.is_in_order() { @is_in_order() and @keeps_line_of(was) }
+    invariant if was.is_consistent() { @is_consistent() and @keeps_line_of(was) }
 
     @end_stale_offer(item, today)
   }
@@ -72,7 +72,7 @@ fn Title.end_offers(edit self, today: Today) {
 fn Title.end_stale_offer(edit self, item: Size, today: Today) {
   spec was = old self
   claim @only_ends_offers(was) and @reservations == was.reservations
-  claim if was.is_in_order() { @is_in_order() and @keeps_line_of(was) }
+  claim if was.is_consistent() { @is_consistent() and @keeps_line_of(was) }
   claim @only_loses_absent(was, today)
   claim @items[item].place.is_current(today)
 

@@ -27,7 +27,7 @@ pub fn Title.lend(
   }
 
   spec was = old self
-  spec is_caught_up = was.is_in_order() and every it in was.items { it.place.is_current(today) }
+  spec is_caught_up = was.is_consistent() and every it in was.items { it.place.is_current(today) }
   spec due = was.items[item].place.usual_due(today)
 
   // The copy was set aside for this reader, or everyone ahead of them has one set aside, or it's a

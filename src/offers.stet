@@ -121,3 +121,30 @@ spec fn Title.only_ends_offers(self, was: Title) -> Bool {
       })
   }
 }
+
+// Each copy that's set aside is for a waiting reader, who has no other.
+spec fn Title.has_one_offer_each(self) -> Bool {
+  every at, item in @items {
+    if item.place.offer() is some(offer) {
+      (any waiter in @waiting { waiter.reader == offer.reader })
+        and every other in 0..at { not @items[other].place.is_offered_to(offer.reader) }
+    }
+  }
+}
+
+// Each offer's copy arrives before the time to collect it is up. No offer ends after its reader's
+// last day, and none that can cost them their place ends before it.
+spec fn Title.offer_dates_agree(self) -> Bool {
+  every item in @items {
+    if item.place.offer() is some(offer) {
+      can_cost_place = offer.is_costly_to_miss and offer.due is none
+      (if item.place is :in_transit(_, arrives, _) { arrives <= offer.collect_by })
+        and every waiter in @waiting {
+          if waiter.reader == offer.reader {
+            waiter.last_day_is_at_least(offer.collect_by)
+              and not (can_cost_place and waiter.last_day_is_at_least(offer.collect_by + 1))
+          }
+        }
+    }
+  }
+}

@@ -35,13 +35,17 @@ pub type Title {
   pub readonly next_ticket: Int = 0,
   caught_up_to: Day? = none,
 }
-  // Whatever is done to a title, its waiting list stays in order, and no full loan's offer passes
-  // anyone over.
+  // Whatever is done to a title, it stays consistent, its waiting list isn't reordered, and no full
+  // loan's offer passes anyone over.
   claim every pub method {
-    if (old self).is_in_order() {
-      @is_in_order() and @keeps_line_of(old self) and @offers_follow(old self)
+    if (old self).is_consistent() {
+      @is_consistent() and @keeps_line_of(old self) and @offers_follow(old self)
     }
   }
+
+spec fn Title.is_consistent(self) -> Bool {
+  @line_is_in_order() and @has_one_offer_each() and @offer_dates_agree()
+}
 
 pub Title is store.Row {
   version = 2
@@ -109,7 +113,7 @@ pub type Refusal =
   | too_few_days
 
 pub fn Title.new(name: Str, author: Str) -> Title {
-  claim result.is_in_order()
+  claim result.is_consistent()
 
   Title { name, author }
 }

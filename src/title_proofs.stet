@@ -85,7 +85,7 @@ proof fn Title.ending_offers_is_safe(
 ) {
   require freed.only_ends_offers(self) and freed.reservations == @reservations
 
-  spec is_caught_up = @is_in_order() and every item in @items { item.place.is_current(today) }
+  spec is_caught_up = @is_consistent() and every item in @items { item.place.is_current(today) }
   claim if is_caught_up and @can_spare_if(vans, away, due, today) {
     freed.can_spare_if(vans, away, due, today)
   }

@@ -55,7 +55,10 @@ pub fn Title.join(edit self, reader: Str, branch: Str, min_days: SomeDays? = non
 
 pub fn Title.leave(edit self, reader: Str) {
   // Only this reader's place and offer end.
-  claim if (old self).is_in_order() { @waiting == (old @waiting).filter(it => it.reader != reader) }
+  claim if (old self).is_consistent() {
+    @waiting == (old @waiting).filter(it => it.reader != reader)
+  }
+
   claim every waiter in old @waiting { waiter.reader == reader or @waiting.has(waiter) }
   claim @only_ends_offers(old self) and @reservations == old @reservations
   claim every at, item in old @items { item.place.is_offered_to(reader) or @items[at] == item }
@@ -97,29 +100,13 @@ spec fn Title.all_others_are_served(self, reader: Str) -> Bool {
   every waiter in @waiting { waiter.reader == reader or @is_served(waiter.reader) }
 }
 
-// Readers are on the list once each, in the order of their tickets. Each copy that's set aside is
-// for one of them, who has no other, and it arrives before their time to collect it is up. No
-// offer ends after its reader's last day, and none that can cost them their place ends before it.
-spec fn Title.is_in_order(self) -> Bool {
-  (every later, waiter in @waiting {
+// Readers are on the list once each, in the order of their tickets.
+spec fn Title.line_is_in_order(self) -> Bool {
+  every later, waiter in @waiting {
     waiter.ticket < @next_ticket and every earlier in 0..later {
       @waiting[earlier].ticket < waiter.ticket and @waiting[earlier].reader != waiter.reader
     }
-  })
-    and every at, item in @items {
-      if item.place.offer() is some(offer) {
-        (any waiter in @waiting {
-          waiter.reader == offer.reader and waiter.last_day_is_at_least(offer.collect_by)
-        })
-          and (every other in 0..at { not @items[other].place.is_offered_to(offer.reader) })
-          and (if item.place is :in_transit(_, arrives, _) { arrives <= offer.collect_by })
-          and (if offer.is_costly_to_miss and offer.due is none {
-            every waiter in @waiting {
-              waiter.reader != offer.reader or not waiter.last_day_is_at_least(offer.collect_by + 1)
-            }
-          })
-      }
-    }
+  }
 }
 
 // Each reader has the ticket that they had and no earlier a last day, or is new and has a
