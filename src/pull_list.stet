@@ -143,8 +143,11 @@ data Choice {
 }
 
 // Chooses the copy that's nearest to a reader. If that would pass them over for a short loan, it
-// chooses again for that loan's reader. Each such step goes down the waiting list, so they end.
+// chooses again for that loan's reader. That goes down the waiting list each time, so it ends.
 fn Round.choose_for(self, reader: Size?, title: Title, today: Today) -> Choice {
+  decreases title.waiting.size - (reader else 0)
+  claim terminates
+
   at = nearest_to(reader, title, @left) else 0
   item = @left[at]
   situation = Situation {
@@ -154,6 +157,7 @@ fn Round.choose_for(self, reader: Size?, title: Title, today: Today) -> Choice {
 
   if @unchanged.has(situation) { return Choice { at, reader, new_situation: none } }
   if reader is some(first) and short_borrower(title, item, today) is some(later) and later > first {
+    // allow(deep-input): it's at most as deep as the waiting list is long, and that has a quota.
     return @choose_for(later, title, today)
   }
 
