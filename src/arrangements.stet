@@ -5,31 +5,31 @@ part of title
 // Whether there's any way at all to give each club every copy that it lacks, on its day.
 spec fn Title.can_serve_clubs(self, today: Today) -> Bool { @can_serve_clubs_if(:to_leave, today) }
 
-// Whether there's still a way if the copy `away` is lent until `due`, and comes back as late as it
-// may.
-spec fn Title.can_spare(self, away: Int, due: Int, today: Today) -> Bool {
-  @can_spare_if(:to_leave, away, due, today)
+// Whether there's still a way if this copy is lent until `due`, and comes back as late as it may.
+spec fn Title.can_spare(self, item: Int, due: Int, today: Today) -> Bool {
+  @can_spare_if(:to_leave, item, due, today)
 }
 
 // The same two questions, if some of today's vans may have left.
 spec fn Title.can_serve_clubs_if(self, vans: Vans, today: Today) -> Bool {
-  @can_spare_if(vans, -1, 0, today)
+  @has_arrangement(vans, none, today)
 }
 
-spec fn Title.can_spare_if(self, vans: Vans, away: Int, due: Int, today: Today) -> Bool {
+spec fn Title.can_spare_if(self, vans: Vans, item: Int, due: Int, today: Today) -> Bool {
+  @has_arrangement(vans, Away { item, due }, today)
+}
+
+// A copy that a question supposes to be lent until `due`, wherever it really is.
+spec data Away { item: Int, due: Int }
+
+// With nothing `away`, every copy is where the title has it.
+spec fn Title.has_arrangement(self, vans: Vans, away: Away?, today: Today) -> Bool {
   opaque
-  any arrangement: Arrangement { @is_served_by(arrangement.seats, away, due, today, vans) }
+  any arrangement: Arrangement { @is_served_by(arrangement.seats, away, today, vans) }
 }
 
-spec fn Title.is_served_by(
-  self,
-  seats: [Seat],
-  away: Int,
-  due: Int,
-  today: Today,
-  vans: Vans,
-) -> Bool {
-  all_arrive = every seat in seats { @is_in_time(seat, away, due, today, vans) }
+spec fn Title.is_served_by(self, seats: [Seat], away: Away?, today: Today, vans: Vans) -> Bool {
+  all_arrive = every seat in seats { @is_in_time(seat, away, today, vans) }
   one_club_at_a_time = every i in 0..seats.size {
     every j in 0..seats.size {
       if i != j and seats[i].item == seats[j].item {
@@ -45,11 +45,11 @@ spec fn Title.is_served_by(
   }
 }
 
-spec fn Title.is_in_time(self, seat: Seat, away: Int, due: Int, today: Today, vans: Vans) -> Bool {
+spec fn Title.is_in_time(self, seat: Seat, away: Away?, today: Today, vans: Vans) -> Bool {
   @items.get(seat.item) is some(item) and @reservations.get(seat.need) is some(club) and {
     day = max(club.first_day, today.day)
-    if seat.item == away {
-      due + margin(today) <= day
+    if away is some(lent) and lent.item == seat.item {
+      lent.due + margin(today) <= day
     } else {
       item.place.can_be_at(club.branch, day, today, vans)
     }

@@ -72,8 +72,8 @@ pub fn Title.lend(
 
   :at_branch(branch, _) = @items[item].place else fail Refusal.not_at_a_branch
   var trial = @without(reader)
-  proof @ending_offers_is_safe(trial, -1, 0, today, :to_leave)
-  proof @ending_offers_is_safe(trial, item, due, today, vans)
+  proof @ending_offers_is_safe(trial, away: none, today, :to_leave)
+  proof @ending_offers_is_safe(trial, Away { item, due }, today, vans)
   loan = Loan { borrower: reader, branch, due: @due_for(item, reader, min_days, today) }
   proof trial.lending_agrees(item, loan, today, vans)
   before = trial.plan(today)

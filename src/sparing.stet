@@ -86,7 +86,7 @@ fn Title.plan_if(self, vans: Vans, today: Today) -> Plan {
   claim none_short(result) == @can_serve_clubs_if(vans, today)
 
   (supplies, needs) = (@supplies(today, vans), @needs(today))
-  proof @planner_agrees(supplies, needs, -1, 0, today, vans)
+  proof @planner_agrees(supplies, needs, away: none, today, vans)
   planner.plan(supplies, needs, today)
 }
 

@@ -192,7 +192,7 @@ pub fn Title.plan(self, today: Today) -> Plan {
   }
 
   (supplies, needs) = (@supplies(today), @needs(today))
-  proof @planner_agrees(supplies, needs, -1, 0, today, :to_leave)
+  proof @planner_agrees(supplies, needs, away: none, today, :to_leave)
   planner.plan(supplies, needs, today)
 }
 

@@ -6,22 +6,21 @@ proof fn Title.planner_agrees(
   self,
   supplies: [Supply],
   needs: [Need],
-  away: Int,
-  due: Int,
+  away: Away?,
   today: Today,
   vans: Vans,
 ) {
   require supplies.size == @items.size and needs.size == @reservations.size
   require every at, item in @items {
-    if at == away {
-      supplies[at] is :out(day) and day == due + today.policy.late_days
+    if away is some(lent) and lent.item == at {
+      supplies[at] is :out(day) and day == lent.due + today.policy.late_days
     } else {
       item.place.counts_as(supplies[at], today, vans)
     }
   }
 
   require every at, club in @reservations { club.asks_for(needs[at], today) }
-  claim is_servable(supplies, needs, today) == @can_spare_if(vans, away, due, today)
+  claim is_servable(supplies, needs, today) == @has_arrangement(vans, away, today)
 }
 
 // The clubs can still be served once a copy that's in hand stays where it is, goes to its next
@@ -75,18 +74,11 @@ proof fn Title.returning_is_best(self, item: Size, branch: Str, today: Today) {
 }
 
 // A copy that's no longer set aside is at least as useful to a club as it was.
-proof fn Title.ending_offers_is_safe(
-  self,
-  freed: Title,
-  away: Int,
-  due: Int,
-  today: Today,
-  vans: Vans,
-) {
+proof fn Title.ending_offers_is_safe(self, freed: Title, away: Away?, today: Today, vans: Vans) {
   require freed.only_ends_offers(self) and freed.reservations == @reservations
 
   spec is_caught_up = @is_consistent() and every item in @items { item.place.is_current(today) }
-  claim if is_caught_up and @can_spare_if(vans, away, due, today) {
-    freed.can_spare_if(vans, away, due, today)
+  claim if is_caught_up and @has_arrangement(vans, away, today) {
+    freed.has_arrangement(vans, away, today)
   }
 }
