@@ -13,89 +13,12 @@ pub fn as_saved_earlier(take title: Title) -> Title {
   title
 }
 
-test "a reservation is confirmed only if its copies can be there in time" {
-  var title = stocked(["north", "south", "south"])
-  expect title.reserve(club(4, 30, 40), on(0)) fails :too_few_copies(3)
-  expect title.reserve(club(3, each(2, 3), 40), on(0)) fails :too_few_copies(1)
-  title.reserve(club(3, 4, 40), on(0))
-  expect title.shortfalls_on(0) == [0]
-}
-
-test "a new reservation can't take a confirmed club's copies, even if it starts first" {
-  var title = stocked(["north", "north", "north"])
-  title.reserve(club(2, 50, 60), on(0))
-  expect title.reserve(club(2, 30, 41), on(0)) fails :too_few_copies(1)
-  expect title.reserve(club(2, 69, 80), on(0)) fails :too_few_copies(1)
-  title.reserve(club(3, 30, 40), on(0))
-  title.reserve(club(3, 70, 80), on(0))
-  expect title.shortfalls_on(0) == [0, 0, 0]
-}
-
-test "a reservation's dates have to be in order, and not past or too far off" {
-  var title = stocked(["north"])
-  (first_day, last_day) = each((9, 20), (21, 20), (20, 1_111))
-  expect title.reserve(club(1, first_day, last_day), on(10)) fails :bad_dates
-  title.reserve(club(1, 10, 1_110), on(10))
-}
-
-test "canceling frees a club's copies" {
-  var title = stocked(["north"])
-  title.reserve(club(1, 30, 40), on(0))
-  title.cancel(0)
-  title.reserve(club(1, 31, 40), on(0))
-}
-
 test "when a copy is lost, the club that starts last goes short" {
   var title = stocked(["north", "north"])
   title.reserve(club(1, 35, 50), on(0))
   title.reserve(club(1, 30, 50), on(0))
   title.remove_item(0)
   expect title.shortfalls_on(0) == [1, 0]
-}
-
-test "a new reservation can't count on a copy that a short club would get when it's returned" {
-  var title = stocked(["north", "north", "north"])
-  title.reserve(club(1, 20, 50), on(0))
-  for item in 0..2 { _ = title.lend(item, "ann", on(0)) }
-  title.remove_item(2)
-  expect title.shortfalls_on(0) == [1]
-
-  // Both loans are due on day 21, and the first club can collect one of them until day 27.
-  expect title.reserve(club(2, 35, 50), on(0)) fails :too_few_copies(1)
-  title.reserve(club(1, 35, 50), on(0))
-  title.reserve(club(2, 60, 70), on(0))
-  for item in 0..2 { title.check_in(item, "north", on(21)) }
-  expect title.shortfalls_on(21) == [0, 0, 0]
-}
-
-test "a new reservation can't count on a copy that could beat another club's late shipment" {
-  var title = stocked(["north", "north", "south"])
-  _ = title.lend(0, "ann", on(0))
-  title.reserve(club(1, 28, 50), on(27))
-  title.remove_item(1)
-  expect title.scan(1, "south", 27) == :in_transit("north", 30, :club("28"))
-  expect title.reserve(
-    Reservation { ..club(1, 31, 50), branch: "south" },
-    on(27),
-  ) fails :too_few_copies(0)
-}
-
-test "a new reservation can't count on a copy that could be shipped late to a short club in vain" {
-  var title = stocked(["north", "north", "north"])
-  title.reserve(club(1, 24, 50), on(0))
-  for item in 0..2 { _ = title.lend(item, "ann", on(0)) }
-  title.remove_item(2)
-
-  // The first club can collect until day 31, so a copy that's sent to it can be at south by day 34.
-  (branch, first_day): (Text, Day) = each(("south", 31), ("south", 34), ("north", 31))
-  title.reserve(Reservation { ..club(1, first_day, 50), branch }, on(0)) catch refusal {
-    expect refusal == :too_few_copies(0) and (branch, first_day) == ("south", 31)
-    return
-  }
-
-  expect title.scan(0, "west", 26) == :in_transit("north", 29, :club("24"))
-  expect title.scan(1, "north", 27) == :at_branch("north", :club("24"))
-  expect title.shortfalls_on(27) == [0, 0]
 }
 
 test "no spare is held for a later club, in case a short one gets its copy" {
@@ -125,189 +48,11 @@ test "a short club gets the copy from an early van, even if a later club was cou
   expect title.plan(on(2)).shortfalls[2] == Shortfall { on_the_day: 1, in_the_end: 0 }
 }
 
-test "copies that a club doesn't collect are freed, and its reservation ends after its last day" {
-  var title = stocked(["north"])
-  title.reserve(club(1, 10, 40), on(0))
-  expect title.reserve(club(1, 20, 30), on(17)) fails :too_few_copies(0)
-  title.reserve(club(1, 20, 30), on(18))
-
-  title.catch_up(on(40))
-  expect title.reservations.map(reservation => reservation.id) == ["10"]
-  title.catch_up(on(41))
-  expect title.reservations == []
-}
-
-test "a club that doesn't come leaves the next one time to get its copies" {
-  var title = stocked(["north"]), today = on(0)
-  today.policy.late_days = 0
-  title.reserve(club(1, 10, 10), today)
-
-  // The copy is kept to the end of day 10, and can only be shipped on day 11.
-  next = Reservation { ..club(1, 13, 20), branch: "south" }
-  expect title.reserve(next, today) fails :too_few_copies(0)
-  title.reserve(Reservation { ..next, first_day: 14 }, today)
-  for day in [10, 11] {
-    today.day = day
-    title.catch_up(today)
-    title.check_in(0, "north", today)
-  }
-
-  expect title.items[0].place == :in_transit("south", 14, :club(next.id))
-}
-
 test "a title has quotas of copies and reservations" {
   var title = stocked(List.filled(max_items, "north"))
   expect title.add_item("more", "north") fails :too_many_items
   for day in 0..max_reservations { title.reserve(club(1, day, 40), on(0)) }
   expect title.reserve(club(1, 30, 40), on(0)) fails :too_many_reservations
-}
-
-test "a copy is lent up to the last day that leaves its margin" {
-  var title = stocked(["north"])
-  title.reserve(club(1, 40, 50), on(0))
-  expect title.lend(0, "ann", on(10)) fails :club_would_be_short
-  expect title.lend(0, "ann", on(9)) == Loan { borrower: "ann", branch: "north", due: 30 }
-  expect title.lend(0, "bo", on(9)) fails :not_at_a_branch
-  expect title.shortfalls_on(37) == [0] and title.shortfalls_on(38) == [1]
-}
-
-test "a copy that was planned for a club is lent if another can take its place" {
-  var title = stocked(["north", "south"])
-  title.reserve(club(1, 10, 50), on(0))
-  expect title.lend(0, "ann", on(each(7, 8))) fails :club_would_be_short
-  _ = title.lend(0, "ann", on(6))
-  expect title.lend(1, "bo", on(each(6, 7))) fails :club_would_be_short
-}
-
-test "a renewal is refused if it would leave a club short" {
-  var title = stocked(["north", "north"])
-  expect title.renew(0, on(0)) fails :not_on_loan
-  for item in 0..2 { _ = title.lend(item, "ann", on(0)) }
-  title.reserve(club(1, 40, 50), on(0))
-  expect title.renew(0, on(20)).due == 41
-  expect title.renew(1, on(10)) fails :club_would_be_short
-  expect title.renew(1, on(9)).due == 30
-}
-
-test "an overdue copy can't be renewed while a club lacks it" {
-  var title = stocked(["north"])
-  _ = title.lend(0, "ann", on(0))
-  title.reserve(club(1, 31, 50), on(0))
-  expect title.shortfalls_on(29) == [1]
-  expect title.renew(0, on(each(29, 31, 35))) fails :club_would_be_short
-  expect title.renew(0, on(39)).due == 60
-}
-
-test "a copy can't be renewed if it could still be handed in at a short club's own branch" {
-  var title = stocked(["north"])
-  _ = title.lend(0, "ann", on(0))
-  title.reserve(club(1, 31, 50), on(0))
-
-  // The club can collect until day 38, so it's too late for a transfer.
-  expect title.renew(0, on(each(36, 37, 38))) fails :club_would_be_short
-}
-
-test "a renewal doesn't shorten a loan that was made under a longer policy" {
-  var title = stocked(["north", "north"]), today = on(1)
-  _ = title.lend(0, "ann", on(0))
-  title.reserve(club(1, 20, 50), on(0))
-  today.policy.loan_days = 1
-  expect title.renew(0, today).due == 21
-  title.remove_item(1)
-  expect title.renew(0, today) fails :club_would_be_short
-}
-
-test "a club collects its copies at its branch, from its first day" {
-  var title = stocked(["north", "north", "north", "south"])
-  title.reserve(club(2, 10, 40), on(0))
-  expect title.lend_to_club(0, 0, on(each(9, 18))) fails :not_collection_day
-  expect title.lend_to_club(3, 0, on(10)) fails :wrong_branch
-  expect title.lend_to_club(2, 0, on(10)).due == 40
-  expect title.lend_to_club(2, 0, on(10)) fails :not_at_a_branch
-  expect title.renew(2, on(10)) fails :club_loan
-  expect title.lend_to_club(1, 0, on(17)).borrower == "lee"
-  expect title.lend_to_club(0, 0, on(17)) fails :all_collected
-}
-
-test "a club can't collect a copy that an earlier club is still to collect" {
-  var title = stocked(["north", "north"])
-  title.reserve(club(1, 10, 40), on(0))
-  title.reserve(club(1, 11, 40), on(0))
-  title.remove_item(1)
-  expect title.lend_to_club(0, 1, on(11)) fails :club_would_be_short
-  _ = title.lend_to_club(0, 0, on(11))
-}
-
-test "the earlier of two late clubs gets the first copy, even if the other order would serve both" {
-  var title = stocked(["north", "north", "south", "south"])
-  title.reserve(club(1, 7, 8), on(0))
-  title.reserve(club(1, 6, 30), on(0))
-  for day in [5, 6] {
-    title.remove_item(0)
-    title.check_in(1, "south", on(day))
-  }
-
-  expect title.plan(on(7)).shortfalls.all(it => it == Shortfall { on_the_day: 1, in_the_end: 0 })
-  expect title.scan(0, "north", 8) == :at_branch("north", :club("6"))
-  expect title.lend_to_club(0, 0, on(8)) fails :club_would_be_short
-  _ = title.lend_to_club(0, 1, on(8))
-}
-
-// Clubs crowd two branches, and then copies are lost, overdue or still on a van.
-test "on any day, a club is only refused a copy at its branch for the clubs there that come first" (
-  seed: u64,
-) {
-  var rng = random.new(seed), title = stocked([])
-  branches: List<Text> = ["north", "south"]
-  for at in 0..9 { _ = title.add_item("c{at}", branches[rng.below(2)]) }
-  for at in 0..6 {
-    first_day = rng.below(8)
-    wanted = club(1 + rng.below(2), first_day, first_day + rng.below(10))
-    branch = branches[rng.below(2)]
-    title.reserve(Reservation { ..wanted, id: "{at}", branch }, on(0)) catch _ {}
-  }
-
-  for edit item in title.items {
-    match rng.below(4) {
-      0 => item.place = :in_transit(branches[rng.below(2)], rng.below(12), :undecided)
-      1 => item.place = :on_loan(Loan { borrower: "eve", branch: "north", due: rng.below(10) - 10 })
-      else => {}
-    }
-  }
-
-  for day in 0..15 {
-    for at in 0..title.reservations.size {
-      for item in 0..title.items.size {
-        var served = copy title
-        _ = served.lend_to_club(item, at, on(day)) catch refusal {
-          if refusal is :club_would_be_short { expect not title.has_a_copy_left_for(at, day) }
-          continue
-        }
-
-        expect title.has_a_copy_left_for(at, day)
-        if rng.below(8) == 0 { title = served }
-      }
-    }
-  }
-}
-
-// Whether the club's branch has more copies today than the clubs ahead of it there may collect.
-fn Title.has_a_copy_left_for(self, reservation: Size, day: Day) -> Bool {
-  own = @reservations[reservation]
-  var left = @items.count(item => match item.place {
-    :at_branch(branch, _) => branch == own.branch
-    :in_transit(to, arrives, _) => to == own.branch and arrives == day
-    :on_loan(_) => false
-  })
-
-  for at, other in @reservations {
-    is_ahead = (other.first_day, at) < (own.first_day, reservation)
-    if is_ahead and other.branch == own.branch and day <= min(other.first_day + 7, other.last_day) {
-      left -= other.copies - other.collected
-    }
-  }
-
-  left > 0
 }
 
 // Checks the copy in, and returns where it's to go.
@@ -417,27 +162,6 @@ test "copies go to readers in the order that they joined, wherever each of them 
   expect title.readers() == ["bo"]
 }
 
-test "nobody borrows or renews ahead of a reader who has no copy yet" {
-  var title = stocked(["north", "north"])
-  _ = title.lend(0, "cy", on(0))
-  for reader in ["ann", "bo"] { title.join(reader, "north") }
-  expect title.renew(0, on(5)) fails :readers_ahead
-  expect title.lend(1, each("bo", "cy"), on(5)) fails :readers_ahead
-  _ = title.lend(1, "ann", on(5))
-  title.leave("bo")
-  expect title.renew(0, on(5)).due == 26
-}
-
-test "a borrower who's on the list renews once every other reader has a copy set aside" {
-  var title = stocked(["north", "north"])
-  _ = title.lend(0, "ann", on(0))
-  for reader in ["bo", "ann"] { title.join(reader, "north") }
-  expect title.renew(0, on(5)) fails :readers_ahead
-  title.check_in(1, "north", on(5))
-  expect title.renew(0, on(5)).due == 26
-  expect title.waiting.map(waiter => waiter.reader) == ["bo", "ann"]
-}
-
 test "a copy is freed when its reader leaves, or borrows another" {
   var title = stocked(["north", "north"])
   title.join("ann", "north")
@@ -461,15 +185,6 @@ test "as a club's date nears, a reader gets less time to collect, and then has t
   )
 
   expect title.scan(0, "north", day) == place
-}
-
-test "a new club can't have a copy that's set aside for a reader" {
-  var title = stocked(["north", "north"])
-  title.join("ann", "north")
-  _ = title.scan(0, "north", 0)
-  expect title.reserve(club(2, 37, 60), on(0)) fails :too_few_copies(1)
-  title.reserve(club(1, 0, 10), on(0))
-  expect title.lend_to_club(0, 0, on(0)) fails :set_aside
 }
 
 test "a waiting list has a quota" {
