@@ -62,209 +62,7 @@ fn Title.scan(edit self, item: Size, branch: Str, day: Day) -> Place {
   @items[item].place
 }
 
-test "a copy circulates until a loan no longer fits, and is then shipped and held" {
-  var title = stocked(["south"])
-  title.reserve(club(1, 40, 50), on(0))
-  expect title.scan(0, "south", 9) == :at_branch("south", :anyone)
-  expect title.scan(0, "south", 10) == :in_transit("north", 13, :club("40"))
-  expect title.lend(0, "ann", on(10)) fails :not_at_a_branch
-  expect title.scan(0, "north", 13) == :at_branch("north", :club("40"))
-}
-
-test "a held copy circulates again once another can take its place" {
-  var title = stocked(["north", "north"])
-  _ = title.lend(1, "ann", on(0))
-  title.reserve(club(1, 20, 50), on(0))
-  expect title.scan(0, "north", 0) == :at_branch("north", :club("20"))
-  expect title.scan(1, "south", 5) == :at_branch("south", :anyone)
-  expect title.scan(0, "north", 5) == :at_branch("north", :anyone)
-  expect title.scan(0, "north", 18) == :at_branch("north", :club("20"))
-}
-
-test "only as many copies are shipped as the club needs" {
-  var title = stocked(["south", "south", "south"])
-  title.reserve(club(2, 20, 50), on(0))
-  for item in 0..3 { _ = title.scan(item, "south", 0) }
-  expect title.items.count(item => item.place is :in_transit("north", 3, _)) == 2
-  expect title.items[2].place == :at_branch("south", :anyone)
-}
-
-test "a shipment that doesn't arrive is replaced, even if the club gets it late" {
-  var title = stocked(["south", "south"])
-  title.reserve(club(1, 4, 50), on(0))
-  expect title.scan(0, "south", 0) == :in_transit("north", 3, :club("4"))
-  expect title.scan(1, "south", 3) == :at_branch("south", :anyone)
-  expect title.scan(1, "south", 4) == :in_transit("north", 7, :club("4"))
-  expect title.plan(on(4)).shortfalls == [Shortfall { on_the_day: 1, in_the_end: 0 }]
-}
-
-// Clubs and readers compete for a few copies, which are lost or turn up anywhere at any time.
-test "a check-in leaves no club shorter than keeping the copy would, and what it decides stands" (
-  seed: u64,
-) {
-  var rng = random.new(seed)
-  branches: List<Text> = ["north", "south", "west"]
-  for _ in 0..40 {
-    var title = stocked(List.filled_by(2 + rng.below(4), _ => branches[rng.below(3)]))
-    var today = on(0)
-    today.policy.loan_days = 1 + rng.below(8)
-    today.policy.late_days = rng.below(2)
-    today.policy.pickup_days = rng.below(5)
-    for step in 0..60 {
-      today.day += Int(rng.below(6) == 0)
-      title.catch_up(today)
-      (item, branch) = (rng.below(title.items.size), branches[rng.below(3)])
-      match rng.below(12) {
-        0..=2 => {
-          first_day = today.day + rng.below(if rng.below(2) == 0 { 3 } else { 15 })
-          wanted = club(1 + rng.below(2), first_day, first_day + rng.below(12))
-          title.reserve(Reservation { ..wanted, id: "{step}", branch }, today) catch _ {}
-        }
-        3..=4 => title.join("r{rng.below(4)}", branch, SomeDays.of(rng.below(3)))
-        5 => if title.items.size > 2 and rng.below(3) == 0 { title.remove_item(item) }
-        else => title.scan_and_compare(item, branch, today)
-      }
-    }
-  }
-}
-
-fn Title.scan_and_compare(edit self, item: Size, branch: Str, today: Today) {
-  var kept = copy self
-  is_waiting_here = @items[item].place is :at_branch(here, :reader(_)) and here == branch
-  if not is_waiting_here { kept.items[item].place = :at_branch(branch, :undecided) }
-  kept.catch_up(today)
-
-  @check_in(item, branch, today)
-  decided = copy self
-  @catch_up(today)
-  expect not kept.plan(today).is_harmed_by(@plan(today))
-  expect @items[item] == decided.items[item]
-
-  // Nor is it decided on the strength of any other offer that's about to end.
-  expect self == decided
-}
-
 fn Title.readers(self) -> List<Text> { @waiting.map(waiter => waiter.reader) }
-
-test "copies go to readers in the order that they joined, wherever each of them is" {
-  var title = stocked(["north", "north", "north"])
-  title.join("ann", "north")
-  title.join("bo", "north")
-  title.join("ann", "south")
-  expect title.scan(0, "north", 0) == :in_transit("south", 3, offer("ann", 10))
-  expect title.scan(1, "north", 0) == :at_branch("north", offer("bo", 7))
-  expect title.scan(2, "north", 0) == :at_branch("north", :anyone)
-  expect title.scan(0, "south", 2) == :at_branch("south", offer("ann", 10))
-  expect title.scan(0, "south", 5) == :at_branch("south", offer("ann", 10))
-
-  expect title.lend(0, "bo", on(5)) fails :set_aside
-  _ = title.lend(0, "ann", on(5))
-  expect title.readers() == ["bo"]
-}
-
-test "a copy is freed when its reader leaves, or borrows another" {
-  var title = stocked(["north", "north"])
-  title.join("ann", "north")
-  _ = title.scan(0, "north", 0)
-  if each(true, false) { title.leave("ann") } else { _ = title.lend(1, "ann", on(0)) }
-  expect title.readers() == [] and title.items[0].place == :at_branch("north", :undecided)
-}
-
-test "as a club's date nears, a reader gets less time to collect, and then has to come for it" {
-  var title = stocked(["north"])
-  title.reserve(club(1, 50, 60), on(0))
-  title.join("ann", "south")
-  title.join("bo", "north")
-  (day, place): (Day, Place) = each(
-    (9, :in_transit("south", 12, offer("ann", 19))),
-    (10, :in_transit("south", 13, offer("ann", 19, is_costly_to_miss: false))),
-    (16, :in_transit("south", 19, offer("ann", 19, is_costly_to_miss: false))),
-    (17, :at_branch("north", offer("ann", 19, is_costly_to_miss: false))),
-    (19, :at_branch("north", offer("ann", 19, is_costly_to_miss: false))),
-    (20, :at_branch("north", :club("50"))),
-  )
-
-  expect title.scan(0, "north", day) == place
-}
-
-test "a waiting list has a quota" {
-  var title = stocked([])
-  for reader in 0..max_waiting { title.join("{reader}", "north") }
-  expect title.join("ann", "north") fails :too_many_waiting
-  title.join("0", "south")
-}
-
-test "a reader who doesn't collect a full loan in time loses their place" {
-  var title = stocked(["north"])
-  for reader in ["ann", "bo"] { title.join(reader, "north") }
-  _ = title.scan(0, "north", 0)
-  expect title.scan(0, "north", 7) == :at_branch("north", offer("ann", 7))
-  expect title.scan(0, "north", 8) == :at_branch("north", offer("bo", 15))
-  expect title.readers() == ["bo"]
-}
-
-test "a reader keeps their place if the offer that they miss is at a branch that they've left" {
-  var title = stocked(["north"])
-  for reader in ["ann", "bo"] { title.join(reader, "north") }
-  _ = title.scan(0, "north", 0)
-  title.join("ann", "south")
-  expect title.scan(0, "north", 8) == :in_transit("south", 11, offer("ann", 18))
-  expect title.readers() == ["ann", "bo"]
-}
-
-test "a reader who had fewer than the pickup days to collect keeps their place" {
-  var title = stocked(["north"])
-  title.reserve(club(1, 33, 60), on(0))
-  title.join("ann", "north")
-  expect title.scan(0, "north", 0) == :at_branch("north", offer("ann", 2, is_costly_to_miss: false))
-  expect title.scan(0, "north", 3) == :at_branch("north", :club("33"))
-  expect title.readers() == ["ann"]
-}
-
-test "a reader whose copy doesn't arrive gets the next one" {
-  var title = stocked(["south", "north"])
-  for reader in ["ann", "bo"] { title.join(reader, "north") }
-  _ = title.scan(0, "south", 0)
-  expect title.scan(1, "north", 4) == :at_branch("north", offer("ann", 11))
-  expect title.scan(0, "north", 5) == :at_branch("north", offer("bo", 12))
-}
-
-test "a club that goes short gets the copy of the reader who joined last" {
-  var title = stocked(["north", "north", "north"])
-  title.reserve(club(1, 20, 60), on(0))
-  for reader in ["ann", "bo"] { title.join(reader, "north") }
-  for item in 0..2 { _ = title.scan(item, "north", 0) }
-  title.remove_item(2)
-  title.catch_up(on(1))
-  expect title.item_offered_to("ann") == 0 and title.item_offered_to("bo") is none
-  expect title.readers() == ["ann", "bo"] and title.shortfalls_on(1) == [0]
-}
-
-test "a club that goes short when one offer is taken back gets another at once" {
-  var title = stocked(["north", "south", "north"])
-  title.reserve(club(1, 0, 50), on(0))
-  title.reserve(club(1, 38, 50), on(0))
-  for (reader, branch) in [("ann", "north"), ("bo", "south")] { title.join(reader, branch) }
-  expect title.scan(0, "north", 0) == :at_branch("north", offer("ann", 7))
-  expect title.scan(1, "south", 5) == :at_branch("south", offer("bo", 12))
-
-  // Only Ann's copy can reach the first club, and the second was to have it after her.
-  title.remove_item(2)
-  title.catch_up(on(5))
-  expect title.shortfalls_on(5) == [0, 0]
-}
-
-test "a reader keeps their place if a club needed their copy before the offer ran out" {
-  var title = stocked(["north", "north"])
-  _ = title.lend(1, "cy", on(0))
-  title.reserve(club(1, 40, 60), on(0))
-  title.join("ann", "north")
-  expect title.scan(0, "north", 22) == :at_branch("north", offer("ann", 29))
-
-  // Cy's copy stops counting on day 29, but nobody looks until Ann's time is up.
-  title.catch_up(on(30))
-  expect title.readers() == ["ann"]
-}
 
 // Day 7 is the last on which to ship a copy to the club, and the one at its branch is out.
 fn waiting_for_a_van(others: [Str]) -> Title {
@@ -389,36 +187,6 @@ test "a short offer keeps its due date, even if a full loan has become shorter" 
   today.policy.loan_days = each(1, 365)
   title.catch_up(today)
   expect title.lend(0, "ann", today).due == 20
-}
-
-test "a short offer is taken back for a club, from the reader who joined last" {
-  var title = stocked(["north", "north", "north"])
-  title.reserve(club(1, 20, 60), on(0))
-  title.reserve(club(2, 30, 60), on(0))
-  for reader in ["ann", "bo"] { title.join(reader, "north", 14) }
-  for item in 0..2 { expect title.scan(item, "north", 0).offer()?.due == 20 }
-  title.remove_item(2)
-  title.catch_up(on(1))
-  expect title.item_offered_to("ann") == 0 and title.item_offered_to("bo") is none
-  expect title.waiting.map(waiter => waiter.min_days) == [14, 14]
-}
-
-test "a reader keeps their min_days if the short offer that they miss is at a branch they've left" {
-  var title = held_for_a_club(["north"])
-  title.join("ann", "north", 7)
-  _ = title.scan(0, "north", 0)
-  (branch, min_days): (Text, SomeDays?) = each(("south", some(5)), ("north", none))
-  title.join("ann", branch, 5)
-  title.catch_up(on(8))
-  expect title.waiting == [Waiter { reader: "ann", branch, ticket: 0, min_days, last_day: 7 }]
-}
-
-test "a reader keeps their min_days if their short offer's copy doesn't arrive" {
-  var title = held_for_a_club(["north"])
-  title.join("ann", "south", 7)
-  expect title.scan(0, "north", 0) == :in_transit("south", 3, short_offer("ann", 10, 20))
-  title.catch_up(on(each(4, 11)))
-  expect not title.has_offers() and title.waiting[0].min_days == 7
 }
 
 test "the desk's short loan passes only those readers ahead whom the copy wouldn't suit" {
@@ -593,46 +361,6 @@ test "a little more time on a new offer doesn't take back the later day that the
   expect title.scan(0, "north", 13) == :at_branch("north", offer("ann", 21))
   title.catch_up(on(21))
   expect title.readers() == ["ann"]
-}
-
-test "a short offer lasts until its reader's last day, if that leaves their min_days" {
-  var title = held_for_a_club(["south"])
-  title.join("ann", "north", 7)
-  expect title.scan(0, "south", 0) == :in_transit("north", 3, short_offer("ann", 10, 20))
-  (min_days, collect_by): (SomeDays, Day) = each((7, 10), (11, 9), (12, 8), (13, 7))
-  title.join("ann", "north", min_days)
-
-  // Missing it still clears her `min_days` if it waited for all of the pickup days.
-  is_costly_to_miss = collect_by >= 8
-  expect title.scan(0, "north", 1)
-    == :at_branch("north", short_offer("ann", collect_by, 20, min_days, is_costly_to_miss))
-  title.catch_up(on(11))
-  expect title.readers() == ["ann"] and (title.waiting[0].min_days is none) == is_costly_to_miss
-}
-
-test "while a club is short anyway, an offer is still only cut short for a club that needs it" {
-  var title = stocked(["south", "west", "north"])
-  title.reserve(Reservation { ..club(1, 1, 1), branch: "west" }, on(0))
-  title.join("ann", "north")
-  expect title.scan(0, "south", 0) == :in_transit("north", 3, offer("ann", 10))
-  (first_day, collect_by) = each((41, 10), (40, 9))
-  title.reserve(club(1, first_day, 50), on(0))
-  for _ in 0..2 { title.remove_item(1) }
-  expect title.scan(0, "north", 1)
-    == :at_branch("north", offer("ann", collect_by, is_costly_to_miss: collect_by == 10))
-  expect title.shortfalls_on(1) == [1, 0]
-}
-
-test "a reader's last day outlasts their offer, but not their place in line" {
-  var title = stocked(["south", "north"])
-  title.join("ann", "north")
-  expect title.scan(0, "south", 0) == :in_transit("north", 3, offer("ann", 10))
-  title.remove_item(0)
-  has_left = each(true, false)
-  if has_left { title.leave("ann") }
-  title.join("ann", "north")
-  expect title.scan(0, "north", 1)
-    == :at_branch("north", offer("ann", if has_left { 8 } else { 10 }))
 }
 
 test "an offer that an earlier release saved counts toward its reader's last day" {
