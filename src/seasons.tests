@@ -173,7 +173,9 @@ fn Season.catch_up(edit self) {
   expect title_changes.only_renews("someone", was, @title, day)
     and title_changes.keeps_others_waiting("someone", was, @title, day)
     and title_changes.gives_no_time(was, @title)
+    and title_changes.moves_nobody_with_an_offer(was, @title)
     and title_changes.keeps_others_reservations("someone", false, was, @title, day)
+    and title_changes.keeps_order(was, @title)
 
   // Nobody loses their place before their last day is over.
   for waiter in was.waiting.filter(it => @title.find_waiter(it.reader) is none) {
