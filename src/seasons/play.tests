@@ -1,28 +1,12 @@
 // Plays seasons of random library life, and looks for the harm that each rule is there to prevent.
 import random
-import ./calendar { Day, Policy, SomeDays, Today }
-import ./forecast { ExpectedLoan }
-import ./pull_list
-import ./search { can_serve, ModelClub, ModelItem }
-import ./title { Loan, Offer, Place, Refusal, Reservation, Title, Waiter }
-import ./title_changes
-
-const branches: List<Text> = ["north", "south", "west"]
-
-type Season {
-  rng: random.Rng,
-  title: Title,
-  today: Today,
-  is_orderly: Bool,  // No copy is later than its margin, and the staff do their tasks.
-  line: List<Text> = [],  // the readers in the order that they joined
-  promised: List<Text> = [],  // the clubs that have no excuse for going short
-  told: Map<Text, Day> = Map(),  // each club's last day to collect, as it was confirmed
-  asked: Map<Text, SomeDays> = Map(),  // each reader's `min_days`, as of their last short offer
-  // by ticket, the latest day to collect that any offer has shown
-  last_days: Map<Int, Day> = Map(),
-  has_short_loans: Bool = false,  // Full loans are longer, and most readers accept less.
-  clubs: Int = 0,
-}
+import ../calendar { Day, Policy, SomeDays, Today }
+import ../forecast { ExpectedLoan }
+import ../pull_list
+import ../title { Offer, Refusal, Reservation, Title }
+import ../title_changes
+import ./model
+import ./season { branches, Season }
 
 fn any_policy(edit rng: random.Rng, has_short_loans: Bool) -> Policy {
   Policy {
@@ -219,10 +203,10 @@ fn Season.change_policy(edit self) {
   was = @today.policy
   @today.policy = any_policy(edit @rng, @has_short_loans)
   is_past_margin = @title.items.any(item => {
-    item.place is :on_loan(loan) and @today.day > @last_chance(loan)
+    item.place is :on_loan(loan) and @today.day > @last_day_to_return(loan)
   })
 
-  if @is_orderly and (is_past_margin or not @can_serve_all(none, none)) { @today.policy = was }
+  if @is_orderly and (is_past_margin or not model.can_serve_clubs(self)) { @today.policy = was }
 }
 
 fn Season.add_copy(edit self) {
@@ -230,12 +214,6 @@ fn Season.add_copy(edit self) {
   @catch_up()
   branch = @any_branch()
   @scan(@title.add_item("added on {@today.day}", branch), branch)
-}
-
-// The last day on which a loan is within its margin.
-fn Season.last_chance(self, loan: Loan) -> Day {
-  late_days = @today.policy.late_days
-  loan.due + if loan.reservation is none { late_days } else { max(late_days, 1) }
 }
 
 fn Season.receive_copies(edit self) {
@@ -246,8 +224,8 @@ fn Season.receive_copies(edit self) {
       :in_transit(to, arrives, _) if @today.day < arrives and @rng.below(4) == 0 =>
         @receive_early(item, to)
       :on_loan(loan) => {
-        is_last_chance = @today.day >= @last_chance(loan)
-        if (is_last_chance and not is_delayed) or @rng.below(12) == 0 { @scan(item, @any_branch()) }
+        is_last_day = @today.day >= @last_day_to_return(loan)
+        if (is_last_day and not is_delayed) or @rng.below(12) == 0 { @scan(item, @any_branch()) }
       }
       else => {}
     }
@@ -322,17 +300,17 @@ fn Season.reserve_for(edit self, first_day: Day) {
     false
   }
 
-  if was.can_serve_all(none, none) {
-    expect if is_confirmed { @is_as_safe_as(was) } else { was.costs_a_club(none, wanted) }
+  if model.can_serve_clubs(was) {
+    expect if is_confirmed {
+      model.is_as_safe_as(self, was)
+    } else {
+      model.could_cost_a_club(was, :reservation(wanted))
+    }
   }
 
   if not is_confirmed { return }
   @promised.push(wanted.id)
   @told[wanted.id] = @last_day_to_collect(wanted)
-}
-
-fn Season.last_day_to_collect(self, club: Reservation) -> Day {
-  @told.get(club.id) else min(club.first_day + @today.policy.pickup_days, club.last_day)
 }
 
 fn Season.lend(edit self, item: Size, take reader: Text) {
@@ -343,7 +321,7 @@ fn Season.lend(edit self, item: Size, take reader: Text) {
   (was, min_days) = (copy self, @any_min_days())
   loan = @title.lend(item, reader, @today, min_days) catch refusal {
     expect not is_theirs
-    if refusal is :club_would_be_short { expect not gone_away.loan_fits(item) }
+    if refusal is :club_would_be_short { expect not model.full_loan_fits(gone_away, item) }
     was.check_short_loan(item, reader, min_days, gone_away, :refused(refusal))
     return
   }
@@ -357,12 +335,15 @@ fn Season.lend(edit self, item: Size, take reader: Text) {
   if loan.due != @today.day + @today.policy.loan_days {
     expect min_days is some(days)
       and @today.day + days <= loan.due
-      and not gone_away.loan_fits(item)
+      and not model.full_loan_fits(gone_away, item)
     @note_a_copy_spared()
     return
   }
 
-  if not is_theirs and gone_away.can_serve_all(none, none) { expect gone_away.loan_fits(item) }
+  if not is_theirs and model.can_serve_clubs(gone_away) {
+    expect model.full_loan_fits(gone_away, item)
+  }
+
   if not is_theirs { @note_a_copy_spared() }
   if not is_theirs and passed_over is some(first) {
     expect @line.find(reader) is some(at) and @line.find(first) is some(first_at) and at <= first_at
@@ -381,11 +362,11 @@ fn Season.check_short_loan(
   answer: Answer,
 ) {
   days = min_days else return
-  if not (@shelved().has(item) and @can_serve_all(none, none)) { return }
-  if gone_away.loan_fits(item) { return }
-  offer = @short_offer(item, @title.items[item].place.branch(), @shelved())
+  if not (@shelved().has(item) and model.can_serve_clubs(self)) { return }
+  if model.full_loan_fits(gone_away, item) { return }
+  offer = model.short_offer(self, item, @title.items[item].place.branch(), @shelved())
   ahead = @line[..(@line.find(reader) else @line.size)]
-  expect answer == match gone_away.short_due(item, gone_away.shelved()) {
+  expect answer == match model.short_due(gone_away, item, gone_away.shelved()) {
     some(due) if due - @today.day >= days => if offer is some(first) and ahead.has(first.reader) {
       :refused(:readers_ahead)
     } else {
@@ -404,9 +385,13 @@ fn Season.renew(edit self, item: Size) {
     some(refusal)
   }
 
-  if refusal is none and was.can_serve_all(none, none) { expect not was.costs_a_club(item, none) }
+  if refusal is none and model.can_serve_clubs(was) {
+    expect not model.could_cost_a_club(was, :full_loan(item))
+  }
+
   if refusal == :club_would_be_short {
-    expect not was.can_serve_all(item, none) or was.costs_a_club(item, none)
+    expect not model.can_grant(was, :full_loan(item))
+      or model.could_cost_a_club(was, :full_loan(item))
   }
 }
 
@@ -436,15 +421,15 @@ fn Season.extend(edit self) {
       and @asked.get(offer.reader) is some(asked)
       and due - collect_by < asked {
     expect refusal == :too_few_days
-  } else if was.can_serve_all(item, none, [], due) {
+  } else if model.can_grant(was, :loan_until(item, due)) {
     expect refusal is none
-  } else if was.can_serve_all(none, none) {
+  } else if model.can_serve_clubs(was) {
     expect refusal == :club_would_be_short
   }
 
   if refusal is not none { return }
   expect @title.items[item].place == :at_branch(branch, :reader(Offer { ..offer, collect_by }))
-  expect @is_as_safe_as(was)
+  expect model.is_as_safe_as(self, was)
   @note_day_shown(item)
 
   // Even while a club is short, nobody's offer is taken back because of it.
@@ -463,15 +448,15 @@ fn Season.scan(edit self, item: Size, take branch: Text) {
   @check_offer_of_full_loan(item, branch, was)
   @note_day_shown(item)
   is_offered = @title.items[item].place.offer() is not none
-  if was.can_serve_all(none, none) {
-    expect @is_as_safe_as(was)
+  if model.can_serve_clubs(was) {
+    expect model.is_as_safe_as(self, was)
 
     // A copy that has come for a reader isn't taken back, and a new offer counts on no van today.
     if was.title.items[item].place.offer() is some(offer) {
       expect is_offered
-        or (offer.due is some(due) and not @suits(@waiter(offer.reader), branch, due))
+        or (offer.due is some(due) and not model.suits(self, @waiter(offer.reader), branch, due))
     } else if is_offered {
-      expect @can_serve_after(branches)
+      expect model.can_serve_after_tasks(self, branches)
     }
   }
 
@@ -484,11 +469,6 @@ fn Season.note_day_shown(edit self, item: Size) {
   @last_days[ticket] = max(offer.collect_by, @last_days.get(ticket) else 0)
 }
 
-// The day until which a new offer should last, if its copy is ready on `ready`.
-fn Season.owed_until(self, waiter: Waiter, ready: Day) -> Day {
-  max(ready + @today.policy.pickup_days, @last_days.get(waiter.ticket) else 0)
-}
-
 // A new offer of a full loan lasts as long as is owed, or else for as long as its loan fits. Only
 // the first kind can cost a place.
 fn Season.check_offer_of_full_loan(self, item: Size, branch: Str, was: Season) {
@@ -496,13 +476,14 @@ fn Season.check_offer_of_full_loan(self, item: Size, branch: Str, was: Season) {
   offer = place.offer() else return
   if offer.due is not none { return }
   waiter = @waiter(offer.reader)
-  ready = if place.branch() == branch { @today.day } else { @reaches(waiter, branch) }
-  owed = @owed_until(waiter, ready)
+  ready = if place.branch() == branch { @today.day } else { model.reaches(self, waiter, branch) }
+  owed = model.owed_until(self, waiter, ready)
   expect offer.collect_by <= owed
   expect offer.is_costly_to_miss == (offer.collect_by == owed and place.branch() == waiter.branch)
   if offer.collect_by < owed {
     stuck = if was.title.items[item].place.offer() is none { was.shelved() } else { [] }
-    expect not @can_serve_all(item, none, stuck, offer.collect_by + 1 + @today.policy.loan_days)
+    a_day_later = offer.collect_by + 1 + @today.policy.loan_days
+    expect not model.can_grant(self, :loan_until(item, a_day_later), stuck)
   }
 }
 
@@ -520,11 +501,11 @@ fn Season.check_instruction(self, item: Size) {
     if offer.due is none and unserved is some(first) {
       expect @line.find(first) is some(at) and @line[..at].has(offer.reader)
     }
-  } else if @loan_fits(item) {
+  } else if model.full_loan_fits(self, item) {
     // A loan would fit, so the copy isn't held, and nobody is left waiting for it.
     expect place is not :at_branch(_, :club(_)) and unserved is none
   } else if place is :at_branch(branch, _) {
-    expect @short_offer(item, branch, @shelved()) is none
+    expect model.short_offer(self, item, branch, @shelved()) is none
   }
 }
 
@@ -532,59 +513,23 @@ fn Season.check_instruction(self, item: Size) {
 fn Season.check_short_offer(edit self, item: Size, branch: Str, was: Season) {
   place = copy @title.items[item].place
   stuck = if was.title.items[item].place.offer() is none { was.shelved() } else { [] }
-  if was.can_serve_all(item, none, stuck) {
+  if model.can_grant(was, :full_loan(item), stuck) {
     expect place.offer()?.due is none
-  } else if was.can_serve_all(none, none) {
-    expect place.offer() == was.short_offer(item, branch, stuck)
+  } else if model.can_serve_clubs(was) {
+    expect place.offer() == model.short_offer(was, item, branch, stuck)
   }
 
   // Even while a club is short, it's at its reader's branch, and suits nobody who's passed over.
   offer = place.offer() else return
   due = offer.due else return
   waiter = copy @waiter(offer.reader)
-  expect place.branch() == waiter.branch and @suits(waiter, branch, due)
+  expect place.branch() == waiter.branch and model.suits(self, waiter, branch, due)
   for ahead in @title.waiting.filter(it => it.ticket < waiter.ticket) {
-    expect @title.item_offered_to(ahead.reader) is not none or not @suits(ahead, branch, due)
+    expect @title.item_offered_to(ahead.reader) is not none
+      or not model.suits(self, ahead, branch, due)
   }
 
   @asked[offer.reader] = waiter.min_days else panic("a short loan suits them")
-}
-
-fn Season.waiter(self, reader: Str) -> Waiter {
-  @title.waiting.first_where(it => it.reader == reader) else panic("they're waiting")
-}
-
-// The day on which a copy that's at `from` today can be at the reader's own branch.
-fn Season.reaches(self, waiter: Waiter, from: Str) -> Day {
-  @today.day + if waiter.branch == from { 0 } else { @today.policy.transfer_days }
-}
-
-fn Season.suits(self, waiter: Waiter, from: Str, due: Day) -> Bool {
-  waiter.min_days is some(days) and due - @reaches(waiter, from) >= days
-}
-
-// The offer that the slow model makes of a copy at this branch, given that a full loan doesn't fit.
-fn Season.short_offer(self, item: Size, branch: Str, stuck: [Size]) -> Offer? {
-  askers = @title.waiting.filter(waiter => {
-    waiter.min_days is not none and (@title.item_offered_to(waiter.reader) else item) == item
-  })
-
-  if askers.is_empty() { return none }
-  due = try @short_due(item, stuck)
-  first = try askers.first_where(waiter => @suits(waiter, branch, due))
-  (ready, min_days) = (@reaches(first, branch), try first.min_days)
-  collect_by = min(@owed_until(first, ready), due - min_days)
-  is_costly_to_miss = collect_by >= ready + @today.policy.pickup_days
-  Offer { reader: first.reader, collect_by, is_costly_to_miss, due, min_days }
-}
-
-// Tries every due date that's sooner than a full loan's, from the latest.
-fn Season.short_due(self, item: Size, stuck: [Size]) -> Day? {
-  for due in reverse @today.day + 1..@today.day + @today.policy.loan_days {
-    if @can_serve_all(item, none, stuck, due) { return due }
-  }
-
-  none
 }
 
 // Follows a branch's list, as its staff would, until nothing is left on it.
@@ -614,9 +559,11 @@ fn Season.check_no_short_offer_is_left(self, branch: Str) {
 
 // No club needs this branch to look again, whichever others have done their tasks already.
 fn Season.check_van_can_leave(self, branch: Str) {
-  if @can_serve_after(branches) { return }
-  for done in subsets(branches) {
-    if @can_serve_after(done) { expect @can_serve_after(done + [branch]) }
+  if model.can_serve_after_tasks(self, branches) { return }
+  for done in model.subsets(branches) {
+    if model.can_serve_after_tasks(self, done) {
+      expect model.can_serve_after_tasks(self, done + [branch])
+    }
   }
 }
 
@@ -692,7 +639,7 @@ fn Season.receive_punctual_copies(edit self) {
   for item in 0..@title.items.size {
     match copy @title.items[item].place {
       :in_transit(to, arrives, _) if @today.day == arrives => @scan(item, to)
-      :on_loan(loan) if @today.day == loan.due or @today.day == @last_chance(loan) =>
+      :on_loan(loan) if @today.day == loan.due or @today.day == @last_day_to_return(loan) =>
         @scan(item, loan.branch)
       else => {}
     }
@@ -714,82 +661,3 @@ fn Season.serve_readers(edit self, edit borrowed: Map<Text, ExpectedLoan>) {
     if borrowed.size == served { return }
   }
 }
-
-fn Season.shelved(self) -> List<Size> {
-  var items = List<Size>()
-  for at, item in @title.items {
-    if item.place is :at_branch(_, _) and item.place.offer() is none { items.push(at) }
-  }
-
-  items
-}
-
-// A full loan only fits if no other copy has to leave a shelf today.
-fn Season.loan_fits(self, item: Size) -> Bool { @can_serve_all(item, none, @shelved()) }
-
-// Whether a request could be what leaves a club short, if some of the copies can't leave today.
-fn Season.costs_a_club(self, lent: Size?, extra: Reservation?) -> Bool {
-  if @can_serve_all(lent, extra, @shelved()) { return false }
-  subsets(@shelved())
-    .any(stuck => not @can_serve_all(lent, extra, stuck) and @can_serve_all(none, none, stuck))
-}
-
-// Whether the clubs can still be served if they could before, whichever branches have done their
-// tasks.
-fn Season.is_as_safe_as(self, was: Season) -> Bool {
-  @can_serve_after(branches)
-    or subsets(branches).all(done => @can_serve_after(done) or not was.can_serve_after(done))
-}
-
-fn Season.can_serve_after(self, done: [Text]) -> Bool {
-  @can_serve_all(none, none, @shelved().filter(at => done.has(@title.items[at].place.branch())))
-}
-
-fn subsets<T: Copy>(items: [T]) -> List<List<T>> {
-  var all: List<List<T>> = [[]]
-  for item in items { all += all.map(some_items => some_items + [item]) }
-  all
-}
-
-// Asks the slow model whether every club can be served, if one copy goes out today, on a full loan
-// or until `short_due`, or one more club is confirmed, and those that are `stuck` on a shelf can
-// only leave tomorrow. A renewal doesn't shorten a loan from an earlier policy.
-fn Season.can_serve_all(
-  self,
-  lent: Size?,
-  extra: Reservation?,
-  stuck: [Size] = [],
-  short_due: Day? = none,
-) -> Bool {
-  Policy { loan_days, late_days, transfer_days, .. } = @today.policy
-  var items = List<ModelItem>(), seats = List<ModelClub>(), clubs = copy @title.reservations
-  for at, item in @title.items {
-    (branch, day) = match item.place {
-      _ if lent == at and short_due is some(due) => (search.anywhere, due + late_days)
-      :on_loan(loan) if lent == at =>
-        (search.anywhere, max(loan.due, @today.day + loan_days) + late_days)
-      _ if lent == at => (search.anywhere, @today.day + loan_days + late_days)
-      :at_branch(_, :reader(offer)) | :in_transit(_, _, :reader(offer)) =>
-        (search.anywhere, (offer.due else (offer.collect_by + loan_days)) + late_days)
-      :at_branch(code, _) => (number_of(code), @today.day)
-      :in_transit(code, arrives, _) => (number_of(code), arrives)
-      :on_loan(loan) => (search.anywhere, @last_chance(loan))
-    }
-
-    misses_van = lent != at and stuck.has(at)
-    if day >= @today.day { items.push(ModelItem { branch, day, misses_van }) }
-  }
-
-  if extra is some(club) { clubs.push(club) }
-  for club in clubs {
-    if @today.day > @last_day_to_collect(club) { continue }
-    day = max(club.first_day, @today.day)
-    back = club.last_day + max(late_days, 1)
-    seat = ModelClub { branch: number_of(club.branch), day, back }
-    seats.grow_by(club.copies - club.collected, seat)
-  }
-
-  can_serve(items, seats.sorted_by(seat => seat.day), transfer_days)
-}
-
-fn number_of(branch: Str) -> Int { branches.find(branch) else panic("that's a branch") }
