@@ -1,12 +1,50 @@
-// Plays seasons of random library life, and looks for the harm that each rule is there to prevent.
+// Plays seasons of random library life, and hands each step to checks.tests.
 import random
 import ../calendar { Day, Policy, SomeDays, Today }
 import ../forecast { ExpectedLoan }
 import ../pull_list
-import ../title { Offer, Refusal, Reservation, Title }
-import ../title_changes
+import ../title { Refusal, Reservation, Title }
+import ./checks { Answer }
 import ./model
 import ./season { branches, Season }
+
+test "in an orderly season, every confirmed club has all of its copies on its first day" (
+  seed: u64,
+) {
+  play_season(seed, is_orderly: true)
+}
+
+test "the other rules hold even if copies are lost and tasks are neglected" (seed: u64) {
+  play_season(seed, is_orderly: false)
+}
+
+// In a long season, a club's last day to ship seldom finds its copies still on other shelves.
+test "on a club's last day to ship, its copies leave whatever order things happen in" (seed: u64) {
+  var rng = random.new(seed)
+  for round in 0..60 {
+    var season = new_season(u64(rng.below(1 << 60)), is_orderly: true, has_short_loans: round >= 30)
+    season.crowd_tomorrows_van()
+    for day in 1..=1 + season.today.policy.transfer_days {
+      season.today.day = day
+      season.play_day()
+    }
+  }
+}
+
+// A loss may leave any club short, but it's no excuse for one that's confirmed afterward.
+test "a club that's confirmed while another is short has all of its copies on its first day" (
+  seed: u64,
+) {
+  var rng = random.new(seed)
+  for round in 0..45 {
+    var season = new_season(u64(rng.below(1 << 60)), is_orderly: true, has_short_loans: round >= 30)
+    for day in 0..40 {
+      season.today.day = day
+      if day % 10 == 0 { season.lose_a_needed_copy() }
+      season.play_day()
+    }
+  }
+}
 
 fn any_policy(edit rng: random.Rng, has_short_loans: Bool) -> Policy {
   Policy {
@@ -29,70 +67,10 @@ fn play_season(seed: u64, is_orderly: Bool) {
   for day in 0..80 {
     season.today.day = day
     season.play_day()
-    if is_orderly {
-      expect season.title.reservations.all(club => season.promised.has(club.id))
-    }
-
-    if day % 8 == 0 { season.check_forecast() }
-  }
-}
-
-type Errand = tasks(branch: Text) | returns | new_copy | request | more_time | clubs
-
-// Each branch does its tasks once, at any point in the day.
-fn Season.play_day(edit self) {
-  if @rng.below(12) == 0 { @change_policy() }
-  is_staffed = @is_orderly or @rng.below(3) == 0
-  var errands: List<Errand> = [:returns]
-  if @rng.below(30) == 0 { errands.push(:new_copy) }
-  errands.grow_by(@rng.below(5), :request)
-  if @rng.below(3) == 0 { errands.push(:more_time) }
-  if is_staffed {
-    errands += branches.map(branch => Errand.tasks(branch)) + [Errand.clubs]
-  }
-
-  @rng.shuffle(edit errands)
-  for errand in errands { @run(errand) }
-  if not @is_orderly { @check_quiet_days() }
-  if is_staffed {
-    @serve_clubs(all_come: false)  // One may have been confirmed for today.
-    @check_shelves()
-  }
-}
-
-fn Season.run(edit self, errand: Errand) {
-  match errand {
-    :tasks(branch) => @clear_tasks(branch)
-    :returns => @receive_copies()
-    :new_copy => @add_copy()
-    :request => @serve_someone()
-    :more_time => @extend()
-    :clubs => {
-      @receive_copies()  // A copy may arrive on its club's first day.
-      @serve_clubs(all_come: false)
-    }
-  }
-}
-
-test "in an orderly season, every confirmed club has all of its copies on its first day" (
-  seed: u64,
-) {
-  play_season(seed, is_orderly: true)
-}
-
-test "the other rules hold even if copies are lost and tasks are neglected" (seed: u64) {
-  play_season(seed, is_orderly: false)
-}
-
-// In a long season, a club's last day to ship seldom finds its copies still on other shelves.
-test "on a club's last day to ship, its copies leave whatever order things happen in" (seed: u64) {
-  var rng = random.new(seed)
-  for round in 0..60 {
-    var season = new_season(u64(rng.below(1 << 60)), is_orderly: true, has_short_loans: round >= 30)
-    season.crowd_tomorrows_van()
-    for day in 1..=1 + season.today.policy.transfer_days {
-      season.today.day = day
-      season.play_day()
+    if is_orderly { checks.no_club_is_excused(season) }
+    if day % 8 == 0 {
+      season.catch_up()
+      checks.expected_dates(season, season.punctual_future())
     }
   }
 }
@@ -118,21 +96,6 @@ fn Season.crowd_tomorrows_van(edit self) {
   @serve_clubs(all_come: false)
 }
 
-// A loss may leave any club short, but it's no excuse for one that's confirmed afterward.
-test "a club that's confirmed while another is short has all of its copies on its first day" (
-  seed: u64,
-) {
-  var rng = random.new(seed)
-  for round in 0..45 {
-    var season = new_season(u64(rng.below(1 << 60)), is_orderly: true, has_short_loans: round >= 30)
-    for day in 0..40 {
-      season.today.day = day
-      if day % 10 == 0 { season.lose_a_needed_copy() }
-      season.play_day()
-    }
-  }
-}
-
 // Lends and reserves what it can, so that a loss is likely to be felt.
 fn Season.lose_a_needed_copy(edit self) {
   @add_copy()
@@ -149,50 +112,50 @@ fn Season.lose_a_needed_copy(edit self) {
   for _ in 0..4 { @reserve() }
 }
 
-fn Season.catch_up(edit self) {
-  (was, day) = (copy @title, @today.day)
-  @title.catch_up(@today)
+type Errand = tasks(branch: Text) | returns | new_copy | request | more_time | clubs
 
-  // Any member's change begins with this, so the store's rules have to allow it.
-  expect title_changes.only_renews("someone", was, @title, day)
-    and title_changes.keeps_others_waiting("someone", was, @title, day)
-    and title_changes.gives_no_time(was, @title)
-    and title_changes.moves_nobody_with_an_offer(was, @title)
-    and title_changes.keeps_others_reservations("someone", false, was, @title, day)
-    and title_changes.keeps_order(was, @title)
-
-  // Nobody loses their place before their last day is over.
-  for waiter in was.waiting.filter(it => @title.find_waiter(it.reader) is none) {
-    expect was.item_offered_to(waiter.reader) is some(item)
-      and was.items[item].place.offer() is some(offer)
-      and offer.collect_by < day
-    if @last_days.get(waiter.ticket) is some(last) { expect last < day }
+// Each branch does its tasks once, at any point in the day.
+fn Season.play_day(edit self) {
+  if @rng.below(12) == 0 { @change_policy() }
+  is_staffed = @is_orderly or @rng.below(3) == 0
+  var errands: List<Errand> = [:returns]
+  if @rng.below(30) == 0 { errands.push(:new_copy) }
+  errands.grow_by(@rng.below(5), :request)
+  if @rng.below(3) == 0 { errands.push(:more_time) }
+  if is_staffed {
+    errands += branches.map(branch => Errand.tasks(branch)) + [Errand.clubs]
   }
 
-  @line.retain(reader => @title.find_waiter(reader) is not none)
-  expect @title.waiting.map(waiter => waiter.reader) == @line
+  @rng.shuffle(edit errands)
+  for errand in errands { @run(errand) }
+  if not @is_orderly { checks.quiet_days(self) }
+  if is_staffed {
+    @serve_clubs(all_come: false)  // One may have been confirmed for today.
+    var pulled = copy self
+    pulled.pull_shelves()
+    checks.no_copy_is_idle(pulled)
+  }
 }
 
-// A read catches up too, and saves nothing. So what it shows has to be what a later one builds on.
-fn Season.check_quiet_days(self) {
-  var watched = copy @title
-  for day in @today.day..@today.day + 7 {
-    var unwatched = copy @title
-    today = Today { ..@today, day }
-    unwatched.catch_up(today)
-    for _ in 0..2 {
-      watched.catch_up(today)
-      expect watched == unwatched
-    }
-
-    // No offer is left whose copy would help a club.
-    for item in watched.items {
-      offer = item.place.offer() else continue
-      var freed = copy watched
-      freed.leave(offer.reader)
-      expect not freed.plan(today).is_harmed_by(watched.plan(today))
+fn Season.run(edit self, errand: Errand) {
+  match errand {
+    :tasks(branch) => @clear_tasks(branch)
+    :returns => @receive_copies()
+    :new_copy => @add_copy()
+    :request => @serve_someone()
+    :more_time => @extend()
+    :clubs => {
+      @receive_copies()  // A copy may arrive on its club's first day.
+      @serve_clubs(all_come: false)
     }
   }
+}
+
+fn Season.catch_up(edit self) {
+  was = copy @title
+  @title.catch_up(@today)
+  @line.retain(reader => @title.find_waiter(reader) is not none)
+  checks.catching_up(was, self)
 }
 
 fn Season.any_branch(edit self) -> Text { branches[@rng.below(3)] }
@@ -300,80 +263,22 @@ fn Season.reserve_for(edit self, first_day: Day) {
     false
   }
 
-  if model.can_serve_clubs(was) {
-    expect if is_confirmed {
-      model.is_as_safe_as(self, was)
-    } else {
-      model.could_cost_a_club(was, :reservation(wanted))
-    }
-  }
-
+  checks.reservation(was, self, wanted, is_confirmed)
   if not is_confirmed { return }
   @promised.push(wanted.id)
   @told[wanted.id] = @last_day_to_collect(wanted)
 }
 
 fn Season.lend(edit self, item: Size, take reader: Text) {
-  is_theirs = @title.items[item].place is :at_branch(_, :reader(_))
-  passed_over = @line.first_where(other => @title.item_offered_to(other) is none)
-  var gone_away = copy self
-  gone_away.title.leave(reader)
   (was, min_days) = (copy self, @any_min_days())
-  loan = @title.lend(item, reader, @today, min_days) catch refusal {
-    expect not is_theirs
-    if refusal is :club_would_be_short { expect not model.full_loan_fits(gone_away, item) }
-    was.check_short_loan(item, reader, min_days, gone_away, :refused(refusal))
-    return
+  answer: Answer = {
+    Answer.due(@title.lend(item, reader, @today, min_days).due)
+  } catch refusal {
+    Answer.refused(refusal)
   }
 
-  was.check_short_loan(item, reader, min_days, gone_away, :due(loan.due))
-  if was.title.items[item].place.offer()?.due is some(due) {
-    expect loan.due == due and @asked.get(reader) is some(days) and @today.day + days <= due
-    return
-  }
-
-  if loan.due != @today.day + @today.policy.loan_days {
-    expect min_days is some(days)
-      and @today.day + days <= loan.due
-      and not model.full_loan_fits(gone_away, item)
-    @note_a_copy_spared()
-    return
-  }
-
-  if not is_theirs and model.can_serve_clubs(gone_away) {
-    expect model.full_loan_fits(gone_away, item)
-  }
-
-  if not is_theirs { @note_a_copy_spared() }
-  if not is_theirs and passed_over is some(first) {
-    expect @line.find(reader) is some(at) and @line.find(first) is some(first_at) and at <= first_at
-  }
-}
-
-type Answer = due(Day) | refused(Refusal)
-
-// The desk's answer, if the reader accepts less than a full loan, and only that could fit.
-fn Season.check_short_loan(
-  self,
-  item: Size,
-  reader: Str,
-  min_days: SomeDays?,
-  gone_away: Season,
-  answer: Answer,
-) {
-  days = min_days else return
-  if not (@shelved().has(item) and model.can_serve_clubs(self)) { return }
-  if model.full_loan_fits(gone_away, item) { return }
-  offer = model.short_offer(self, item, @title.items[item].place.branch(), @shelved())
-  ahead = @line[..(@line.find(reader) else @line.size)]
-  expect answer == match model.short_due(gone_away, item, gone_away.shelved()) {
-    some(due) if due - @today.day >= days => if offer is some(first) and ahead.has(first.reader) {
-      :refused(:readers_ahead)
-    } else {
-      :due(due)
-    }
-    else => :refused(:club_would_be_short)
-  }
+  checks.loan(was, item, reader, min_days, answer)
+  if answer is :due(_) and was.title.items[item].place.offer() is none { @note_a_copy_spared() }
 }
 
 fn Season.renew(edit self, item: Size) {
@@ -385,14 +290,7 @@ fn Season.renew(edit self, item: Size) {
     some(refusal)
   }
 
-  if refusal is none and model.can_serve_clubs(was) {
-    expect not model.could_cost_a_club(was, :full_loan(item))
-  }
-
-  if refusal == :club_would_be_short {
-    expect not model.can_grant(was, :full_loan(item))
-      or model.could_cost_a_club(was, :full_loan(item))
-  }
+  checks.renewal(was, item, refusal)
 }
 
 // Asks for more time, mostly for a copy that's set aside.
@@ -409,33 +307,8 @@ fn Season.extend(edit self) {
     some(refusal)
   }
 
-  if refusal is not none { expect @title == was.title }
-  :at_branch(branch, :reader(offer)) = was.title.items[item].place else {
-    expect refusal == :not_set_aside
-    return
-  }
-
-  collect_by = offer.collect_by + days
-  due = offer.due else (collect_by + @today.policy.loan_days)
-  if offer.due is not none
-      and @asked.get(offer.reader) is some(asked)
-      and due - collect_by < asked {
-    expect refusal == :too_few_days
-  } else if model.can_grant(was, :loan_until(item, due)) {
-    expect refusal is none
-  } else if model.can_serve_clubs(was) {
-    expect refusal == :club_would_be_short
-  }
-
-  if refusal is not none { return }
-  expect @title.items[item].place == :at_branch(branch, :reader(Offer { ..offer, collect_by }))
-  expect model.is_as_safe_as(self, was)
-  @note_day_shown(item)
-
-  // Even while a club is short, nobody's offer is taken back because of it.
-  extended = copy @title
-  @catch_up()
-  expect @title == extended
+  checks.extension(was, self, item, days, refusal)
+  if refusal is none { @note_day_shown(item) }
 }
 
 fn Season.scan(edit self, item: Size, take branch: Text) {
@@ -443,24 +316,15 @@ fn Season.scan(edit self, item: Size, take branch: Text) {
   was = copy self
   @title.check_in(item, branch, @today)
   if was.title.items[item].place is :at_branch(_, :reader(_)) { return }
-  @check_instruction(item)
-  @check_short_offer(item, branch, was)
-  @check_offer_of_full_loan(item, branch, was)
-  @note_day_shown(item)
-  is_offered = @title.items[item].place.offer() is not none
-  if model.can_serve_clubs(was) {
-    expect model.is_as_safe_as(self, was)
+  checks.check_in(was, self, item, branch)
 
-    // A copy that has come for a reader isn't taken back, and a new offer counts on no van today.
-    if was.title.items[item].place.offer() is some(offer) {
-      expect is_offered
-        or (offer.due is some(due) and not model.suits(self, @waiter(offer.reader), branch, due))
-    } else if is_offered {
-      expect model.can_serve_after_tasks(self, branches)
-    }
+  offer = copy (@title.items[item].place.offer() else return)
+  if offer.due is not none {
+    @asked[offer.reader] = @waiter(offer.reader).min_days else panic("a short loan suits them")
   }
 
-  if is_offered { @note_a_copy_spared() }
+  @note_day_shown(item)
+  @note_a_copy_spared()
 }
 
 fn Season.note_day_shown(edit self, item: Size) {
@@ -469,67 +333,10 @@ fn Season.note_day_shown(edit self, item: Size) {
   @last_days[ticket] = max(offer.collect_by, @last_days.get(ticket) else 0)
 }
 
-// A new offer of a full loan lasts as long as is owed, or else for as long as its loan fits. Only
-// the first kind can cost a place.
-fn Season.check_offer_of_full_loan(self, item: Size, branch: Str, was: Season) {
-  place = @title.items[item].place
-  offer = place.offer() else return
-  if offer.due is not none { return }
-  waiter = @waiter(offer.reader)
-  ready = if place.branch() == branch { @today.day } else { model.reaches(self, waiter, branch) }
-  owed = model.owed_until(self, waiter, ready)
-  expect offer.collect_by <= owed
-  expect offer.is_costly_to_miss == (offer.collect_by == owed and place.branch() == waiter.branch)
-  if offer.collect_by < owed {
-    stuck = if was.title.items[item].place.offer() is none { was.shelved() } else { [] }
-    a_day_later = offer.collect_by + 1 + @today.policy.loan_days
-    expect not model.can_grant(self, :loan_until(item, a_day_later), stuck)
-  }
-}
-
 // A copy has to circulate if a loan fits, even while a club is short. That club may then get a copy
 // that a later one was left to count on, as NOTES.md allows.
 fn Season.note_a_copy_spared(edit self) {
   if @title.plan(@today).shortfalls.any(it => it.on_the_day > 0) { @promised.clear() }
-}
-
-fn Season.check_instruction(self, item: Size) {
-  place = @title.items[item].place
-  unserved = @line.first_where(reader => @title.item_offered_to(reader) is none)
-  if place.offer() is some(offer) {
-    // Nobody who joined earlier is still without a copy, if this one is for a full loan.
-    if offer.due is none and unserved is some(first) {
-      expect @line.find(first) is some(at) and @line[..at].has(offer.reader)
-    }
-  } else if model.full_loan_fits(self, item) {
-    // A loan would fit, so the copy isn't held, and nobody is left waiting for it.
-    expect place is not :at_branch(_, :club(_)) and unserved is none
-  } else if place is :at_branch(branch, _) {
-    expect model.short_offer(self, item, branch, @shelved()) is none
-  }
-}
-
-// Checks what a check-in at this branch has just done about a short loan.
-fn Season.check_short_offer(edit self, item: Size, branch: Str, was: Season) {
-  place = copy @title.items[item].place
-  stuck = if was.title.items[item].place.offer() is none { was.shelved() } else { [] }
-  if model.can_grant(was, :full_loan(item), stuck) {
-    expect place.offer()?.due is none
-  } else if model.can_serve_clubs(was) {
-    expect place.offer() == model.short_offer(was, item, branch, stuck)
-  }
-
-  // Even while a club is short, it's at its reader's branch, and suits nobody who's passed over.
-  offer = place.offer() else return
-  due = offer.due else return
-  waiter = copy @waiter(offer.reader)
-  expect place.branch() == waiter.branch and model.suits(self, waiter, branch, due)
-  for ahead in @title.waiting.filter(it => it.ticket < waiter.ticket) {
-    expect @title.item_offered_to(ahead.reader) is not none
-      or not model.suits(self, ahead, branch, due)
-  }
-
-  @asked[offer.reader] = waiter.min_days else panic("a short loan suits them")
 }
 
 // Follows a branch's list, as its staff would, until nothing is left on it.
@@ -537,34 +344,11 @@ fn Season.clear_tasks(edit self, branch: Str) {
   for _ in 0..20 {
     @catch_up()
     pulls = pull_list.pulls_at(branch, @title, @today)
-    if pulls.is_empty() {
-      @check_no_short_offer_is_left(branch)
-      return @check_van_can_leave(branch)
-    }
-
+    if pulls.is_empty() { return checks.finished_tasks(self, branch) }
     for pull in pulls { @scan(pull.item, branch) }
   }
 
   panic("the tasks never end")
-}
-
-fn Season.check_no_short_offer_is_left(self, branch: Str) {
-  if not @has_short_loans { return }
-  for item in @shelved().filter(at => @title.items[at].place.branch() == branch) {
-    var scanned = copy @title
-    scanned.check_in(item, branch, @today)
-    expect scanned.items[item].place.offer()?.due is none
-  }
-}
-
-// No club needs this branch to look again, whichever others have done their tasks already.
-fn Season.check_van_can_leave(self, branch: Str) {
-  if model.can_serve_after_tasks(self, branches) { return }
-  for done in model.subsets(branches) {
-    if model.can_serve_after_tasks(self, done) {
-      expect model.can_serve_after_tasks(self, done + [branch])
-    }
-  }
 }
 
 // Does every branch's tasks together.
@@ -573,16 +357,6 @@ fn Season.pull_shelves(edit self) {
   var pulled = copy @title
   for item in pull_list.check_in_shelves(edit pulled, @today) {
     @scan(item, @title.items[item].place.branch())
-  }
-}
-
-// Once the tasks are done, no copy that they left on a shelf is idle either.
-fn Season.check_shelves(self) {
-  var done = copy self
-  done.pull_shelves()
-  for item in 0..done.title.items.size {
-    place = done.title.items[item].place
-    if place is :at_branch(_, _) and place.offer() is none { done.check_instruction(item) }
   }
 }
 
@@ -599,20 +373,9 @@ fn Season.serve_clubs(edit self, all_come: Bool) {
       _ = served.lend_to_club(item, at, @today) catch _ { continue }
     }
 
-    club = copy served.reservations[at]
-    expect club.collect_by(@today) == @told.get(club.id)
-    is_promised = @is_orderly and @promised.has(club.id) and club.first_day == @today.day
-    if is_promised { expect club.collected == club.copies }
+    checks.collection(self, served.reservations[at])
     if all_come or @rng.below(2) == 0 { @title = served }
   }
-}
-
-fn Season.check_forecast(edit self) {
-  @catch_up()
-  expected = forecast.expected_loans(@title, @today)
-  expect expected.all((_, loan) => loan.day >= @today.day)
-  if @is_orderly { expect @line.all(reader => expected.has(reader)) }
-  expect @punctual_future() == expected
 }
 
 // Returns the loan that each reader really gets, if everyone is punctual from now on and
