@@ -179,39 +179,34 @@ pub State is saved_state.Stored {
       branches.all_changes(before.branches, (_, _, now) => is_manager and now is not none)
     tx.guard_rule("only a manager adds or renames a branch, and none is removed", by_manager)
 
-    is_staff = access.is_at_least(tx.role, :desk)
-    may_reserve = access.is_at_least(tx.role, :leader)
+    (member, may_reserve) = (tx.user_id, access.is_at_least(tx.role, :leader))
     day = calendar.day_at(tx.now)
 
-    own_loans_only = is_staff or titles.all_changes(before.titles, (_, was, now) => {
-      (some(old_title), some(title)) = (was, now) else return false
-      title_changes.only_renews(tx.user_id, old_title, title, day)
+    own_loans_only = is_staff_or_edits_pass(tx.role, before, after, (was, now) => {
+      title_changes.only_renews(member, was, now, day)
     })
 
     tx.guard_rule("only staff record titles, copies, loans and returns", own_loans_only)
 
-    own_place_only = is_staff or titles.all_changes(before.titles, (_, was, now) => {
-      (some(old_title), some(title)) = (was, now) else return false
-      title_changes.keeps_others_waiting(tx.user_id, old_title, title, day)
+    own_place_only = is_staff_or_edits_pass(tx.role, before, after, (was, now) => {
+      title_changes.keeps_others_waiting(member, was, now, day)
     })
 
     tx.guard_rule("only staff change someone else's place on a waiting list", own_place_only)
 
-    no_more_time = is_staff or titles.all_changes(before.titles, (_, was, now) => {
-      (some(old_title), some(title)) = (was, now) else return false
-      title_changes.gives_no_time(old_title, title)
-        and title_changes.moves_nobody_with_an_offer(old_title, title)
+    no_more_time = is_staff_or_edits_pass(tx.role, before, after, (was, now) => {
+      title_changes.gives_no_time(was, now) and title_changes.moves_nobody_with_an_offer(was, now)
     })
 
     tx.guard_rule("only staff give a reader more time", no_more_time)
 
-    own_reservations_only = is_staff or titles.all_changes(before.titles, (_, was, now) => {
-      (some(old_title), some(title)) = (was, now) else return false
-      title_changes.keeps_others_reservations(tx.user_id, may_reserve, old_title, title, day)
+    own_reservations_only = is_staff_or_edits_pass(tx.role, before, after, (was, now) => {
+      title_changes.keeps_others_reservations(member, may_reserve, was, now, day)
     })
 
     tx.guard_rule("only staff change someone else's reservation", own_reservations_only)
 
+    // This one binds staff too, who may add a title.
     in_order = titles.all_changes(before.titles, (_, was, now) => {
       (some(old_title), some(title)) = (was, now) else return true
       title_changes.keeps_order(old_title, title)
@@ -219,4 +214,18 @@ pub State is saved_state.Stored {
 
     tx.guard_rule("waiting readers keep their order", in_order)
   }
+}
+
+// Staff are let off. Anyone else may not add or remove a title, and each one that they edit has to
+// pass `rule`, which is given it as it was and as it is now.
+fn is_staff_or_edits_pass(
+  rank: Int,
+  before: State,
+  after: State,
+  rule: fn(Title, Title) -> Bool,
+) -> Bool {
+  access.is_at_least(rank, :desk) or after.titles.all_changes(before.titles, (_, was, now) => {
+    (some(old_title), some(title)) = (was, now) else return false
+    rule(old_title, title)
+  })
 }
