@@ -1,5 +1,7 @@
 # Notes
 
+README.md explains the terms that are used here.
+
 ## Rules that must always hold
 1. No renewal, loan (full or short) or new reservation leaves my confirmed club short.
 2. No copy is held idle while a full loan, or a shorter one that a waiting reader accepts at their
@@ -49,7 +51,7 @@ Who goes short:
   confirmed last. A copy whose van is due at a branch today counts as there, so a later club may
   collect first if that leaves enough for an earlier one.
 - While a short club can collect, it gets any copy that's handed in, and those that were set aside for
-  readers. Its copy shows as `late` once it can be there within one transfer, and until then as `short`.
+  readers. Its copy only shows as `late` once it can be there within one transfer.
 - The readers who joined last give their copies up first, and keep their places. If a check-in is what
   shows the need, that happens first, so one of them may get the copy in hand.
 - While one club is short, no spare is held for a later one: a copy is lent, or its offer is extended,
@@ -107,8 +109,9 @@ How long an offer lasts:
 - Each new offer lasts for the pickup days, or until the reader's last day if that's later. It's cut
   short only enough for a full loan to fit, or for a short loan to leave their `min_days`.
 - An offer is decided again when its copy arrives, by the branch and `min_days` that each reader has
-  then. It ends early if it's taken back for a club, or its copy is removed or checked in at another
-  branch.
+  then. Checking it in again where it's waiting changes nothing.
+- An offer ends early if its van is late, its copy is removed or checked in at another branch, or it's
+  taken back for a club. It then stays ended, even if the club no longer needs the copy.
 - The desk can extend an offer any number of times while the copy is waiting at a branch, and gives all
   of the days or none. It gets `club_would_be_short` if a full loan from the new date would leave any
   club shorter.

@@ -1,33 +1,93 @@
 # Copies for Book Club Night
 
-An HTTP service that gathers a library's copies of one title for a book club's date, and keeps the
-ordinary waiting list moving for as long as it can. Club leaders reserve copies, and desk staff
-record loans and returns. Each check-in answers **lend**, **hold** or **ship**, and readers' expected
-dates follow from it. When a full loan no longer fits before a club, a reader who has said how few
-days they'd accept (`min_days`) can be offered a short one. A loan's margin is the days that a return
-may be late, plus the days of one transfer. [NOTES.md](NOTES.md) has the rules in detail.
+A book club needs twelve copies of one title on a certain day, but the library's copies are scattered
+among branches and borrowers. This HTTP service gathers them in time, and keeps the ordinary waiting
+list moving for as long as it can. Club leaders reserve copies, readers join the waiting list, and desk
+staff record loans and returns.
+
+## How it works
+
+The desk **checks in** each copy that's returned, arrives by van or is fetched from a shelf. The answer
+is to **lend** it, to **hold** it for a club, or to **ship** it to another branch.
+
+- The library's **policy** says how many days a **full loan** lasts (21 at first), how late a return may
+  be (7), how long a transfer between branches takes (3), and how long a copy waits to be picked up (7).
+  The late days and one transfer make up a loan's **margin**.
+- A loan or a reservation **fits** if every club would still get its copies, allowing for that margin.
+- A check-in can **set a copy aside** for a waiting reader, so that nobody else may borrow it. That's an
+  **offer**, and the reader has until its `collect_by` date to come. The desk can extend that date.
+- A reader can give the fewest days that they'd accept, as `min_days`. If a full loan no longer fits
+  before a club's date, they can then be offered a **short loan**.
+- A club can lack a copy, as when one is lost. It shows as `late` if a copy will come after its first
+  day, and as `short` if none can be counted on. A reader's offer may then be taken back for it.
+- A branch's **tasks** are the copies that it has to fetch from its shelves and check in.
+
+**Each branch should work through its tasks once a day, at any hour, until none is left.** Its van may
+then have gone, so a loan, a renewal, a new offer or a new reservation only fits if it needs no other
+copy to leave a shelf before tomorrow. The copy that's in hand at the desk can still be shipped today,
+and a transfer is counted from the check-in that says "ship".
+
+[NOTES.md](NOTES.md) has the rest of the rules.
 
 ## Running it
 
+Build the server, and start it with a name and a password for its first manager:
+
     stet build
-    MANAGER_NAME=boss MANAGER_PASSWORD='a long password' TIME_ZONE=Europe/London tmp/main
+    MANAGER_NAME=boss MANAGER_PASSWORD='a long password' tmp/main
 
-It listens on `HOST` and `PORT` (127.0.0.1:8080), and saves its data in the folder `DATA` (data).
-An earlier release can't open that data afterward, so take a backup before you upgrade.
-Days change at midnight in `TIME_ZONE` (UTC). In another terminal, with bash and GNU date:
+It listens on `HOST` and `PORT` (127.0.0.1:8080), and saves its data in the folder `DATA` (data). Days
+change at midnight in `TIME_ZONE`, which is UTC unless you give a name such as Europe/London. Take a
+backup before you upgrade, since an earlier release may not open the data afterward.
 
-    call() { curl -s -X "$1" "127.0.0.1:8080$2" -H "Authorization: Bearer $TOKEN" ${3:+--json "$3"}; echo; }
-    field() { sed -E "s/.*\"$1\":\"([^\"]*)\".*/\1/"; }
-    TOKEN=$(curl -s 127.0.0.1:8080/login --json '{"name":"boss","password":"a long password"}' | field token)
-    call PUT /branches/north '{"name":"North"}'
-    call PUT /branches/south '{"name":"South"}'
-    EMMA=$(call POST /titles '{"name":"Emma","author":"Jane Austen"}' | field id)
-    call POST /titles/$EMMA/copies '{"barcode":"e1","branch":"south"}'
-    call POST /titles/$EMMA/reservations '{"club":"Owls","branch":"north","copies":1,
-      "first_day":"'$(date -d '+14 days' +%F)'","last_day":"'$(date -d '+42 days' +%F)'"}'
-    call PUT /titles/$EMMA/waiting/boss '{"branch":"south"}'
-    call POST /copies/e1/check-in '{"branch":"south"}'   # "ship", since a 21-day loan won't fit
-    call GET /titles/$EMMA/plan                          # The reader is expected after the club.
+Run the following steps in another terminal, with bash, curl and GNU date, on a server with no data yet.
+
+1. Log in as the manager, who may also work the desk and reserve. This prints nothing.
+
+       call() { curl -s -X "$1" "127.0.0.1:8080$2" -H "Authorization: Bearer $TOKEN" ${3:+--json "$3"}; echo; }
+       field() { sed -E "s/.*\"$1\":\"([^\"]*)\".*/\1/"; }
+       day() { date -u -d "+$1 days" +%F; }
+       TOKEN=$(curl -s 127.0.0.1:8080/login --json '{"name":"boss","password":"a long password"}' | field token)
+
+2. Add two branches, and a title with a copy at each. The branches answer with their codes and names.
+   Each copy answers `"action":"lend"`, since nobody needs it yet.
+
+       call PUT /branches/north '{"name":"North"}'
+       call PUT /branches/south '{"name":"South"}'
+       EMMA=$(call POST /titles '{"name":"Emma","author":"Jane Austen"}' | field id)
+       call POST /titles/$EMMA/copies '{"barcode":"e1","branch":"north"}'
+       call POST /titles/$EMMA/copies '{"barcode":"e2","branch":"south"}'
+
+3. Reserve a copy at north for the Owls from today, keeping their reservation's id, and one for the Larks
+   in two weeks. The Larks' answer has `"at_the_branch":0` and `"short":0`: their copy isn't there yet,
+   but it can be.
+
+       OWLS=$(call POST /titles/$EMMA/reservations '{"club":"Owls","branch":"north","copies":1,
+         "first_day":"'$(day 0)'","last_day":"'$(day 28)'"}' | field id)
+       call POST /titles/$EMMA/reservations '{"club":"Larks","branch":"north","copies":1,
+         "first_day":"'$(day 14)'","last_day":"'$(day 42)'"}'
+
+4. Join the waiting list, which answers with an empty body, and try to borrow south's copy. That's
+   refused with `"error":"club_would_be_short"`, since a 21-day loan doesn't fit before the Larks' date.
+
+       call PUT /titles/$EMMA/waiting/boss '{"branch":"south"}'
+       call POST /copies/e2/loan '{"reader":"boss"}'
+
+5. Ask for south's tasks, which list e2, and check both copies in. The answer for e2 is
+   `"action":"ship"`, to arrive at north in three days. For e1 it's `"action":"hold"`, for the Owls.
+
+       call GET /branches/south/tasks
+       call POST /copies/e2/check-in '{"branch":"south"}'
+       call POST /copies/e1/check-in '{"branch":"north"}'
+
+6. Lend e1 to the Owls. The answer is the loan, which is `due` on their last day, in 28 days.
+
+       call POST /copies/e1/club-loan '{"reservation":"'$OWLS'"}'
+
+7. Look at the title's plan. The Owls have `"collected":1`, and the waiting reader's `expected` date is
+   in 31 days, when e1 will have come back and been shipped to south.
+
+       call GET /titles/$EMMA/plan
 
 ## Routes
 
@@ -58,11 +118,7 @@ list's `next` is the `?from=` of its next page.
 | manager | `PUT /policy` | `loan_days` (21), `late_days` (7), `transfer_days` (3), `pickup_days` (7) |
 | manager | `PUT /branches/:code`, `PUT /members/:name/role` | `name`, or `role` |
 
-Desk staff can renew, join, leave or cancel for anyone. **Each branch should work through its tasks
-once a day, at any hour, until none is left.** Since its van may then have gone, a loan, a renewal, a
-new offer or a new reservation counts on another copy leaving a shelf for another branch only from
-tomorrow, and a loan, full or short, only fits if it fits on that count. The copy that's in hand at
-the desk can still be shipped today, and a transfer is counted from the check-in that says "ship".
+Desk staff can renew, join, leave or cancel for anyone.
 
 ## Limits
 
@@ -79,136 +135,78 @@ the desk can still be shipped today, and a transfer is counted from the check-in
   only add the first reader again at the back of the list.
 - Missing a short offer never costs a reader their place. It may clear their `min_days`, but setting
   that again can get them another short offer, ahead of those behind them, for as long as one fits.
+- On a title that fills every quota, a check-in or an extension takes about 5 ms. Its expected dates
+  take about 0.7 s, or up to twice that if its readers take short loans.
 
 ## What's proved, and what's only tested
 
-The clubs *can be served* if there's any way at all to give each of them every copy on its day. That
-supposes that readers collect on their last day, that every borrower is as late as the policy allows,
-and that an earlier club may never come. A copy that's already later than that isn't counted.
+The proofs are about one title on one day, and about calls that return. In them, the clubs *can be
+served* if there's any way at all to give each of them every copy on its day, even if readers collect
+on their last day and every borrower is as late as the policy allows. src/arrangements.stet defines that.
 
-A loan *fits* if the clubs can be served with the copy out for that loan, even *without today's vans*,
-that is, with no other copy leaving a shelf before tomorrow. For a copy that's already set aside,
-today's vans do count. src/arrangements.stet defines all this on a title's records, without the planner.
+These rules are proved:
+- **A club keeps its copies.** If the clubs can be served, they still can be after any loan, renewal,
+  extension or new reservation. If they can be served with a copy at the desk where it's checked in,
+  they still can be after whatever that check-in decides.
+- **A club is told the truth.** The plan has a club late or short exactly when the clubs can't be
+  served. A club's last day to collect is fixed when it's confirmed, whatever the policy becomes.
+- **A copy serves one reservation at a time.** The plan never gives it to two at once, or promises it
+  for a day that it can't make.
+- **A check-in leaves no copy idle.** It never holds one if a full loan fits. If a waiting reader has no
+  offer, and a loan that they accept fits, it's set aside for them or for someone ahead, unless it was
+  already waiting there for a reader.
+- **What fits is granted.** That's so for a reservation with valid dates, up to the quota, for a full
+  loan when it's the reader's turn, and for a reader's renewal when every other waiting reader has an offer.
+- **Waiting readers keep their order.** The list is never reordered, and nobody has two offers. A reader
+  is only offered a full loan, or given one without an offer, if everyone ahead has an offer. A renewal
+  is refused while another waiting reader has none.
+- **A reader keeps the time that they were given.** Time takes nobody off the list until every
+  `collect_by` that they've had since they joined is over, and never for missing a short loan.
+- **A short loan is long enough.** Its offer leaves the reader's `min_days` on any day that they may
+  collect it, even after an extension, and it's due on the date that the offer showed. One that's made
+  at the desk gives at least the `min_days` that was sent.
+- **A member's view of a title** lists their own loans and reservations, and nobody else's.
 
-Proved, for clubs:
-- A title's plan shows a club short or late exactly when the clubs can't be served. It never gives a
-  copy to two reservations at once, or promises it for a day that it can't make.
-- While the plan shows a club short or late, any copy that could be at its branch on its day is planned
-  for it, or first for a club that starts earlier, or that starts with it and was confirmed first.
-- If the clubs can be served, they still can be after any loan, renewal, new reservation or extension.
-- If they can be served with a copy at the branch where it's checked in, once that check-in has taken
-  back any offers for them, they still can be after whatever it decides.
-- If they can be served, a copy that isn't set aside is only offered or lent to a reader for a loan
-  that fits. If they can be served without today's vans, a renewal or a new reservation keeps that so.
-- A reservation with valid dates isn't refused, up to the quota, if the clubs could be served along
-  with it without today's vans.
-- A club's last day to collect is fixed when it's confirmed, whatever the policy becomes. From its
-  first day until then, it's never told that it has come on the wrong day.
+These rules are checked each time, as the server runs:
+- Even while a club is short, no loan, renewal, extension or new reservation leaves any club shorter.
+  The server plans again with each of those, and refuses one that would. It also plans again before a
+  check-in ships a copy, on a club's last day for that, which the plan hadn't picked for the club.
+- The store refuses a change that reorders a waiting list, or that its sender's role doesn't allow.
+  Only staff handle copies, give more time, or touch someone else's loan, place or reservation. But
+  anyone's change may also save what has run out, or end an offer on a title that has a reservation.
 
-For check-ins:
-- A check-in records its decision on that copy, and any date that this gives a reader. It moves no other
-  copy, and only ends another's offer if the clubs can't be served with this one at the desk. A copy
-  that's already waiting for a reader at that desk stays as it is. The next four rules are about any
-  other, once those offers have ended.
-- If a full loan fits, the copy isn't held, and it's set aside unless every waiting reader has another.
-  If it doesn't fit, but the clubs can be served, the copy is offered for a short loan, or is held or
-  shipped for a club.
-- If a reader has no copy set aside, and a loan of their `min_days` fits from when this one can be at
-  their branch, it's offered to them or to someone ahead.
-- A short offer is only made if a full loan doesn't fit, and only at its reader's branch. It's due on
-  the latest date that fits.
-- An offer waits for the pickup days, or until the latest `collect_by` that its reader has had if that's
-  later. It ends sooner only if a full loan from one day later wouldn't fit, or just enough to leave a
-  short loan their `min_days`.
+The rest is only tested, much of it by playing random seasons of library life against a slow model:
+- A confirmed club really gets its copies on its first day, if returns keep within their margin and
+  each branch does its tasks. Those tasks run out, and all of them together leave no copy idle.
+- Once the clubs can't all be served, the right club gets each copy at the desk, a short loan that costs
+  no club more is still offered, and an offer is only cut short or taken back for a club that needs it.
+- On a club's last day to ship, its copies leave whichever branch does its tasks first, and a renewal
+  or a reservation is only refused if it could leave a club short.
+- Expected dates come true if everyone is punctual.
+- Missing an offer does cost what NOTES.md says, and a refused short loan or extension gets the right error.
+- Each route is open to the right roles, uses today's date and the right copy and person, saves the
+  title and words its reply correctly, even when requests race.
+- A member's replies are the same whoever else borrows, waits or reserves. How long they take isn't compared.
+- Loans, renewals, check-ins, extensions and reservations are kept, and made once, through crashes,
+  power losses, disk faults and retries with the same key.
+- A reservation or an offer that an earlier release saved keeps its last day to collect.
 
-For readers:
-- A waiting list is never reordered, and no reader has two copies set aside. None is set aside for a
-  full loan while someone ahead has none.
-- A reader only gets a full loan if the copy was set aside for them, or everyone ahead has one set
-  aside. If it's their turn and the loan fits, it isn't refused.
-- A short offer that's collected is due on the date that it showed, whatever the policy and the clubs
-  have become. Before that, it can be taken back for a club, as any offer can.
-- A short loan at the desk gives at least the `min_days` that was sent, and is due on the latest date
-  that fits. It passes over no reader without a copy whom a check-in could have given a loan that
-  they accept.
-- A reader's renewal is refused while another reader waits with no copy set aside. Otherwise it's
-  granted if it fits.
-- An extension moves the offer's `collect_by` by the days that were sent, and changes nothing else in
-  any offer. A short loan keeps the `min_days` that its offer was made for. If the copy is waiting for
-  a reader, the extension is granted whenever it leaves those days and the clubs can still be served.
-  The exception is a short offer that an earlier release made.
-- Time takes no reader off the list until every `collect_by` that they've had since they took their
-  place is over, even that of an offer which has since ended or been replaced.
-- Time only ends offers, removes reservations that are over, and affects readers who missed an offer
-  that waited all the pickup days at their own branch. It can drop those, or if the offer was for a
-  short loan, only clear their `min_days`.
-- A loan, renewal, reservation or extension is recorded as it's granted, and a refusal changes nothing.
-- A member's view of a title lists their own loans and reservations, and nobody else's.
-
-Checked on every call, by planning again, even while a club is short:
-- No loan, renewal, new reservation or extension leaves a club any shorter. A reader's loan is compared
-  with their going away and freeing any copy set aside for them.
-- A renewal leaves no club shorter than if the copy had been handed in at that club's branch today.
-
-Where the proofs stop:
-- They're about one title on one day, and about calls that return. That each route uses today's date,
-  passes the right copy and person, saves the title and words its reply is only tested.
-- On a club's last day to ship, a check-in may ship its copy to a club that the plan didn't pick for
-  it. It then plans again to check that no other is any shorter. That it picks a club that's waiting
-  for the van is only tested.
-- Once the clubs can't all be served, as after a copy is lost, a hold or a refusal is only proved
-  against the planner's own choice of who goes short. That the desk then lends a club a copy exactly
-  when its branch has one left over from the clubs ahead of it there is only tested. So is that a
-  short loan that costs no club more is then still offered, for as long as fits, and that an offer is
-  cut short no more than a club needs. A copy that's lent meanwhile can still be missed by a later
-  club, as NOTES.md allows.
-
-Checked at every change to the store, and not proved:
-- The waiting list is never reordered, and only a manager changes branches and the policy.
-- Only staff add, move, lend or set aside a copy, extend an offer, or change the branch of a reader
-  whose copy is waiting or on its way.
-- Only staff touch someone else's loan, place in line or reservation, apart from removing a place, a
-  `min_days` or a reservation that has run out.
-- Anyone's change may end someone else's offer early, but only if the title has a reservation. Whether
-  that club really needs the copy isn't checked there.
-
-Only tested:
-- That a confirmed club really gets its copies on its first day, if returns keep within their margin
-  and each branch clears its tasks once a day at any hour. Also that a branch's tasks run out, and
-  that all of them together leave no copy idle. Random seasons of library life, with new copies,
-  changes of policy and clubs that don't come, compare those with a search of every arrangement. Other
-  seasons crowd a club's last day to ship, or check a club that's confirmed while another is short,
-  unless an early van then brings the short one a copy.
-- That a check-in takes back every offer that a club needs before it decides, and that even while a
-  club is short, the next plan has the offer that it named, and no club shorter than if the copy had
-  stayed at the desk. Random titles whose copies turn up anywhere compare the two plans.
-- That while a club waits for today's van, a renewal or a reservation is refused only if it could
-  leave a club short, and that what's granted is safe whichever branches have done their tasks.
-- That the desk's short loan is refused only for too few days or for a reader ahead, and with which
-  error, and that a branch's tasks don't run out while a check-in there would make a short offer.
-  Seasons with short loans compare each offer and desk loan with a model that tries every due date.
-- That missing an offer does drop the reader, or clear their `min_days`, also after more time.
-- That more time is safe whichever branches have done their tasks, and which error the desk gets for
-  a club or a short loan. The seasons compare those with the search of every arrangement.
-- That expected dates and due dates come true if everyone is punctual. The seasons live through each
-  day to see.
-- That an offer of a full loan goes to its reader's own branch if there's time. That an offer is only taken back
-  for a club that needs it, and then stays ended, whether or not anything was saved that day.
-- That a reservation or an offer which an earlier release saved keeps its last day to collect too.
-- That a member's replies, including refusals, are the same whoever else borrows, waits or reserves.
-  How long a reply takes isn't compared.
-- Who may use each route, and requests that race.
-- That the desk's loans, renewals, check-ins and extensions, and reservations, are kept and made once
-  through crashes, power losses, disk faults and retries with the same key.
-
-On a title that fills every quota, a check-in or an extension takes about 5 ms, and its expected dates
-about 0.7 s, or up to twice that if its readers take short loans.
+To check all this, run `stet prove --thorough` and `stet test --thorough --scripts`.
+`stet prove --list-claims` prints each claim exactly.
 
 ## The code
 
-src/planner.stet decides which copies serve which clubs. src/title.stet and its parts (check_in,
-extensions, loans, reservations, short_loans, vans, waiting) have the rules, and src/pull_list.stet
-and src/forecast.stet play those forward. None of them reads the clock or the store.
-src/planner_proofs.stet and src/title_proofs.stet have their lemmas. src/state.stet has the stored
-data, src/title_changes.stet what a change may do to a title, and src/access.stet who may do what. The
-rest are routes and their replies.
+All of it is in src/. Nothing in the first four rows reads the clock or the store.
+
+| Where | What's there |
+|-|-|
+| planner.stet | It decides which copies serve which clubs. Its lemmas are in planner_proofs.stet |
+| title.stet | One title's records and its plan. The claims' terms are in arrangements.stet, and their lemmas in title_proofs.stet |
+| The title's other parts | The rules: reservations, loans, short_loans, check_in, waiting, offers, extensions, expiry, taking_back and vans. sparing.stet answers whether the clubs can spare a copy |
+| pull_list.stet, forecast.stet | They play those rules forward, for a branch's tasks and for expected dates |
+| state.stet, title_changes.stet | The stored data, and what a change may do to it |
+| access.stet | Who may do what |
+| main.stet and the rest | The routes and their replies |
+| x.tests | The tests of x.stet |
+| scenes/ | Tests of the whole server, by subject |
+| seasons/ | The random seasons, what they check, and what they ask the slow model in search.tests |
