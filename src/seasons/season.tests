@@ -15,8 +15,7 @@ pub data Season {
   promised: List<Text> = [],  // the clubs that have no excuse for going short
   told: Map<Text, Day> = Map(),  // each club's last day to collect, as it was confirmed
   asked: Map<Text, SomeDays> = Map(),  // each reader's `min_days`, as of their last short offer
-  // by ticket, the latest day to collect that any offer has shown
-  last_days: Map<Int, Day> = Map(),
+  last_days: Map<Int, Day> = Map(),  // by ticket, the latest `collect_by` that any offer has shown
   has_short_loans: Bool = false,  // Full loans are longer, and most readers accept less.
   clubs: Int = 0,
 }
